@@ -1,0 +1,21 @@
+// Tests that find every route by themselves.
+import server/access_test { Customer }
+import server/request_search
+import server/scenarios
+import ./scenes { log_in, with_server }
+
+fn set_up(name: Str) -> Customer {
+  root = log_in("root")
+  _ = root.put("/components/{name}", `{}`)
+  Customer { people: [root] }
+}
+
+// Everyone works for one company, so the data is shared, and only roles keep people from it.
+test "each route refuses those who may not use it" with scenarios {
+  set_time_limit(5m)
+  access_test.run(with_server, set_up, [:shared("/*")])
+}
+
+test "no sequence of requests breaks a rule" (seed: request_search.Seed) with scenarios {
+  request_search.run(with_server, seed, set_up)
+}

@@ -1,0 +1,14 @@
+// Helpers for the tests that run the real server on a simulated network, disk and clock. Each
+// scene begins on 2027-03-01, just after 09:00 UTC.
+import json
+import server/scenarios { TestClient, anonymous, as_user }
+import ./main
+
+pub fn with_server(scene: fn()) {
+  scenarios.run(main.main, settings: ["ADMIN_NAME=root", "ADMIN_PASSWORD=root's own secret"], scene)
+}
+
+pub fn log_in(name: Str) -> TestClient {
+  login = json.object().put("name", name).put("password", "{name}'s own secret").finish()
+  as_user(name).with_login(anonymous().post("/login", login))
+}
