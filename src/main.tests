@@ -2,12 +2,17 @@
 import server/access_test { Customer }
 import server/request_search
 import server/scenarios
-import ./scenes { log_in, with_server }
+import ./scenes { hire, logged_in, with_server }
 
 fn set_up(name: Str) -> Customer {
-  root = log_in("root")
-  _ = root.put("/components/{name}", `{}`)
-  Customer { people: [root] }
+  root = logged_in("root")
+  engineer = hire(root, "{name}-engineer", :engineer)
+  manager = hire(root, "{name}-manager", :account_manager)
+  _ = engineer.put("/components/{name}", `{}`)
+  Customer {
+    people: [root, engineer, manager],
+    refused: [(engineer, "/staff/*"), (manager, "/staff/*"), (manager, "PUT /components/*")],
+  }
 }
 
 // Everyone works for one company, so the data is shared, and only roles keep people from it.

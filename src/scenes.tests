@@ -2,13 +2,21 @@
 // scene begins on 2027-03-01, just after 09:00 UTC.
 import json
 import server/scenarios { TestClient, anonymous, as_user }
+import ./access { Role }
 import ./main
 
 pub fn with_server(scene: fn()) {
   scenarios.run(main.main, settings: ["ADMIN_NAME=root", "ADMIN_PASSWORD=root's own secret"], scene)
 }
 
-pub fn log_in(name: Str) -> TestClient {
+pub fn logged_in(name: Str) -> TestClient {
   login = json.object().put("name", name).put("password", "{name}'s own secret").finish()
   as_user(name).with_login(anonymous().post("/login", login))
+}
+
+// Adds a member of staff, and logs them in.
+pub fn hire(admin: TestClient, name: Str, role: Role) -> TestClient {
+  person = json.object().put("name", name).put("password", "{name}'s own secret").put("role", role)
+  expect admin.post("/staff", person.finish()).status() == 201
+  logged_in(name)
 }

@@ -1,0 +1,38 @@
+// Who may do what. Everyone works for the one hosting company, so rows have no owners, and a
+// handler's first parameter says which jobs may call it.
+import error
+import json { Json }
+import server/http { SignedIn }
+import server/verbs { NoDatabase }
+
+// `number` is what server/members saves as the role, so it must never change.
+pub table Role    | number: Int {
+  account_manager | 1
+  engineer        | 2
+  admin           | 3
+}
+
+pub Role is Json
+
+pub fn role_numbered(number: Int) -> Role? { Role.all.first_where(role => role.number == number) }
+
+// An admin may do any job. Otherwise no role includes another.
+pub fn may_act_as(role: Role, number: Int) -> Bool {
+  number == role.number or number == Role.admin.number
+}
+
+fn permit(caller: SignedIn<Text>, role: Role) {
+  if not may_act_as(role, caller.role) {
+    fail error.forbidden("this needs the role {role}", code: "not_allowed")
+  }
+}
+
+pub check Engineer { pub caller: SignedIn<Text> }
+
+pub Engineer is verbs.Caller<Text> {
+  checks = ["engineer"]
+  fn admit(take by: SignedIn<Text>, _given: (), edit _tx: NoDatabase) -> Engineer {
+    permit(by, :engineer)
+    Engineer { caller: by }
+  }
+}
