@@ -1,0 +1,23 @@
+// Time, which the service counts in whole seconds, in UTC.
+
+// The start of the year 0 and the end of the year 9999, between which every timestamp falls.
+pub const start_of_time = -62_167_219_200
+pub const end_of_time = 253_402_300_800
+
+// Seconds since 1970.
+pub type Second = Int where start_of_time <= it <= end_of_time
+
+// The seconds from `start` up to but not including `end`. It's empty unless `start < end`.
+pub data Span { start: Second, end: Second }
+
+pub spec fn Span.covers(self, second: Int) -> Bool { @start <= second < @end }
+
+pub fn Span.is_empty(self) -> Bool { @start >= @end }
+
+pub fn Span.overlap(self, other: Span) -> Span {
+  claim every second: Int {
+    result.covers(second) == (@covers(second) and other.covers(second))
+  }
+
+  Span { start: max(@start, other.start), end: min(@end, other.end) }
+}
