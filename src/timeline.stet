@@ -82,6 +82,23 @@ pub fn Timeline.combine(self, blend: Blend, other: Timeline) -> Timeline {
   Timeline { steps: merge(@steps, other.steps, blend) }
 }
 
+// The worst of the timelines at each second. Combining them by halves keeps it fast for a component
+// that has failed thousands of times.
+pub fn worst(lines: [Timeline]) -> Timeline {
+  claim every second: Int {
+    every line in lines { line.at(second) <= result.at(second) }
+  }
+
+  claim every second: Int {
+    result.at(second) == 0 or any line in lines { line.at(second) == result.at(second) }
+  }
+
+  if lines.is_empty() { return Timeline() }
+  if lines.size == 1 { return lines[0] }
+  half = lines.size / 2
+  worst(lines[..half]).combine(:worse, worst(lines[half..]))
+}
+
 // When the first step that isn't among the first `count` begins, or else a time after every step.
 fn next_start(steps: [Step], count: Size) -> Int {
   if count < steps.size { steps[count].start } else { spans.end_of_time + 1 }
