@@ -10,8 +10,8 @@ import server/http
 import server/members
 import server/saved_state
 import ./access { Role }
-import ./accounts
-import ./components
+import ./routes/accounts
+import ./routes/components
 import ./state { database }
 
 fn add_routes(edit router: http.Router<Text>) {

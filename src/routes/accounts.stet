@@ -6,9 +6,9 @@ import server/account { Password }
 import server/http { Anyone, NoLimit, Request, Response, SignedIn, Staff }
 import server/members
 import server/verbs { Verbs }
-import ./access { Role }
+import ../access { Role }
 import ./paging { Page, PageQuery }
-import ./state { database }
+import ../state { database }
 
 pub fn add_routes(edit router: http.Router<Text>) {
   router.write("POST /logout", log_out)

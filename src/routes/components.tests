@@ -1,5 +1,5 @@
 import server/scenarios { anonymous }
-import ./scenes { logged_in, with_server }
+import ../scenes { logged_in, with_server }
 
 test "a component needs a login and a valid name" with scenarios {
   with_server(() => {

@@ -1,5 +1,5 @@
 import server/scenarios { anonymous }
-import ./scenes { hire, logged_in, with_server }
+import ../scenes { hire, logged_in, with_server }
 
 test "an admin adds and removes staff, but not another admin" with scenarios {
   with_server(() => {

@@ -2,10 +2,10 @@
 import json { Json }
 import server/http { Request, Response, SignedIn }
 import server/verbs { Verbs }
-import ./access { Engineer }
-import ./names { Name }
+import ../access { Engineer }
+import ../names { Name }
 import ./paging { Page, PageQuery }
-import ./state { Component, database, Description }
+import ../state { Component, database, Description }
 
 pub fn add_routes(edit router: http.Router<Text>) {
   router.read("GET /components", list)
