@@ -12,11 +12,13 @@ import server/saved_state
 import ./access { Role }
 import ./routes/accounts
 import ./routes/components
+import ./routes/plans
 import ./state { database }
 
 fn add_routes(edit router: http.Router<Text>) {
   accounts.add_routes(edit router)
   components.add_routes(edit router)
+  plans.add_routes(edit router)
   router.health("/healthz", () => true)
 }
 

@@ -21,3 +21,6 @@ pub fn Span.overlap(self, other: Span) -> Span {
 
   Span { start: max(@start, other.start), end: min(@end, other.end) }
 }
+
+// Drops any fraction of a second.
+pub fn second_of(moment: Moment) -> Second { moment.round_down(1s).seconds() }

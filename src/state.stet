@@ -1,24 +1,44 @@
 // The stored data, and the rules that every change to it has to pass.
 import server/saved_state { Tx }
 import server/store
+import ./plan { Plan }
+import ./spans { Span, start_of_time }
 
 pub type Description = Text where it.size <= 1_000
 
 pub data Component { description: Description }
 
-pub type State { pub components: store.Table<Text, Component> = store.Table() }
+// Components and plans are kept by name, and everything else by a generated id.
+pub type State {
+  pub components: store.Table<Text, Component> = store.Table(),
+  pub plans: store.Table<Text, Plan> = store.Table(),
+}
+
 pub State is store.Tables
 
 pub const database = saved_state.Database<State>.new()
+
+// For a name that's known to have been saved.
+pub fn State.plan(self, name: Str) -> Plan {
+  @plans.get(name) else panic("a plan is never removed")
+}
 
 pub State is saved_state.Stored {
   keeps_members = true
 
   fn rules(before: State, after: State, edit tx: Tx) {
     // A new table won't compile until it's listed here.
-    State { components } = after
+    State { components, plans } = after
+    now = spans.second_of(tx.now)
 
     components_stay = components.all_changes(before.components, (_, _, row) => row is not none)
     tx.guard_rule("a component is never removed", components_stay)
+
+    past = Span { start: start_of_time, end: now }
+    plans_keep_past = plans.all_changes(before.plans, (_, was, row) => {
+      was is none or was?.needs_during(past) == row?.needs_during(past)
+    })
+
+    tx.guard_rule("a plan keeps what it needed in the past", plans_keep_past)
   }
 }

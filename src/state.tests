@@ -1,0 +1,33 @@
+// These tests break each rule in `State.rules` on purpose. The routes never do, so nothing else
+// would notice if a rule were weakened.
+
+const now = 1_000
+
+fn sample() -> State {
+  var state = State {}
+  state.components.put("db", Component { description: "" })
+  state.plans.put("shop", Plan([["db"]]))
+  state
+}
+
+fn is_allowed(make_edit: fn(edit State)) -> Bool {
+  before = sample()
+  var after = copy before, tx = saved_state.fake_tx("eve", Moment.from_seconds(now))
+  make_edit(edit after)
+  saved_state.run_rules(before, after, edit tx)
+  tx.broken_rule is none
+}
+
+test "a component is never removed" {
+  expect is_allowed(state => state.components.put("db", Component { description: "new" }))
+  expect not is_allowed(state => state.components.remove("db"))
+}
+
+test "a plan keeps what it needed in the past" {
+  since = each(now - 1, now)
+  expect is_allowed(state => {
+    _ = state.plans.update("shop", plan => plan.redefine([["web"]], since))
+  }) == (since == now)
+
+  expect not is_allowed(state => state.plans.remove("shop"))
+}
