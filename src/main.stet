@@ -13,12 +13,14 @@ import ./access { Role }
 import ./routes/accounts
 import ./routes/components
 import ./routes/plans
+import ./routes/failures
 import ./state { database }
 
 fn add_routes(edit router: http.Router<Text>) {
   accounts.add_routes(edit router)
   components.add_routes(edit router)
   plans.add_routes(edit router)
+  failures.add_routes(edit router)
   router.health("/healthz", () => true)
 }
 

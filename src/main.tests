@@ -2,16 +2,23 @@
 import server/access_test { Customer }
 import server/request_search
 import server/scenarios
-import ./scenes { hire, logged_in, with_server }
+import ./scenes { hire, logged_in, set_up_shop, with_server }
 
 fn set_up(name: Str) -> Customer {
-  root = logged_in("root")
+  root = set_up_shop()
   engineer = hire(root, "{name}-engineer", :engineer)
   manager = hire(root, "{name}-manager", :account_manager)
   _ = engineer.put("/components/{name}", `{}`)
+  _ = engineer.post("/failures", `{"component":"web-1"}`)
   Customer {
     people: [root, engineer, manager],
-    refused: [(engineer, "/staff/*"), (manager, "/staff/*"), (manager, "PUT /components/*")],
+    refused: [
+      (engineer, "/staff/*"),
+      (manager, "/staff/*"),
+      (manager, "PUT /components/*"),
+      (manager, "PUT /plans/*"),
+      (manager, "POST /failures/*"),
+    ],
   }
 }
 

@@ -20,3 +20,11 @@ pub fn hire(admin: TestClient, name: Str, role: Role) -> TestClient {
   expect admin.post("/staff", person.finish()).status() == 201
   logged_in(name)
 }
+
+// Describes the plan "shop", which needs db and one of web-1 and web-2. Returns the admin.
+pub fn set_up_shop() -> TestClient {
+  root = logged_in("root")
+  for name in ["web-1", "web-2", "db"] { _ = root.put("/components/{name}", `{}`) }
+  expect root.put("/plans/shop", `{"needs":[["web-1","web-2"],["db"]]}`).status() == 200
+  root
+}

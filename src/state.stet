@@ -1,17 +1,30 @@
 // The stored data, and the rules that every change to it has to pass.
 import server/saved_state { Tx }
 import server/store
+import ./failure { Failure }
 import ./plan { Plan }
-import ./spans { Span, start_of_time }
+import ./spans { end_of_time, Span, start_of_time }
 
 pub type Description = Text where it.size <= 1_000
 
 pub data Component { description: Description }
 
+// `end` is by component and then by when the failure ended, so that a statement can skip all that
+// ended before its month. `open` is by component.
+pub data FailureIndexes { end: store.Index<(Text, Int)>, open: store.Index<Text> }
+
+pub FailureIndexes is store.Indexes<Text, Failure> {
+  fn add_keys(edit self, _id: Text, failure: Failure) {
+    @end.add((failure.component, failure.ended_at else end_of_time))
+    if failure.is_open() { @open.add(failure.component) }
+  }
+}
+
 // Components and plans are kept by name, and everything else by a generated id.
 pub type State {
   pub components: store.Table<Text, Component> = store.Table(),
   pub plans: store.Table<Text, Plan> = store.Table(),
+  pub failures: store.Table<Text, Failure, store.InMemory, FailureIndexes> = store.Table(),
 }
 
 pub State is store.Tables
@@ -28,7 +41,7 @@ pub State is saved_state.Stored {
 
   fn rules(before: State, after: State, edit tx: Tx) {
     // A new table won't compile until it's listed here.
-    State { components, plans } = after
+    State { components, plans, failures } = after
     now = spans.second_of(tx.now)
 
     components_stay = components.all_changes(before.components, (_, _, row) => row is not none)
@@ -40,5 +53,12 @@ pub State is saved_state.Stored {
     })
 
     tx.guard_rule("a plan keeps what it needed in the past", plans_keep_past)
+
+    reports_stay = failures.all_changes(before.failures, (_, was, row) => {
+      earlier = was else return true
+      row is some(later) and earlier.may_become(later)
+    })
+
+    tx.guard_rule("a report is never erased or rewritten", reports_stay)
   }
 }

@@ -3,10 +3,19 @@
 
 const now = 1_000
 
+const outage = Failure {
+  component: "db",
+  percent: 100,
+  started_at: 10,
+  ended_at: 20,
+  reported_by: "monitor",
+}
+
 fn sample() -> State {
   var state = State {}
   state.components.put("db", Component { description: "" })
   state.plans.put("shop", Plan([["db"]]))
+  state.failures.put("f", outage)
   state
 }
 
@@ -30,4 +39,11 @@ test "a plan keeps what it needed in the past" {
   }) == (since == now)
 
   expect not is_allowed(state => state.plans.remove("shop"))
+}
+
+test "a report is never erased or rewritten" {
+  expect is_allowed(state => state.failures.put("f", Failure { ..outage, retracted_by: "eve" }))
+  expect not is_allowed(state => state.failures.put("f", Failure { ..outage, ended_at: 11 }))
+  expect not is_allowed(state => state.failures.put("f", Failure { ..outage, percent: 1 }))
+  expect not is_allowed(state => state.failures.remove("f"))
 }

@@ -1,0 +1,122 @@
+// The routes by which failures are reported, ended and retracted.
+import error
+import json { Json }
+import time { Timestamp }
+import server/http { Request, Response, SignedIn }
+import server/verbs { Verbs }
+import ../access { Engineer }
+import ../failure { Failure, LostPercent }
+import ../names { Name }
+import ../spans { Second }
+import ../state { database }
+import ./components
+import ./paging { Page, PageSize }
+import ./times
+
+pub fn add_routes(edit router: http.Router<Text>) {
+  router.read("GET /failures", list)
+  router.write("POST /failures", report)
+  router.write("POST /failures/:id/end", end)
+  router.write("POST /failures/:id/retract", retract)
+}
+
+data FailureView {
+  id: Text,
+  component: Text,
+  percent: Int,
+  started_at: Timestamp,
+  ended_at: Timestamp?,
+  reported_by: Text,
+  retracted_by: Text?,
+}
+
+FailureView is Json { writes_null = true }
+
+fn view(id: Str, failure: Failure) -> FailureView {
+  FailureView {
+    id,
+    component: failure.component,
+    percent: failure.percent,
+    started_at: times.shown(failure.started_at),
+    ended_at: failure.ended_at.map(times.shown),
+    reported_by: failure.reported_by,
+    retracted_by: failure.retracted_by,
+  }
+}
+
+data Search is http.Query {
+  component: Name?,
+  only_open: Bool = false,
+  from: Text = "",
+  limit: PageSize = 50,
+}
+
+fn list(_: SignedIn<Text>, request: Request, search: Search) -> Page<FailureView> {
+  Search { component, only_open, from, limit } = search
+  database.read(request, state => {
+    failures = state.failures
+    Page.of(match (component, only_open) {
+      (none, false) => failures.all().reversed().page(from, limit, (id, row) => view(id, row))
+      (none, true) => failures.all_by(it => it.open).page(from, limit, (id, row) => view(id, row))
+      (some(name), false) => failures
+        .all_by(it => it.end)
+        .under(name)
+        .reversed()
+        .page(from, limit, (id, row) => view(id, row))
+      (some(name), true) =>
+        failures.all_with_key(it => it.open, name).page(from, limit, (id, row) => view(id, row))
+    })
+  })
+}
+
+data Report is Json {
+  component: Name,
+  percent: LostPercent = 100,
+  started_at: Timestamp?,
+  ended_at: Timestamp?,
+}
+
+fn report(by: Engineer, request: Request, new: Report) -> Response {
+  database.write(request, by.caller, (state, tx) => {
+    now = spans.second_of(tx.now)
+    var failure = Failure {
+      component: components.known(state, new.component, "component"),
+      percent: new.percent,
+      started_at: times.happened(new.started_at, now, "started_at"),
+      ended_at: none,
+      reported_by: tx.user_id,
+    }
+
+    if new.ended_at is not none { set_end(edit failure, new.ended_at, now) }
+    id = tx.new_id()
+    state.failures.insert(id, failure)
+    http.json_of(201, view(id, failure))
+  })
+}
+
+fn set_end(edit failure: Failure, given: Timestamp?, now: Second) {
+  ended_at = times.happened(given, now, "ended_at")
+  error.check(ended_at >= failure.started_at, "a failure can't end before it started")
+  failure.ended_at = ended_at
+}
+
+data Recovery is Json { ended_at: Timestamp? }
+
+fn end(by: Engineer, request: Request, id: Str, recovery: Recovery) -> Response {
+  database.write(request, by.caller, (state, tx) => {
+    var failure = error.found(state.failures.get(id))
+    if failure.ended_at is not none { fail error.conflict("it has already ended", code: "ended") }
+    set_end(edit failure, recovery.ended_at, spans.second_of(tx.now))
+    state.failures.put(id, failure)
+    http.json_of(200, view(id, failure))
+  })
+}
+
+fn retract(by: Engineer, request: Request, id: Str) -> Response {
+  database.write(request, by.caller, (state, tx) => {
+    var failure = error.found(state.failures.get(id))
+    if failure.retracted_by is none { failure.retracted_by = tx.user_id }
+    state.failures.put(id, failure)
+    http.json_of(200, view(id, failure))
+  })
+}

@@ -1,0 +1,73 @@
+import tasks
+import server/scenarios { Reply, TestClient, wait }
+import ../scenes { set_up_shop, with_server }
+
+test "a failure is open until it ends, which it does once" with scenarios {
+  with_server(() => {
+    root = set_up_shop()
+    id = root.post("/failures", `{"component":"db"}`).text_at("id")
+    _ = root.post("/failures", `{"component":"web-1","percent":30}`)
+    expect root.get("/failures?only_open=true").int_at("items.size") == 2
+
+    wait(10m)
+    statuses = simulate(
+      only: [],
+      () => tasks.map_index(2, _ => root.post("/failures/{id}/end", `{}`).status()),
+    )
+    expect statuses.sorted() == [200, 409]
+    expect root.get("/failures?component=db&only_open=true").int_at("items.size") == 0
+    expect root.get("/failures?component=db")
+      .text_at("items.0.ended_at")
+      .starts_with("2027-03-01T09:10:")
+    expect root.get("/failures").int_at("items.0.percent") == 30
+  })
+}
+
+test "a report that can't be true is refused" with scenarios {
+  with_server(() => {
+    root = set_up_shop()
+    for body in [
+      `{"component":"mail"}`,
+      `{"component":"db","percent":0}`,
+      `{"component":"db","percent":101}`,
+      `{"component":"db","started_at":"2027-03-01T09:02:00Z"}`,
+      `{"component":"db","ended_at":"9999-12-31T23:59:59Z"}`,
+      `{"component":"db","ended_at":"2027-03-01T08:00:00Z"}`,
+    ] {
+      expect root.post("/failures", body).status() == 400
+    }
+
+    fast_clock =
+      root.post("/failures", `{"component":"db","started_at":"2027-03-01T10:00:50.5+01:00"}`)
+    expect fast_clock.text_at("started_at") == "2027-03-01T09:00:00Z"
+  })
+}
+
+test "a retracted report stays on record" with scenarios {
+  with_server(() => {
+    root = set_up_shop()
+    alarm = root.post("/failures", `{"component":"db"}`)
+    expect root.post("/failures/{alarm.text_at("id")}/retract", "").status() == 200
+    expect root.get("/failures?only_open=true").int_at("items.size") == 0
+    expect root.get("/failures").text_at("items.0.retracted_by") == alarm.text_at("reported_by")
+  })
+}
+
+fn report_once(client: TestClient, number: Int) -> Reply {
+  client.with_header("idempotency-key", "key-{number}").post("/failures", `{"component":"db"}`)
+}
+
+test "whatever fails, an acknowledged report is kept and a retry doesn't save it twice"
+    with scenarios {
+  with_server(() => {
+    root = set_up_shop()
+    replies = simulate(() => tasks.map_index(3, number => report_once(root, number)))
+    saved = root.get("/failures")
+    for reply in replies {
+      if reply.end is :status(201) { expect saved.contains(reply.text_at("id")) }
+    }
+
+    for number in 0..3 { expect report_once(root, number).status() == 201 }
+    expect root.get("/failures").int_at("items.size") == 3
+  })
+}

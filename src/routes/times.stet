@@ -1,0 +1,21 @@
+// Times as clients send and receive them, in RFC 3339.
+import error
+import time { Timestamp }
+import ../spans { Second }
+
+const max_clock_drift_seconds = 60
+
+pub fn second(timestamp: Timestamp) -> Second { spans.second_of(timestamp.moment()) }
+
+pub fn shown(at: Second) -> Timestamp { Timestamp.of(Moment.from_seconds(at)) }
+
+// When something happened, which is now unless the client says. A client's clock may be a little
+// fast, so a time that's just ahead means now too.
+pub fn happened(given: Timestamp?, now: Second, field: Str) -> Second {
+  at = second(given else return now)
+  if at > now + max_clock_drift_seconds {
+    fail error.with_field(error.bad_request("can't be in the future"), field)
+  }
+
+  min(at, now)
+}
