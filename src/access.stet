@@ -36,3 +36,20 @@ pub Engineer is verbs.Caller<Text> {
     Engineer { caller: by }
   }
 }
+
+// A monitor's key works only on the routes that are added with these options.
+pub const open_to_monitors = http.Options { caller_kinds: ["_", "team_key"] }
+
+// The library gives a key no role, and every member of staff has one.
+const monitor_role_number = 0
+
+// A monitor or an engineer.
+pub check Reporter { pub caller: SignedIn<Text> }
+
+pub Reporter is verbs.Caller<Text> {
+  checks = ["reporter"]
+  fn admit(take by: SignedIn<Text>, _given: (), edit _tx: NoDatabase) -> Reporter {
+    if by.role != monitor_role_number { permit(by, :engineer) }
+    Reporter { caller: by }
+  }
+}

@@ -14,6 +14,7 @@ import ./routes/accounts
 import ./routes/components
 import ./routes/plans
 import ./routes/failures
+import ./routes/monitors
 import ./state { database }
 
 fn add_routes(edit router: http.Router<Text>) {
@@ -21,6 +22,7 @@ fn add_routes(edit router: http.Router<Text>) {
   components.add_routes(edit router)
   plans.add_routes(edit router)
   failures.add_routes(edit router)
+  monitors.add_routes(edit router)
   router.health("/healthz", () => true)
 }
 

@@ -2,22 +2,26 @@
 import server/access_test { Customer }
 import server/request_search
 import server/scenarios
-import ./scenes { hire, logged_in, set_up_shop, with_server }
+import ./scenes { add_monitor, hire, logged_in, set_up_shop, with_server }
 
 fn set_up(name: Str) -> Customer {
   root = set_up_shop()
   engineer = hire(root, "{name}-engineer", :engineer)
   manager = hire(root, "{name}-manager", :account_manager)
+  monitor = add_monitor(root, "{name}-monitor")
   _ = engineer.put("/components/{name}", `{}`)
   _ = engineer.post("/failures", `{"component":"web-1"}`)
+  failure = monitor.post("/failures", `{"component":"db","started_at":"2027-03-01T08:00:00Z"}`)
+  _ = monitor.post("/failures/{failure.text_at("id")}/end", `{"ended_at":"2027-03-01T08:10:00Z"}`)
   Customer {
-    people: [root, engineer, manager],
+    people: [root, engineer, manager, monitor],
     refused: [
       (engineer, "/staff/*"),
       (manager, "/staff/*"),
       (manager, "PUT /components/*"),
       (manager, "PUT /plans/*"),
       (manager, "POST /failures/*"),
+      (monitor, "/* except /failures /failures/:id/end /login /healthz"),
     ],
   }
 }

@@ -28,3 +28,8 @@ pub fn set_up_shop() -> TestClient {
   expect root.put("/plans/shop", `{"needs":[["web-1","web-2"],["db"]]}`).status() == 200
   root
 }
+
+pub fn add_monitor(admin: TestClient, label: Str) -> TestClient {
+  key = admin.post("/monitors", json.object().put("label", label).finish())
+  as_user(label).with_login(key, token_at: "key")
+}

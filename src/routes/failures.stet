@@ -4,7 +4,7 @@ import json { Json }
 import time { Timestamp }
 import server/http { Request, Response, SignedIn }
 import server/verbs { Verbs }
-import ../access { Engineer }
+import ../access { Engineer, Reporter }
 import ../failure { Failure, LostPercent }
 import ../names { Name }
 import ../spans { Second }
@@ -14,9 +14,12 @@ import ./paging { Page, PageSize }
 import ./times
 
 pub fn add_routes(edit router: http.Router<Text>) {
-  router.read("GET /failures", list)
-  router.write("POST /failures", report)
-  router.write("POST /failures/:id/end", end)
+  router.with(access.open_to_monitors, group => {
+    group.read("GET /failures", list)
+    group.write("POST /failures", report)
+    group.write("POST /failures/:id/end", end)
+  })
+
   router.write("POST /failures/:id/retract", retract)
 }
 
@@ -76,7 +79,7 @@ data Report is Json {
   ended_at: Timestamp?,
 }
 
-fn report(by: Engineer, request: Request, new: Report) -> Response {
+fn report(by: Reporter, request: Request, new: Report) -> Response {
   database.write(request, by.caller, (state, tx) => {
     now = spans.second_of(tx.now)
     var failure = Failure {
@@ -102,7 +105,7 @@ fn set_end(edit failure: Failure, given: Timestamp?, now: Second) {
 
 data Recovery is Json { ended_at: Timestamp? }
 
-fn end(by: Engineer, request: Request, id: Str, recovery: Recovery) -> Response {
+fn end(by: Reporter, request: Request, id: Str, recovery: Recovery) -> Response {
   database.write(request, by.caller, (state, tx) => {
     var failure = error.found(state.failures.get(id))
     if failure.ended_at is not none { fail error.conflict("it has already ended", code: "ended") }
