@@ -37,6 +37,16 @@ pub Engineer is verbs.Caller<Text> {
   }
 }
 
+pub check AccountManager { pub caller: SignedIn<Text> }
+
+pub AccountManager is verbs.Caller<Text> {
+  checks = ["account_manager"]
+  fn admit(take by: SignedIn<Text>, _given: (), edit _tx: NoDatabase) -> AccountManager {
+    permit(by, :account_manager)
+    AccountManager { caller: by }
+  }
+}
+
 // A monitor's key works only on the routes that are added with these options.
 pub const open_to_monitors = http.Options { caller_kinds: ["_", "team_key"] }
 

@@ -15,6 +15,7 @@ import ./routes/components
 import ./routes/plans
 import ./routes/failures
 import ./routes/monitors
+import ./routes/customers
 import ./state { database }
 
 fn add_routes(edit router: http.Router<Text>) {
@@ -23,6 +24,7 @@ fn add_routes(edit router: http.Router<Text>) {
   plans.add_routes(edit router)
   failures.add_routes(edit router)
   monitors.add_routes(edit router)
+  customers.add_routes(edit router)
   router.health("/healthz", () => true)
 }
 

@@ -1,22 +1,40 @@
 // Tests that find every route by themselves.
+import json
 import server/access_test { Customer }
 import server/request_search
 import server/scenarios
-import ./scenes { add_monitor, hire, logged_in, set_up_shop, with_server }
+import ./scenes {
+  add_customer, add_monitor, amendment_json, hire, logged_in, set_up_shop, usual_terms, with_server,
+}
 
 fn set_up(name: Str) -> Customer {
   root = set_up_shop()
   engineer = hire(root, "{name}-engineer", :engineer)
   manager = hire(root, "{name}-manager", :account_manager)
   monitor = add_monitor(root, "{name}-monitor")
+  change = json.object()
+    .put("old_password", "{name}-spare's own secret")
+    .put("new_password", "nobody else knows")
+  _ = hire(root, "{name}-spare", :engineer).post("/password", change.finish())
+
   _ = engineer.put("/components/{name}", `{}`)
   _ = engineer.post("/failures", `{"component":"web-1"}`)
+  _ = engineer.post(
+    "/failures",
+    `{"component":"web-2","started_at":"2027-03-01T07:00:00Z","ended_at":"2027-03-01T07:05:00Z"}`,
+  )
   failure = monitor.post("/failures", `{"component":"db","started_at":"2027-03-01T08:00:00Z"}`)
   _ = monitor.post("/failures/{failure.text_at("id")}/end", `{"ended_at":"2027-03-01T08:10:00Z"}`)
+  customer = add_customer(manager)
+  _ = manager.post("/customers/{customer}/amendments", amendment_json("2027-04", usual_terms))
+  _ = manager.put("/customers/{customer}/last-day", `{"last_day":"2027-12-31"}`)
   Customer {
     people: [root, engineer, manager, monitor],
     refused: [
       (engineer, "/staff/*"),
+      (engineer, "/monitors/*"),
+      (engineer, "/customers/*"),
+      (manager, "/monitors/*"),
       (manager, "/staff/*"),
       (manager, "PUT /components/*"),
       (manager, "PUT /plans/*"),

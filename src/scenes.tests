@@ -3,6 +3,7 @@
 import json
 import server/scenarios { TestClient, anonymous, as_user }
 import ./access { Role }
+import ./customer { Terms }
 import ./main
 
 pub fn with_server(scene: fn()) {
@@ -32,4 +33,26 @@ pub fn set_up_shop() -> TestClient {
 pub fn add_monitor(admin: TestClient, label: Str) -> TestClient {
   key = admin.post("/monitors", json.object().put("label", label).finish())
   as_user(label).with_login(key, token_at: "key")
+}
+
+pub const usual_terms = Terms {
+  plan: "shop",
+  allowance_minutes: 30,
+  notice_hours: 48,
+  monthly_fee: 100,
+  credit_per_minute: 1.50,
+}
+
+// Returns the customer's id.
+pub fn add_customer(
+  manager: TestClient,
+  terms: Terms = usual_terms,
+  first_day: Str = "2027-01-01",
+) -> Text {
+  body = json.object().put("name", "Acme").put("first_day", first_day).put("terms", terms)
+  manager.post("/customers", body.finish()).text_at("id")
+}
+
+pub fn amendment_json(from: Str, terms: Terms) -> Text {
+  json.object().put("from", from).put("terms", terms).finish()
 }

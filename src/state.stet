@@ -1,6 +1,9 @@
 // The stored data, and the rules that every change to it has to pass.
+import time
 import server/saved_state { Tx }
 import server/store
+import ./access
+import ./customer { Customer }
 import ./failure { Failure }
 import ./plan { Plan }
 import ./spans { end_of_time, Span, start_of_time }
@@ -25,6 +28,7 @@ pub type State {
   pub components: store.Table<Text, Component> = store.Table(),
   pub plans: store.Table<Text, Plan> = store.Table(),
   pub failures: store.Table<Text, Failure, store.InMemory, FailureIndexes> = store.Table(),
+  pub customers: store.Table<Text, Customer> = store.Table(),
 }
 
 pub State is store.Tables
@@ -41,7 +45,7 @@ pub State is saved_state.Stored {
 
   fn rules(before: State, after: State, edit tx: Tx) {
     // A new table won't compile until it's listed here.
-    State { components, plans, failures } = after
+    State { components, plans, failures, customers } = after
     now = spans.second_of(tx.now)
 
     components_stay = components.all_changes(before.components, (_, _, row) => row is not none)
@@ -60,5 +64,19 @@ pub State is saved_state.Stored {
     })
 
     tx.guard_rule("a report is never erased or rewritten", reports_stay)
+
+    // An admin is let off, so that a mistake in a customer's terms can be put right. The routes
+    // leave this refusal to the rule.
+    promises_stand = customers.all_changes(before.customers, (_, was, row) => {
+      earlier = was else return true
+      later = row else return false
+      earlier.keeps_past(later, time.date(tx.now)) or access.may_act_as(:admin, tx.role)
+    })
+
+    tx.guard_rule(
+      "a customer keeps what they were promised",
+      promises_stand,
+      message: "only an admin can change the terms of a month that has begun, or a day that has passed",
+    )
   }
 }

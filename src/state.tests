@@ -1,5 +1,7 @@
 // These tests break each rule in `State.rules` on purpose. The routes never do, so nothing else
 // would notice if a rule were weakened.
+import time
+import ./scenes { usual_terms }
 
 const now = 1_000
 
@@ -11,11 +13,18 @@ const outage = Failure {
   reported_by: "monitor",
 }
 
+const acme = Customer {
+  name: "Acme",
+  first_day: time.date(Moment.epoch()),
+  first_terms: usual_terms,
+}
+
 fn sample() -> State {
   var state = State {}
   state.components.put("db", Component { description: "" })
   state.plans.put("shop", Plan([["db"]]))
   state.failures.put("f", outage)
+  state.customers.put("c", acme)
   state
 }
 
@@ -46,4 +55,12 @@ test "a report is never erased or rewritten" {
   expect not is_allowed(state => state.failures.put("f", Failure { ..outage, ended_at: 11 }))
   expect not is_allowed(state => state.failures.put("f", Failure { ..outage, percent: 1 }))
   expect not is_allowed(state => state.failures.remove("f"))
+}
+
+test "a customer keeps what they were promised" {
+  var looser = acme, later = acme
+  looser.first_terms.allowance_minutes += 1
+  later.first_day = time.date(Moment.epoch() + 24h)
+  expect not is_allowed(state => state.customers.put("c", each(looser, later)))
+  expect not is_allowed(state => state.customers.remove("c"))
 }

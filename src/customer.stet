@@ -1,0 +1,55 @@
+// A customer, and what they've been promised.
+import json { Json }
+import time { Date, YearMonth }
+import ./names { Name }
+
+pub type Money = Decimal(2)
+pub type Amount = Money where 0 <= it <= 1_000_000_000_000
+
+type AllowanceMinutes = Int where 0 <= it <= 31 * 24 * 60
+pub type NoticeHours = Int where 0 <= it <= 366 * 24
+
+pub data Terms {
+  plan: Name,
+  allowance_minutes: AllowanceMinutes,
+  notice_hours: NoticeHours,
+  monthly_fee: Amount,
+  credit_per_minute: Amount,
+}
+
+pub Terms is Json
+
+// Replaces the terms for the month `from` and every later one.
+pub data Amendment { from: YearMonth, terms: Terms }
+pub Amendment is Json
+
+pub type CustomerName = Text where 1 <= it.size <= 200
+
+// The customer is served from the start of `first_day` to the end of `last_day`. Amendments are in
+// the order that they were made.
+pub data Customer {
+  name: CustomerName,
+  first_day: Date,
+  last_day: Date? = none,
+  first_terms: Terms,
+  amendments: List<Amendment> = [],
+}
+
+pub fn Customer.terms_in(self, month: YearMonth) -> Terms {
+  @amendments.last_where(amendment => amendment.from <= month)?.terms else @first_terms
+}
+
+pub fn Customer.has_left(self, today: Date) -> Bool { @last_day is some(day) and day < today }
+
+// Whether `next` leaves alone the days that have passed, and the terms of the months that have
+// begun.
+pub fn Customer.keeps_past(self, next: Customer, today: Date) -> Bool {
+  next.first_day == @first_day
+    and (next.last_day == @last_day or not (@has_left(today) or next.has_left(today)))
+    and next.first_terms == @first_terms
+    and next.amendments_begun(today) == @amendments_begun(today)
+}
+
+fn Customer.amendments_begun(self, today: Date) -> List<Amendment> {
+  @amendments.filter(amendment => amendment.from <= today.year_month())
+}
