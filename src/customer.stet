@@ -2,6 +2,7 @@
 import json { Json }
 import time { Date, YearMonth }
 import ./names { Name }
+import ./spans { end_of_time, Span }
 
 pub type Money = Decimal(2)
 pub type Amount = Money where 0 <= it <= 1_000_000_000_000
@@ -37,6 +38,11 @@ pub data Customer {
 
 pub fn Customer.terms_in(self, month: YearMonth) -> Terms {
   @amendments.last_where(amendment => amendment.from <= month)?.terms else @first_terms
+}
+
+pub fn Customer.served(self) -> Span {
+  end = @last_day.map(day => spans.of_day(day).end) else end_of_time
+  Span { start: spans.of_day(@first_day).start, end }
 }
 
 pub fn Customer.has_left(self, today: Date) -> Bool { @last_day is some(day) and day < today }

@@ -1,5 +1,6 @@
 // A report that a component failed, wholly or in part.
-import ./spans { Second }
+import ./downtime { is_out, Outage }
+import ./spans { Second, Span }
 
 pub type LostPercent = Int where 1 <= it <= 100
 
@@ -22,4 +23,22 @@ pub fn Failure.may_become(self, next: Failure) -> Bool {
     ended_at: @ended_at else next.ended_at,
     retracted_by: @retracted_by else next.retracted_by,
   }
+}
+
+// A failure that hasn't ended counts up to `open_until`.
+pub fn outages(failures: [Failure], open_until: Second) -> List<Outage> {
+  claim every component: Text, second: Int, percent: Int {
+    is_out(result, component, second, percent) == any failure in failures {
+      failure.component == component
+        and failure.retracted_by is none
+        and failure.started_at <= second < (failure.ended_at else open_until)
+        and failure.percent >= percent
+    }
+  }
+
+  failures.filter(failure => failure.retracted_by is none).map(failure => Outage {
+    component: failure.component,
+    span: Span { start: failure.started_at, end: failure.ended_at else open_until },
+    percent: failure.percent,
+  })
 }

@@ -16,6 +16,7 @@ import ./routes/plans
 import ./routes/failures
 import ./routes/monitors
 import ./routes/customers
+import ./routes/statements
 import ./state { database }
 
 fn add_routes(edit router: http.Router<Text>) {
@@ -25,6 +26,7 @@ fn add_routes(edit router: http.Router<Text>) {
   failures.add_routes(edit router)
   monitors.add_routes(edit router)
   customers.add_routes(edit router)
+  statements.add_routes(edit router)
   router.health("/healthz", () => true)
 }
 

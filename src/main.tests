@@ -34,6 +34,7 @@ fn set_up(name: Str) -> Customer {
       (engineer, "/staff/*"),
       (engineer, "/monitors/*"),
       (engineer, "/customers/*"),
+      (engineer, "/credits/*"),
       (manager, "/monitors/*"),
       (manager, "/staff/*"),
       (manager, "PUT /components/*"),

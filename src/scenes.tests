@@ -56,3 +56,13 @@ pub fn add_customer(
 pub fn amendment_json(from: Str, terms: Terms) -> Text {
   json.object().put("from", from).put("terms", terms).finish()
 }
+
+// Times are in 2027, as in "03-01T08:00".
+pub fn report_failure(client: TestClient, component: Str, from: Str, to: Str, percent: Int = 100) {
+  body = json.object()
+    .put("component", component)
+    .put("percent", percent)
+    .put("started_at", "2027-{from}:00Z")
+    .put("ended_at", "2027-{to}:00Z")
+  expect client.post("/failures", body.finish()).status() == 201
+}

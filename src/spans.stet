@@ -1,4 +1,5 @@
 // Time, which the service counts in whole seconds, in UTC.
+import time { Date, YearMonth }
 
 // The start of the year 0 and the end of the year 9999, between which every timestamp falls.
 pub const start_of_time = -62_167_219_200
@@ -22,5 +23,15 @@ pub fn Span.overlap(self, other: Span) -> Span {
   Span { start: max(@start, other.start), end: min(@end, other.end) }
 }
 
+pub fn Span.before(self, end: Second) -> Span { Span { start: @start, end: min(@end, end) } }
+
 // Drops any fraction of a second.
 pub fn second_of(moment: Moment) -> Second { moment.round_down(1s).seconds() }
+
+pub fn of_day(day: Date) -> Span {
+  Span { start: day.day_number() * 86_400, end: (day.day_number() + 1) * 86_400 }
+}
+
+pub fn of_month(month: YearMonth) -> Span {
+  Span { start: of_day(month.first_day()).start, end: of_day(month.last_day()).end }
+}

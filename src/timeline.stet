@@ -203,3 +203,14 @@ pub fn Timeline.total(self, span: Span) -> Int {
 
   total
 }
+
+// The parts of the span in which something was lost, in order.
+pub fn Timeline.periods(self, span: Span) -> List<(Span, Percent)> {
+  var periods = List<(Span, Percent)>()
+  for at, step in @steps {
+    part = span.overlap(Span { start: step.start, end: min(next_start(@steps, at + 1), span.end) })
+    if step.percent > 0 and not part.is_empty() { periods.push((part, step.percent)) }
+  }
+
+  periods
+}

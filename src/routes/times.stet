@@ -3,6 +3,9 @@ import error
 import time { Timestamp }
 import ../spans { Second }
 
+// An amount of downtime. Its units are hundredths of a second, which is what a timeline totals.
+pub type Seconds = Decimal(2)
+
 const max_clock_drift_seconds = 60
 
 pub fn second(timestamp: Timestamp) -> Second { spans.second_of(timestamp.moment()) }
