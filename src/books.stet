@@ -3,6 +3,7 @@ import time { YearMonth }
 import ./customer { Customer, NoticeHours, Terms }
 import ./downtime { Need }
 import ./failure { Failure }
+import ./maintenance { Maintenance }
 import ./spans { Span }
 import ./state { State }
 
@@ -24,7 +25,7 @@ pub fn accounts_in(state: State, month: YearMonth) -> List<Account> {
 // were served for the same span share its total too.
 pub data Cohort { needs: List<Need>, notice_hours: NoticeHours, accounts: Map<Span, List<Account>> }
 
-pub data Books { cohorts: List<Cohort>, failures: List<Failure> }
+pub data Books { cohorts: List<Cohort>, failures: List<Failure>, schedule: List<Maintenance> }
 
 pub fn Books.gather(state: State, month: YearMonth, accounts: [Account]) -> Books {
   span = spans.of_month(month)
@@ -41,7 +42,11 @@ pub fn Books.gather(state: State, month: YearMonth, accounts: [Account]) -> Book
     })
   }
 
-  Books { cohorts, failures: failures_during(state, components, span) }
+  Books {
+    cohorts,
+    failures: failures_during(state, components, span),
+    schedule: maintenance_during(state, span),
+  }
 }
 
 fn failures_during(state: State, components: Set<Text>, span: Span) -> List<Failure> {
@@ -54,4 +59,9 @@ fn failures_during(state: State, components: Set<Text>, span: Span) -> List<Fail
   }
 
   found
+}
+
+fn maintenance_during(state: State, span: Span) -> List<Maintenance> {
+  not_over = state.maintenance.all_by(it => it.end).after(span.start).values()
+  not_over.filter(job => job.window.start < span.end)
 }

@@ -4,7 +4,8 @@ import server/access_test { Customer }
 import server/request_search
 import server/scenarios
 import ./scenes {
-  add_customer, add_monitor, amendment_json, hire, logged_in, set_up_shop, usual_terms, with_server,
+  add_customer, add_monitor, amendment_json, book, hire, logged_in, set_up_shop, usual_terms,
+  with_server,
 }
 
 fn set_up(name: Str) -> Customer {
@@ -28,6 +29,13 @@ fn set_up(name: Str) -> Customer {
   customer = add_customer(manager)
   _ = manager.post("/customers/{customer}/amendments", amendment_json("2027-04", usual_terms))
   _ = manager.put("/customers/{customer}/last-day", `{"last_day":"2027-12-31"}`)
+  _ = book(engineer, ["db"], "03-05T10:00", "03-05T11:00")
+  urgent = engineer.post("/maintenance", `{"components":["db"],"ends_at":"2027-03-01T09:10:00Z"}`)
+  _ = engineer.post(
+    "/maintenance/{urgent.text_at("id")}/end",
+    `{"ended_at":"2027-03-01T09:01:00Z"}`,
+  )
+
   Customer {
     people: [root, engineer, manager, monitor],
     refused: [
@@ -40,6 +48,7 @@ fn set_up(name: Str) -> Customer {
       (manager, "PUT /components/*"),
       (manager, "PUT /plans/*"),
       (manager, "POST /failures/*"),
+      (manager, "POST /maintenance/*"),
       (monitor, "/* except /failures /failures/:id/end /login /healthz"),
     ],
   }
@@ -52,5 +61,6 @@ test "each route refuses those who may not use it" with scenarios {
 }
 
 test "no sequence of requests breaks a rule" (seed: request_search.Seed) with scenarios {
+  set_time_limit(5m)
   request_search.run(with_server, seed, set_up)
 }

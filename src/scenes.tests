@@ -1,7 +1,7 @@
 // Helpers for the tests that run the real server on a simulated network, disk and clock. Each
 // scene begins on 2027-03-01, just after 09:00 UTC.
 import json
-import server/scenarios { TestClient, anonymous, as_user }
+import server/scenarios { Reply, TestClient, anonymous, as_user }
 import ./access { Role }
 import ./customer { Terms }
 import ./main
@@ -65,4 +65,13 @@ pub fn report_failure(client: TestClient, component: Str, from: Str, to: Str, pe
     .put("started_at", "2027-{from}:00Z")
     .put("ended_at", "2027-{to}:00Z")
   expect client.post("/failures", body.finish()).status() == 201
+}
+
+// Announces maintenance, with times as in `report_failure`.
+pub fn book(engineer: TestClient, components: List<Text>, from: Str, to: Str) -> Reply {
+  body = json.object()
+    .put("components", components)
+    .put("starts_at", "2027-{from}:00Z")
+    .put("ends_at", "2027-{to}:00Z")
+  engineer.post("/maintenance", body.finish())
 }

@@ -5,6 +5,7 @@ import server/store
 import ./access
 import ./customer { Customer }
 import ./failure { Failure }
+import ./maintenance { Maintenance }
 import ./plan { Plan }
 import ./spans { end_of_time, Span, start_of_time }
 
@@ -23,12 +24,20 @@ pub FailureIndexes is store.Indexes<Text, Failure> {
   }
 }
 
+pub data MaintenanceIndexes { end: store.Index<Int> }
+
+pub MaintenanceIndexes is store.Indexes<Text, Maintenance> {
+  fn add_keys(edit self, _id: Text, job: Maintenance) { @end.add(job.work().end) }
+}
+
 // Components and plans are kept by name, and everything else by a generated id.
 pub type State {
   pub components: store.Table<Text, Component> = store.Table(),
   pub plans: store.Table<Text, Plan> = store.Table(),
   pub failures: store.Table<Text, Failure, store.InMemory, FailureIndexes> = store.Table(),
   pub customers: store.Table<Text, Customer> = store.Table(),
+  pub maintenance: store.Table<Text, Maintenance, store.InMemory, MaintenanceIndexes> =
+    store.Table(),
 }
 
 pub State is store.Tables
@@ -45,7 +54,7 @@ pub State is saved_state.Stored {
 
   fn rules(before: State, after: State, edit tx: Tx) {
     // A new table won't compile until it's listed here.
-    State { components, plans, failures, customers } = after
+    State { components, plans, failures, customers, maintenance } = after
     now = spans.second_of(tx.now)
 
     components_stay = components.all_changes(before.components, (_, _, row) => row is not none)
@@ -64,6 +73,15 @@ pub State is saved_state.Stored {
     })
 
     tx.guard_rule("a report is never erased or rewritten", reports_stay)
+
+    announcements_stand = maintenance.all_changes(before.maintenance, (_, was, row) => {
+      later = row else return false
+      earlier = was else return later.announced_at == now and later.window.start >= now
+      later == Maintenance { ..earlier, outcome: later.outcome }
+        and (later == earlier or earlier.may_become(later.outcome, now))
+    })
+
+    tx.guard_rule("an announcement is never backdated, moved or erased", announcements_stand)
 
     // An admin is let off, so that a mistake in a customer's terms can be put right. The routes
     // leave this refusal to the rule.

@@ -19,12 +19,19 @@ const acme = Customer {
   first_terms: usual_terms,
 }
 
+const upgrade = Maintenance {
+  components: ["db"],
+  window: Span { start: 900, end: 950 },
+  announced_at: 0,
+}
+
 fn sample() -> State {
   var state = State {}
   state.components.put("db", Component { description: "" })
   state.plans.put("shop", Plan([["db"]]))
   state.failures.put("f", outage)
   state.customers.put("c", acme)
+  state.maintenance.put("m", upgrade)
   state
 }
 
@@ -63,4 +70,27 @@ test "a customer keeps what they were promised" {
   later.first_day = time.date(Moment.epoch() + 24h)
   expect not is_allowed(state => state.customers.put("c", each(looser, later)))
   expect not is_allowed(state => state.customers.remove("c"))
+}
+
+test "an announcement is never backdated" {
+  (announced_at, start) = (each(now - 1, now), each(now - 1, now))
+  job = Maintenance { ..upgrade, announced_at, window: Span { start, end: now + 60 } }
+  expect is_allowed(state => state.maintenance.put("new", job))
+    == (announced_at == now and start == now)
+}
+
+test "an announcement is never moved or erased" {
+  expect is_allowed(state => state.maintenance.put("m", Maintenance {
+    ..upgrade,
+    outcome: :ended(now),
+  }))
+
+  expect not is_allowed(state => state.maintenance.remove("m"))
+  changed = each(
+    Maintenance { ..upgrade, window: Span { start: 900, end: 999 } },
+    Maintenance { ..upgrade, outcome: :ended(now + 1) },
+    Maintenance { ..upgrade, outcome: :canceled },
+  )
+
+  expect not is_allowed(state => state.maintenance.put("m", changed))
 }

@@ -85,6 +85,7 @@ pub fn Timeline.combine(self, blend: Blend, other: Timeline) -> Timeline {
 // The worst of the timelines at each second. Combining them by halves keeps it fast for a component
 // that has failed thousands of times.
 pub fn worst(lines: [Timeline]) -> Timeline {
+  claim terminates
   claim every second: Int {
     every line in lines { line.at(second) <= result.at(second) }
   }

@@ -22,3 +22,13 @@ pub fn happened(given: Timestamp?, now: Second, field: Str) -> Second {
 
   min(at, now)
 }
+
+// When something will happen, in the same way.
+pub fn upcoming(given: Timestamp?, now: Second, field: Str) -> Second {
+  at = second(given else return now)
+  if at < now - max_clock_drift_seconds {
+    fail error.with_field(error.bad_request("can't be in the past"), field)
+  }
+
+  max(at, now)
+}

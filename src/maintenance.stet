@@ -1,0 +1,88 @@
+// Announced work that takes components out of service, and how much of it is excused.
+import ./customer { NoticeHours }
+import ./downtime { is_out, Outage }
+import ./spans { Second, Span }
+
+// The work is taken to fill its window, unless an engineer says that it ended early or late.
+pub type Outcome = as_announced | ended(Second) | canceled
+
+pub data Maintenance {
+  components: List<Text>,
+  description: Text = "",
+  window: Span,
+  announced_at: Second,
+  announced_by: Text = "",
+  outcome: Outcome = :as_announced,
+}
+
+// When the components are out of service.
+pub fn Maintenance.work(self) -> Span {
+  end = match @outcome {
+    :as_announced => @window.end
+    :ended(at) => at
+    :canceled => @window.start
+  }
+
+  Span { start: @window.start, end }
+}
+
+spec fn Maintenance.is_under_way(self, second: Int) -> Bool {
+  second >= @window.start and match @outcome {
+    :as_announced => second < @window.end
+    :ended(at) => second < at
+    :canceled => false
+  }
+}
+
+spec fn Maintenance.is_excused(self, second: Int, notice_hours: Int) -> Bool {
+  @is_under_way(second)
+    and @window.covers(second)
+    and second - @announced_at >= notice_hours * 3_600
+}
+
+fn Maintenance.excused(self, notice_hours: NoticeHours) -> Span {
+  claim every second: Int { result.covers(second) == @is_excused(second, notice_hours) }
+
+  notice_served = @announced_at + notice_hours * 3_600
+  @work().overlap(Span { start: min(notice_served, @window.end), end: @window.end })
+}
+
+fn Maintenance.outages_during(self, span: Span) -> List<Outage> {
+  claim every component: Text, second: Int, percent: Int {
+    is_out(result, component, second, percent)
+      == (@components.has(component) and span.covers(second) and percent <= 100)
+  }
+
+  @components.map(component => Outage { component, span, percent: 100 })
+}
+
+pub fn outages(schedule: [Maintenance]) -> List<Outage> {
+  claim every component: Text, second: Int {
+    every percent in 1..=100 {
+      is_out(result, component, second, percent)
+        == any job in schedule { job.components.has(component) and job.is_under_way(second) }
+    }
+  }
+
+  schedule.flat_map(job => job.outages_during(job.work()))
+}
+
+// The parts of those outages that are excused, for a customer who is promised this much notice.
+pub fn excuses(schedule: [Maintenance], notice_hours: NoticeHours) -> List<Outage> {
+  claim every component: Text, second: Int {
+    is_out(result, component, second, 1) == any job in schedule {
+      job.components.has(component) and job.is_excused(second, notice_hours)
+    }
+  }
+
+  schedule.flat_map(job => job.outages_during(job.excused(notice_hours)))
+}
+
+// Work can be canceled until its window begins. After that its end can be recorded, and corrected.
+pub fn Maintenance.may_become(self, outcome: Outcome, now: Second) -> Bool {
+  match outcome {
+    :as_announced => false
+    :canceled => now < @window.start
+    :ended(at) => @outcome is not :canceled and @window.start <= at <= now
+  }
+}

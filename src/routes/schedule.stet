@@ -1,0 +1,127 @@
+// The routes by which engineers announce maintenance, and say how it turned out.
+import error
+import json { Json }
+import time { Timestamp }
+import server/http { Request, Response, SignedIn }
+import server/verbs { Verbs }
+import ../access { Engineer }
+import ../maintenance { Maintenance, Outcome }
+import ../spans { Second, Span }
+import ../state { database, Description }
+import ./components { ComponentNames }
+import ./paging { Page, PageQuery }
+import ./times
+
+const max_window_days = 31
+
+pub fn add_routes(edit router: http.Router<Text>) {
+  router.read("GET /maintenance", list)
+  router.write("POST /maintenance", announce)
+  router.write("POST /maintenance/:id/cancel", cancel)
+  router.write("POST /maintenance/:id/end", end)
+}
+
+data MaintenanceView {
+  id: Text,
+  components: List<Text>,
+  description: Text,
+  starts_at: Timestamp,
+  ends_at: Timestamp,
+  announced_at: Timestamp,
+  announced_by: Text,
+  ended_at: Timestamp?,
+  canceled: Bool,
+}
+
+MaintenanceView is Json { writes_null = true }
+
+fn view(id: Str, job: Maintenance) -> MaintenanceView {
+  MaintenanceView {
+    id,
+    components: job.components,
+    description: job.description,
+    starts_at: times.shown(job.window.start),
+    ends_at: times.shown(job.window.end),
+    announced_at: times.shown(job.announced_at),
+    announced_by: job.announced_by,
+    ended_at: if job.outcome is :ended(at) { times.shown(at) } else { none },
+    canceled: job.outcome is :canceled,
+  }
+}
+
+fn list(_: SignedIn<Text>, request: Request, query: PageQuery) -> Page<MaintenanceView> {
+  database.read(request, state => {
+    newest_first = state.maintenance.all().reversed()
+    Page.of(newest_first.page(query.from, query.limit, (id, job) => view(id, job)))
+  })
+}
+
+data Announcement is Json {
+  components: ComponentNames,
+  description: Description = "",
+  starts_at: Timestamp?,
+  ends_at: Timestamp,
+}
+
+fn Announcement.window(self, now: Second) -> Span {
+  window = Span { start: times.upcoming(@starts_at, now, "starts_at"), end: times.second(@ends_at) }
+  error.check(not window.is_empty(), "a window has to end after it starts")
+  error.check(
+    window.end - window.start <= max_window_days * 86_400,
+    "a window can last at most {max_window_days} days",
+  )
+  window
+}
+
+fn announce(by: Engineer, request: Request, new: Announcement) -> Response {
+  database.write(request, by.caller, (state, tx) => {
+    now = spans.second_of(tx.now)
+    job = Maintenance {
+      components: new.components.map(name => components.known(state, name, "components")),
+      description: new.description,
+      window: new.window(now),
+      announced_at: now,
+      announced_by: tx.user_id,
+    }
+
+    id = tx.new_id()
+    state.maintenance.insert(id, job)
+    http.json_of(201, view(id, job))
+  })
+}
+
+fn cancel(by: Engineer, request: Request, id: Str) -> Response {
+  database.write(request, by.caller, (state, tx) => {
+    now = spans.second_of(tx.now)
+    var job = error.found(state.maintenance.get(id))
+    if not job.may_become(:canceled, now) {
+      fail error.conflict("its window has begun, so end it instead", code: "begun")
+    }
+
+    job.outcome = :canceled
+    state.maintenance.put(id, job)
+    http.json_of(200, view(id, job))
+  })
+}
+
+data Ending is Json { ended_at: Timestamp? }
+
+// This records what happened, so it's accepted whatever it costs.
+fn end(by: Engineer, request: Request, id: Str, ending: Ending) -> Response {
+  database.write(request, by.caller, (state, tx) => {
+    now = spans.second_of(tx.now)
+    var job = error.found(state.maintenance.get(id))
+    if job.outcome is :ended(_) and ending.ended_at is none {
+      fail error.conflict("it has already ended, so send ended_at to correct that", code: "ended")
+    }
+
+    outcome = Outcome.ended(times.happened(ending.ended_at, now, "ended_at"))
+    if not job.may_become(outcome, now) {
+      fail error.conflict("it was canceled, or hadn't begun by then", code: "not_begun")
+    }
+
+    job.outcome = outcome
+    state.maintenance.put(id, job)
+    http.json_of(200, view(id, job))
+  })
+}
