@@ -8,13 +8,13 @@ import ./spans { Span }
 import ./state { State }
 
 // One customer in one month. `served` is the part of the month that they were a customer for.
-pub data Account { id: Text, name: Text, terms: Terms, served: Span }
+pub data Account { id: Text, name: Text, month: YearMonth, terms: Terms, served: Span }
 
 // Returns none if they weren't a customer in that month.
 pub fn account_in(month: YearMonth, id: Str, customer: Customer) -> Account? {
   served = customer.served().overlap(spans.of_month(month))
   if served.is_empty() { return none }
-  Account { id, name: customer.name, terms: customer.terms_in(month), served }
+  Account { id, name: customer.name, month, terms: customer.terms_in(month), served }
 }
 
 pub fn accounts_in(state: State, month: YearMonth) -> List<Account> {

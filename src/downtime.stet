@@ -8,6 +8,10 @@ pub data Outage { component: Text, span: Span, percent: Percent }
 // Something that a plan needs for a time. Any one working member is enough.
 pub data Need { any_of: List<Text>, during: Span }
 
+pub fn Need.has_any(self, components: Set<Text>) -> Bool {
+  @any_of.any(member => components.has(member))
+}
+
 // Whether one of the outages takes at least this percentage of the component at this second.
 pub spec fn is_out(outages: [Outage], component: Text, second: Int, percent: Int) -> Bool {
   any outage in outages {

@@ -30,7 +30,12 @@ fn set_up(name: Str) -> Customer {
   _ = manager.post("/customers/{customer}/amendments", amendment_json("2027-04", usual_terms))
   _ = manager.put("/customers/{customer}/last-day", `{"last_day":"2027-12-31"}`)
   _ = book(engineer, ["db"], "03-05T10:00", "03-05T11:00")
-  urgent = engineer.post("/maintenance", `{"components":["db"],"ends_at":"2027-03-01T09:10:00Z"}`)
+
+  // No plan needs this component, so the work fits whatever customers the test has made up.
+  urgent = engineer.post(
+    "/maintenance",
+    `{"components":["NAME"],"ends_at":"2027-03-01T09:10:00Z"}`.replace("NAME", name),
+  )
   _ = engineer.post(
     "/maintenance/{urgent.text_at("id")}/end",
     `{"ended_at":"2027-03-01T09:01:00Z"}`,

@@ -35,3 +35,9 @@ pub fn of_day(day: Date) -> Span {
 pub fn of_month(month: YearMonth) -> Span {
   Span { start: of_day(month.first_day()).start, end: of_day(month.last_day()).end }
 }
+
+pub fn months_of(span: Span) -> List<YearMonth> {
+  if span.is_empty() { [] } else { month_of(span.start).through(month_of(span.end - 1)) }
+}
+
+fn month_of(second: Second) -> YearMonth { time.date(Moment.from_seconds(second)).year_month() }

@@ -97,6 +97,8 @@ pub fn worst(lines: [Timeline]) -> Timeline {
   if lines.is_empty() { return Timeline() }
   if lines.size == 1 { return lines[0] }
   half = lines.size / 2
+
+  // allow(deep-input): each level halves the list.
   worst(lines[..half]).combine(:worse, worst(lines[half..]))
 }
 

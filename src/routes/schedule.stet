@@ -1,18 +1,21 @@
 // The routes by which engineers announce maintenance, and say how it turned out.
 import error
 import json { Json }
-import time { Timestamp }
+import time { Timestamp, YearMonth }
 import server/http { Request, Response, SignedIn }
 import server/verbs { Verbs }
 import ../access { Engineer }
+import ../budget { Overspend }
+import ../credit
 import ../maintenance { Maintenance, Outcome }
 import ../spans { Second, Span }
 import ../state { database, Description }
 import ./components { ComponentNames }
 import ./paging { Page, PageQuery }
-import ./times
+import ./times { Seconds }
 
 const max_window_days = 31
+const max_overspends_shown = 100
 
 pub fn add_routes(edit router: http.Router<Text>) {
   router.read("GET /maintenance", list)
@@ -84,6 +87,9 @@ fn announce(by: Engineer, request: Request, new: Announcement) -> Response {
       announced_by: tx.user_id,
     }
 
+    overspends = budget.overspends(state, :announcing, job, now)
+    if not overspends.is_empty() { return refusal(overspends) }
+
     id = tx.new_id()
     state.maintenance.insert(id, job)
     http.json_of(201, view(id, job))
@@ -93,15 +99,54 @@ fn announce(by: Engineer, request: Request, new: Announcement) -> Response {
 fn cancel(by: Engineer, request: Request, id: Str) -> Response {
   database.write(request, by.caller, (state, tx) => {
     now = spans.second_of(tx.now)
-    var job = error.found(state.maintenance.get(id))
-    if not job.may_become(:canceled, now) {
+    booked = error.found(state.maintenance.get(id))
+    if not booked.may_become(:canceled, now) {
       fail error.conflict("its window has begun, so end it instead", code: "begun")
     }
 
-    job.outcome = :canceled
+    job = Maintenance { ..booked, outcome: :canceled }
     state.maintenance.put(id, job)
-    http.json_of(200, view(id, job))
+
+    // A refusal discards the edit.
+    overspends = budget.overspends(state, :canceling, booked, now)
+    if overspends.is_empty() { http.json_of(200, view(id, job)) } else { refusal(overspends) }
   })
+}
+
+// Engineers see this, so it has no fees or credits.
+data OverspendView {
+  customer: Text,
+  name: Text,
+  plan: Text,
+  month: YearMonth,
+  allowance_minutes: Int,
+  notice_hours: Int,
+  forecast_seconds: Seconds,
+}
+
+data Refusal is Json { error: Text, message: Text, count: Int, overspent: List<OverspendView> }
+
+fn refusal(take overspends: List<Overspend>) -> Response {
+  overspends.sort_by_int(over => credit.allowance(over.account.terms) - over.forecast)
+  worst = overspends.first_items(max_overspends_shown)
+    .map((Overspend { account, forecast }) => OverspendView {
+      customer: account.id,
+      name: account.name,
+      plan: account.terms.plan,
+      month: account.month,
+      allowance_minutes: account.terms.allowance_minutes,
+      notice_hours: account.terms.notice_hours,
+      forecast_seconds: Seconds.units(forecast),
+    })
+
+  body = Refusal {
+    error: "over_allowance",
+    message: "this would overspend a customer's downtime allowance",
+    count: overspends.size,
+    overspent: worst,
+  }
+
+  http.json(409, json.encode(body))
 }
 
 data Ending is Json { ended_at: Timestamp? }
