@@ -1,6 +1,8 @@
+import random
 import tasks
 import server/scenarios
 import ./customer { Terms }
+import ./model { Month }
 import ./scenes { add_customer, book, report_failure, set_up_shop, usual_terms, with_server }
 
 test "late maintenance may use up the allowance, but no more" with scenarios {
@@ -98,4 +100,34 @@ test "engineers who book at once can't both spend the same allowance" with scena
 
     expect statuses.sorted() == [201, 409, 409]
   })
+}
+
+test "refusals agree with the model" (seed: u64) {
+  var rng = random.new(seed)
+  var world = model.some_world(edit rng)
+
+  // The model doesn't forecast open failures, which a scene above covers.
+  for edit report in world.reports { report.end = report.end else world.now }
+
+  job = model.some_job(edit rng, world.now)
+  booked = model.World { ..world, jobs: world.jobs + [job] }
+  for change in Change.all {
+    (from, to) = if change is :announcing { (world, booked) } else { (booked, world) }
+    var expected = List<(Text, Int, Int)>()
+    for at, client in world.clients {
+      for month in Month.all {
+        before = from.downtime(client, month, month.end_hour, with_excuses: true)
+        after = to.downtime(client, month, month.end_hour, with_excuses: true)
+        if after > before and after > client.allowance * 60_00 {
+          expected.push(("{at}", month.number, after))
+        }
+      }
+    }
+
+    actual = overspends(world.stored(), change, job.stored(), model.second_at(world.now))
+    expect actual
+        .map(over => (over.account.id, Int(over.account.month.month), over.forecast))
+        .sorted()
+      == expected
+  }
 }

@@ -1,4 +1,6 @@
+import random
 import server/scenarios { power_loss, start, wait }
+import ../model { Month }
 import ../scenes {
   add_customer, amendment_json, report_failure, set_up_shop, usual_terms, with_server,
 }
@@ -63,4 +65,35 @@ test "adding a partner doesn't undo an earlier charge" with scenarios {
     expect root.put("/plans/shop", `{"needs":[["db","web-1"]]}`).status() == 200
     expect root.get("/credits/2027-03").json_at("total") == "15.00"
   })
+}
+
+test "statements and credits agree with the model" (seed: u64) {
+  var rng = random.new(seed)
+  world = model.some_world(edit rng)
+  (state, now) = (world.stored(), model.second_at(world.now))
+  for month in Month.all {
+    var total = 0
+    listed = credits(state, month.year_month(), now)
+    for at, client in world.clients {
+      found = statement(state, "{at}", month.year_month(), now)
+      expect (found is none) == (client.first_hour >= month.end_hour)
+      actual = found else continue
+      affected = world.downtime(client, month, world.now, with_excuses: false)
+      charged = world.downtime(client, month, world.now, with_excuses: true)
+      expect actual.affected_seconds.units == affected and sum_of(actual.affected) == affected
+      expect actual.charged_seconds.units == charged and sum_of(actual.charged) == charged
+
+      cents = 100 * (charged.ceil_div(60_00) - client.allowance).clamp(0, 500)
+      expect actual.credit.units == cents
+      expect listed.items.filter(item => item.customer == "{at}").sum(item => item.credit.units)
+        == cents
+      total += cents
+    }
+
+    expect listed.total.units == total
+  }
+}
+
+fn sum_of(parts: [Period]) -> Int {
+  parts.sum(part => (part.end.moment() - part.start.moment()).seconds() * part.percent)
 }
