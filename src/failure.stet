@@ -25,15 +25,25 @@ pub fn Failure.may_become(self, next: Failure) -> Bool {
   }
 }
 
+// Whether the report takes at least this percentage of the component at this second.
+pub spec fn Failure.takes(
+  self,
+  component: Text,
+  second: Int,
+  percent: Int,
+  open_until: Int,
+) -> Bool {
+  @component == component
+    and @retracted_by is none
+    and @started_at <= second < (@ended_at else open_until)
+    and @percent >= percent
+}
+
 // A failure that hasn't ended counts up to `open_until`.
 pub fn outages(failures: [Failure], open_until: Second) -> List<Outage> {
   claim every component: Text, second: Int, percent: Int {
-    is_out(result, component, second, percent) == any failure in failures {
-      failure.component == component
-        and failure.retracted_by is none
-        and failure.started_at <= second < (failure.ended_at else open_until)
-        and failure.percent >= percent
-    }
+    is_out(result, component, second, percent)
+      == any failure in failures { failure.takes(component, second, percent, open_until) }
   }
 
   failures.filter(failure => failure.retracted_by is none).map(failure => Outage {

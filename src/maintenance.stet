@@ -26,7 +26,7 @@ pub fn Maintenance.work(self) -> Span {
   Span { start: @window.start, end }
 }
 
-spec fn Maintenance.is_under_way(self, second: Int) -> Bool {
+pub spec fn Maintenance.is_under_way(self, second: Int) -> Bool {
   second >= @window.start and match @outcome {
     :as_announced => second < @window.end
     :ended(at) => second < at
@@ -34,7 +34,7 @@ spec fn Maintenance.is_under_way(self, second: Int) -> Bool {
   }
 }
 
-spec fn Maintenance.is_excused(self, second: Int, notice_hours: Int) -> Bool {
+pub spec fn Maintenance.is_excused(self, second: Int, notice_hours: Int) -> Bool {
   @is_under_way(second)
     and @window.covers(second)
     and second - @announced_at >= notice_hours * 3_600
