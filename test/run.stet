@@ -1,7 +1,11 @@
-// Runs the built server, for what a simulation can't show: real sockets, files and speed.
+// Runs the built server, for what a simulation can't show: real sockets, files and speed. It
+// loads a large company, in which every plan needs a network that keeps flapping.
+import error
 import exec
 import json { Json }
 import settings
+import tasks
+import time
 import web
 
 data Login is Json { name: Text, password: Text }
@@ -35,9 +39,121 @@ fn log_in() -> web.Client {
   api
 }
 
+const component_count = 1_000
+const plan_count = 100
+const customer_count = 10_000
+const failures_per_month = 20_000
+
+fn send(api: web.Client, method: Str, path: Url, body: Text) -> web.Response {
+  api.request(path, web.Request { method, body: :bytes("application/json", body.bytes) })
+}
+
+fn send_many(count: Int, send_one: concurrent fn(Int) -> web.Response fails error.Error) {
+  tasks.each_index(count, max_tasks: 64, number => { _ = send_one(number) })
+}
+
+fn component(number: Int) -> Text { "c{number % component_count}" }
+
+// The first plan has the most groups allowed, and nearly fills a request.
+fn groups_of(plan: Int) -> List<List<Text>> {
+  (count, size) = if plan == 0 { (199, 44) } else { (10, 2) }
+  var groups = List.filled_by(
+    count,
+    group => List.filled_by(size, at => component((plan * count + group) * size + at)),
+  )
+  groups.push(["network"])
+  groups
+}
+
+fn add_company(api: web.Client) {
+  _ = send(api, "PUT", "/components/network", `{}`)
+  send_many(component_count, number => send(api, "PUT", "/components/{component(number)}", `{}`))
+  send_many(
+    plan_count,
+    plan => send(
+      api,
+      "PUT",
+      "/plans/p{plan}",
+      json.object().put("needs", groups_of(plan)).finish(),
+    ),
+  )
+  send_many(customer_count, number => {
+    terms = json.object()
+      .put("plan", "p{number % plan_count}")
+      .put("allowance_minutes", 30)
+      .put("notice_hours", 24 * (1 + number % 3))
+      .put("monthly_fee", 100)
+      .put("credit_per_minute", 1)
+    customer = json.object().put("name", "Customer {number}").put("first_day", "2020-01-01")
+    send(api, "POST", "/customers", customer.object("terms", terms).finish())
+  })
+}
+
+// Each failure lasts a second, and none overlap, so only the network's tenth of them are charged.
+fn add_failures(api: web.Client, first: Moment) {
+  send_many(failures_per_month, number => {
+    started_at = first + 2s * number
+    report = json.object()
+      .put("component", if number % 10 == 0 { "network" } else { component(number) })
+      .put("started_at", started_at)
+      .put("ended_at", started_at + 1s)
+    send(api, "POST", "/failures", report.finish())
+  })
+}
+
+// The longest window, for the most components, and it touches every customer.
+fn largest_maintenance(starts_at: Moment) -> Text {
+  json.object()
+    .put("components", List.filled_by(199, component) + ["network"])
+    .put("description", "a".repeat(1_000))
+    .put("starts_at", starts_at)
+    .put("ends_at", starts_at + 24h * 31)
+    .finish()
+}
+
+fn timed<T: Owned, E>(label: Str, work: fn() -> T fails E) -> T fails E {
+  began = Clock.monotonic()
+  answer = work()
+  Console.print("{label}: {(Clock.monotonic() - began).ms()} ms")
+  answer
+}
+
+type Hundredths = Decimal(2)
+data Owed { customer: Text }
+data Credits is Json { total: Hundredths, items: List<Owed> }
+data Statement is Json { charged_seconds: Hundredths }
+
 fn main() {
-  server = start()
+  var server = start()
   api = log_in()
-  _ = api.request("/components/db", web.Request { method: "PUT", body: :json(`{}`) })
+  now = Clock.now()
+  past_month = time.date(now - 24h * 62).year_month()
+  add_company(api)
+  add_failures(api, past_month.first_day().start_of_day())
+  add_failures(api, now - 12h)
+
+  _ = timed("accepting", () => send(api, "POST", "/maintenance", largest_maintenance(now + 100h)))
+  late = largest_maintenance(now + 1h)
+  answer = timed("refusing", () => {
+    api.send("/maintenance", web.Request {
+      method: "POST",
+      body: :bytes("application/json", late.bytes),
+    })
+  })
+
+  if answer is not :response(web.Response { status: 409, .. }) {
+    panic("late maintenance wasn't refused")
+  }
+
+  _ = exec.stop(server, :kill, 0s)
+  server = start()
+
+  // 2,000 seconds are into the fourth minute past the allowance.
+  owed = timed("credits", () => api.get_json<Credits>("/credits/{past_month}"))
+  if owed.total.units != 4_00 * customer_count { panic("the credits are wrong") }
+  path: Url = "/customers/{owed.items[0].customer}/statements/{past_month}"
+  statement = timed("statement", () => api.get_json<Statement>(path))
+  if statement.charged_seconds != 2_000 { panic("the statement is wrong") }
+
   if exec.stop(server, :term, 10s) is not :exited(0) { panic("the server didn't stop cleanly") }
 }

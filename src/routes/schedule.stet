@@ -19,9 +19,14 @@ const max_overspends_shown = 100
 
 pub fn add_routes(edit router: http.Router<Text>) {
   router.read("GET /maintenance", list)
-  router.write("POST /maintenance", announce)
-  router.write("POST /maintenance/:id/cancel", cancel)
   router.write("POST /maintenance/:id/end", end)
+
+  // These forecast inside their change, so that two bookings can't spend the same allowance. That
+  // takes about 0.2 s for the company in test/run.stet, and the limit leaves room for a larger one.
+  router.with(http.Options { cpu: 10s }, group => {
+    group.write("POST /maintenance", announce)
+    group.write("POST /maintenance/:id/cancel", cancel)
+  })
 }
 
 data MaintenanceView {
