@@ -19,3 +19,21 @@ SPEC.md leaves these open. Each has the answer that the service gives today.
 5. New maintenance is refused if it would overspend anyone's allowance.
 6. A customer is owed a credit only if their allowance is overspent, and never more than their fee.
 7. The past isn't quietly rewritten: no announcement is backdated, no report is erased, and a new plan or new terms don't reach back.
+
+## Other rules
+
+- Months and days are in UTC. Time is counted in whole seconds, and a fraction in a timestamp is dropped. Downtime isn't rounded until the credit is worked out.
+- A client's clock may be a minute off. A report up to a minute ahead, or a window that starts up to a minute ago, is taken as now. Further than that is refused.
+- A failure that's still open is charged up to now. A statement counts only the time that has passed, and its remaining seconds go below zero when the allowance is overspent.
+- Maintenance is announced when the service accepts it. Telling the customers is someone else's job.
+- Maintenance takes its components wholly out of service for its window, whether or not a monitor notices. An overrun counts once a monitor reports it or an engineer records the real end. After an early end, the rest of the window excuses nothing.
+- The real end of maintenance is accepted whatever it costs, and can be corrected.
+- A change to the schedule is judged by each month's downtime so far plus all the maintenance that's booked. One that adds nothing to a customer's downtime is accepted even if they're already over.
+- While a redundant partner has an open failure, new maintenance has to fit both if that failure ends now and if it never does.
+- Canceling is refused if it would overspend an allowance, which happens when late work was booked inside an excused window. Cancel the late work first.
+- A change to a plan or a customer isn't refused because of maintenance that's already booked.
+- A plan's first description holds for all of the past, and each later one holds from when it's sent.
+- New terms begin with a future month, and a last day can't be set in the past or moved once it has passed. An admin may do these anyway, to correct a mistake, and earlier terms stay on record. A first day can't be changed.
+- A customer who's served for part of a month has that month's whole allowance, and their credit is capped by the whole fee. All money is in one currency, with two decimal places.
+- Components, plans and customers are never removed. Admins are added by the server's settings, and can't be removed.
+- Names are 1 to 64 of a-z, 0-9, `-`, `_` and `.`, and don't begin with a dot. A request may have 64 KiB, a plan 200 groups, a group or an announcement 200 components, and a window 31 days.

@@ -1,3 +1,72 @@
 # Downtime Budget Keeper
 
-An HTTP service that charges outages against each customer's promised availability. SPEC.md says what it's for, and NOTES.md has its rules.
+An HTTP service that charges outages against each customer's promised availability. Engineers say which components each plan needs, monitors report failures, and account managers get the credits owed. Maintenance that would overspend an allowance is refused. NOTES.md has the rules, and the choices that were made where SPEC.md is silent.
+
+## Running it
+
+    stet build
+    ADMIN_NAME=root ADMIN_PASSWORD='choose a long password' tmp/main
+
+It listens on `HOST` and `PORT` (127.0.0.1:8080), and saves its data in the folder `DATA` (data/). In another shell:
+
+```sh
+api() { curl -s -X "$1" "127.0.0.1:8080$2" -H "Authorization: Bearer $TOKEN" ${3:+--json "$3"}; echo; }
+TOKEN=$(curl -s 127.0.0.1:8080/login --json '{"name":"root","password":"choose a long password"}' |
+  sed 's/.*"token":"\([^"]*\)".*/\1/')
+
+# The plan needs db, and either web server.
+for name in web-1 web-2 db; do api PUT /components/$name '{}'; done
+api PUT /plans/shop '{"needs":[["web-1","web-2"],["db"]]}'
+api POST /customers '{"name":"Acme","first_day":"2025-01-01","terms":{"plan":"shop",
+  "allowance_minutes":30,"notice_hours":48,"monthly_fee":100,"credit_per_minute":1.50}}'
+
+# web-2 covers the first failure. The second is 10 minutes too long, so Acme is owed 15.00.
+api POST /failures '{"component":"web-1","started_at":"2025-06-10T08:00:00Z","ended_at":"2025-06-10T12:00:00Z"}'
+api POST /failures '{"component":"db","started_at":"2025-06-10T10:00:00Z","ended_at":"2025-06-10T10:40:00Z"}'
+api GET /credits/2025-06
+
+# Three hours without notice are refused. This uses GNU date.
+api POST /maintenance '{"components":["db"],"ends_at":"'$(date -u -d '+3 hours' +%FT%TZ)'"}'
+```
+
+## Routes
+
+Bodies are JSON, and `?` marks an optional field. Times are RFC 3339. An admin may use every route.
+
+| Route | Who | Body or reply |
+|-|-|-|
+| `POST /login` | anyone | `name`, `password`. Returns a bearer `token` |
+| `POST /logout`, `POST /password` | staff | The second takes `old_password`, `new_password` |
+| `POST /staff`, `GET /staff`, `DELETE /staff/:id` | admin | `name`, `password`, `role` (`engineer` or `account_manager`) |
+| `POST /monitors`, `GET /monitors`, `DELETE /monitors/:id` | admin | `label`, and your `password` if you logged in over ten minutes ago. Returns a bearer `key`, once |
+| `GET /components`, `/plans`, `/plans/:name`, `/maintenance` | staff | |
+| `PUT /components/:name` | engineer | `description?` |
+| `PUT /plans/:name` | engineer | `needs`: groups of components. The plan needs one working member of each |
+| `GET /failures` | monitor, staff | Filter with `?component=db` and `?only_open=true` |
+| `POST /failures` | monitor, engineer | `component`, `percent?` lost (100), `started_at?` (now), `ended_at?` (still open) |
+| `POST /failures/:id/end` | monitor, engineer | `ended_at?` (now) |
+| `POST /failures/:id/retract` | engineer | Marks a false alarm |
+| `POST /maintenance` | engineer | `components`, `starts_at?` (now), `ends_at`, `description?` |
+| `POST /maintenance/:id/cancel` | engineer | Only before its window |
+| `POST /maintenance/:id/end` | engineer | `ended_at?` (now), for work that ended early or late |
+| `POST /customers`, `GET /customers`, `/customers/:id` | account manager | `name`, `first_day?` (today), `terms` as above |
+| `POST /customers/:id/amendments` | account manager | `from`, a month such as `2027-04`, and `terms` |
+| `PUT /customers/:id/last-day` | account manager | `last_day`, or null to stay |
+| `GET /customers/:id/statements/:month` | account manager | The seconds affected, excused, charged and remaining, the credit, and when the customer was affected and charged |
+| `GET /credits/:month` | account manager | Everyone who's owed a credit, largest first, and the `total` |
+
+A list is `{"items": […], "next": …}`. Pass `next` back as `?from=`, and `?limit=` for up to 200 at a time. Monitors and credits come whole. An error is `{"error": code, "message": …}`. A 409 `over_allowance` also has the `count` of allowances that would be overspent, and the worst 100 in `overspent`. Send an `Idempotency-Key` header with a write that you may retry. Monitors should, since a duplicate report stays open until it too is ended.
+
+## What's proved, and what's only tested
+
+Proved, for any failures, maintenance and groups that the calculation is given:
+
+- A second is charged exactly as much as its worst unexcused group lost. So overlapping failures never add up, a working partner makes a failure free, and no unexcused outage is missed (src/reckoning.stet).
+- Maintenance is excused just while it's under way, inside its window, and past the customer's notice (src/maintenance.stet).
+- A total counts each second once (src/timeline.stet).
+- Given the forecasts before and after a change, an overspend is found exactly when the change adds to someone's downtime and leaves them over their allowance (src/budget.stet).
+- A credit is the rate for each minute begun past the allowance, and is never negative or more than the fee (src/credit.stet).
+
+Checked on every write, by the rules in src/state.stet: no announcement is backdated, no report is erased, a plan keeps its past, and only an admin changes a customer's past terms or dates.
+
+Only tested: finding the right reports, groups, terms and customers for a month, choosing what to forecast, turning an overspend into a refusal, the replies, who may use each route, simultaneous bookings, and surviving crashes. Statements, credits and refusals are compared with a plain model in src/model.tests. test/run.stet runs the built server with 10,000 customers and 20,000 failures a month.
