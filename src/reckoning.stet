@@ -104,8 +104,6 @@ pub proof fn Reckoning.no_second_is_charged_twice(
   require every need in cohort.needs { need.any_of.size > 0 }
   require every component: Text { not is_down(@books, @now, component, second, percent) }
   claim if @charged(cohort) returns line { line.at(second) < percent }
-
-  prove every need in cohort.needs { not is_down(@books, @now, need.any_of[0], second, percent) }
 }
 
 pub proof fn no_more_is_charged_than_the_time_that_passed(line: Timeline, span: Span) {

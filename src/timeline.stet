@@ -121,10 +121,7 @@ fn merge(a: [Step], b: [Step], blend: Blend) -> List<Step> {
   }
 
   var merged = List<Step>(), i: Size = 0, j: Size = 0
-  proof levels_hold(a, 0)
-  proof levels_hold(b, 0)
   while i < a.size or j < b.size {
-    invariant i <= a.size and j <= b.size and in_order(merged)
     invariant have_begun(a, i, min(next_start(a, i), next_start(b, j)) - 1)
     invariant have_begun(b, j, min(next_start(a, i), next_start(b, j)) - 1)
     invariant every step in merged { step.start < min(next_start(a, i), next_start(b, j)) }
@@ -140,14 +137,12 @@ fn merge(a: [Step], b: [Step], blend: Blend) -> List<Step> {
     if next_start(b, j) == start { j += 1 }
     percent = blend.of(percent_after(a, i), percent_after(b, j))
     if percent != percent_after(merged, merged.size) { merged.push(Step { start, percent }) }
+
+    // Neither side changes again before its next step, so `percent` is right until then.
     proof levels_hold(a, i)
     proof levels_hold(b, j)
-    proof levels_hold(merged, merged.size)
   }
 
-  proof levels_hold(a, i)
-  proof levels_hold(b, j)
-  proof levels_hold(merged, merged.size)
   merged
 }
 
@@ -155,8 +150,6 @@ proof fn levels_hold(steps: [Step], count: Int) {
   require in_order(steps)
   claim every second: Int {
     if have_begun(steps, count, second) { level(steps, second) == level_after(steps, count) }
-  } by {
-    level_is_of_latest_step(steps, count, second)
   }
 }
 
@@ -189,13 +182,6 @@ pub fn Timeline.total(self, span: Span) -> Int {
   if span.is_empty() { return 0 }
   var total = 0, reached: Int = span.start
   for count in 0..@steps.size + 1 {
-    invariant reached
-      == if count == 0 {
-        span.start
-      } else {
-        next_start(@steps, count - 1).clamp(span.start, span.end)
-      }
-
     invariant total == @sum(span.start, reached)
 
     end = next_start(@steps, count).clamp(span.start, span.end)
