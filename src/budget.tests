@@ -2,7 +2,7 @@ import random
 import tasks
 import server/scenarios
 import ./customer { Terms }
-import ./model { Month }
+import ./model
 import ./scenes { add_customer, book, report_failure, set_up_shop, usual_terms, with_server }
 
 test "late maintenance may use up the allowance, but no more" with scenarios {
@@ -109,25 +109,22 @@ test "refusals agree with the model" (seed: u64) {
   // The model doesn't forecast open failures, which a scene above covers.
   for edit report in world.reports { report.end = report.end else world.now }
 
-  job = model.some_job(edit rng, world.now)
+  job = world.some_new_job(edit rng)
   booked = model.World { ..world, jobs: world.jobs + [job] }
   for change in Change.all {
     (from, to) = if change is :announcing { (world, booked) } else { (booked, world) }
-    var expected = List<(Text, Int, Int)>()
+    var expected = List<(Text, YearMonth, Int)>()
     for at, client in world.clients {
-      for month in Month.all {
-        before = from.downtime(client, month, month.end_hour, with_excuses: true)
-        after = to.downtime(client, month, month.end_hour, with_excuses: true)
-        if after > before and after > client.allowance * 60_00 {
-          expected.push(("{at}", month.number, after))
+      for month in world.months {
+        (before, after) = (from.forecast(client, month), to.forecast(client, month))
+        if after > before and after > client.deal(month).allowance * 60_00 {
+          expected.push(("{at}", month.name, after))
         }
       }
     }
 
-    actual = overspends(world.stored(), change, job.stored(), model.second_at(world.now))
-    expect actual
-        .map(over => (over.account.id, Int(over.account.month.month), over.forecast))
-        .sorted()
+    actual = overspends(world.stored(), change, job.stored(), world.now)
+    expect actual.map(over => (over.account.id, over.account.month, over.forecast)).sorted()
       == expected
   }
 }

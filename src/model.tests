@@ -1,143 +1,279 @@
-// A slow, plain model of the rules in NOTES.md, which judges one hour at a time and calls none of
-// the service's code. Hours count from the start of 2027-02-28, so March begins at hour 24.
+// A slow, plain model of the rules in NOTES.md, which calls none of the service's code. Times are
+// seconds since 1970. A world is set around the turn of a month, and most of its times are at or
+// next to a midnight, so that a slip of one second at any edge changes an answer.
 import random
 import time { Date, YearMonth }
-import ./customer { Customer, Terms }
+import ./customer { Amendment, Customer, Money, Terms }
 import ./failure { Failure }
 import ./maintenance { Maintenance }
 import ./plan { Plan }
-import ./spans { Second, Span }
+import ./spans { Span }
 import ./state { State }
 
+const day = 86_400
+
+pub data Month { name: YearMonth, start: Int, end: Int }
 pub data Report { component: Text, percent: Int, start: Int, end: Int?, is_false: Bool }
 pub data Job { components: List<Text>, announced: Int, start: Int, end: Int, really_ends: Int }
-data Layout { first: List<List<Text>>, later: List<List<Text>>, changed: Int }
-pub data Client { plan: Size, notice: Int, allowance: Int, first_hour: Int }
+data Layout { groups: List<List<Text>>, from: Int }
 
+// `fee` and `rate` are in cents.
+pub data Deal { from: Month, plan: Size, notice: Int, allowance: Int, fee: Int, rate: Int }
+
+// They're served from the midnight `joins` to the midnight `leaves`. Deals are in the order that
+// they were made, and the first one's `from` is ignored.
+pub data Client { joins: Int, leaves: Int?, deals: List<Deal> }
+
+// Each plan is a list of layouts, in the order that they were sent.
 pub data World {
+  months: List<Month>,
   now: Int,
   reports: List<Report>,
   jobs: List<Job>,
-  plans: List<Layout>,
+  plans: List<List<Layout>>,
   clients: List<Client>,
 }
 
-pub table Month | number: Int | first_hour: Int | end_hour: Int {
-  february      | 2           | 0               | 24
-  march         | 3           | 24              | 60
-}
-
-// There are few, so that outages often meet.
-const components: List<Text> = ["a", "b", "c", "d"]
-
-fn some_components(edit rng: random.Rng) -> List<Text> {
-  List.filled_by(1 + rng.below(2), _ => components[rng.below(4)])
-}
-
-fn some_groups(edit rng: random.Rng) -> List<List<Text>> {
-  List.filled_by(1 + rng.below(3), _ => some_components(edit rng))
-}
-
-pub fn some_job(edit rng: random.Rng, announced: Int) -> Job {
-  start = announced + rng.below(5)
-  end = start + 1 + rng.below(6)
-  Job { components: some_components(edit rng), announced, start, end, really_ends: end }
-}
-
-pub fn some_world(edit rng: random.Rng) -> World {
-  now = 16 + rng.below(20)
-  reports = List.filled_by(rng.below(10), _ => {
-    start = rng.below(now)
-    Report {
-      component: components[rng.below(4)],
-      percent: [1, 30, 100, 100][rng.below(4)],
-      start,
-      end: if rng.below(4) == 0 { none } else { min(start + rng.below(8), now) },
-      is_false: rng.below(8) == 0,
-    }
-  })
-
-  var jobs = List.filled_by(rng.below(8), _ => some_job(edit rng, rng.below(now)))
-  for edit job in jobs {
-    if rng.below(2) == 0 { job.really_ends = job.start + rng.below(9) }
+pub fn Client.deal(self, month: Month) -> Deal {
+  var found = @deals[0]
+  for deal in @deals {
+    if deal.from.start <= month.start { found = deal }
   }
 
-  plans = List.filled_by(2, _ => Layout {
-    first: some_groups(edit rng),
-    later: some_groups(edit rng),
-    changed: rng.below(now),
-  })
-
-  clients = List.filled_by(5, _ => Client {
-    plan: rng.below(2),
-    notice: 3 * rng.below(3),
-    allowance: 60 * rng.below(10),
-    first_hour: 24 * rng.below(2),
-  })
-
-  World { now, reports, jobs, plans, clients }
+  found
 }
 
-fn World.groups(self, client: Client, hour: Int) -> List<List<Text>> {
-  plan = @plans[client.plan]
-  if hour < client.first_hour { [] } else if hour < plan.changed { plan.first } else { plan.later }
+pub fn Client.is_served_in(self, month: Month) -> Bool {
+  @joins < month.end and month.start < (@leaves else month.end)
 }
 
-fn World.jobs_on(self, component: Str, hour: Int) -> List<Job> {
-  @jobs.filter(job => job.components.has(component) and job.start <= hour < job.really_ends)
+fn World.groups(self, plan: Size, second: Int) -> List<List<Text>> {
+  var found = @plans[plan][0]
+  for layout in @plans[plan] {
+    if layout.from <= second { found = layout }
+  }
+
+  found.groups
 }
 
-fn World.loss(self, component: Str, hour: Int) -> Int {
-  if not @jobs_on(component, hour).is_empty() { return 100 }
+fn Job.takes(self, component: Str, second: Int) -> Bool {
+  @start <= second < @really_ends and @components.has(component)
+}
+
+fn World.loss(self, component: Str, second: Int) -> Int {
+  if @jobs.any(job => job.takes(component, second)) { return 100 }
   var worst = 0
   for report in @reports {
     if report.is_false or report.component != component { continue }
-    if report.start <= hour < (report.end else @now) { worst = max(worst, report.percent) }
+    if report.start <= second < (report.end else @now) { worst = max(worst, report.percent) }
   }
 
   worst
 }
 
-// In hundredths of a second.
-pub fn World.downtime(self, client: Client, month: Month, until: Int, with_excuses: Bool) -> Int {
-  var total = 0
-  for hour in month.first_hour..min(month.end_hour, until) {
-    var worst = 0
-    for group in @groups(client, hour) {
-      is_excused = group.all(
-        member => @jobs_on(member, hour).any(job => job.announced + client.notice <= hour < job.end)
-      )
-      if with_excuses and is_excused { continue }
-      best = group.map(member => @loss(member, hour)).min() else panic("a group has members")
-      worst = max(worst, best)
-    }
+pub type Measure = affected | charged
 
-    total += worst * 3_600
+fn World.percent_at(self, client: Client, deal: Deal, second: Int, measure: Measure) -> Int {
+  if second < client.joins or (client.leaves is some(leaves) and second >= leaves) { return 0 }
+  var worst = 0
+  for group in @groups(deal.plan, second) {
+    is_excused = group.all(member => @jobs.any(job => {
+      job.takes(member, second) and job.announced + deal.notice * 3_600 <= second < job.end
+    }))
+
+    if measure is :charged and is_excused { continue }
+    best = group.map(member => @loss(member, second)).min() else panic("a group has members")
+    worst = max(worst, best)
   }
 
-  total
+  worst
+}
+
+// Every time at which anything changes for the client. Each second is like the last of these.
+fn World.edges(self, client: Client, deal: Deal) -> List<Int> {
+  [@now, client.joins, client.leaves else @now]
+    + @plans[deal.plan].map(layout => layout.from)
+    + @reports.flat_map(report => [report.start, report.end else @now])
+    + @jobs.flat_map(job => {
+      [job.start, job.end, job.really_ends, job.announced + deal.notice * 3_600]
+    })
+}
+
+pub data Stretch { start: Int, end: Int, percent: Int }
+
+// When the client lost anything in the month, before `until`.
+pub fn World.losses(
+  self,
+  client: Client,
+  month: Month,
+  until: Int,
+  measure: Measure,
+) -> List<Stretch> {
+  deal = client.deal(month)
+  stop = min(month.end, until)
+  var found = List<Stretch>(), start = month.start
+  for end in (@edges(client, deal) + [stop]).sorted() {
+    if end <= start or end > stop { continue }
+    percent = @percent_at(client, deal, start, measure)
+    if edit found.last() is some(last) and last.end == start and last.percent == percent {
+      last.end = end
+    } else if percent > 0 {
+      found.push(Stretch { start, end, percent })
+    }
+
+    start = end
+  }
+
+  found
+}
+
+// In hundredths of a second.
+pub fn total(losses: [Stretch]) -> Int { losses.sum(it => (it.end - it.start) * it.percent) }
+
+pub fn World.forecast(self, client: Client, month: Month) -> Int {
+  total(@losses(client, month, month.end, :charged))
+}
+
+pub fn Deal.cents_owed(self, charged: Int) -> Int {
+  minutes_begun = charged / 60_00 + if charged % 60_00 == 0 { 0 } else { 1 }
+  min(max(minutes_begun - @allowance, 0) * @rate, @fee)
+}
+
+// Worlds are made up from here on.
+
+fn month(year: Int, number: Int, start: Int, days: Int) -> Month {
+  Month { name: YearMonth { year, month: number }, start, end: start + days * day }
+}
+
+// The end of a short February, of a year, and of a leap February.
+const turns: List<List<Month>> = [
+  [month(2027, 2, 1_801_440_000, 28), month(2027, 3, 1_803_859_200, 31)],
+  [month(2027, 12, 1_827_619_200, 31), month(2028, 1, 1_830_297_600, 31)],
+  [month(2028, 2, 1_832_976_000, 29), month(2028, 3, 1_835_481_600, 31)],
+]
+
+// There are few, so that outages often meet.
+const components: List<Text> = ["a", "b", "c", "d"]
+
+fn pick<T: Copy + Owned>(edit rng: random.Rng, choices: [T]) -> T {
+  choices[rng.below(choices.size)]
+}
+
+fn some_time(edit rng: random.Rng, turn: Int) -> Int {
+  turn
+    + pick(edit rng, [-day, 0, 0, day])
+    + pick(edit rng, [-3_600, -61, -60, -1, -1, 0, 0, 1, 1, 59, 60, 3_600])
+}
+
+// A time after `start`, which is either a moment later or at one of the usual times.
+fn some_end(edit rng: random.Rng, turn: Int, start: Int) -> Int {
+  max(some_time(edit rng, turn), start + pick(edit rng, [1, 2, 59, 60, 61, 121]))
+}
+
+fn some_components(edit rng: random.Rng) -> List<Text> {
+  List.filled_by(pick(edit rng, [1, 1, 2, 2, 3]), _ => pick(edit rng, components))
+}
+
+fn some_job(edit rng: random.Rng, turn: Int, announced: Int) -> Job {
+  start = max(announced, some_time(edit rng, turn))
+  end = some_end(edit rng, turn, start)
+  Job { components: some_components(edit rng), announced, start, end, really_ends: end }
+}
+
+pub fn World.some_new_job(self, edit rng: random.Rng) -> Job {
+  some_job(edit rng, @months[1].start, @now)
+}
+
+// Half are canceled, or ended early or late.
+fn some_old_job(edit rng: random.Rng, turn: Int, now: Int) -> Job {
+  announced = min(some_time(edit rng, turn) - pick(edit rng, [0, 3_600, day]), now)
+  var job = some_job(edit rng, turn, announced)
+  if rng.below(2) == 0 {
+    ended = pick(edit rng, [job.end - 1, job.end + 1, some_time(edit rng, turn)])
+    job.really_ends = max(job.start, min(ended, now))
+  }
+
+  job
+}
+
+fn some_report(edit rng: random.Rng, turn: Int, now: Int) -> Report {
+  start = min(some_time(edit rng, turn), now)
+  Report {
+    component: pick(edit rng, components),
+    percent: pick(edit rng, [1, 30, 100, 100]),
+    start,
+    end: if rng.below(3) == 0 { none } else { min(some_end(edit rng, turn, start), now) },
+    is_false: rng.below(8) == 0,
+  }
+}
+
+fn some_plan(edit rng: random.Rng, turn: Int, now: Int) -> List<Layout> {
+  List
+    .filled_by(1 + rng.below(3), _ => Layout {
+      groups: List.filled_by(1 + rng.below(3), _ => some_components(edit rng)),
+      from: min(some_time(edit rng, turn), now),
+    })
+    .sorted_by(layout => layout.from)
+}
+
+fn some_client(edit rng: random.Rng, months: [Month]) -> Client {
+  turn = months[1].start
+  joins = turn + day * pick(edit rng, [-90, -90, -1, 0, 1])
+  leaves = max(joins + day, turn + day * pick(edit rng, [-1, 0, 1, 2]))
+  deals = List.filled_by(1 + rng.below(3), _ => Deal {
+    from: pick(edit rng, months),
+    plan: rng.below(2),
+    notice: pick(edit rng, [0, 1, 24]),
+    allowance: pick(edit rng, [0, 1, 2, 60, 1_440, 2_000, 44_640]),
+    fee: pick(edit rng, [0, 2_50, 9_999_99, 9_999_99]),
+    rate: pick(edit rng, [1, 1_50]),
+  })
+
+  Client { joins, leaves: if rng.below(3) == 0 { leaves } else { none }, deals }
+}
+
+pub fn some_world(edit rng: random.Rng) -> World {
+  months = pick(edit rng, turns)
+  turn = months[1].start
+  now = some_time(edit rng, turn)
+  World {
+    months,
+    now,
+    reports: List.filled_by(rng.below(10), _ => some_report(edit rng, turn, now)),
+    jobs: List.filled_by(rng.below(6), _ => some_old_job(edit rng, turn, now)),
+    plans: List.filled_by(2, _ => some_plan(edit rng, turn, now)),
+    clients: List.filled_by(5, _ => some_client(edit rng, months)),
+  }
 }
 
 // The rest of this file puts the same world in the service's terms.
 
-pub fn Month.year_month(self) -> YearMonth { YearMonth { year: 2027, month: @number } }
-
-pub fn second_at(hour: Int) -> Second { 1_803_772_800 + hour * 3_600 }
-
 pub fn Job.stored(self) -> Maintenance {
   Maintenance {
     components: @components,
-    window: Span { start: second_at(@start), end: second_at(@end) },
-    announced_at: second_at(@announced),
+    window: Span { start: @start, end: @end },
+    announced_at: @announced,
     outcome: if @really_ends == @end {
       :as_announced
     } else if @really_ends == @start {
       :canceled
     } else {
-      :ended(second_at(@really_ends))
+      :ended(@really_ends)
     },
   }
 }
+
+pub fn Deal.stored(self) -> Terms {
+  Terms {
+    plan: "{@plan}",
+    allowance_minutes: @allowance,
+    notice_hours: @notice,
+    monthly_fee: Money.units(@fee),
+    credit_per_minute: Money.units(@rate),
+  }
+}
+
+fn date_at(second: Int) -> Date { time.date(Moment.from_seconds(second)) }
 
 // Each row's id is its position in the world's list.
 pub fn World.stored(self) -> State {
@@ -147,30 +283,28 @@ pub fn World.stored(self) -> State {
     state.failures.put("{at}", Failure {
       component: report.component,
       percent: report.percent,
-      started_at: second_at(report.start),
-      ended_at: report.end.map(second_at),
+      started_at: report.start,
+      ended_at: report.end,
       reported_by: "monitor",
       retracted_by: if report.is_false { "eve" } else { none },
     })
   }
 
-  for at, layout in @plans {
-    var plan = Plan(layout.first)
-    plan.redefine(layout.later, second_at(layout.changed))
+  for at, layouts in @plans {
+    var plan = Plan(layouts[0].groups)
+    for layout in layouts[1..] { plan.redefine(layout.groups, layout.from) }
     state.plans.put("{at}", plan)
   }
 
   for at, client in @clients {
     state.customers.put("{at}", Customer {
       name: "Acme",
-      first_day: time.date(Moment.from_seconds(second_at(client.first_hour))),
-      first_terms: Terms {
-        plan: "{client.plan}",
-        allowance_minutes: client.allowance,
-        notice_hours: client.notice,
-        monthly_fee: 500,
-        credit_per_minute: 1,
-      },
+      first_day: date_at(client.joins),
+      last_day: client.leaves.map(leaves => date_at(leaves - 1)),
+      first_terms: client.deals[0].stored(),
+      amendments: client.deals[1..].map(deal => {
+        Amendment { from: deal.from.name, terms: deal.stored() }
+      }),
     })
   }
 

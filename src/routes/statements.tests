@@ -1,6 +1,6 @@
 import random
 import server/scenarios { power_loss, start, wait }
-import ../model { Month }
+import ../model { Stretch }
 import ../scenes {
   add_customer, amendment_json, report_failure, set_up_shop, usual_terms, with_server,
 }
@@ -67,33 +67,69 @@ test "adding a partner doesn't undo an earlier charge" with scenarios {
   })
 }
 
+test "a second over the allowance, at the very end of a month, is a minute's credit"
+    with scenarios {
+  with_server(() => {
+    root = set_up_shop()
+    acme = add_customer(root, Terms { ..usual_terms, allowance_minutes: 0 })
+    _ = root.post(
+      "/failures",
+      `{"component":"db","started_at":"2027-02-28T23:59:59.9Z","ended_at":"2027-03-01T00:01:00.9Z"}`,
+    )
+    for (month, seconds) in [("2027-02", "1.00"), ("2027-03", "60.00")] {
+      expect root.get("/customers/{acme}/statements/{month}").json_at("charged_seconds") == seconds
+      expect root.get("/credits/{month}").json_at("total") == "1.50"
+    }
+  })
+}
+
 test "statements and credits agree with the model" (seed: u64) {
   var rng = random.new(seed)
-  world = model.some_world(edit rng)
-  (state, now) = (world.stored(), model.second_at(world.now))
-  for month in Month.all {
-    var total = 0
-    listed = credits(state, month.year_month(), now)
-    for at, client in world.clients {
-      found = statement(state, "{at}", month.year_month(), now)
-      expect (found is none) == (client.first_hour >= month.end_hour)
-      actual = found else continue
-      affected = world.downtime(client, month, world.now, with_excuses: false)
-      charged = world.downtime(client, month, world.now, with_excuses: true)
-      expect actual.affected_seconds.units == affected and sum_of(actual.affected) == affected
-      expect actual.charged_seconds.units == charged and sum_of(actual.charged) == charged
-
-      cents = 100 * (charged.ceil_div(60_00) - client.allowance).clamp(0, 500)
-      expect actual.credit.units == cents
-      expect listed.items.filter(item => item.customer == "{at}").sum(item => item.credit.units)
-        == cents
-      total += cents
-    }
-
-    expect listed.total.units == total
+  for _ in 0..5 {
+    world = model.some_world(edit rng)
+    for month in world.months { expect_as_modeled(world, month) }
   }
 }
 
-fn sum_of(parts: [Period]) -> Int {
-  parts.sum(part => (part.end.moment() - part.start.moment()).seconds() * part.percent)
+fn expect_as_modeled(world: model.World, month: model.Month) {
+  state = world.stored()
+  var owed = List<Owed>()
+  for at, client in world.clients {
+    found = statement(state, "{at}", month.name, world.now)
+    expect (found is not none) == client.is_served_in(month)
+    actual = found else continue
+
+    deal = client.deal(month)
+    affected = world.losses(client, month, world.now, :affected)
+    charged = world.losses(client, month, world.now, :charged)
+    total = model.total(charged)
+    expect actual.terms == deal.stored()
+    expect stretches(actual.affected) == affected and stretches(actual.charged) == charged
+    expect actual.affected_seconds.units == model.total(affected)
+    expect actual.excused_seconds.units == model.total(affected) - total
+    expect actual.charged_seconds.units == total
+    expect actual.remaining_seconds.units == deal.allowance * 60_00 - total
+    expect actual.credit.units == deal.cents_owed(total)
+    if actual.credit > 0 {
+      owed.push(Owed {
+        customer: "{at}",
+        name: "Acme",
+        allowance_minutes: deal.allowance,
+        charged_seconds: actual.charged_seconds,
+        credit: actual.credit,
+      })
+    }
+  }
+
+  listed = credits(state, month.name, world.now)
+  expect listed.items == owed.sorted_by(item => -item.credit.units)
+  expect listed.total == owed.sum(item => item.credit)
+}
+
+fn stretches(parts: [Period]) -> List<Stretch> {
+  parts.map(part => Stretch {
+    start: part.start.moment().seconds(),
+    end: part.end.moment().seconds(),
+    percent: part.percent,
+  })
 }
