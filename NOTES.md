@@ -29,7 +29,9 @@ SPEC.md leaves these open. Each has the answer that the service gives today.
 - Maintenance takes its components wholly out of service for its window, whether or not a monitor notices. An overrun counts once a monitor reports it or an engineer records the real end. After an early end, the rest of the window excuses nothing.
 - The real end of maintenance is accepted whatever it costs, and can be corrected.
 - A change to the schedule is judged by each month's downtime so far plus all the maintenance that's booked. One that adds nothing to a customer's downtime is accepted even if they're already over.
-- While a redundant partner has an open failure, new maintenance has to fit both if that failure ends now and if it never does.
+- While a redundant partner has an open failure, a change to the schedule has to fit both if that failure ends now and if it never does. With several, it has to fit whichever of them go on. A partner is a component outside the job that shares a group with one inside it, during the window, in a plan that any customer has that month.
+- If more than 8 such failures could take one plan down and overspend it, the service may refuse work that would have fitted, and doesn't try every combination.
+- A refusal lists, for each month, everyone who would be overspent if the open failures all ended now. If that's nobody, it lists those who would be in the first bad case that it finds for their plan.
 - Canceling is refused if it would overspend an allowance, which happens when late work was booked inside an excused window. Cancel the late work first.
 - A change to a plan or a customer isn't refused because of maintenance that's already booked.
 - A plan's first description holds for all of the past, and each later one holds from when it's sent.

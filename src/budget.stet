@@ -3,9 +3,10 @@
 import time { YearMonth }
 import ./books { Account, accounts_in, Books, Cohort }
 import ./credit
+import ./downtime { Outage }
 import ./maintenance { Maintenance }
 import ./reckoning { Reckoning }
-import ./spans { end_of_time, Second }
+import ./spans { end_of_time, Second, Span }
 import ./state { State }
 import ./timeline { Timeline }
 
@@ -17,15 +18,11 @@ pub data Overspend { account: Account, forecast: Int }
 // `state` mustn't have the job, unless as canceled.
 pub fn overspends(state: State, change: Change, job: Maintenance, now: Second) -> List<Overspend> {
   spans.months_of(job.window).flat_map(month => {
-    var books = Books.gather(state, month, accounts_exposed(state, month, job))
-    found = compare(books, change, job, now)
-
-    // Nobody knows when an open failure will end, so the change has to fit whether it ends now or
-    // leaves the job's components without their partner.
-    if found.is_empty() and prolong_partners_failures(edit books, job) {
-      compare(books, change, job, now)
-    } else {
-      found
+    without_job = Books.gather(state, month, accounts_exposed(state, month, job))
+    with_job = Books { ..without_job, schedule: without_job.schedule + [copy job] }
+    match change {
+      :announcing => compare(without_job, with_job, job, now)
+      :canceling => compare(with_job, without_job, job, now)
     }
   })
 }
@@ -43,30 +40,83 @@ fn accounts_exposed(state: State, month: YearMonth, job: Maintenance) -> List<Ac
   accounts_in(state, month).filter(account => plans.has(account.terms.plan))
 }
 
-// Has each open failure of a redundant partner of the job's components go on for good, and returns
-// whether there was one. Prolonging any other failure would only hide what the job costs.
-fn prolong_partners_failures(edit books: Books, job: Maintenance) -> Bool {
-  worked_on = Set.of(job.components)
-  groups = books.cohorts.flat_map(cohort => cohort.needs.filter(need => need.has_any(worked_on)))
-  partners = Set.of(groups.flat_map(need => need.any_of)).difference(worked_on)
-  var found = false
-  for edit failure in books.failures {
-    if failure.is_open() and partners.has(failure.component) {
-      failure.ended_at = end_of_time
-      found = true
-    }
-  }
+// The books differ only in their schedules.
+fn compare(books: Books, changed: Books, job: Maintenance, now: Second) -> List<Overspend> {
+  (before, after) = (Reckoning(books, now), Reckoning(changed, now))
+  found = books.cohorts.flat_map(cohort => {
+    overspent(cohort, before.charged(cohort), after.charged(cohort))
+  })
 
-  found
+  if not found.is_empty() { return found }
+
+  // Nobody knows when an open failure will end, so the change also has to fit if any of them leave
+  // the job's components without their partners.
+  risks = partners_failures(books, job, now)
+  doubtful = Set.of(risks.map(risk => risk.component) + job.components)
+    .union(Set.of(books.schedule.flat_map(other => other.components)))
+  books.cohorts.flat_map(cohort => {
+    own = risks_to(cohort, risks, doubtful)
+    if own.is_empty() { [] } else { search(before, after, cohort, [], own, max_splits) }
+  })
 }
 
-fn compare(books: Books, change: Change, job: Maintenance, now: Second) -> List<Overspend> {
-  without_job = Reckoning(books, now)
-  with_job = Reckoning(Books { ..books, schedule: books.schedule + [job] }, now)
-  books.cohorts.flat_map(cohort => match change {
-    :announcing => overspent(cohort, without_job.charged(cohort), with_job.charged(cohort))
-    :canceling => overspent(cohort, with_job.charged(cohort), without_job.charged(cohort))
-  })
+// The outages that would follow if the open failures of the job's redundant partners never ended.
+fn partners_failures(books: Books, job: Maintenance, now: Second) -> List<Outage> {
+  worked_on = Set.of(job.components)
+  groups = books.cohorts.flat_map(cohort => cohort.needs.filter(need => {
+    need.has_any(worked_on) and not need.during.overlap(job.window).is_empty()
+  }))
+
+  partners = Set.of(groups.flat_map(need => need.any_of)).difference(worked_on)
+  for_good = Span { start: now, end: end_of_time }
+  outages = books.failures
+    .filter(report => report.is_open() and partners.has(report.component))
+    .map(report => Outage { component: report.component, span: for_good, percent: report.percent })
+  Set.of(outages).keys()
+}
+
+// The risks to components that the cohort uses, in the order that ends a search soonest. Those in
+// a group whose members are all `doubtful` come first, since no other group can go down.
+fn risks_to(cohort: Cohort, risks: [Outage], doubtful: Set<Text>) -> List<Outage> {
+  used = Set.of(cohort.needs.flat_map(need => need.any_of))
+  weak_groups = cohort.needs.filter(need => need.any_of.all(member => doubtful.has(member)))
+  urgent = Set.of(weak_groups.flat_map(need => need.any_of))
+  risks
+    .filter(risk => used.has(risk.component))
+    .sorted_by(risk => (not urgent.has(risk.component), -risk.percent))
+}
+
+// Each split can double the search, and other writes wait for it.
+const max_splits = 8
+
+// Looks for an overspend when `lasting` happen, along with any choice of `undecided`. Trying them
+// all together isn't enough, since one that takes the service down anyway hides what the job costs.
+fn search(
+  before: Reckoning,
+  after: Reckoning,
+  cohort: Cohort,
+  lasting: [Outage],
+  undecided: [Outage],
+  splits: Size,
+) -> List<Overspend> {
+  claim terminates
+
+  // No choice is better before the change than `least`, or worse after it than `most`.
+  least = before.charged_with(cohort, lasting)
+  most = after.charged_with(cohort, lasting + undecided)
+  possible = overspent(cohort, least, most)
+  if possible.is_empty() or undecided.is_empty() { return possible }
+
+  certain = overspent(cohort, before.charged_with(cohort, lasting + undecided), most)
+  if not certain.is_empty() { return certain }
+
+  // What can't be ruled out in time is refused.
+  if splits == 0 { return possible }
+
+  // allow(deep-input): `splits` limits the depth.
+  found = search(before, after, cohort, lasting + [undecided[0]], undecided[1..], splits - 1)
+  if not found.is_empty() { return found }
+  search(before, after, cohort, lasting, undecided[1..], splits - 1)
 }
 
 // A change that costs a customer nothing is let through even if they're already over, or the

@@ -1,7 +1,10 @@
+import json
 import random
 import tasks
-import server/scenarios
-import ./customer { Terms }
+import server/scenarios { TestClient }
+import ./customer { Customer, Terms }
+import ./failure { Failure }
+import ./plan { Plan }
 import ./model
 import ./scenes { add_customer, book, report_failure, set_up_shop, usual_terms, with_server }
 
@@ -44,6 +47,77 @@ test "a partner that's failing isn't counted on, whatever else is down" with sce
     expect book(root, ["web-1"], "03-01T12:00", "03-01T13:00").status() == 201
     _ = root.post("/failures/{partner}/end", `{}`)
     expect book(root, ["web-2"], "03-01T10:00", "03-01T11:00").status() == 201
+  })
+}
+
+fn fail_now(root: TestClient, components: [Str], percent: Int = 100) {
+  for component in components {
+    body = json.object().put("component", component).put("percent", percent)
+    expect root.post("/failures", body.finish()).status() == 201
+  }
+}
+
+test "another plan's failing partner doesn't hide what work would cost" with scenarios {
+  with_server(() => {
+    root = set_up_shop()
+    acme = add_customer(root)
+    _ = root.put("/plans/blog", `{"needs":[["web-2","db"]]}`)
+    _ = add_customer(root, Terms { ..usual_terms, plan: "blog", allowance_minutes: 600 })
+
+    // If db comes back and web-1 doesn't, the hour's work takes the shop down.
+    fail_now(root, ["web-1", "db"])
+    refusal = book(root, ["web-2"], "03-01T10:00", "03-01T11:00")
+    expect refusal.status() == 409 and refusal.int_at("count") == 1
+    expect refusal.text_at("overspent.0.customer") == acme
+    expect book(root, ["web-2"], "03-01T10:00", "03-01T10:20").status() == 201
+  })
+}
+
+test "one failing partner doesn't hide another in the same plan" with scenarios {
+  with_server(() => {
+    root = set_up_shop()
+    _ = root.put("/plans/shop", `{"needs":[["web-1","web-2"],["web-2","db"],["db"]]}`)
+    _ = add_customer(root)
+    fail_now(root, ["db"])
+    expect book(root, ["web-2"], "03-01T10:00", "03-01T11:00").status() == 201
+    fail_now(root, ["web-1"])
+    expect book(root, ["web-2"], "03-01T12:00", "03-01T12:01").status() == 409
+  })
+}
+
+// Work on `a` costs nothing, whichever of its partners go on failing, since `ok` works. The plan
+// also needs a group of the last `needed` partners, and if that stays down it's over its allowance.
+fn is_free_work_accepted(partner_count: Size, needed: Size) -> Bool {
+  partners = List.filled_by(partner_count, at => "b{at}")
+  var state = State {}
+  state.plans.put("shop", Plan([["a", "ok"] + partners, partners.last_items(needed)]))
+  state.customers.put("acme", Customer {
+    name: "Acme",
+    first_day: time.date(Moment.epoch()),
+    first_terms: usual_terms,
+  })
+
+  for component in partners {
+    report = Failure { component, percent: 100, started_at: 0, ended_at: none, reported_by: "eve" }
+    state.failures.put(component, report)
+  }
+
+  job = Maintenance { components: ["a"], window: Span { start: 0, end: 60 }, announced_at: 0 }
+  overspends(state, :announcing, job, 0).is_empty()
+}
+
+test "only the failures that could take a plan down count toward the search's limit" {
+  expect is_free_work_accepted(partner_count: 100, needed: 8)
+  expect not is_free_work_accepted(partner_count: 100, needed: 9)
+}
+
+test "a component that's no longer a partner is taken to recover" with scenarios {
+  with_server(() => {
+    root = set_up_shop()
+    _ = add_customer(root)
+    _ = root.put("/plans/shop", `{"needs":[["web-1"],["web-2"]]}`)
+    fail_now(root, ["web-1"], percent: 1)
+    expect book(root, ["web-2"], "03-01T10:00", "03-01T10:20").status() == 201
   })
 }
 
@@ -104,27 +178,75 @@ test "engineers who book at once can't both spend the same allowance" with scena
 
 test "refusals agree with the model" (seed: u64) {
   var rng = random.new(seed)
-  var world = model.some_world(edit rng)
+  world = model.some_world(edit rng)
+  expect_as_modeled(world, world.some_new_job(edit rng))
+}
 
-  // The model doesn't forecast open failures, which a scene above covers.
-  for edit report in world.reports { report.end = report.end else world.now }
+test "refusals agree with the model while several partners are failing" (seed: u64) {
+  var rng = random.new(seed)
+  for _ in 0..4 {
+    (world, job) = model.some_failing_world(edit rng)
+    expect_as_modeled(world, job)
+  }
+}
 
-  job = world.some_new_job(edit rng)
+// A client's position in the world, and their forecast.
+type Overspent = (Int, Int)
+
+fn expect_as_modeled(world: model.World, job: model.Job) {
   booked = model.World { ..world, jobs: world.jobs + [job] }
   for change in Change.all {
     (from, to) = if change is :announcing { (world, booked) } else { (booked, world) }
-    var expected = List<(Text, YearMonth, Int)>()
-    for at, client in world.clients {
-      for month in world.months {
-        (before, after) = (from.forecast(client, month), to.forecast(client, month))
-        if after > before and after > client.deal(month).allowance * 60_00 {
-          expected.push(("{at}", month.name, after))
-        }
-      }
+    refusal = overspends(world.stored(), change, job.stored(), world.now)
+    expect refusal.all(over => world.months.any(month => month.name == over.account.month))
+    for month in world.months {
+      by_outlook = world.outlooks(job, month).map(lasting => modeled(from, to, month, lasting))
+      actual = refusal
+        .filter(over => over.account.month == month.name)
+        .map(over => (over.account.id.to_int() else panic("an id is a position"), over.forecast))
+        .sorted()
+      expect_reported(world, month, by_outlook, actual)
     }
+  }
+}
 
-    actual = overspends(world.stored(), change, job.stored(), world.now)
-    expect actual.map(over => (over.account.id, over.account.month, over.forecast)).sorted()
-      == expected
+fn modeled(
+  from: model.World,
+  to: model.World,
+  month: model.Month,
+  lasting: [Size],
+) -> List<Overspent> {
+  var found = List<Overspent>()
+  for at, client in from.clients {
+    after = to.forecast(client, month, lasting)
+    if after > client.deal(month).allowance * 60_00
+        and after > from.forecast(client, month, lasting) {
+      found.push((at, after))
+    }
+  }
+
+  found
+}
+
+// A refusal lists those who are overspent if every failure ends now. If nobody is, then for each
+// plan and notice, it lists those who are overspent in one of the outlooks where anybody is.
+fn expect_reported(
+  world: model.World,
+  month: model.Month,
+  by_outlook: [List<Overspent>],
+  actual: [Overspent],
+) {
+  if not by_outlook[0].is_empty() {
+    expect actual == by_outlook[0]
+    return
+  }
+
+  cohorts = world.clients.map(client => (client.deal(month).plan, client.deal(month).notice))
+  for cohort in cohorts {
+    reported = actual.filter(over => cohorts[over.0] == cohort)
+    possible = by_outlook
+      .map(found => found.filter(over => cohorts[over.0] == cohort))
+      .filter(found => not found.is_empty())
+    expect if possible.is_empty() { reported.is_empty() } else { possible.has(reported) }
   }
 }

@@ -62,6 +62,16 @@ pub fn Losses.of(outages: [Outage]) -> Losses {
   Losses { by_component }
 }
 
+pub fn Losses.worsened_by(self, outages: [Outage]) -> Losses {
+  var by_component = copy @by_component
+  for outage in outages {
+    edit line = by_component.get_or_insert(outage.component, Timeline())
+    line = line.combine(:worse, Timeline.of(outage.span, outage.percent))
+  }
+
+  Losses { by_component }
+}
+
 fn worst_of(outages: [Outage]) -> Timeline {
   claim every second: Int {
     every percent in 1..=100 {

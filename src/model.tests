@@ -130,8 +130,31 @@ pub fn World.losses(
 // In hundredths of a second.
 pub fn total(losses: [Stretch]) -> Int { losses.sum(it => (it.end - it.start) * it.percent) }
 
-pub fn World.forecast(self, client: Client, month: Month) -> Int {
-  total(@losses(client, month, month.end, :charged))
+// `lasting` has the positions of the open reports that never end. The others end now.
+pub fn World.forecast(self, client: Client, month: Month, lasting: [Size]) -> Int {
+  var outlook = copy self
+  for at in lasting { outlook.reports[at].end = month.end }
+  total(outlook.losses(client, month, month.end, :charged))
+}
+
+// Every choice of the open failures of the job's partners, beginning with none of them.
+pub fn World.outlooks(self, job: Job, month: Month) -> List<List<Size>> {
+  groups = @clients
+    .filter(client => client.is_served_in(month))
+    .flat_map(client => @groups(client.deal(month).plan, job.start))
+    .filter(group => group.any(member => job.components.has(member)))
+  var choices: List<List<Size>> = [[]]
+  for at, report in @reports {
+    if report.end is not none or report.is_false or job.components.has(report.component) {
+      continue
+    }
+
+    if groups.any(group => group.has(report.component)) {
+      choices.append(choices.map(choice => choice + [at]))
+    }
+  }
+
+  choices
 }
 
 pub fn Deal.cents_owed(self, charged: Int) -> Int {
@@ -244,6 +267,22 @@ pub fn some_world(edit rng: random.Rng) -> World {
     plans: List.filled_by(2, _ => some_plan(edit rng, turn, now)),
     clients: List.filled_by(5, _ => some_client(edit rng, months)),
   }
+}
+
+// Nearly everything is failing, and the new job is on one component, so it has several partners.
+pub fn some_failing_world(edit rng: random.Rng) -> (World, Job) {
+  var world = some_world(edit rng)
+  world.reports = components.map(component => Report {
+    component,
+    percent: pick(edit rng, [1, 30, 100, 100]),
+    start: world.now - rng.below(2),
+    end: none,
+    is_false: rng.below(8) == 0,
+  })
+
+  world.jobs.truncate(2)
+  job = Job { ..world.some_new_job(edit rng), components: ["a"] }
+  (world, job)
 }
 
 // The rest of this file puts the same world in the service's terms.

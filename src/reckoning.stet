@@ -1,6 +1,6 @@
 // Turns a month's failures and maintenance into each cohort's timelines.
 import ./books { Books, Cohort }
-import ./downtime { Losses, Need }
+import ./downtime { Losses, Need, Outage }
 import ./failure { LostPercent }
 import ./maintenance
 import ./spans { Second, Span }
@@ -67,6 +67,13 @@ pub fn Reckoning.charged(self, cohort: Cohort) -> Timeline {
 
   excused = @excused.get(cohort.notice_hours) else panic("the cohort is from the same books")
   downtime.charged(cohort.needs, @lost, excused)
+}
+
+// What would be charged if these outages happened too.
+pub fn Reckoning.charged_with(self, cohort: Cohort, extra: [Outage]) -> Timeline {
+  if extra.is_empty() { return @charged(cohort) }
+  excused = @excused.get(cohort.notice_hours) else panic("the cohort is from the same books")
+  downtime.charged(cohort.needs, @lost.worsened_by(extra), excused)
 }
 
 // What follows is the harm that must never be done, from the reports through to the charge.

@@ -111,6 +111,33 @@ fn largest_maintenance(starts_at: Moment) -> Text {
     .finish()
 }
 
+// Every redundant group loses half its members.
+fn add_open_failures(api: web.Client) {
+  send_many(component_count / 2, number => {
+    send(
+      api,
+      "POST",
+      "/failures",
+      json.object().put("component", component(2 * number + 1)).finish(),
+    )
+  })
+}
+
+fn work_on_partners(starts_at: Moment, length: Duration) -> Text {
+  json.object()
+    .put("components", List.filled_by(200, number => component(4 * number)))
+    .put("starts_at", starts_at)
+    .put("ends_at", starts_at + length)
+    .finish()
+}
+
+fn expect_refusal(api: web.Client, announcement: Text) {
+  request = web.Request { method: "POST", body: :bytes("application/json", announcement.bytes) }
+  if api.send("/maintenance", request) is not :response(web.Response { status: 409, .. }) {
+    panic("maintenance that overspends wasn't refused")
+  }
+}
+
 fn timed<T: Owned, E>(label: Str, work: fn() -> T fails E) -> T fails E {
   began = Clock.monotonic()
   answer = work()
@@ -133,17 +160,12 @@ fn main() {
   add_failures(api, now - 12h)
 
   _ = timed("accepting", () => send(api, "POST", "/maintenance", largest_maintenance(now + 100h)))
-  late = largest_maintenance(now + 1h)
-  answer = timed("refusing", () => {
-    api.send("/maintenance", web.Request {
-      method: "POST",
-      body: :bytes("application/json", late.bytes),
-    })
-  })
+  timed("refusing", () => expect_refusal(api, largest_maintenance(now + 1h)))
 
-  if answer is not :response(web.Response { status: 409, .. }) {
-    panic("late maintenance wasn't refused")
-  }
+  add_open_failures(api)
+  brief = work_on_partners(now + 24h * 70, 1m)
+  _ = timed("accepting while partners fail", () => send(api, "POST", "/maintenance", brief))
+  timed("refusing while partners fail", () => expect_refusal(api, work_on_partners(now + 1h, 2h)))
 
   _ = exec.stop(server, :kill, 0s)
   server = start()
