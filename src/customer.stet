@@ -2,7 +2,7 @@
 import json { Json }
 import time { Date, YearMonth }
 import ./names { Name }
-import ./spans { end_of_time, Span }
+import ./spans { date_at, end_of_time, Span, start_of_time }
 
 pub type Money = Decimal(2)
 pub type Amount = Money where 0 <= it <= 1_000_000_000_000
@@ -37,10 +37,28 @@ pub data Customer {
 }
 
 pub fn Customer.terms_in(self, month: YearMonth) -> Terms {
+  claim if @amendments.all(amendment => amendment.from > month) { result == @first_terms }
+
+  // Of the amendments that have begun, the one that was made last holds.
+  claim every at in 0..@amendments.size {
+    if @amendments[at].from <= month
+        and (every later in at + 1..@amendments.size { @amendments[later].from > month }) {
+      result == @amendments[at].terms
+    }
+  }
+
   @amendments.last_where(amendment => amendment.from <= month)?.terms else @first_terms
 }
 
+pub spec fn Customer.is_served_at(self, second: Int) -> Bool {
+  start_of_time <= second < end_of_time
+    and @first_day <= date_at(second)
+    and not (@last_day is some(day) and day < date_at(second))
+}
+
 pub fn Customer.served(self) -> Span {
+  claim every second: Int { result.covers(second) == @is_served_at(second) }
+
   end = @last_day.map(day => spans.of_day(day).end) else end_of_time
   Span { start: spans.of_day(@first_day).start, end }
 }

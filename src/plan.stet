@@ -4,10 +4,20 @@ import ./spans { end_of_time, Second, Span, start_of_time }
 
 pub data Plan { needs: List<Need> }
 
+pub spec fn is_needed(needs: [Need], group: List<Text>, second: Int) -> Bool {
+  any need in needs { need.any_of == group and need.during.covers(second) }
+}
+
 fn is_current(need: Need) -> Bool { need.during.end == end_of_time }
 
 // A plan's first description holds for all of the past, so that old failures can be brought in.
 pub fn Plan.new(groups: [List<Text>]) -> Plan {
+  claim every group: List<Text> {
+    every second in start_of_time..end_of_time {
+      is_needed(result.needs, group, second) == groups.has(group)
+    }
+  }
+
   var plan = Plan { needs: [] }
   plan.redefine(groups, start_of_time)
   plan
@@ -15,14 +25,53 @@ pub fn Plan.new(groups: [List<Text>]) -> Plan {
 
 pub fn Plan.groups(self) -> List<List<Text>> { @needs.filter(is_current).map(need => need.any_of) }
 
+// This is only false of a saved plan if the clock has been set back.
+spec fn Plan.was_described_by(self, now: Int) -> Bool {
+  every need in @needs {
+    need.during.start <= now and (need.during.end <= now or need.during.end == end_of_time)
+  }
+}
+
 // From `now` on, the plan needs just these groups.
 pub fn Plan.redefine(edit self, groups: [List<Text>], now: Second) {
+  claim every group: List<Text>, second: Int {
+    if second < now {
+      is_needed(@needs, group, second) == is_needed(old @needs, group, second)
+    }
+  }
+
+  claim if (old self).was_described_by(now) {
+    every group: List<Text> {
+      every second in now..end_of_time { is_needed(@needs, group, second) == groups.has(group) }
+    }
+  }
+
   for edit need in @needs {
     if is_current(need) and not groups.has(need.any_of) { need.during.end = now }
   }
 
+  spec kept = @needs
+  prove every need in kept {
+    if need.during.end > now and (old self).was_described_by(now) { groups.has(need.any_of) }
+  }
+
   var current = Set.of(@groups())
-  for any_of in groups {
+  for done, any_of in groups {
+    invariant every i in 0..done { current.has(groups[i]) }
+    invariant if (old self).was_described_by(now) {
+      every group: List<Text> {
+        if current.has(group) {
+          any need in @needs {
+            need.any_of == group and need.during.start <= now and is_current(need)
+          }
+        }
+      }
+    }
+
+    invariant every need in @needs {
+      kept.has(need) or (groups.has(need.any_of) and need.during.start == now)
+    }
+
     if current.add(any_of) {
       @needs.push(Need { any_of, during: Span { start: now, end: end_of_time } })
     }
@@ -30,6 +79,10 @@ pub fn Plan.redefine(edit self, groups: [List<Text>], now: Second) {
 }
 
 pub fn Plan.needs_during(self, span: Span) -> List<Need> {
+  claim every group: List<Text>, second: Int {
+    is_needed(result, group, second) == (span.covers(second) and is_needed(@needs, group, second))
+  }
+
   @needs
     .map(need => Need { any_of: need.any_of, during: need.during.overlap(span) })
     .filter(need => not need.during.is_empty())

@@ -23,21 +23,89 @@ pub fn Span.overlap(self, other: Span) -> Span {
   Span { start: max(@start, other.start), end: min(@end, other.end) }
 }
 
-pub fn Span.before(self, end: Second) -> Span { Span { start: @start, end: min(@end, end) } }
+pub fn Span.before(self, end: Second) -> Span {
+  claim every second: Int { result.covers(second) == (@covers(second) and second < end) }
+
+  Span { start: @start, end: min(@end, end) }
+}
 
 // Drops any fraction of a second.
 pub fn second_of(moment: Moment) -> Second { moment.round_down(1s).seconds() }
 
+// The date in UTC, by the standard library's calendar.
+pub spec fn date_at(second: Int) -> Date { time.date_of_epoch_day(second.floor_div(86_400)) }
+
+pub spec fn is_in_month(second: Int, month: YearMonth) -> Bool {
+  start_of_time <= second < end_of_time
+    and date_at(second).year == month.year
+    and date_at(second).month == month.month
+}
+
 pub fn of_day(day: Date) -> Span {
+  claim every second in start_of_time..end_of_time {
+    (second >= result.start) == (date_at(second) >= day)
+      and (second < result.end) == (date_at(second) <= day)
+  } by {
+    compare_with_day(second, day)
+  }
+
   Span { start: day.day_number() * 86_400, end: (day.day_number() + 1) * 86_400 }
 }
 
+proof fn compare_with_day(second: Int, day: Date) {
+  require start_of_time <= second < end_of_time
+  claim (second >= time.epoch_day(day) * 86_400) == (date_at(second) >= day)
+  claim (second < (time.epoch_day(day) + 1) * 86_400) == (date_at(second) <= day)
+
+  time.date_round_trip_from_day(second.floor_div(86_400))
+  time.epoch_day_is_monotonic(date_at(second), day)
+  time.epoch_day_is_monotonic(day, date_at(second))
+}
+
 pub fn of_month(month: YearMonth) -> Span {
+  claim every second: Int { result.covers(second) == is_in_month(second, month) }
+
   Span { start: of_day(month.first_day()).start, end: of_day(month.last_day()).end }
 }
 
 pub fn months_of(span: Span) -> List<YearMonth> {
-  if span.is_empty() { [] } else { month_of(span.start).through(month_of(span.end - 1)) }
+  claim every second: Int, month: YearMonth {
+    if span.covers(second) and is_in_month(second, month) { result.has(month) }
+  }
+
+  if span.is_empty() { return [] }
+  (first, last) = (month_of(span.start), month_of(span.end - 1))
+  months = first.through(last)
+  prove months.size == max(first.months_until(last) + 1, 0)
+  prove every at in 0..months.size { first.months_until(months[at]) == at }
+  prove every month: YearMonth {
+    if first <= month <= last { months[first.months_until(month)] == month }
+  }
+
+  prove every month: YearMonth {
+    if first <= month <= last { months.has(month) }
+  }
+
+  prove every second: Int, month: YearMonth {
+    if span.covers(second) and is_in_month(second, month) { first <= month <= last }
+  } by {
+    dates_are_in_order(span.start, second)
+    dates_are_in_order(second, span.end - 1)
+  }
+
+  months
 }
 
-fn month_of(second: Second) -> YearMonth { time.date(Moment.from_seconds(second)).year_month() }
+proof fn dates_are_in_order(earlier: Int, later: Int) {
+  require start_of_time <= earlier <= later < end_of_time
+  claim date_at(earlier) <= date_at(later)
+
+  compare_with_day(earlier, date_at(earlier))
+  compare_with_day(later, date_at(earlier))
+}
+
+fn month_of(second: Second) -> YearMonth {
+  claim if second < end_of_time { is_in_month(second, result) }
+
+  time.date(Moment.from_seconds(second)).year_month()
+}
