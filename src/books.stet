@@ -1,7 +1,8 @@
 // Gathers from the store all that bears on some customers' downtime in one month.
 import time { YearMonth }
 import ./customer { Customer, NoticeHours, Terms }
-import ./downtime { Need }
+import ./downtime { Need, Outage }
+import ./facts { Facts }
 import ./failure { Failure }
 import ./maintenance { Maintenance }
 import ./spans { Span }
@@ -26,6 +27,10 @@ pub fn accounts_in(state: State, month: YearMonth) -> List<Account> {
 pub data Cohort { needs: List<Need>, notice_hours: NoticeHours, accounts: Map<Span, List<Account>> }
 
 pub data Books { cohorts: List<Cohort>, failures: List<Failure>, schedule: List<Maintenance> }
+
+pub spec fn Books.facts(self, now: Int, lasting: [Outage]) -> Facts {
+  Facts { failures: @failures, schedule: @schedule, now, lasting }
+}
 
 pub fn Books.gather(state: State, month: YearMonth, accounts: [Account]) -> Books {
   span = spans.of_month(month)

@@ -102,12 +102,12 @@ fn search(
   claim terminates
 
   // No choice is better before the change than `least`, or worse after it than `most`.
-  least = before.charged_with(cohort, lasting)
-  most = after.charged_with(cohort, lasting + undecided)
+  least = before.charged(cohort, lasting)
+  most = after.charged(cohort, lasting + undecided)
   possible = overspent(cohort, least, most)
   if possible.is_empty() or undecided.is_empty() { return possible }
 
-  certain = overspent(cohort, before.charged_with(cohort, lasting + undecided), most)
+  certain = overspent(cohort, before.charged(cohort, lasting + undecided), most)
   if not certain.is_empty() { return certain }
 
   // What can't be ruled out in time is refused.

@@ -63,13 +63,28 @@ pub fn Losses.of(outages: [Outage]) -> Losses {
 }
 
 pub fn Losses.worsened_by(self, outages: [Outage]) -> Losses {
-  var by_component = copy @by_component
-  for outage in outages {
-    edit line = by_component.get_or_insert(outage.component, Timeline())
+  claim every component: Text, second: Int {
+    every percent in 1..=100 {
+      (result.at(component, second) >= percent)
+        == (@at(component, second) >= percent or is_out(outages, component, second, percent))
+    }
+  }
+
+  var worse = copy self
+  for done, outage in outages {
+    invariant every component: Text, second: Int {
+      every percent in 1..=100 {
+        (worse.at(component, second) >= percent)
+          == (@at(component, second) >= percent
+            or is_out(outages[..done], component, second, percent))
+      }
+    }
+
+    edit line = worse.by_component.get_or_insert(outage.component, Timeline())
     line = line.combine(:worse, Timeline.of(outage.span, outage.percent))
   }
 
-  Losses { by_component }
+  worse
 }
 
 fn worst_of(outages: [Outage]) -> Timeline {

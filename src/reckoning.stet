@@ -1,6 +1,7 @@
 // Turns a month's failures and maintenance into each cohort's timelines.
 import ./books { Books, Cohort }
 import ./downtime { Losses, Need, Outage }
+import ./facts { Facts }
 import ./failure { LostPercent }
 import ./maintenance
 import ./spans { Second, Span }
@@ -10,36 +11,29 @@ import ./timeline { Timeline }
 pub type Reckoning { books: read Books, now: Second, lost: Losses, excused: Map<Int, Losses> }
   claim every component: Text, second: Int {
     every percent in 1..=100 {
-      (@lost.at(component, second) >= percent) == is_down(@books, @now, component, second, percent)
+      (@lost.at(component, second) >= percent)
+        == @books.facts(@now, []).is_down(component, second, percent)
     }
   }
-  claim are_excuses(@excused, @books)
+  claim are_excuses(@excused, @books.facts(@now, []))
 
-// Whether a report or some maintenance takes at least this percentage of the component.
-spec fn is_down(books: Books, now: Int, component: Text, second: Int, percent: Int) -> Bool {
-  books.failures.any(report => report.takes(component, second, percent, now))
-    or books.schedule.any(job => job.components.has(component) and job.is_under_way(second))
-}
-
-spec fn is_excused(books: Books, notice_hours: Int, component: Text, second: Int) -> Bool {
-  books.schedule.any(job => job.components.has(component) and job.is_excused(second, notice_hours))
-}
-
-spec fn are_excuses(excused: Map<Int, Losses>, books: Books) -> Bool {
+spec fn are_excuses(excused: Map<Int, Losses>, facts: Facts) -> Bool {
   every hours: Int, component: Text, second: Int {
     if excused.get(hours) is some(losses) {
-      (losses.at(component, second) >= 1) == is_excused(books, hours, component, second)
+      (losses.at(component, second) >= 1) == facts.is_excused(hours, component, second)
     }
   }
 }
+
+pub spec fn Reckoning.facts(self, lasting: [Outage]) -> Facts { @books.facts(@now, lasting) }
 
 // A failure that's still open counts up to `now`.
 pub fn Reckoning.new(books: Books, now: Second) -> Reckoning {
-  claim identical(result.books, books) and result.now == now
+  claim every lasting: List<Outage> { identical(result.facts(lasting), books.facts(now, lasting)) }
 
   var excused = Map<Int, Losses>()
   for hours in Set.of(books.cohorts.map(cohort => cohort.notice_hours)) {
-    invariant are_excuses(excused, books)
+    invariant are_excuses(excused, books.facts(now, []))
 
     excused[hours] = Losses.of(maintenance.excuses(books.schedule, hours))
   }
@@ -52,28 +46,19 @@ pub fn Reckoning.affected(self, cohort: Cohort) -> Timeline {
   downtime.affected(cohort.needs, @lost)
 }
 
-pub fn Reckoning.charged(self, cohort: Cohort) -> Timeline {
-  claim every second: Int {
-    every percent in 1..=100 {
-      (result.at(second) >= percent) == any need in cohort.needs {
-        need.during.covers(second)
-          and (every member in need.any_of { is_down(@books, @now, member, second, percent) })
-          and any member in need.any_of {
-            not is_excused(@books, cohort.notice_hours, member, second)
-          }
-      }
-    }
+// `lasting` is for a forecast, which supposes that those outages happen too.
+pub fn Reckoning.charged(self, cohort: Cohort, lasting: [Outage] = []) -> Timeline {
+  claim @facts(lasting).are_shown_by(result, cohort.needs, cohort.notice_hours)
+  claim every start: Int, end: Int {
+    result.sum(start, end)
+      == @facts(lasting).downtime(cohort.needs, cohort.notice_hours, start, end)
+  } by {
+    @facts(lasting).sum_is_downtime(result, cohort.needs, cohort.notice_hours, start, end)
   }
 
   excused = @excused.get(cohort.notice_hours) else panic("the cohort is from the same books")
-  downtime.charged(cohort.needs, @lost, excused)
-}
-
-// What would be charged if these outages happened too.
-pub fn Reckoning.charged_with(self, cohort: Cohort, extra: [Outage]) -> Timeline {
-  if extra.is_empty() { return @charged(cohort) }
-  excused = @excused.get(cohort.notice_hours) else panic("the cohort is from the same books")
-  downtime.charged(cohort.needs, @lost.worsened_by(extra), excused)
+  if lasting.is_empty() { return downtime.charged(cohort.needs, @lost, excused) }
+  downtime.charged(cohort.needs, @lost.worsened_by(lasting), excused)
 }
 
 // What follows is the harm that must never be done, from the reports through to the charge.
@@ -81,7 +66,7 @@ pub fn Reckoning.charged_with(self, cohort: Cohort, extra: [Outage]) -> Timeline
 pub proof fn Reckoning.a_working_partner_costs_nothing(self, cohort: Cohort, second: Int) {
   require every need in cohort.needs {
     if need.during.covers(second) {
-      any member in need.any_of { not is_down(@books, @now, member, second, 1) }
+      any member in need.any_of { not @facts([]).is_down(member, second, 1) }
     }
   }
 
@@ -96,8 +81,11 @@ pub proof fn Reckoning.no_unexcused_outage_is_missed(
   percent: LostPercent,
 ) {
   require cohort.needs.has(need) and need.during.covers(second)
-  require every member in need.any_of { is_down(@books, @now, member, second, percent) }
-  require any member in need.any_of { not is_excused(@books, cohort.notice_hours, member, second) }
+  require every member in need.any_of { @facts([]).is_down(member, second, percent) }
+  require any member in need.any_of {
+    not @facts([]).is_excused(cohort.notice_hours, member, second)
+  }
+
   claim if @charged(cohort) returns line { line.at(second) >= percent }
 }
 
@@ -109,7 +97,7 @@ pub proof fn Reckoning.no_second_is_charged_twice(
   percent: LostPercent,
 ) {
   require every need in cohort.needs { need.any_of.size > 0 }
-  require every component: Text { not is_down(@books, @now, component, second, percent) }
+  require every component: Text { not @facts([]).is_down(component, second, percent) }
   claim if @charged(cohort) returns line { line.at(second) < percent }
 }
 
