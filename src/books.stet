@@ -2,23 +2,56 @@
 import time { YearMonth }
 import ./customer { Customer, NoticeHours, Terms }
 import ./downtime { Need, Outage }
-import ./facts { Facts }
+import ./facts { Facts, saved_jobs, saved_needs, saved_reports }
 import ./failure { Failure }
 import ./maintenance { Maintenance }
-import ./spans { Span }
+import ./plan { is_needed }
+import ./spans { end_of_time, is_in_month, Span }
 import ./state { State }
 
 // One customer in one month. `served` is the part of the month that they were a customer for.
 pub data Account { id: Text, name: Text, month: YearMonth, terms: Terms, served: Span }
 
+pub spec fn Account.is_of(self, customer: Customer) -> Bool {
+  @name == customer.name
+    and @terms == customer.terms_in(@month)
+    and @served == customer.served().overlap(spans.of_month(@month))
+    and @served.start < @served.end
+}
+
+// Whether this is a saved customer's account for its month.
+pub spec fn Account.is_in(self, state: State) -> Bool {
+  state.customers.row(@id) is some(customer) and @is_of(customer)
+}
+
+// What the rules charge the account before `until`, given all that's saved.
+pub spec fn Account.downtime(self, state: State, now: Int, lasting: [Outage], until: Int) -> Int {
+  needs = saved_needs(state, @terms.plan)
+  end = min(@served.end, until)
+  facts.saved(state, now, lasting).downtime(needs, @terms.notice_hours, @served.start, end)
+}
+
 // Returns none if they weren't a customer in that month.
 pub fn account_in(month: YearMonth, id: Str, customer: Customer) -> Account? {
+  claim every account: Account {
+    (result == account) == (account.id == id and account.month == month and account.is_of(customer))
+  }
+
+  claim every second: Int {
+    (result is some(account) and account.served.covers(second))
+      == (is_in_month(second, month) and customer.is_served_at(second))
+  }
+
   served = customer.served().overlap(spans.of_month(month))
   if served.is_empty() { return none }
   Account { id, name: customer.name, month, terms: customer.terms_in(month), served }
 }
 
 pub fn accounts_in(state: State, month: YearMonth) -> List<Account> {
+  claim every account: Account {
+    result.has(account) == (account.month == month and account.is_in(state))
+  }
+
   state.customers.all().to_list().filter_map(((id, customer)) => account_in(month, id, customer))
 }
 
@@ -26,27 +59,71 @@ pub fn accounts_in(state: State, month: YearMonth) -> List<Account> {
 // were served for the same span share its total too.
 pub data Cohort { needs: List<Need>, notice_hours: NoticeHours, accounts: Map<Span, List<Account>> }
 
+pub spec fn Cohort.has(self, account: Account) -> Bool {
+  @accounts.get(account.served) is some(alike) and alike.has(account)
+}
+
+// Whether its accounts are filed under their own spans, and have its notice and its needs.
+pub spec fn Cohort.is_right(self, state: State, month: YearMonth) -> Bool {
+  every served, alike in @accounts {
+    every account in alike {
+      account.served == served
+        and account.terms.notice_hours == @notice_hours
+        and are_needs_during(@needs, saved_needs(state, account.terms.plan), spans.of_month(month))
+    }
+  }
+}
+
+spec fn are_needs_during(needs: [Need], all: [Need], span: Span) -> Bool {
+  every group: List<Text>, second: Int {
+    is_needed(needs, group, second) == (span.covers(second) and is_needed(all, group, second))
+  }
+}
+
 pub data Books { cohorts: List<Cohort>, failures: List<Failure>, schedule: List<Maintenance> }
 
 pub spec fn Books.facts(self, now: Int, lasting: [Outage]) -> Facts {
   Facts { failures: @failures, schedule: @schedule, now, lasting }
 }
 
-pub fn Books.gather(state: State, month: YearMonth, accounts: [Account]) -> Books {
+pub spec fn uses_component(cohorts: [Cohort], component: Text) -> Bool {
+  any cohort in cohorts {
+    any need in cohort.needs { need.any_of.has(component) }
+  }
+}
+
+// Whether they have only saved rows, and all of those that could matter in the month.
+pub spec fn Books.are_from(self, state: State, month: YearMonth) -> Bool {
   span = spans.of_month(month)
-  var cohorts = List<Cohort>(), components = Set<Text>()
-  for (plan, notice_hours), alike in accounts.group_by(
-    account => (account.terms.plan, account.terms.notice_hours)
-  ) {
-    needs = state.plan(plan).needs_during(span)
-    for need in needs { components.extend(need.any_of) }
-    cohorts.push(Cohort {
-      needs,
-      notice_hours,
-      accounts: alike.group_by(account => account.served),
+  (every cohort in @cohorts { cohort.is_right(state, month) })
+    and (every report: Failure {
+      @failures.has(report)
+        == (saved_reports(state).has(report)
+          and uses_component(@cohorts, report.component)
+          and may_fail_during(report, span))
     })
+    and every job: Maintenance {
+      @schedule.has(job) == (saved_jobs(state).has(job) and may_work_during(job, span))
+    }
+}
+
+spec fn may_fail_during(report: Failure, span: Span) -> Bool {
+  report.started_at < span.end and span.start < (report.ended_at else end_of_time)
+}
+
+spec fn may_work_during(job: Maintenance, span: Span) -> Bool {
+  job.window.start < span.end and span.start < job.work().end
+}
+
+pub fn Books.gather(state: State, month: YearMonth, accounts: [Account]) -> Books {
+  claim result.are_from(state, month)
+  claim every account: Account {
+    accounts.has(account) == any cohort in result.cohorts { cohort.has(account) }
   }
 
+  span = spans.of_month(month)
+  cohorts = cohorts_of(state, month, accounts)
+  components = components_of(cohorts)
   Books {
     cohorts,
     failures: failures_during(state, components, span),
@@ -54,19 +131,144 @@ pub fn Books.gather(state: State, month: YearMonth, accounts: [Account]) -> Book
   }
 }
 
+fn cohorts_of(state: State, month: YearMonth, accounts: [Account]) -> List<Cohort> {
+  claim every cohort in result { cohort.is_right(state, month) }
+  claim every account: Account {
+    accounts.has(account) == any cohort in result { cohort.has(account) }
+  }
+
+  accounts
+    .group_by(account => (account.terms.plan, account.terms.notice_hours))
+    .map((key, alike) => Cohort.of(state, month, key.0, key.1, alike))
+}
+
+fn Cohort.of(
+  state: State,
+  month: YearMonth,
+  plan: Text,
+  notice_hours: NoticeHours,
+  accounts: [Account],
+) -> Cohort {
+  claim every account: Account { result.has(account) == accounts.has(account) }
+  claim if accounts.all(it => it.terms.plan == plan and it.terms.notice_hours == notice_hours) {
+    result.is_right(state, month)
+  }
+
+  Cohort {
+    needs: state.plan(plan).needs_during(spans.of_month(month)),
+    notice_hours,
+    accounts: accounts.group_by(account => account.served),
+  }
+}
+
+fn components_of(cohorts: [Cohort]) -> Set<Text> {
+  claim every component: Text { result.has(component) == uses_component(cohorts, component) }
+
+  Set.of(cohorts.flat_map(cohort => cohort.needs.flat_map(need => need.any_of)))
+}
+
 fn failures_during(state: State, components: Set<Text>, span: Span) -> List<Failure> {
-  var found = List<Failure>()
-  for component in components {
-    for row in state.failures.all_by(it => it.end).under(component).after((component, span.start)) {
-      failure = row.value()
-      if failure.started_at < span.end { found.push(failure) }
+  claim every report: Failure {
+    result.has(report)
+      == (saved_reports(state).has(report)
+        and components.has(report.component)
+        and may_fail_during(report, span))
+  }
+
+  components.keys().flat_map(component => failures_of(state, component, span))
+}
+
+fn failures_of(state: State, component: Text, span: Span) -> List<Failure> {
+  claim every report: Failure {
+    result.has(report)
+      == (saved_reports(state).has(report)
+        and report.component == component
+        and may_fail_during(report, span))
+  }
+
+  var found =
+    state.failures.all_by(it => it.end).under(component).after((component, span.start)).values()
+  prove every report in found {
+    report.component == component and span.start < (report.ended_at else end_of_time)
+  }
+
+  prove every id: Text {
+    if state.failures.row(id) is some(report) and report.component == component {
+      if span.start < (report.ended_at else end_of_time) { found.has(report) }
     }
   }
 
+  found.retain(report => report.started_at < span.end)
   found
 }
 
 fn maintenance_during(state: State, span: Span) -> List<Maintenance> {
+  claim every job: Maintenance {
+    result.has(job) == (saved_jobs(state).has(job) and may_work_during(job, span))
+  }
+
   not_over = state.maintenance.all_by(it => it.end).after(span.start).values()
+  prove every job in not_over { job.work().end > span.start }
+  prove every id: Text {
+    if state.maintenance.row(id) is some(job) and job.work().end > span.start { not_over.has(job) }
+  }
+
   not_over.filter(job => job.window.start < span.end)
+}
+
+// What was left out of the books makes no difference to any account in them.
+pub proof fn Books.charge_as_saved(
+  self,
+  state: State,
+  cohort: Cohort,
+  account: Account,
+  now: Int,
+  lasting: [Outage],
+  until: Int,
+) {
+  require @are_from(state, account.month) and @cohorts.has(cohort)
+  require cohort.has(account) and account.is_in(state)
+  claim account.downtime(state, now, lasting, until) == @facts(now, lasting).downtime(
+    cohort.needs,
+    cohort.notice_hours,
+    account.served.start,
+    min(account.served.end, until),
+  )
+
+  (own, all) = (@facts(now, lasting), facts.saved(state, now, lasting))
+  (needs, notice) = (saved_needs(state, account.terms.plan), cohort.notice_hours)
+  (start, end) = (account.served.start, min(account.served.end, until))
+  month = spans.of_month(account.month)
+  prove are_needs_during(cohort.needs, needs, month)
+  prove every component: Text, second: Int, percent: Int {
+    if month.covers(second) and uses_component(@cohorts, component) {
+      own.is_down(component, second, percent) == all.is_down(component, second, percent)
+    }
+  }
+
+  prove every component: Text, second: Int {
+    if month.covers(second) {
+      own.is_excused(notice, component, second) == all.is_excused(notice, component, second)
+    }
+  }
+
+  prove every second in start..end { month.covers(second) }
+  prove every need in cohort.needs {
+    every second: Int, percent: Int {
+      if month.covers(second) {
+        own.charges_for(need.any_of, notice, second, percent)
+          == all.charges_for(need.any_of, notice, second, percent)
+      }
+    }
+  }
+
+  prove every second: Int, percent: Int {
+    if month.covers(second) {
+      own.is_charged(cohort.needs, notice, second, percent)
+        == all.is_charged(needs, notice, second, percent)
+    }
+  }
+
+  own.charge_no_more(cohort.needs, all, needs, notice, start, end)
+  all.charge_no_more(needs, own, cohort.needs, notice, start, end)
 }

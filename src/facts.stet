@@ -3,6 +3,7 @@
 import ./downtime { is_out, Need, Outage }
 import ./failure { Failure }
 import ./maintenance { Maintenance }
+import ./state { State }
 import ./timeline { Timeline }
 
 // An open failure counts up to `now`. `lasting` is what a forecast supposes will be down after
@@ -12,6 +13,31 @@ pub spec data Facts {
   schedule: List<Maintenance>,
   now: Int,
   lasting: List<Outage>,
+}
+
+// Every report and all the maintenance that has ever been saved.
+pub spec fn saved(state: State, now: Int, lasting: [Outage]) -> Facts {
+  Facts { failures: saved_reports(state), schedule: saved_jobs(state), now, lasting }
+}
+
+pub spec fn saved_reports(state: State) -> [Failure] {
+  claim every report: Failure {
+    result.has(report) == any id: Text { state.failures.row(id) == report }
+  }
+
+  state.failures.entries().map(entry => entry.1)
+}
+
+pub spec fn saved_jobs(state: State) -> [Maintenance] {
+  claim every job: Maintenance {
+    result.has(job) == any id: Text { state.maintenance.row(id) == job }
+  }
+
+  state.maintenance.entries().map(entry => entry.1)
+}
+
+pub spec fn saved_needs(state: State, plan: Text) -> [Need] {
+  if state.plans.row(plan) is some(found) { found.needs } else { [] }
 }
 
 // Whether anything takes at least this percentage of the component.
@@ -25,7 +51,18 @@ pub spec fn Facts.is_excused(self, notice_hours: Int, component: Text, second: I
   @schedule.any(job => job.components.has(component) and job.is_excused(second, notice_hours))
 }
 
-// Whether a whole group is down by at least this percentage, and not all of it is excused.
+// Whether the whole group is down by at least this percentage, and not all of it is excused.
+pub spec fn Facts.charges_for(
+  self,
+  group: List<Text>,
+  notice_hours: Int,
+  second: Int,
+  percent: Int,
+) -> Bool {
+  (every member in group { @is_down(member, second, percent) })
+    and any member in group { not @is_excused(notice_hours, member, second) }
+}
+
 pub spec fn Facts.is_charged(
   self,
   needs: [Need],
@@ -34,9 +71,7 @@ pub spec fn Facts.is_charged(
   percent: Int,
 ) -> Bool {
   any need in needs {
-    need.during.covers(second)
-      and (every member in need.any_of { @is_down(member, second, percent) })
-      and any member in need.any_of { not @is_excused(notice_hours, member, second) }
+    need.during.covers(second) and @charges_for(need.any_of, notice_hours, second, percent)
   }
 }
 
@@ -88,5 +123,32 @@ pub proof fn Facts.sum_is_downtime(
   if start < end {
     prove line.at(end - 1) == @charge(needs, notice_hours, end - 1, 100)
     @sum_is_downtime(line, needs, notice_hours, start, end - 1)
+  }
+}
+
+// Downtime is no greater than under other facts, if those charge all that these do.
+pub proof fn Facts.charge_no_more(
+  self,
+  needs: [Need],
+  other: Facts,
+  other_needs: [Need],
+  notice_hours: Int,
+  start: Int,
+  end: Int,
+) {
+  require every second in start..end {
+    every percent in 1..=100 {
+      if @is_charged(needs, notice_hours, second, percent) {
+        other.is_charged(other_needs, notice_hours, second, percent)
+      }
+    }
+  }
+
+  claim @downtime(needs, notice_hours, start, end)
+    <= other.downtime(other_needs, notice_hours, start, end)
+  decreases max(end - start, 0)
+
+  if start < end {
+    @charge_no_more(needs, other, other_needs, notice_hours, start, end - 1)
   }
 }
