@@ -8,6 +8,7 @@ import ./maintenance { Maintenance }
 import ./plan { is_needed }
 import ./spans { end_of_time, is_in_month, Span }
 import ./state { State }
+import ./timeline { Timeline }
 
 // One customer in one month. `served` is the part of the month that they were a customer for.
 pub data Account { id: Text, name: Text, month: YearMonth, terms: Terms, served: Span }
@@ -29,6 +30,11 @@ pub spec fn Account.downtime(self, state: State, now: Int, lasting: [Outage], un
   needs = saved_needs(state, @terms.plan)
   end = min(@served.end, until)
   facts.saved(state, now, lasting).downtime(needs, @terms.notice_hours, @served.start, end)
+}
+
+// The part of the timeline that falls in the account's service, before `until`.
+pub spec fn Account.sum(self, line: Timeline, until: Int) -> Int {
+  line.sum(@served.start, min(@served.end, until))
 }
 
 // Returns none if they weren't a customer in that month.
@@ -63,12 +69,17 @@ pub spec fn Cohort.has(self, account: Account) -> Bool {
   @accounts.get(account.served) is some(alike) and alike.has(account)
 }
 
-// Whether its accounts are filed under their own spans, and have its notice and its needs.
-pub spec fn Cohort.is_right(self, state: State, month: YearMonth) -> Bool {
+pub spec fn Cohort.is_filed_by_span(self) -> Bool {
   every served, alike in @accounts {
-    every account in alike {
-      account.served == served
-        and account.terms.notice_hours == @notice_hours
+    every account in alike { account.served == served }
+  }
+}
+
+// Whether it has the notice and the needs of each of its accounts.
+pub spec fn Cohort.is_right(self, state: State, month: YearMonth) -> Bool {
+  @is_filed_by_span() and every account: Account {
+    if @has(account) {
+      account.terms.notice_hours == @notice_hours
         and are_needs_during(@needs, saved_needs(state, account.terms.plan), spans.of_month(month))
     }
   }
@@ -117,6 +128,10 @@ spec fn may_work_during(job: Maintenance, span: Span) -> Bool {
 
 pub fn Books.gather(state: State, month: YearMonth, accounts: [Account]) -> Books {
   claim result.are_from(state, month)
+  claim every cohort in result.cohorts {
+    any account in accounts { cohort.has(account) }
+  }
+
   claim every account: Account {
     accounts.has(account) == any cohort in result.cohorts { cohort.has(account) }
   }
@@ -133,6 +148,10 @@ pub fn Books.gather(state: State, month: YearMonth, accounts: [Account]) -> Book
 
 fn cohorts_of(state: State, month: YearMonth, accounts: [Account]) -> List<Cohort> {
   claim every cohort in result { cohort.is_right(state, month) }
+  claim every cohort in result {
+    any account in accounts { cohort.has(account) }
+  }
+
   claim every account: Account {
     accounts.has(account) == any cohort in result { cohort.has(account) }
   }

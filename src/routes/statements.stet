@@ -6,7 +6,7 @@ import time { Timestamp, YearMonth }
 import server/http { Request }
 import server/verbs { Verbs }
 import ../access { AccountManager }
-import ../books { Account, account_in, accounts_in, Books }
+import ../books { Account, account_in, accounts_in, Books, Cohort }
 import ../credit
 import ../customer { Money, Terms }
 import ../reckoning { Reckoning }
@@ -43,11 +43,29 @@ fn show_statement(_: AccountManager, request: Request, id: Str, month: YearMonth
 
 // Returns none unless they were a customer in that month.
 fn statement(state: State, id: Str, month: YearMonth, now: Second) -> Statement? {
+  claim if result is not none {
+    any account: Account {
+      account.id == id and account.month == month and account.is_in(state)
+    }
+  }
+
+  claim every account: Account {
+    if account.id == id and account.month == month and account.is_in(state) {
+      result is some(found)
+        and found.terms == account.terms
+        and found.charged_seconds.units == account.downtime(state, now, [], now)
+        and found.remaining_seconds.units
+          == account.terms.allowance_minutes * 60_00 - found.charged_seconds.units
+        and found.credit == credit.owed(account.terms, found.charged_seconds.units)
+    }
+  }
+
   account = try account_in(month, id, try state.customers.get(id))
   books = Books.gather(state, month, [account])
+  cohort = books.cohorts[0]
+  proof books.charge_as_saved(state, cohort, account, now, [], now)
   reckoning = Reckoning(books, now)
-  affected = reckoning.affected(books.cohorts[0])
-  charged = reckoning.charged(books.cohorts[0])
+  (affected, charged) = (reckoning.affected(cohort), reckoning.charged(cohort))
   elapsed = account.served.before(now)
   (affected_total, charged_total) = (affected.total(elapsed), charged.total(elapsed))
   Statement {
@@ -86,24 +104,133 @@ fn list_credits(_: AccountManager, request: Request, month: YearMonth) -> Credit
   database.read(request, state => credits(state, month, now))
 }
 
+// Whether this is the entry for an account that's owed something for this much downtime.
+spec fn Owed.is_for(self, account: Account, charged: Int) -> Bool {
+  @customer == account.id
+    and @charged_seconds.units == charged
+    and @credit == credit.owed(account.terms, @charged_seconds.units)
+    and @credit > 0
+}
+
+spec fn is_owed(account: Account, charged: Int) -> Bool {
+  charged > account.terms.allowance_minutes * 60_00
+    and account.terms.credit_per_minute > 0
+    and account.terms.monthly_fee > 0
+}
+
 // This isn't sent in pages, so that the items always add up to the total.
 fn credits(state: State, month: YearMonth, now: Second) -> Credits {
+  claim every item in result.items {
+    any account: Account {
+      account.month == month
+        and account.is_in(state)
+        and item.is_for(account, account.downtime(state, now, [], now))
+    }
+  }
+
+  claim every account: Account {
+    if account.month == month
+        and account.is_in(state)
+        and is_owed(account, account.downtime(state, now, [], now)) {
+      any item in result.items { item.is_for(account, account.downtime(state, now, [], now)) }
+    }
+  }
+
+  claim result.total.units == result.items.sum(item => item.credit.units)
+
   books = Books.gather(state, month, accounts_in(state, month))
   reckoning = Reckoning(books, now)
   var items = List<Owed>()
-  for cohort in books.cohorts {
-    line = reckoning.charged(cohort)
-    for served, accounts in cohort.accounts {
-      charged = line.total(served.before(now))
-      items.append(accounts.filter_map(account => owed_to(account, charged)))
+  for done, cohort in books.cohorts {
+    invariant every item in items {
+      any account: Account {
+        account.month == month
+          and account.is_in(state)
+          and item.is_for(account, account.downtime(state, now, [], now))
+      }
     }
+
+    invariant every earlier in books.cohorts[..done] {
+      every account: Account {
+        if earlier.has(account) and is_owed(account, account.downtime(state, now, [], now)) {
+          any item in items { item.is_for(account, account.downtime(state, now, [], now)) }
+        }
+      }
+    }
+
+    line = reckoning.charged(cohort)
+    prove every account: Account {
+      if cohort.has(account) { account.month == month and account.is_in(state) }
+    }
+
+    prove every account: Account {
+      if cohort.has(account) {
+        account.downtime(state, now, [], now) == account.sum(line, now)
+      }
+    } by {
+      books.charge_as_saved(state, cohort, account, now, [], now)
+    }
+
+    items.append(owed_in(cohort, line, now))
   }
 
   items.sort_by(item => (-item.credit.units, item.customer[..]))
   Credits { month, total: items.sum(item => item.credit), items }
 }
 
+fn owed_in(cohort: Cohort, charged: Timeline, now: Second) -> List<Owed> {
+  proved require cohort.is_filed_by_span()
+  claim every item in result {
+    any account: Account {
+      cohort.has(account) and item.is_for(account, account.sum(charged, now))
+    }
+  }
+
+  claim every account: Account {
+    if cohort.has(account) and is_owed(account, account.sum(charged, now)) {
+      any item in result { item.is_for(account, account.sum(charged, now)) }
+    }
+  }
+
+  var items = List<Owed>()
+  for served, accounts in cohort.accounts {
+    invariant every account: Account {
+      if cohort.has(account)
+          and not _rest.has(account.served)
+          and is_owed(account, account.sum(charged, now)) {
+        any item in items { item.is_for(account, account.sum(charged, now)) }
+      }
+    }
+
+    total = charged.total(served.before(now))
+    prove every account in accounts { account.sum(charged, now) == total }
+    items.append(owed_to_each(accounts, total))
+  }
+
+  items
+}
+
+fn owed_to_each(accounts: [Account], charged: Int) -> List<Owed> {
+  claim every item in result {
+    any account in accounts { item.is_for(account, charged) }
+  }
+
+  claim every account in accounts {
+    if is_owed(account, charged) {
+      any item in result { item.is_for(account, charged) }
+    }
+  }
+
+  accounts.filter_map(account => owed_to(account, charged))
+}
+
 fn owed_to(account: Account, charged: Int) -> Owed? {
+  claim if result is some(item) {
+    item.is_for(account, charged)
+  } else {
+    not is_owed(account, charged)
+  }
+
   amount = credit.owed(account.terms, charged)
   if amount == 0 { return none }
   Owed {
@@ -112,5 +239,17 @@ fn owed_to(account: Account, charged: Int) -> Owed? {
     allowance_minutes: account.terms.allowance_minutes,
     charged_seconds: Seconds.units(charged),
     credit: amount,
+  }
+}
+
+// A customer is in the list just when their statement has a credit, and for the same amount.
+pub proof fn statement_and_credits_agree(state: State, id: Str, month: YearMonth, now: Second) {
+  claim if statement(state, id, month, now) returns some(own)
+      and credits(state, month, now) returns all {
+    (own.credit > 0) == all.items.any(item => item.customer == id) and every item in all.items {
+      if item.customer == id {
+        item.credit == own.credit and item.charged_seconds == own.charged_seconds
+      }
+    }
   }
 }
