@@ -53,12 +53,38 @@ pub fn account_in(month: YearMonth, id: Str, customer: Customer) -> Account? {
   Account { id, name: customer.name, month, terms: customer.terms_in(month), served }
 }
 
+pub spec fn times_listed(accounts: [Account], id: Text) -> Int {
+  accounts.sum(account => if account.id == id { 1 } else { 0 })
+}
+
 pub fn accounts_in(state: State, month: YearMonth) -> List<Account> {
   claim every account: Account {
     result.has(account) == (account.month == month and account.is_in(state))
   }
 
-  state.customers.all().to_list().filter_map(((id, customer)) => account_in(month, id, customer))
+  claim every id: Text { times_listed(result, id) <= 1 }
+
+  rows = state.customers.all().to_list()
+  prove every later in 0..rows.size {
+    every earlier in 0..later { rows[earlier].0 != rows[later].0 }
+  }
+
+  var accounts = List<Account>()
+  for done, (id, customer) in rows {
+    invariant every account: Account {
+      accounts.has(account)
+        == (account.month == month
+          and any row in rows[..done] { row.0 == account.id and account.is_of(row.1) })
+    }
+
+    invariant every other: Text {
+      times_listed(accounts, other) <= if rows[..done].any(row => row.0 == other) { 1 } else { 0 }
+    }
+
+    if account_in(month, id, customer) is some(account) { accounts.push(account) }
+  }
+
+  accounts
 }
 
 // Accounts that have the same plan and notice, and so share one timeline of downtime. Those that
@@ -67,6 +93,10 @@ pub data Cohort { needs: List<Need>, notice_hours: NoticeHours, accounts: Map<Sp
 
 pub spec fn Cohort.has(self, account: Account) -> Bool {
   @accounts.get(account.served) is some(alike) and alike.has(account)
+}
+
+pub spec fn Cohort.times_listed(self, id: Text) -> Int {
+  @accounts.entry_list().sum(entry => times_listed(entry.value, id))
 }
 
 pub spec fn Cohort.is_filed_by_span(self) -> Bool {
@@ -136,6 +166,10 @@ pub fn Books.gather(state: State, month: YearMonth, accounts: [Account]) -> Book
     accounts.has(account) == any cohort in result.cohorts { cohort.has(account) }
   }
 
+  claim every id: Text {
+    result.cohorts.sum(it => it.times_listed(id)) == times_listed(accounts, id)
+  }
+
   span = spans.of_month(month)
   cohorts = cohorts_of(state, month, accounts)
   components = components_of(cohorts)
@@ -156,9 +190,23 @@ fn cohorts_of(state: State, month: YearMonth, accounts: [Account]) -> List<Cohor
     accounts.has(account) == any cohort in result { cohort.has(account) }
   }
 
-  accounts
-    .group_by(account => (account.terms.plan, account.terms.notice_hours))
-    .map((key, alike) => Cohort.of(state, month, key.0, key.1, alike))
+  claim every id: Text {
+    result.sum(it => it.times_listed(id)) == times_listed(accounts, id)
+  }
+
+  groups = accounts.group_by(account => (account.terms.plan, account.terms.notice_hours))
+  prove every id: Text {
+    groups.entry_list().sum(entry => times_listed(entry.value, id)) == times_listed(accounts, id)
+  } by {
+    sum_by_groups(
+      accounts,
+      account => (account.terms.plan, account.terms.notice_hours),
+      groups,
+      account => if account.id == id { 1 } else { 0 },
+    )
+  }
+
+  groups.map((key, alike) => Cohort.of(state, month, key.0, key.1, alike))
 }
 
 fn Cohort.of(
@@ -171,6 +219,15 @@ fn Cohort.of(
   claim every account: Account { result.has(account) == accounts.has(account) }
   claim if accounts.all(it => it.terms.plan == plan and it.terms.notice_hours == notice_hours) {
     result.is_right(state, month)
+  }
+
+  claim every id: Text { result.times_listed(id) == times_listed(accounts, id) } by {
+    sum_by_groups(
+      accounts,
+      account => account.served,
+      result.accounts,
+      account => if account.id == id { 1 } else { 0 },
+    )
   }
 
   Cohort {

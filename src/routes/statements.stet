@@ -6,7 +6,7 @@ import time { Timestamp, YearMonth }
 import server/http { Request }
 import server/verbs { Verbs }
 import ../access { AccountManager }
-import ../books { Account, account_in, accounts_in, Books, Cohort }
+import ../books { Account, account_in, accounts_in, Books, Cohort, times_listed }
 import ../credit
 import ../customer { Money, Terms }
 import ../reckoning { Reckoning }
@@ -118,6 +118,8 @@ spec fn is_owed(account: Account, charged: Int) -> Bool {
     and account.terms.monthly_fee > 0
 }
 
+spec fn times_owed(items: [Owed], id: Text) -> Int { items.count(item => item.customer == id) }
+
 // This isn't sent in pages, so that the items always add up to the total.
 fn credits(state: State, month: YearMonth, now: Second) -> Credits {
   claim every item in result.items {
@@ -136,6 +138,7 @@ fn credits(state: State, month: YearMonth, now: Second) -> Credits {
     }
   }
 
+  claim every id: Text { times_owed(result.items, id) <= 1 }
   claim result.total.units == result.items.sum(item => item.credit.units)
 
   books = Books.gather(state, month, accounts_in(state, month))
@@ -156,6 +159,10 @@ fn credits(state: State, month: YearMonth, now: Second) -> Credits {
           any item in items { item.is_for(account, account.downtime(state, now, [], now)) }
         }
       }
+    }
+
+    invariant every id: Text {
+      times_owed(items, id) <= books.cohorts[..done].sum(it => it.times_listed(id))
     }
 
     line = reckoning.charged(cohort)
@@ -180,6 +187,7 @@ fn credits(state: State, month: YearMonth, now: Second) -> Credits {
 
 fn owed_in(cohort: Cohort, charged: Timeline, now: Second) -> List<Owed> {
   proved require cohort.is_filed_by_span()
+  claim every id: Text { times_owed(result, id) <= cohort.times_listed(id) }
   claim every item in result {
     any account: Account {
       cohort.has(account) and item.is_for(account, account.sum(charged, now))
@@ -211,6 +219,7 @@ fn owed_in(cohort: Cohort, charged: Timeline, now: Second) -> List<Owed> {
 }
 
 fn owed_to_each(accounts: [Account], charged: Int) -> List<Owed> {
+  claim every id: Text { times_owed(result, id) <= times_listed(accounts, id) }
   claim every item in result {
     any account in accounts { item.is_for(account, charged) }
   }
