@@ -180,6 +180,10 @@ pub fn Books.gather(state: State, month: YearMonth, accounts: [Account]) -> Book
   }
 }
 
+pub fn Books.with_schedule_of(self, state: State, month: YearMonth) -> Books {
+  Books { ..self, schedule: maintenance_during(state, spans.of_month(month)) }
+}
+
 fn cohorts_of(state: State, month: YearMonth, accounts: [Account]) -> List<Cohort> {
   claim every cohort in result { cohort.is_right(state, month) }
   claim every cohort in result {

@@ -10,21 +10,41 @@ import ./spans { end_of_time, Second, Span }
 import ./state { State }
 import ./timeline { Timeline }
 
-// Canceling can overspend too, if late work was let in under cover of the canceled window.
-pub type Change = announcing | canceling
-
 pub data Overspend { account: Account, forecast: Int }
 
-// `state` mustn't have the job, unless as canceled.
-pub fn overspends(state: State, change: Change, job: Maintenance, now: Second) -> List<Overspend> {
-  spans.months_of(job.window).flat_map(month => {
-    without_job = Books.gather(state, month, accounts_exposed(state, month, job))
-    with_job = Books { ..without_job, schedule: without_job.schedule + [copy job] }
-    match change {
-      :announcing => compare(without_job, with_job, job, now)
-      :canceling => compare(with_job, without_job, job, now)
-    }
-  })
+// Saves the new job, unless it returns some overspends.
+pub fn announce(edit state: State, id: Text, job: Maintenance, now: Second) -> List<Overspend> {
+  var planned = copy state
+  planned.maintenance.insert(id, job)
+  found = overspends(state, planned, job, now)
+  if found.is_empty() { state = planned }
+  found
+}
+
+// Cancels the job that's saved as `id`, unless it returns some overspends. There can be some if
+// late work was let in under cover of this window.
+pub fn cancel(edit state: State, id: Text, job: Maintenance, now: Second) -> List<Overspend> {
+  var planned = copy state
+  planned.maintenance.put(id, Maintenance { ..job, outcome: :canceled })
+  found = overspends(state, planned, job, now)
+  if found.is_empty() { state = planned }
+  found
+}
+
+// The states differ only in that one of them has the job.
+fn overspends(before: State, after: State, job: Maintenance, now: Second) -> List<Overspend> {
+  spans.months_of(job.work()).flat_map(month => overspends_in(month, before, after, job, now))
+}
+
+fn overspends_in(
+  month: YearMonth,
+  before: State,
+  after: State,
+  job: Maintenance,
+  now: Second,
+) -> List<Overspend> {
+  books = Books.gather(before, month, accounts_exposed(before, month, job))
+  compare(books, books.with_schedule_of(after, month), job, now)
 }
 
 // The accounts whose plan uses one of the job's components.
@@ -32,7 +52,7 @@ fn accounts_exposed(state: State, month: YearMonth, job: Maintenance) -> List<Ac
   worked_on = Set.of(job.components)
   var plans = Set<Text>()
   for row in state.plans.all() {
-    if row.value().needs_during(job.window).any(need => need.has_any(worked_on)) {
+    if row.value().needs_during(job.work()).any(need => need.has_any(worked_on)) {
       plans.add(row.key())
     }
   }
@@ -64,7 +84,7 @@ fn compare(books: Books, changed: Books, job: Maintenance, now: Second) -> List<
 fn partners_failures(books: Books, job: Maintenance, now: Second) -> List<Outage> {
   worked_on = Set.of(job.components)
   groups = books.cohorts.flat_map(cohort => cohort.needs.filter(need => {
-    need.has_any(worked_on) and not need.during.overlap(job.window).is_empty()
+    need.has_any(worked_on) and not need.during.overlap(job.work()).is_empty()
   }))
 
   partners = Set.of(groups.flat_map(need => need.any_of)).difference(worked_on)

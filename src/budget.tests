@@ -103,7 +103,7 @@ fn is_free_work_accepted(partner_count: Size, needed: Size) -> Bool {
   }
 
   job = Maintenance { components: ["a"], window: Span { start: 0, end: 60 }, announced_at: 0 }
-  overspends(state, :announcing, job, 0).is_empty()
+  announce(edit state, "new", job, 0).is_empty()
 }
 
 test "only the failures that could take a plan down count toward the search's limit" {
@@ -164,6 +164,27 @@ test "an excused window can't be canceled from under late work" with scenarios {
   })
 }
 
+test "what's booked or canceled survives a power loss, and what's refused doesn't" with scenarios {
+  with_server(() => {
+    root = set_up_shop()
+    _ = add_customer(root)
+    dropped = book(root, ["db"], "03-01T10:00", "03-01T10:30").text_at("id")
+    for _ in 0..2 {
+      expect root.post("/maintenance/{dropped}/cancel", "").status() == 200
+    }
+
+    kept = book(root, ["db"], "03-01T11:00", "03-01T11:30").text_at("id")
+    expect book(root, ["db"], "03-01T12:00", "03-01T12:01").status() == 409
+    scenarios.power_loss()
+    scenarios.start([])
+
+    saved = root.get("/maintenance")
+    expect saved.int_at("items.size") == 2 and saved.text_at("items.0.id") == kept
+    expect saved.json_at("items.1.canceled") == "true"
+    expect book(root, ["db"], "03-01T12:00", "03-01T12:01").status() == 409
+  })
+}
+
 test "engineers who book at once can't both spend the same allowance" with scenarios {
   with_server(() => {
     root = set_up_shop()
@@ -195,9 +216,18 @@ type Overspent = (Int, Int)
 
 fn expect_as_modeled(world: model.World, job: model.Job) {
   booked = model.World { ..world, jobs: world.jobs + [job] }
-  for change in Change.all {
-    (from, to) = if change is :announcing { (world, booked) } else { (booked, world) }
-    refusal = overspends(world.stored(), change, job.stored(), world.now)
+  id = "{world.jobs.size}"
+  for is_new in [true, false] {
+    (from, to) = if is_new { (world, booked) } else { (booked, world) }
+    var state = from.stored()
+    refusal = if is_new {
+      announce(edit state, id, job.stored(), world.now)
+    } else {
+      cancel(edit state, id, job.stored(), world.now)
+    }
+
+    is_booked = state.maintenance.get(id) == job.stored()
+    expect is_booked == (is_new == refusal.is_empty())
     expect refusal.all(over => world.months.any(month => month.name == over.account.month))
     for month in world.months {
       by_outlook = world.outlooks(job, month).map(lasting => modeled(from, to, month, lasting))

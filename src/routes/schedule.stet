@@ -92,12 +92,9 @@ fn announce(by: Engineer, request: Request, new: Announcement) -> Response {
       announced_by: tx.user_id,
     }
 
-    overspends = budget.overspends(state, :announcing, job, now)
-    if not overspends.is_empty() { return refusal(overspends) }
-
     id = tx.new_id()
-    state.maintenance.insert(id, job)
-    http.json_of(201, view(id, job))
+    overspends = budget.announce(edit state, id, job, now)
+    if overspends.is_empty() { http.json_of(201, view(id, job)) } else { refusal(overspends) }
   })
 }
 
@@ -109,12 +106,9 @@ fn cancel(by: Engineer, request: Request, id: Str) -> Response {
       fail error.conflict("its window has begun, so end it instead", code: "begun")
     }
 
-    job = Maintenance { ..booked, outcome: :canceled }
-    state.maintenance.put(id, job)
-
-    // A refusal discards the edit.
-    overspends = budget.overspends(state, :canceling, booked, now)
-    if overspends.is_empty() { http.json_of(200, view(id, job)) } else { refusal(overspends) }
+    overspends = budget.cancel(edit state, id, booked, now)
+    if not overspends.is_empty() { return refusal(overspends) }
+    http.json_of(200, view(id, Maintenance { ..booked, outcome: :canceled }))
   })
 }
 
