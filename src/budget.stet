@@ -4,6 +4,8 @@ import time { YearMonth }
 import ./books { Account, accounts_in, Books, Cohort }
 import ./credit
 import ./downtime { Outage }
+import ./facts { are_among, Facts }
+import ./fit
 import ./maintenance { Maintenance }
 import ./reckoning { Reckoning }
 import ./spans { end_of_time, Second, Span }
@@ -120,11 +122,29 @@ fn search(
   splits: Size,
 ) -> List<Overspend> {
   claim terminates
+  claim if result.is_empty() {
+    every chosen: List<Outage> {
+      if are_among(lasting, chosen, cohort.needs)
+          and are_among(chosen, lasting + undecided, cohort.needs) {
+        cohort_fits(cohort, before.facts(chosen), after.facts(chosen))
+      }
+    }
+  }
 
   // No choice is better before the change than `least`, or worse after it than `most`.
   least = before.charged(cohort, lasting)
   most = after.charged(cohort, lasting + undecided)
   possible = overspent(cohort, least, most)
+  prove every chosen: List<Outage> {
+    if possible.is_empty()
+        and are_among(lasting, chosen, cohort.needs)
+        and are_among(chosen, lasting + undecided, cohort.needs) {
+      cohort_fits(cohort, before.facts(chosen), after.facts(chosen))
+    }
+  } by {
+    fits_between(before, after, cohort, lasting, chosen, lasting + undecided)
+  }
+
   if possible.is_empty() or undecided.is_empty() { return possible }
 
   certain = overspent(cohort, before.charged(cohort, lasting + undecided), most)
@@ -137,6 +157,41 @@ fn search(
   found = search(before, after, cohort, lasting + [undecided[0]], undecided[1..], splits - 1)
   if not found.is_empty() { return found }
   search(before, after, cohort, lasting, undecided[1..], splits - 1)
+}
+
+spec fn cohort_fits(cohort: Cohort, before: Facts, after: Facts) -> Bool {
+  every served, accounts in cohort.accounts {
+    every account in accounts {
+      after.downtime(cohort.needs, cohort.notice_hours, served.start, served.end) <= max(
+        account.terms.allowance_minutes * 60_00,
+        before.downtime(cohort.needs, cohort.notice_hours, served.start, served.end),
+      )
+    }
+  }
+}
+
+proof fn fits_between(
+  before: Reckoning,
+  after: Reckoning,
+  cohort: Cohort,
+  fewest: [Outage],
+  chosen: [Outage],
+  most: [Outage],
+) {
+  require are_among(fewest, chosen, cohort.needs) and are_among(chosen, most, cohort.needs)
+  require cohort_fits(cohort, before.facts(fewest), after.facts(most))
+  claim cohort_fits(cohort, before.facts(chosen), after.facts(chosen))
+
+  (needs, notice) = (cohort.needs, cohort.notice_hours)
+  prove every start: Int, end: Int {
+    before.facts(fewest).downtime(needs, notice, start, end)
+        <= before.facts(chosen).downtime(needs, notice, start, end)
+      and after.facts(chosen).downtime(needs, notice, start, end)
+        <= after.facts(most).downtime(needs, notice, start, end)
+  } by {
+    before.facts(fewest).more_outages_cost_no_less(before.facts(chosen), needs, notice, start, end)
+    after.facts(chosen).more_outages_cost_no_less(after.facts(most), needs, notice, start, end)
+  }
 }
 
 // A change that costs a customer nothing is let through even if they're already over, or the

@@ -152,3 +152,33 @@ pub proof fn Facts.charge_no_more(
     @charge_no_more(needs, other, other_needs, notice_hours, start, end - 1)
   }
 }
+
+// Whether `more` has each of the outages in `fewer` that's of a component in `needs`.
+pub spec fn are_among(fewer: [Outage], more: [Outage], needs: [Need]) -> Bool {
+  every outage in fewer {
+    more.has(outage) or every need in needs { not need.any_of.has(outage.component) }
+  }
+}
+
+pub proof fn Facts.more_outages_cost_no_less(
+  self,
+  more: Facts,
+  needs: [Need],
+  notice_hours: Int,
+  start: Int,
+  end: Int,
+) {
+  require more.failures == @failures and more.schedule == @schedule and more.now == @now
+  require are_among(@lasting, more.lasting, needs)
+  claim @downtime(needs, notice_hours, start, end) <= more.downtime(needs, notice_hours, start, end)
+
+  prove every need in needs {
+    every second: Int, percent: Int {
+      if @charges_for(need.any_of, notice_hours, second, percent) {
+        more.charges_for(need.any_of, notice_hours, second, percent)
+      }
+    }
+  }
+
+  @charge_no_more(needs, more, needs, notice_hours, start, end)
+}
