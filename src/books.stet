@@ -143,9 +143,14 @@ pub spec fn Books.are_from(self, state: State, month: YearMonth) -> Bool {
           and uses_component(@cohorts, report.component)
           and may_fail_during(report, span))
     })
-    and every job: Maintenance {
-      @schedule.has(job) == (saved_jobs(state).has(job) and may_work_during(job, span))
-    }
+    and @has_schedule_of(state, month)
+}
+
+pub spec fn Books.has_schedule_of(self, state: State, month: YearMonth) -> Bool {
+  every job: Maintenance {
+    @schedule.has(job)
+      == (saved_jobs(state).has(job) and may_work_during(job, spans.of_month(month)))
+  }
 }
 
 spec fn may_fail_during(report: Failure, span: Span) -> Bool {
@@ -181,6 +186,9 @@ pub fn Books.gather(state: State, month: YearMonth, accounts: [Account]) -> Book
 }
 
 pub fn Books.with_schedule_of(self, state: State, month: YearMonth) -> Books {
+  claim identical(result.cohorts, @cohorts) and result.failures == @failures
+  claim result.has_schedule_of(state, month)
+
   Books { ..self, schedule: maintenance_during(state, spans.of_month(month)) }
 }
 
