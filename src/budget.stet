@@ -18,7 +18,9 @@ pub data Overspend { account: Account, forecast: Int }
 // Saves the new job, unless it returns some overspends.
 pub fn announce(edit state: State, id: Text, job: Maintenance, now: Second) -> List<Overspend> {
   proved require now <= job.window.start
-  claim if result.is_empty() { keeps_allowances(old state, state, job, now) }
+  claim fit.is_checked(old state, state, now)
+  claim if not result.is_empty() { identical(state, old state) }
+  claim if result.is_empty() { state.maintenance.row(id) == job }
 
   var planned = copy state
   planned.maintenance.insert(id, job)
@@ -31,7 +33,8 @@ pub fn announce(edit state: State, id: Text, job: Maintenance, now: Second) -> L
 // late work was let in under cover of this window.
 pub fn cancel(edit state: State, id: Text, job: Maintenance, now: Second) -> List<Overspend> {
   proved require state.maintenance.row(id) == job and now <= job.window.start
-  claim if result.is_empty() { keeps_allowances(old state, state, job, now) }
+  claim fit.is_checked(old state, state, now)
+  claim if not result.is_empty() { identical(state, old state) }
 
   var planned = copy state
   planned.maintenance.put(id, Maintenance { ..job, outcome: :canceled })

@@ -9,6 +9,19 @@ import ./plan { is_needed }
 import ./spans { end_of_time }
 import ./state { State }
 
+// Whether each job that a change announces or cancels keeps the allowances. Recording a job's real
+// end is let through, whatever it costs.
+pub spec fn is_checked(before: State, after: State, now: Int) -> Bool {
+  every id: Text {
+    match (before.maintenance.row(id), after.maintenance.row(id)) {
+      (none, some(job)) => keeps_allowances(before, after, job, now)
+      (some(job), some(later)) if later != job and later.outcome is not :ended(_) =>
+        keeps_allowances(before, after, job, now)
+      else => true
+    }
+  }
+}
+
 // No customer is overspent in any month, whichever of the partners' open failures go on.
 pub spec fn keeps_allowances(before: State, after: State, job: Maintenance, now: Int) -> Bool {
   every account: Account, lasting: List<Outage> {

@@ -5,6 +5,7 @@ import server/store
 import ./access
 import ./customer { Customer }
 import ./failure { Failure }
+import ./fit
 import ./maintenance { Maintenance }
 import ./plan { Plan }
 import ./spans { end_of_time, Span, start_of_time }
@@ -82,6 +83,11 @@ pub State is saved_state.Stored {
     })
 
     tx.guard_rule("an announcement is never backdated, moved or erased", announcements_stand)
+
+    // This is only proved, since a guard would make each forecast a second time.
+    if not tx.skips_proof {
+      proved require fit.is_checked(before, after, now)
+    }
 
     // An admin is let off, so that a mistake in a customer's terms can be put right. The routes
     // leave this refusal to the rule.
