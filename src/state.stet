@@ -59,21 +59,24 @@ pub State is saved_state.Stored {
     now = spans.second_of(tx.now)
 
     components_stay = components.all_changes(before.components, (_, _, row) => row is not none)
-    tx.guard_rule("a component is never removed", components_stay)
+    kept_components_stay = tx.keeps_rule("a component is never removed", components_stay)
+    proved require kept_components_stay
 
     past = Span { start: start_of_time, end: now }
     plans_keep_past = plans.all_changes(before.plans, (_, was, row) => {
       was is none or was?.needs_during(past) == row?.needs_during(past)
     })
 
-    tx.guard_rule("a plan keeps what it needed in the past", plans_keep_past)
+    kept_plans_keep_past = tx.keeps_rule("a plan keeps what it needed in the past", plans_keep_past)
+    proved require kept_plans_keep_past
 
     reports_stay = failures.all_changes(before.failures, (_, was, row) => {
       earlier = was else return true
       row is some(later) and earlier.may_become(later)
     })
 
-    tx.guard_rule("a report is never erased or rewritten", reports_stay)
+    kept_reports_stay = tx.keeps_rule("a report is never erased or rewritten", reports_stay)
+    proved require kept_reports_stay
 
     announcements_stand = maintenance.all_changes(before.maintenance, (_, was, row) => {
       later = row else return false
@@ -82,7 +85,9 @@ pub State is saved_state.Stored {
         and (later == earlier or earlier.may_become(later.outcome, now))
     })
 
-    tx.guard_rule("an announcement is never backdated, moved or erased", announcements_stand)
+    kept_announcements_stand =
+      tx.keeps_rule("an announcement is never backdated, moved or erased", announcements_stand)
+    proved require kept_announcements_stand
 
     // This is only proved, since a guard would make each forecast a second time.
     if not tx.skips_proof {
