@@ -5,7 +5,9 @@ import ./books { Account, accounts_in, Books, Cohort }
 import ./credit
 import ./downtime { Need, Outage }
 import ./facts { are_among, Facts, saved_needs }
-import ./fit { differ_by, fits, is_exposed, is_risk, keeps_allowances, may_last, works_on }
+import ./fit {
+  differ_by, fits, is_exposed, is_risk, keeps_allowances, may_last, plainly_fits, works_on,
+}
 import ./maintenance { Maintenance }
 import ./plan { is_needed }
 import ./reckoning { Reckoning }
@@ -47,6 +49,7 @@ pub fn cancel(edit state: State, id: Text, job: Maintenance, now: Second) -> Lis
 fn overspends(before: State, after: State, job: Maintenance, now: Second) -> List<Overspend> {
   proved require differ_by(job, before, after) and now <= job.window.start
   claim if result.is_empty() { keeps_allowances(before, after, job, now) }
+  claim if plainly_fits(before, after, job, now) { result.is_empty() }
 
   prove every account: Account, lasting: List<Outage> {
     if account.is_in(before) {
@@ -66,6 +69,8 @@ fn overspends(before: State, after: State, job: Maintenance, now: Second) -> Lis
     invariant if found.is_empty() {
       every i in 0..done { exposed_fit(months[i], before, after, job, now) }
     }
+
+    invariant if plainly_fits(before, after, job, now) { found.is_empty() }
 
     found.append(overspends_in(month, before, after, job, now))
   }
@@ -99,6 +104,7 @@ fn overspends_in(
 ) -> List<Overspend> {
   proved require differ_by(job, before, after) and now <= job.window.start
   claim if result.is_empty() { exposed_fit(month, before, after, job, now) }
+  claim if plainly_fits(before, after, job, now) { result.is_empty() }
 
   books = Books.gather(before, month, accounts_exposed(before, month, job))
   changed = books.with_schedule_of(after, month)
@@ -120,6 +126,10 @@ fn overspends_in(
   } by {
     books.charge_as_saved(before, cohort, account, now, lasting, end_of_time)
     changed.charge_as_saved(after, cohort, account, now, lasting, end_of_time)
+  }
+
+  prove if not risks.is_empty() { fit.has_failing_partner(before, month, job) } by {
+    partner_is_saved(risks[0].component, books, before, month, job)
   }
 
   compare(books, changed, risks, job, now)
@@ -167,6 +177,12 @@ fn compare(
     }
   }
 
+  claim if risks.is_empty() and books.cohorts.all(cohort => {
+    cohort.is_filed_by_span() and cohort_fits(cohort, books.facts(now, []), changed.facts(now, []))
+  }) {
+    result.is_empty()
+  }
+
   (before, after) = (Reckoning(books, now), Reckoning(changed, now))
   found = books.cohorts.flat_map(cohort => overspent_if(before, after, cohort, []))
   if not found.is_empty() { return found }
@@ -190,6 +206,11 @@ fn overspent_if(
     cohort_fits(cohort, before.facts(lasting), after.facts(lasting))
   }
 
+  claim if cohort.is_filed_by_span()
+      and cohort_fits(cohort, before.facts(lasting), after.facts(lasting)) {
+    result.is_empty()
+  }
+
   overspent(cohort, before.charged(cohort, lasting), after.charged(cohort, lasting))
 }
 
@@ -208,6 +229,8 @@ fn overspent_if_lasting(
       }
     }
   }
+
+  claim if risks.is_empty() { result.is_empty() }
 
   own = risks_to(cohort, risks, doubtful)
   if not own.is_empty() { return search(before, after, cohort, [], own, max_splits) }
@@ -277,6 +300,36 @@ proof fn risk_is_in_books(
 
   prove is_partner_in(books, job, outage.component)
   prove now < spans.of_month(month).end
+}
+
+proof fn partner_is_saved(
+  component: Text,
+  books: Books,
+  state: State,
+  month: YearMonth,
+  job: Maintenance,
+) {
+  require books.are_from(state, month) and is_partner_in(books, job, component)
+  require every cohort in books.cohorts {
+    any account: Account {
+      cohort.has(account) and account.month == month and account.is_in(state)
+    }
+  }
+
+  claim fit.is_partner(component, state, month, job)
+
+  prove every cohort in books.cohorts {
+    every need in cohort.needs {
+      every account: Account {
+        if cohort.has(account) and is_touched(need, job) {
+          second = max(need.during.start, job.work().start)
+          is_needed(cohort.needs, need.any_of, second)
+            and spans.is_in_month(second, month)
+            and works_on(job, state, account.terms.plan, need.any_of, second)
+        }
+      }
+    }
+  }
 }
 
 fn partners_of(books: Books, job: Maintenance) -> Set<Text> {

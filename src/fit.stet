@@ -31,6 +31,21 @@ pub spec fn keeps_allowances(before: State, after: State, job: Maintenance, now:
   }
 }
 
+// Whether there's no reason to refuse: everyone fits, and none of the job's partners is failing.
+pub spec fn plainly_fits(before: State, after: State, job: Maintenance, now: Int) -> Bool {
+  (every account: Account {
+    if account.is_in(before) { fits(account, before, after, now, []) }
+  }) and every month: YearMonth { not has_failing_partner(before, month, job) }
+}
+
+pub spec fn has_failing_partner(state: State, month: YearMonth, job: Maintenance) -> Bool {
+  any report in saved_reports(state) {
+    report.ended_at is none
+      and report.retracted_by is none
+      and is_partner(report.component, state, month, job)
+  }
+}
+
 // The month's downtime stays within the allowance, or else gets no worse.
 pub spec fn fits(
   account: Account,
