@@ -65,10 +65,6 @@ pub fn accounts_in(state: State, month: YearMonth) -> List<Account> {
   claim every id: Text { times_listed(result, id) <= 1 }
 
   rows = state.customers.all().to_list()
-  prove every later in 0..rows.size {
-    every earlier in 0..later { rows[earlier].0 != rows[later].0 }
-  }
-
   var accounts = List<Account>()
   for done, (id, customer) in rows {
     invariant every account: Account {
@@ -340,7 +336,6 @@ pub proof fn Books.charge_as_saved(
     }
   }
 
-  prove every second in start..end { month.covers(second) }
   prove every need in cohort.needs {
     every second: Int, percent: Int {
       if month.covers(second) {

@@ -70,8 +70,6 @@ fn overspends(before: State, after: State, job: Maintenance, now: Second) -> Lis
       every i in 0..done { exposed_fit(months[i], before, after, job, now) }
     }
 
-    invariant if plainly_fits(before, after, job, now) { found.is_empty() }
-
     found.append(overspends_in(month, before, after, job, now))
   }
 
@@ -187,8 +185,6 @@ fn compare(
   found = books.cohorts.flat_map(cohort => overspent_if(before, after, cohort, []))
   if not found.is_empty() { return found }
 
-  prove every cohort in books.cohorts { cohort_fits(cohort, before.facts([]), after.facts([])) }
-
   // Nobody knows when an open failure will end, so the change also has to fit if any of them leave
   // the job's components without their partners.
   doubtful = Set.of(risks.map(risk => risk.component) + job.components)
@@ -294,7 +290,6 @@ proof fn risk_is_in_books(
       }
     }
   } by {
-    prove is_exposed(account, state, job)
     prove any cohort in books.cohorts { is_needed(cohort.needs, group, second) }
   }
 

@@ -120,10 +120,7 @@ pub proof fn Facts.sum_is_downtime(
   claim line.sum(start, end) == @downtime(needs, notice_hours, start, end)
   decreases max(end - start, 0)
 
-  if start < end {
-    prove line.at(end - 1) == @charge(needs, notice_hours, end - 1, 100)
-    @sum_is_downtime(line, needs, notice_hours, start, end - 1)
-  }
+  if start < end { @sum_is_downtime(line, needs, notice_hours, start, end - 1) }
 }
 
 // Downtime is no greater than under other facts, if those charge all that these do.
@@ -180,5 +177,6 @@ pub proof fn Facts.more_outages_cost_no_less(
     }
   }
 
+  // What's true of each group at each second is true of the total.
   @charge_no_more(needs, more, needs, notice_hours, start, end)
 }

@@ -156,23 +156,6 @@ pub proof fn others_fit(
       }
     }
 
-    prove every need in needs {
-      every second: Int {
-        if account.served.covers(second) and need.during.covers(second) {
-          not works_on(job, before, account.terms.plan, need.any_of, second)
-        }
-      }
-    }
-
-    prove every need in needs {
-      every second: Int, percent: Int {
-        if account.served.covers(second) and need.during.covers(second) {
-          planned.charges_for(need.any_of, notice, second, percent)
-            == was.charges_for(need.any_of, notice, second, percent)
-        }
-      }
-    }
-
     planned.charge_no_more(needs, was, needs, notice, account.served.start, account.served.end)
   }
 }

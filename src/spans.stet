@@ -45,21 +45,9 @@ pub fn of_day(day: Date) -> Span {
   claim every second in start_of_time..end_of_time {
     (second >= result.start) == (date_at(second) >= day)
       and (second < result.end) == (date_at(second) <= day)
-  } by {
-    compare_with_day(second, day)
   }
 
   Span { start: day.day_number() * 86_400, end: (day.day_number() + 1) * 86_400 }
-}
-
-proof fn compare_with_day(second: Int, day: Date) {
-  require start_of_time <= second < end_of_time
-  claim (second >= time.epoch_day(day) * 86_400) == (date_at(second) >= day)
-  claim (second < (time.epoch_day(day) + 1) * 86_400) == (date_at(second) <= day)
-
-  time.date_round_trip_from_day(second.floor_div(86_400))
-  time.epoch_day_is_monotonic(date_at(second), day)
-  time.epoch_day_is_monotonic(day, date_at(second))
 }
 
 pub fn of_month(month: YearMonth) -> Span {
@@ -77,7 +65,6 @@ pub fn months_of(span: Span) -> List<YearMonth> {
   (first, last) = (month_of(span.start), month_of(span.end - 1))
   months = first.through(last)
   prove months.size == max(first.months_until(last) + 1, 0)
-  prove every at in 0..months.size { first.months_until(months[at]) == at }
   prove every month: YearMonth {
     if first <= month <= last { months[first.months_until(month)] == month }
   }
@@ -99,9 +86,6 @@ pub fn months_of(span: Span) -> List<YearMonth> {
 proof fn dates_are_in_order(earlier: Int, later: Int) {
   require start_of_time <= earlier <= later < end_of_time
   claim date_at(earlier) <= date_at(later)
-
-  compare_with_day(earlier, date_at(earlier))
-  compare_with_day(later, date_at(earlier))
 }
 
 fn month_of(second: Second) -> YearMonth {

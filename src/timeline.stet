@@ -140,7 +140,7 @@ fn merge(a: [Step], b: [Step], blend: Blend) -> List<Step> {
 
     // Neither side changes again before its next step, so `percent` is right until then.
     proof levels_hold(a, i)
-    proof levels_hold(b, j)
+    proof levels_hold(b, j)  // The prover could do without this half, but a reader couldn't.
   }
 
   merged

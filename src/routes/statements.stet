@@ -211,7 +211,6 @@ fn owed_in(cohort: Cohort, charged: Timeline, now: Second) -> List<Owed> {
     }
 
     total = charged.total(served.before(now))
-    prove every account in accounts { account.sum(charged, now) == total }
     items.append(owed_to_each(accounts, total))
   }
 
