@@ -5,6 +5,7 @@ import server/scenarios { TestClient }
 import ./customer { Customer, Terms }
 import ./failure { Failure }
 import ./plan { Plan }
+import ./spans { Span }
 import ./model
 import ./scenes { add_customer, book, report_failure, set_up_shop, usual_terms, with_server }
 

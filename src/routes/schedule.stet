@@ -5,8 +5,9 @@ import time { Timestamp, YearMonth }
 import server/http { Request, Response, SignedIn }
 import server/verbs { Verbs }
 import ../access { Engineer }
-import ../budget { Overspend }
+import ../budget
 import ../credit
+import ../forecast { Overspend }
 import ../maintenance { Maintenance, Outcome }
 import ../spans { Second, Span }
 import ../state { database, Description }

@@ -1,0 +1,220 @@
+// Compares one month's forecasts from before and after a change to the schedule.
+import ./books { Account, Books, Cohort }
+import ./credit
+import ./downtime { Outage }
+import ./facts { are_among, Facts }
+import ./maintenance { Maintenance }
+import ./reckoning { Reckoning }
+import ./spans { Second }
+import ./timeline { Timeline }
+
+pub data Overspend { account: Account, forecast: Int }
+
+pub spec fn account_fits(account: Account, cohort: Cohort, before: Facts, after: Facts) -> Bool {
+  (start, end) = (account.served.start, account.served.end)
+  after.downtime(cohort.needs, cohort.notice_hours, start, end) <= max(
+    account.terms.allowance_minutes * 60_00,
+    before.downtime(cohort.needs, cohort.notice_hours, start, end),
+  )
+}
+
+pub spec fn cohort_fits(cohort: Cohort, before: Facts, after: Facts) -> Bool {
+  every account: Account {
+    if cohort.has(account) { account_fits(account, cohort, before, after) }
+  }
+}
+
+// The books differ only in their schedules. `risks` are outages that may or may not happen.
+pub fn compare(
+  books: Books,
+  changed: Books,
+  risks: [Outage],
+  job: Maintenance,
+  now: Second,
+) -> List<Overspend> {
+  claim if result.is_empty() {
+    every cohort in books.cohorts {
+      every chosen: List<Outage> {
+        if chosen.all(outage => risks.has(outage)) {
+          cohort_fits(cohort, books.facts(now, chosen), changed.facts(now, chosen))
+        }
+      }
+    }
+  }
+
+  claim if risks.is_empty() and books.cohorts.all(cohort => {
+    cohort.is_filed_by_span() and cohort_fits(cohort, books.facts(now, []), changed.facts(now, []))
+  }) {
+    result.is_empty()
+  }
+
+  (before, after) = (Reckoning(books, now), Reckoning(changed, now))
+  found = books.cohorts.flat_map(cohort => overspent_if(before, after, cohort, []))
+  if not found.is_empty() { return found }
+
+  // Nobody knows when an open failure will end, so the change also has to fit if any of them leave
+  // the job's components without their partners.
+  doubtful = Set.of(risks.map(risk => risk.component) + job.components)
+    .union(Set.of(books.schedule.flat_map(other => other.components)))
+  books.cohorts.flat_map(cohort => overspent_if_lasting(before, after, cohort, risks, doubtful))
+}
+
+fn overspent_if(
+  before: Reckoning,
+  after: Reckoning,
+  cohort: Cohort,
+  lasting: [Outage],
+) -> List<Overspend> {
+  claim if result.is_empty() {
+    cohort_fits(cohort, before.facts(lasting), after.facts(lasting))
+  }
+
+  claim if cohort.is_filed_by_span()
+      and cohort_fits(cohort, before.facts(lasting), after.facts(lasting)) {
+    result.is_empty()
+  }
+
+  overspent(cohort, before.charged(cohort, lasting), after.charged(cohort, lasting))
+}
+
+fn overspent_if_lasting(
+  before: Reckoning,
+  after: Reckoning,
+  cohort: Cohort,
+  risks: [Outage],
+  doubtful: Set<Text>,
+) -> List<Overspend> {
+  proved require cohort_fits(cohort, before.facts([]), after.facts([]))
+  claim if result.is_empty() {
+    every chosen: List<Outage> {
+      if chosen.all(outage => risks.has(outage)) {
+        cohort_fits(cohort, before.facts(chosen), after.facts(chosen))
+      }
+    }
+  }
+
+  claim if risks.is_empty() { result.is_empty() }
+
+  own = risks_to(cohort, risks, doubtful)
+  if not own.is_empty() { return search(before, after, cohort, [], own, max_splits) }
+  prove every chosen: List<Outage> {
+    if chosen.all(outage => risks.has(outage)) {
+      cohort_fits(cohort, before.facts(chosen), after.facts(chosen))
+    }
+  } by {
+    fits_between(before, after, cohort, [], chosen, [])
+  }
+
+  []
+}
+
+// The risks to components that the cohort uses, in the order that ends a search soonest. Those in
+// a group whose members are all `doubtful` come first, since no other group can go down.
+fn risks_to(cohort: Cohort, risks: [Outage], doubtful: Set<Text>) -> List<Outage> {
+  claim are_among(risks, result, cohort.needs)
+  claim every risk in result { risks.has(risk) }
+
+  used = Set.of(cohort.needs.flat_map(need => need.any_of))
+  weak_groups = cohort.needs.filter(need => need.any_of.all(member => doubtful.has(member)))
+  urgent = Set.of(weak_groups.flat_map(need => need.any_of))
+  risks
+    .filter(risk => used.has(risk.component))
+    .sorted_by(risk => (not urgent.has(risk.component), -risk.percent))
+}
+
+// Each split can double the search, and other writes wait for it.
+const max_splits = 8
+
+// Looks for an overspend when `lasting` happen, along with any choice of `undecided`. Trying them
+// all together isn't enough, since one that takes the service down anyway hides what the job costs.
+fn search(
+  before: Reckoning,
+  after: Reckoning,
+  cohort: Cohort,
+  lasting: [Outage],
+  undecided: [Outage],
+  splits: Size,
+) -> List<Overspend> {
+  claim terminates
+  claim if result.is_empty() {
+    every chosen: List<Outage> {
+      if are_among(lasting, chosen, cohort.needs)
+          and are_among(chosen, lasting + undecided, cohort.needs) {
+        cohort_fits(cohort, before.facts(chosen), after.facts(chosen))
+      }
+    }
+  }
+
+  // No choice is better before the change than `least`, or worse after it than `most`.
+  least = before.charged(cohort, lasting)
+  most = after.charged(cohort, lasting + undecided)
+  possible = overspent(cohort, least, most)
+  prove every chosen: List<Outage> {
+    if possible.is_empty()
+        and are_among(lasting, chosen, cohort.needs)
+        and are_among(chosen, lasting + undecided, cohort.needs) {
+      cohort_fits(cohort, before.facts(chosen), after.facts(chosen))
+    }
+  } by {
+    fits_between(before, after, cohort, lasting, chosen, lasting + undecided)
+  }
+
+  if possible.is_empty() or undecided.is_empty() { return possible }
+
+  certain = overspent(cohort, before.charged(cohort, lasting + undecided), most)
+  if not certain.is_empty() { return certain }
+
+  // What can't be ruled out in time is refused.
+  if splits == 0 { return possible }
+
+  // allow(deep-input): `splits` limits the depth.
+  found = search(before, after, cohort, lasting + [undecided[0]], undecided[1..], splits - 1)
+  if not found.is_empty() { return found }
+  search(before, after, cohort, lasting, undecided[1..], splits - 1)
+}
+
+proof fn fits_between(
+  before: Reckoning,
+  after: Reckoning,
+  cohort: Cohort,
+  fewest: [Outage],
+  chosen: [Outage],
+  most: [Outage],
+) {
+  require are_among(fewest, chosen, cohort.needs) and are_among(chosen, most, cohort.needs)
+  require cohort_fits(cohort, before.facts(fewest), after.facts(most))
+  claim cohort_fits(cohort, before.facts(chosen), after.facts(chosen))
+
+  (needs, notice) = (cohort.needs, cohort.notice_hours)
+  prove every start: Int, end: Int {
+    before.facts(fewest).downtime(needs, notice, start, end)
+        <= before.facts(chosen).downtime(needs, notice, start, end)
+      and after.facts(chosen).downtime(needs, notice, start, end)
+        <= after.facts(most).downtime(needs, notice, start, end)
+  } by {
+    before.facts(fewest).more_outages_cost_no_less(before.facts(chosen), needs, notice, start, end)
+    after.facts(chosen).more_outages_cost_no_less(after.facts(most), needs, notice, start, end)
+  }
+}
+
+// A change that costs a customer nothing is let through even if they're already over, or the
+// repairs for a bad month could never be booked.
+fn overspent(cohort: Cohort, before: Timeline, after: Timeline) -> List<Overspend> {
+  claim result.is_empty() == every served, accounts in cohort.accounts {
+    every account in accounts {
+      after.sum(served.start, served.end)
+        <= max(account.terms.allowance_minutes * 60_00, before.sum(served.start, served.end))
+    }
+  }
+
+  var found = List<Overspend>()
+  for served, accounts in cohort.accounts {
+    forecast = after.total(served)
+    if forecast <= before.total(served) { continue }
+    for account in accounts {
+      if forecast > credit.allowance(account.terms) { found.push(Overspend { account, forecast }) }
+    }
+  }
+
+  found
+}
