@@ -59,14 +59,32 @@ A list is `{"items": […], "next": …}`. Pass `next` back as `?from=`, and `?l
 
 ## What's proved, and what's only tested
 
-Proved, for any failures, maintenance and groups that the calculation is given:
+src/facts.stet states the charging rules over all the saved rows, and src/fit.stet says what it is to fit an allowance. The proofs hold the code to those, for any saved data. They take the store's word for what its tables and indexes return, and use the standard library's calendar.
+
+Proved of the charge:
 
 - A second is charged exactly as much as its worst unexcused group lost. So overlapping failures never add up, a working partner makes a failure free, and no unexcused outage is missed (src/reckoning.stet).
 - Maintenance is excused just while it's under way, inside its window, and past the customer's notice (src/maintenance.stet).
-- A total counts each second once (src/timeline.stet).
-- Given the forecasts before and after a change, an overspend is found exactly when the change adds to someone's downtime and leaves them over their allowance (src/budget.stet).
+- A customer's month is just the seconds from their first day to their last, under the latest amendment that has begun. No report, maintenance or group that bears on it is left out (src/books.stet).
+- A plan's new description leaves its past alone, and holds from then on unless the clock has been set back (src/plan.stet).
+- A statement's charged and remaining seconds are what those rules give for the time that has passed, with each second counted once (src/routes/statements.stet).
 - A credit is the rate for each minute begun past the allowance, and is never negative or more than the fee (src/credit.stet).
+- The credits list has everyone who's owed something, once each, with the same credit as their statement. It has nobody else, and its total is their sum (src/routes/statements.stet).
 
-Checked on every write, by the rules in src/state.stet: no announcement is backdated, no report is erased, a plan keeps its past, and only an admin changes a customer's past terms or dates.
+Proved of every route, including any that's added later (src/state.stet):
 
-Only tested: finding the right reports, groups, terms and customers for a month, choosing what to forecast, turning an overspend into a refusal, the replies, who may use each route, simultaneous bookings, and surviving crashes. Statements, credits and refusals are compared with a plain model in src/model.tests. test/run.stet runs the built server with 10,000 customers and 20,000 failures a month.
+- Maintenance is never booked or canceled if that adds to a customer's downtime in any month and leaves them over their allowance. That holds whichever of the partners' open failures go on. Recording a job's real end is exempt. The proof is about each change as it's made, so it says nothing of work that an earlier version booked.
+- No announcement is backdated, moved or erased, no report is erased or rewritten, no component is removed, and a plan keeps its past. These are also checked on every write.
+
+It's also proved that the check finds no overspend if the change fits everyone and none of the job's partners is failing (src/budget.stet). While a partner is failing, it's only tested that work which fits is accepted, and NOTES.md gives the limit on that.
+
+Checked on every write, but not proved: only an admin changes a customer's past terms or dates.
+
+Only tested:
+
+- A statement's affected and excused seconds and its lists of periods, and the order of the credits.
+- Which customers and forecasts a refusal lists.
+- That a route reads its request and the clock rightly, passes them to the proved code, and sends what that returns.
+- Who may use each route, simultaneous bookings, and surviving crashes.
+
+Statements, credits and refusals are compared with a plain model in src/model.tests. It works in seconds, around the turn of a month, with amendments, last days, shared components and several open failures. test/run.stet runs the built server with 10,000 customers, 20,000 failures a month and 500 that are still open.
