@@ -43,6 +43,17 @@ test "a report that can't be true is refused" with scenarios {
   })
 }
 
+test "a monitor whose clock is slow can end a brief failure" with scenarios {
+  with_server(() => {
+    root = set_up_shop()
+    path = "/failures/{root.post("/failures", `{"component":"db"}`).text_at("id")}/end"
+    wait(10s)
+    expect root.post(path, `{"ended_at":"2027-03-01T08:58:00Z"}`).status() == 400
+    ended = root.post(path, `{"ended_at":"2027-03-01T08:59:40Z"}`)
+    expect ended.status() == 200 and ended.text_at("ended_at") == "2027-03-01T09:00:10Z"
+  })
+}
+
 test "a retracted report stays on record" with scenarios {
   with_server(() => {
     root = set_up_shop()
