@@ -24,7 +24,7 @@ SPEC.md leaves these open. Each has the answer that the service gives today.
 ## Other rules
 
 - Months and days are in UTC. Time is counted in whole seconds, and a fraction in a timestamp is dropped. Downtime isn't rounded until the credit is worked out.
-- A client's clock may be a minute off. A report up to a minute ahead, or a window that starts up to a minute ago, is taken as now. Further than that is refused.
+- A client's clock may be a minute off. A report up to a minute ahead, or a window that starts up to a minute ago, is taken as now. So is an end that's sent later, if it's up to a minute ago and before the start. Further than that is refused.
 - A failure that's still open is charged up to now. A statement counts only the time that has passed, and its remaining seconds go below zero when the allowance is overspent.
 - Maintenance is announced when the service accepts it. Telling the customers is someone else's job.
 - Maintenance takes its components wholly out of service for its window, whether or not a monitor notices. An overrun counts once a monitor reports it or an engineer records the real end. After an early end, the rest of the window excuses nothing.

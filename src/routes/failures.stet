@@ -90,15 +90,17 @@ fn report(by: Reporter, request: Request, new: Report) -> Response {
       reported_by: tx.user_id,
     }
 
-    if new.ended_at is not none { set_end(edit failure, new.ended_at, now) }
+    if new.ended_at is not none {
+      set_end(edit failure, times.happened(new.ended_at, now, "ended_at"))
+    }
+
     id = tx.new_id()
     state.failures.insert(id, failure)
     http.json_of(201, view(id, failure))
   })
 }
 
-fn set_end(edit failure: Failure, given: Timestamp?, now: Second) {
-  ended_at = times.happened(given, now, "ended_at")
+fn set_end(edit failure: Failure, ended_at: Second) {
   error.check(ended_at >= failure.started_at, "a failure can't end before it started")
   failure.ended_at = ended_at
 }
@@ -109,7 +111,8 @@ fn end(by: Reporter, request: Request, id: Str, recovery: Recovery) -> Response 
   database.write(request, by.caller, (state, tx) => {
     var failure = error.found(state.failures.get(id))
     if failure.ended_at is not none { fail error.conflict("it has already ended", code: "ended") }
-    set_end(edit failure, recovery.ended_at, spans.second_of(tx.now))
+    ended_at = times.ended(recovery.ended_at, failure.started_at, spans.second_of(tx.now))
+    set_end(edit failure, ended_at)
     state.failures.put(id, failure)
     http.json_of(200, view(id, failure))
   })

@@ -160,7 +160,7 @@ fn end(by: Engineer, request: Request, id: Str, ending: Ending) -> Response {
       fail error.conflict("it has already ended, so send ended_at to correct that", code: "ended")
     }
 
-    outcome = Outcome.ended(times.happened(ending.ended_at, now, "ended_at"))
+    outcome = Outcome.ended(times.ended(ending.ended_at, job.window.start, now))
     if not job.may_become(outcome, now) {
       fail error.conflict("it was canceled, or hadn't begun by then", code: "not_begun")
     }

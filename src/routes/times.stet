@@ -23,7 +23,14 @@ pub fn happened(given: Timestamp?, now: Second, field: Str) -> Second {
   min(at, now)
 }
 
-// When something will happen, in the same way.
+// When something ended, if its start was saved earlier, perhaps by another clock. The client's may
+// be a little slow, so a time that's just past but before the start means now.
+pub fn ended(given: Timestamp?, start: Second, now: Second) -> Second {
+  at = happened(given, now, "ended_at")
+  if now - max_clock_drift_seconds <= at < start { now } else { at }
+}
+
+// When something will happen. A time that's just past means now.
 pub fn upcoming(given: Timestamp?, now: Second, field: Str) -> Second {
   at = second(given else return now)
   if at < now - max_clock_drift_seconds {
