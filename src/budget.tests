@@ -86,6 +86,20 @@ test "one failing partner doesn't hide another in the same plan" with scenarios 
   })
 }
 
+test "work that has a working partner is accepted while many others are failing" with scenarios {
+  with_server(() => {
+    root = set_up_shop()
+    _ = add_customer(root)
+    racks = List.filled_by(10, at => "rack-{at}")
+    for name in racks { _ = root.put("/components/{name}", `{}`) }
+    needs: List<List<Text>> =
+      [["web-1", "web-2"] + racks] + List.filled_by(5, pair => copy racks[2 * pair..2 * pair + 2])
+    expect root.put("/plans/shop", json.object().put("needs", needs).finish()).status() == 200
+    fail_now(root, racks.map(name => name[..]), percent: 10)
+    expect book(root, ["web-1"], "03-01T10:00", "03-01T11:00").status() == 201
+  })
+}
+
 // Work on `a` costs nothing, whichever of its partners go on failing, since `ok` works. The plan
 // also needs a group of the last `needed` partners, and if that stays down it's over its allowance.
 fn is_free_work_accepted(partner_count: Size, needed: Size) -> Bool {
