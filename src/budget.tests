@@ -3,7 +3,7 @@ import random
 import tasks
 import server/scenarios { TestClient }
 import ./customer { Customer, Terms }
-import ./failure { Failure }
+import ./failure { Failure, LostPercent }
 import ./plan { Plan }
 import ./spans { Span }
 import ./model
@@ -100,25 +100,60 @@ test "work that has a working partner is accepted while many others are failing"
   })
 }
 
-// Work on `a` costs nothing, whichever of its partners go on failing, since `ok` works. The plan
-// also needs a group of the last `needed` partners, and if that stays down it's over its allowance.
-fn is_free_work_accepted(partner_count: Size, needed: Size) -> Bool {
-  partners = List.filled_by(partner_count, at => "b{at}")
+// One customer, whose plan needs these groups. Each failure has been open since the second 0.
+fn shop_failing(groups: [List<Text>], failures: [(Text, LostPercent)]) -> State {
   var state = State {}
-  state.plans.put("shop", Plan([["a", "ok"] + partners, partners.last_items(needed)]))
+  state.plans.put("shop", Plan(groups))
   state.customers.put("acme", Customer {
     name: "Acme",
     first_day: time.date(Moment.epoch()),
     first_terms: usual_terms,
   })
 
-  for component in partners {
-    report = Failure { component, percent: 100, started_at: 0, ended_at: none, reported_by: "eve" }
-    state.failures.put(component, report)
+  for at, (component, percent) in failures {
+    report = Failure { component, percent, started_at: 0, ended_at: none, reported_by: "eve" }
+    state.failures.put("{at}", report)
   }
 
-  job = Maintenance { components: ["a"], window: Span { start: 0, end: 60 }, announced_at: 0 }
-  announce(edit state, "new", job, 0).is_empty()
+  state
+}
+
+fn work(components: List<Text>, start: Second, end: Second) -> Maintenance {
+  Maintenance { components, window: Span { start, end }, announced_at: 0 }
+}
+
+test "work whose groups stay up or are excused is never refused, whatever is failing" (seed: u64) {
+  var rng = random.new(seed)
+  partners = List.filled_by(1 + rng.below(40), at => "b{at}")
+  var groups = List.filled_by(rng.below(30), _ => {
+    List.filled_by(1 + rng.below(3), _ => partners[rng.below(partners.size)])
+  })
+
+  // The job has `a` and `c`. `ok` covers for them, and the plan only needs `c` alone if the job
+  // has had its notice.
+  has_notice = rng.below(2) == 0
+  groups.push(["a", "c", "ok"] + partners)
+  if has_notice { groups.push(["c"]) }
+  start = if has_notice { 48 * 3_600 } else { 60 }
+  job = work(["a", "c"], start, start + 7_200)
+
+  failures = List.filled_by(rng.below(60), _ => {
+    (partners[rng.below(partners.size)], LostPercent(1 + rng.below(100)))
+  })
+
+  var state = shop_failing(groups, failures)
+  state.maintenance.put("earlier", work(["a", "c", "ok"], 0, start))
+  expect announce(edit state, "new", job, 0).is_empty()
+  expect cancel(edit state, "new", job, 0).is_empty()
+}
+
+// Work on `a` costs nothing, whichever of its partners go on failing, since `ok` works. The plan
+// also needs a group of the last `needed` partners, and if that stays down it's over its allowance.
+fn is_free_work_accepted(partner_count: Size, needed: Size) -> Bool {
+  partners = List.filled_by(partner_count, at => "b{at}")
+  groups: List<List<Text>> = [["a", "ok"] + partners, partners.last_items(needed)]
+  var state = shop_failing(groups, partners.map(name => (name, LostPercent(100))))
+  announce(edit state, "new", work(["a"], 0, 60), 0).is_empty()
 }
 
 test "only the failures that could take a plan down count toward the search's limit" {
