@@ -147,11 +147,12 @@ test "work whose groups stay up or are excused is never refused, whatever is fai
   expect cancel(edit state, "new", job, 0).is_empty()
 }
 
-// Work on `a` costs nothing, whichever of its partners go on failing, since `ok` works. The plan
-// also needs a group of the last `needed` partners, and if that stays down it's over its allowance.
+// Work on `a` adds nothing, whichever of its partners go on failing, but it takes a search to tell.
+// It can only take the plan down if the last `needed` partners stay down, and those do that anyway.
 fn is_free_work_accepted(partner_count: Size, needed: Size) -> Bool {
   partners = List.filled_by(partner_count, at => "b{at}")
-  groups: List<List<Text>> = [["a", "ok"] + partners, partners.last_items(needed)]
+  vital = copy partners.last_items(needed)
+  groups: List<List<Text>> = [["a", "ok"] + partners, ["a"] + vital, vital]
   var state = shop_failing(groups, partners.map(name => (name, LostPercent(100))))
   announce(edit state, "new", work(["a"], 0, 60), 0).is_empty()
 }

@@ -180,3 +180,56 @@ pub proof fn Facts.more_outages_cost_no_less(
   // What's true of each group at each second is true of the total.
   @charge_no_more(needs, more, needs, notice_hours, start, end)
 }
+
+// Whether the job is all that they differ in, leaving aside canceled work.
+pub spec fn Facts.differ_by(self, job: Maintenance, other: Facts) -> Bool {
+  other.failures == @failures
+    and other.now == @now
+    and other.lasting == @lasting
+    and every kept: Maintenance {
+      kept == job or kept.outcome is :canceled or other.schedule.has(kept) == @schedule.has(kept)
+    }
+}
+
+// A job can only add downtime through the groups that it has `touched`, and while it's under way.
+pub proof fn Facts.free_work_adds_nothing(
+  self,
+  job: Maintenance,
+  after: Facts,
+  needs: [Need],
+  touched: [Need],
+  notice_hours: Int,
+  start: Int,
+  end: Int,
+) {
+  require @differ_by(job, after)
+  require every need in needs {
+    touched.has(need) or every member in need.any_of { not job.components.has(member) }
+  }
+
+  require after.downtime(touched, notice_hours, job.work().start, job.work().end) == 0
+  claim after.downtime(needs, notice_hours, start, end)
+    <= @downtime(needs, notice_hours, start, end)
+
+  after.nothing_is_charged(touched, notice_hours, job.work().start, job.work().end)
+  prove every component: Text, second: Int, percent: Int {
+    if not (job.components.has(component) and job.is_under_way(second)) {
+      after.is_down(component, second, percent) == @is_down(component, second, percent)
+        and after.is_excused(notice_hours, component, second)
+          == @is_excused(notice_hours, component, second)
+    }
+  }
+
+  after.charge_no_more(needs, self, needs, notice_hours, start, end)
+}
+
+proof fn Facts.nothing_is_charged(self, needs: [Need], notice_hours: Int, start: Int, end: Int) {
+  require @downtime(needs, notice_hours, start, end) == 0
+  claim every second in start..end {
+    every percent in 1..=100 { not @is_charged(needs, notice_hours, second, percent) }
+  }
+
+  decreases max(end - start, 0)
+
+  if start < end { @nothing_is_charged(needs, notice_hours, start, end - 1) }
+}

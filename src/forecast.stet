@@ -24,7 +24,7 @@ pub spec fn cohort_fits(cohort: Cohort, before: Facts, after: Facts) -> Bool {
   }
 }
 
-// The books differ only in their schedules. `risks` are outages that may or may not happen.
+// `risks` are outages that may or may not happen.
 pub fn compare(
   books: Books,
   changed: Books,
@@ -32,6 +32,7 @@ pub fn compare(
   job: Maintenance,
   now: Second,
 ) -> List<Overspend> {
+  proved require books.facts(now, []).differ_by(job, changed.facts(now, []))
   claim if result.is_empty() {
     every cohort in books.cohorts {
       every chosen: List<Outage> {
@@ -56,7 +57,9 @@ pub fn compare(
   // the job's components without their partners.
   doubtful = Set.of(risks.map(risk => risk.component) + job.components)
     .union(Set.of(books.schedule.flat_map(other => other.components)))
-  books.cohorts.flat_map(cohort => overspent_if_lasting(before, after, cohort, risks, doubtful))
+  books.cohorts.flat_map(
+    cohort => overspent_if_lasting(before, after, cohort, job, risks, doubtful)
+  )
 }
 
 fn overspent_if(
@@ -81,9 +84,11 @@ fn overspent_if_lasting(
   before: Reckoning,
   after: Reckoning,
   cohort: Cohort,
+  job: Maintenance,
   risks: [Outage],
   doubtful: Set<Text>,
 ) -> List<Overspend> {
+  proved require before.facts([]).differ_by(job, after.facts([]))
   proved require cohort_fits(cohort, before.facts([]), after.facts([]))
   claim if result.is_empty() {
     every chosen: List<Outage> {
@@ -96,7 +101,11 @@ fn overspent_if_lasting(
   claim if risks.is_empty() { result.is_empty() }
 
   own = risks_to(cohort, risks, doubtful)
-  if not own.is_empty() { return search(before, after, cohort, [], own, max_splits) }
+  if not own.is_empty() {
+    if is_free(before, after, cohort, job, own) { return [] }
+    return search(before, after, cohort, [], own, max_splits)
+  }
+
   prove every chosen: List<Outage> {
     if chosen.all(outage => risks.has(outage)) {
       cohort_fits(cohort, before.facts(chosen), after.facts(chosen))
@@ -106,6 +115,57 @@ fn overspent_if_lasting(
   }
 
   []
+}
+
+// Whether the job's groups cost nothing during its window, even if all of the risks happen. Then it
+// doesn't matter what they do to the rest of the plan, so there's nothing to search for.
+fn is_free(
+  before: Reckoning,
+  after: Reckoning,
+  cohort: Cohort,
+  job: Maintenance,
+  risks: [Outage],
+) -> Bool {
+  proved require before.facts([]).differ_by(job, after.facts([]))
+  claim if result {
+    every chosen: List<Outage> {
+      if are_among(chosen, risks, cohort.needs) {
+        cohort_fits(cohort, before.facts(chosen), after.facts(chosen))
+      }
+    }
+  }
+
+  worked_on = Set.of(job.components)
+  touched = Cohort { ..cohort, needs: cohort.needs.filter(need => need.has_any(worked_on)) }
+  window = job.work()
+  if after.charged(touched, risks).total(window) > 0 { return false }
+
+  spec notice = cohort.notice_hours
+  prove every chosen: List<Outage>, start: Int, end: Int {
+    if are_among(chosen, risks, cohort.needs) {
+      after.facts(chosen).downtime(cohort.needs, notice, start, end)
+        <= before.facts(chosen).downtime(cohort.needs, notice, start, end)
+    }
+  } by {
+    after.facts(chosen).more_outages_cost_no_less(
+      after.facts(risks),
+      touched.needs,
+      notice,
+      window.start,
+      window.end,
+    )
+    before.facts(chosen).free_work_adds_nothing(
+      job,
+      after.facts(chosen),
+      cohort.needs,
+      touched.needs,
+      notice,
+      start,
+      end,
+    )
+  }
+
+  true
 }
 
 // The risks to components that the cohort uses, in the order that ends a search soonest. Those in
