@@ -100,6 +100,19 @@ test "work that has a working partner is accepted while many others are failing"
   })
 }
 
+test "a single failing partner with many reports doesn't get work refused" with scenarios {
+  with_server(() => {
+    root = set_up_shop()
+    _ = add_customer(root)
+    expect book(root, ["web-1"], "03-01T10:00", "03-01T12:00").status() == 201
+    for percent in 91..=99 { fail_now(root, ["web-2"], percent) }
+
+    // This adds nothing, since web-1 is out of service by then.
+    expect book(root, ["web-1"], "03-01T10:30", "03-01T11:30").status() == 201
+    expect book(root, ["web-1"], "03-01T11:30", "03-01T12:30").status() == 409
+  })
+}
+
 // One customer, whose plan needs these groups. Each failure has been open since the second 0.
 fn shop_failing(groups: [List<Text>], failures: [(Text, LostPercent)]) -> State {
   var state = State {}
