@@ -160,14 +160,41 @@ test "work whose groups stay up or are excused is never refused, whatever is fai
   expect cancel(edit state, "new", job, 0).is_empty()
 }
 
+// Only a partner's worst lasting report makes a difference. So each pair can be tried by itself,
+// and that's few enough for the model's tests to cover.
+test "work is accepted just if it fits with each of its partners' reports" (seed: u64) {
+  var rng = random.new(seed)
+  shapes: List<List<Text>> = [["a", "b"], ["a", "c", "ok"], ["b", "c"], ["b", "d"], ["d"]]
+  groups = shapes.filter(_ => rng.below(3) == 0) + [["a", "b", "c"]]
+  jobs = ["a", "a", "d"].map(component => {
+    start = 1_200 * rng.below(3)
+    work([component], Second(start), Second(start + 1_200 * (1 + rng.below(4))))
+  })
+
+  (b_count, c_count) = [(100, 1), (15, 15), (4, 50)][rng.below(3)]
+  (of_b, of_c) = (some_reports(edit rng, "b", b_count), some_reports(edit rng, "c", c_count))
+  expect is_accepted(groups, of_b + of_c, jobs)
+    == of_b.all(b => of_c.all(c => is_accepted(groups, [b, c], jobs)))
+}
+
+fn some_reports(edit rng: random.Rng, component: Text, count: Size) -> List<(Text, LostPercent)> {
+  List.filled_by(count, _ => (component, LostPercent(1 + rng.below(100))))
+}
+
+// Whether the first job is accepted, if the others are booked.
+fn is_accepted(groups: [List<Text>], failures: [(Text, LostPercent)], jobs: [Maintenance]) -> Bool {
+  var state = shop_failing(groups, failures)
+  for at, job in jobs[1..] { state.maintenance.put("{at}", job) }
+  announce(edit state, "new", jobs[0], 0).is_empty()
+}
+
 // Work on `a` adds nothing, whichever of its partners go on failing, but it takes a search to tell.
 // It can only take the plan down if the last `needed` partners stay down, and those do that anyway.
 fn is_free_work_accepted(partner_count: Size, needed: Size) -> Bool {
   partners = List.filled_by(partner_count, at => "b{at}")
   vital = copy partners.last_items(needed)
   groups: List<List<Text>> = [["a", "ok"] + partners, ["a"] + vital, vital]
-  var state = shop_failing(groups, partners.map(name => (name, LostPercent(100))))
-  announce(edit state, "new", work(["a"], 0, 60), 0).is_empty()
+  is_accepted(groups, partners.map(name => (name, LostPercent(100))), [work(["a"], 0, 60)])
 }
 
 test "only the failures that could take a plan down count toward the search's limit" {
