@@ -188,18 +188,20 @@ fn is_accepted(groups: [List<Text>], failures: [(Text, LostPercent)], jobs: [Mai
   announce(edit state, "new", jobs[0], 0).is_empty()
 }
 
-// Work on `a` adds nothing, whichever of its partners go on failing, but it takes a search to tell.
-// It can only take the plan down if the last `needed` partners stay down, and those do that anyway.
-fn is_free_work_accepted(partner_count: Size, needed: Size) -> Bool {
-  partners = List.filled_by(partner_count, at => "b{at}")
-  vital = copy partners.last_items(needed)
-  groups: List<List<Text>> = [["a", "ok"] + partners, ["a"] + vital, vital]
+// Work on `a` adds nothing, whichever of its 100 partners go on failing, but it takes a search to
+// tell. It can only take the plan down if one of the `vital` groups stays down, which does that
+// anyway. Those are made of the last partners.
+fn is_free_work_accepted(vital_count: Size, vital_size: Size) -> Bool {
+  partners = List.filled_by(100, at => "b{at}")
+  vital = partners.last_items(vital_count * vital_size).chunks(vital_size).map(group => copy group)
+  groups = vital + vital.map(group => group + ["a"]) + [partners + ["a", "ok"]]
   is_accepted(groups, partners.map(name => (name, LostPercent(100))), [work(["a"], 0, 60)])
 }
 
 test "only the failures that could take a plan down count toward the search's limit" {
-  expect is_free_work_accepted(partner_count: 100, needed: 8)
-  expect not is_free_work_accepted(partner_count: 100, needed: 9)
+  expect is_free_work_accepted(vital_count: 1, vital_size: each(8, 9))
+  expect is_free_work_accepted(vital_count: 4, vital_size: 2)
+  expect not is_free_work_accepted(vital_count: 8, vital_size: 2)
 }
 
 test "a component that's no longer a partner is taken to recover" with scenarios {

@@ -5,6 +5,11 @@ import ./timeline { Percent, Timeline }
 // A component lost this much of its service for a time, whether to a failure or to maintenance.
 pub data Outage { component: Text, span: Span, percent: Percent }
 
+// Whether it takes at least as much of the same component, for the same time.
+pub fn Outage.includes(self, other: Outage) -> Bool {
+  @component == other.component and @span == other.span and @percent >= other.percent
+}
+
 // Something that a plan needs for a time. Any one working member is enough.
 pub data Need { any_of: List<Text>, during: Span }
 

@@ -150,11 +150,14 @@ pub proof fn Facts.charge_no_more(
   }
 }
 
-// Whether `more` has each of the outages in `fewer` that's of a component in `needs`.
+// Whether one of the others is at least as bad, or else nothing in `needs` has the component.
+pub spec fn adds_nothing(outage: Outage, others: [Outage], needs: [Need]) -> Bool {
+  others.any(other => other.includes(outage))
+    or every need in needs { not need.any_of.has(outage.component) }
+}
+
 pub spec fn are_among(fewer: [Outage], more: [Outage], needs: [Need]) -> Bool {
-  every outage in fewer {
-    more.has(outage) or every need in needs { not need.any_of.has(outage.component) }
-  }
+  every outage in fewer { adds_nothing(outage, more, needs) }
 }
 
 pub proof fn Facts.more_outages_cost_no_less(

@@ -1,7 +1,7 @@
 // Compares one month's forecasts from before and after a change to the schedule.
 import ./books { Account, Books, Cohort }
 import ./credit
-import ./downtime { Outage }
+import ./downtime { Need, Outage }
 import ./facts { are_among, Facts }
 import ./maintenance { Maintenance }
 import ./reckoning { Reckoning }
@@ -103,7 +103,8 @@ fn overspent_if_lasting(
   own = risks_to(cohort, risks, doubtful)
   if not own.is_empty() {
     if is_free(before, after, cohort, job, own) { return [] }
-    return search(before, after, cohort, [], own, max_splits)
+    var splits: Size = max_splits
+    return search(before, after, cohort, [], own, edit splits)
   }
 
   prove every chosen: List<Outage> {
@@ -171,7 +172,10 @@ fn is_free(
 // The risks to components that the cohort uses, in the order that ends a search soonest. Those in
 // a group whose members are all `doubtful` come first, since no other group can go down.
 fn risks_to(cohort: Cohort, risks: [Outage], doubtful: Set<Text>) -> List<Outage> {
-  claim are_among(risks, result, cohort.needs)
+  claim every risk in risks {
+    result.has(risk) or facts.adds_nothing(risk, [], cohort.needs)
+  }
+
   claim every risk in result { risks.has(risk) }
 
   used = Set.of(cohort.needs.flat_map(need => need.any_of))
@@ -182,37 +186,37 @@ fn risks_to(cohort: Cohort, risks: [Outage], doubtful: Set<Text>) -> List<Outage
     .sorted_by(risk => (not urgent.has(risk.component), -risk.percent))
 }
 
-// Each split can double the search, and other writes wait for it.
-const max_splits = 8
+// Other writes wait for a search. This is enough to tell 256 combinations apart.
+const max_splits = 255
 
 // Looks for an overspend when `lasting` happen, along with any choice of `undecided`. Trying them
 // all together isn't enough, since one that takes the service down anyway hides what the job costs.
+// `splits` is how many the whole search has left.
 fn search(
   before: Reckoning,
   after: Reckoning,
   cohort: Cohort,
   lasting: [Outage],
   undecided: [Outage],
-  splits: Size,
+  edit splits: Size,
 ) -> List<Overspend> {
   claim terminates
   claim if result.is_empty() {
     every chosen: List<Outage> {
-      if are_among(lasting, chosen, cohort.needs)
-          and are_among(chosen, lasting + undecided, cohort.needs) {
+      if is_choice(chosen, lasting, undecided, cohort.needs) {
         cohort_fits(cohort, before.facts(chosen), after.facts(chosen))
       }
     }
   }
+
+  decreases undecided.size
 
   // No choice is better before the change than `least`, or worse after it than `most`.
   least = before.charged(cohort, lasting)
   most = after.charged(cohort, lasting + undecided)
   possible = overspent(cohort, least, most)
   prove every chosen: List<Outage> {
-    if possible.is_empty()
-        and are_among(lasting, chosen, cohort.needs)
-        and are_among(chosen, lasting + undecided, cohort.needs) {
+    if possible.is_empty() and is_choice(chosen, lasting, undecided, cohort.needs) {
       cohort_fits(cohort, before.facts(chosen), after.facts(chosen))
     }
   } by {
@@ -226,11 +230,23 @@ fn search(
 
   // What can't be ruled out in time is refused.
   if splits == 0 { return possible }
+  splits -= 1
+
+  // If the next one lasts, the lesser failures of its component make no difference.
+  (next, rest) = (undecided[0], undecided[1..])
+  others = rest.filter(risk => not next.includes(risk))
 
   // allow(deep-input): `splits` limits the depth.
-  found = search(before, after, cohort, lasting + [undecided[0]], undecided[1..], splits - 1)
+  found = search(before, after, cohort, lasting + [next], others, edit splits)
   if not found.is_empty() { return found }
-  search(before, after, cohort, lasting, undecided[1..], splits - 1)
+  search(before, after, cohort, lasting, rest, edit splits)
+}
+
+// Whether `chosen` comes to the same as `lasting` and some of `undecided`.
+spec fn is_choice(chosen: [Outage], lasting: [Outage], undecided: [Outage], needs: [Need]) -> Bool {
+  lasting.all(outage => chosen.has(outage)) and every outage in chosen {
+    undecided.has(outage) or facts.adds_nothing(outage, lasting, needs)
+  }
 }
 
 proof fn fits_between(
