@@ -373,3 +373,38 @@ fn expect_reported(
     expect if possible.is_empty() { reported.is_empty() } else { possible.has(reported) }
   }
 }
+
+// Each customer has a plan and a server of their own. They share two switches, one of which is
+// failing, and a spare that stands in for any server.
+fn dedicated_hosting(servers: [Text]) -> State {
+  var state = shop_failing([["switch-1"]], [("switch-2", 100)])
+  for server in servers {
+    state.plans.put(server, Plan([["switch-1", "switch-2"], [server, "spare"]]))
+    state.customers.put(server, Customer {
+      name: "Acme",
+      first_day: time.date(Moment.epoch()),
+      first_terms: Terms { ..usual_terms, plan: server },
+    })
+  }
+
+  state
+}
+
+fn failed(component: Text, ended_at: Second?) -> Failure {
+  Failure { component, percent: 100, started_at: 0, ended_at, reported_by: "eve" }
+}
+
+// In a test, CPU time is counted and not measured, so this doesn't depend on the machine.
+fn is_accepted_within(cpu: Duration, state: State, job: Maintenance) -> Bool {
+  tasks.isolated(limits: tasks.Limits { cpu: :total(cpu) }, () => {
+    var own = copy state
+    announce(edit own, "new", job, 60).is_empty()
+  })
+}
+
+test "a booking for thousands of plans is quick while a partner is failing" {
+  servers = List.filled_by(4_000, at => "server-{at}")
+  var state = dedicated_hosting(servers)
+  for server in servers { state.failures.put(server, failed(server, ended_at: 5)) }
+  expect is_accepted_within(200ms, state, work(["switch-1"], 60, 120))
+}
