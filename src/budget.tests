@@ -408,3 +408,21 @@ test "a booking for thousands of plans is quick while a partner is failing" {
   for server in servers { state.failures.put(server, failed(server, ended_at: 5)) }
   expect is_accepted_within(200ms, state, work(["switch-1"], 60, 120))
 }
+
+type Trouble = has_failed | is_failing | has_maintenance
+
+// The limit is about twice what's needed, and a pass over every server for each plan exceeds it.
+test "a booking's work is in proportion to the plans, whatever their servers have been through" {
+  servers = List.filled_by(10_000, at => "server-{at}")
+  trouble = each(Trouble.all)
+  var state = dedicated_hosting(servers)
+  for server in servers {
+    match trouble {
+      :has_failed => state.failures.put(server, failed(server, ended_at: 5))
+      :is_failing => state.failures.put(server, failed(server, ended_at: none))
+      :has_maintenance => state.maintenance.put(server, work([server], 600, 660))
+    }
+  }
+
+  expect is_accepted_within(400ms, state, work(["switch-1", "spare"], 60, 120))
+}
