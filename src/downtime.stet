@@ -67,6 +67,32 @@ pub fn Losses.of(outages: [Outage]) -> Losses {
   Losses { by_component }
 }
 
+// Leaves out the rest of the company, so that each plan's forecast copies only its own losses.
+pub fn Losses.only_for(self, needs: [Need]) -> Losses {
+  claim every need in needs {
+    every member in need.any_of {
+      every second: Int { result.at(member, second) == @at(member, second) }
+    }
+  }
+
+  var by_component = Map<Text, Timeline>()
+  members = Set.of(needs.flat_map(need => need.any_of))
+  prove every need in needs {
+    every member in need.any_of { members.has(member) }
+  }
+
+  for member in members {
+    invariant every name: Text {
+      by_component.get(name)
+        == if members.has(name) and not _rest.has(name) { @by_component.get(name) } else { none }
+    }
+
+    if @by_component.get(member) is some(line) { by_component[member] = line }
+  }
+
+  Losses { by_component }
+}
+
 pub fn Losses.worsened_by(self, outages: [Outage]) -> Losses {
   claim every component: Text, second: Int {
     every percent in 1..=100 {

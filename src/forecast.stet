@@ -2,7 +2,7 @@
 import ./books { Account, Books, Cohort }
 import ./credit
 import ./downtime { Need, Outage }
-import ./facts { are_among, Facts }
+import ./facts { adds_nothing, are_among, Facts }
 import ./maintenance { Maintenance }
 import ./reckoning { Reckoning }
 import ./spans { Second }
@@ -57,9 +57,25 @@ pub fn compare(
   // the job's components without their partners.
   doubtful = Set.of(risks.map(risk => risk.component) + job.components)
     .union(Set.of(books.schedule.flat_map(other => other.components)))
+  by_component = risks.group_by(risk => risk.component)
+  prove every risk in risks { is_filed(risk, by_component) }
+  prove every chosen: List<Outage> {
+    if chosen.all(outage => risks.has(outage)) {
+      chosen.all(outage => is_filed(outage, by_component))
+    }
+  }
+
+  prove if risks.is_empty() { by_component.is_empty() }
   books.cohorts.flat_map(
-    cohort => overspent_if_lasting(before, after, cohort, job, risks, doubtful)
+    cohort => overspent_if_lasting(before, after, cohort, job, by_component, doubtful)
   )
+}
+
+// Outages that may or may not happen, by component.
+type Risks = Map<Text, List<Outage>>
+
+spec fn is_filed(outage: Outage, risks: Risks) -> Bool {
+  risks.get(outage.component) is some(own) and own.has(outage)
 }
 
 fn overspent_if(
@@ -85,14 +101,14 @@ fn overspent_if_lasting(
   after: Reckoning,
   cohort: Cohort,
   job: Maintenance,
-  risks: [Outage],
+  risks: Risks,
   doubtful: Set<Text>,
 ) -> List<Overspend> {
   proved require before.facts([]).differ_by(job, after.facts([]))
   proved require cohort_fits(cohort, before.facts([]), after.facts([]))
   claim if result.is_empty() {
     every chosen: List<Outage> {
-      if chosen.all(outage => risks.has(outage)) {
+      if chosen.all(outage => is_filed(outage, risks)) {
         cohort_fits(cohort, before.facts(chosen), after.facts(chosen))
       }
     }
@@ -108,7 +124,7 @@ fn overspent_if_lasting(
   }
 
   prove every chosen: List<Outage> {
-    if chosen.all(outage => risks.has(outage)) {
+    if chosen.all(outage => is_filed(outage, risks)) {
       cohort_fits(cohort, before.facts(chosen), after.facts(chosen))
     }
   } by {
@@ -171,19 +187,26 @@ fn is_free(
 
 // The risks to components that the cohort uses, in the order that ends a search soonest. Those in
 // a group whose members are all `doubtful` come first, since no other group can go down.
-fn risks_to(cohort: Cohort, risks: [Outage], doubtful: Set<Text>) -> List<Outage> {
-  claim every risk in risks {
-    result.has(risk) or facts.adds_nothing(risk, [], cohort.needs)
+fn risks_to(cohort: Cohort, risks: Risks, doubtful: Set<Text>) -> List<Outage> {
+  claim every risk: Outage {
+    if is_filed(risk, risks) { result.has(risk) or adds_nothing(risk, [], cohort.needs) }
   }
 
-  claim every risk in result { risks.has(risk) }
+  claim if risks.is_empty() { result.is_empty() }
 
   used = Set.of(cohort.needs.flat_map(need => need.any_of))
   weak_groups = cohort.needs.filter(need => need.any_of.all(member => doubtful.has(member)))
   urgent = Set.of(weak_groups.flat_map(need => need.any_of))
-  risks
-    .filter(risk => used.has(risk.component))
-    .sorted_by(risk => (not urgent.has(risk.component), -risk.percent))
+  own = used.keys().flat_map(component => risks.get(component) else [])
+  prove every need in cohort.needs {
+    every member in need.any_of { used.keys().has(member) }
+  }
+
+  prove every risk: Outage {
+    if is_filed(risk, risks) and used.keys().has(risk.component) { own.has(risk) }
+  }
+
+  own.sorted_by(risk => (not urgent.has(risk.component), -risk.percent))
 }
 
 // Other writes wait for a search. This is enough to tell 256 combinations apart.
@@ -245,7 +268,7 @@ fn search(
 // Whether `chosen` comes to the same as `lasting` and some of `undecided`.
 spec fn is_choice(chosen: [Outage], lasting: [Outage], undecided: [Outage], needs: [Need]) -> Bool {
   lasting.all(outage => chosen.has(outage)) and every outage in chosen {
-    undecided.has(outage) or facts.adds_nothing(outage, lasting, needs)
+    undecided.has(outage) or adds_nothing(outage, lasting, needs)
   }
 }
 

@@ -58,7 +58,7 @@ pub fn Reckoning.charged(self, cohort: Cohort, lasting: [Outage] = []) -> Timeli
 
   excused = @excused.get(cohort.notice_hours) else panic("the cohort is from the same books")
   if lasting.is_empty() { return downtime.charged(cohort.needs, @lost, excused) }
-  downtime.charged(cohort.needs, @lost.worsened_by(lasting), excused)
+  downtime.charged(cohort.needs, @lost.only_for(cohort.needs).worsened_by(lasting), excused)
 }
 
 // What follows is the harm that must never be done, from the reports through to the charge.
