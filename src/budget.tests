@@ -2,7 +2,7 @@ import json
 import random
 import tasks
 import server/scenarios { TestClient }
-import ./customer { Customer, Terms }
+import ./customer { Customer, NoticeHours, Terms }
 import ./failure { Failure, LostPercent }
 import ./plan { Plan }
 import ./spans { Span }
@@ -113,15 +113,15 @@ test "a single failing partner with many reports doesn't get work refused" with 
   })
 }
 
+fn customer_on(terms: Terms) -> Customer {
+  Customer { name: "Acme", first_day: time.date(Moment.epoch()), first_terms: terms }
+}
+
 // One customer, whose plan needs these groups. Each failure has been open since the second 0.
 fn shop_failing(groups: [List<Text>], failures: [(Text, LostPercent)]) -> State {
   var state = State {}
   state.plans.put("shop", Plan(groups))
-  state.customers.put("acme", Customer {
-    name: "Acme",
-    first_day: time.date(Moment.epoch()),
-    first_terms: usual_terms,
-  })
+  state.customers.put("acme", customer_on(usual_terms))
 
   for at, (component, percent) in failures {
     report = Failure { component, percent, started_at: 0, ended_at: none, reported_by: "eve" }
@@ -191,11 +191,16 @@ fn is_accepted(groups: [List<Text>], failures: [(Text, LostPercent)], jobs: [Mai
 // Work on `a` adds nothing, whichever of its 100 partners go on failing, but it takes a search to
 // tell. It can only take the plan down if one of the `vital` groups stays down, which does that
 // anyway. Those are made of the last partners.
-fn is_free_work_accepted(vital_count: Size, vital_size: Size) -> Bool {
+fn masked_by(vital_count: Size, vital_size: Size) -> (List<List<Text>>, List<(Text, LostPercent)>) {
   partners = List.filled_by(100, at => "b{at}")
   vital = partners.last_items(vital_count * vital_size).chunks(vital_size).map(group => copy group)
   groups = vital + vital.map(group => group + ["a"]) + [partners + ["a", "ok"]]
-  is_accepted(groups, partners.map(name => (name, LostPercent(100))), [work(["a"], 0, 60)])
+  (groups, partners.map(name => (name, LostPercent(100))))
+}
+
+fn is_free_work_accepted(vital_count: Size, vital_size: Size) -> Bool {
+  (groups, failures) = masked_by(vital_count, vital_size)
+  is_accepted(groups, failures, [work(["a"], 0, 60)])
 }
 
 test "only the failures that could take a plan down count toward the search's limit" {
@@ -380,11 +385,7 @@ fn dedicated_hosting(servers: [Text]) -> State {
   var state = shop_failing([["switch-1"]], [("switch-2", 100)])
   for server in servers {
     state.plans.put(server, Plan([["switch-1", "switch-2"], [server, "spare"]]))
-    state.customers.put(server, Customer {
-      name: "Acme",
-      first_day: time.date(Moment.epoch()),
-      first_terms: Terms { ..usual_terms, plan: server },
-    })
+    state.customers.put(server, customer_on(Terms { ..usual_terms, plan: server }))
   }
 
   state
@@ -425,4 +426,17 @@ test "a booking's work is in proportion to the plans, whatever their servers hav
   }
 
   expect is_accepted_within(400ms, state, work(["switch-1", "spare"], 60, 120))
+}
+
+test "a search that has given up isn't made again for every other plan" {
+  (groups, failures) = masked_by(vital_count: 8, vital_size: 2)
+  var state = shop_failing(groups, failures)
+  for at in 0..200 {
+    state.customers.put("{at}", customer_on(Terms {
+      ..usual_terms,
+      notice_hours: NoticeHours(100 + at),
+    }))
+  }
+
+  expect not is_accepted_within(2s, state, work(["a"], 60, 120))
 }
