@@ -9,7 +9,7 @@ SPEC.md leaves these open. Each has the answer that the service gives today.
 - **Who pays when a component fails while its partner is in excused maintenance?** The company, since the customer was never told of an outage. A group is excused only while all its members are. A failure in another group is charged during the window too.
 - **How large is a credit?** The customer's rate for each minute over the allowance, or part of one, up to their monthly fee.
 - **Is a month ever closed?** No. A failure that's reported or retracted late changes that month's statement. The service says what's owed, and doesn't record what was paid.
-- **What if a great many of a job's partners are failing at once?** The work has to fit whichever of those failures go on, and there can be too many combinations to try. So the service may refuse work that would have fitted, if one plan has more than 8 of them in groups that could go down altogether, and some would overspend it. A group counts if each member is a failing partner or has maintenance that month.
+- **What if a great many of a job's partners are failing at once?** The work has to fit whichever of those failures go on, and there can be too many combinations to try. Work whose own groups would stay up or be excused is accepted however many there are. Other work may be refused though it would have fitted, if one plan has over 256 combinations. That's more than 8 failing partners, or fewer if they have open reports at several percentages. Only partners in groups that could go down altogether count, which are those where each member is in the job, is a failing partner or has maintenance that month.
 
 ## Rules that must always hold
 
@@ -31,7 +31,7 @@ SPEC.md leaves these open. Each has the answer that the service gives today.
 - The real end of maintenance is accepted whatever it costs, and can be corrected.
 - A change to the schedule is judged by each month's downtime so far plus all the maintenance that's booked. One that adds nothing to a customer's downtime is accepted even if they're already over.
 - While a redundant partner has an open failure, a change to the schedule has to fit both if that failure ends now and if it never does. With several, it has to fit whichever of them go on. A partner is a component outside the job that shares a group with one inside it, during the window, in a plan that any customer has that month.
-- A refusal lists, for each month, everyone who would be overspent if the open failures all ended now. If that's nobody, it lists those who would be in the first bad case that it finds for their plan.
+- A refusal lists, for each month, everyone who would be overspent if the open failures all ended now. If that's nobody, it lists those who would be in the first bad case that it finds for their plan. If a plan has too many combinations to try, it lists that plan's customers who might be, and looks at no more plans that month.
 - Canceling is refused if it would overspend an allowance, which happens when late work was booked inside an excused window. Cancel the late work first.
 - A change to a plan or a customer isn't refused because of maintenance that's already booked.
 - A plan's first description holds for all of the past, and each later one holds from when it's sent.

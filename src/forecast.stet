@@ -66,9 +66,29 @@ pub fn compare(
   }
 
   prove if risks.is_empty() { by_component.is_empty() }
-  books.cohorts.flat_map(
-    cohort => overspent_if_lasting(before, after, cohort, job, by_component, doubtful)
-  )
+  var at_risk = List<Overspend>()
+  for done, cohort in books.cohorts {
+    invariant if risks.is_empty() { at_risk.is_empty() }
+    invariant if at_risk.is_empty() {
+      every earlier in books.cohorts[..done] {
+        every chosen: List<Outage> {
+          if chosen.all(outage => risks.has(outage)) {
+            cohort_fits(earlier, before.facts(chosen), after.facts(chosen))
+          }
+        }
+      }
+    }
+
+    var splits: Size = max_splits
+    at_risk.append(
+      overspent_if_lasting(before, after, cohort, job, by_component, doubtful, edit splits)
+    )
+
+    // The change is refused, and a longer list isn't worth more searches as slow as that one.
+    if splits == 0 and not at_risk.is_empty() { break }
+  }
+
+  at_risk
 }
 
 // Outages that may or may not happen, by component.
@@ -103,6 +123,7 @@ fn overspent_if_lasting(
   job: Maintenance,
   risks: Risks,
   doubtful: Set<Text>,
+  edit splits: Size,
 ) -> List<Overspend> {
   proved require before.facts([]).differ_by(job, after.facts([]))
   proved require cohort_fits(cohort, before.facts([]), after.facts([]))
@@ -119,7 +140,6 @@ fn overspent_if_lasting(
   own = risks_to(cohort, risks, doubtful)
   if not own.is_empty() {
     if is_free(before, after, cohort, job, own) { return [] }
-    var splits: Size = max_splits
     return search(before, after, cohort, [], own, edit splits)
   }
 
