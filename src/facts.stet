@@ -172,15 +172,7 @@ pub proof fn Facts.more_outages_cost_no_less(
   require are_among(@lasting, more.lasting, needs)
   claim @downtime(needs, notice_hours, start, end) <= more.downtime(needs, notice_hours, start, end)
 
-  prove every need in needs {
-    every second: Int, percent: Int {
-      if @charges_for(need.any_of, notice_hours, second, percent) {
-        more.charges_for(need.any_of, notice_hours, second, percent)
-      }
-    }
-  }
-
-  // What's true of each group at each second is true of the total.
+  // Each group is charged no less at each second, and so the total is too.
   @charge_no_more(needs, more, needs, notice_hours, start, end)
 }
 
@@ -215,6 +207,8 @@ pub proof fn Facts.free_work_adds_nothing(
     <= @downtime(needs, notice_hours, start, end)
 
   after.nothing_is_charged(touched, notice_hours, job.work().start, job.work().end)
+
+  // Everywhere else, the two agree on what's down and what's excused.
   prove every component: Text, second: Int, percent: Int {
     if not (job.components.has(component) and job.is_under_way(second)) {
       after.is_down(component, second, percent) == @is_down(component, second, percent)

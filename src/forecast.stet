@@ -59,16 +59,10 @@ pub fn compare(
     .union(Set.of(books.schedule.flat_map(other => other.components)))
   by_component = risks.group_by(risk => risk.component)
   prove every risk in risks { is_filed(risk, by_component) }
-  prove every chosen: List<Outage> {
-    if chosen.all(outage => risks.has(outage)) {
-      chosen.all(outage => is_filed(outage, by_component))
-    }
-  }
-
   prove if risks.is_empty() { by_component.is_empty() }
+
   var at_risk = List<Overspend>()
   for done, cohort in books.cohorts {
-    invariant if risks.is_empty() { at_risk.is_empty() }
     invariant if at_risk.is_empty() {
       every earlier in books.cohorts[..done] {
         every chosen: List<Outage> {

@@ -73,6 +73,7 @@ pub fn months_of(span: Span) -> List<YearMonth> {
     if first <= month <= last { months.has(month) }
   }
 
+  // Dates never go backward, so no second falls outside the first and last months.
   prove every second: Int, month: YearMonth {
     if span.covers(second) and is_in_month(second, month) { first <= month <= last }
   } by {

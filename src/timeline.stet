@@ -125,7 +125,6 @@ fn merge(a: [Step], b: [Step], blend: Blend) -> List<Step> {
     invariant have_begun(a, i, min(next_start(a, i), next_start(b, j)) - 1)
     invariant have_begun(b, j, min(next_start(a, i), next_start(b, j)) - 1)
     invariant every step in merged { step.start < min(next_start(a, i), next_start(b, j)) }
-    invariant level_after(merged, merged.size) == blend.of(level_after(a, i), level_after(b, j))
     invariant every second: Int {
       if second < min(next_start(a, i), next_start(b, j)) {
         level(merged, second) == blend.of(level(a, second), level(b, second))
