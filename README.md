@@ -31,7 +31,7 @@ api POST /maintenance '{"components":["db"],"ends_at":"'$(date -u -d '+3 hours' 
 
 ## Routes
 
-Bodies are JSON, and `?` marks an optional field. Times are RFC 3339. An admin may use every route.
+Bodies are JSON, and `?` marks an optional field. Send `{}` if you leave them all out. Times are RFC 3339. An admin may use every route.
 
 | Route | Who | Body or reply |
 |-|-|-|
@@ -50,7 +50,7 @@ Bodies are JSON, and `?` marks an optional field. Times are RFC 3339. An admin m
 | `POST /maintenance/:id/cancel` | engineer | Only before its window |
 | `POST /maintenance/:id/end` | engineer | `ended_at?` (now), for work that ended early or late |
 | `POST /customers`, `GET /customers`, `/customers/:id` | account manager | `name`, `first_day?` (today), `terms` as above |
-| `POST /customers/:id/amendments` | account manager | `from`, a month such as `2027-04`, and `terms` |
+| `POST /customers/:id/amendments` | account manager | `from`, a month such as `2027-04`, and `terms`. They replace the terms of every later month too, even if it was amended before |
 | `PUT /customers/:id/last-day` | account manager | `last_day`, or null to stay |
 | `GET /customers/:id/statements/:month` | account manager | The seconds affected, excused, charged and remaining, the credit, and when the customer was affected and charged |
 | `GET /credits/:month` | account manager | Everyone who's owed a credit, largest first, and the `total` |
@@ -65,7 +65,7 @@ Proved of the charge:
 
 - A second is charged exactly as much as its worst unexcused group lost. So overlapping failures never add up, a working partner makes a failure free, and no unexcused outage is missed (src/reckoning.stet).
 - Maintenance is excused just while it's under way, inside its window, and past the customer's notice (src/maintenance.stet).
-- A customer's month is just the seconds from their first day to their last, under the latest amendment that has begun. No report, maintenance or group that bears on it is left out (src/books.stet).
+- A customer's month is just the seconds from their first day to their last, under the amendment that was sent last, of those that have begun. No report, maintenance or group that bears on it is left out (src/books.stet).
 - A plan's new description leaves its past alone, and holds from then on unless the clock has been set back (src/plan.stet).
 - A statement's charged and remaining seconds are what those rules give for the time that has passed, with each second counted once (src/routes/statements.stet).
 - A credit is the rate for each minute begun past the allowance, and is never negative or more than the fee (src/credit.stet).
@@ -73,12 +73,12 @@ Proved of the charge:
 
 Proved of every route, including any that's added later (src/state.stet):
 
-- Maintenance is never booked or canceled if that adds to a customer's downtime in any month and leaves them over their allowance. That holds whichever of the partners' open failures go on. Recording a job's real end is exempt. The proof is about each change as it's made, so it says nothing of work that an earlier version booked.
-- No announcement is backdated, moved or erased, no report is erased or rewritten, no component is removed, and a plan keeps its past. These are also checked on every write.
+- Maintenance is never booked or canceled if that adds to a customer's downtime in any month and leaves them over their allowance. That holds whether each open failure of the job's partners ends now or never does. Every other open failure is taken to end now, including those of the job's own components. Recording a job's real end is exempt. The proof is about each change as it's made, so it doesn't say that booked work still fits later, or that work which an earlier version booked ever did.
+- No announcement is backdated, moved or erased, no report is erased or rewritten, no component is removed, and a plan keeps its past. These are also checked on every write. Past charges can still change, by a late report, a retraction, or an end time that's as early as the start.
 
 It's also proved that the check finds no overspend if the change fits everyone and none of the job's partners is failing (src/budget.stet). While a partner is failing, it's only tested that work which fits is accepted, and NOTES.md gives the limit on that.
 
-Checked on every write, but not proved: only an admin changes a customer's past terms or dates.
+Checked on every write, but not proved: only an admin changes an existing customer's past terms or dates.
 
 Only tested:
 
@@ -86,5 +86,6 @@ Only tested:
 - Which customers and forecasts a refusal lists.
 - That a route reads its request and the clock rightly, passes them to the proved code, and sends what that returns.
 - Who may use each route, simultaneous bookings, and surviving crashes.
+- That a booking's work grows only in proportion to the number of plans.
 
 Statements, credits and refusals are compared with a plain model in src/model.tests. It works in seconds, around the turn of a month, with amendments, last days, shared components and several open failures. test/run.stet runs the built server with 10,000 customers, 20,000 failures a month and 500 that are still open.
