@@ -1,6 +1,7 @@
 // Helpers for the tests that run the real server on a simulated network, disk and clock. Each
 // scene begins on 2027-03-01, just after 09:00 UTC.
 import json
+import time
 import server/scenarios { Reply, TestClient, anonymous, as_user }
 import ./access { Role }
 import ./customer { Terms }
@@ -53,18 +54,43 @@ pub fn add_customer(
   manager.post("/customers", body.finish()).text_at("id")
 }
 
+pub fn set_clock(to: Str) {
+  moment = time.Timestamp.parse(to).moment()
+  scenarios.move_clock(moment - Moment.from_ms(scenarios.checkpoint().at))
+}
+
+pub const acme_terms = Terms { ..usual_terms, credit_per_minute: 1 }
+
+// Goes back to noon on 2027-01-06, when Acme has had the plan "shop" for a year. Returns the admin
+// and Acme's id.
+pub fn set_up_january() -> (TestClient, Text) {
+  set_clock("2027-01-06T12:00:00Z")
+  root = set_up_shop()
+  (root, add_customer(root, acme_terms, "2026-01-01"))
+}
+
 pub fn amendment_json(from: Str, terms: Terms) -> Text {
   json.object().put("from", from).put("terms", terms).finish()
 }
 
-// Times are in 2027, as in "03-01T08:00".
-pub fn report_failure(client: TestClient, component: Str, from: Str, to: Str, percent: Int = 100) {
+pub fn send_report(
+  client: TestClient,
+  component: Str,
+  started_at: Str,
+  ended_at: Str? = none,
+  percent: Int = 100,
+) -> Reply {
   body = json.object()
     .put("component", component)
     .put("percent", percent)
-    .put("started_at", "2027-{from}:00Z")
-    .put("ended_at", "2027-{to}:00Z")
-  expect client.post("/failures", body.finish()).status() == 201
+    .put("started_at", started_at)
+    .put("ended_at", ended_at)
+  client.post("/failures", body.finish())
+}
+
+// Times are in 2027, as in "03-01T08:00".
+pub fn report_failure(client: TestClient, component: Str, from: Str, to: Str, percent: Int = 100) {
+  expect send_report(client, component, "2027-{from}:00Z", "2027-{to}:00Z", percent).status() == 201
 }
 
 // Announces maintenance, with times as in `report_failure`.

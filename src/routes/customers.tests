@@ -1,5 +1,8 @@
-import server/scenarios { day, wait }
-import ../scenes { add_customer, amendment_json, hire, set_up_shop, usual_terms, with_server }
+import server/scenarios { TestClient, day, wait }
+import ../scenes {
+  acme_terms, add_customer, amendment_json, hire, send_report, set_up_january, set_up_shop,
+  usual_terms, with_server,
+}
 
 test "terms have to name a plan, and can't be negative" with scenarios {
   with_server(() => {
@@ -22,6 +25,46 @@ test "only an admin can change the terms of a month that has begun" with scenari
     expect manager.post("{path}/amendments", amendment_json("2027-04", looser)).status() == 200
     expect root.post("{path}/amendments", amendment_json("2027-03", looser)).status() == 200
     expect manager.get(path).int_at("amendments.size") == 2
+  })
+}
+
+fn amend_allowance(client: TestClient, id: Str, from: Str, allowance_minutes: Int) {
+  body = amendment_json(from, Terms { ..acme_terms, allowance_minutes })
+  expect client.post("/customers/{id}/amendments", body).status() == 200
+}
+
+// One field of each month's statement.
+fn stated(client: TestClient, id: Str, months: [Str], field: Str) -> List<Text> {
+  months.map(month => client.get("/customers/{id}/statements/{month}").json_at(field))
+}
+
+test "a correction to past terms leaves later amendments in force" with scenarios {
+  with_server(() => {
+    (root, acme) = set_up_january()
+    months = ["2026-05", "2026-06", "2026-08", "2026-09", "2026-10"]
+    for month in months {
+      expect send_report(root, "db", "{month}-10T10:00:00Z", "{month}-10T11:00:00Z").status() == 201
+    }
+
+    amend_allowance(root, acme, "2026-09", 10)
+    amend_allowance(root, acme, "2026-06", 45)
+    expect stated(root, acme, months, "credit") == ["30.00", "15.00", "15.00", "50.00", "50.00"]
+
+    amend_allowance(root, acme, "2026-09", 20)
+    expect stated(root, acme, months, "credit") == ["30.00", "15.00", "15.00", "40.00", "40.00"]
+    listed = json.decode<CustomerView>(root.get("/customers/{acme}").body).amendments
+    expect listed.map(it => it.terms.allowance_minutes) == [10, 45, 20]
+  })
+}
+
+test "future amendments may be sent in any order" with scenarios {
+  with_server(() => {
+    (root, acme) = set_up_january()
+    manager = hire(root, "mia", :account_manager)
+    amend_allowance(manager, acme, "2027-06", 10)
+    amend_allowance(manager, acme, "2027-04", 45)
+    expect stated(manager, acme, ["2027-03", "2027-04", "2027-05", "2027-06"], "remaining_seconds")
+      == ["1800.00", "2700.00", "2700.00", "600.00"]
   })
 }
 
