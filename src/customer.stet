@@ -39,15 +39,31 @@ pub data Customer {
 pub fn Customer.terms_in(self, month: YearMonth) -> Terms {
   claim if @amendments.all(amendment => amendment.from > month) { result == @first_terms }
 
-  // Of the amendments that have begun, the one that was made last holds.
   claim every at in 0..@amendments.size {
-    if @amendments[at].from <= month
-        and (every later in at + 1..@amendments.size { @amendments[later].from > month }) {
-      result == @amendments[at].terms
-    }
+    if holds_in(month, @amendments, at) { result == @amendments[at].terms }
   }
 
   @amendments.last_where(amendment => amendment.from <= month)?.terms else @first_terms
+}
+
+// Of the amendments that have begun, the one that began last holds. If several began together, it's
+// the one that was made last.
+spec fn holds_in(month: YearMonth, amendments: [Amendment], at: Int) -> Bool {
+  amendments.get(at) is some(own) and own.from <= month and every position, other in amendments {
+    other.from > month or other.from < own.from or (other.from == own.from and position <= at)
+  }
+}
+
+// An amendment never changes a month that one with a later `from` covers.
+pub proof fn later_terms_stand(
+  before: Customer,
+  after: Customer,
+  new: Amendment,
+  month: YearMonth,
+) {
+  require after.amendments == before.amendments + [new]
+  require any later in before.amendments { new.from < later.from <= month }
+  claim after.terms_in(month) == before.terms_in(month)
 }
 
 pub spec fn Customer.is_served_at(self, second: Int) -> Bool {

@@ -36,7 +36,7 @@ pub data World {
 
 pub fn Client.deal(self, month: Month) -> Deal {
   var found = @deals[0]
-  for deal in @deals {
+  for deal in @deals[1..].sorted_by(deal => deal.from.start) {
     if deal.from.start <= month.start { found = deal }
   }
 
@@ -243,7 +243,7 @@ fn some_client(edit rng: random.Rng, months: [Month]) -> Client {
   turn = months[1].start
   joins = turn + day * pick(edit rng, [-90, -90, -1, 0, 1])
   leaves = max(joins + day, turn + day * pick(edit rng, [-1, 0, 1, 2]))
-  deals = List.filled_by(1 + rng.below(3), _ => Deal {
+  deals = List.filled_by(1 + rng.below(4), _ => Deal {
     from: pick(edit rng, months),
     plan: rng.below(2),
     notice: pick(edit rng, [0, 1, 24]),
