@@ -10,7 +10,6 @@ SPEC.md leaves these open. Each has the answer that the service gives today.
 - **How large is a credit?** The customer's rate for each minute over the allowance, or part of one, up to their monthly fee.
 - **Is a month ever closed?** No. A failure that's reported or retracted late changes that month's statement. The service says what's owed, and doesn't record what was paid.
 - **What if a great many of a job's partners are failing at once?** The work has to fit whichever of those failures go on, and there can be too many combinations to try. Work whose own groups would stay up or be excused is accepted however many there are. Other work may be refused though it would have fitted, if one plan has over 256 combinations. That's more than 8 failing partners, or fewer if they have open reports at several percentages. Only partners in groups that could go down altogether count, which are those where each member is in the job, is a failing partner or has maintenance that month.
-- **Should an amendment replace those that are dated after it?** It does. Recording April's terms after June's drops June's, and an admin who corrects last June changes every month since, credits included. The later amendments are still listed, and have to be sent again. The alternative is that each holds only until the next one's month.
 - **May an end time waive downtime, with no record of who did it?** It may. An engineer can move a job's end back to its start at any later date, which clears its charge and overwrites the earlier end. Any monitor can end any open failure at its start. Only a retraction says who made it. The alternative is to keep each end with its author, or to leave late corrections to an admin.
 - **Should canceling consider the canceled job's own failing components?** It doesn't, so that a window can be canceled while its component is down. But that's a way around the check. If web-2 is failing, long work on web-1 is refused, yet it's accepted inside an excused window for both, and that window can then be canceled. The alternative is to consider the failing partners of the work that's left.
 - **Should anyone be told when booked maintenance no longer fits?** Nobody is. A later failure, an early end to a window that covered it, or a change to a plan or to terms can make it overspend. So can work that an earlier version accepted while several partners were failing. The alternative is a list of the booked work that would overspend now.
@@ -27,6 +26,7 @@ SPEC.md leaves these open. Each has the answer that the service gives today.
 5. New maintenance is refused if it would overspend anyone's allowance.
 6. A customer is owed a credit only if their allowance is overspent, and never more than their fee.
 7. The past isn't quietly rewritten: no announcement is backdated, no report is erased, and a new plan or new terms don't reach back.
+8. An amendment never changes a month that an amendment with a later `from` covers.
 
 ## Other rules
 

@@ -50,7 +50,7 @@ Bodies are JSON, and `?` marks an optional field. Send `{}` if you leave them al
 | `POST /maintenance/:id/cancel` | engineer | Only before its window |
 | `POST /maintenance/:id/end` | engineer | `ended_at?` (now), for work that ended early or late |
 | `POST /customers`, `GET /customers`, `/customers/:id` | account manager | `name`, `first_day?` (today), `terms` as above |
-| `POST /customers/:id/amendments` | account manager | `from`, a month such as `2027-04`, and `terms`. They replace the terms of every later month too, even if it was amended before |
+| `POST /customers/:id/amendments` | account manager | `from`, a month such as `2027-04`, and `terms`. A month has the terms with the latest `from` that isn't after it, and of those, the ones sent last. All stay listed in the order sent |
 | `PUT /customers/:id/last-day` | account manager | `last_day`, or null to stay |
 | `GET /customers/:id/statements/:month` | account manager | The seconds affected, excused, charged and remaining, the credit, and when the customer was affected and charged |
 | `GET /credits/:month` | account manager | Everyone who's owed a credit, largest first, and the `total` |
@@ -65,7 +65,8 @@ Proved of the charge:
 
 - A second is charged exactly as much as its worst unexcused group lost. So overlapping failures never add up, a working partner makes a failure free, and no unexcused outage is missed (src/reckoning.stet).
 - Maintenance is excused just while it's under way, inside its window, and past the customer's notice (src/maintenance.stet).
-- A customer's month is just the seconds from their first day to their last, under the amendment that was sent last, of those that have begun. No report, maintenance or group that bears on it is left out (src/books.stet).
+- A customer's month is just the seconds from their first day to their last, under the amendment that began last, or the one sent last if several began together. No report, maintenance or group that bears on it is left out (src/books.stet).
+- An amendment never changes the terms of a month that one with a later `from` covers (src/customer.stet).
 - A plan's new description leaves its past alone, and holds from then on unless the clock has been set back (src/plan.stet).
 - A statement's charged and remaining seconds are what those rules give for the time that has passed, with each second counted once (src/routes/statements.stet).
 - A credit is the rate for each minute begun past the allowance, and is never negative or more than the fee (src/credit.stet).

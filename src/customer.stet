@@ -20,7 +20,7 @@ pub data Terms {
 
 pub Terms is Json
 
-// Replaces the terms for the month `from` and every later one.
+// Replaces the terms from the month `from`, until an amendment with a later one begins.
 pub data Amendment { from: YearMonth, terms: Terms }
 pub Amendment is Json
 
@@ -43,7 +43,8 @@ pub fn Customer.terms_in(self, month: YearMonth) -> Terms {
     if holds_in(month, @amendments, at) { result == @amendments[at].terms }
   }
 
-  @amendments.last_where(amendment => amendment.from <= month)?.terms else @first_terms
+  latest = @amendments.map(amendment => amendment.from).filter(from => from <= month).max()
+  @amendments.last_where(amendment => amendment.from == latest)?.terms else @first_terms
 }
 
 // Of the amendments that have begun, the one that began last holds. If several began together, it's
