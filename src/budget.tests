@@ -7,7 +7,9 @@ import ./failure { Failure, LostPercent }
 import ./plan { Plan }
 import ./spans { Span }
 import ./model
-import ./scenes { add_customer, book, report_failure, set_up_shop, usual_terms, with_server }
+import ./scenes {
+  add_customer, book, report_failure, set_up_january, set_up_shop, usual_terms, with_server,
+}
 
 test "late maintenance may use up the allowance, but no more" with scenarios {
   with_server(() => {
@@ -259,6 +261,68 @@ test "an excused window can't be canceled from under late work" with scenarios {
     for id in [late, cover] {
       expect root.post("/maintenance/{id}/cancel", "").status() == 200
     }
+  })
+}
+
+test "a window can't be canceled from under work whose partner is failing" with scenarios {
+  with_server(() => {
+    (root, acme) = set_up_january()
+    fail_now(root, ["web-2"])
+    expect book(root, ["web-1"], "01-09T12:00", "01-09T15:00").status() == 409
+    cover = book(root, ["web-1", "web-2"], "01-09T12:00", "01-09T15:00").text_at("id")
+    inside = book(root, ["web-1"], "01-09T12:00", "01-09T15:00").text_at("id")
+
+    refusal = root.post("/maintenance/{cover}/cancel", "")
+    expect refusal.status() == 409 and refusal.text_at("error") == "over_allowance"
+    expect refusal.int_at("count") == 1 and refusal.text_at("overspent.0.customer") == acme
+    expect refusal.text_at("overspent.0.month") == "2027-01"
+    expect refusal.json_at("overspent.0.forecast_seconds") == "10800.00"
+    expect root.get("/maintenance").json_at("items.1.canceled") == "false"
+    for id in [inside, cover] {
+      expect root.post("/maintenance/{id}/cancel", "").status() == 200
+    }
+  })
+}
+
+test "the work that a cancellation leaves may use up the allowance, but no more" with scenarios {
+  (end, status) = each(("12:30:00", 200), ("12:30:01", 409))
+  with_server(() => {
+    (root, _) = set_up_january()
+    fail_now(root, ["web-2"])
+    cover = book(root, ["web-1", "web-2"], "01-09T12:00", "01-09T15:00").text_at("id")
+    inside = json.object()
+      .put("components", ["web-1"])
+      .put("starts_at", "2027-01-09T12:00:00Z")
+      .put("ends_at", "2027-01-09T{end}Z")
+    expect root.post("/maintenance", inside.finish()).status() == 201
+    expect root.post("/maintenance/{cover}/cancel", "").status() == status
+  })
+}
+
+test "a window with no other work in it can be canceled while its component is down"
+    with scenarios {
+  with_server(() => {
+    (root, _) = set_up_january()
+    fail_now(root, ["db"])
+    id = book(root, ["db"], "01-09T12:00", "01-09T15:00").text_at("id")
+    expect root.post("/maintenance/{id}/cancel", "").status() == 200
+  })
+}
+
+test "a window can't be canceled just as work is booked under its cover" with scenarios {
+  with_server(() => {
+    (root, _) = set_up_january()
+    fail_now(root, ["web-2"])
+    cover = book(root, ["web-1", "web-2"], "01-09T12:00", "01-09T15:00").text_at("id")
+    statuses = simulate(
+      only: [],
+      () => tasks.all(
+        () => root.post("/maintenance/{cover}/cancel", "").status(),
+        () => book(root, ["web-1"], "01-09T12:00", "01-09T15:00").status(),
+      ),
+    )
+
+    expect statuses is (200, 409) | (409, 201)
   })
 }
 
