@@ -373,6 +373,14 @@ test "refusals agree with the model while several partners are failing" (seed: u
   }
 }
 
+test "refusals agree with the model when other work is in the window" (seed: u64) {
+  var rng = random.new(seed)
+  for _ in 0..4 {
+    (world, job) = model.some_covered_world(edit rng)
+    expect_as_modeled(world, job)
+  }
+}
+
 // A client's position in the world, and their forecast.
 type Overspent = (Int, Int)
 
@@ -391,8 +399,10 @@ fn expect_as_modeled(world: model.World, job: model.Job) {
     is_booked = state.maintenance.get(id) == job.stored()
     expect is_booked == (is_new == refusal.is_empty())
     expect refusal.all(over => world.months.any(month => month.name == over.account.month))
+    jobs: List<model.Job> = if is_new { [job] } else { [job] + world.jobs_during(job) }
     for month in world.months {
-      by_outlook = world.outlooks(job, month).map(lasting => modeled(from, to, month, lasting))
+      by_outlook =
+        world.outlooks(jobs, job.start, month).map(lasting => modeled(from, to, month, lasting))
       actual = refusal
         .filter(over => over.account.month == month.name)
         .map(over => (over.account.id.to_int() else panic("an id is a position"), over.forecast))

@@ -137,21 +137,25 @@ pub fn World.forecast(self, client: Client, month: Month, lasting: [Size]) -> In
   total(outlook.losses(client, month, month.end, :charged))
 }
 
-// Every choice of the open failures of the job's partners, beginning with none of them.
-pub fn World.outlooks(self, job: Job, month: Month) -> List<List<Size>> {
+pub fn World.jobs_during(self, job: Job) -> List<Job> {
+  @jobs.filter(other => max(other.start, job.start) < min(other.really_ends, job.end))
+}
+
+// Every choice of the open failures of the partners that the jobs have at this second, beginning
+// with none of them.
+pub fn World.outlooks(self, jobs: [Job], second: Int, month: Month) -> List<List<Size>> {
   groups = @clients
     .filter(client => client.is_served_in(month))
-    .flat_map(client => @groups(client.deal(month).plan, job.start))
-    .filter(group => group.any(member => job.components.has(member)))
+    .flat_map(client => @groups(client.deal(month).plan, second))
   var choices: List<List<Size>> = [[]]
   for at, report in @reports {
-    if report.end is not none or report.is_false or job.components.has(report.component) {
-      continue
-    }
+    if report.end is not none or report.is_false { continue }
+    mates = groups.filter(group => group.has(report.component)).flat_map(group => group)
+    is_partner = jobs.any(job => {
+      not job.components.has(report.component) and job.components.any(own => mates.has(own))
+    })
 
-    if groups.any(group => group.has(report.component)) {
-      choices.append(choices.map(choice => choice + [at]))
-    }
+    if is_partner { choices.append(choices.map(choice => choice + [at])) }
   }
 
   choices
@@ -283,6 +287,27 @@ pub fn some_failing_world(edit rng: random.Rng) -> (World, Job) {
   world.jobs.truncate(2)
   job = Job { ..world.some_new_job(edit rng), components: ["a"] }
   (world, job)
+}
+
+// Nearly everything is failing, and the job is excused. Other work is inside its window, across one
+// of its edges or just outside it, and some of that is canceled.
+pub fn some_covered_world(edit rng: random.Rng) -> (World, Job) {
+  world = some_failing_world(edit rng).0
+  cover = Job { ..world.some_new_job(edit rng), announced: world.now - day }
+  jobs = List.filled_by(1 + rng.below(3), _ => {
+    start = pick(edit rng, [cover.start - 60, cover.start, cover.start, cover.end - 1, cover.end])
+    end = start + pick(edit rng, [1, 60, 61, day])
+    really_ends = if rng.below(5) == 0 { start } else { end }
+    Job {
+      components: some_components(edit rng),
+      announced: world.now - 60,
+      start,
+      end,
+      really_ends,
+    }
+  })
+
+  (World { ..world, jobs }, cover)
 }
 
 // The rest of this file puts the same world in the service's terms.
