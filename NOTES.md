@@ -11,7 +11,6 @@ SPEC.md leaves these open. Each has the answer that the service gives today.
 - **Is a month ever closed?** No. A failure that's reported or retracted late changes that month's statement. The service says what's owed, and doesn't record what was paid.
 - **What if a great many of a job's partners are failing at once?** The work has to fit whichever of those failures go on, and there can be too many combinations to try. Work whose own groups would stay up or be excused is accepted however many there are. Other work may be refused though it would have fitted, if one plan has over 256 combinations. That's more than 8 failing partners, or fewer if they have open reports at several percentages. Only partners in groups that could go down altogether count, which are those where each member is in the job, is a failing partner or has maintenance that month.
 - **May an end time waive downtime, with no record of who did it?** It may. An engineer can move a job's end back to its start at any later date, which clears its charge and overwrites the earlier end. Any monitor can end any open failure at its start. Only a retraction says who made it. The alternative is to keep each end with its author, or to leave late corrections to an admin.
-- **Should canceling consider the canceled job's own failing components?** It doesn't, so that a window can be canceled while its component is down. But that's a way around the check. If web-2 is failing, long work on web-1 is refused, yet it's accepted inside an excused window for both, and that window can then be canceled. The alternative is to consider the failing partners of the work that's left.
 - **Should anyone be told when booked maintenance no longer fits?** Nobody is. A later failure, an early end to a window that covered it, or a change to a plan or to terms can make it overspend. So can work that an earlier version accepted while several partners were failing. The alternative is a list of the booked work that would overspend now.
 - **How far back may a report or a new customer go?** Any distance. A monitor that sends the year 1 as an open failure's start earns everyone who depends on that component their whole fee for every month, until it's retracted. An account manager can add a customer with a past first day, who is owed credits for those months. The alternative is a limit that only an admin may pass.
 - **What if a plan is changed while the clock is behind its last change?** Until the clock catches up, customers are also charged for groups that the last change dropped, though the plan doesn't show them. The service can't tell which of the two times was wrong. It could refuse the change, or let it replace all that's dated later.
@@ -27,6 +26,7 @@ SPEC.md leaves these open. Each has the answer that the service gives today.
 6. A customer is owed a credit only if their allowance is overspent, and never more than their fee.
 7. The past isn't quietly rewritten: no announcement is backdated, no report is erased, and a new plan or new terms don't reach back.
 8. An amendment never changes a month that an amendment with a later `from` covers.
+9. Canceling never adds downtime that leaves a customer over their allowance, whichever failing partners of the work left in that window stay down.
 
 ## Other rules
 
@@ -39,7 +39,8 @@ SPEC.md leaves these open. Each has the answer that the service gives today.
 - A change to the schedule is judged by each month's downtime so far plus all the maintenance that's booked. One that adds nothing to a customer's downtime is accepted even if they're already over.
 - While a redundant partner has an open failure, a change to the schedule has to fit both if that failure ends now and if it never does. With several, it has to fit whichever of them go on. A partner is a component outside the job that shares a group with one inside it, during the window, in a plan that any customer has that month.
 - A refusal lists, for each month, everyone who would be overspent if the open failures all ended now. If that's nobody, it lists those who would be in the first bad case that it finds for their plan. If a plan has too many combinations to try, it lists that plan's customers who might be, and looks at no more plans that month.
-- Canceling is refused if it would overspend an allowance, which happens when late work was booked inside an excused window. Cancel the late work first.
+- Canceling is refused if it would overspend an allowance, which happens when other work was booked inside an excused window. Cancel that work first.
+- A cancellation allows for the job's own failing partners, and for those of every other job that shares a second with its window, even if they're the canceled job's own components. All of them go by the groups that plans have during the canceled window, and count for the whole of it. A window with no other work in it can be canceled while its component is down.
 - A change to a plan or a customer isn't refused because of maintenance that's already booked.
 - A plan's first description holds for all of the past, and each later one holds from when it's sent.
 - New terms begin with a future month, and a last day can't be set in the past or moved once it has passed. An admin may do these anyway, to correct a mistake, and earlier terms stay on record. A first day can't be changed.

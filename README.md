@@ -47,7 +47,7 @@ Bodies are JSON, and `?` marks an optional field. Send `{}` if you leave them al
 | `POST /failures/:id/end` | monitor, engineer | `ended_at?` (now) |
 | `POST /failures/:id/retract` | engineer | Marks a false alarm |
 | `POST /maintenance` | engineer | `components`, `starts_at?` (now), `ends_at`, `description?` |
-| `POST /maintenance/:id/cancel` | engineer | Only before its window |
+| `POST /maintenance/:id/cancel` | engineer | Only before its window. Gets `over_allowance` if the work that's left in it wouldn't fit |
 | `POST /maintenance/:id/end` | engineer | `ended_at?` (now), for work that ended early or late |
 | `POST /customers`, `GET /customers`, `/customers/:id` | account manager | `name`, `first_day?` (today), `terms` as above |
 | `POST /customers/:id/amendments` | account manager | `from`, a month such as `2027-04`, and `terms`. A month has the terms with the latest `from` that isn't after it, and of those, the ones sent last. All stay listed in the order sent |
@@ -74,10 +74,10 @@ Proved of the charge:
 
 Proved of every route, including any that's added later (src/state.stet):
 
-- Maintenance is never booked or canceled if that adds to a customer's downtime in any month and leaves them over their allowance. That holds whether each open failure of the job's partners ends now or never does. Every other open failure is taken to end now, including those of the job's own components. Recording a job's real end is exempt. The proof is about each change as it's made, so it doesn't say that booked work still fits later, or that work which an earlier version booked ever did.
+- Maintenance is never booked or canceled if that adds to a customer's downtime in any month and leaves them over their allowance. That holds whether each open failure of the job's partners ends now or never does. For a cancellation, that includes the partners of all the work that's left in its window, which may be its own components. Every other open failure is taken to end now. Recording a job's real end is exempt. The proof is about each change as it's made, so it doesn't say that booked work still fits later, or that work which an earlier version booked ever did.
 - No announcement is backdated, moved or erased, no report is erased or rewritten, no component is removed, and a plan keeps its past. These are also checked on every write. Past charges can still change, by a late report, a retraction, or an end time that's as early as the start.
 
-It's also proved that the check finds no overspend if the change fits everyone and none of the job's partners is failing (src/budget.stet). While a partner is failing, it's only tested that work which fits is accepted, and NOTES.md gives the limit on that.
+It's also proved that the check finds no overspend if the change fits everyone and none of those partners is failing (src/budget.stet). While a partner is failing, it's only tested that work which fits is accepted, and NOTES.md gives the limit on that.
 
 Checked on every write, but not proved: only an admin changes an existing customer's past terms or dates.
 
@@ -87,6 +87,6 @@ Only tested:
 - Which customers and forecasts a refusal lists.
 - That a route reads its request and the clock rightly, passes them to the proved code, and sends what that returns.
 - Who may use each route, simultaneous bookings, and surviving crashes.
-- That a booking's work grows only in proportion to the number of plans.
+- That the work of a booking or a cancellation grows only in proportion to the number of plans.
 
 Statements, credits and refusals are compared with a plain model in src/model.tests. It works in seconds, around the turn of a month, with amendments, last days, shared components and several open failures. test/run.stet runs the built server with 10,000 customers, 20,000 failures a month and 500 that are still open.

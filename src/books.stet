@@ -286,7 +286,7 @@ fn failures_of(state: State, component: Text, span: Span) -> List<Failure> {
   found
 }
 
-fn maintenance_during(state: State, span: Span) -> List<Maintenance> {
+pub fn maintenance_during(state: State, span: Span) -> List<Maintenance> {
   claim every job: Maintenance {
     result.has(job) == (saved_jobs(state).has(job) and may_work_during(job, span))
   }

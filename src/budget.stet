@@ -1,15 +1,15 @@
 // Decides whether a change to the maintenance schedule would overspend anyone's allowance. A
 // month's forecast is its downtime so far and all the maintenance that's booked for the rest of it.
 import time { YearMonth }
-import ./books { Account, accounts_in, Books }
+import ./books { Account, accounts_in, Books, maintenance_during }
 import ./downtime { Outage }
-import ./fit {
-  differ_by, fits, is_exposed, is_risk, keeps_allowances, may_last, plainly_fits, works_on,
-}
+import ./facts { saved_needs }
+import ./fit { differ_by, fits, is_exposed, is_risk, keeps_allowances, may_last, plainly_fits }
 import ./forecast { account_fits, Overspend }
 import ./maintenance { Maintenance }
 import ./partners
-import ./spans { end_of_time, Second }
+import ./plan { is_needed }
+import ./spans { end_of_time, Second, Span }
 import ./state { State }
 
 // Saves the new job, unless it returns some overspends.
@@ -21,13 +21,13 @@ pub fn announce(edit state: State, id: Text, job: Maintenance, now: Second) -> L
 
   var planned = copy state
   planned.maintenance.insert(id, job)
-  found = overspends(state, planned, job, now)
+  found = overspends(state, planned, job, [job], now)
   if found.is_empty() { state = planned }
   found
 }
 
 // Cancels the job that's saved as `id`, unless it returns some overspends. There can be some if
-// late work was let in under cover of this window.
+// other work was let in under cover of this window.
 pub fn cancel(edit state: State, id: Text, job: Maintenance, now: Second) -> List<Overspend> {
   proved require state.maintenance.row(id) == job and now <= job.window.start
   claim fit.is_checked(old state, state, now)
@@ -35,37 +35,49 @@ pub fn cancel(edit state: State, id: Text, job: Maintenance, now: Second) -> Lis
 
   var planned = copy state
   planned.maintenance.put(id, Maintenance { ..job, outcome: :canceled })
-  found = overspends(state, planned, job, now)
+  left = maintenance_during(planned, job.work())
+    .filter(other => not other.work().overlap(job.work()).is_empty())
+  jobs = [job] + left
+  found = overspends(state, planned, job, jobs, now)
+  spec required = [job] + fit.jobs_during(planned, job.work())
+  proof fit.fewer_jobs_fit(state, planned, required, jobs, job.work(), now)
   if found.is_empty() { state = planned }
   found
 }
 
-// The states differ only in that one of them has the job.
-fn overspends(before: State, after: State, job: Maintenance, now: Second) -> List<Overspend> {
-  proved require differ_by(job, before, after) and now <= job.window.start
-  claim if result.is_empty() { keeps_allowances(before, after, job, now) }
-  claim if plainly_fits(before, after, job, now) { result.is_empty() }
+// The states differ only in that one of them has the job. `jobs` are those whose failing partners
+// have to be allowed for.
+fn overspends(
+  before: State,
+  after: State,
+  job: Maintenance,
+  jobs: [Maintenance],
+  now: Second,
+) -> List<Overspend> {
+  proved require differ_by(job, before, after) and jobs.has(job) and now <= job.window.start
+  claim if result.is_empty() { keeps_allowances(before, after, jobs, job.work(), now) }
+  claim if plainly_fits(before, after, jobs, job.work(), now) { result.is_empty() }
 
   prove every account: Account, lasting: List<Outage> {
     if account.is_in(before) {
-      is_exposed(account, before, job) or fits(account, before, after, now, lasting)
+      is_exposed(account, before, jobs, job.work()) or fits(account, before, after, now, lasting)
     }
   } by {
-    fit.others_fit(account, before, after, job, now, lasting)
+    fit.others_fit(account, before, after, job, jobs, now, lasting)
   }
 
   months = spans.months_of(job.work())
   prove every account: Account {
-    if is_exposed(account, before, job) { months.has(account.month) }
+    if is_exposed(account, before, jobs, job.work()) { months.has(account.month) }
   }
 
   var found = List<Overspend>()
   for done, month in months {
     invariant if found.is_empty() {
-      every i in 0..done { exposed_fit(months[i], before, after, job, now) }
+      every i in 0..done { exposed_fit(months[i], before, after, jobs, job.work(), now) }
     }
 
-    found.append(overspends_in(month, before, after, job, now))
+    found.append(overspends_in(month, before, after, job, jobs, now))
   }
 
   found
@@ -75,14 +87,15 @@ spec fn exposed_fit(
   month: YearMonth,
   before: State,
   after: State,
-  job: Maintenance,
+  jobs: [Maintenance],
+  window: Span,
   now: Int,
 ) -> Bool {
   every account: Account, lasting: List<Outage> {
     if account.month == month
         and account.is_in(before)
-        and is_exposed(account, before, job)
-        and may_last(lasting, before, month, job, now) {
+        and is_exposed(account, before, jobs, window)
+        and may_last(lasting, before, month, jobs, window, now) {
       fits(account, before, after, now, lasting)
     }
   }
@@ -93,20 +106,21 @@ fn overspends_in(
   before: State,
   after: State,
   job: Maintenance,
+  jobs: [Maintenance],
   now: Second,
 ) -> List<Overspend> {
-  proved require differ_by(job, before, after) and now <= job.window.start
-  claim if result.is_empty() { exposed_fit(month, before, after, job, now) }
-  claim if plainly_fits(before, after, job, now) { result.is_empty() }
+  proved require differ_by(job, before, after) and jobs.has(job) and now <= job.window.start
+  claim if result.is_empty() { exposed_fit(month, before, after, jobs, job.work(), now) }
+  claim if plainly_fits(before, after, jobs, job.work(), now) { result.is_empty() }
 
-  books = Books.gather(before, month, accounts_exposed(before, month, job))
+  books = Books.gather(before, month, accounts_exposed(before, month, jobs, job.work()))
   changed = books.with_schedule_of(after, month)
-  risks = partners.risks(books, job, now)
+  risks = partners.risks(books, jobs, job.work(), now)
   prove changed.are_from(after, month)
   prove every outage: Outage {
-    if is_risk(outage, before, month, job, now) { risks.has(outage) }
+    if is_risk(outage, before, month, jobs, job.work(), now) { risks.has(outage) }
   } by {
-    partners.risk_is_in_books(outage, books, before, month, job, now)
+    partners.risk_is_in_books(outage, books, before, month, jobs, job.work(), now)
   }
 
   prove every cohort in books.cohorts {
@@ -121,33 +135,48 @@ fn overspends_in(
     changed.charge_as_saved(after, cohort, account, now, lasting, end_of_time)
   }
 
-  prove if not risks.is_empty() { fit.has_failing_partner(before, month, job) } by {
-    partners.partner_is_saved(risks[0].component, books, before, month, job)
+  prove if not risks.is_empty() { fit.has_failing_partner(before, month, jobs, job.work()) } by {
+    partners.partner_is_saved(risks[0].component, books, before, month, jobs, job.work())
   }
 
   forecast.compare(books, changed, risks, job, now)
 }
 
-// The accounts whose plan uses one of the job's components.
-fn accounts_exposed(state: State, month: YearMonth, job: Maintenance) -> List<Account> {
+// The accounts whose plan uses one of the jobs' components.
+fn accounts_exposed(
+  state: State,
+  month: YearMonth,
+  jobs: [Maintenance],
+  window: Span,
+) -> List<Account> {
   claim every account in result { account.month == month and account.is_in(state) }
   claim every account: Account {
-    if account.month == month and account.is_in(state) and is_exposed(account, state, job) {
+    if account.month == month
+        and account.is_in(state)
+        and is_exposed(account, state, jobs, window) {
       result.has(account)
     }
   }
 
-  plans = plans_exposed(state, job)
+  worked_on = Set.of(jobs.flat_map(job => job.components))
+  prove every job in jobs {
+    every member in job.components { worked_on.has(member) }
+  }
+
+  plans = plans_using(state, worked_on, window)
   accounts_in(state, month).filter(account => plans.has(account.terms.plan))
 }
 
-fn plans_exposed(state: State, job: Maintenance) -> Set<Text> {
+fn plans_using(state: State, components: Set<Text>, window: Span) -> Set<Text> {
   claim every plan: Text, group: List<Text>, second: Int {
-    if works_on(job, state, plan, group, second) { result.has(plan) }
+    if window.covers(second)
+        and is_needed(saved_needs(state, plan), group, second)
+        and any member in group { components.has(member) } {
+      result.has(plan)
+    }
   }
 
-  worked_on = Set.of(job.components)
   Set.of(state.plans.all().to_list().filter_map(((name, plan)) => {
-    if plan.needs_during(job.work()).any(need => need.has_any(worked_on)) { name } else { none }
+    if plan.needs_during(window).any(need => need.has_any(components)) { name } else { none }
   }))
 }

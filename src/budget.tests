@@ -502,6 +502,18 @@ test "a booking's work is in proportion to the plans, whatever their servers hav
   expect is_accepted_within(400ms, state, work(["switch-1", "spare"], 60, 120))
 }
 
+test "a cancellation's work is in proportion to the plans, even if each has a job in the window" {
+  servers = List.filled_by(10_000, at => "server-{at}")
+  var state = dedicated_hosting(servers)
+  for server in servers { state.maintenance.put(server, work([server], 60, 120)) }
+  job = work(["switch-1"], 60, 120)
+  state.maintenance.put("dropped", job)
+  expect tasks.isolated(limits: tasks.Limits { cpu: :total(400ms) }, () => {
+    var own = copy state
+    cancel(edit own, "dropped", job, 0).is_empty()
+  })
+}
+
 test "a search that has given up isn't made again for every other plan" {
   (groups, failures) = masked_by(vital_count: 8, vital_size: 2)
   var state = shop_failing(groups, failures)

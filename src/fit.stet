@@ -6,43 +6,66 @@ import ./downtime { Outage }
 import ./facts { saved_jobs, saved_needs, saved_reports }
 import ./maintenance { Maintenance }
 import ./plan { is_needed }
-import ./spans { end_of_time }
+import ./spans { end_of_time, Span }
 import ./state { State }
 
-// Whether each job that a change announces or cancels keeps the allowances. Recording a job's real
-// end is let through, whatever it costs.
+// Whether each job that a change announces or cancels keeps the allowances. A booking has to allow
+// for its own partners, and a cancellation also for those of the work that's left in its window.
+// Recording a job's real end is let through, whatever it costs.
 pub spec fn is_checked(before: State, after: State, now: Int) -> Bool {
   every id: Text {
     match (before.maintenance.row(id), after.maintenance.row(id)) {
-      (none, some(job)) => keeps_allowances(before, after, job, now)
+      (none, some(job)) => keeps_allowances(before, after, [job], job.work(), now)
       (some(job), some(later)) if later != job and later.outcome is not :ended(_) =>
-        keeps_allowances(before, after, job, now)
+        keeps_allowances(before, after, [job] + jobs_during(after, job.work()), job.work(), now)
       else => true
     }
   }
 }
 
-// No customer is overspent in any month, whichever of the partners' open failures go on.
-pub spec fn keeps_allowances(before: State, after: State, job: Maintenance, now: Int) -> Bool {
+pub spec fn jobs_during(state: State, window: Span) -> [Maintenance] {
+  saved_jobs(state)
+    .filter(job => max(job.window.start, window.start) < min(job.work().end, window.end))
+}
+
+// No customer is overspent in any month, whichever open failures of the jobs' partners go on.
+pub spec fn keeps_allowances(
+  before: State,
+  after: State,
+  jobs: [Maintenance],
+  window: Span,
+  now: Int,
+) -> Bool {
   every account: Account, lasting: List<Outage> {
-    if account.is_in(before) and may_last(lasting, before, account.month, job, now) {
+    if account.is_in(before) and may_last(lasting, before, account.month, jobs, window, now) {
       fits(account, before, after, now, lasting)
     }
   }
 }
 
-// Whether there's no reason to refuse: everyone fits, and none of the job's partners is failing.
-pub spec fn plainly_fits(before: State, after: State, job: Maintenance, now: Int) -> Bool {
+// Whether there's no reason to refuse: everyone fits, and none of the jobs' partners is failing.
+pub spec fn plainly_fits(
+  before: State,
+  after: State,
+  jobs: [Maintenance],
+  window: Span,
+  now: Int,
+) -> Bool {
   (every account: Account {
     if account.is_in(before) { fits(account, before, after, now, []) }
-  }) and every month: YearMonth { not has_failing_partner(before, month, job) }
+  }) and every month: YearMonth { not has_failing_partner(before, month, jobs, window) }
 }
 
-pub spec fn has_failing_partner(state: State, month: YearMonth, job: Maintenance) -> Bool {
+pub spec fn has_failing_partner(
+  state: State,
+  month: YearMonth,
+  jobs: [Maintenance],
+  window: Span,
+) -> Bool {
   any report in saved_reports(state) {
     report.ended_at is none
       and report.retracted_by is none
-      and is_partner(report.component, state, month, job)
+      and is_partner(report.component, state, month, jobs, window)
   }
 }
 
@@ -64,23 +87,25 @@ pub spec fn may_last(
   lasting: [Outage],
   state: State,
   month: YearMonth,
-  job: Maintenance,
+  jobs: [Maintenance],
+  window: Span,
   now: Int,
 ) -> Bool {
-  every outage in lasting { is_risk(outage, state, month, job, now) }
+  every outage in lasting { is_risk(outage, state, month, jobs, window, now) }
 }
 
-// Whether this is an open failure of one of the job's partners, going on for good.
+// Whether this is an open failure of one of the jobs' partners, going on for good.
 pub spec fn is_risk(
   outage: Outage,
   state: State,
   month: YearMonth,
-  job: Maintenance,
+  jobs: [Maintenance],
+  window: Span,
   now: Int,
 ) -> Bool {
   outage.span.start == now
     and outage.span.end == end_of_time
-    and is_partner(outage.component, state, month, job)
+    and is_partner(outage.component, state, month, jobs, window)
     and any report in saved_reports(state) {
       report.component == outage.component
         and report.percent == outage.percent
@@ -90,27 +115,45 @@ pub spec fn is_risk(
     }
 }
 
-pub spec fn is_partner(component: Text, state: State, month: YearMonth, job: Maintenance) -> Bool {
-  not job.components.has(component) and any account: Account, group: List<Text>, second: Int {
+pub spec fn is_partner(
+  component: Text,
+  state: State,
+  month: YearMonth,
+  jobs: [Maintenance],
+  window: Span,
+) -> Bool {
+  any account: Account, group: List<Text>, second: Int {
     account.month == month
       and account.is_in(state)
       and spans.is_in_month(second, month)
-      and group.has(component)
-      and works_on(job, state, account.terms.plan, group, second)
+      and window.covers(second)
+      and is_needed(saved_needs(state, account.terms.plan), group, second)
+      and stands_in(component, group, jobs)
   }
 }
 
-// Whether the plan needs the group at this second, while the job has one of its members.
-pub spec fn works_on(
-  job: Maintenance,
+// Whether it's in the group, and one of the jobs has another member but not this one.
+pub spec fn stands_in(component: Text, group: List<Text>, jobs: [Maintenance]) -> Bool {
+  group.has(component)
+    and any job in jobs { works_on(job, group) and not job.components.has(component) }
+}
+
+pub spec fn works_on(job: Maintenance, group: List<Text>) -> Bool {
+  any member in group { job.components.has(member) }
+}
+
+// Whether the plan needs the group at this second of the window, and one of the jobs works on it.
+pub spec fn touch(
+  jobs: [Maintenance],
+  window: Span,
   state: State,
   plan: Text,
   group: List<Text>,
   second: Int,
 ) -> Bool {
-  job.is_under_way(second)
+  window.covers(second)
     and is_needed(saved_needs(state, plan), group, second)
-    and any member in group { job.components.has(member) }
+    and any job in jobs { works_on(job, group) }
 }
 
 // Whether the job is all that the states differ in, leaving aside canceled work.
@@ -125,11 +168,11 @@ pub spec fn differ_by(job: Maintenance, before: State, after: State) -> Bool {
     }
 }
 
-// Whether the job touches the account's plan in the account's month.
-pub spec fn is_exposed(account: Account, state: State, job: Maintenance) -> Bool {
+// Whether the jobs touch the account's plan in the account's month.
+pub spec fn is_exposed(account: Account, state: State, jobs: [Maintenance], window: Span) -> Bool {
   any group: List<Text>, second: Int {
     spans.is_in_month(second, account.month)
-      and works_on(job, state, account.terms.plan, group, second)
+      and touch(jobs, window, state, account.terms.plan, group, second)
   }
 }
 
@@ -139,13 +182,14 @@ pub proof fn others_fit(
   before: State,
   after: State,
   job: Maintenance,
+  jobs: [Maintenance],
   now: Int,
   lasting: [Outage],
 ) {
-  require differ_by(job, before, after) and account.is_in(before)
-  claim is_exposed(account, before, job) or fits(account, before, after, now, lasting)
+  require differ_by(job, before, after) and jobs.has(job) and account.is_in(before)
+  claim is_exposed(account, before, jobs, job.work()) or fits(account, before, after, now, lasting)
 
-  if not is_exposed(account, before, job) {
+  if not is_exposed(account, before, jobs, job.work()) {
     (was, planned) = (facts.saved(before, now, lasting), facts.saved(after, now, lasting))
     (needs, notice) = (saved_needs(before, account.terms.plan), account.terms.notice_hours)
     prove every component: Text, second: Int, percent: Int {
@@ -157,5 +201,31 @@ pub proof fn others_fit(
     }
 
     planned.charge_no_more(needs, was, needs, notice, account.served.start, account.served.end)
+  }
+}
+
+pub proof fn fewer_jobs_fit(
+  before: State,
+  after: State,
+  fewer: [Maintenance],
+  more: [Maintenance],
+  window: Span,
+  now: Int,
+) {
+  require every job in fewer { more.has(job) }
+  claim if keeps_allowances(before, after, more, window, now) {
+    keeps_allowances(before, after, fewer, window, now)
+  }
+
+  prove every component: Text, month: YearMonth {
+    if is_partner(component, before, month, fewer, window) {
+      is_partner(component, before, month, more, window)
+    }
+  }
+
+  prove every lasting: List<Outage>, month: YearMonth {
+    if may_last(lasting, before, month, fewer, window, now) {
+      may_last(lasting, before, month, more, window, now)
+    }
   }
 }

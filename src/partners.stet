@@ -2,17 +2,20 @@
 import time { YearMonth }
 import ./books { Account, Books }
 import ./downtime { Need, Outage }
-import ./fit { is_exposed, is_risk, works_on }
+import ./fit { is_exposed, is_risk, stands_in, touch, works_on }
 import ./maintenance { Maintenance }
 import ./plan { is_needed }
 import ./spans { end_of_time, Second, Span }
 import ./state { State }
+import ./facts
 
-// The outages that would follow if the open failures of the job's redundant partners never ended.
-pub fn risks(books: Books, job: Maintenance, now: Second) -> List<Outage> {
-  claim every outage: Outage { result.has(outage) == is_risk_in(books, job, now, outage) }
+// The outages that would follow if the open failures of the jobs' redundant partners never ended.
+pub fn risks(books: Books, jobs: [Maintenance], window: Span, now: Second) -> List<Outage> {
+  claim every outage: Outage {
+    result.has(outage) == is_risk_in(books, jobs, window, now, outage)
+  }
 
-  partners = partners_of(books, job)
+  partners = partners_of(books, jobs, window)
   for_good = Span { start: now, end: end_of_time }
   outages = books.failures
     .filter(report => report.is_open() and partners.has(report.component))
@@ -20,46 +23,107 @@ pub fn risks(books: Books, job: Maintenance, now: Second) -> List<Outage> {
   Set.of(outages).keys()
 }
 
-fn partners_of(books: Books, job: Maintenance) -> Set<Text> {
+fn partners_of(books: Books, jobs: [Maintenance], window: Span) -> Set<Text> {
   claim every component: Text {
-    result.has(component) == is_partner_in(books, job, component)
+    result.has(component) == is_partner_in(books, jobs, window, component)
   }
 
-  worked_on = Set.of(job.components)
   needs = books.cohorts.flat_map(cohort => cohort.needs)
   prove every need: Need {
     needs.has(need) == any cohort in books.cohorts { cohort.needs.has(need) }
   }
 
-  groups =
-    needs.filter(need => need.has_any(worked_on) and not need.during.overlap(job.work()).is_empty())
+  groups = needs.filter(need => not need.during.overlap(window).is_empty())
   prove every need: Need {
-    groups.has(need) == (needs.has(need) and is_touched(need, job))
+    groups.has(need) == (needs.has(need) and is_during(need, window))
   }
 
-  members = groups.flat_map(need => need.any_of)
+  index = index_of(jobs)
+  members = groups.flat_map(need => stand_ins(need.any_of, jobs, index))
   prove every component: Text {
-    members.has(component) == any need in groups { need.any_of.has(component) }
+    members.has(component) == any need in groups { stands_in(component, need.any_of, jobs) }
   }
 
-  Set.of(members).difference(worked_on)
+  Set.of(members)
 }
 
-pub spec fn is_touched(need: Need, job: Maintenance) -> Bool {
-  need.any_of.any(member => job.components.has(member))
-    and max(need.during.start, job.work().start) < min(need.during.end, job.work().end)
+// For each component, the positions of the jobs that have it. A window may hold thousands of jobs,
+// and this saves going through them all for each plan.
+type JobIndex = Map<Text, Set<Int>>
+
+fn lists(index: JobIndex, component: Text, at: Int) -> Bool {
+  index.get(component) is some(positions) and positions.has(at)
 }
 
-pub spec fn is_partner_in(books: Books, job: Maintenance, component: Text) -> Bool {
-  not job.components.has(component) and any cohort in books.cohorts {
-    any need in cohort.needs { need.any_of.has(component) and is_touched(need, job) }
+spec fn is_index_of(index: JobIndex, jobs: [Maintenance]) -> Bool {
+  every component: Text, at: Int {
+    lists(index, component, at) == (0 <= at < jobs.size and jobs[at].components.has(component))
   }
 }
 
-pub spec fn is_risk_in(books: Books, job: Maintenance, now: Int, outage: Outage) -> Bool {
+fn index_of(jobs: [Maintenance]) -> JobIndex {
+  claim is_index_of(result, jobs)
+
+  var index = JobIndex()
+  for at, job in jobs {
+    invariant is_index_of(index, jobs[..at])
+
+    for done, component in job.components {
+      invariant every name: Text, other: Int {
+        lists(index, name, other)
+          == if other == at {
+            job.components[..done].has(name)
+          } else {
+            0 <= other < at and jobs[other].components.has(name)
+          }
+      }
+
+      index.get_or_insert(component, Set()).add(at)
+    }
+  }
+
+  index
+}
+
+fn stand_ins(group: List<Text>, jobs: [Maintenance], index: JobIndex) -> List<Text> {
+  proved require is_index_of(index, jobs)
+  claim every component: Text { result.has(component) == stands_in(component, group, jobs) }
+
+  at_work = Set.of(group.flat_map(member => index.get(member)?.keys() else []))
+  prove every at: Int {
+    at_work.has(at) == (0 <= at < jobs.size and works_on(jobs[at], group))
+  }
+
+  group.filter(member => at_work.any(at => not lists(index, member, at)))
+}
+
+pub spec fn is_during(need: Need, window: Span) -> Bool {
+  max(need.during.start, window.start) < min(need.during.end, window.end)
+}
+
+pub spec fn is_partner_in(
+  books: Books,
+  jobs: [Maintenance],
+  window: Span,
+  component: Text,
+) -> Bool {
+  any cohort in books.cohorts {
+    any need in cohort.needs {
+      is_during(need, window) and stands_in(component, need.any_of, jobs)
+    }
+  }
+}
+
+pub spec fn is_risk_in(
+  books: Books,
+  jobs: [Maintenance],
+  window: Span,
+  now: Int,
+  outage: Outage,
+) -> Bool {
   outage.span.start == now
     and outage.span.end == end_of_time
-    and is_partner_in(books, job, outage.component)
+    and is_partner_in(books, jobs, window, outage.component)
     and any report in books.failures {
       report.is_open() and report.component == outage.component and report.percent == outage.percent
     }
@@ -72,34 +136,37 @@ pub proof fn risk_is_in_books(
   books: Books,
   state: State,
   month: YearMonth,
-  job: Maintenance,
+  jobs: [Maintenance],
+  window: Span,
   now: Int,
 ) {
-  require books.are_from(state, month) and now <= job.window.start
+  require books.are_from(state, month) and now <= window.start
   require every account: Account {
-    if account.month == month and account.is_in(state) and is_exposed(account, state, job) {
+    if account.month == month
+        and account.is_in(state)
+        and is_exposed(account, state, jobs, window) {
       any cohort in books.cohorts { cohort.has(account) }
     }
   }
 
-  require is_risk(outage, state, month, job, now)
-  claim is_risk_in(books, job, now, outage)
+  require is_risk(outage, state, month, jobs, window, now)
+  claim is_risk_in(books, jobs, window, now, outage)
 
   // The partner's group is among the needs of that account's cohort.
   prove every account: Account, group: List<Text>, second: Int {
     if account.month == month
         and account.is_in(state)
         and spans.is_in_month(second, month)
-        and works_on(job, state, account.terms.plan, group, second) {
+        and touch(jobs, window, state, account.terms.plan, group, second) {
       any cohort in books.cohorts {
-        any need in cohort.needs { need.any_of == group and is_touched(need, job) }
+        any need in cohort.needs { need.any_of == group and is_during(need, window) }
       }
     }
   } by {
     prove any cohort in books.cohorts { is_needed(cohort.needs, group, second) }
   }
 
-  prove is_partner_in(books, job, outage.component)
+  prove is_partner_in(books, jobs, window, outage.component)
   prove now < spans.of_month(month).end
 }
 
@@ -108,25 +175,26 @@ pub proof fn partner_is_saved(
   books: Books,
   state: State,
   month: YearMonth,
-  job: Maintenance,
+  jobs: [Maintenance],
+  window: Span,
 ) {
-  require books.are_from(state, month) and is_partner_in(books, job, component)
+  require books.are_from(state, month) and is_partner_in(books, jobs, window, component)
   require every cohort in books.cohorts {
     any account: Account {
       cohort.has(account) and account.month == month and account.is_in(state)
     }
   }
 
-  claim fit.is_partner(component, state, month, job)
+  claim fit.is_partner(component, state, month, jobs, window)
 
   prove every cohort in books.cohorts {
     every need in cohort.needs {
       every account: Account {
-        if cohort.has(account) and is_touched(need, job) {
-          second = max(need.during.start, job.work().start)
+        if cohort.has(account) and is_during(need, window) {
+          second = max(need.during.start, window.start)
           is_needed(cohort.needs, need.any_of, second)
             and spans.is_in_month(second, month)
-            and works_on(job, state, account.terms.plan, need.any_of, second)
+            and is_needed(facts.saved_needs(state, account.terms.plan), need.any_of, second)
         }
       }
     }
