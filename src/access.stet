@@ -51,7 +51,7 @@ pub AccountManager is verbs.Caller<Text> {
 pub const open_to_monitors = http.Options { caller_kinds: ["_", "team_key"] }
 
 // The library gives a key no role, and every member of staff has one.
-const monitor_role_number = 0
+pub fn is_monitor(role_number: Int) -> Bool { role_number == 0 }
 
 // A monitor or an engineer.
 pub check Reporter { pub caller: SignedIn<Text> }
@@ -59,7 +59,7 @@ pub check Reporter { pub caller: SignedIn<Text> }
 pub Reporter is verbs.Caller<Text> {
   checks = ["reporter"]
   fn admit(take by: SignedIn<Text>, _given: (), edit _tx: NoDatabase) -> Reporter {
-    if by.role != monitor_role_number { permit(by, :engineer) }
+    if not is_monitor(by.role) { permit(by, :engineer) }
     Reporter { caller: by }
   }
 }

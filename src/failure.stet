@@ -4,6 +4,9 @@ import ./spans { Second, Span }
 
 pub type LostPercent = Int where 1 <= it <= 100
 
+// A monitor whose clock isn't set would otherwise earn its customers every fee since 1970.
+pub const max_monitor_age_seconds = 7 * 86_400
+
 // A false alarm is retracted and not removed, so that it stays on record who waived it.
 pub data Failure {
   component: Text,

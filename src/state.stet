@@ -4,7 +4,7 @@ import server/saved_state { Tx }
 import server/store
 import ./access
 import ./customer { Customer }
-import ./failure { Failure }
+import ./failure { Failure, max_monitor_age_seconds }
 import ./fit
 import ./maintenance { Maintenance }
 import ./plan { Plan }
@@ -77,6 +77,17 @@ pub State is saved_state.Stored {
 
     kept_reports_stay = tx.keeps_rule("a report is never erased or rewritten", reports_stay)
     proved require kept_reports_stay
+
+    reports_are_recent = failures.all_changes(before.failures, (_, was, row) => {
+      report = row else return true
+      was is not none
+        or not access.is_monitor(tx.role)
+        or now - report.started_at <= max_monitor_age_seconds
+    })
+
+    kept_reports_are_recent =
+      tx.keeps_rule("a monitor's report goes back at most 7 days", reports_are_recent)
+    proved require kept_reports_are_recent
 
     announcements_stand = maintenance.all_changes(before.maintenance, (_, was, row) => {
       later = row else return false

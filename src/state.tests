@@ -35,9 +35,10 @@ fn sample() -> State {
   state
 }
 
-fn is_allowed(make_edit: fn(edit State)) -> Bool {
+// The edit is made by "eve", who is an engineer unless `role` says otherwise.
+fn is_allowed(role: Int = access.Role.engineer.number, make_edit: fn(edit State)) -> Bool {
   before = sample()
-  var after = copy before, tx = saved_state.fake_tx("eve", Moment.from_seconds(now))
+  var after = copy before, tx = saved_state.fake_tx("eve", Moment.from_seconds(now), role)
   make_edit(edit after)
   saved_state.run_rules(before, after, edit tx)
   tx.broken_rule is none
@@ -62,6 +63,13 @@ test "a report is never erased or rewritten" {
   expect not is_allowed(state => state.failures.put("f", Failure { ..outage, ended_at: 11 }))
   expect not is_allowed(state => state.failures.put("f", Failure { ..outage, percent: 1 }))
   expect not is_allowed(state => state.failures.remove("f"))
+}
+
+test "a monitor's report goes back at most 7 days" {
+  age = each(604_800, 604_801)
+  report = Failure { ..outage, started_at: now - age, ended_at: none }
+  expect is_allowed(role: 0, state => state.failures.put("new", report)) == (age == 604_800)
+  expect is_allowed(state => state.failures.put("new", report))
 }
 
 test "a customer keeps what they were promised" {
