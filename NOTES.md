@@ -12,7 +12,6 @@ SPEC.md leaves these open. Each has the answer that the service gives today.
 - **What if a great many of a job's partners are failing at once?** The work has to fit whichever of those failures go on, and there can be too many combinations to try. Work whose own groups would stay up or be excused is accepted however many there are. Other work may be refused though it would have fitted, if one plan has over 256 combinations. That's more than 8 failing partners, or fewer if they have open reports at several percentages. Only partners in groups that could go down altogether count, which are those where each member is in the job, is a failing partner or has maintenance that month.
 - **May an end time waive downtime, with no record of who did it?** It may. An engineer can move a job's end back to its start at any later date, which clears its charge and overwrites the earlier end. Any monitor can end any open failure at its start. Only a retraction says who made it. The alternative is to keep each end with its author, or to leave late corrections to an admin.
 - **Should anyone be told when booked maintenance no longer fits?** Nobody is. A later failure, an early end to a window that covered it, or a change to a plan or to terms can make it overspend. So can work that an earlier version accepted while several partners were failing. The alternative is a list of the booked work that would overspend now.
-- **How far back may a report or a new customer go?** Any distance. A monitor that sends the year 1 as an open failure's start earns everyone who depends on that component their whole fee for every month, until it's retracted. An account manager can add a customer with a past first day, who is owed credits for those months. The alternative is a limit that only an admin may pass.
 - **What if a plan is changed while the clock is behind its last change?** Until the clock catches up, customers are also charged for groups that the last change dropped, though the plan doesn't show them. The service can't tell which of the two times was wrong. It could refuse the change, or let it replace all that's dated later.
 - **How large can the company get?** Other writes wait while a booking is checked, and after 10 s of CPU it's refused with a 422. With 10,000 plans that share a component that failed 2,000 times that month, it takes 2 s. The limit was reached with 300 combinations of plan and notice, that same component, and a partner with open reports at 100 percentages. Memory runs out if a month has 300 jobs of 200 components, at about 50 different notices for a booking and by 170 for the credits.
 
@@ -32,6 +31,8 @@ SPEC.md leaves these open. Each has the answer that the service gives today.
 
 - Months and days are in UTC. Time is counted in whole seconds, and a fraction in a timestamp is dropped. Downtime isn't rounded until the credit is worked out.
 - A client's clock may be a minute off. A report up to a minute ahead, or a window that starts up to a minute ago, is taken as now. So is an end that's sent later, if it's up to a minute ago and before the start. Further than that is refused.
+- A monitor's report can't start more than 604,800 seconds ago, and gets no extra minute for its clock. Reports that are already saved still count, however old, until they're retracted.
+- An account manager may add a customer with any past first day, and they're owed credits for those months.
 - A failure that's still open is charged up to now. A statement counts only the time that has passed, and its remaining seconds go below zero when the allowance is overspent.
 - Maintenance is announced when the service accepts it. Telling the customers is someone else's job.
 - Maintenance takes its components wholly out of service for its window, whether or not a monitor notices. An overrun counts once a monitor reports it or an engineer records the real end. After an early end, the rest of the window excuses nothing.

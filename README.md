@@ -43,8 +43,8 @@ Bodies are JSON, and `?` marks an optional field. Send `{}` if you leave them al
 | `PUT /components/:name` | engineer | `description?` |
 | `PUT /plans/:name` | engineer | `needs`: groups of components. The plan needs one working member of each |
 | `GET /failures` | monitor, staff | Filter with `?component=db` and `?only_open=true` |
-| `POST /failures` | monitor, engineer | `component`, `percent?` lost (100), `started_at?` (now), `ended_at?` (still open) |
-| `POST /failures/:id/end` | monitor, engineer | `ended_at?` (now) |
+| `POST /failures` | monitor, engineer | `component`, `percent?` lost (100), `started_at?` (now), `ended_at?` (still open). A monitor gets 400 if `started_at` is more than 7 days (604,800 seconds) ago. Staff may go back any distance |
+| `POST /failures/:id/end` | monitor, engineer | `ended_at?` (now), for a failure of any age |
 | `POST /failures/:id/retract` | engineer | Marks a false alarm |
 | `POST /maintenance` | engineer | `components`, `starts_at?` (now), `ends_at`, `description?` |
 | `POST /maintenance/:id/cancel` | engineer | Only before its window. Gets `over_allowance` if the work that's left in it wouldn't fit |
@@ -75,6 +75,7 @@ Proved of the charge:
 Proved of every route, including any that's added later (src/state.stet):
 
 - Maintenance is never booked or canceled if that adds to a customer's downtime in any month and leaves them over their allowance. That holds whether each open failure of the job's partners ends now or never does. For a cancellation, that includes the partners of all the work that's left in its window, which may be its own components. Every other open failure is taken to end now. Recording a job's real end is exempt. The proof is about each change as it's made, so it doesn't say that booked work still fits later, or that work which an earlier version booked ever did.
+- No monitor saves a new report that started more than 7 days ago. This is also checked on every write.
 - No announcement is backdated, moved or erased, no report is erased or rewritten, no component is removed, and a plan keeps its past. These are also checked on every write. Past charges can still change, by a late report, a retraction, or an end time that's as early as the start.
 
 It's also proved that the check finds no overspend if the change fits everyone and none of those partners is failing (src/budget.stet). While a partner is failing, it's only tested that work which fits is accepted, and NOTES.md gives the limit on that.

@@ -5,7 +5,7 @@ import time { Timestamp }
 import server/http { Request, Response, SignedIn }
 import server/verbs { Verbs }
 import ../access { Engineer, Reporter }
-import ../failure { Failure, LostPercent }
+import ../failure { Failure, LostPercent, max_monitor_age_seconds }
 import ../names { Name }
 import ../spans { Second }
 import ../state { database }
@@ -88,6 +88,10 @@ fn report(by: Reporter, request: Request, new: Report) -> Response {
       started_at: times.happened(new.started_at, now, "started_at"),
       ended_at: none,
       reported_by: tx.user_id,
+    }
+
+    if access.is_monitor(tx.role) and now - failure.started_at > max_monitor_age_seconds {
+      fail error.with_field(error.bad_request("can't be more than 7 days ago"), "started_at")
     }
 
     if new.ended_at is not none {
