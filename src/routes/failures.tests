@@ -1,6 +1,6 @@
 import tasks
-import server/scenarios { Reply, TestClient, wait }
-import ../scenes { set_up_shop, with_server }
+import server/scenarios { Reply, TestClient, power_loss, start, wait }
+import ../scenes { add_monitor, hire, send_report, set_up_january, set_up_shop, with_server }
 
 test "a failure is open until it ends, which it does once" with scenarios {
   with_server(() => {
@@ -61,6 +61,28 @@ test "a retracted report stays on record" with scenarios {
     expect root.post("/failures/{alarm.text_at("id")}/retract", "").status() == 200
     expect root.get("/failures?only_open=true").int_at("items.size") == 0
     expect root.get("/failures").text_at("items.0.retracted_by") == alarm.text_at("reported_by")
+  })
+}
+
+test "a failure says who ended it" with scenarios {
+  with_server(() => {
+    (root, acme) = set_up_january()
+    (monitor, engineer) = (add_monitor(root, "pinger"), hire(root, "eve", :engineer))
+    whole = send_report(monitor, "web-1", "2027-01-06T10:00:00Z", "2027-01-06T10:10:00Z")
+    pinger = whole.text_at("reported_by")
+    expect whole.text_at("ended_by") == pinger
+
+    open = send_report(engineer, "db", "2027-01-06T11:00:00Z")
+    expect open.json_at("ended_by") == "null" and open.text_at("reported_by") != pinger
+    path = "/failures/{open.text_at("id")}"
+    ended = monitor.post("{path}/end", `{"ended_at":"2027-01-06T11:00:00Z"}`)
+    expect ended.text_at("ended_by") == pinger
+    expect root.get("/customers/{acme}/statements/2027-01").json_at("charged_seconds") == "0.00"
+
+    expect engineer.post("{path}/retract", "").text_at("ended_by") == pinger
+    power_loss()
+    start([])
+    expect root.get("/failures?component=db").text_at("items.0.ended_by") == pinger
   })
 }
 

@@ -1,6 +1,10 @@
-import server/scenarios { TestClient, wait }
+import tasks
+import server/scenarios { TestClient, power_loss, start, wait }
 import ../customer { Terms }
-import ../scenes { add_customer, book, report_failure, set_up_shop, usual_terms, with_server }
+import ../scenes {
+  add_customer, book, hire, report_failure, set_clock, set_up_january, set_up_shop, usual_terms,
+  with_server,
+}
 
 // The customer's excused and charged seconds in March.
 fn march(manager: TestClient, customer: Str) -> (Text, Text) {
@@ -39,6 +43,58 @@ test "an overrun is charged once, whether a monitor or an engineer reports it" w
     // Once the work is over, the rest of its window excuses nothing.
     expect root.post(path, `{"ended_at":"2027-03-03T10:10:00Z"}`).status() == 200
     expect march(root, acme) == ("600.00", "3600.00")
+  })
+}
+
+// Times are on 2027-01-06.
+fn end_json(ended_at: Str, ended_by: Str, recorded_at: Str) -> Text {
+  json.object()
+    .put("ended_at", "2027-01-06T{ended_at}:00Z")
+    .put("ended_by", ended_by)
+    .put("recorded_at", "2027-01-06T{recorded_at}:00Z")
+    .finish()
+}
+
+test "a job keeps every end, with who recorded it and when" with scenarios {
+  with_server(() => {
+    (root, acme) = set_up_january()
+    engineer = hire(root, "eve", :engineer)
+    booked = book(engineer, ["db"], "01-06T12:00", "01-06T12:20")
+    expect booked.json_at("recorded_ends") == "[]"
+    path = "/maintenance/{booked.text_at("id")}/end"
+    january = "/customers/{acme}/statements/2027-01"
+
+    set_clock("2027-01-06T12:50:00Z")
+    first = end_json("12:50", booked.text_at("announced_by"), "12:50")
+    expect engineer.post(path, `{}`).json_at("recorded_ends") == "[{first}]"
+    expect root.get(january).json_at("charged_seconds") == "3000.00"
+    expect root.get(january).json_at("credit") == "20.00"
+
+    set_clock("2027-01-06T13:00:00Z")
+    second = end_json("12:00", root.get("/staff").text_at("items.0.id"), "13:00")
+    corrected = root.post(path, `{"ended_at":"2027-01-06T12:00:00Z"}`)
+    expect corrected.text_at("ended_at") == "2027-01-06T12:00:00Z"
+    expect corrected.json_at("recorded_ends") == "[{first},{second}]"
+    expect root.get(january).json_at("charged_seconds") == "0.00"
+
+    expect root.post(path, `{}`).status() == 409
+    expect root.post(path, `{"ended_at":"2027-01-06T11:00:00Z"}`).status() == 409
+    expect root.post(path, `{"ended_at":"2027-01-06T14:00:00Z"}`).status() == 400
+    power_loss()
+    start([])
+    expect root.get("/maintenance").json_at("items.0") == corrected.body
+  })
+}
+
+test "a job that has ended can't be canceled, even if the clock is set back" with scenarios {
+  with_server(() => {
+    (root, _) = set_up_january()
+    path = "/maintenance/{book(root, ["db"], "01-06T12:10", "01-06T12:20").text_at("id")}"
+    set_clock("2027-01-06T12:50:00Z")
+    expect root.post("{path}/end", `{}`).status() == 200
+    set_clock("2027-01-06T12:05:00Z")
+    expect root.post("{path}/cancel", "").status() == 409
+    expect root.get("/maintenance").text_at("items.0.ended_at") == "2027-01-06T12:50:00Z"
   })
 }
 
