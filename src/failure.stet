@@ -14,6 +14,7 @@ pub data Failure {
   started_at: Second,
   ended_at: Second?,
   reported_by: Text,
+  ended_by: Text? = none,  // This is also none for an end that an earlier version saved.
   retracted_by: Text? = none,
 }
 
@@ -24,6 +25,7 @@ pub fn Failure.may_become(self, next: Failure) -> Bool {
   next == Failure {
     ..self,
     ended_at: @ended_at else next.ended_at,
+    ended_by: if @ended_at is none { next.ended_by } else { @ended_by },
     retracted_by: @retracted_by else next.retracted_by,
   }
 }

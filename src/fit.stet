@@ -16,7 +16,7 @@ pub spec fn is_checked(before: State, after: State, now: Int) -> Bool {
   every id: Text {
     match (before.maintenance.row(id), after.maintenance.row(id)) {
       (none, some(job)) => keeps_allowances(before, after, [job], job.work(), now)
-      (some(job), some(later)) if later != job and later.outcome is not :ended(_) =>
+      (some(job), some(later)) if later != job and later.outcome is not :ended(_, _) =>
         keeps_allowances(before, after, [job] + jobs_during(after, job.work()), job.work(), now)
       else => true
     }

@@ -1,10 +1,15 @@
 // Announced work that takes components out of service, and how much of it is excused.
+import server/store
 import ./customer { NoticeHours }
 import ./downtime { is_out, Outage }
 import ./spans { Second, Span }
 
-// The work is taken to fill its window, unless an engineer says that it ended early or late.
-pub type Outcome = as_announced | ended(Second) | canceled
+// An end that an earlier version saved doesn't say who recorded it, or when.
+pub data RecordedEnd { ended_at: Second, ended_by: Text?, recorded_at: Second? }
+
+// The work is taken to fill its window, unless an engineer says that it ended early or late. The
+// `last` end holds, and those that it `corrected` are kept, oldest first.
+pub type Outcome = as_announced | ended(last: RecordedEnd, corrected: List<RecordedEnd>) | canceled
 
 pub data Maintenance {
   components: List<Text>,
@@ -15,11 +20,15 @@ pub data Maintenance {
   outcome: Outcome = :as_announced,
 }
 
+pub fn Maintenance.recorded_ends(self) -> List<RecordedEnd> {
+  if @outcome is :ended(last, corrected) { corrected + [last] } else { [] }
+}
+
 // When the components are out of service.
 pub fn Maintenance.work(self) -> Span {
   end = match @outcome {
     :as_announced => @window.end
-    :ended(at) => at
+    :ended(last, _) => last.ended_at
     :canceled => @window.start
   }
 
@@ -29,7 +38,7 @@ pub fn Maintenance.work(self) -> Span {
 pub spec fn Maintenance.is_under_way(self, second: Int) -> Bool {
   second >= @window.start and match @outcome {
     :as_announced => second < @window.end
-    :ended(at) => second < at
+    :ended(last, _) => second < last.ended_at
     :canceled => false
   }
 }
@@ -83,6 +92,38 @@ pub fn Maintenance.may_become(self, outcome: Outcome, now: Second) -> Bool {
   match outcome {
     :as_announced => false
     :canceled => now < @window.start
-    :ended(at) => @outcome is not :canceled and @window.start <= at <= now
+    :ended(last, _) => @outcome is not :canceled and @window.start <= last.ended_at <= now
+  }
+}
+
+// The first version saved only the time of a job's last end.
+type OutcomeV1 = as_announced | ended(Second) | canceled
+
+data MaintenanceV1 {
+  components: List<Text>,
+  description: Text = "",
+  window: Span,
+  announced_at: Second,
+  announced_by: Text = "",
+  outcome: OutcomeV1 = :as_announced,
+}
+
+pub MaintenanceV1 is store.Row
+
+pub Maintenance is store.Row {
+  version = 2
+  fn upgrade(take old: MaintenanceV1) -> Maintenance {
+    Maintenance {
+      components: old.components,
+      description: old.description,
+      window: old.window,
+      announced_at: old.announced_at,
+      announced_by: old.announced_by,
+      outcome: match old.outcome {
+        :as_announced => :as_announced
+        :ended(ended_at) => :ended(RecordedEnd { ended_at, ended_by: none, recorded_at: none }, [])
+        :canceled => :canceled
+      },
+    }
   }
 }

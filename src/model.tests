@@ -5,7 +5,7 @@ import random
 import time { Date, YearMonth }
 import ./customer { Amendment, Customer, Money, Terms }
 import ./failure { Failure }
-import ./maintenance { Maintenance }
+import ./maintenance { Maintenance, RecordedEnd }
 import ./plan { Plan }
 import ./spans { Span }
 import ./state { State }
@@ -322,7 +322,7 @@ pub fn Job.stored(self) -> Maintenance {
     } else if @really_ends == @start {
       :canceled
     } else {
-      :ended(@really_ends)
+      :ended(RecordedEnd { ended_at: @really_ends, ended_by: "eve", recorded_at: @really_ends }, [])
     },
   }
 }

@@ -100,6 +100,30 @@ pub State is saved_state.Stored {
       tx.keeps_rule("an announcement is never backdated, moved or erased", announcements_stand)
     proved require kept_announcements_stand
 
+    ends_are_signed = failures.all_changes(before.failures, (_, was, row) => {
+      later = row else return false
+      if was is some(earlier) and earlier.ended_at is not none { return true }
+      if later.ended_at is none {
+        later.ended_by == was?.ended_by
+      } else {
+        later.ended_by == tx.user_id
+      }
+    })
+
+    kept_ends_are_signed = tx.keeps_rule("a failure's end says who sent it", ends_are_signed)
+    proved require kept_ends_are_signed
+
+    ends_stay = maintenance.all_changes(before.maintenance, (_, was, row) => {
+      later = row else return false
+      ends = was?.recorded_ends() else []
+      :ended(last, corrected) = later.outcome else return ends.is_empty()
+      later.outcome == was?.outcome
+        or (corrected == ends and last.ended_by == tx.user_id and last.recorded_at == now)
+    })
+
+    kept_ends_stay = tx.keeps_rule("a job keeps every end, with who sent it and when", ends_stay)
+    proved require kept_ends_stay
+
     // This is only proved, since a guard would make each forecast a second time.
     if not tx.skips_proof {
       proved require fit.is_checked(before, after, now)

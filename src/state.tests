@@ -1,6 +1,7 @@
 // These tests break each rule in `State.rules` on purpose. The routes never do, so nothing else
 // would notice if a rule were weakened.
 import time
+import ./maintenance { Outcome, RecordedEnd }
 import ./scenes { usual_terms }
 
 const now = 1_000
@@ -25,13 +26,21 @@ const upgrade = Maintenance {
   announced_at: 0,
 }
 
+const first_end = RecordedEnd { ended_at: 960, ended_by: "al", recorded_at: 960 }
+
+fn signed(ended_at: spans.Second) -> RecordedEnd {
+  RecordedEnd { ended_at, ended_by: "eve", recorded_at: now }
+}
+
 fn sample() -> State {
   var state = State {}
   state.components.put("db", Component { description: "" })
   state.plans.put("shop", Plan([["db"]]))
   state.failures.put("f", outage)
+  state.failures.put("open", Failure { ..outage, ended_at: none })
   state.customers.put("c", acme)
   state.maintenance.put("m", upgrade)
+  state.maintenance.put("ended", Maintenance { ..upgrade, outcome: :ended(first_end, []) })
   state
 }
 
@@ -90,15 +99,40 @@ test "an announcement is never backdated" {
 test "an announcement is never moved or erased" {
   expect is_allowed(state => state.maintenance.put("m", Maintenance {
     ..upgrade,
-    outcome: :ended(now),
+    outcome: :ended(signed(now), []),
   }))
 
   expect not is_allowed(state => state.maintenance.remove("m"))
   changed = each(
     Maintenance { ..upgrade, window: Span { start: 900, end: 999 } },
-    Maintenance { ..upgrade, outcome: :ended(now + 1) },
+    Maintenance { ..upgrade, outcome: :ended(signed(now + 1), []) },
     Maintenance { ..upgrade, outcome: :canceled },
   )
 
   expect not is_allowed(state => state.maintenance.put("m", changed))
+}
+
+test "a failure's end says who sent it" {
+  id = each("new", "open")
+  ended_by: Text? = each(none, "al", "eve")
+  ended = Failure { ..outage, ended_by }
+  expect is_allowed(state => state.failures.put(id, ended)) == (ended_by == "eve")
+  expect is_allowed(state => state.failures.put(id, Failure { ..ended, ended_at: none }))
+    == (ended_by is none)
+
+  // An end that's already saved can't be signed afterward.
+  expect is_allowed(state => state.failures.put("f", ended)) == (ended_by is none)
+}
+
+fn may_correct_to(outcome: Outcome) -> Bool {
+  is_allowed(state => state.maintenance.put("ended", Maintenance { ..upgrade, outcome }))
+}
+
+test "a job keeps every end, with who sent it and when" {
+  end = signed(900)
+  expect may_correct_to(:ended(end, [first_end]))
+  expect not may_correct_to(:ended(end, []))
+  expect not may_correct_to(:ended(end, [RecordedEnd { ..first_end, ended_at: 900 }]))
+  expect not may_correct_to(:ended(RecordedEnd { ..end, ended_by: "al" }, [first_end]))
+  expect not may_correct_to(:ended(RecordedEnd { ..end, recorded_at: now - 1 }, [first_end]))
 }

@@ -8,7 +8,7 @@ import ../access { Engineer }
 import ../budget
 import ../credit
 import ../forecast { Overspend }
-import ../maintenance { Maintenance, Outcome }
+import ../maintenance { Maintenance, Outcome, RecordedEnd }
 import ../spans { Second, Span }
 import ../state { database, Description }
 import ./components { ComponentNames }
@@ -53,7 +53,7 @@ fn view(id: Str, job: Maintenance) -> MaintenanceView {
     ends_at: times.shown(job.window.end),
     announced_at: times.shown(job.announced_at),
     announced_by: job.announced_by,
-    ended_at: if job.outcome is :ended(at) { times.shown(at) } else { none },
+    ended_at: if job.outcome is :ended(last, _) { times.shown(last.ended_at) } else { none },
     canceled: job.outcome is :canceled,
   }
 }
@@ -156,11 +156,12 @@ fn end(by: Engineer, request: Request, id: Str, ending: Ending) -> Response {
   database.write(request, by.caller, (state, tx) => {
     now = spans.second_of(tx.now)
     var job = error.found(state.maintenance.get(id))
-    if job.outcome is :ended(_) and ending.ended_at is none {
+    if job.outcome is :ended(_, _) and ending.ended_at is none {
       fail error.conflict("it has already ended, so send ended_at to correct that", code: "ended")
     }
 
-    outcome = Outcome.ended(times.ended(ending.ended_at, job.window.start, now))
+    ended_at = times.ended(ending.ended_at, job.window.start, now)
+    outcome = Outcome.ended(RecordedEnd { ended_at, ended_by: none, recorded_at: none }, [])
     if not job.may_become(outcome, now) {
       fail error.conflict("it was canceled, or hadn't begun by then", code: "not_begun")
     }
