@@ -10,7 +10,6 @@ SPEC.md leaves these open. Each has the answer that the service gives today.
 - **How large is a credit?** The customer's rate for each minute over the allowance, or part of one, up to their monthly fee.
 - **Is a month ever closed?** No. A failure that's reported or retracted late changes that month's statement. The service says what's owed, and doesn't record what was paid.
 - **What if a great many of a job's partners are failing at once?** The work has to fit whichever of those failures go on, and there can be too many combinations to try. Work whose own groups would stay up or be excused is accepted however many there are. Other work may be refused though it would have fitted, if one plan has over 256 combinations. That's more than 8 failing partners, or fewer if they have open reports at several percentages. Only partners in groups that could go down altogether count, which are those where each member is in the job, is a failing partner or has maintenance that month.
-- **May an end time waive downtime, with no record of who did it?** It may. An engineer can move a job's end back to its start at any later date, which clears its charge and overwrites the earlier end. Any monitor can end any open failure at its start. Only a retraction says who made it. The alternative is to keep each end with its author, or to leave late corrections to an admin.
 - **Should anyone be told when booked maintenance no longer fits?** Nobody is. A later failure, an early end to a window that covered it, or a change to a plan or to terms can make it overspend. So can work that an earlier version accepted while several partners were failing. The alternative is a list of the booked work that would overspend now.
 - **What if a plan is changed while the clock is behind its last change?** Until the clock catches up, customers are also charged for groups that the last change dropped, though the plan doesn't show them. The service can't tell which of the two times was wrong. It could refuse the change, or let it replace all that's dated later.
 - **How large can the company get?** Other writes wait while a booking is checked, and after 10 s of CPU it's refused with a 422. With 10,000 plans that share a component that failed 2,000 times that month, it takes 2 s. The limit was reached with 300 combinations of plan and notice, that same component, and a partner with open reports at 100 percentages. Memory runs out if a month has 300 jobs of 200 components, at about 50 different notices for a booking and by 170 for the credits.
@@ -26,6 +25,7 @@ SPEC.md leaves these open. Each has the answer that the service gives today.
 7. The past isn't quietly rewritten: no announcement is backdated, no report is erased, and a new plan or new terms don't reach back.
 8. An amendment never changes a month that an amendment with a later `from` covers.
 9. Canceling never adds downtime that leaves a customer over their allowance, whichever failing partners of the work left in that window stay down.
+10. No recorded end is ever lost or altered, and each new one says who sent it.
 
 ## Other rules
 
@@ -36,7 +36,8 @@ SPEC.md leaves these open. Each has the answer that the service gives today.
 - A failure that's still open is charged up to now. A statement counts only the time that has passed, and its remaining seconds go below zero when the allowance is overspent.
 - Maintenance is announced when the service accepts it. Telling the customers is someone else's job.
 - Maintenance takes its components wholly out of service for its window, whether or not a monitor notices. An overrun counts once a monitor reports it or an engineer records the real end. After an early end, the rest of the window excuses nothing.
-- The real end of maintenance is accepted whatever it costs, and can be corrected.
+- The real end of maintenance is accepted whatever it costs, and can be corrected at any later date. A job or a failure may be ended at its start, which clears its charge.
+- A job that has a recorded end can't be canceled, even if the clock is set back to before its window.
 - A change to the schedule is judged by each month's downtime so far plus all the maintenance that's booked. One that adds nothing to a customer's downtime is accepted even if they're already over.
 - While a redundant partner has an open failure, a change to the schedule has to fit both if that failure ends now and if it never does. With several, it has to fit whichever of them go on. A partner is a component outside the job that shares a group with one inside it, during the window, in a plan that any customer has that month.
 - A refusal lists, for each month, everyone who would be overspent if the open failures all ended now. If that's nobody, it lists those who would be in the first bad case that it finds for their plan. If a plan has too many combinations to try, it lists that plan's customers who might be, and looks at no more plans that month.

@@ -57,6 +57,8 @@ Bodies are JSON, and `?` marks an optional field. Send `{}` if you leave them al
 
 A list is `{"items": […], "next": …}`. Pass `next` back as `?from=`, and `?limit=` for up to 200 at a time. Monitors and credits come whole. An error is `{"error": code, "message": …}`. A 409 `over_allowance` also has the `count` of allowances that would be overspent, and the worst 100 in `overspent`. Send an `Idempotency-Key` header with a write that you may retry. Monitors should, since a duplicate report stays open until it too is ended.
 
+A failure shows `ended_by`, in the form of `reported_by`, or null until it's ended. A job shows `recorded_ends`: every end accepted for it, oldest first, each with `ended_at`, `ended_by` and `recorded_at`. The last one holds. An end that an earlier version saved has null for who recorded it and when.
+
 ## What's proved, and what's only tested
 
 src/facts.stet states the charging rules over all the saved rows, and src/fit.stet says what it is to fit an allowance. The proofs hold the code to those, for any saved data. They take the store's word for what its tables and indexes return, and use the standard library's calendar.
@@ -75,6 +77,7 @@ Proved of the charge:
 Proved of every route, including any that's added later (src/state.stet):
 
 - Maintenance is never booked or canceled if that adds to a customer's downtime in any month and leaves them over their allowance. That holds whether each open failure of the job's partners ends now or never does. For a cancellation, that includes the partners of all the work that's left in its window, which may be its own components. Every other open failure is taken to end now. Recording a job's real end is exempt. The proof is about each change as it's made, so it doesn't say that booked work still fits later, or that work which an earlier version booked ever did.
+- No recorded end is lost or altered. Each new one names the caller who sent it, and a job's also has the time of that change. This is also checked on every write.
 - No monitor saves a new report that started more than 7 days ago. This is also checked on every write.
 - No announcement is backdated, moved or erased, no report is erased or rewritten, no component is removed, and a plan keeps its past. These are also checked on every write. Past charges can still change, by a late report, a retraction, or an end time that's as early as the start.
 
@@ -87,7 +90,7 @@ Only tested:
 - A statement's affected and excused seconds and its lists of periods, and the order of the credits.
 - Which customers and forecasts a refusal lists.
 - That a route reads its request and the clock rightly, passes them to the proved code, and sends what that returns.
-- Who may use each route, simultaneous bookings, and surviving crashes.
+- Who may use each route, simultaneous bookings, surviving crashes, and reading an earlier version's data.
 - That the work of a booking or a cancellation grows only in proportion to the number of plans.
 
 Statements, credits and refusals are compared with a plain model in src/model.tests. It works in seconds, around the turn of a month, with amendments, last days, shared components and several open failures. test/run.stet runs the built server with 10,000 customers, 20,000 failures a month and 500 that are still open.

@@ -88,10 +88,11 @@ pub fn excuses(schedule: [Maintenance], notice_hours: NoticeHours) -> List<Outag
 }
 
 // Work can be canceled until its window begins. After that its end can be recorded, and corrected.
+// Work that has ended has begun, even if the clock has since been set back.
 pub fn Maintenance.may_become(self, outcome: Outcome, now: Second) -> Bool {
   match outcome {
     :as_announced => false
-    :canceled => now < @window.start
+    :canceled => now < @window.start and @outcome is not :ended(_, _)
     :ended(last, _) => @outcome is not :canceled and @window.start <= last.ended_at <= now
   }
 }

@@ -30,6 +30,7 @@ data FailureView {
   started_at: Timestamp,
   ended_at: Timestamp?,
   reported_by: Text,
+  ended_by: Text?,
   retracted_by: Text?,
 }
 
@@ -43,6 +44,7 @@ fn view(id: Str, failure: Failure) -> FailureView {
     started_at: times.shown(failure.started_at),
     ended_at: failure.ended_at.map(times.shown),
     reported_by: failure.reported_by,
+    ended_by: failure.ended_by,
     retracted_by: failure.retracted_by,
   }
 }
@@ -95,7 +97,7 @@ fn report(by: Reporter, request: Request, new: Report) -> Response {
     }
 
     if new.ended_at is not none {
-      set_end(edit failure, times.happened(new.ended_at, now, "ended_at"))
+      set_end(edit failure, times.happened(new.ended_at, now, "ended_at"), tx.user_id)
     }
 
     id = tx.new_id()
@@ -104,9 +106,10 @@ fn report(by: Reporter, request: Request, new: Report) -> Response {
   })
 }
 
-fn set_end(edit failure: Failure, ended_at: Second) {
+fn set_end(edit failure: Failure, ended_at: Second, ended_by: Str) {
   error.check(ended_at >= failure.started_at, "a failure can't end before it started")
   failure.ended_at = ended_at
+  failure.ended_by = ended_by
 }
 
 data Recovery is Json { ended_at: Timestamp? }
@@ -116,7 +119,7 @@ fn end(by: Reporter, request: Request, id: Str, recovery: Recovery) -> Response 
     var failure = error.found(state.failures.get(id))
     if failure.ended_at is not none { fail error.conflict("it has already ended", code: "ended") }
     ended_at = times.ended(recovery.ended_at, failure.started_at, spans.second_of(tx.now))
-    set_end(edit failure, ended_at)
+    set_end(edit failure, ended_at, tx.user_id)
     state.failures.put(id, failure)
     http.json_of(200, view(id, failure))
   })

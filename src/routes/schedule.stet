@@ -30,6 +30,9 @@ pub fn add_routes(edit router: http.Router<Text>) {
   })
 }
 
+data EndView { ended_at: Timestamp, ended_by: Text?, recorded_at: Timestamp? }
+EndView is Json { writes_null = true }
+
 data MaintenanceView {
   id: Text,
   components: List<Text>,
@@ -39,6 +42,7 @@ data MaintenanceView {
   announced_at: Timestamp,
   announced_by: Text,
   ended_at: Timestamp?,
+  recorded_ends: List<EndView>,
   canceled: Bool,
 }
 
@@ -54,6 +58,11 @@ fn view(id: Str, job: Maintenance) -> MaintenanceView {
     announced_at: times.shown(job.announced_at),
     announced_by: job.announced_by,
     ended_at: if job.outcome is :ended(last, _) { times.shown(last.ended_at) } else { none },
+    recorded_ends: job.recorded_ends().map(recorded => EndView {
+      ended_at: times.shown(recorded.ended_at),
+      ended_by: recorded.ended_by,
+      recorded_at: recorded.recorded_at.map(times.shown),
+    }),
     canceled: job.outcome is :canceled,
   }
 }
@@ -161,7 +170,8 @@ fn end(by: Engineer, request: Request, id: Str, ending: Ending) -> Response {
     }
 
     ended_at = times.ended(ending.ended_at, job.window.start, now)
-    outcome = Outcome.ended(RecordedEnd { ended_at, ended_by: none, recorded_at: none }, [])
+    last = RecordedEnd { ended_at, ended_by: tx.user_id, recorded_at: now }
+    outcome = Outcome.ended(last, job.recorded_ends())
     if not job.may_become(outcome, now) {
       fail error.conflict("it was canceled, or hadn't begun by then", code: "not_begun")
     }

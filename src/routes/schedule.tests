@@ -71,7 +71,8 @@ test "a job keeps every end, with who recorded it and when" with scenarios {
     expect root.get(january).json_at("credit") == "20.00"
 
     set_clock("2027-01-06T13:00:00Z")
-    second = end_json("12:00", root.get("/staff").text_at("items.0.id"), "13:00")
+    admin = root.post("/failures", `{"component":"web-1"}`).text_at("reported_by")
+    second = end_json("12:00", admin, "13:00")
     corrected = root.post(path, `{"ended_at":"2027-01-06T12:00:00Z"}`)
     expect corrected.text_at("ended_at") == "2027-01-06T12:00:00Z"
     expect corrected.json_at("recorded_ends") == "[{first},{second}]"
@@ -83,6 +84,22 @@ test "a job keeps every end, with who recorded it and when" with scenarios {
     power_loss()
     start([])
     expect root.get("/maintenance").json_at("items.0") == corrected.body
+  })
+}
+
+test "ends that are sent at once are all kept, and the last one holds" with scenarios {
+  with_server(() => {
+    (root, _) = set_up_january()
+    path = "/maintenance/{book(root, ["db"], "01-06T12:00", "01-06T12:20").text_at("id")}/end"
+    set_clock("2027-01-06T13:00:00Z")
+    replies = simulate(only: [], () => tasks.map_index(3, i => {
+      root.post(path, json.object().put("ended_at", "2027-01-06T12:1{i}:00Z").finish())
+    }))
+
+    job = json.decode<Page<MaintenanceView>>(root.get("/maintenance").body).items[0]
+    expect job.recorded_ends.map(end => "{end.ended_at}").sorted()
+      == replies.map(reply => reply.text_at("ended_at"))
+    expect job.ended_at == job.recorded_ends[2].ended_at
   })
 }
 

@@ -1,0 +1,76 @@
+import server/rules
+import server/saved_state
+import server/scenarios { run_command, start }
+import ./main
+import ./scenes { logged_in }
+
+// What the first version saved, in the two tables whose rows have changed since.
+data FailureV1 {
+  component: Text,
+  percent: Int,
+  started_at: Second,
+  ended_at: Second?,
+  reported_by: Text,
+}
+
+type StateV1 {
+  failures: store.Table<Text, FailureV1> = store.Table(),
+  maintenance: store.Table<Text, MaintenanceV1> = store.Table(),
+}
+
+StateV1 is store.Tables
+
+StateV1 is saved_state.Stored {
+  keeps_members = true
+  fn rules(_before: StateV1, _after: StateV1, edit _tx: saved_state.Tx) {}
+}
+
+fn save_as_first_version() -> u8 {
+  database = saved_state.Database<StateV1>.new()
+  with saved_state.Store = database.open() {
+    database.change(rules.no_caller(), (state, _) => {
+      report = FailureV1 {
+        component: "db",
+        percent: 100,
+        started_at: 0,
+        ended_at: 60,
+        reported_by: "eve",
+      }
+
+      state.failures.put("f", report)
+      job = MaintenanceV1 {
+        components: ["db"],
+        window: Span { start: 0, end: 600 },
+        announced_at: 0,
+      }
+
+      state.maintenance.put("booked", job)
+      state.maintenance.put("canceled", MaintenanceV1 { ..job, outcome: :canceled })
+      state.maintenance.put("ended", MaintenanceV1 { ..job, outcome: :ended(60) })
+    })
+  }
+
+  0
+}
+
+test "an end that the first version saved is unsigned, and is kept when it's corrected"
+    with scenarios {
+  scenarios.run(main.main, autostart: false, other_programs: _ => save_as_first_version(), () => {
+    expect run_command("", program: "first-version").exit_code == 0
+    start(["ADMIN_NAME=root", "ADMIN_PASSWORD=root's own secret"])
+    root = logged_in("root")
+    retracted = root.post("/failures/f/retract", "")
+    expect retracted.text_at("ended_at") == "1970-01-01T00:01:00Z"
+    expect retracted.json_at("ended_by") == "null"
+
+    unsigned = `{"ended_at":"1970-01-01T00:01:00Z","ended_by":null,"recorded_at":null}`
+    jobs = root.get("/maintenance")
+    expect [0, 1, 2].map(at => jobs.json_at("items.{at}.recorded_ends"))
+      == ["[{unsigned}]", "[]", "[]"]
+    expect [0, 1, 2].map(at => jobs.json_at("items.{at}.canceled")) == ["false", "true", "false"]
+
+    corrected = root.post("/maintenance/ended/end", `{"ended_at":"1970-01-01T00:02:00Z"}`)
+    expect corrected.int_at("recorded_ends.size") == 2
+    expect corrected.json_at("recorded_ends.0") == unsigned
+  })
+}
