@@ -234,13 +234,12 @@ fn some_report(edit rng: random.Rng, turn: Int, now: Int) -> Report {
   }
 }
 
+// The clock may have been set back between any two layouts.
 fn some_plan(edit rng: random.Rng, turn: Int, now: Int) -> List<Layout> {
-  List
-    .filled_by(1 + rng.below(3), _ => Layout {
-      groups: List.filled_by(1 + rng.below(3), _ => some_components(edit rng)),
-      from: min(some_time(edit rng, turn), now),
-    })
-    .sorted_by(layout => layout.from)
+  List.filled_by(1 + rng.below(4), _ => Layout {
+    groups: List.filled_by(1 + rng.below(3), _ => some_components(edit rng)),
+    from: min(some_time(edit rng, turn), now),
+  })
 }
 
 fn some_client(edit rng: random.Rng, months: [Month]) -> Client {

@@ -40,10 +40,8 @@ pub fn Plan.redefine(edit self, groups: [List<Text>], now: Second) {
     }
   }
 
-  claim if (old self).was_described_by(now) {
-    every group: List<Text> {
-      every second in now..end_of_time { is_needed(@needs, group, second) == groups.has(group) }
-    }
+  claim every group: List<Text> {
+    every second in now..end_of_time { is_needed(@needs, group, second) == groups.has(group) }
   }
 
   for edit need in @needs {
