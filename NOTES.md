@@ -11,7 +11,6 @@ SPEC.md leaves these open. Each has the answer that the service gives today.
 - **Is a month ever closed?** No. A failure that's reported or retracted late changes that month's statement. The service says what's owed, and doesn't record what was paid.
 - **What if a great many of a job's partners are failing at once?** The work has to fit whichever of those failures go on, and there can be too many combinations to try. Work whose own groups would stay up or be excused is accepted however many there are. Other work may be refused though it would have fitted, if one plan has over 256 combinations. That's more than 8 failing partners, or fewer if they have open reports at several percentages. Only partners in groups that could go down altogether count, which are those where each member is in the job, is a failing partner or has maintenance that month.
 - **Should anyone be told when booked maintenance no longer fits?** Nobody is. A later failure, an early end to a window that covered it, or a change to a plan or to terms can make it overspend. So can work that an earlier version accepted while several partners were failing. The alternative is a list of the booked work that would overspend now.
-- **What if a plan is changed while the clock is behind its last change?** Until the clock catches up, customers are also charged for groups that the last change dropped, though the plan doesn't show them. The service can't tell which of the two times was wrong. It could refuse the change, or let it replace all that's dated later.
 - **How large can the company get?** Other writes wait while a booking is checked, and after 10 s of CPU it's refused with a 422. With 10,000 plans that share a component that failed 2,000 times that month, it takes 2 s. The limit was reached with 300 combinations of plan and notice, that same component, and a partner with open reports at 100 percentages. Memory runs out if a month has 300 jobs of 200 components, at about 50 different notices for a booking and by 170 for the credits.
 
 ## Rules that must always hold
@@ -44,7 +43,7 @@ SPEC.md leaves these open. Each has the answer that the service gives today.
 - Canceling is refused if it would overspend an allowance, which happens when other work was booked inside an excused window. Cancel that work first.
 - A cancellation allows for the job's own failing partners, and for those of every other job that shares a second with its window, even if they're the canceled job's own components. All of them go by the groups that plans have during the canceled window, and count for the whole of it. A window with no other work in it can be canceled while its component is down.
 - A change to a plan or a customer isn't refused because of maintenance that's already booked.
-- A plan's first description holds for all of the past, and each later one holds from when it's sent.
+- A plan's first description holds for all of the past, and each later one holds from when it's sent. If the clock has been set back, it replaces whatever is dated later.
 - New terms begin with a future month, and a last day can't be set in the past or moved once it has passed. An admin may do these anyway, to correct a mistake, and earlier terms stay on record. A first day can't be changed.
 - A customer who's served for part of a month has that month's whole allowance, and their credit is capped by the whole fee. All money is in one currency, with two decimal places.
 - Components, plans and customers are never removed. Admins are added by the server's settings, and can't be removed.

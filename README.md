@@ -69,7 +69,7 @@ Proved of the charge:
 - Maintenance is excused just while it's under way, inside its window, and past the customer's notice (src/maintenance.stet).
 - A customer's month is just the seconds from their first day to their last, under the amendment that began last, or the one sent last if several began together. No report, maintenance or group that bears on it is left out (src/books.stet).
 - An amendment never changes the terms of a month that one with a later `from` covers (src/customer.stet).
-- A plan's new description leaves its past alone, and holds from then on unless the clock has been set back (src/plan.stet).
+- A plan's new description leaves its past alone, and holds from then on, even if the clock has been set back behind an earlier one (src/plan.stet).
 - A statement's charged and remaining seconds are what those rules give for the time that has passed, with each second counted once (src/routes/statements.stet).
 - A credit is the rate for each minute begun past the allowance, and is never negative or more than the fee (src/credit.stet).
 - The credits list has everyone who's owed something, once each, with the same credit as their statement. It has nobody else, and its total is their sum (src/routes/statements.stet).

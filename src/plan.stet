@@ -25,14 +25,8 @@ pub fn Plan.new(groups: [List<Text>]) -> Plan {
 
 pub fn Plan.groups(self) -> List<List<Text>> { @needs.filter(is_current).map(need => need.any_of) }
 
-// This is only false of a saved plan if the clock has been set back.
-spec fn Plan.was_described_by(self, now: Int) -> Bool {
-  every need in @needs {
-    need.during.start <= now and (need.during.end <= now or need.during.end == end_of_time)
-  }
-}
-
-// From `now` on, the plan needs just these groups.
+// From `now` on, the plan needs just these groups. If the clock has been set back, that replaces
+// whatever is dated later.
 pub fn Plan.redefine(edit self, groups: [List<Text>], now: Second) {
   claim every group: List<Text>, second: Int {
     if second < now {
@@ -45,23 +39,22 @@ pub fn Plan.redefine(edit self, groups: [List<Text>], now: Second) {
   }
 
   for edit need in @needs {
-    if is_current(need) and not groups.has(need.any_of) { need.during.end = now }
+    goes_on = is_current(need) and need.during.start <= now and groups.has(need.any_of)
+    if not goes_on { need.during = need.during.before(now) }
   }
 
   spec kept = @needs
   prove every need in kept {
-    if need.during.end > now and (old self).was_described_by(now) { groups.has(need.any_of) }
+    if need.during.end > now { groups.has(need.any_of) }
   }
 
   var current = Set.of(@groups())
   for done, any_of in groups {
     invariant every i in 0..done { current.has(groups[i]) }
-    invariant if (old self).was_described_by(now) {
-      every group: List<Text> {
-        if current.has(group) {
-          any need in @needs {
-            need.any_of == group and need.during.start <= now and is_current(need)
-          }
+    invariant every group: List<Text> {
+      if current.has(group) {
+        any need in @needs {
+          need.any_of == group and need.during.start <= now and is_current(need)
         }
       }
     }
