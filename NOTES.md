@@ -2,16 +2,7 @@
 
 ## Open questions for the owner
 
-SPEC.md leaves these open. Each has the answer that the service gives today.
-
-- **How much of late maintenance is unexcused?** The part that the customer had too little notice of. With 48 hours promised and 47 given, the first hour counts and the rest of the window is excused. A stricter reading would count all of it.
-- **What is a partial failure?** One that takes away a percentage of a component. Ten minutes at 30% cost three minutes. Overlapping reports count as the worst of them, a redundant group is as good as its best member, and a plan is as bad as its worst group.
-- **Who pays when a component fails while its partner is in excused maintenance?** The company, since the customer was never told of an outage. A group is excused only while all its members are. A failure in another group is charged during the window too.
-- **How large is a credit?** The customer's rate for each minute over the allowance, or part of one, up to their monthly fee.
-- **Is a month ever closed?** No. A failure that's reported or retracted late changes that month's statement. The service says what's owed, and doesn't record what was paid.
-- **What if a great many of a job's partners are failing at once?** The work has to fit whichever of those failures go on, and there can be too many combinations to try. Work whose own groups would stay up or be excused is accepted however many there are. Other work may be refused though it would have fitted, if one plan has over 256 combinations. That's more than 8 failing partners, or fewer if they have open reports at several percentages. Only partners in groups that could go down altogether count, which are those where each member is in the job, is a failing partner or has maintenance that month.
-- **Should anyone be told when booked maintenance no longer fits?** Nobody is. A later failure, an early end to a window that covered it, or a change to a plan or to terms can make it overspend. So can work that an earlier version accepted while several partners were failing. The alternative is a list of the booked work that would overspend now.
-- **How large can the company get?** Other writes wait while a booking is checked, and after 10 s of CPU it's refused with a 422. With 10,000 plans that share a component that failed 2,000 times that month, it takes 2 s. The limit was reached with 300 combinations of plan and notice, that same component, and a partner with open reports at 100 percentages. Memory runs out if a month has 300 jobs of 200 components, at about 50 different notices for a booking and by 170 for the credits.
+- **Should a plan's past be mended if an earlier version changed it while the clock was behind?** It isn't, since a plan keeps its past. Groups that were dropped then still count for that stretch. Sending the plan again clears any of it that's still to come.
 
 ## Rules that must always hold
 
@@ -28,6 +19,11 @@ SPEC.md leaves these open. Each has the answer that the service gives today.
 
 ## Other rules
 
+- Late maintenance is unexcused for the part that the customer had too little notice of. With 48 hours promised and 47 given, the first hour counts and the rest of the window is excused.
+- A partial failure takes away a percentage of a component, so ten minutes at 30% cost three minutes. Overlapping reports count as the worst of them, a redundant group is as good as its best member, and a plan is as bad as its worst group.
+- A group is excused only while all its members are, so the company pays if a component fails while its partner is in excused maintenance. A failure in another group is charged during the window too.
+- A credit is the customer's rate for each minute over the allowance, or part of one, up to their monthly fee.
+- A month is never closed. A failure that's reported or retracted late changes that month's statement. The service says what's owed, and doesn't record what was paid.
 - Months and days are in UTC. Time is counted in whole seconds, and a fraction in a timestamp is dropped. Downtime isn't rounded until the credit is worked out.
 - A client's clock may be a minute off. A report up to a minute ahead, or a window that starts up to a minute ago, is taken as now. So is an end that's sent later, if it's up to a minute ago and before the start. Further than that is refused.
 - A monitor's report can't start more than 604,800 seconds ago, and gets no extra minute for its clock. Reports that are already saved still count, however old, until they're retracted.
@@ -43,8 +39,11 @@ SPEC.md leaves these open. Each has the answer that the service gives today.
 - Canceling is refused if it would overspend an allowance, which happens when other work was booked inside an excused window. Cancel that work first.
 - A cancellation allows for the job's own failing partners, and for those of every other job that shares a second with its window, even if they're the canceled job's own components. All of them go by the groups that plans have during the canceled window, and count for the whole of it. A window with no other work in it can be canceled while its component is down.
 - A change to a plan or a customer isn't refused because of maintenance that's already booked.
+- Booked work isn't rechecked, and nobody is told if it no longer fits. A later failure, an early end to a window that covered it, or a change to a plan or to terms can make it overspend. So can a booking or a cancellation that an earlier version accepted while partners were failing.
 - A plan's first description holds for all of the past, and each later one holds from when it's sent. If the clock has been set back, it replaces whatever is dated later.
 - New terms begin with a future month, and a last day can't be set in the past or moved once it has passed. An admin may do these anyway, to correct a mistake, and earlier terms stay on record. A first day can't be changed.
 - A customer who's served for part of a month has that month's whole allowance, and their credit is capped by the whole fee. All money is in one currency, with two decimal places.
 - Components, plans and customers are never removed. Admins are added by the server's settings, and can't be removed.
 - Names are 1 to 64 of a-z, 0-9, `-`, `_` and `.`, and don't begin with a dot. A request may have 64 KiB, a plan 200 groups, a group or an announcement 200 components, and a window 31 days.
+- A change to the schedule may be refused though it would have fitted, if one plan has over 256 combinations of failing partners. That's more than 8 of them, or fewer if they have open reports at several percentages. Only partners in groups that could go down altogether count, which are those where each member is in the job, is a failing partner or has maintenance that month. A job whose own groups would stay up or be excused is accepted however many there are.
+- The company's size is limited by the check on a change to the schedule. Other writes wait for it, and after 10 s of CPU it's refused with a 422. With 10,000 plans that share a component that failed 2,000 times that month, it takes 2 s. The limit was reached with 300 combinations of plan and notice, that same component, and a partner with open reports at 100 percentages. Memory runs out if a month has 300 jobs of 200 components, at about 50 different notices for a booking and by 170 for the credits.
