@@ -9,6 +9,7 @@ import time
 import web
 
 data Login is Json { name: Text, password: Text }
+data Job is Json { id: Text }
 data Session is Json { token: Text }
 
 const password = "a long test password"
@@ -131,9 +132,9 @@ fn work_on_partners(starts_at: Moment, length: Duration) -> Text {
     .finish()
 }
 
-fn expect_refusal(api: web.Client, announcement: Text) {
-  request = web.Request { method: "POST", body: :bytes("application/json", announcement.bytes) }
-  if api.send("/maintenance", request) is not :response(web.Response { status: 409, .. }) {
+fn expect_refusal(api: web.Client, body: Text, path: Url = "/maintenance") {
+  request = web.Request { method: "POST", body: :bytes("application/json", body.bytes) }
+  if api.send(path, request) is not :response(web.Response { status: 409, .. }) {
     panic("maintenance that overspends wasn't refused")
   }
 }
@@ -159,13 +160,17 @@ fn main() {
   add_failures(api, past_month.first_day().start_of_day())
   add_failures(api, now - 12h)
 
-  _ = timed("accepting", () => send(api, "POST", "/maintenance", largest_maintenance(now + 100h)))
+  cover =
+    timed("accepting", () => api.post_json<Job>("/maintenance", largest_maintenance(now + 100h)))
+  _ = send(api, "POST", "/maintenance", work_on_partners(now + 101h, 2h))
   timed("refusing", () => expect_refusal(api, largest_maintenance(now + 1h)))
 
   add_open_failures(api)
   brief = work_on_partners(now + 24h * 70, 1m)
   _ = timed("accepting while partners fail", () => send(api, "POST", "/maintenance", brief))
   timed("refusing while partners fail", () => expect_refusal(api, work_on_partners(now + 1h, 2h)))
+  cancellation: Url = "/maintenance/{cover.id}/cancel"
+  timed("refusing to cancel", () => expect_refusal(api, `{}`, cancellation))
 
   _ = exec.stop(server, :kill, 0s)
   server = start()
