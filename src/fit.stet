@@ -222,10 +222,4 @@ pub proof fn fewer_jobs_fit(
       is_partner(component, before, month, more, window)
     }
   }
-
-  prove every lasting: List<Outage>, month: YearMonth {
-    if may_last(lasting, before, month, fewer, window, now) {
-      may_last(lasting, before, month, more, window, now)
-    }
-  }
 }

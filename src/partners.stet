@@ -66,7 +66,7 @@ fn index_of(jobs: [Maintenance]) -> JobIndex {
 
   var index = JobIndex()
   for at, job in jobs {
-    invariant is_index_of(index, jobs[..at])
+    invariant is_index_of(index, jobs[..at])  // It lists just the jobs so far.
 
     for done, component in job.components {
       invariant every name: Text, other: Int {
