@@ -57,7 +57,7 @@ Bodies are JSON, and `?` marks an optional field. Send `{}` if you leave them al
 
 A list is `{"items": […], "next": …}`. Pass `next` back as `?from=`, and `?limit=` for up to 200 at a time. Monitors and credits come whole. An error is `{"error": code, "message": …}`. A 409 `over_allowance` also has the `count` of allowances that would be overspent, and the worst 100 in `overspent`. Send an `Idempotency-Key` header with a write that you may retry. Monitors should, since a duplicate report stays open until it too is ended.
 
-A failure shows `ended_by`, in the form of `reported_by`, or null until it's ended. A job shows `recorded_ends`: every end accepted for it, oldest first, each with `ended_at`, `ended_by` and `recorded_at`. The last one holds. An end that an earlier version saved has null for who recorded it and when.
+A failure shows `ended_by`, in the form of `reported_by`, or null until it's ended. A job shows `recorded_ends`: every end accepted for it, oldest first, each with `ended_at`, `ended_by` and `recorded_at`. The last one holds. An end that an earlier version saved has null for who recorded it and when. Back up such data before you upgrade, since that version can't open it afterward.
 
 ## What's proved, and what's only tested
 
