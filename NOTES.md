@@ -2,7 +2,7 @@
 
 ## Open questions for the owner
 
-- **Should a plan's past be mended if an earlier version changed it while the clock was behind?** It isn't, since a plan keeps its past. Groups that were dropped then still count for that stretch. Sending the plan again clears any of it that's still to come.
+None.
 
 ## Rules that must always hold
 
@@ -16,6 +16,9 @@
 8. An amendment never changes a month that an amendment with a later `from` covers.
 9. Canceling never adds downtime that leaves a customer over their allowance, whichever failing partners of the work left in that window stay down.
 10. No recorded end is ever lost or altered, and each new one says who sent it.
+11. Nobody is paid twice. Each `credit` note brings the customer's `issued` for its month to exactly their credit at that moment, however requests repeat or overlap.
+12. No note is ever changed or removed, and their numbers have no gaps or repeats.
+13. Issuing a note never changes anyone's downtime or credit, or which maintenance is accepted.
 
 ## Other rules
 
@@ -23,7 +26,11 @@
 - A partial failure takes away a percentage of a component, so ten minutes at 30% cost three minutes. Overlapping reports count as the worst of them, a redundant group is as good as its best member, and a plan is as bad as its worst group.
 - A group is excused only while all its members are, so the company pays if a component fails while its partner is in excused maintenance. A failure in another group is charged during the window too.
 - A credit is the customer's rate for each minute over the allowance, or part of one, up to their monthly fee.
-- A month is never closed. A failure that's reported or retracted late changes that month's statement. The service says what's owed, and doesn't record what was paid.
+- A month is never closed, even once it's settled. A failure that's reported or retracted late changes that month's statement and what's due, and never a note. A note records a payment, and moving the money is someone else's job.
+- An open failure holds up the settling of the month that it started in and of every later one, even if no plan needs its component. With `despite_open`, it's paid for up to the month's end.
+- An `expected_total` of null counts as not sent. It's compared with `payable` alone, so changes that cancel out between customers aren't noticed.
+- A reason's length is counted in Unicode code points, and it's kept as it was sent.
+- Filtering the notes or the adjustments by an unknown customer gives an empty list.
 - Months and days are in UTC. Time is counted in whole seconds, and a fraction in a timestamp is dropped. Downtime isn't rounded until the credit is worked out.
 - A client's clock may be a minute off. A report up to a minute ahead, or a window that starts up to a minute ago, is taken as now. So is an end that's sent later, if it's up to a minute ago and before the start. Further than that is refused.
 - A monitor's report can't start more than 604,800 seconds ago, and gets no extra minute for its clock. Reports that are already saved still count, however old, until they're retracted.
@@ -41,6 +48,7 @@
 - A change to a plan or a customer isn't refused because of maintenance that's already booked.
 - Booked work isn't rechecked, and nobody is told if it no longer fits. A later failure, an early end to a window that covered it, or a change to a plan or to terms can make it overspend. So can a booking or a cancellation that an earlier version accepted while partners were failing.
 - A plan's first description holds for all of the past, and each later one holds from when it's sent. If the clock has been set back, it replaces whatever is dated later.
+- A plan's past isn't mended if an earlier version changed it while the clock was behind. Groups that were dropped then still count for that stretch. Sending the plan again clears any of it that's still to come.
 - New terms begin with a future month, and a last day can't be set in the past or moved once it has passed. An admin may do these anyway, to correct a mistake, and earlier terms stay on record. A first day can't be changed.
 - A customer who's served for part of a month has that month's whole allowance, and their credit is capped by the whole fee. All money is in one currency, with two decimal places.
 - Components, plans and customers are never removed. Admins are added by the server's settings, and can't be removed.
