@@ -1,8 +1,9 @@
 // The stored data, and the rules that every change to it has to pass.
-import time
+import time { YearMonth }
 import server/saved_state { Tx }
 import server/store
 import ./access
+import ./credit_note { Balance, CreditNote }
 import ./customer { Customer }
 import ./failure { Failure, max_monitor_age_seconds }
 import ./fit
@@ -31,7 +32,25 @@ pub MaintenanceIndexes is store.Indexes<Text, Maintenance> {
   fn add_keys(edit self, _id: Text, job: Maintenance) { @end.add(job.work().end) }
 }
 
-// Components and plans are kept by name, and everything else by a generated id.
+pub data NoteIndexes {
+  customer: store.Index<Text>,
+  month: store.Index<YearMonth>,
+  account: store.Index<(Text, YearMonth)>,
+}
+
+pub NoteIndexes is store.Indexes<Int, CreditNote> {
+  fn add_keys(edit self, _number: Int, note: CreditNote) {
+    @customer.add(note.customer)
+    @month.add(note.month)
+    @account.add((note.customer, note.month))
+  }
+}
+
+// Marks a month that has been settled at least once.
+pub data Settled {}
+
+// Components and plans are kept by name, notes by number, and failures, customers and maintenance
+// by a generated id.
 pub type State {
   pub components: store.Table<Text, Component> = store.Table(),
   pub plans: store.Table<Text, Plan> = store.Table(),
@@ -39,6 +58,8 @@ pub type State {
   pub customers: store.Table<Text, Customer> = store.Table(),
   pub maintenance: store.Table<Text, Maintenance, store.InMemory, MaintenanceIndexes> =
     store.Table(),
+  pub notes: store.Table<Int, CreditNote, store.InMemory, NoteIndexes> = store.Table(),
+  pub settled: store.Table<YearMonth, Settled> = store.Table(),
 }
 
 pub State is store.Tables
@@ -50,12 +71,16 @@ pub fn State.plan(self, name: Str) -> Plan {
   @plans.get(name) else panic("a plan is never removed")
 }
 
+pub fn State.balance(self, customer: Text, month: YearMonth) -> Balance {
+  Balance.of(@notes.all_with_key(it => it.account, (customer, month)).values())
+}
+
 pub State is saved_state.Stored {
   keeps_members = true
 
   fn rules(before: State, after: State, edit tx: Tx) {
     // A new table won't compile until it's listed here.
-    State { components, plans, failures, customers, maintenance } = after
+    State { components, plans, failures, customers, maintenance, notes: _, settled: _ } = after
     now = spans.second_of(tx.now)
 
     components_stay = components.all_changes(before.components, (_, _, row) => row is not none)

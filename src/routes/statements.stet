@@ -32,6 +32,8 @@ data Statement is Json {
   charged_seconds: Seconds,
   remaining_seconds: Seconds,
   credit: Money,
+  issued: Money,
+  due: Money,
   affected: List<Period>,
   charged: List<Period>,
 }
@@ -68,6 +70,8 @@ fn statement(state: State, id: Str, month: YearMonth, now: Second) -> Statement?
   (affected, charged) = (reckoning.affected(cohort), reckoning.charged(cohort))
   elapsed = account.served.before(now)
   (affected_total, charged_total) = (affected.total(elapsed), charged.total(elapsed))
+  amount = credit.owed(account.terms, charged_total)
+  balance = state.balance(account.id, month)
   Statement {
     customer: id,
     name: account.name,
@@ -77,7 +81,9 @@ fn statement(state: State, id: Str, month: YearMonth, now: Second) -> Statement?
     excused_seconds: Seconds.units(affected_total - charged_total),
     charged_seconds: Seconds.units(charged_total),
     remaining_seconds: Seconds.units(credit.allowance(account.terms) - charged_total),
-    credit: credit.owed(account.terms, charged_total),
+    credit: amount,
+    issued: balance.issued,
+    due: balance.due(amount),
     affected: periods(affected, elapsed),
     charged: periods(charged, elapsed),
   }
@@ -95,9 +101,17 @@ data Owed {
   allowance_minutes: Int,
   charged_seconds: Seconds,
   credit: Money,
+  issued: Money,
+  due: Money,
 }
 
-data Credits is Json { month: YearMonth, total: Money, items: List<Owed> }
+data Credits is Json {
+  month: YearMonth,
+  total: Money,
+  payable: Money,
+  settled: Bool,
+  items: List<Owed>,
+}
 
 fn list_credits(_: AccountManager, request: Request, month: YearMonth) -> Credits {
   now = spans.second_of(Clock.now())
@@ -178,14 +192,20 @@ fn credits(state: State, month: YearMonth, now: Second) -> Credits {
       books.charge_as_saved(state, cohort, account, now, [], now)
     }
 
-    items.append(owed_in(cohort, line, now))
+    items.append(owed_in(state, cohort, line, now))
   }
 
   items.sort_by(item => (-item.credit.units, item.customer[..]))
-  Credits { month, total: items.sum(item => item.credit), items }
+  Credits {
+    month,
+    total: items.sum(item => item.credit),
+    payable: items.sum(item => max(item.due, 0)),
+    settled: state.settled.has(month),
+    items,
+  }
 }
 
-fn owed_in(cohort: Cohort, charged: Timeline, now: Second) -> List<Owed> {
+fn owed_in(state: State, cohort: Cohort, charged: Timeline, now: Second) -> List<Owed> {
   proved require cohort.is_filed_by_span()
   claim every id: Text { times_owed(result, id) <= cohort.times_listed(id) }
   claim every item in result {
@@ -211,13 +231,13 @@ fn owed_in(cohort: Cohort, charged: Timeline, now: Second) -> List<Owed> {
     }
 
     total = charged.total(served.before(now))
-    items.append(owed_to_each(accounts, total))
+    items.append(owed_to_each(state, accounts, total))
   }
 
   items
 }
 
-fn owed_to_each(accounts: [Account], charged: Int) -> List<Owed> {
+fn owed_to_each(state: State, accounts: [Account], charged: Int) -> List<Owed> {
   claim every id: Text { times_owed(result, id) <= times_listed(accounts, id) }
   claim every item in result {
     any account in accounts { item.is_for(account, charged) }
@@ -229,10 +249,10 @@ fn owed_to_each(accounts: [Account], charged: Int) -> List<Owed> {
     }
   }
 
-  accounts.filter_map(account => owed_to(account, charged))
+  accounts.filter_map(account => owed_to(state, account, charged))
 }
 
-fn owed_to(account: Account, charged: Int) -> Owed? {
+fn owed_to(state: State, account: Account, charged: Int) -> Owed? {
   claim if result is some(item) {
     item.is_for(account, charged)
   } else {
@@ -241,12 +261,15 @@ fn owed_to(account: Account, charged: Int) -> Owed? {
 
   amount = credit.owed(account.terms, charged)
   if amount == 0 { return none }
+  balance = state.balance(account.id, account.month)
   Owed {
     customer: account.id,
     name: account.name,
     allowance_minutes: account.terms.allowance_minutes,
     charged_seconds: Seconds.units(charged),
     credit: amount,
+    issued: balance.issued,
+    due: balance.due(amount),
   }
 }
 

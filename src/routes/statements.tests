@@ -110,6 +110,7 @@ fn expect_as_modeled(world: model.World, month: model.Month) {
     expect actual.charged_seconds.units == total
     expect actual.remaining_seconds.units == deal.allowance * 60_00 - total
     expect actual.credit.units == deal.cents_owed(total)
+    expect actual.issued == 0 and actual.due == actual.credit
     if actual.credit > 0 {
       owed.push(Owed {
         customer: "{at}",
@@ -117,6 +118,8 @@ fn expect_as_modeled(world: model.World, month: model.Month) {
         allowance_minutes: deal.allowance,
         charged_seconds: actual.charged_seconds,
         credit: actual.credit,
+        issued: 0,
+        due: actual.credit,
       })
     }
   }
@@ -124,6 +127,7 @@ fn expect_as_modeled(world: model.World, month: model.Month) {
   listed = credits(state, month.name, world.now)
   expect listed.items == owed.sorted_by(item => -item.credit.units)
   expect listed.total == owed.sum(item => item.credit)
+  expect listed.payable == listed.total and not listed.settled
 }
 
 fn stretches(parts: [Period]) -> List<Stretch> {

@@ -1,0 +1,38 @@
+// A credit note, and what's due to a customer who has had some.
+import json { Json }
+import time { YearMonth }
+import ./customer { Money }
+import ./spans { Second }
+
+pub type Kind = credit | reclaim | waiver
+pub Kind is Json
+
+pub type Reason = Text where 1 <= it.char_count() <= 1_000
+
+// `credit` and `charged` are the customer's for the month, as they were when the note was issued.
+pub data CreditNote {
+  kind: Kind,
+  customer: Text,
+  month: YearMonth,
+  amount: Money,
+  reason: Reason?,
+  issued_by: Text,
+  issued_at: Second,
+  credit: Money,
+  charged: Int,  // in hundredths of a second
+}
+
+// What one customer's notes for one month come to. With no notes, both are 0.
+pub data Balance { issued: Money, last_credit: Money }
+
+// The notes are in the order that they were issued.
+pub fn Balance.of(notes: [CreditNote]) -> Balance {
+  Balance { issued: notes.sum(note => note.amount), last_credit: notes.last()?.credit else 0 }
+}
+
+// A fall is measured from the last note and not from `issued`, so that what has been waived isn't
+// asked for again.
+pub fn Balance.due(self, credit: Money) -> Money {
+  if credit > @issued { return credit - @issued }
+  if credit < @last_credit { credit - @last_credit } else { 0 }
+}
