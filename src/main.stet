@@ -17,6 +17,7 @@ import ./routes/failures
 import ./routes/monitors
 import ./routes/customers
 import ./routes/statements
+import ./routes/ledger
 import ./routes/schedule
 import ./state { database }
 
@@ -28,6 +29,7 @@ fn add_routes(edit router: http.Router<Text>) {
   monitors.add_routes(edit router)
   customers.add_routes(edit router)
   statements.add_routes(edit router)
+  ledger.add_routes(edit router)
   schedule.add_routes(edit router)
   router.health("/healthz", () => true)
 }

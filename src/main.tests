@@ -4,8 +4,8 @@ import server/access_test { Customer }
 import server/request_search
 import server/scenarios
 import ./scenes {
-  add_customer, add_monitor, amendment_json, book, hire, logged_in, set_up_shop, usual_terms,
-  with_server,
+  add_customer, add_monitor, amendment_json, book, hire, logged_in, send_report, set_up_shop,
+  usual_terms, with_server,
 }
 
 fn set_up(name: Str) -> Customer {
@@ -41,6 +41,9 @@ fn set_up(name: Str) -> Customer {
     `{"ended_at":"2027-03-01T09:01:00Z"}`,
   )
 
+  _ = send_report(engineer, "db", "2027-02-10T10:00:00Z", "2027-02-10T11:00:00Z")
+  _ = manager.post("/credits/2027-02/settle", `{}`)
+
   Customer {
     people: [root, engineer, manager, monitor],
     refused: [
@@ -48,6 +51,7 @@ fn set_up(name: Str) -> Customer {
       (engineer, "/monitors/*"),
       (engineer, "/customers/*"),
       (engineer, "/credits/*"),
+      (engineer, "/credit-notes"),
       (manager, "/monitors/*"),
       (manager, "/staff/*"),
       (manager, "PUT /components/*"),

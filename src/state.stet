@@ -75,6 +75,13 @@ pub fn State.balance(self, customer: Text, month: YearMonth) -> Balance {
   Balance.of(@notes.all_with_key(it => it.account, (customer, month)).values())
 }
 
+// Returns the note's number.
+pub fn State.issue(edit self, take note: CreditNote) -> Int {
+  number = @notes.size() + 1
+  @notes.insert(number, note)
+  number
+}
+
 pub State is saved_state.Stored {
   keeps_members = true
 

@@ -95,7 +95,7 @@ fn periods(line: Timeline, within: Span) -> List<Period> {
   })
 }
 
-data Owed {
+pub data Owed {
   customer: Text,
   name: Text,
   allowance_minutes: Int,
@@ -105,13 +105,15 @@ data Owed {
   due: Money,
 }
 
-data Credits is Json {
+pub data Credits {
   month: YearMonth,
   total: Money,
   payable: Money,
   settled: Bool,
   items: List<Owed>,
 }
+
+pub Credits is Json
 
 fn list_credits(_: AccountManager, request: Request, month: YearMonth) -> Credits {
   now = spans.second_of(Clock.now())
@@ -135,7 +137,7 @@ spec fn is_owed(account: Account, charged: Int) -> Bool {
 spec fn times_owed(items: [Owed], id: Text) -> Int { items.count(item => item.customer == id) }
 
 // This isn't sent in pages, so that the items always add up to the total.
-fn credits(state: State, month: YearMonth, now: Second) -> Credits {
+pub fn credits(state: State, month: YearMonth, now: Second) -> Credits {
   claim every item in result.items {
     any account: Account {
       account.month == month

@@ -1,0 +1,158 @@
+import tasks
+import server/scenarios { power_loss, Reply, start, TestClient }
+import ../customer { Terms }
+import ../scenes { acme_terms, add_customer, hire, send_report, set_up_january, with_server }
+
+with scenarios
+
+const bolt_terms = Terms {
+  ..acme_terms,
+  allowance_minutes: 10,
+  monthly_fee: 120,
+  credit_per_minute: 2,
+}
+
+// `acme` and `bolt` are customers' ids, and `outage` is a failure's.
+type Company { root: TestClient, manager: TestClient, acme: Text, bolt: Text, outage: Text }
+
+// db was down for an hour in November, for which Acme is owed 30.00 and Bolt 100.00.
+fn set_up() -> Company {
+  (root, acme) = set_up_january()
+  bolt = add_customer(root, bolt_terms, "2026-01-01")
+  outage = report_outage(root, "11-10", until: "11:00")
+  Company { manager: hire(root, "meg", :account_manager), root, acme, bolt, outage }
+}
+
+// Reports that db was down from 10:00 on a day in 2026, and returns the failure's id.
+fn report_outage(engineer: TestClient, day: Str, until: Str) -> Text {
+  send_report(engineer, "db", "2026-{day}T10:00:00Z", "2026-{day}T{until}:00Z").text_at("id")
+}
+
+fn Company.settle(self, body: Str = `{}`, month: Str = "2026-11") -> Reply {
+  @manager.post("/credits/{month}/settle", body)
+}
+
+fn paid(reply: Reply) -> (Int, Money) {
+  expect reply.status() == 200
+  settlement = json.decode<Settlement>(reply.body)
+  (settlement.count, settlement.total)
+}
+
+fn Company.credits(self) -> statements.Credits {
+  json.decode<statements.Credits>(@manager.get("/credits/2026-11").body)
+}
+
+// Reads a whole list, in pages so small that most lists have several.
+fn Company.read_all<T: Json + Owned>(self, path: Str, filter: Str) -> List<T> {
+  var items = List<T>(), from = ""
+  loop {
+    page = json.decode<Page<T>>(@manager.get("{path}?limit=2&from={from}&{filter}").body)
+    expect page.items.size == 2 or (page.items.size < 2 and page.next is none)
+    expect from == "" or not page.items.is_empty()
+    items.append(take page.items)
+    from = page.next else return items
+  }
+}
+
+fn Company.notes(self, filter: Str = "") -> List<NoteView> {
+  @read_all<NoteView>("/credit-notes", filter)
+}
+
+// Each note's number, customer and amount.
+fn Company.payments(self) -> List<(Int, Text, Money)> {
+  @notes().map(note => (note.number, note.customer, note.amount))
+}
+
+test "settling pays each credit once, largest first, and survives a power loss" {
+  with_server(() => {
+    company = set_up()
+    expect company.credits() is statements.Credits { total: 130, payable: 130, settled: false, .. }
+    scenes.set_clock("2027-01-06T12:30:00Z")
+    expect company.settle().body == `{"month":"2026-11","count":2,"total":130.00}`
+    expect paid(company.settle()) == (0, 0)
+    power_loss()
+    start([])
+
+    expect company.credits() is statements.Credits { total: 130, payable: 0, settled: true, .. }
+    expect company.credits().items.map(item => (item.issued, item.due)) == [(100, 0), (30, 0)]
+    expect paid(company.settle()) == (0, 0)
+    expect company.payments() == [(1, company.bolt, 100), (2, company.acme, 30)]
+
+    staff = company.root.get("/staff")
+    meg = staff.text_at(
+      if staff.text_at("items.0.name") == "meg" { "items.0.id" } else { "items.1.id" }
+    )
+    expect company.manager.get("/credit-notes").json_at("items.1")
+      == (
+        `{"number":2,"kind":"credit","customer":"ACME","month":"2026-11","amount":30.00,`
+          + `"reason":null,"issued_by":"MEG","issued_at":"2027-01-06T12:30:00Z","credit":30.00,`
+          + `"charged_seconds":3600.00}`
+      )
+        .replace("ACME", company.acme)
+        .replace("MEG", meg)
+  })
+}
+
+test "settling again pays the difference, by the size of the due and then by customer" {
+  with_server(() => {
+    company = set_up()
+    twin = add_customer(company.manager, acme_terms, "2026-11-02")
+    expect paid(company.settle()) == (3, 160)
+    first_notes = company.notes()
+    _ = report_outage(company.root, "11-20", until: "10:25")
+    statement = company.manager.get("/customers/{company.acme}/statements/2026-11")
+    expect ["credit", "issued", "due"].map(name => statement.json_at(name))
+      == ["55.00", "30.00", "25.00"]
+
+    expect paid(company.settle()) == (3, 70)
+    expect company.notes()[..3] == first_notes
+    expect company.payments()[3..] == [(4, company.acme, 25), (5, twin, 25), (6, company.bolt, 20)]
+  })
+}
+
+test "twenty settlements at once pay as one does" {
+  with_server(() => {
+    company = set_up()
+    replies = simulate(only: [], () => tasks.map_index(20, _ => company.settle()))
+    expect replies.map(reply => paid(reply).0).filter(count => count != 0) == [2]
+    expect company.payments() == [(1, company.bolt, 100), (2, company.acme, 30)]
+  })
+}
+
+test "a settlement is saved whole or not at all, whatever fails" {
+  with_server(() => {
+    company = set_up()
+    reply = simulate(() => company.settle())
+    power_loss()
+    start([])
+    saved = (company.notes().size, company.credits().settled)
+    expect saved == (2, true) or (saved == (0, false) and reply.end is not :status(200))
+    expect company.settle().status() == 200
+    expect company.payments() == [(1, company.bolt, 100), (2, company.acme, 30)]
+  })
+}
+
+test "notes are numbered across months, and filtered by customer and month" {
+  with_server(() => {
+    company = set_up()
+    _ = report_outage(company.root, "10-10", until: "10:40")
+    _ = company.settle()
+    _ = company.settle(month: "2026-10")
+    _ = report_outage(company.root, "11-20", until: "10:25")
+    _ = company.settle()
+    cases: List<(Text, List<Int>)> = [
+      ("", [1, 2, 3, 4, 5, 6]),
+      ("customer={company.acme}", [2, 4, 5]),
+      ("month=2026-11", [1, 2, 5, 6]),
+      ("customer={company.bolt}&month=2026-11", [1, 6]),
+      ("customer=nobody", []),
+      ("month=2026-09", []),
+    ]
+
+    for (filter, numbers) in cases {
+      expect company.notes(filter).map(note => note.number) == numbers
+    }
+
+    expect company.manager.get("/credit-notes?month=2026-13").status() == 400
+  })
+}
