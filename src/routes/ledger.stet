@@ -1,4 +1,5 @@
 // The routes by which months are paid in credit notes, and followed up if they change afterward.
+import error
 import json { Json }
 import time { Timestamp, YearMonth }
 import server/http { Request, Response }
@@ -78,18 +79,45 @@ fn list_notes(_: AccountManager, request: Request, search: Search) -> Page<NoteV
   })
 }
 
+data Approval is Json { expected_total: Money?, despite_open: Bool = false }
 data Settlement is Json { month: YearMonth, count: Int, total: Money }
 
-fn settle(by: AccountManager, request: Request, month: YearMonth) -> Response {
+fn settle(by: AccountManager, request: Request, month: YearMonth, approval: Approval) -> Response {
   database.write(request, by.caller, (state, tx) => {
     now = spans.second_of(tx.now)
+    end = spans.of_month(month).end
+    if now < end {
+      fail error.conflict("the month hasn't ended", code: "month_not_over")
+    }
+
+    open = state.failures.all_by(it => it.open).values().count(report => report.started_at < end)
+    if open > 0 and not approval.despite_open { return open_failures(open) }
+
     credits = statements.credits(state, month, now)
+    if approval.expected_total is some(expected) and expected != credits.payable {
+      return total_changed(credits.payable)
+    }
+
     unpaid = credits.items
       .filter(item => item.due > 0)
       .sorted_by(item => (-item.due.units, item.customer[..]))
     pay(edit state, month, unpaid, tx.user_id, now)
     http.json_of(200, Settlement { month, count: unpaid.size, total: credits.payable })
   })
+}
+
+data OpenFailures is Json { error: Text, message: Text, count: Int }
+
+fn open_failures(count: Int) -> Response {
+  message = "end or retract the failures that are still open, or send despite_open"
+  http.json(409, json.encode(OpenFailures { error: "open_failures", message, count }))
+}
+
+data TotalChanged is Json { error: Text, message: Text, payable: Money }
+
+fn total_changed(payable: Money) -> Response {
+  message = "what's payable isn't the expected total"
+  http.json(409, json.encode(TotalChanged { error: "total_changed", message, payable }))
 }
 
 fn pay(edit state: State, month: YearMonth, unpaid: [Owed], issued_by: Text, now: Second) {

@@ -1,7 +1,9 @@
 import tasks
 import server/scenarios { power_loss, Reply, start, TestClient }
 import ../customer { Terms }
-import ../scenes { acme_terms, add_customer, hire, send_report, set_up_january, with_server }
+import ../scenes {
+  acme_terms, add_customer, hire, send_report, set_clock, set_up_january, with_server,
+}
 
 with scenarios
 
@@ -67,7 +69,7 @@ test "settling pays each credit once, largest first, and survives a power loss" 
   with_server(() => {
     company = set_up()
     expect company.credits() is statements.Credits { total: 130, payable: 130, settled: false, .. }
-    scenes.set_clock("2027-01-06T12:30:00Z")
+    set_clock("2027-01-06T12:30:00Z")
     expect company.settle().body == `{"month":"2026-11","count":2,"total":130.00}`
     expect paid(company.settle()) == (0, 0)
     power_loss()
@@ -154,5 +156,66 @@ test "notes are numbered across months, and filtered by customer and month" {
     }
 
     expect company.manager.get("/credit-notes?month=2026-13").status() == 400
+  })
+}
+
+fn refusal(reply: Reply) -> Text {
+  expect reply.status() == 409
+  reply.text_at("error")
+}
+
+test "a month is settled only for the total that was expected" {
+  with_server(() => {
+    company = set_up()
+    for wrong in ["129.99", "130.01", "0", "-130"] {
+      reply = company.settle(`{"expected_total":TOTAL}`.replace("TOTAL", wrong))
+      expect refusal(reply) == "total_changed" and reply.json_at("payable") == "130.00"
+    }
+
+    expect company.notes().is_empty() and not company.credits().settled
+    expect paid(company.settle(`{"expected_total":130}`)) == (2, 130)
+    expect company.settle(`{"expected_total":130}`).json_at("payable") == "0.00"
+  })
+}
+
+test "a month can't be settled until it has ended" {
+  with_server(() => {
+    var company = set_up()
+    _ = company.root.post("/failures", `{"component":"web-1"}`)
+    set_clock("2027-01-31T23:59:59Z")
+    company.manager = scenes.logged_in("meg")
+    for body in [`{}`, `{"expected_total":1}`, `{"despite_open":true}`] {
+      expect refusal(company.settle(body, "2027-01")) == "month_not_over"
+    }
+
+    expect company.manager.get("/credits/2027-01").json_at("settled") == "false"
+    set_clock("2027-02-01T00:00:00Z")
+    expect paid(company.settle(`{"despite_open":true}`, "2027-01")) == (0, 0)
+    expect company.manager.get("/credits/2027-01").json_at("settled") == "true"
+    expect paid(company.settle(month: "0000-01")) == (0, 0)
+    expect refusal(company.settle(month: "9999-12")) == "month_not_over"
+  })
+}
+
+test "an open failure holds up a settlement until it's ended, retracted or overridden" {
+  way = each("end", "retract", "override")
+  started_at = each("2026-11-30T23:59:59Z", "2026-03-01T00:00:00Z")
+  with_server(() => {
+    company = set_up()
+    path = "/failures/{send_report(company.root, "web-1", started_at).text_at("id")}"
+    expect send_report(company.root, "web-1", "2026-12-01T00:00:00Z").status() == 201
+    for body in [`{}`, `{"expected_total":1}`, `{"despite_open":false}`] {
+      reply = company.settle(body)
+      expect refusal(reply) == "open_failures" and reply.int_at("count") == 1
+    }
+
+    expect refusal(company.settle(`{"despite_open":true,"expected_total":1}`)) == "total_changed"
+    expect company.notes().is_empty() and not company.credits().settled
+    if way == "override" {
+      expect paid(company.settle(`{"despite_open":true}`)) == (2, 130)
+    } else {
+      expect company.root.post("{path}/{way}", `{}`).status() == 200
+      expect paid(company.settle()) == (2, 130)
+    }
   })
 }
