@@ -43,6 +43,7 @@ fn set_up(name: Str) -> Customer {
 
   _ = send_report(engineer, "db", "2027-02-10T10:00:00Z", "2027-02-10T11:00:00Z")
   _ = manager.post("/credits/2027-02/settle", `{}`)
+  _ = send_report(engineer, "db", "2027-02-20T10:00:00Z", "2027-02-20T10:05:00Z")
 
   Customer {
     people: [root, engineer, manager, monitor],
@@ -52,6 +53,7 @@ fn set_up(name: Str) -> Customer {
       (engineer, "/customers/*"),
       (engineer, "/credits/*"),
       (engineer, "/credit-notes"),
+      (engineer, "/adjustments"),
       (manager, "/monitors/*"),
       (manager, "/staff/*"),
       (manager, "PUT /components/*"),

@@ -16,6 +16,11 @@ import ./times { Seconds }
 pub fn add_routes(edit router: http.Router<Text>) {
   router.read("GET /credit-notes", list_notes)
 
+  // This may work out the credits of every settled month, and has to finish on a busy server too.
+  router.with(http.Options { slow: :finish }, group => {
+    group.read("GET /adjustments", list_adjustments)
+  })
+
   // The credits are worked out inside the change, so that two requests can't pay the same due.
   router.with(http.Options { cpu: 10s }, group => {
     group.write("POST /credits/:month/settle", settle)
@@ -136,4 +141,65 @@ fn pay(edit state: State, month: YearMonth, unpaid: [Owed], issued_by: Text, now
   }
 
   state.settled.put(month, Settled {})
+}
+
+data Adjustment is Json {
+  customer: Text,
+  name: Text,
+  month: YearMonth,
+  credit: Money,
+  issued: Money,
+  due: Money,
+}
+
+fn list_adjustments(_: AccountManager, request: Request, search: Search) -> Page<Adjustment> {
+  now = spans.second_of(Clock.now())
+  database.read(request, state => adjustments(state, search, now))
+}
+
+// Adjustments aren't saved, so that no kind of late change can be missed. A page's `next` is its
+// last item's month and customer. As in the other lists, any other `from` gets the first page.
+fn adjustments(state: State, search: Search, now: Second) -> Page<Adjustment> {
+  after = read_cursor(search.from)
+  var items = List<Adjustment>()
+  for month in state.settled.all().keys() {
+    if search.month is some(only) and month != only { continue }
+    if after is some(place) and month < place.0 { continue }
+    for item in adjustments_in(state, month, search.customer, now) {
+      if after is some(place) and month == place.0 and item.customer <= place.1 { continue }
+      if items.size == search.limit {
+        last = items[items.size - 1]
+        return Page { next: "{last.month}.{last.customer}", items }
+      }
+
+      items.push(item)
+    }
+  }
+
+  Page { items, next: none }
+}
+
+fn read_cursor(from: Str) -> (YearMonth, Text)? {
+  (month, customer) = from.cut('.')
+  (try YearMonth.parse(month), try customer)
+}
+
+// In the order of the customers' ids. It includes those who aren't customers in that month any
+// more.
+fn adjustments_in(state: State, month: YearMonth, only: Text?, now: Second) -> List<Adjustment> {
+  if only is some(id) {
+    credit = statements.statement(state, id, month, now)?.credit else 0
+    return if adjustment(state, id, month, credit) is some(item) { [item] } else { [] }
+  }
+
+  owed = Map.of(statements.credits(state, month, now).items, item => (item.customer, item.credit))
+  state.customers.all().keys().filter_map(id => adjustment(state, id, month, owed.get(id) else 0))
+}
+
+fn adjustment(state: State, id: Text, month: YearMonth, credit: Money) -> Adjustment? {
+  balance = state.balance(id, month)
+  due = balance.due(credit)
+  if due == 0 { return none }
+  customer = state.customers.get(id) else panic("a customer is never removed")
+  Adjustment { customer: id, name: customer.name, month, credit, issued: balance.issued, due }
 }

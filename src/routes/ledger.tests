@@ -65,10 +65,20 @@ fn Company.payments(self) -> List<(Int, Text, Money)> {
   @notes().map(note => (note.number, note.customer, note.amount))
 }
 
+fn Company.adjustments(self, filter: Str = "") -> List<Adjustment> {
+  @read_all<Adjustment>("/adjustments", filter)
+}
+
+// Each adjustment's customer, credit, issued and due.
+fn Company.dues(self, filter: Str = "") -> List<(Text, Money, Money, Money)> {
+  @adjustments(filter).map(item => (item.customer, item.credit, item.issued, item.due))
+}
+
 test "settling pays each credit once, largest first, and survives a power loss" {
   with_server(() => {
     company = set_up()
     expect company.credits() is statements.Credits { total: 130, payable: 130, settled: false, .. }
+    expect company.adjustments().is_empty()
     set_clock("2027-01-06T12:30:00Z")
     expect company.settle().body == `{"month":"2026-11","count":2,"total":130.00}`
     expect paid(company.settle()) == (0, 0)
@@ -217,5 +227,85 @@ test "an open failure holds up a settlement until it's ended, retracted or overr
       expect company.root.post("{path}/{way}", `{}`).status() == 200
       expect paid(company.settle()) == (2, 130)
     }
+  })
+}
+
+test "a late report is an adjustment until the month is settled again" {
+  with_server(() => {
+    company = set_up()
+    _ = company.settle()
+    expect company.adjustments().is_empty()
+    _ = report_outage(hire(company.root, "eve", :engineer), "11-20", until: "10:25")
+    expect company.dues() == [(company.acme, 55, 30, 25), (company.bolt, 120, 100, 20)]
+    expect company.manager.get("/adjustments").json_at("items.0").replace(company.acme, "ACME")
+      == `{"customer":"ACME","name":"Acme","month":"2026-11","credit":55.00,"issued":30.00,"due":25.00}`
+
+    _ = company.settle()
+    expect company.payments()[2..] == [(3, company.acme, 25), (4, company.bolt, 20)]
+    expect company.adjustments().is_empty()
+  })
+}
+
+test "corrected dates and terms, and a new customer, are adjustments" {
+  with_server(() => {
+    company = set_up()
+    Company { root, acme, bolt, .. } = company
+    _ = company.settle()
+    _ = root.put("/customers/{acme}/last-day", `{"last_day":"2026-10-31"}`)
+    cheaper = scenes.amendment_json("2026-11", Terms { ..bolt_terms, monthly_fee: 80 })
+    _ = root.post("/customers/{bolt}/amendments", cheaper)
+    cove = add_customer(company.manager, acme_terms, "2026-11-01")
+    expect company.dues() == [(acme, 0, 30, -30), (bolt, 80, 100, -20), (cove, 30, 0, 30)]
+    expect company.dues("customer={acme}") == [(acme, 0, 30, -30)]
+    expect company.credits() is statements.Credits { total: 110, payable: 30, .. }
+
+    expect paid(company.settle()) == (1, 30)
+    expect company.payments()[2..] == [(3, cove, 30)]
+    expect root.get("/customers/{acme}/statements/2026-11").status() == 404
+  })
+}
+
+test "only settled months have adjustments, which go by month and then by customer" {
+  with_server(() => {
+    company = set_up()
+    _ = company.settle()
+    expect paid(company.settle(month: "2026-10")) == (0, 0)
+    for day in ["09-10", "10-10"] { _ = report_outage(company.root, day, until: "10:40") }
+    expect company.dues() == [(company.acme, 10, 0, 10), (company.bolt, 60, 0, 60)]
+    expect company.adjustments().all(item => "{item.month}" == "2026-10")
+
+    _ = report_outage(company.root, "11-20", until: "10:25")
+    _ = add_customer(company.manager, Terms { ..acme_terms, monthly_fee: 7 }, "2026-01-01")
+    cases: List<(Text, List<Money>)> = [
+      ("", [10, 60, 7, 25, 20, 7]),
+      ("customer={company.bolt}", [60, 20]),
+      ("month=2026-11", [25, 20, 7]),
+      ("customer={company.acme}&month=2026-10", [10]),
+      ("customer=nobody", []),
+      ("month=2026-09", []),
+    ]
+
+    for (filter, dues) in cases {
+      expect company.adjustments(filter).map(item => item.due) == dues
+    }
+
+    for from in ["nonsense", "2026-11", "2026-13.a", "."] {
+      expect company.manager.get("/adjustments?from={from}").int_at("items.size") == 6
+    }
+  })
+}
+
+test "no adjustment is skipped if those on an earlier page have been paid" {
+  with_server(() => {
+    company = set_up()
+    for month in ["10", "11"] {
+      _ = company.settle(month: "2026-{month}")
+      _ = report_outage(company.root, "{month}-20", until: "10:40")
+    }
+
+    next = company.manager.get("/adjustments?limit=1").text_at("next")
+    _ = company.settle(month: "2026-10")
+    rest = json.decode<Page<Adjustment>>(company.manager.get("/adjustments?from={next}").body)
+    expect rest.items.map(item => item.due) == [40, 20]
   })
 }

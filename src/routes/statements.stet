@@ -20,9 +20,9 @@ pub fn add_routes(edit router: http.Router<Text>) {
   router.read("GET /credits/:month", list_credits)
 }
 
-data Period { start: Timestamp, end: Timestamp, percent: Int }
+pub data Period { start: Timestamp, end: Timestamp, percent: Int }
 
-data Statement is Json {
+pub data Statement {
   customer: Text,
   name: Text,
   month: YearMonth,
@@ -38,13 +38,15 @@ data Statement is Json {
   charged: List<Period>,
 }
 
+pub Statement is Json
+
 fn show_statement(_: AccountManager, request: Request, id: Str, month: YearMonth) -> Statement {
   now = spans.second_of(Clock.now())
   database.read(request, state => error.found(statement(state, id, month, now)))
 }
 
 // Returns none unless they were a customer in that month.
-fn statement(state: State, id: Str, month: YearMonth, now: Second) -> Statement? {
+pub fn statement(state: State, id: Str, month: YearMonth, now: Second) -> Statement? {
   claim if result is not none {
     any account: Account {
       account.id == id and account.month == month and account.is_in(state)
