@@ -42,8 +42,16 @@ fn set_up(name: Str) -> Customer {
   )
 
   _ = send_report(engineer, "db", "2027-02-10T10:00:00Z", "2027-02-10T11:00:00Z")
+  false_alarms = ["20", "21"].map(day => {
+    send_report(engineer, "db", "2027-02-{day}T10:00:00Z", "2027-02-{day}T10:05:00Z").text_at("id")
+  })
+
+  // The first overpayment is decided, and the second is left for the tests to find.
   _ = manager.post("/credits/2027-02/settle", `{}`)
-  _ = send_report(engineer, "db", "2027-02-20T10:00:00Z", "2027-02-20T10:05:00Z")
+  _ = manager.post("/credits/2027-01/settle", `{"expected_total":0}`)
+  _ = engineer.post("/failures/{false_alarms[0]}/retract", "")
+  _ = root.post("/customers/{customer}/overpayments/2027-02", `{"action":"waive","reason":"Small"}`)
+  _ = engineer.post("/failures/{false_alarms[1]}/retract", "")
 
   Customer {
     people: [root, engineer, manager, monitor],
@@ -60,6 +68,7 @@ fn set_up(name: Str) -> Customer {
       (manager, "PUT /plans/*"),
       (manager, "POST /failures/*"),
       (manager, "POST /maintenance/*"),
+      (manager, "/customers/:id/overpayments/*"),
       (monitor, "/* except /failures /failures/:id/end /login /healthz"),
     ],
   }

@@ -2,10 +2,10 @@
 import error
 import json { Json }
 import time { Timestamp, YearMonth }
-import server/http { Request, Response }
+import server/http { Request, Response, Staff }
 import server/verbs { Verbs }
 import ../access { AccountManager }
-import ../credit_note { CreditNote, Kind }
+import ../credit_note { CreditNote, Kind, Reason }
 import ../customer { Money }
 import ../spans { Second }
 import ../state { database, Settled, State }
@@ -24,6 +24,7 @@ pub fn add_routes(edit router: http.Router<Text>) {
   // The credits are worked out inside the change, so that two requests can't pay the same due.
   router.with(http.Options { cpu: 10s }, group => {
     group.write("POST /credits/:month/settle", settle)
+    group.write("POST /customers/:id/overpayments/:month", decide_overpayment)
   })
 }
 
@@ -202,4 +203,54 @@ fn adjustment(state: State, id: Text, month: YearMonth, credit: Money) -> Adjust
   if due == 0 { return none }
   customer = state.customers.get(id) else panic("a customer is never removed")
   Adjustment { customer: id, name: customer.name, month, credit, issued: balance.issued, due }
+}
+
+type Action = reclaim | waive
+data Decision is Json { action: Action, reason: Reason }
+
+fn decide_overpayment(
+  admin: Staff<Text>,
+  request: Request,
+  id: Str,
+  month: YearMonth,
+  decision: Decision,
+) -> Response {
+  database.write(request, admin, (state, tx) => {
+    if not state.customers.has(id) { fail error.not_found() }
+    note = overpayment_note(state, id, month, decision, tx.user_id, spans.second_of(tx.now))
+      else fail error.conflict("nothing is due back for that month", code: "not_overpaid")
+    http.json_of(201, view(state.issue(note), note))
+  })
+}
+
+// Returns none unless the due is negative.
+fn overpayment_note(
+  state: State,
+  id: Text,
+  month: YearMonth,
+  decision: Decision,
+  issued_by: Text,
+  now: Second,
+) -> CreditNote? {
+  // Someone who's no longer a customer in that month has no statement.
+  statement = statements.statement(state, id, month, now)
+  credit = statement?.credit else 0
+  due = state.balance(id, month).due(credit)
+  if due >= 0 { return none }
+  (kind, amount) = match decision.action {
+    :reclaim => (Kind.reclaim, due)
+    :waive => (Kind.waiver, Money.units(0))
+  }
+
+  CreditNote {
+    kind,
+    customer: id,
+    month,
+    amount,
+    reason: decision.reason,
+    issued_by,
+    issued_at: now,
+    credit,
+    charged: statement?.charged_seconds.units else 0,
+  }
 }

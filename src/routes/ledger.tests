@@ -262,6 +262,9 @@ test "corrected dates and terms, and a new customer, are adjustments" {
     expect paid(company.settle()) == (1, 30)
     expect company.payments()[2..] == [(3, cove, 30)]
     expect root.get("/customers/{acme}/statements/2026-11").status() == 404
+    expect issued(decide(root, acme, "reclaim"))
+      is NoteView { amount: -30, credit: 0, charged_seconds: 0, .. }
+    expect company.dues() == [(bolt, 80, 100, -20)]
   })
 }
 
@@ -307,5 +310,139 @@ test "no adjustment is skipped if those on an earlier page have been paid" {
     _ = company.settle(month: "2026-10")
     rest = json.decode<Page<Adjustment>>(company.manager.get("/adjustments?from={next}").body)
     expect rest.items.map(item => item.due) == [40, 20]
+  })
+}
+
+fn decide(client: TestClient, customer: Str, action: Str, reason: Str = "False alarm") -> Reply {
+  body = json.object().put("action", action).put("reason", reason).finish()
+  client.post("/customers/{customer}/overpayments/2026-11", body)
+}
+
+fn issued(reply: Reply) -> NoteView {
+  expect reply.status() == 201
+  json.decode<NoteView>(reply.body)
+}
+
+// Pays for the hour, and then for 25 minutes more, and retracts the hour. Returns the id of the
+// failure that's left.
+fn Company.overpay(self) -> Text {
+  _ = @settle()
+  late = report_outage(@root, "11-20", until: "10:25")
+  _ = @settle()
+  expect @root.post("/failures/{@outage}/retract", "").status() == 200
+  late
+}
+
+test "an overpayment stays until an admin reclaims it or waives it" {
+  with_server(() => {
+    company = set_up()
+    Company { root, acme, bolt, .. } = company
+    _ = company.overpay()
+    expect paid(company.settle()) == (0, 0)
+    expect company.dues() == [(acme, 0, 55, -55), (bolt, 30, 120, -90)]
+    expect company.credits().items.map(item => (item.customer, item.due)) == [(bolt, -90)]
+
+    reclaim = issued(decide(root, acme, "reclaim"))
+    waiver = issued(decide(root, bolt, "waive", "Goodwill"))
+    expect reclaim is NoteView { number: 5, kind: :reclaim, amount: -55, credit: 0, .. }
+    expect waiver is NoteView { number: 6, kind: :waiver, amount: 0, credit: 30, .. }
+    expect reclaim.charged_seconds == 1500 and waiver.reason == "Goodwill"
+    expect waiver.issued_by == root.get("/failures").text_at("items.0.reported_by")
+    expect company.notes()[4..] == [reclaim, waiver]
+    expect root.get("/customers/{acme}/statements/2026-11").json_at("issued") == "0.00"
+    expect root.get("/customers/{bolt}/statements/2026-11").json_at("issued") == "120.00"
+
+    expect company.adjustments().is_empty()
+    for customer in [acme, bolt] {
+      for action in ["reclaim", "waive"] {
+        expect refusal(decide(root, customer, action)) == "not_overpaid"
+      }
+    }
+  })
+}
+
+test "money that was waived counts toward a credit that rises again" {
+  with_server(() => {
+    company = set_up()
+    Company { root, acme, bolt, .. } = company
+    _ = company.overpay()
+    _ = decide(root, acme, "reclaim")
+    _ = decide(root, bolt, "waive")
+    _ = report_outage(root, "11-25", until: "10:15")
+    expect company.credits().items.map(item => (item.credit, item.due)) == [(60, 0), (10, 10)]
+    expect refusal(decide(root, acme, "reclaim")) == "not_overpaid"
+    expect paid(company.settle()) == (1, 10)
+    expect company.payments()[6..] == [(7, acme, 10)]
+  })
+}
+
+test "after a waiver, only a further fall can be reclaimed" {
+  with_server(() => {
+    company = set_up()
+    Company { root, acme, bolt, .. } = company
+    late = company.overpay()
+    _ = decide(root, acme, "reclaim")
+    _ = decide(root, bolt, "waive")
+    _ = root.post("/failures/{late}/retract", "")
+    expect company.dues() == [(bolt, 0, 120, -30)]
+    expect issued(decide(root, bolt, "reclaim")).amount == -30
+    statement = root.get("/customers/{bolt}/statements/2026-11")
+    expect statement.json_at("issued") == "90.00" and statement.json_at("due") == "0.00"
+  })
+}
+
+test "of several decisions at once, one is issued" {
+  with_server(() => {
+    company = set_up()
+    _ = company.overpay()
+    actions: List<Text> = ["reclaim", "waive", "reclaim"]
+    statuses = simulate(only: [], () => {
+      tasks.map_index(3, at => decide(company.root, company.acme, actions[at]).status())
+    })
+
+    expect statuses.sorted() == [201, 409, 409] and company.notes().size == 5
+  })
+}
+
+test "a settlement that meets a late report pays the expected total or nothing" {
+  with_server(() => {
+    company = set_up()
+    (reply, _) = simulate(
+      only: [],
+      () => tasks.all(
+        () => company.settle(`{"expected_total":130}`),
+        () => report_outage(company.root, "11-20", until: "10:25"),
+      ),
+    )
+
+    expect (reply.status(), company.credits().payable) is (200, 45) | (409, 175)
+  })
+}
+
+test "a decision needs a known customer and action, and a reason of 1 to 1,000 characters" {
+  with_server(() => {
+    company = set_up()
+    Company { root, acme, .. } = company
+    _ = company.overpay()
+    expect decide(root, "nobody", "waive").status() == 404
+    expect decide(root, acme, "waiver").status() == 400
+    expect decide(root, acme, "waive", "").status() == 400
+    expect decide(root, acme, "waive", "a".repeat(1_001)).status() == 400
+    expect issued(decide(root, acme, "waive", "é".repeat(1_000))).reason == "é".repeat(1_000)
+  })
+}
+
+test "the ledger is for account managers, and overpayments are for admins" {
+  with_server(() => {
+    company = set_up()
+    _ = company.overpay()
+    expect decide(company.manager, company.acme, "waive").status() == 403
+    engineer = hire(company.root, "eve", :engineer)
+    for (client, status) in [(engineer, 403), (scenes.add_monitor(company.root, "probe"), 401)] {
+      expect client.get("/credit-notes").status() == status
+      expect client.get("/adjustments").status() == status
+      expect client.post("/credits/2026-11/settle", `{}`).status() == status
+      expect decide(client, company.acme, "waive").status() == status
+    }
   })
 }
