@@ -90,15 +90,19 @@ fn add_company(api: web.Client) {
   })
 }
 
+fn report(api: web.Client, failed: Str, started_at: Moment, length: Duration) -> web.Response {
+  body = json.object()
+    .put("component", failed)
+    .put("started_at", started_at)
+    .put("ended_at", started_at + length)
+  send(api, "POST", "/failures", body.finish())
+}
+
 // Each failure lasts a second, and none overlap, so only the network's tenth of them are charged.
 fn add_failures(api: web.Client, first: Moment) {
   send_many(failures_per_month, number => {
-    started_at = first + 2s * number
-    report = json.object()
-      .put("component", if number % 10 == 0 { "network" } else { component(number) })
-      .put("started_at", started_at)
-      .put("ended_at", started_at + 1s)
-    send(api, "POST", "/failures", report.finish())
+    failed: Text = if number % 10 == 0 { "network" } else { component(number) }
+    report(api, failed, first + 2s * number, 1s)
   })
 }
 
@@ -151,12 +155,56 @@ data Owed { customer: Text }
 data Credits is Json { total: Hundredths, items: List<Owed> }
 data Statement is Json { charged_seconds: Hundredths }
 
+data Settlement is Json { count: Int, total: Hundredths }
+data Page is Json { items: List<Owed> }
+
+const paid_month_count = 24
+
+// The network is down for 2,000 seconds, one at a time.
+fn add_flapping(api: web.Client, first: Moment) {
+  send_many(2_000, number => report(api, "network", first + 2s * number, 1s))
+}
+
+fn promptly(label: Str, work: fn() fails error.Error) {
+  began = Clock.monotonic()
+  timed(label, work)
+  if Clock.monotonic() - began > 10s { panic("that took over 10 seconds") }
+}
+
+fn expect_everyone_paid(api: web.Client, month: time.YearMonth, cents: Int) {
+  paid = api.post_json<Settlement>("/credits/{month}/settle", `{}`)
+  if paid.count != customer_count or paid.total.units != cents * customer_count {
+    panic("the settlement is wrong")
+  }
+}
+
+fn expect_page(api: web.Client, path: Url, size: Int) {
+  if api.get_json<Page>(path).items.size != size { panic("a page has the wrong size") }
+}
+
+// Pays everyone for each of two years' months, and then for `last`, which changes afterward.
+fn keep_ledger(api: web.Client, last: time.YearMonth) {
+  first = last.plus_months(-paid_month_count) else panic("the clock isn't set")
+  for month in first.through(last) {
+    add_flapping(api, month.first_day().start_of_day())
+    if month < last { expect_everyone_paid(api, month, 4_00) }
+  }
+
+  promptly("settling", () => expect_everyone_paid(api, last, 4_00))
+  promptly("notes", () => expect_page(api, "/credit-notes?month={last}&limit=200", 200))
+  promptly("no adjustments", () => expect_page(api, "/adjustments", 0))
+  _ = report(api, "network", last.last_day().start_of_day(), 1m)
+  promptly("adjustments", () => expect_page(api, "/adjustments?limit=200", 200))
+  promptly("settling again", () => expect_everyone_paid(api, last, 1_00))
+}
+
 fn main() {
   var server = start()
   api = log_in()
   now = Clock.now()
   past_month = time.date(now - 24h * 62).year_month()
   add_company(api)
+  keep_ledger(api, time.date(now - 24h * 124).year_month())
   add_failures(api, past_month.first_day().start_of_day())
   add_failures(api, now - 12h)
 
