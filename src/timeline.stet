@@ -79,6 +79,9 @@ pub fn Blend.of(self, a: Percent, b: Percent) -> Percent {
 pub fn Timeline.combine(self, blend: Blend, other: Timeline) -> Timeline {
   claim every second: Int { result.at(second) == blend.of(@at(second), other.at(second)) }
 
+  // Most groups never go down, and most outages have no excuse. A copy is much faster than a merge.
+  if other.steps.is_empty() and blend is :worse | :unless { return self }
+  if @steps.is_empty() and blend is :worse { return other }
   Timeline { steps: merge(@steps, other.steps, blend) }
 }
 
