@@ -166,6 +166,23 @@ pub fn Deal.cents_owed(self, charged: Int) -> Int {
   min(max(minutes_begun - @allowance, 0) * @rate, @fee)
 }
 
+// `client` is a position in the world's list, and the amounts are in cents.
+pub data Note { kind: Text, client: Size, month: YearMonth, amount: Int, credit: Int, charged: Int }
+pub data Standing { charged: Int, credit: Int, issued: Int, due: Int }
+
+pub fn World.standing(self, client: Size, month: Month, notes: [Note]) -> Standing {
+  charged = total(@losses(@clients[client], month, @now, :charged))
+  credit = @clients[client].deal(month).cents_owed(charged)
+  var issued = 0, fall = 0
+  for note in notes {
+    if note.client != client or note.month != month.name { continue }
+    issued += note.amount
+    fall = max(note.credit - credit, 0)
+  }
+
+  Standing { charged, credit, issued, due: if credit > issued { credit - issued } else { -fall } }
+}
+
 // Worlds are made up from here on.
 
 fn month(year: Int, number: Int, start: Int, days: Int) -> Month {
@@ -269,6 +286,21 @@ pub fn some_world(edit rng: random.Rng) -> World {
     jobs: List.filled_by(rng.below(6), _ => some_old_job(edit rng, turn, now)),
     plans: List.filled_by(2, _ => some_plan(edit rng, turn, now)),
     clients: List.filled_by(5, _ => some_client(edit rng, months)),
+  }
+}
+
+// Anything that can change a month after it has been paid.
+pub fn World.change_late(edit self, edit rng: random.Rng) {
+  turn = @months[1].start
+  match rng.below(5) {
+    0 => @reports.push(some_report(edit rng, turn, @now))
+    1 => for edit report in @reports { report.is_false = report.is_false or rng.below(2) == 0 }
+    2 => for edit job in @jobs { job.really_ends = some_end(edit rng, turn, job.start) }
+    3 => @clients.push(some_client(edit rng, @months))
+    else => {
+      at = rng.below(@clients.size)
+      @clients[at] = some_client(edit rng, @months)
+    }
   }
 }
 

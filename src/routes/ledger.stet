@@ -104,11 +104,8 @@ fn settle(by: AccountManager, request: Request, month: YearMonth, approval: Appr
       return total_changed(credits.payable)
     }
 
-    unpaid = credits.items
-      .filter(item => item.due > 0)
-      .sorted_by(item => (-item.due.units, item.customer[..]))
-    pay(edit state, month, unpaid, tx.user_id, now)
-    http.json_of(200, Settlement { month, count: unpaid.size, total: credits.payable })
+    count = pay(edit state, month, credits.items, tx.user_id, now)
+    http.json_of(200, Settlement { month, count, total: credits.payable })
   })
 }
 
@@ -126,7 +123,10 @@ fn total_changed(payable: Money) -> Response {
   http.json(409, json.encode(TotalChanged { error: "total_changed", message, payable }))
 }
 
-fn pay(edit state: State, month: YearMonth, unpaid: [Owed], issued_by: Text, now: Second) {
+// Returns how many notes it issued.
+fn pay(edit state: State, month: YearMonth, items: [Owed], issued_by: Text, now: Second) -> Int {
+  var unpaid = items.filter(item => item.due > 0)
+  unpaid.sort_by(item => (-item.due.units, item.customer[..]))
   for item in unpaid {
     _ = state.issue(CreditNote {
       kind: :credit,
@@ -142,6 +142,7 @@ fn pay(edit state: State, month: YearMonth, unpaid: [Owed], issued_by: Text, now
   }
 
   state.settled.put(month, Settled {})
+  unpaid.size
 }
 
 data Adjustment is Json {

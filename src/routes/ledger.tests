@@ -1,11 +1,11 @@
+import random
 import tasks
 import server/scenarios { power_loss, Reply, start, TestClient }
 import ../customer { Terms }
+import ../model
 import ../scenes {
   acme_terms, add_customer, hire, send_report, set_clock, set_up_january, with_server,
 }
-
-with scenarios
 
 const bolt_terms = Terms {
   ..acme_terms,
@@ -74,7 +74,7 @@ fn Company.dues(self, filter: Str = "") -> List<(Text, Money, Money, Money)> {
   @adjustments(filter).map(item => (item.customer, item.credit, item.issued, item.due))
 }
 
-test "settling pays each credit once, largest first, and survives a power loss" {
+test "settling pays each credit once, largest first, and survives a power loss" with scenarios {
   with_server(() => {
     company = set_up()
     expect company.credits() is statements.Credits { total: 130, payable: 130, settled: false, .. }
@@ -105,7 +105,8 @@ test "settling pays each credit once, largest first, and survives a power loss" 
   })
 }
 
-test "settling again pays the difference, by the size of the due and then by customer" {
+test "settling again pays the difference, by the size of the due and then by customer"
+    with scenarios {
   with_server(() => {
     company = set_up()
     twin = add_customer(company.manager, acme_terms, "2026-11-02")
@@ -122,7 +123,7 @@ test "settling again pays the difference, by the size of the due and then by cus
   })
 }
 
-test "twenty settlements at once pay as one does" {
+test "twenty settlements at once pay as one does" with scenarios {
   with_server(() => {
     company = set_up()
     replies = simulate(only: [], () => tasks.map_index(20, _ => company.settle()))
@@ -131,7 +132,7 @@ test "twenty settlements at once pay as one does" {
   })
 }
 
-test "a settlement is saved whole or not at all, whatever fails" {
+test "a settlement is saved whole or not at all, whatever fails" with scenarios {
   with_server(() => {
     company = set_up()
     reply = simulate(() => company.settle())
@@ -144,7 +145,7 @@ test "a settlement is saved whole or not at all, whatever fails" {
   })
 }
 
-test "notes are numbered across months, and filtered by customer and month" {
+test "notes are numbered across months, and filtered by customer and month" with scenarios {
   with_server(() => {
     company = set_up()
     _ = report_outage(company.root, "10-10", until: "10:40")
@@ -174,7 +175,7 @@ fn refusal(reply: Reply) -> Text {
   reply.text_at("error")
 }
 
-test "a month is settled only for the total that was expected" {
+test "a month is settled only for the total that was expected" with scenarios {
   with_server(() => {
     company = set_up()
     for wrong in ["129.99", "130.01", "0", "-130"] {
@@ -188,7 +189,7 @@ test "a month is settled only for the total that was expected" {
   })
 }
 
-test "a month can't be settled until it has ended" {
+test "a month can't be settled until it has ended" with scenarios {
   with_server(() => {
     var company = set_up()
     _ = company.root.post("/failures", `{"component":"web-1"}`)
@@ -207,7 +208,8 @@ test "a month can't be settled until it has ended" {
   })
 }
 
-test "an open failure holds up a settlement until it's ended, retracted or overridden" {
+test "an open failure holds up a settlement until it's ended, retracted or overridden"
+    with scenarios {
   way = each("end", "retract", "override")
   started_at = each("2026-11-30T23:59:59Z", "2026-03-01T00:00:00Z")
   with_server(() => {
@@ -230,7 +232,7 @@ test "an open failure holds up a settlement until it's ended, retracted or overr
   })
 }
 
-test "a late report is an adjustment until the month is settled again" {
+test "a late report is an adjustment until the month is settled again" with scenarios {
   with_server(() => {
     company = set_up()
     _ = company.settle()
@@ -246,7 +248,7 @@ test "a late report is an adjustment until the month is settled again" {
   })
 }
 
-test "corrected dates and terms, and a new customer, are adjustments" {
+test "corrected dates and terms, and a new customer, are adjustments" with scenarios {
   with_server(() => {
     company = set_up()
     Company { root, acme, bolt, .. } = company
@@ -268,7 +270,7 @@ test "corrected dates and terms, and a new customer, are adjustments" {
   })
 }
 
-test "only settled months have adjustments, which go by month and then by customer" {
+test "only settled months have adjustments, which go by month and then by customer" with scenarios {
   with_server(() => {
     company = set_up()
     _ = company.settle()
@@ -298,7 +300,7 @@ test "only settled months have adjustments, which go by month and then by custom
   })
 }
 
-test "no adjustment is skipped if those on an earlier page have been paid" {
+test "no adjustment is skipped if those on an earlier page have been paid" with scenarios {
   with_server(() => {
     company = set_up()
     for month in ["10", "11"] {
@@ -333,7 +335,7 @@ fn Company.overpay(self) -> Text {
   late
 }
 
-test "an overpayment stays until an admin reclaims it or waives it" {
+test "an overpayment stays until an admin reclaims it or waives it" with scenarios {
   with_server(() => {
     company = set_up()
     Company { root, acme, bolt, .. } = company
@@ -361,7 +363,7 @@ test "an overpayment stays until an admin reclaims it or waives it" {
   })
 }
 
-test "money that was waived counts toward a credit that rises again" {
+test "money that was waived counts toward a credit that rises again" with scenarios {
   with_server(() => {
     company = set_up()
     Company { root, acme, bolt, .. } = company
@@ -376,7 +378,7 @@ test "money that was waived counts toward a credit that rises again" {
   })
 }
 
-test "after a waiver, only a further fall can be reclaimed" {
+test "after a waiver, only a further fall can be reclaimed" with scenarios {
   with_server(() => {
     company = set_up()
     Company { root, acme, bolt, .. } = company
@@ -391,7 +393,7 @@ test "after a waiver, only a further fall can be reclaimed" {
   })
 }
 
-test "of several decisions at once, one is issued" {
+test "of several decisions at once, one is issued" with scenarios {
   with_server(() => {
     company = set_up()
     _ = company.overpay()
@@ -404,7 +406,7 @@ test "of several decisions at once, one is issued" {
   })
 }
 
-test "a settlement that meets a late report pays the expected total or nothing" {
+test "a settlement that meets a late report pays the expected total or nothing" with scenarios {
   with_server(() => {
     company = set_up()
     (reply, _) = simulate(
@@ -419,7 +421,8 @@ test "a settlement that meets a late report pays the expected total or nothing" 
   })
 }
 
-test "a decision needs a known customer and action, and a reason of 1 to 1,000 characters" {
+test "a decision needs a known customer and action, and a reason of 1 to 1,000 characters"
+    with scenarios {
   with_server(() => {
     company = set_up()
     Company { root, acme, .. } = company
@@ -432,7 +435,7 @@ test "a decision needs a known customer and action, and a reason of 1 to 1,000 c
   })
 }
 
-test "the ledger is for account managers, and overpayments are for admins" {
+test "the ledger is for account managers, and overpayments are for admins" with scenarios {
   with_server(() => {
     company = set_up()
     _ = company.overpay()
@@ -445,4 +448,100 @@ test "the ledger is for account managers, and overpayments are for admins" {
       expect decide(client, company.acme, "waive").status() == status
     }
   })
+}
+
+// The service's data, and the model's version of it.
+type Twins { state: State, world: model.World, notes: List<model.Note> = [] }
+
+test "the ledger agrees with the model through any late changes" (seed: u64) {
+  var rng = random.new(seed), world = model.some_world(edit rng)
+  world.now = world.months[1].end
+  var twins = Twins { state: world.stored(), world }
+  for month in world.months { twins.settle(month) }
+  for _ in 0..8 {
+    twins.change_late(edit rng)
+    for month in world.months {
+      if rng.below(3) == 0 { twins.settle(month) }
+      for client in 0..twins.world.clients.size {
+        if rng.below(2) == 0 { twins.decide(client, month, Action.all[rng.below(2)]) }
+      }
+    }
+
+    twins.expect_same_notes()
+    twins.expect_same_dues()
+  }
+}
+
+fn Twins.change_late(edit self, edit rng: random.Rng) {
+  @world.change_late(edit rng)
+  @state = State { ..@world.stored(), notes: copy @state.notes, settled: copy @state.settled }
+}
+
+fn Twins.settle(edit self, month: model.Month) {
+  var new = List<model.Note>()
+  for client in 0..@world.clients.size {
+    model.Standing { credit, charged, due, .. } = @world.standing(client, month, @notes)
+    note = model.Note { kind: "credit", client, month: month.name, amount: due, credit, charged }
+    if due > 0 { new.push(note) }
+  }
+
+  credits = statements.credits(@state, month.name, @world.now)
+  expect credits.payable.units == new.sum(note => note.amount)
+  expect pay(edit @state, month.name, credits.items, "meg", @world.now) == new.size
+  @notes.append(new.sorted_by(note => (-note.amount, "{note.client}")))
+}
+
+fn Twins.decide(edit self, client: Size, month: model.Month, action: Action) {
+  decision = Decision { action, reason: "False alarm" }
+  if overpayment_note(@state, "{client}", month.name, decision, "root", @world.now) is some(note) {
+    _ = @state.issue(note)
+  }
+
+  model.Standing { credit, charged, due, .. } = @world.standing(client, month, @notes)
+  if due >= 0 { return }
+  reclaim = model.Note { kind: "reclaim", client, month: month.name, amount: due, credit, charged }
+  @notes.push(
+    if action is :reclaim { reclaim } else { model.Note { ..reclaim, kind: "waiver", amount: 0 } }
+  )
+}
+
+fn Twins.expect_same_notes(self) {
+  expect @state.notes.size() == @notes.size
+  for at, (number, note) in @state.notes.all().to_list() {
+    model.Note { kind, client, month, amount, credit, charged } = @notes[at]
+    expect number == at + 1 and note.kind.name == kind
+    expect note.customer == "{client}" and note.month == month
+    expect (note.amount.units, note.credit.units, note.charged) == (amount, credit, charged)
+  }
+}
+
+fn Twins.expect_same_dues(self) {
+  var expected = List<Adjustment>()
+  for month in @world.months {
+    for client in 0..@world.clients.size {
+      standing = @world.standing(client, month, @notes)
+      item = Adjustment {
+        customer: "{client}",
+        name: "Acme",
+        month: month.name,
+        credit: Money.units(standing.credit),
+        issued: Money.units(standing.issued),
+        due: Money.units(standing.due),
+      }
+
+      // Acting on a due never leaves a customer with less than their credit.
+      expect item.issued + item.due >= item.credit
+      if statements.statement(@state, item.customer, month.name, @world.now) is some(own) {
+        expect own.issued == item.issued and own.due == item.due
+      }
+
+      if item.due != 0 { expected.push(item) }
+    }
+  }
+
+  expected.sort_by(item => (item.month, item.customer[..]))
+  search = Search { customer: none, month: none, limit: 200 }
+  expect adjustments(@state, search, @world.now).items == expected
+  expect adjustments(@state, Search { ..search, customer: "0" }, @world.now).items
+    == expected.filter(item => item.customer == "0")
 }
