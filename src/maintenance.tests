@@ -1,6 +1,7 @@
 import server/rules
 import server/saved_state
 import server/scenarios { run_command, start }
+import ./customer { Terms }
 import ./main
 import ./scenes { logged_in }
 
@@ -72,5 +73,19 @@ test "an end that the first version saved is unsigned, and is kept when it's cor
     corrected = root.post("/maintenance/ended/end", `{"ended_at":"1970-01-01T00:02:00Z"}`)
     expect corrected.int_at("recorded_ends.size") == 2
     expect corrected.json_at("recorded_ends.0") == unsigned
+  })
+}
+
+test "data that the first version saved has no month settled" with scenarios {
+  scenarios.run(main.main, autostart: false, other_programs: _ => save_as_first_version(), () => {
+    expect run_command("", program: "first-version").exit_code == 0
+    start(["ADMIN_NAME=root", "ADMIN_PASSWORD=root's own secret"])
+    root = scenes.set_up_shop()
+    _ = scenes.add_customer(root, Terms { ..scenes.acme_terms, allowance_minutes: 0 }, "1970-01-01")
+    credits = root.get("/credits/1970-01")
+    expect credits.json_at("settled") == "false" and credits.json_at("payable") == "10.00"
+    expect root.get("/adjustments").int_at("items.size") == 0
+    expect root.post("/credits/1970-01/settle", `{}`).json_at("total") == "10.00"
+    expect root.get("/credit-notes").int_at("items.0.number") == 1
   })
 }
