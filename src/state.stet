@@ -87,7 +87,7 @@ pub State is saved_state.Stored {
 
   fn rules(before: State, after: State, edit tx: Tx) {
     // A new table won't compile until it's listed here.
-    State { components, plans, failures, customers, maintenance, notes: _, settled: _ } = after
+    State { components, plans, failures, customers, maintenance, notes, settled } = after
     now = spans.second_of(tx.now)
 
     components_stay = components.all_changes(before.components, (_, _, row) => row is not none)
@@ -155,6 +155,30 @@ pub State is saved_state.Stored {
 
     kept_ends_stay = tx.keeps_rule("a job keeps every end, with who sent it and when", ends_stay)
     proved require kept_ends_stay
+
+    notes_stay = notes.all_old_rows(before.notes, _ => false)
+    kept_notes_stay = tx.keeps_rule("a note is never changed or removed", notes_stay)
+    proved require kept_notes_stay
+
+    // Keys can't repeat, so the new notes have all the numbers in this range.
+    numbers_run_on = notes.all_changes(before.notes, (number, was, _) => {
+      was is not none or before.notes.size() < number <= notes.size()
+    })
+
+    kept_numbers_run_on = tx.keeps_rule("notes are numbered without gaps", numbers_run_on)
+    proved require kept_numbers_run_on
+
+    notes_are_signed = notes.all_changes(before.notes, (_, _, row) => {
+      note = row else return true
+      note.issued_by == tx.user_id and note.issued_at == now
+    })
+
+    kept_notes_are_signed = tx.keeps_rule("a note says who issued it and when", notes_are_signed)
+    proved require kept_notes_are_signed
+
+    months_stay = settled.all_changes(before.settled, (_, _, row) => row is not none)
+    kept_months_stay = tx.keeps_rule("a settled month stays settled", months_stay)
+    proved require kept_months_stay
 
     // This is only proved, since a guard would make each forecast a second time.
     if not tx.skips_proof {

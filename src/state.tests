@@ -1,6 +1,5 @@
 // These tests break each rule in `State.rules` on purpose. The routes never do, so nothing else
 // would notice if a rule were weakened.
-import time
 import ./maintenance { Outcome, RecordedEnd }
 import ./scenes { usual_terms }
 
@@ -32,6 +31,18 @@ fn signed(ended_at: spans.Second) -> RecordedEnd {
   RecordedEnd { ended_at, ended_by: "eve", recorded_at: now }
 }
 
+const payment = CreditNote {
+  kind: :credit,
+  customer: "c",
+  month: YearMonth { year: 1969, month: 12 },
+  amount: 30,
+  reason: none,
+  issued_by: "eve",
+  issued_at: now,
+  credit: 30,
+  charged: 3_600_00,
+}
+
 fn sample() -> State {
   var state = State {}
   state.components.put("db", Component { description: "" })
@@ -41,6 +52,8 @@ fn sample() -> State {
   state.customers.put("c", acme)
   state.maintenance.put("m", upgrade)
   state.maintenance.put("ended", Maintenance { ..upgrade, outcome: :ended(first_end, []) })
+  state.notes.put(1, payment)
+  state.settled.put(payment.month, Settled {})
   state
 }
 
@@ -135,4 +148,25 @@ test "a job keeps every end, with who sent it and when" {
   expect not may_correct_to(:ended(end, [RecordedEnd { ..first_end, ended_at: 900 }]))
   expect not may_correct_to(:ended(RecordedEnd { ..end, ended_by: "al" }, [first_end]))
   expect not may_correct_to(:ended(RecordedEnd { ..end, recorded_at: now - 1 }, [first_end]))
+}
+
+const top_up = CreditNote { ..payment, amount: 25, credit: 55 }
+
+test "a note is never changed or removed" {
+  expect not is_allowed(state => state.notes.put(1, CreditNote { ..payment, charged: 0 }))
+  expect not is_allowed(state => state.notes.remove(1))
+}
+
+test "notes are numbered without gaps" {
+  number = each(-1, 0, 2, 3)
+  expect is_allowed(state => state.notes.put(number, top_up)) == (number == 2)
+}
+
+test "a note says who issued it and when" {
+  note = CreditNote { ..top_up, issued_by: each("al", "eve"), issued_at: each(now - 1, now) }
+  expect is_allowed(state => state.notes.put(2, note)) == (note == top_up)
+}
+
+test "a settled month stays settled" {
+  expect not is_allowed(state => state.settled.remove(payment.month))
 }

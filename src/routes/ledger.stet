@@ -128,6 +128,8 @@ fn pay(edit state: State, month: YearMonth, items: [Owed], issued_by: Text, now:
   var unpaid = items.filter(item => item.due > 0)
   unpaid.sort_by(item => (-item.due.units, item.customer[..]))
   for item in unpaid {
+    invariant state.notes.size() >= (old state).notes.size()
+
     _ = state.issue(CreditNote {
       kind: :credit,
       customer: item.customer,
