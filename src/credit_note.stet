@@ -22,6 +22,10 @@ pub data CreditNote {
   charged: Int,  // in hundredths of a second
 }
 
+pub spec fn CreditNote.is_for(self, customer: Text, month: YearMonth) -> Bool {
+  @customer == customer and @month == month
+}
+
 // What one customer's notes for one month come to. With no notes, both are 0.
 pub data Balance { issued: Money, last_credit: Money }
 
@@ -33,6 +37,13 @@ pub fn Balance.of(notes: [CreditNote]) -> Balance {
 // A fall is measured from the last note and not from `issued`, so that what has been waived isn't
 // asked for again.
 pub fn Balance.due(self, credit: Money) -> Money {
+  claim (result > 0) == (credit > @issued)
+  claim if result > 0 { @issued + result == credit }
+  claim if result <= 0 { result.units == min(credit.units - @last_credit.units, 0) }
+
+  // Taking money back never leaves a customer short, if their last note didn't.
+  claim if @issued >= @last_credit { @issued + result >= credit }
+
   if credit > @issued { return credit - @issued }
   if credit < @last_credit { credit - @last_credit } else { 0 }
 }

@@ -8,6 +8,7 @@ import ./customer { Customer }
 import ./failure { Failure, max_monitor_age_seconds }
 import ./fit
 import ./maintenance { Maintenance }
+import ./payments
 import ./plan { Plan }
 import ./spans { end_of_time, Span, start_of_time }
 
@@ -72,11 +73,25 @@ pub fn State.plan(self, name: Str) -> Plan {
 }
 
 pub fn State.balance(self, customer: Text, month: YearMonth) -> Balance {
-  Balance.of(@notes.all_with_key(it => it.account, (customer, month)).values())
+  claim result.issued.units == payments.issued(self, customer, month)
+  claim result.last_credit.units == payments.last_credit(self, customer, month)
+
+  rows = @notes.all_with_key(it => it.account, (customer, month)).to_list()
+  spec own = @notes.entries().filter(entry => entry.1.is_for(customer, month))
+  prove every row in rows { own.has(row) }
+  prove every row in own { rows.has(row) }
+  proof same_members_sorted(rows, own, (a, b) => a.0 < b.0)
+  Balance.of(rows.map(row => row.1))
 }
 
 // Returns the note's number.
-pub fn State.issue(edit self, take note: CreditNote) -> Int {
+pub fn State.issue(edit self, note: CreditNote) -> Int {
+  claim every customer: Text, month: YearMonth {
+    payments.issued(self, customer, month)
+      == payments.issued(old self, customer, month)
+        + if note.is_for(customer, month) { note.amount.units } else { 0 }
+  }
+
   number = @notes.size() + 1
   @notes.insert(number, note)
   number

@@ -9,6 +9,7 @@ import ../access { AccountManager }
 import ../books { Account, account_in, accounts_in, Books, Cohort, times_listed }
 import ../credit
 import ../customer { Money, Terms }
+import ../payments
 import ../reckoning { Reckoning }
 import ../spans { Second, Span }
 import ../state { database, State }
@@ -61,6 +62,8 @@ pub fn statement(state: State, id: Str, month: YearMonth, now: Second) -> Statem
         and found.remaining_seconds.units
           == account.terms.allowance_minutes * 60_00 - found.charged_seconds.units
         and found.credit == credit.owed(account.terms, found.charged_seconds.units)
+        and found.issued.units == payments.issued(state, account.id, month)
+        and found.due.units == payments.due(state, account.id, month, found.credit.units)
     }
   }
 
@@ -123,11 +126,13 @@ fn list_credits(_: AccountManager, request: Request, month: YearMonth) -> Credit
 }
 
 // Whether this is the entry for an account that's owed something for this much downtime.
-spec fn Owed.is_for(self, account: Account, charged: Int) -> Bool {
+spec fn Owed.is_for(self, state: State, account: Account, charged: Int) -> Bool {
   @customer == account.id
     and @charged_seconds.units == charged
     and @credit == credit.owed(account.terms, @charged_seconds.units)
     and @credit > 0
+    and @issued.units == payments.issued(state, account.id, account.month)
+    and @due.units == payments.due(state, account.id, account.month, @credit.units)
 }
 
 spec fn is_owed(account: Account, charged: Int) -> Bool {
@@ -144,7 +149,7 @@ pub fn credits(state: State, month: YearMonth, now: Second) -> Credits {
     any account: Account {
       account.month == month
         and account.is_in(state)
-        and item.is_for(account, account.downtime(state, now, [], now))
+        and item.is_for(state, account, account.downtime(state, now, [], now))
     }
   }
 
@@ -152,12 +157,15 @@ pub fn credits(state: State, month: YearMonth, now: Second) -> Credits {
     if account.month == month
         and account.is_in(state)
         and is_owed(account, account.downtime(state, now, [], now)) {
-      any item in result.items { item.is_for(account, account.downtime(state, now, [], now)) }
+      any item in result.items {
+        item.is_for(state, account, account.downtime(state, now, [], now))
+      }
     }
   }
 
   claim every id: Text { times_owed(result.items, id) <= 1 }
   claim result.total.units == result.items.sum(item => item.credit.units)
+  claim result.payable.units == result.items.sum(item => max(item.due.units, 0))
 
   books = Books.gather(state, month, accounts_in(state, month))
   reckoning = Reckoning(books, now)
@@ -167,14 +175,16 @@ pub fn credits(state: State, month: YearMonth, now: Second) -> Credits {
       any account: Account {
         account.month == month
           and account.is_in(state)
-          and item.is_for(account, account.downtime(state, now, [], now))
+          and item.is_for(state, account, account.downtime(state, now, [], now))
       }
     }
 
     invariant every earlier in books.cohorts[..done] {
       every account: Account {
         if earlier.has(account) and is_owed(account, account.downtime(state, now, [], now)) {
-          any item in items { item.is_for(account, account.downtime(state, now, [], now)) }
+          any item in items {
+            item.is_for(state, account, account.downtime(state, now, [], now))
+          }
         }
       }
     }
@@ -214,13 +224,13 @@ fn owed_in(state: State, cohort: Cohort, charged: Timeline, now: Second) -> List
   claim every id: Text { times_owed(result, id) <= cohort.times_listed(id) }
   claim every item in result {
     any account: Account {
-      cohort.has(account) and item.is_for(account, account.sum(charged, now))
+      cohort.has(account) and item.is_for(state, account, account.sum(charged, now))
     }
   }
 
   claim every account: Account {
     if cohort.has(account) and is_owed(account, account.sum(charged, now)) {
-      any item in result { item.is_for(account, account.sum(charged, now)) }
+      any item in result { item.is_for(state, account, account.sum(charged, now)) }
     }
   }
 
@@ -230,7 +240,7 @@ fn owed_in(state: State, cohort: Cohort, charged: Timeline, now: Second) -> List
       if cohort.has(account)
           and not _rest.has(account.served)
           and is_owed(account, account.sum(charged, now)) {
-        any item in items { item.is_for(account, account.sum(charged, now)) }
+        any item in items { item.is_for(state, account, account.sum(charged, now)) }
       }
     }
 
@@ -244,12 +254,12 @@ fn owed_in(state: State, cohort: Cohort, charged: Timeline, now: Second) -> List
 fn owed_to_each(state: State, accounts: [Account], charged: Int) -> List<Owed> {
   claim every id: Text { times_owed(result, id) <= times_listed(accounts, id) }
   claim every item in result {
-    any account in accounts { item.is_for(account, charged) }
+    any account in accounts { item.is_for(state, account, charged) }
   }
 
   claim every account in accounts {
     if is_owed(account, charged) {
-      any item in result { item.is_for(account, charged) }
+      any item in result { item.is_for(state, account, charged) }
     }
   }
 
@@ -258,7 +268,7 @@ fn owed_to_each(state: State, accounts: [Account], charged: Int) -> List<Owed> {
 
 fn owed_to(state: State, account: Account, charged: Int) -> Owed? {
   claim if result is some(item) {
-    item.is_for(account, charged)
+    item.is_for(state, account, charged)
   } else {
     not is_owed(account, charged)
   }
