@@ -1,6 +1,10 @@
 // The rules for credit notes, stated over all the saved rows for claims to use. None of this is
 // built, and its amounts are in cents.
 import time { YearMonth }
+import ./books { Account }
+import ./credit
+import ./credit_note { CreditNote }
+import ./downtime { Outage }
 import ./state { State }
 
 // The sum of all the customer's notes for the month.
@@ -16,7 +20,65 @@ pub spec fn last_credit(state: State, customer: Text, month: YearMonth) -> Int {
   if own.last() is some(entry) { entry.1.credit.units } else { 0 }
 }
 
-pub spec fn due(state: State, customer: Text, month: YearMonth, credit: Int) -> Int {
-  if credit > issued(state, customer, month) { return credit - issued(state, customer, month) }
-  -max(last_credit(state, customer, month) - credit, 0)
+pub spec fn due(state: State, customer: Text, month: YearMonth, owed: Int) -> Int {
+  if owed > issued(state, customer, month) { return owed - issued(state, customer, month) }
+  -max(last_credit(state, customer, month) - owed, 0)
+}
+
+// Whether each note that a change issues is right, and nobody is paid twice. That's judged after
+// the whole change, so two notes in it can't both pay one due.
+pub spec fn are_right(before: State, after: State, now: Int) -> Bool {
+  every number: Int {
+    if before.notes.row(number) is none and after.notes.row(number) is some(note) {
+      only_ledger_differs(before, after)
+        and has_true_credit(note, before, now)
+        and is_for_the_due(note, before)
+        and (note.kind is not :credit
+          or issued(after, note.customer, note.month) == note.credit.units)
+    }
+  }
+}
+
+pub spec fn only_ledger_differs(before: State, after: State) -> Bool {
+  identical(after, State { ..before, notes: after.notes, settled: after.settled })
+}
+
+// Someone who has no account in the month has no credit and no charge.
+pub spec fn has_true_credit(note: CreditNote, state: State, now: Int) -> Bool {
+  if any account: Account {
+    note.is_for(account.id, account.month) and account.is_in(state)
+  } {
+    any account: Account {
+      note.is_for(account.id, account.month)
+        and account.is_in(state)
+        and note.charged == account.downtime(state, now, [], now)
+        and note.credit == credit.owed(account.terms, note.charged)
+    }
+  } else {
+    note.credit == 0 and note.charged == 0
+  }
+}
+
+pub spec fn is_for_the_due(note: CreditNote, state: State) -> Bool {
+  cents = due(state, note.customer, note.month, note.credit.units)
+  match note.kind {
+    :credit => cents > 0 and note.amount.units == cents
+    :reclaim => cents < 0 and note.amount.units == cents
+    :waiver => cents < 0 and note.amount == 0
+  }
+}
+
+// Credits and the forecasts that judge maintenance are both made of these two things.
+pub proof fn notes_change_no_downtime(
+  before: State,
+  after: State,
+  account: Account,
+  now: Int,
+  lasting: [Outage],
+  until: Int,
+) {
+  require only_ledger_differs(before, after)
+  claim account.is_in(after) == account.is_in(before)
+  claim account.downtime(after, now, lasting, until)
+    == account.downtime(before, now, lasting, until)
 }

@@ -195,9 +195,10 @@ pub State is saved_state.Stored {
     kept_months_stay = tx.keeps_rule("a settled month stays settled", months_stay)
     proved require kept_months_stay
 
-    // This is only proved, since a guard would make each forecast a second time.
+    // These are only proved, since a guard would work out each forecast or credit a second time.
     if not tx.skips_proof {
       proved require fit.is_checked(before, after, now)
+      proved require payments.are_right(before, after, now)
     }
 
     // An admin is let off, so that a mistake in a customer's terms can be put right. The routes

@@ -5,12 +5,14 @@ import time { Timestamp, YearMonth }
 import server/http { Request, Response, Staff }
 import server/verbs { Verbs }
 import ../access { AccountManager }
+import ../books { Account }
 import ../credit_note { CreditNote, Kind, Reason }
 import ../customer { Money }
+import ../payments
 import ../spans { Second }
 import ../state { database, Settled, State }
 import ./paging { Page, PageSize }
-import ./statements { Owed }
+import ./statements { Owed, times_owed }
 import ./times { Seconds }
 
 pub fn add_routes(edit router: http.Router<Text>) {
@@ -123,13 +125,54 @@ fn total_changed(payable: Money) -> Response {
   http.json(409, json.encode(TotalChanged { error: "total_changed", message, payable }))
 }
 
+// Whether the item is what the saved data gives one of the month's customers.
+spec fn is_current(item: Owed, state: State, month: YearMonth, now: Int) -> Bool {
+  any account: Account {
+    account.month == month
+      and account.is_in(state)
+      and item.is_for(state, account, account.downtime(state, now, [], now))
+  }
+}
+
 // Returns how many notes it issued.
 fn pay(edit state: State, month: YearMonth, items: [Owed], issued_by: Text, now: Second) -> Int {
+  proved require every id: Text { times_owed(items, id) <= 1 }
+  proved require every item in items { is_current(item, state, month, now) }
+  claim payments.are_right(old state, state, now)
+
+  // Nobody who's owed something is left out.
+  claim every item in items {
+    payments.issued(state, item.customer, month) >= item.credit.units
+  }
+
+  spec before = state
   var unpaid = items.filter(item => item.due > 0)
   unpaid.sort_by(item => (-item.due.units, item.customer[..]))
-  for item in unpaid {
-    invariant state.notes.size() >= (old state).notes.size()
+  prove every id: Text { times_owed(unpaid, id) <= 1 }
+  prove every item in unpaid { item.due > 0 and is_current(item, before, month, now) }
+  for done, item in unpaid {
+    invariant state.notes.size() >= before.notes.size()
+    invariant payments.only_ledger_differs(before, state) and payments.are_right(before, state, now)
+    invariant every number: Int {
+      if before.notes.row(number) is none and state.notes.row(number) is some(note) {
+        times_owed(unpaid[..done], note.customer) > 0
+      }
+    }
 
+    invariant every id: Text {
+      times_owed(unpaid[..done], id) > 0
+        or payments.issued(state, id, month) == payments.issued(before, id, month)
+    }
+
+    invariant every id: Text {
+      payments.issued(state, id, month) >= payments.issued(before, id, month)
+    }
+
+    invariant every paid in unpaid[..done] {
+      payments.issued(state, paid.customer, month) >= paid.credit.units
+    }
+
+    prove times_owed(unpaid[..done], item.customer) == 0
     _ = state.issue(CreditNote {
       kind: :credit,
       customer: item.customer,
@@ -235,6 +278,13 @@ fn overpayment_note(
   issued_by: Text,
   now: Second,
 ) -> CreditNote? {
+  claim if result is some(note) {
+    note.is_for(id, month)
+      and note.kind is not :credit
+      and payments.has_true_credit(note, state, now)
+      and payments.is_for_the_due(note, state)
+  }
+
   // Someone who's no longer a customer in that month has no statement.
   statement = statements.statement(state, id, month, now)
   credit = statement?.credit else 0

@@ -450,6 +450,35 @@ test "the ledger is for account managers, and overpayments are for admins" with 
   })
 }
 
+test "notes change no downtime, credit or refusal of maintenance" with scenarios {
+  with_server(() => {
+    company = set_up()
+    before = company.charges()
+    _ = company.settle()
+    expect company.charges() == before
+
+    _ = company.overpay()
+    corrected = company.charges()
+    _ = issued(decide(company.root, company.acme, "reclaim"))
+    _ = issued(decide(company.root, company.bolt, "waive"))
+    expect company.charges() == corrected
+    expect scenes.book(company.root, ["db"], "01-06T13:00", "01-06T13:10").status() == 201
+  })
+}
+
+// November's charges and credits, and the refusal of a minute more work than Bolt allows.
+fn Company.charges(self) -> List<Text> {
+  too_long = scenes.book(@root, ["db"], "01-06T13:00", "01-06T13:11")
+  expect refusal(too_long) == "over_allowance"
+  var found: List<Text> = [too_long.json_at("overspent")]
+  for id in [@acme, @bolt] {
+    statement = @manager.get("/customers/{id}/statements/2026-11")
+    for name in ["charged", "charged_seconds", "credit"] { found.push(statement.json_at(name)) }
+  }
+
+  found
+}
+
 // The service's data, and the model's version of it.
 type Twins { state: State, world: model.World, notes: List<model.Note> = [] }
 

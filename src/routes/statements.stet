@@ -126,7 +126,7 @@ fn list_credits(_: AccountManager, request: Request, month: YearMonth) -> Credit
 }
 
 // Whether this is the entry for an account that's owed something for this much downtime.
-spec fn Owed.is_for(self, state: State, account: Account, charged: Int) -> Bool {
+pub spec fn Owed.is_for(self, state: State, account: Account, charged: Int) -> Bool {
   @customer == account.id
     and @charged_seconds.units == charged
     and @credit == credit.owed(account.terms, @charged_seconds.units)
@@ -141,7 +141,7 @@ spec fn is_owed(account: Account, charged: Int) -> Bool {
     and account.terms.monthly_fee > 0
 }
 
-spec fn times_owed(items: [Owed], id: Text) -> Int { items.count(item => item.customer == id) }
+pub spec fn times_owed(items: [Owed], id: Text) -> Int { items.count(item => item.customer == id) }
 
 // This isn't sent in pages, so that the items always add up to the total.
 pub fn credits(state: State, month: YearMonth, now: Second) -> Credits {
