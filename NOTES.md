@@ -2,7 +2,7 @@
 
 ## Open questions for the owner
 
-None.
+- **Should a month that was paid by hand, before there were notes, be marked as paid?** There's no way to. It has no adjustments until it's settled, and settling it issues notes for its whole credit as it is then. Managers have to match those against what they had already paid.
 
 ## Rules that must always hold
 
@@ -30,6 +30,7 @@ None.
 - An open failure holds up the settling of the month that it started in and of every later one, even if no plan needs its component. With `despite_open`, it's paid for up to the month's end.
 - An `expected_total` of null counts as not sent. It's compared with `payable` alone, so changes that cancel out between customers aren't noticed.
 - A reason's length is counted in Unicode code points, and it's kept as it was sent.
+- A due goes by the credit as a statement has it. If the clock is set back into or before a settled month, the rest of that month isn't counted until it has passed again, so its customers may show as overpaid.
 - Filtering the notes or the adjustments by an unknown customer gives an empty list.
 - Months and days are in UTC. Time is counted in whole seconds, and a fraction in a timestamp is dropped. Downtime isn't rounded until the credit is worked out.
 - A client's clock may be a minute off. A report up to a minute ahead, or a window that starts up to a minute ago, is taken as now. So is an end that's sent later, if it's up to a minute ago and before the start. Further than that is refused.
@@ -55,3 +56,4 @@ None.
 - Names are 1 to 64 of a-z, 0-9, `-`, `_` and `.`, and don't begin with a dot. A request may have 64 KiB, a plan 200 groups, a group or an announcement 200 components, and a window 31 days.
 - A change to the schedule may be refused though it would have fitted, if one plan has over 256 combinations of failing partners. That's more than 8 of them, or fewer if they have open reports at several percentages. Only partners in groups that could go down altogether count, which are those where each member is in the job, is a failing partner or has maintenance that month. A job whose own groups would stay up or be excused is accepted however many there are.
 - The company's size is limited by the check on a change to the schedule. Other writes wait for it, and after 10 s of CPU it's refused with a 422. With 10,000 plans that share a component that failed 2,000 times that month, it takes 2 s. The limit was reached with 300 combinations of plan and notice, that same component, and a partner with open reports at 100 percentages. Memory runs out if a month has 300 jobs of 200 components, at about 50 different notices for a booking and by 170 for the credits.
+- The adjustments are worked out when they're read, so a page can take as long as the credits of every settled month together. For 10,000 customers and 25 months of 2,000 failures, that's 2 s on one plan, and 9 to 11 s if nearly every customer has a plan or a notice of their own. After 30 s it's a 504, and either filter makes it short. Other writes wait for a settlement, which is refused with a 422 after 10 s of CPU.

@@ -1,6 +1,6 @@
 # Downtime Budget Keeper
 
-An HTTP service that charges outages against each customer's promised availability. Engineers say which components each plan needs, monitors report failures, and account managers get the credits owed. Maintenance that would overspend an allowance is refused. NOTES.md has the rules, and the choices that were made where SPEC.md is silent.
+An HTTP service that charges outages against each customer's promised availability. Engineers say which components each plan needs, monitors report failures, and account managers get the credits owed and pay them in credit notes. Maintenance that would overspend an allowance is refused. NOTES.md has the rules, and the choices that were made where SPEC.md is silent.
 
 ## Running it
 
@@ -29,6 +29,34 @@ api GET /credits/2025-06
 api POST /maintenance '{"components":["db"],"ends_at":"'$(date -u -d '+3 hours' +%FT%TZ)'"}'
 ```
 
+## A month's end
+
+This goes on from the example above.
+
+```sh
+# Review June, and settle for just that total. Note 1 pays Acme 15.00.
+api GET /credits/2025-06
+api POST /credits/2025-06/settle '{"expected_total":15}'
+
+# A late report brings the credit to 45.00, so 30.00 is due. Settling again pays it, by note 2.
+LATE=$(api POST /failures '{"component":"db","started_at":"2025-06-20T10:00:00Z","ended_at":"2025-06-20T10:20:00Z"}' |
+  sed 's/.*"id":"\([^"]*\)".*/\1/')
+api GET /adjustments
+api POST /credits/2025-06/settle '{"expected_total":30}'
+
+# It was a false alarm, so the due is -30.00. An admin takes that back, by note 3.
+api POST /failures/$LATE/retract
+api GET /adjustments
+ACME=$(api GET /adjustments | sed 's/.*"customer":"\([^"]*\)".*/\1/')
+api POST /customers/$ACME/overpayments/2025-06 '{"action":"reclaim","reason":"June 20 was a false alarm"}'
+
+# The three notes add up to 15.00, and no adjustment is left.
+api GET "/credit-notes?customer=$ACME&month=2025-06"
+api GET /adjustments
+```
+
+For a customer and month, `issued` is the sum of their notes. If their credit exceeds that, `due` is the difference. If it has fallen below the `credit` on their last note, `due` is minus that fall, and otherwise it's 0. So money that's waived isn't asked for again, and counts toward a credit that rises later. Someone who's no longer a customer in that month has no credit.
+
 ## Routes
 
 Bodies are JSON, and `?` marks an optional field. Send `{}` if you leave them all out. Times are RFC 3339. An admin may use every route.
@@ -52,16 +80,28 @@ Bodies are JSON, and `?` marks an optional field. Send `{}` if you leave them al
 | `POST /customers`, `GET /customers`, `/customers/:id` | account manager | `name`, `first_day?` (today), `terms` as above |
 | `POST /customers/:id/amendments` | account manager | `from`, a month such as `2027-04`, and `terms`. A month has the terms with the latest `from` that isn't after it, and of those, the ones sent last. All stay listed in the order sent |
 | `PUT /customers/:id/last-day` | account manager | `last_day`, or null to stay |
-| `GET /customers/:id/statements/:month` | account manager | The seconds affected, excused, charged and remaining, the credit, and when the customer was affected and charged |
-| `GET /credits/:month` | account manager | Everyone who's owed a credit, largest first, and the `total` |
+| `GET /customers/:id/statements/:month` | account manager | The seconds affected, excused, charged and remaining, the credit, `issued`, `due`, and when the customer was affected and charged |
+| `GET /credits/:month` | account manager | Everyone who's owed a credit, largest first, each with `issued` and `due`. Also the `total` credit, `payable` (the sum of the positive dues), and whether the month has ever been `settled` |
+| `POST /credits/:month/settle` | account manager | `expected_total?`, `despite_open?` (false). Issues a `credit` note for each positive due, largest first and then by customer id, or else none. Returns `month`, and the new notes' `count` and `total` |
+| `GET /credit-notes` | account manager | By `number`, each with `kind` (`credit`, `reclaim` or `waiver`), `customer`, `month`, `amount`, `reason` (null for `credit`), `issued_by`, `issued_at`, and that moment's `credit` and `charged_seconds`. Filter with `?customer=` and `?month=` |
+| `GET /adjustments` | account manager | Every due that isn't 0 in a settled month, by month and then customer id: `customer`, `name`, `month`, `credit`, `issued`, `due`. It has the same filters |
+| `POST /customers/:id/overpayments/:month` | admin | `action`, and a `reason` of 1 to 1,000 characters. `reclaim` issues a note for the negative due, and `waive` one for 0.00. Returns the note, or a 409 `not_overpaid` |
 
 A list is `{"items": […], "next": …}`. Pass `next` back as `?from=`, and `?limit=` for up to 200 at a time. Monitors and credits come whole. An error is `{"error": code, "message": …}`. A 409 `over_allowance` also has the `count` of allowances that would be overspent, and the worst 100 in `overspent`. Send an `Idempotency-Key` header with a write that you may retry. Monitors should, since a duplicate report stays open until it too is ended.
 
-A failure shows `ended_by`, in the form of `reported_by`, or null until it's ended. A job shows `recorded_ends`: every end accepted for it, oldest first, each with `ended_at`, `ended_by` and `recorded_at`. The last one holds. An end that an earlier version saved has null for who recorded it and when. Back up such data before you upgrade, since that version can't open it afterward.
+Settling gets a 409, and saves nothing, for the first of these that applies:
+
+1. `month_not_over`: the month hasn't ended in UTC.
+2. `open_failures`, with their `count`: failures that started before it ended are neither ended nor retracted. `"despite_open": true` overrides this.
+3. `total_changed`, with `payable`: that isn't the `expected_total`.
+
+A failure shows `ended_by`, in the form of `reported_by`, or null until it's ended. A job shows `recorded_ends`: every end accepted for it, oldest first, each with `ended_at`, `ended_by` and `recorded_at`. The last one holds. An end that an earlier version saved has null for who recorded it and when.
+
+Data from before there were credit notes opens with no month settled, so the first settlement of a month pays its whole credit, even if that was already paid by hand. Back up before you upgrade, since an earlier version can't open the data afterward.
 
 ## What's proved, and what's only tested
 
-src/facts.stet states the charging rules over all the saved rows, and src/fit.stet says what it is to fit an allowance. The proofs hold the code to those, for any saved data. They take the store's word for what its tables and indexes return, and use the standard library's calendar.
+src/facts.stet states the charging rules over all the saved rows, src/fit.stet says what it is to fit an allowance, and src/payments.stet says what's due and what makes a note right. The proofs hold the code to those, for any saved data. They take the store's word for what its tables and indexes return, and use the standard library's calendar.
 
 Proved of the charge:
 
@@ -73,10 +113,14 @@ Proved of the charge:
 - A statement's charged and remaining seconds are what those rules give for the time that has passed, with each second counted once (src/routes/statements.stet).
 - A credit is the rate for each minute begun past the allowance, and is never negative or more than the fee (src/credit.stet).
 - The credits list has everyone who's owed something, once each, with the same credit as their statement. It has nobody else, and its total is their sum (src/routes/statements.stet).
+- In statements and in that list, `issued` and `due` are what all of the customer's notes for the month give, and `payable` is the sum of the list's positive dues (src/routes/statements.stet).
 
 Proved of every route, including any that's added later (src/state.stet):
 
 - Maintenance is never booked or canceled if that adds to a customer's downtime in any month and leaves them over their allowance. That holds whether each open failure of the job's partners ends now or never does. For a cancellation, that includes the partners of all the work that's left in its window, which may be its own components. Every other open failure is taken to end now. Recording a job's real end is exempt. The proof is about each change as it's made, so it doesn't say that booked work still fits later, or that work which an earlier version booked ever did.
+- Nobody is paid twice. Each `credit` note is for a positive due, and brings the customer's `issued` for its month to exactly their credit at that moment. A `reclaim` is for exactly a negative due, and a `waiver` is for 0.00 and needs one too. Every note has the credit and charged seconds that the rules give.
+- No note is changed or removed, their numbers have no gaps or repeats, and each names its caller and the time of its change. A settled month stays settled. These are also checked on every write.
+- A change that issues a note alters no component, plan, failure, customer or maintenance, and so nobody's downtime, credit or forecast.
 - No recorded end is lost or altered. Each new one names the caller who sent it, and a job's also has the time of that change. This is also checked on every write.
 - No monitor saves a new report that started more than 7 days ago. This is also checked on every write.
 - No announcement is backdated, moved or erased, no report is erased or rewritten, no component is removed, and a plan keeps its past. These are also checked on every write. Past charges can still change, by a late report, a retraction, or an end time that's as early as the start.
@@ -89,8 +133,11 @@ Only tested:
 
 - A statement's affected and excused seconds and its lists of periods, and the order of the credits.
 - Which customers and forecasts a refusal lists.
+- When a settlement or a decision on an overpayment is refused, that a settlement pays everyone who's due, and the order of its notes.
+- Which adjustments are listed, with what amounts, and the order, filters and pages of those and of the notes.
+- That the same maintenance is accepted after a note as before it.
 - That a route reads its request and the clock rightly, passes them to the proved code, and sends what that returns.
 - Who may use each route, simultaneous bookings, surviving crashes, and reading an earlier version's data.
 - That the work of a booking or a cancellation grows only in proportion to the number of plans.
 
-Statements, credits and refusals are compared with a plain model in src/model.tests. It works in seconds, around the turn of a month, with amendments, last days, shared components and several open failures. test/run.stet runs the built server with 10,000 customers, 20,000 failures a month and 500 that are still open.
+Statements, credits, refusals, notes and adjustments are compared with a plain model in src/model.tests. It works in seconds, around the turn of a month, with amendments, last days, shared components and several open failures. test/run.stet runs the built server with 10,000 customers, 20,000 failures a month and 500 that are still open. It also pays them all in each of 25 months of 2,000 failures, and gives the last settlement and each list 10 seconds.
