@@ -55,5 +55,5 @@
 - Components, plans and customers are never removed. Admins are added by the server's settings, and can't be removed.
 - Names are 1 to 64 of a-z, 0-9, `-`, `_` and `.`, and don't begin with a dot. A request may have 64 KiB, a plan 200 groups, a group or an announcement 200 components, and a window 31 days.
 - A change to the schedule may be refused though it would have fitted, if one plan has over 256 combinations of failing partners. That's more than 8 of them, or fewer if they have open reports at several percentages. Only partners in groups that could go down altogether count, which are those where each member is in the job, is a failing partner or has maintenance that month. A job whose own groups would stay up or be excused is accepted however many there are.
-- The company's size is limited by the check on a change to the schedule. Other writes wait for it, and after 10 s of CPU it's refused with a 422. With 10,000 plans that share a component that failed 2,000 times that month, it takes 2 s. The limit was reached with 300 combinations of plan and notice, that same component, and a partner with open reports at 100 percentages. Memory runs out if a month has 300 jobs of 200 components, at about 50 different notices for a booking and by 170 for the credits.
+- The company's size is limited by the check on a change to the schedule. Other writes wait for it, and after 10 s of CPU it's refused with a 422. With 10,000 plans that share a component that failed 2,000 times that month, it takes 2 s. The limit was reached with 300 combinations of plan and notice, that same component, and a partner with open reports at 100 percentages. Memory runs out if a month has 300 jobs of 200 components, at about 50 different notices for a booking and by 170 for the credits, which settling and the adjustments work out too.
 - The adjustments are worked out when they're read, so a page can take as long as the credits of every settled month together. For 10,000 customers and 25 months of 2,000 failures, that's 2 s on one plan, and 9 to 11 s if nearly every customer has a plan or a notice of their own. After 30 s it's a 504, and either filter makes it short. Other writes wait for a settlement, which is refused with a 422 after 10 s of CPU.
