@@ -2,15 +2,16 @@
 
 ## Open questions for the owner
 
-- **Should a month that was paid by hand, before there were notes, be marked as paid?** There's no way to. It has no adjustments until it's settled, and settling it issues notes for its whole credit as it is then. Managers have to match those against what they had already paid.
+- **Should the time that an extension adds need its own notice, and have to fit the allowances?** It does both. The ticket names neither, and says that the job keeps its `announced_at`. But if that date excused the added time, a minute booked early could become 31 days of free downtime at the last moment, against rules 4, 5 and 7. So the added time is treated as a second job booked behind the first would be, and an extension can get a 409 `over_allowance`.
+- **Should a job show when it was extended?** That's saved, but only `original_ends_at` is shown. So a manager can see a charge inside a window whose `announced_at` was early enough, and can't see just where the notice fell short.
 
 ## Rules that must always hold
 
 1. Overlapping failures never charge the same minute twice to one customer.
 2. A failure costs nothing while a redundant partner keeps the service working.
 3. Whenever a customer's service is down, it's charged, unless maintenance excuses it.
-4. Maintenance is excused only inside its window, and only once the customer has had their notice. The rest of it counts as downtime.
-5. New maintenance is refused if it would overspend anyone's allowance.
+4. Maintenance is excused only inside its window, and only once the customer has had their notice. For time that an extension added, the notice runs from that extension. The rest of it counts as downtime.
+5. New maintenance, including time that an extension adds, is refused if it would overspend anyone's allowance.
 6. A customer is owed a credit only if their allowance is overspent, and never more than their fee.
 7. The past isn't quietly rewritten: no announcement is backdated, no report is erased, and a new plan or new terms don't reach back.
 8. An amendment never changes a month that an amendment with a later `from` covers.
@@ -19,6 +20,8 @@
 11. Nobody is paid twice. Each `credit` note brings the customer's `issued` for its month to exactly their credit at that moment, however requests repeat or overlap.
 12. No note is ever changed or removed, and their numbers have no gaps or repeats.
 13. Issuing a note never changes anyone's downtime or credit, or which maintenance is accepted.
+14. Extending never adds a job to the schedule, moves a job's start or shortens its window.
+15. A refused extension changes nothing.
 
 ## Other rules
 
@@ -27,6 +30,7 @@
 - A group is excused only while all its members are, so the company pays if a component fails while its partner is in excused maintenance. A failure in another group is charged during the window too.
 - A credit is the customer's rate for each minute over the allowance, or part of one, up to their monthly fee.
 - A month is never closed, even once it's settled. A failure that's reported or retracted late changes that month's statement and what's due, and never a note. A note records a payment, and moving the money is someone else's job.
+- A month that was paid by hand, before there were notes, can't be marked as paid. It has no adjustments until it's settled, and settling it issues notes for its whole credit as it is then. Managers have to match those against what they had already paid.
 - An open failure holds up the settling of the month that it started in and of every later one, even if no plan needs its component. With `despite_open`, it's paid for up to the month's end.
 - An `expected_total` of null counts as not sent. It's compared with `payable` alone, so changes that cancel out between customers aren't noticed.
 - A reason's length is counted in Unicode code points, and it's kept as it was sent.
@@ -41,6 +45,9 @@
 - Maintenance takes its components wholly out of service for its window, whether or not a monitor notices. An overrun counts once a monitor reports it or an engineer records the real end. After an early end, the rest of the window excuses nothing.
 - The real end of maintenance is accepted whatever it costs, and can be corrected at any later date. A job or a failure may be ended at its start, which clears its charge.
 - A job that has a recorded end can't be canceled, even if the clock is set back to before its window.
+- An extension leaves the time that was already booked as excused as it was. If the clock has been set back, the notice of the added time runs from the latest of the booking, this extension and those before it.
+- An extension is checked as a booking of just the added time, with the partners that the job has then. If it's refused, the work can still overrun, and that's charged.
+- An extension whose `ends_at` is missing or malformed gets its 400 even if the job is unknown or finished.
 - A change to the schedule is judged by each month's downtime so far plus all the maintenance that's booked. One that adds nothing to a customer's downtime is accepted even if they're already over.
 - While a redundant partner has an open failure, a change to the schedule has to fit both if that failure ends now and if it never does. With several, it has to fit whichever of them go on. A partner is a component outside the job that shares a group with one inside it, during the window, in a plan that any customer has that month.
 - A refusal lists, for each month, everyone who would be overspent if the open failures all ended now. If that's nobody, it lists those who would be in the first bad case that it finds for their plan. If a plan has too many combinations to try, it lists that plan's customers who might be, and looks at no more plans that month.
