@@ -11,6 +11,10 @@ pub data RecordedEnd { ended_at: Second, ended_by: Text?, recorded_at: Second? }
 // `last` end holds, and those that it `corrected` are kept, oldest first.
 pub type Outcome = as_announced | ended(last: RecordedEnd, corrected: List<RecordedEnd>) | canceled
 
+// Customers learned at `announced_at` that the window would go on past `previous_end`.
+pub data Extension { previous_end: Second, announced_at: Second }
+
+// The window includes all of the `extensions`, which are kept oldest first.
 pub data Maintenance {
   components: List<Text>,
   description: Text = "",
@@ -18,6 +22,7 @@ pub data Maintenance {
   announced_at: Second,
   announced_by: Text = "",
   outcome: Outcome = :as_announced,
+  extensions: List<Extension> = [],
 }
 
 pub fn Maintenance.recorded_ends(self) -> List<RecordedEnd> {
@@ -47,13 +52,28 @@ pub spec fn Maintenance.is_excused(self, second: Int, notice_hours: Int) -> Bool
   @is_under_way(second)
     and @window.covers(second)
     and second - @announced_at >= notice_hours * 3_600
+    and every extension in @extensions {
+      second < extension.previous_end or second - extension.announced_at >= notice_hours * 3_600
+    }
 }
 
-fn Maintenance.excused(self, notice_hours: NoticeHours) -> Span {
-  claim every second: Int { result.covers(second) == @is_excused(second, notice_hours) }
+fn Maintenance.excused(self, notice_hours: NoticeHours) -> List<Span> {
+  claim every second: Int {
+    result.any(span => span.covers(second)) == @is_excused(second, notice_hours)
+  }
 
-  notice_served = @announced_at + notice_hours * 3_600
-  @work().overlap(Span { start: min(notice_served, @window.end), end: @window.end })
+  late = @extensions.map(extension => Span {
+    start: extension.previous_end,
+    end: @notice_served(extension.announced_at, notice_hours),
+  })
+
+  noticed = Span { start: @notice_served(@announced_at, notice_hours), end: @window.end }
+  @work().overlap(noticed).without(late)
+}
+
+// When the customer has had their notice of an announcement, or else the end of the window.
+fn Maintenance.notice_served(self, announced_at: Second, notice_hours: NoticeHours) -> Second {
+  min(announced_at + notice_hours * 3_600, @window.end)
 }
 
 fn Maintenance.outages_during(self, span: Span) -> List<Outage> {
@@ -84,7 +104,7 @@ pub fn excuses(schedule: [Maintenance], notice_hours: NoticeHours) -> List<Outag
     }
   }
 
-  schedule.flat_map(job => job.outages_during(job.excused(notice_hours)))
+  schedule.flat_map(job => job.excused(notice_hours).flat_map(span => job.outages_during(span)))
 }
 
 // Work can be canceled until its window begins. After that its end can be recorded, and corrected.

@@ -5,7 +5,7 @@ import random
 import time { Date, YearMonth }
 import ./customer { Amendment, Customer, Money, Terms }
 import ./failure { Failure }
-import ./maintenance { Maintenance, RecordedEnd }
+import ./maintenance { Extension, Maintenance, RecordedEnd }
 import ./plan { Plan }
 import ./spans { Span }
 import ./state { State }
@@ -14,7 +14,19 @@ const day = 86_400
 
 pub data Month { name: YearMonth, start: Int, end: Int }
 pub data Report { component: Text, percent: Int, start: Int, end: Int?, is_false: Bool }
-pub data Job { components: List<Text>, announced: Int, start: Int, end: Int, really_ends: Int }
+
+// The job's end was moved from `from`, at the time `announced`.
+pub data Move { from: Int, announced: Int }
+
+pub data Job {
+  components: List<Text>,
+  announced: Int,
+  start: Int,
+  end: Int,
+  really_ends: Int,
+  moves: List<Move> = [],
+}
+
 data Layout { groups: List<List<Text>>, from: Int }
 
 // `fee` and `rate` are in cents.
@@ -60,6 +72,20 @@ fn Job.takes(self, component: Str, second: Int) -> Bool {
   @start <= second < @really_ends and @components.has(component)
 }
 
+// When customers had been told that the window has this second.
+fn Job.told(self, second: Int) -> Int {
+  var told = @announced
+  for move in @moves {
+    if move.from <= second { told = max(told, move.announced) }
+  }
+
+  told
+}
+
+pub fn Job.extended(self, end: Int, now: Int) -> Job {
+  Job { ..self, end, really_ends: end, moves: @moves + [Move { from: @end, announced: now }] }
+}
+
 fn World.loss(self, component: Str, second: Int) -> Int {
   if @jobs.any(job => job.takes(component, second)) { return 100 }
   var worst = 0
@@ -78,7 +104,7 @@ fn World.percent_at(self, client: Client, deal: Deal, second: Int, measure: Meas
   var worst = 0
   for group in @groups(deal.plan, second) {
     is_excused = group.all(member => @jobs.any(job => {
-      job.takes(member, second) and job.announced + deal.notice * 3_600 <= second < job.end
+      job.takes(member, second) and job.told(second) + deal.notice * 3_600 <= second < job.end
     }))
 
     if measure is :charged and is_excused { continue }
@@ -96,6 +122,7 @@ fn World.edges(self, client: Client, deal: Deal) -> List<Int> {
     + @reports.flat_map(report => [report.start, report.end else @now])
     + @jobs.flat_map(job => {
       [job.start, job.end, job.really_ends, job.announced + deal.notice * 3_600]
+        + job.moves.flat_map(move => [move.from, move.announced + deal.notice * 3_600])
     })
 }
 
@@ -228,10 +255,16 @@ pub fn World.some_new_job(self, edit rng: random.Rng) -> Job {
   some_job(edit rng, @months[1].start, @now)
 }
 
-// Half are canceled, or ended early or late.
+// Half are extended, perhaps after the clock was set back. Half are canceled, or ended early or
+// late.
 fn some_old_job(edit rng: random.Rng, turn: Int, now: Int) -> Job {
   announced = min(some_time(edit rng, turn) - pick(edit rng, [0, 3_600, day]), now)
   var job = some_job(edit rng, turn, announced)
+  for _ in 0..pick(edit rng, [0, 0, 0, 1, 2, 3]) {
+    sent = min(job.end - pick(edit rng, [1, 3_599, 3_600, day - 1, day, 2 * day]), now)
+    job = job.extended(some_end(edit rng, turn, job.end), sent)
+  }
+
   if rng.below(2) == 0 {
     ended = pick(edit rng, [job.end - 1, job.end + 1, some_time(edit rng, turn)])
     job.really_ends = max(job.start, min(ended, now))
@@ -348,6 +381,10 @@ pub fn Job.stored(self) -> Maintenance {
     components: @components,
     window: Span { start: @start, end: @end },
     announced_at: @announced,
+    extensions: @moves.map(move => Extension {
+      previous_end: move.from,
+      announced_at: move.announced,
+    }),
     outcome: if @really_ends == @end {
       :as_announced
     } else if @really_ends == @start {

@@ -29,6 +29,24 @@ pub fn Span.before(self, end: Second) -> Span {
   Span { start: @start, end: min(@end, end) }
 }
 
+// The pieces that are left once the gaps are cut out. Only a gap that isn't empty splits it.
+pub fn Span.without(self, gaps: [Span]) -> List<Span> {
+  claim every second: Int {
+    result.any(piece => piece.covers(second))
+      == (@covers(second) and not gaps.any(gap => gap.covers(second)))
+  }
+
+  var pieces = List<Span>(), rest = self
+  for gap in gaps.sorted_by(gap => gap.start) {
+    if gap.is_empty() { continue }
+    pieces.push(rest.before(gap.start))
+    rest.start = max(rest.start, gap.end)
+  }
+
+  pieces.push(rest)
+  pieces.filter(piece => not piece.is_empty())
+}
+
 // Drops any fraction of a second.
 pub fn second_of(moment: Moment) -> Second { moment.round_down(1s).seconds() }
 
