@@ -45,6 +45,32 @@ pub fn cancel(edit state: State, id: Text, job: Maintenance, now: Second) -> Lis
   found
 }
 
+// Extends the job that's saved as `id`, unless it returns some overspends. The added time is
+// checked as a booking is.
+pub fn extend(
+  edit state: State,
+  id: Text,
+  job: Maintenance,
+  end: Second,
+  now: Second,
+) -> List<Overspend> {
+  proved require state.maintenance.row(id) == job
+  proved require job.outcome is :as_announced and now < job.window.end < end
+  claim fit.is_checked(old state, state, now)
+  claim if not result.is_empty() { identical(state, old state) }
+  claim if result.is_empty() { state.maintenance.row(id) == job.extended(end, now) }
+  claim every other: Text {
+    other == id or state.maintenance.row(other) == (old state).maintenance.row(other)
+  }
+
+  var planned = copy state
+  planned.maintenance.put(id, job.extended(end, now))
+  added = Maintenance { ..job, window: Span { start: job.window.end, end } }
+  found = overspends(state, planned, added, [added], now)
+  if found.is_empty() { state = planned }
+  found
+}
+
 // The states differ only in that one of them has the job. `jobs` are those whose failing partners
 // have to be allowed for.
 fn overspends(

@@ -381,6 +381,37 @@ test "refusals agree with the model when other work is in the window" (seed: u64
   }
 }
 
+// The job is under way or still to come, and may have been extended before.
+test "refusals of an extension agree with the model" (seed: u64) {
+  var rng = random.new(seed)
+  plain = model.some_world(edit rng)
+  worlds = [
+    (plain, plain.some_new_job(edit rng)),
+    model.some_failing_world(edit rng),
+    model.some_covered_world(edit rng),
+  ]
+
+  for (world, new) in worlds {
+    var job = model.Job { ..new, announced: world.now - 86_400 * rng.below(3) }
+    if rng.below(2) == 0 { job.start = job.announced }
+    for _ in 0..2 {
+      longer = world.some_extension(edit rng, job)
+      expect_extension_as_modeled(world, job, longer)
+      job = longer
+    }
+  }
+}
+
+fn expect_extension_as_modeled(world: model.World, job: model.Job, longer: model.Job) {
+  from = model.World { ..world, jobs: world.jobs + [job] }
+  to = model.World { ..world, jobs: world.jobs + [longer] }
+  var state = from.stored()
+  refusal = extend(edit state, "{world.jobs.size}", job.stored(), longer.end, world.now)
+  expected = if refusal.is_empty() { to } else { from }
+  expect state.maintenance.all().to_list() == expected.stored().maintenance.all().to_list()
+  expect_refusal_as_modeled(refusal, from, to, [longer], job.end)
+}
+
 // A client's position in the world, and their forecast.
 type Overspent = (Int, Int)
 
@@ -398,17 +429,28 @@ fn expect_as_modeled(world: model.World, job: model.Job) {
 
     is_booked = state.maintenance.get(id) == job.stored()
     expect is_booked == (is_new == refusal.is_empty())
-    expect refusal.all(over => world.months.any(month => month.name == over.account.month))
     jobs: List<model.Job> = if is_new { [job] } else { [job] + world.jobs_during(job) }
-    for month in world.months {
-      by_outlook =
-        world.outlooks(jobs, job.start, month).map(lasting => modeled(from, to, month, lasting))
-      actual = refusal
-        .filter(over => over.account.month == month.name)
-        .map(over => (over.account.id.to_int() else panic("an id is a position"), over.forecast))
-        .sorted()
-      expect_reported(world, month, by_outlook, actual)
-    }
+    expect_refusal_as_modeled(refusal, from, to, jobs, job.start)
+  }
+}
+
+// The change has to allow for the partners that the jobs have at this second.
+fn expect_refusal_as_modeled(
+  refusal: [Overspend],
+  from: model.World,
+  to: model.World,
+  jobs: [model.Job],
+  second: Int,
+) {
+  expect refusal.all(over => from.months.any(month => month.name == over.account.month))
+  for month in from.months {
+    by_outlook =
+      from.outlooks(jobs, second, month).map(lasting => modeled(from, to, month, lasting))
+    actual = refusal
+      .filter(over => over.account.month == month.name)
+      .map(over => (over.account.id.to_int() else panic("an id is a position"), over.forecast))
+      .sorted()
+    expect_reported(from, month, by_outlook, actual)
   }
 }
 

@@ -9,13 +9,18 @@ import ./plan { is_needed }
 import ./spans { end_of_time, Span }
 import ./state { State }
 
-// Whether each job that a change announces or cancels keeps the allowances. A booking has to allow
-// for its own partners, and a cancellation also for those of the work that's left in its window.
-// Recording a job's real end is let through, whatever it costs.
+// Whether each job that a change announces, extends or cancels keeps the allowances. A booking has
+// to allow for its own partners, an extension for those that it has in the added time, and a
+// cancellation also for those of the work that's left in its window. Recording a job's real end is
+// let through, whatever it costs.
 pub spec fn is_checked(before: State, after: State, now: Int) -> Bool {
   every id: Text {
     match (before.maintenance.row(id), after.maintenance.row(id)) {
       (none, some(job)) => keeps_allowances(before, after, [job], job.work(), now)
+      (some(job), some(later)) if later.window != job.window => {
+        added = Span { start: job.window.end, end: later.window.end }
+        keeps_allowances(before, after, [Maintenance { ..job, window: added }], added, now)
+      }
       (some(job), some(later)) if later != job and later.outcome is not :ended(_, _) =>
         keeps_allowances(before, after, [job] + jobs_during(after, job.work()), job.work(), now)
       else => true

@@ -117,6 +117,18 @@ pub fn Maintenance.may_become(self, outcome: Outcome, now: Second) -> Bool {
   }
 }
 
+pub fn Maintenance.is_finished(self, now: Second) -> Bool {
+  @outcome is not :as_announced or now >= @window.end
+}
+
+pub fn Maintenance.extended(self, end: Second, now: Second) -> Maintenance {
+  Maintenance {
+    ..self,
+    window: Span { start: @window.start, end },
+    extensions: @extensions + [Extension { previous_end: @window.end, announced_at: now }],
+  }
+}
+
 // The first version saved only the time of a job's last end.
 type OutcomeV1 = as_announced | ended(Second) | canceled
 

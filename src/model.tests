@@ -255,6 +255,10 @@ pub fn World.some_new_job(self, edit rng: random.Rng) -> Job {
   some_job(edit rng, @months[1].start, @now)
 }
 
+pub fn World.some_extension(self, edit rng: random.Rng, job: Job) -> Job {
+  job.extended(some_end(edit rng, @months[1].start, job.end), @now)
+}
+
 // Half are extended, perhaps after the clock was set back. Half are canceled, or ended early or
 // late.
 fn some_old_job(edit rng: random.Rng, turn: Int, now: Int) -> Job {

@@ -7,10 +7,10 @@ import ./credit_note { Balance, CreditNote }
 import ./customer { Customer }
 import ./failure { Failure, max_monitor_age_seconds }
 import ./fit
-import ./maintenance { Maintenance }
+import ./maintenance { Extension, Maintenance }
 import ./payments
 import ./plan { Plan }
-import ./spans { end_of_time, Span, start_of_time }
+import ./spans { end_of_time, Second, Span, start_of_time }
 
 pub type Description = Text where it.size <= 1_000
 
@@ -97,6 +97,20 @@ pub fn State.issue(edit self, note: CreditNote) -> Int {
   number
 }
 
+// Whether work that isn't over has only been given a later end, which is on record as announced
+// now.
+fn is_extension(earlier: Maintenance, later: Maintenance, now: Second) -> Bool {
+  extension = Extension { previous_end: earlier.window.end, announced_at: now }
+  earlier.outcome is :as_announced
+    and now < earlier.window.end < later.window.end
+    and later.window.start == earlier.window.start
+    and later == Maintenance {
+      ..earlier,
+      window: later.window,
+      extensions: earlier.extensions + [extension],
+    }
+}
+
 pub State is saved_state.Stored {
   keeps_members = true
 
@@ -138,7 +152,12 @@ pub State is saved_state.Stored {
 
     announcements_stand = maintenance.all_changes(before.maintenance, (_, was, row) => {
       later = row else return false
-      earlier = was else return later.announced_at == now and later.window.start >= now
+      earlier = was
+        else return later.announced_at == now
+          and later.window.start >= now
+          and later.extensions.is_empty()
+
+      if later.window != earlier.window { return is_extension(earlier, later, now) }
       later == Maintenance { ..earlier, outcome: later.outcome }
         and (later == earlier or earlier.may_become(later.outcome, now))
     })

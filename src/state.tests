@@ -25,6 +25,15 @@ const upgrade = Maintenance {
   announced_at: 0,
 }
 
+// It's under way, and has been extended once.
+const running = Maintenance {
+  ..upgrade,
+  window: Span { start: 900, end: now + 1 },
+  extensions: [Extension { previous_end: 950, announced_at: 940 }],
+}
+
+const dropped = Maintenance { ..running, outcome: :canceled }
+
 const first_end = RecordedEnd { ended_at: 960, ended_by: "al", recorded_at: 960 }
 
 fn signed(ended_at: spans.Second) -> RecordedEnd {
@@ -52,6 +61,8 @@ fn sample() -> State {
   state.customers.put("c", acme)
   state.maintenance.put("m", upgrade)
   state.maintenance.put("ended", Maintenance { ..upgrade, outcome: :ended(first_end, []) })
+  state.maintenance.put("running", running)
+  state.maintenance.put("dropped", dropped)
   state.notes.put(1, payment)
   state.settled.put(payment.month, Settled {})
   state
@@ -123,6 +134,38 @@ test "an announcement is never moved or erased" {
   )
 
   expect not is_allowed(state => state.maintenance.put("m", changed))
+}
+
+test "an extension only gives a later end to work that isn't over" {
+  end = each(now, now + 1, now + 2)
+  (id, job) = each(("running", running), ("dropped", dropped), ("m", upgrade))
+  expect is_allowed(state => state.maintenance.put(id, job.extended(end, now)))
+    == (id == "running" and end == now + 2)
+
+  longer = running.extended(2_000, now)
+  changed = each(
+    Maintenance { ..longer, window: Span { start: 899, end: 2_000 } },
+    Maintenance { ..longer, window: Span { start: 901, end: 2_000 } },
+    Maintenance { ..longer, components: ["db", "web"] },
+    Maintenance { ..longer, announced_at: now },
+    Maintenance { ..longer, outcome: :ended(signed(now), []) },
+  )
+
+  expect not is_allowed(state => state.maintenance.put("running", changed))
+}
+
+test "an extension is never backdated or erased" {
+  longer = running.extended(2_000, now)
+  changed = each(
+    running.extended(2_000, now - 1),
+    Maintenance { ..running, window: longer.window },
+    Maintenance { ..longer, extensions: [longer.extensions[1]] },
+    Maintenance { ..running, extensions: [] },
+  )
+
+  expect not is_allowed(state => state.maintenance.put("running", changed))
+  new = Maintenance { ..longer, announced_at: now, window: Span { start: now, end: 2_000 } }
+  expect not is_allowed(state => state.maintenance.put("new", new))
 }
 
 test "a failure's end says who sent it" {
