@@ -75,6 +75,7 @@ Bodies are JSON, and `?` marks an optional field. Send `{}` if you leave them al
 | `POST /failures/:id/end` | monitor, engineer | `ended_at?` (now), for a failure of any age |
 | `POST /failures/:id/retract` | engineer | Marks a false alarm |
 | `POST /maintenance` | engineer | `components`, `starts_at?` (now), `ends_at`, `description?` |
+| `POST /maintenance/:id/extend` | engineer | `ends_at`, later than the present end and at most 31 days after the start. Returns the job. Gets a 409 `finished` if it's canceled, has a recorded end or has reached the end of its window, and `over_allowance` if the added time wouldn't fit |
 | `POST /maintenance/:id/cancel` | engineer | Only before its window. Gets `over_allowance` if the work that's left in it wouldn't fit |
 | `POST /maintenance/:id/end` | engineer | `ended_at?` (now), for work that ended early or late |
 | `POST /customers`, `GET /customers`, `/customers/:id` | account manager | `name`, `first_day?` (today), `terms` as above |
@@ -96,6 +97,8 @@ Settling gets a 409, and saves nothing, for the first of these that applies:
 3. `total_changed`, with `payable`: that isn't the `expected_total`.
 
 A failure shows `ended_by`, in the form of `reported_by`, or null until it's ended. A job shows `recorded_ends`: every end accepted for it, oldest first, each with `ended_at`, `ended_by` and `recorded_at`. The last one holds. An end that an earlier version saved has null for who recorded it and when.
+
+A job's `ends_at` includes its extensions, and `original_ends_at` is the end that was first booked. It keeps its `announced_at`, but a customer's notice of added time runs from when that extension was sent. So with 48 hours promised, ten minutes that are added during the work count as downtime if they take the service down.
 
 Data from before there were credit notes opens with no month settled, so the first settlement of a month pays its whole credit, even if that was already paid by hand. Back up before you upgrade, since an earlier version can't open the data afterward.
 

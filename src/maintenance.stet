@@ -29,6 +29,10 @@ pub fn Maintenance.recorded_ends(self) -> List<RecordedEnd> {
   if @outcome is :ended(last, corrected) { corrected + [last] } else { [] }
 }
 
+pub fn Maintenance.original_end(self) -> Second {
+  @extensions.first()?.previous_end else @window.end
+}
+
 // When the components are out of service.
 pub fn Maintenance.work(self) -> Span {
   end = match @outcome {

@@ -93,6 +93,11 @@ pub fn report_failure(client: TestClient, component: Str, from: Str, to: Str, pe
   expect send_report(client, component, "2027-{from}:00Z", "2027-{to}:00Z", percent).status() == 201
 }
 
+// `to` is in 2027, as in "01-10T13:00:00".
+pub fn extend_to(engineer: TestClient, id: Str, to: Str) -> Reply {
+  engineer.post("/maintenance/{id}/extend", json.object().put("ends_at", "2027-{to}Z").finish())
+}
+
 // Announces maintenance, with times as in `report_failure`.
 pub fn book(engineer: TestClient, components: List<Text>, from: Str, to: Str) -> Reply {
   body = json.object()

@@ -1,4 +1,4 @@
-// The routes by which engineers announce maintenance, and say how it turned out.
+// The routes by which engineers announce and extend maintenance, and say how it turned out.
 import error
 import json { Json }
 import time { Timestamp, YearMonth }
@@ -26,6 +26,7 @@ pub fn add_routes(edit router: http.Router<Text>) {
   // takes about 0.2 s for the company in test/run.stet, and the limit leaves room for a larger one.
   router.with(http.Options { cpu: 10s }, group => {
     group.write("POST /maintenance", announce)
+    group.write("POST /maintenance/:id/extend", extend)
     group.write("POST /maintenance/:id/cancel", cancel)
   })
 }
@@ -39,6 +40,7 @@ data MaintenanceView {
   description: Text,
   starts_at: Timestamp,
   ends_at: Timestamp,
+  original_ends_at: Timestamp,
   announced_at: Timestamp,
   announced_by: Text,
   ended_at: Timestamp?,
@@ -55,6 +57,7 @@ fn view(id: Str, job: Maintenance) -> MaintenanceView {
     description: job.description,
     starts_at: times.shown(job.window.start),
     ends_at: times.shown(job.window.end),
+    original_ends_at: times.shown(job.original_end()),
     announced_at: times.shown(job.announced_at),
     announced_by: job.announced_by,
     ended_at: if job.outcome is :ended(last, _) { times.shown(last.ended_at) } else { none },
@@ -84,11 +87,15 @@ data Announcement is Json {
 fn Announcement.window(self, now: Second) -> Span {
   window = Span { start: times.upcoming(@starts_at, now, "starts_at"), end: times.second(@ends_at) }
   error.check(not window.is_empty(), "a window has to end after it starts")
+  check_length(window)
+  window
+}
+
+fn check_length(window: Span) {
   error.check(
     window.end - window.start <= max_window_days * 86_400,
     "a window can last at most {max_window_days} days",
   )
-  window
 }
 
 fn announce(by: Engineer, request: Request, new: Announcement) -> Response {
@@ -105,6 +112,26 @@ fn announce(by: Engineer, request: Request, new: Announcement) -> Response {
     id = tx.new_id()
     overspends = budget.announce(edit state, id, job, now)
     if overspends.is_empty() { http.json_of(201, view(id, job)) } else { refusal(overspends) }
+  })
+}
+
+data NewEnd is Json { ends_at: Timestamp }
+
+fn extend(by: Engineer, request: Request, id: Str, new: NewEnd) -> Response {
+  database.write(request, by.caller, (state, tx) => {
+    now = spans.second_of(tx.now)
+    booked = error.found(state.maintenance.get(id))
+    if booked.is_finished(now) {
+      fail error.conflict("it was canceled, has ended or is past its window", code: "finished")
+    }
+
+    ends_at = times.second(new.ends_at)
+    error.check(ends_at > booked.window.end, "the new end has to be later than the present one")
+    check_length(Span { start: booked.window.start, end: ends_at })
+
+    overspends = budget.extend(edit state, id, booked, ends_at, now)
+    if not overspends.is_empty() { return refusal(overspends) }
+    http.json_of(200, view(id, booked.extended(ends_at, now)))
   })
 }
 

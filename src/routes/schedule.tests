@@ -2,8 +2,8 @@ import tasks
 import server/scenarios { TestClient, power_loss, start, wait }
 import ../customer { Terms }
 import ../scenes {
-  add_customer, book, hire, report_failure, set_clock, set_up_january, set_up_shop, usual_terms,
-  with_server,
+  add_customer, add_monitor, book, extend_to, hire, logged_in, report_failure, set_clock,
+  set_up_january, set_up_shop, usual_terms, with_server,
 }
 
 // The customer's excused and charged seconds in March.
@@ -141,5 +141,138 @@ test "a window can't be in the past, empty or too long" with scenarios {
     expect book(root, ["mail"], "03-02T10:00", "03-02T11:00").status() == 400
     expect book(root, ["db"], "03-02T10:00", "04-02T10:00").status() == 201
     expect root.get("/maintenance").int_at("items.size") == 1
+  })
+}
+
+// The customer's affected, excused and charged seconds.
+fn seconds_in(month: Str, customer: Str) -> List<Text> {
+  statement = logged_in("root").get("/customers/{customer}/statements/{month}")
+  ["affected", "excused", "charged"].map(kind => statement.json_at("{kind}_seconds"))
+}
+
+// One engineer books db for January 10 from 10:00 to 12:00, and another extends that twice, to
+// 14:00. Returns the job's id.
+fn book_and_extend(root: TestClient) -> Text {
+  booked = book(hire(root, "eve", :engineer), ["db"], "01-10T10:00", "01-10T12:00")
+  expect booked.text_at("ends_at") == "2027-01-10T12:00:00Z"
+  expect booked.text_at("original_ends_at") == "2027-01-10T12:00:00Z"
+
+  wait(1m)
+  (other, id) = (hire(root, "al", :engineer), booked.text_at("id"))
+  for end in ["01-10T13:00:00", "01-10T14:00:00"] {
+    extended = extend_to(other, id, end)
+    expect extended.status() == 200
+    expect extended.body
+      == booked.body.replace(`"ends_at":"2027-01-10T12:00:00Z"`, "\"ends_at\":\"2027-{end}Z\"")
+    expect root.get("/maintenance").json_at("items") == "[{extended.body}]"
+  }
+
+  id
+}
+
+test "an extended job is still one job, and is out of service until its new end" with scenarios {
+  with_server(() => {
+    (root, acme) = set_up_january()
+    _ = book_and_extend(root)
+    jobs = root.get("/maintenance").body
+    power_loss()
+    start([])
+    expect root.get("/maintenance").body == jobs
+
+    set_clock("2027-01-11T00:00:00Z")
+    expect seconds_in("2027-01", acme) == ["14400.00", "14400.00", "0.00"]
+  })
+}
+
+test "a real end applies to all of an extended job" with scenarios {
+  with_server(() => {
+    (root, acme) = set_up_january()
+    path = "/maintenance/{book_and_extend(root)}/end"
+    set_clock("2027-01-11T00:00:00Z")
+    engineer = logged_in("eve")
+    expect engineer.post(path, `{"ended_at":"2027-01-10T13:30:00Z"}`).status() == 200
+    expect seconds_in("2027-01", acme) == ["12600.00", "12600.00", "0.00"]
+    expect engineer.post(path, `{"ended_at":"2027-01-10T14:10:00Z"}`).status() == 200
+    expect seconds_in("2027-01", acme) == ["15000.00", "14400.00", "600.00"]
+  })
+}
+
+test "canceling applies to all of an extended job" with scenarios {
+  with_server(() => {
+    (root, acme) = set_up_january()
+    id = book_and_extend(root)
+    set_clock("2027-01-07T12:00:00Z")
+    engineer = logged_in("eve")
+    expect engineer.post("/maintenance/{id}/cancel", "").status() == 200
+    expect extend_to(engineer, id, "01-10T15:00:00").text_at("error") == "finished"
+    set_clock("2027-01-11T00:00:00Z")
+    expect seconds_in("2027-01", acme) == ["0.00", "0.00", "0.00"]
+  })
+}
+
+test "a job can be extended until it's finished" with scenarios {
+  with_server(() => {
+    (root, _) = set_up_january()
+    [running, over, ended] = List.filled_by(3, _ => {
+      book(root, ["web-1"], "01-10T10:00", "01-10T12:00").text_at("id")
+    }) else panic("three were booked")
+
+    set_clock("2027-01-10T11:00:00Z")
+    admin = logged_in("root")
+    expect admin.post("/maintenance/{ended}/end", `{}`).status() == 200
+    set_clock("2027-01-10T11:30:00Z")
+    expect extend_to(admin, ended, "01-10T13:00:00").text_at("error") == "finished"
+
+    set_clock("2027-01-10T11:59:59Z")
+    expect extend_to(admin, running, "01-10T13:00:00").status() == 200
+    set_clock("2027-01-10T12:00:00Z")
+    for end in ["01-10T13:00:00", "01-10T11:00:00", "03-10T11:00:00"] {
+      refusal = extend_to(admin, over, end)
+      expect refusal.status() == 409 and refusal.text_at("error") == "finished"
+    }
+
+    set_clock("2027-01-10T12:30:00Z")
+    expect extend_to(admin, running, "01-10T14:00:00").status() == 200
+  })
+}
+
+test "a new end has to be later, and within 31 days of the start" with scenarios {
+  with_server(() => {
+    (root, _) = set_up_january()
+    booked = book(root, ["web-1"], "01-10T10:00", "01-10T12:00")
+    id = booked.text_at("id")
+    for end in ["01-10T12:00:00", "01-10T12:00:00.9", "01-10T11:00:00", "02-10T10:00:01", "soon"] {
+      expect extend_to(root, id, end).status() == 400
+    }
+
+    for body in [`{}`, `{"ends_at":null}`, `{"ends_at":"9999-12-31T23:59:59-23:00"}`] {
+      expect root.post("/maintenance/{id}/extend", body).status() == 400
+    }
+
+    expect root.get("/maintenance").json_at("items") == "[{booked.body}]"
+    expect extend_to(root, id, "02-10T10:00:00").status() == 200
+    expect extend_to(root, id, "02-10T10:00:01").status() == 400
+  })
+}
+
+test "a job can be extended into the next month" with scenarios {
+  with_server(() => {
+    (root, acme) = set_up_january()
+    id = book(root, ["db"], "01-31T23:00", "01-31T23:30").text_at("id")
+    expect extend_to(root, id, "02-01T01:00:00").status() == 200
+    set_clock("2027-02-02T00:00:00Z")
+    for month in ["2027-01", "2027-02"] {
+      expect seconds_in(month, acme) == ["3600.00", "3600.00", "0.00"]
+    }
+  })
+}
+
+test "only an engineer or an admin can extend a job, and only a known one" with scenarios {
+  with_server(() => {
+    (root, _) = set_up_january()
+    id = book(root, ["web-1"], "01-10T10:00", "01-10T12:00").text_at("id")
+    expect extend_to(hire(root, "max", :account_manager), id, "01-10T13:00:00").status() == 403
+    expect extend_to(add_monitor(root, "ping"), id, "01-10T13:00:00").status() == 401
+    expect extend_to(root, "unknown", "01-10T13:00:00").status() == 404
   })
 }
