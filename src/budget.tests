@@ -8,7 +8,8 @@ import ./plan { Plan }
 import ./spans { Span }
 import ./model
 import ./scenes {
-  add_customer, book, report_failure, set_up_january, set_up_shop, usual_terms, with_server,
+  add_customer, book, extend_to, logged_in, report_failure, set_clock, set_up_january, set_up_shop,
+  usual_terms, with_server,
 }
 
 test "late maintenance may use up the allowance, but no more" with scenarios {
@@ -356,6 +357,54 @@ test "engineers who book at once can't both spend the same allowance" with scena
     })
 
     expect statuses.sorted() == [201, 409, 409]
+  })
+}
+
+test "a late extension may use up the allowance, but no more" with scenarios {
+  with_server(() => {
+    (root, acme) = set_up_january()
+    booked = book(root, ["db"], "01-10T10:00", "01-10T12:00")
+    id = booked.text_at("id")
+    set_clock("2027-01-10T11:00:00Z")
+    admin = logged_in("root")
+
+    refusal = extend_to(admin, id, "01-10T12:30:01")
+    expect refusal.status() == 409 and refusal.text_at("error") == "over_allowance"
+    expect refusal.text_at("overspent.0.customer") == acme
+    expect refusal.json_at("overspent.0.forecast_seconds") == "1801.00"
+    expect admin.get("/maintenance").json_at("items") == "[{booked.body}]"
+    expect extend_to(admin, id, "01-10T12:30:00").status() == 200
+    expect extend_to(admin, id, "01-10T12:30:01").status() == 409
+  })
+}
+
+test "an extension doesn't count on a partner that's failing or booked" with scenarios {
+  with_server(() => {
+    (root, _) = set_up_january()
+    id = book(root, ["web-1"], "01-06T12:00", "01-06T13:00").text_at("id")
+    expect book(root, ["web-2"], "01-06T15:00", "01-06T17:00").status() == 201
+    expect extend_to(root, id, "01-06T16:00:00").text_at("error") == "over_allowance"
+
+    partner = root.post("/failures", `{"component":"web-2"}`).text_at("id")
+    expect extend_to(root, id, "01-06T14:00:00").text_at("error") == "over_allowance"
+    _ = root.post("/failures/{partner}/end", `{}`)
+    expect extend_to(root, id, "01-06T14:00:00").status() == 200
+  })
+}
+
+test "an extension and a booking can't both spend the same allowance" with scenarios {
+  with_server(() => {
+    (root, _) = set_up_january()
+    id = book(root, ["db"], "01-06T12:00", "01-06T12:05").text_at("id")
+    statuses = simulate(
+      only: [],
+      () => tasks.all(
+        () => extend_to(root, id, "01-06T12:25:00").status(),
+        () => book(root, ["db"], "01-06T14:00", "01-06T14:20").status(),
+      ),
+    )
+
+    expect statuses is (200, 409) | (409, 201)
   })
 }
 

@@ -276,3 +276,37 @@ test "only an engineer or an admin can extend a job, and only a known one" with 
     expect extend_to(root, "unknown", "01-10T13:00:00").status() == 404
   })
 }
+
+test "time that's added late is charged to those who had too little notice of it" with scenarios {
+  with_server(() => {
+    (root, acme) = set_up_january()
+    no_notice = add_customer(root, Terms { ..usual_terms, notice_hours: 0 })
+    id = book(root, ["db"], "01-10T10:00", "01-10T12:00").text_at("id")
+
+    // Acme has 48 hours' notice of all but the first ten minutes of this.
+    set_clock("2027-01-08T12:10:00Z")
+    expect extend_to(logged_in("root"), id, "01-10T13:00:00").status() == 200
+    set_clock("2027-01-10T12:59:00Z")
+    expect extend_to(logged_in("root"), id, "01-10T13:05:00").status() == 200
+    power_loss()
+    start([])
+
+    set_clock("2027-01-11T00:00:00Z")
+    expect seconds_in("2027-01", acme) == ["11100.00", "10200.00", "900.00"]
+    expect seconds_in("2027-01", no_notice) == ["11100.00", "11100.00", "0.00"]
+  })
+}
+
+test "extensions that are sent at once never shorten the window" with scenarios {
+  with_server(() => {
+    (root, _) = set_up_january()
+    id = book(root, ["db"], "01-10T10:00", "01-10T12:00").text_at("id")
+    statuses = simulate(only: [], () => {
+      tasks.map_index(3, i => extend_to(root, id, "01-10T1{3 + i}:00:00").status())
+    })
+
+    expect statuses is [200 | 400, 200 | 400, 200]
+    expect root.get("/maintenance").text_at("items.0.ends_at") == "2027-01-10T15:00:00Z"
+    expect root.get("/maintenance").text_at("items.0.original_ends_at") == "2027-01-10T12:00:00Z"
+  })
+}
