@@ -3,7 +3,7 @@ import server/saved_state
 import server/scenarios { run_command, start }
 import ./customer { Terms }
 import ./main
-import ./scenes { logged_in }
+import ./scenes { extend_to, logged_in, set_clock }
 
 const hour = 3_600
 
@@ -117,5 +117,58 @@ test "data that the first version saved has no month settled" with scenarios {
     expect root.get("/adjustments").int_at("items.size") == 0
     expect root.post("/credits/1970-01/settle", `{}`).json_at("total") == "10.00"
     expect root.get("/credit-notes").int_at("items.0.number") == 1
+  })
+}
+
+// What was saved before jobs could be extended.
+data MaintenanceV2 {
+  components: List<Text>,
+  description: Text = "",
+  window: Span,
+  announced_at: Second,
+  announced_by: Text = "",
+  outcome: Outcome = :as_announced,
+}
+
+MaintenanceV2 is store.Row {
+  version = 2
+  fn upgrade(take _old: MaintenanceV1) -> MaintenanceV2 { panic("it starts with no data") }
+}
+
+type StateV2 { maintenance: store.Table<Text, MaintenanceV2> = store.Table() }
+
+StateV2 is store.Tables
+
+StateV2 is saved_state.Stored {
+  keeps_members = true
+  fn rules(_before: StateV2, _after: StateV2, edit _tx: saved_state.Tx) {}
+}
+
+fn save_before_extensions() -> u8 {
+  database = saved_state.Database<StateV2>.new()
+  with saved_state.Store = database.open() {
+    database.change(rules.no_caller(), (state, _) => {
+      state.maintenance.put("booked", MaintenanceV2 {
+        components: ["web-1"],
+        window: Span { start: 1_799_575_200, end: 1_799_582_400 },
+        announced_at: 1_799_236_800,
+      })
+    })
+  }
+
+  0
+}
+
+test "a job that was saved before there were extensions can be extended" with scenarios {
+  scenarios.run(main.main, autostart: false, other_programs: _ => save_before_extensions(), () => {
+    set_clock("2027-01-06T12:00:00Z")
+    expect run_command("", program: "earlier-version").exit_code == 0
+    start(["ADMIN_NAME=root", "ADMIN_PASSWORD=root's own secret"])
+    (root, _) = scenes.set_up_january()
+    expect root.get("/maintenance").text_at("items.0.original_ends_at") == "2027-01-10T12:00:00Z"
+
+    extended = extend_to(root, "booked", "01-10T13:00:00")
+    expect extended.text_at("ends_at") == "2027-01-10T13:00:00Z"
+    expect extended.text_at("original_ends_at") == "2027-01-10T12:00:00Z"
   })
 }
