@@ -107,12 +107,12 @@ fn add_failures(api: web.Client, first: Moment) {
 }
 
 // The longest window, for the most components, and it touches every customer.
-fn largest_maintenance(starts_at: Moment) -> Text {
+fn largest_maintenance(starts_at: Moment, length: Duration = 24h * 31) -> Text {
   json.object()
     .put("components", List.filled_by(199, component) + ["network"])
     .put("description", "a".repeat(1_000))
     .put("starts_at", starts_at)
-    .put("ends_at", starts_at + 24h * 31)
+    .put("ends_at", starts_at + length)
     .finish()
 }
 
@@ -141,6 +141,15 @@ fn expect_refusal(api: web.Client, body: Text, path: Url = "/maintenance") {
   if api.send(path, request) is not :response(web.Response { status: 409, .. }) {
     panic("maintenance that overspends wasn't refused")
   }
+}
+
+fn new_end(ends_at: Moment) -> Text { json.object().put("ends_at", ends_at).finish() }
+
+// Books the most components for an hour, and stretches that to the longest window.
+fn extend_largest(api: web.Client, starts_at: Moment) {
+  job = api.post_json<Job>("/maintenance", largest_maintenance(starts_at, 1h))
+  path: Url = "/maintenance/{job.id}/extend"
+  promptly("extending", () => { _ = send(api, "POST", path, new_end(starts_at + 24h * 31)) })
 }
 
 fn timed<T: Owned, E>(label: Str, work: fn() -> T fails E) -> T fails E {
@@ -212,10 +221,13 @@ fn main() {
     timed("accepting", () => api.post_json<Job>("/maintenance", largest_maintenance(now + 100h)))
   _ = send(api, "POST", "/maintenance", work_on_partners(now + 101h, 2h))
   timed("refusing", () => expect_refusal(api, largest_maintenance(now + 1h)))
+  extend_largest(api, now + 24h * 110)
 
   add_open_failures(api)
   brief = work_on_partners(now + 24h * 70, 1m)
-  _ = timed("accepting while partners fail", () => send(api, "POST", "/maintenance", brief))
+  job = timed("accepting while partners fail", () => api.post_json<Job>("/maintenance", brief))
+  extension: Url = "/maintenance/{job.id}/extend"
+  timed("refusing to extend", () => expect_refusal(api, new_end(now + 24h * 101), extension))
   timed("refusing while partners fail", () => expect_refusal(api, work_on_partners(now + 1h, 2h)))
   cancellation: Url = "/maintenance/{cover.id}/cancel"
   timed("refusing to cancel", () => expect_refusal(api, `{}`, cancellation))
