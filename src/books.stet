@@ -300,6 +300,21 @@ pub fn maintenance_during(state: State, span: Span) -> List<Maintenance> {
   not_over.filter(job => job.window.start < span.end)
 }
 
+pub proof fn Books.schedule_as_saved(self, state: State, month: YearMonth) {
+  require @has_schedule_of(state, month)
+  claim every component: Text, second: Int {
+    if spans.of_month(month).covers(second) {
+      facts.agree_on(@schedule, saved_jobs(state), component, second)
+    }
+  }
+
+  prove every job: Maintenance, second: Int {
+    if spans.of_month(month).covers(second) and job.is_under_way(second) {
+      @schedule.has(job) == saved_jobs(state).has(job)
+    }
+  }
+}
+
 // What was left out of the books makes no difference to any account in them.
 pub proof fn Books.charge_as_saved(
   self,
@@ -323,6 +338,7 @@ pub proof fn Books.charge_as_saved(
   (needs, notice) = (saved_needs(state, account.terms.plan), cohort.notice_hours)
   (start, end) = (account.served.start, min(account.served.end, until))
   month = spans.of_month(account.month)
+  @schedule_as_saved(state, account.month)
   prove are_needs_during(cohort.needs, needs, month)
   prove every component: Text, second: Int, percent: Int {
     if month.covers(second) and uses_component(@cohorts, component) {

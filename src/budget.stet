@@ -1,7 +1,7 @@
 // Decides whether a change to the maintenance schedule would overspend anyone's allowance. A
 // month's forecast is its downtime so far and all the maintenance that's booked for the rest of it.
 import time { YearMonth }
-import ./books { Account, accounts_in, Books, maintenance_during }
+import ./books { Account, accounts_in, Books, Cohort, maintenance_during }
 import ./downtime { Outage }
 import ./facts { saved_needs }
 import ./fit { differ_by, fits, is_exposed, is_risk, keeps_allowances, may_last, plainly_fits }
@@ -71,8 +71,8 @@ pub fn extend(
   found
 }
 
-// The states differ only in that one of them has the job. `jobs` are those whose failing partners
-// have to be allowed for.
+// The states differ only in that one of them has the job's work. `jobs` are those whose failing
+// partners have to be allowed for.
 fn overspends(
   before: State,
   after: State,
@@ -165,7 +165,43 @@ fn overspends_in(
     partners.partner_is_saved(risks[0].component, books, before, month, jobs, job.work())
   }
 
+  prove every cohort in books.cohorts {
+    books.facts(now, []).differ_by(job, changed.facts(now, []), cohort.needs)
+  } by {
+    books_differ_by(job, books, changed, before, after, month, cohort, now)
+  }
+
   forecast.compare(books, changed, risks, job, now)
+}
+
+// An extension can bring a job into the month's books along with its earlier work. That's outside
+// the month, where the cohort needs nothing.
+proof fn books_differ_by(
+  job: Maintenance,
+  books: Books,
+  changed: Books,
+  before: State,
+  after: State,
+  month: YearMonth,
+  cohort: Cohort,
+  now: Int,
+) {
+  require differ_by(job, before, after) and changed.failures == books.failures
+  require books.has_schedule_of(before, month) and changed.has_schedule_of(after, month)
+  require cohort.is_right(before, month) and any account: Account { cohort.has(account) }
+  claim books.facts(now, []).differ_by(job, changed.facts(now, []), cohort.needs)
+
+  span = spans.of_month(month)
+  prove every need in cohort.needs {
+    every second: Int {
+      if need.during.covers(second) {
+        is_needed(cohort.needs, need.any_of, second) and span.covers(second)
+      }
+    }
+  }
+
+  books.schedule_as_saved(before, month)
+  changed.schedule_as_saved(after, month)
 }
 
 // The accounts whose plan uses one of the jobs' components.

@@ -176,13 +176,31 @@ pub proof fn Facts.more_outages_cost_no_less(
   @charge_no_more(needs, more, needs, notice_hours, start, end)
 }
 
-// Whether the job is all that they differ in, leaving aside canceled work.
-pub spec fn Facts.differ_by(self, job: Maintenance, other: Facts) -> Bool {
+// Whether both schedules take the component out of service at this second, and excuse that, alike.
+pub spec fn agree_on(
+  one: [Maintenance],
+  other: [Maintenance],
+  component: Text,
+  second: Int,
+) -> Bool {
+  one.any(job => job.components.has(component) and job.is_under_way(second))
+      == other.any(job => job.components.has(component) and job.is_under_way(second))
+    and every hours: Int {
+      one.any(job => job.components.has(component) and job.is_excused(second, hours))
+        == other.any(job => job.components.has(component) and job.is_excused(second, hours))
+    }
+}
+
+// Whether the job's work is all that they differ in, while any of `needs` holds.
+pub spec fn Facts.differ_by(self, job: Maintenance, other: Facts, needs: [Need]) -> Bool {
   other.failures == @failures
     and other.now == @now
     and other.lasting == @lasting
-    and every kept: Maintenance {
-      kept == job or kept.outcome is :canceled or other.schedule.has(kept) == @schedule.has(kept)
+    and every component: Text, second: Int {
+      if needs.any(need => need.during.covers(second)) {
+        (job.components.has(component) and job.is_under_way(second))
+          or agree_on(@schedule, other.schedule, component, second)
+      }
     }
 }
 
@@ -197,7 +215,7 @@ pub proof fn Facts.free_work_adds_nothing(
   start: Int,
   end: Int,
 ) {
-  require @differ_by(job, after)
+  require @differ_by(job, after, needs)
   require every need in needs {
     touched.has(need) or every member in need.any_of { not job.components.has(member) }
   }
@@ -210,7 +228,8 @@ pub proof fn Facts.free_work_adds_nothing(
 
   // Everywhere else, the two agree on what's down and what's excused.
   prove every component: Text, second: Int, percent: Int {
-    if not (job.components.has(component) and job.is_under_way(second)) {
+    if needs.any(need => need.during.covers(second))
+        and not (job.components.has(component) and job.is_under_way(second)) {
       after.is_down(component, second, percent) == @is_down(component, second, percent)
         and after.is_excused(notice_hours, component, second)
           == @is_excused(notice_hours, component, second)

@@ -161,15 +161,14 @@ pub spec fn touch(
     and any job in jobs { works_on(job, group) }
 }
 
-// Whether the job is all that the states differ in, leaving aside canceled work.
+// Whether the job's work is all that the states differ in.
 pub spec fn differ_by(job: Maintenance, before: State, after: State) -> Bool {
   identical(after.customers, before.customers)
     and identical(after.plans, before.plans)
     and identical(after.failures, before.failures)
-    and every other: Maintenance {
-      other == job
-        or other.outcome is :canceled
-        or saved_jobs(after).has(other) == saved_jobs(before).has(other)
+    and every component: Text, second: Int {
+      (job.components.has(component) and job.is_under_way(second))
+        or facts.agree_on(saved_jobs(before), saved_jobs(after), component, second)
     }
 }
 

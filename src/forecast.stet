@@ -32,7 +32,10 @@ pub fn compare(
   job: Maintenance,
   now: Second,
 ) -> List<Overspend> {
-  proved require books.facts(now, []).differ_by(job, changed.facts(now, []))
+  proved require every cohort in books.cohorts {
+    books.facts(now, []).differ_by(job, changed.facts(now, []), cohort.needs)
+  }
+
   claim if result.is_empty() {
     every cohort in books.cohorts {
       every chosen: List<Outage> {
@@ -119,7 +122,7 @@ fn overspent_if_lasting(
   doubtful: Set<Text>,
   edit splits: Size,
 ) -> List<Overspend> {
-  proved require before.facts([]).differ_by(job, after.facts([]))
+  proved require before.facts([]).differ_by(job, after.facts([]), cohort.needs)
   proved require cohort_fits(cohort, before.facts([]), after.facts([]))
   claim if result.is_empty() {
     every chosen: List<Outage> {
@@ -157,7 +160,7 @@ fn is_free(
   job: Maintenance,
   risks: [Outage],
 ) -> Bool {
-  proved require before.facts([]).differ_by(job, after.facts([]))
+  proved require before.facts([]).differ_by(job, after.facts([]), cohort.needs)
   claim if result {
     every chosen: List<Outage> {
       if are_among(chosen, risks, cohort.needs) {

@@ -126,6 +126,17 @@ pub fn Maintenance.is_finished(self, now: Second) -> Bool {
 }
 
 pub fn Maintenance.extended(self, end: Second, now: Second) -> Maintenance {
+  claim result.original_end() == @original_end()
+
+  // Nobody loses their notice of the added time, and the time before it is excused as it was.
+  claim every second: Int, notice_hours: Int {
+    if second < min(@window.end, end) {
+      result.is_excused(second, notice_hours) == @is_excused(second, notice_hours)
+    } else {
+      not result.is_excused(second, notice_hours) or second - now >= notice_hours * 3_600
+    }
+  }
+
   Maintenance {
     ..self,
     window: Span { start: @window.start, end },

@@ -37,7 +37,18 @@ pub fn Span.without(self, gaps: [Span]) -> List<Span> {
   }
 
   var pieces = List<Span>(), rest = self
-  for gap in gaps.sorted_by(gap => gap.start) {
+  in_order = gaps.sorted_by(gap => gap.start)
+  for done, gap in in_order {
+    // No later gap can reach back into a piece.
+    invariant every piece in pieces {
+      every later in in_order[done..] { piece.end <= later.start }
+    }
+
+    invariant every second: Int {
+      (rest.covers(second) or pieces.any(piece => piece.covers(second)))
+        == (@covers(second) and not in_order[..done].any(cut => cut.covers(second)))
+    }
+
     if gap.is_empty() { continue }
     pieces.push(rest.before(gap.start))
     rest.start = max(rest.start, gap.end)
