@@ -98,16 +98,12 @@ pub fn months_of(span: Span) -> List<YearMonth> {
     if first <= month <= last { months[first.months_until(month)] == month }
   }
 
-  prove every month: YearMonth {
-    if first <= month <= last { months.has(month) }
-  }
-
   // Dates never go backward, so no second falls outside the first and last months.
   prove every second: Int, month: YearMonth {
     if span.covers(second) and is_in_month(second, month) { first <= month <= last }
   } by {
-    dates_are_in_order(span.start, second)
-    dates_are_in_order(second, span.end - 1)
+    dates_are_in_order(span.start, second)    // not before the first
+    dates_are_in_order(second, span.end - 1)  // and not after the last
   }
 
   months
