@@ -100,7 +100,7 @@ A failure shows `ended_by`, in the form of `reported_by`, or null until it's end
 
 A job's `ends_at` includes its extensions, and `original_ends_at` is the end that was first booked. It keeps its `announced_at`, but a customer's notice of added time runs from when that extension was sent. So with 48 hours promised, ten minutes that are added during the work count as downtime if they take the service down.
 
-Data from before there were credit notes opens with no month settled, so the first settlement of a month pays its whole credit, even if that was already paid by hand. Back up before you upgrade, since an earlier version can't open the data afterward.
+Data from before there were credit notes opens with no month settled, so the first settlement of a month pays its whole credit, even if that was already paid by hand. Back up before you upgrade, since an earlier version can't open the data afterward. Jobs from before there were extensions open as never extended.
 
 ## What's proved, and what's only tested
 
@@ -109,7 +109,8 @@ src/facts.stet states the charging rules over all the saved rows, src/fit.stet s
 Proved of the charge:
 
 - A second is charged exactly as much as its worst unexcused group lost. So overlapping failures never add up, a working partner makes a failure free, and no unexcused outage is missed (src/reckoning.stet).
-- Maintenance is excused just while it's under way, inside its window, and past the customer's notice (src/maintenance.stet).
+- Maintenance is excused just while it's under way, inside its window, and past the customer's notice, both of the booking and of each extension up to the one that added that time (src/maintenance.stet).
+- An extension excuses none of the added time before the customer has had their notice of it. It leaves the time that was already booked as excused as it was, and keeps the original end (src/maintenance.stet).
 - A customer's month is just the seconds from their first day to their last, under the amendment that began last, or the one sent last if several began together. No report, maintenance or group that bears on it is left out (src/books.stet).
 - An amendment never changes the terms of a month that one with a later `from` covers (src/customer.stet).
 - A plan's new description leaves its past alone, and holds from then on, even if the clock has been set back behind an earlier one (src/plan.stet).
@@ -120,15 +121,18 @@ Proved of the charge:
 
 Proved of every route, including any that's added later (src/state.stet):
 
-- Maintenance is never booked or canceled if that adds to a customer's downtime in any month and leaves them over their allowance. That holds whether each open failure of the job's partners ends now or never does. For a cancellation, that includes the partners of all the work that's left in its window, which may be its own components. Every other open failure is taken to end now. Recording a job's real end is exempt. The proof is about each change as it's made, so it doesn't say that booked work still fits later, or that work which an earlier version booked ever did.
+- Maintenance is never booked, extended or canceled if that adds to a customer's downtime in any month and leaves them over their allowance. That holds whether each open failure of the job's partners ends now or never does. For an extension, those are its partners in the added time. For a cancellation, that includes the partners of all the work that's left in its window, which may be its own components. Every other open failure is taken to end now. Recording a job's real end is exempt. The proof is about each change as it's made, so it doesn't say that booked work still fits later, or that work which an earlier version booked ever did.
 - Nobody is paid twice. Each `credit` note is for a positive due, and brings the customer's `issued` for its month to exactly their credit at that moment. A `reclaim` is for exactly a negative due, and a `waiver` is for 0.00 and needs one too. Every note has the credit and charged seconds that the rules give.
 - No note is changed or removed, their numbers have no gaps or repeats, and each names its caller and the time of its change. A settled month stays settled. These are also checked on every write.
 - A change that issues a note alters no component, plan, failure, customer or maintenance, and so nobody's downtime, credit or forecast.
 - No recorded end is lost or altered. Each new one names the caller who sent it, and a job's also has the time of that change. This is also checked on every write.
 - No monitor saves a new report that started more than 7 days ago. This is also checked on every write.
-- No announcement is backdated, moved or erased, no report is erased or rewritten, no component is removed, and a plan keeps its past. These are also checked on every write. Past charges can still change, by a late report, a retraction, or an end time that's as early as the start.
+- A job's window changes only by getting a later end, before the job is finished. That's kept as an extension with the time of the change, and alters nothing else in the job. This is also checked on every write.
+- No announcement or extension is backdated or erased, no job's start is moved, no report is erased or rewritten, no component is removed, and a plan keeps its past. These are also checked on every write. Past charges can still change, by a late report, a retraction, or an end time that's as early as the start.
 
 It's also proved that the check finds no overspend if the change fits everyone and none of those partners is failing (src/budget.stet). While a partner is failing, it's only tested that work which fits is accepted, and NOTES.md gives the limit on that.
+
+The code that saves an extension is proved to add no job and change no other, and to change nothing if it finds an overspend (src/budget.stet).
 
 Checked on every write, but not proved: only an admin changes an existing customer's past terms or dates.
 
@@ -136,6 +140,7 @@ Only tested:
 
 - A statement's affected and excused seconds and its lists of periods, and the order of the credits.
 - Which customers and forecasts a refusal lists.
+- The limit of 31 days on a window, which error an extension gets, and that a 400, 404 or `finished` saves nothing.
 - When a settlement or a decision on an overpayment is refused, that a settlement pays everyone who's due, and the order of its notes.
 - Which adjustments are listed, with what amounts, and the order, filters and pages of those and of the notes.
 - That the same maintenance is accepted after a note as before it.
@@ -143,4 +148,4 @@ Only tested:
 - Who may use each route, simultaneous bookings, surviving crashes, and reading an earlier version's data.
 - That the work of a booking or a cancellation grows only in proportion to the number of plans.
 
-Statements, credits, refusals, notes and adjustments are compared with a plain model in src/model.tests. It works in seconds, around the turn of a month, with amendments, last days, shared components and several open failures. test/run.stet runs the built server with 10,000 customers, 20,000 failures a month and 500 that are still open. It also pays them all in each of 25 months of 2,000 failures, and gives the last settlement and each list 10 seconds.
+Statements, credits, refusals, notes and adjustments are compared with a plain model in src/model.tests. It works in seconds, around the turn of a month, with amendments, last days, extensions, shared components and several open failures. test/run.stet runs the built server with 10,000 customers, 20,000 failures a month and 500 that are still open. It also pays them all in each of 25 months of 2,000 failures, and gives the last settlement and each list 10 seconds.
