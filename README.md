@@ -104,44 +104,58 @@ Data from before there were credit notes opens with no month settled, so the fir
 
 ## What's proved, and what's only tested
 
-src/facts.stet states the charging rules over all the saved rows, src/fit.stet says what it is to fit an allowance, and src/payments.stet says what's due and what makes a note right. The proofs hold the code to those, for any saved data. They take the store's word for what its tables and indexes return, and use the standard library's calendar.
+src/facts.stet states the charging rules, src/fit.stet what it is to fit an allowance, and src/payments.stet what's due. The code is proved to follow them, for any saved data. The proofs trust the store, the calendar and the server's clock. They don't promise an answer: with enough data, a request is refused for lack of time or memory. NOTES.md and REVIEWS.md give the known cases.
 
 Proved of the charge:
 
-- A second is charged exactly as much as its worst unexcused group lost. So overlapping failures never add up, a working partner makes a failure free, and no unexcused outage is missed (src/reckoning.stet).
-- Maintenance is excused just while it's under way, inside its window, and past the customer's notice, both of the booking and of each extension up to the one that added that time (src/maintenance.stet).
-- An extension excuses none of the added time before the customer has had their notice of it. It leaves the time that was already booked as excused as it was, and keeps the original end (src/maintenance.stet).
-- A customer's month is just the seconds from their first day to their last, under the amendment that began last, or the one sent last if several began together. No report, maintenance or group that bears on it is left out (src/books.stet).
-- An amendment never changes the terms of a month that one with a later `from` covers (src/customer.stet).
-- A plan's new description leaves its past alone, and holds from then on, even if the clock has been set back behind an earlier one (src/plan.stet).
-- A statement's charged and remaining seconds are what those rules give for the time that has passed, with each second counted once (src/routes/statements.stet).
+- Each second is charged by the plan's worst group that isn't excused. So overlapping failures never add up, a working partner makes a failure free, and no unexcused outage is missed (src/reckoning.stet).
+- Maintenance is excused just while it's under way, inside its window, and once the customer has had their notice (src/maintenance.stet).
+- Time that an extension adds needs notice of that extension too, and of any before it. The time that was already booked stays as excused as it was, and the original end is kept (src/maintenance.stet).
+- A customer is charged only from their first day to their last. No report, maintenance or group that bears on their month is left out (src/books.stet).
+- A month has the terms of the amendment that began last, or the one sent last if several began together. So an amendment never changes a month that one with a later `from` covers (src/customer.stet).
+- A plan's new description leaves its past alone, and holds from then on, even if the clock has been set back (src/plan.stet).
 - A credit is the rate for each minute begun past the allowance, and is never negative or more than the fee (src/credit.stet).
-- The credits list has everyone who's owed something, once each, with the same credit as their statement. It has nobody else, and its total is their sum (src/routes/statements.stet).
-- In statements and in that list, `issued` and `due` are what all of the customer's notes for the month give, and `payable` is the sum of the list's positive dues (src/routes/statements.stet).
+
+Proved of statements and the credits list (src/routes/statements.stet):
+
+- A statement's charged seconds, remaining seconds and credit follow those rules, for the time that has passed.
+- The list has just the customers who are owed a credit, once each, with the same credit as their statement. Its `total` is the sum of those, and `payable` is the sum of their positive dues.
+- In both, `issued` and `due` take in all of the customer's notes for the month.
 
 Proved of every route, including any that's added later (src/state.stet):
 
-- Maintenance is never booked, extended or canceled if that adds to a customer's downtime in any month and leaves them over their allowance. That holds whether each open failure of the job's partners ends now or never does. For an extension, those are its partners in the added time. For a cancellation, that includes the partners of all the work that's left in its window, which may be its own components. Every other open failure is taken to end now. Recording a job's real end is exempt. The proof is about each change as it's made, so it doesn't say that booked work still fits later, or that work which an earlier version booked ever did.
-- Nobody is paid twice. Each `credit` note is for a positive due, and brings the customer's `issued` for its month to exactly their credit at that moment. A `reclaim` is for exactly a negative due, and a `waiver` is for 0.00 and needs one too. Every note has the credit and charged seconds that the rules give.
-- No note is changed or removed, their numbers have no gaps or repeats, and each names its caller and the time of its change. A settled month stays settled. These are also checked on every write.
-- A change that issues a note alters no component, plan, failure, customer or maintenance, and so nobody's downtime, credit or forecast.
-- No recorded end is lost or altered. Each new one names the caller who sent it, and a job's also has the time of that change. This is also checked on every write.
-- No monitor saves a new report that started more than 7 days ago. This is also checked on every write.
-- A job's window changes only by getting a later end, before the job is finished. That's kept as an extension with the time of the change, and alters nothing else in the job. This is also checked on every write.
-- No announcement or extension is backdated or erased, no job's start is moved, no report is erased or rewritten, no component is removed, and a plan keeps its past. These are also checked on every write. Past charges can still change, by a late report, a retraction, or an end time that's as early as the start.
+- Maintenance is never booked, extended or canceled if that adds to a customer's downtime in a month and leaves them over their allowance. That holds whether each open failure of the job's redundant partners ends now or never does. A cancellation also allows for the partners of the work that's left in its window.
+- Nobody is paid twice by notes. Each `credit` note is for a positive due, and brings the customer's `issued` for the month to exactly their credit at that moment.
+- A `reclaim` or a `waiver` needs a negative due. A `reclaim` is for exactly that amount, and a `waiver` for 0.00. That one request doesn't reclaim the same due twice is only tested.
+- Every note shows the customer's true credit and charged seconds at that moment. Issuing it changes nobody's downtime, credit or forecast.
 
-It's also proved that the check finds no overspend if the change fits everyone and none of those partners is failing (src/budget.stet). While a partner is failing, it's only tested that work which fits is accepted, and NOTES.md gives the limit on that.
+The first of those judges each change to the schedule as it's made, and takes every other open failure to end now. So booked work can still overspend: if one of those failures goes on, a new one begins, or a plan or terms change. A job's real end is recorded whatever it costs, and work that an earlier version booked may never have fitted.
 
-The code that saves an extension is proved to add no job and change no other, and to change nothing if it finds an overspend (src/budget.stet).
+Proved of every route, and also checked on every write (src/state.stet):
+
+- No note is changed or removed, and their numbers have no gaps or repeats. Each says who issued it and when. A settled month stays settled.
+- No recorded end is lost or altered, and each new one says who sent it. A job's also says when, and is kept if it's corrected.
+- No monitor saves a report that started more than 7 days ago. The proof takes that figure, and who is a monitor, from the code, so those two are only tested.
+- A job's window changes only by getting a later end, before the job is finished. That alters nothing else in the job, and its time is saved.
+- No announcement or extension is backdated or erased, no report is erased or rewritten, no component is removed, and a plan keeps its past.
+
+Those keep the record. A past month's credit can still change, by a late report, a retraction, an end that's recorded or corrected afterward, or an admin's change to the customer.
+
+Proved of the check on the schedule (src/budget.stet):
+
+- It finds no overspend if the change fits everyone and none of the work's partners is failing.
+- Saving an extension adds no job and changes no other. If it would overspend, nothing changes.
 
 Checked on every write, but not proved: only an admin changes an existing customer's past terms or dates.
 
 Only tested:
 
 - A statement's affected and excused seconds and its lists of periods, and the order of the credits.
+- That a route accepts work which fits. While many partners are failing it may not, as NOTES.md and REVIEWS.md say.
 - Which customers and forecasts a refusal lists.
 - The limit of 31 days on a window, which error an extension gets, and that a 400, 404 or `finished` saves nothing.
 - When a settlement or a decision on an overpayment is refused, that a settlement pays everyone who's due, and the order of its notes.
+- That an overpayment is reclaimed or waived as the admin chose.
 - Which adjustments are listed, with what amounts, and the order, filters and pages of those and of the notes.
 - That the same maintenance is accepted after a note as before it.
 - That a route reads its request and the clock rightly, passes them to the proved code, and sends what that returns.
