@@ -53,3 +53,54 @@ All of this was right.
 - Twenty settlements at once, and twenty extensions that competed for one allowance.
 - A kill during writes, a second server on the same data, and data written by two earlier versions. A data file that's cut short stops the server with a clear error.
 - Settling for 10,000 customers with 8,000 different notices and 20,000 failures, which took 4 s. I didn't reach the limit of 10 s of CPU.
+
+## 2027-01-07, second review, of d486cd5
+
+Four more bugs, again all refusals. I saw no wrong charge, wrong payment or lost data. The code hasn't changed since the review above, so its bugs are still open. Acme and shop are as they are there.
+
+### Bugs, worst first
+
+**1. Later failures put an old month out of reach, and the adjustments with it.**
+
+- Input: db fails for an hour on 2024-01-10, and January is settled. From February on, web-1 has a report of 10 seconds at 5% every minute, which costs nothing, and each month is settled. After December 2026, db is reported down for ten minutes on 2024-01-20.
+- Right answer: the adjustments show 10.00 due to Acme, and settling pays it. January 2024 has just two reports, and NOTES.md says that a month is never closed.
+- What it did: from the 24th month of reports (1,052,640 of them, where 1,008,000 still worked), January's credits got 507 `over_memory`. So did `GET /adjustments`, also with `?customer=`. At the end, after a restart, Acme's January statement got 507 too, and settling it or deciding an overpayment got 413. Reports are never removed, so this is for good. Recent months still took 0.05 s.
+- It also shows as slowness, at the rate that README.md tests. With 10,000 customers on 100 plans, and 20,000 failures a month over 1,000 components, an empty `GET /adjustments` took 2 s after one year, 6 s after two, 13 s after three and 26 s after four. After five it got 504. Each month's credits took under 0.1 s while it was the latest, so all 60 should take about 5 s.
+
+**2. Two jobs can each stop the other from being canceled.**
+
+- Input, with no failures: on January 6 at 12:00, book A on db for January 10 from 10:00 to 12:00. On January 8 at 12:00, book B on db for January 10 from 11:00 to 14:00. On January 9 at 12:00, extend A to 14:00. All are accepted. Then the work is called off.
+- Right answer: there's some way to cancel both, which leaves Acme with no downtime at all. NOTES.md says "Cancel that work first". Each refusal follows rule 9 by itself, so the owner may have to choose the way.
+- What it did: canceling A got 409 `over_allowance` with a forecast of 3,600 seconds, and canceling B got it with 7,200. Ending A got `not_begun`, and booking a third job over both didn't help. So both stay booked until they begin. Left like that, they gave Acme 14,400 seconds affected, and excused a real failure of db from 11:00 to 13:00.
+- It happens without an extension too. Book web-1 and web-2 as two jobs for January 20 from 10:00 to 13:00, and then report each as failing at 20%, with no end. Neither job could be canceled.
+
+**3. A month can't be settled if 300,000 customers are due.**
+
+- Input: 300,000 customers with Acme's terms, all on shop. db failed once, for an hour.
+- Right answer: 300,000 notes for 30.00. NOTES.md says that it's the check on the schedule that limits the company's size, and a booking on db took 0.35 s here.
+- What it did: the credits were listed in 0.6 s, but settling got 413 "ask for less at once", and there's no way to. With 200,000 it took 2 s. With 500,000, the credits, the adjustments and the booking were out of memory too.
+
+**4. Groups that a plan has dropped get work refused that fits.**
+
+- Input: as in bug 3 of the first review, but with no canceled job. Instead, the plan first has the groups `[w0,p0]` to `[w6,p6]`, and r0 to r6 are added to them on January 7, before the failures are reported.
+- Right answer: 201, which is what it gets if the plan always had r0 to r6. The old groups can't go down any more, so again only y and z should count.
+- What it did: 409 `over_allowance`, with a forecast of 2,137,385 seconds.
+
+### For the owner to decide
+
+1. **Waived money can be asked for again.** README.md says that it isn't, though the amounts follow the ticket's formula. Acme was paid 30.00, the failure was retracted, and an admin waived the 30.00. A late report of 61 minutes was settled for 1.00, and then retracted too. The due was -31.00, and reclaiming took all of it. There's no way to reclaim just the 1.00.
+2. **Once someone is removed, nothing says who they were.** A manager settled a month and was removed. The notes' `issued_by` is an id that `GET /staff` no longer lists, and the log doesn't have the name. Reports and ends use the same ids, and a revoked monitor leaves its list too. Removal is the only way to take away access or replace a forgotten password.
+3. **An admin's access can't be taken away.** A second admin got 403 `outranked` on removing the first. Restarting with another `ADMIN_NAME` or `ADMIN_PASSWORD` left the old password working. So an admin who has left, or whose password is stolen and changed, can go on paying and reclaiming.
+4. **A slip in a plan's first description holds for all of the past, unseen.** A plan was sent as `[["web-1"],["web-2"]]`, and put right a second later, before it had any customer. Acme was then added, and three hours of web-1 alone were brought in for November. Acme was owed its whole fee, while `GET /plans` showed only the redundant group.
+5. **A customer who's entered twice is paid twice.** A manager sent the same `POST /customers` again with no `Idempotency-Key`, and settling paid both. Neither can be removed. An admin can move the last day back to the first, and the customer's record doesn't show who did that, or what it was before.
+
+### What else I tried
+
+- Statements with up to 259,000 periods, which took 0.4 s. With 518,000 reports in one month, one every 5 seconds, the statement and the credits got 507.
+- These were all right:
+  - Eight managers reading the credits of 10,000 plans at once, while a monitor sent hundreds of reports a second.
+  - Pages of the largest plans and jobs, 15,000 jobs of 200 components over several years, and a cursor from one filter of the failures sent with another.
+  - Misspelled, repeated and null fields, and times without an offset. A misspelled filter is ignored, so it gets the whole list.
+  - One idempotency key on two failures, and on a settlement that was refused, retried, and repeated after a kill.
+  - A change of password, staff names that differ only in case, and an `ADMIN_NAME` that an engineer already has.
+  - A data folder reached through a link. A data file that couldn't grow, which lost no accepted report. A folder that was replaced while in use, where writes got 503.
