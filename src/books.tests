@@ -1,9 +1,13 @@
 // Tests that a month reads all that bears on it, and little else.
+import random
 import tasks
 import time
+import server/scenarios
+import ./budget
+import ./maintenance { RecordedEnd }
 import ./routes/statements
 import ./plan { Plan }
-import ./scenes { acme_terms }
+import ./scenes { acme_terms, add_customer, send_report, set_clock, set_up_shop, with_server }
 import ./spans { Second }
 
 fn at(timestamp: Str) -> Second { time.Timestamp.parse("{timestamp}Z").moment().seconds() }
@@ -35,4 +39,117 @@ test "later reports don't put an old month's statement out of reach" {
   expect tasks.isolated(limits: tasks.Limits { memory: 1 << 20 }, () => {
     statements.statement(state, "acme", month_named("2024-01"), at("2027-01-06T12:00:00"))?.credit
   }) == 30
+}
+
+fn work(component: Text, start: Second, end: Second) -> Maintenance {
+  Maintenance { components: [component], window: Span { start, end }, announced_at: start }
+}
+
+// Work that was booked for a second, and really ended at `end`.
+fn overrun(component: Text, start: Second, end: Second) -> Maintenance {
+  last = RecordedEnd { ended_at: end, ended_by: "eve", recorded_at: end }
+  Maintenance { ..work(component, start, start + 1), outcome: :ended(last, []) }
+}
+
+// Anything from no time at all to several years.
+fn some_length(edit rng: random.Rng) -> Int { rng.below(1 << rng.below(28)) }
+
+// Adds a report or a job of any kind, which comes wholly before or wholly after the span.
+fn add_outside(edit state: State, id: Text, span: Span, edit rng: random.Rng) {
+  (gap, length) = (some_length(edit rng), 1 + some_length(edit rng))
+  is_later = rng.below(2) == 0
+  start = Second(if is_later { span.end + gap } else { span.start - gap - length })
+  end = Second(start + length)
+  open = failed("db", start, none)
+  match rng.below(5) {
+    0 => state.failures.put(id, failed("db", start, end))
+    1 => state.failures.put(
+      id,
+      if is_later { open } else { Failure { ..open, retracted_by: "eve" } },
+    )
+    2 => state.maintenance.put(id, work("db", start, end))
+    3 => state.maintenance.put(id, overrun("db", start, end))
+    else => state.maintenance.put(id, Maintenance { ..work("db", start, end), outcome: :canceled })
+  }
+}
+
+// Does all that works out a month, in which db was down for an hour.
+fn go_through(state: State, month: YearMonth) {
+  Span { start, end } = spans.of_month(month)
+  expect statements.statement(state, "acme", month, end)?.credit == 30
+  expect statements.credits(state, month, end).total == 30
+
+  var planned = copy state
+  job = work("web-1", end - 60, end)
+  expect budget.announce(edit planned, "new", job, end - 60).is_empty()
+  expect budget.cancel(edit planned, "new", job, end - 60).is_empty()
+}
+
+// In a test, CPU time is counted and not measured. Copying the other rows exceeds the limit on
+// memory, and even looking at them exceeds the one on time.
+test "a month takes little time and memory, whatever lies wholly in other months" {
+  var rng = random.new(each(1, 2, 3)), state = shop()
+  month = YearMonth { year: 2024, month: time.Month(1 + rng.below(12)) }
+  span = spans.of_month(month)
+  state.failures.put("outage", failed("db", span.start, span.start + 3_600))
+  for id in 0..40_000 { add_outside(edit state, "{id}", span, edit rng) }
+  tasks.isolated(limits: tasks.Limits { memory: 256 << 10, cpu: :total(100ms) }, () => {
+    for _ in 0..20 { go_through(state, month) }
+  })
+}
+
+// A time that's at or near the start of a month, from a few months away to a thousand years.
+fn some_edge(edit rng: random.Rng, month: YearMonth) -> Second {
+  reach = 1 << rng.below(14)
+  other = month.plus_months(rng.below(2 * reach + 1) - reach) else panic("that's in the calendar")
+  Second(spans.of_month(other).start + [-86_400, -1, 0, 1, 86_400][rng.below(5)])
+}
+
+test "a month has just the reports and jobs that touch it, however long they last" (seed: u64) {
+  var rng = random.new(seed), state = shop()
+  month = YearMonth { year: 2024, month: time.Month(1 + rng.below(12)) }
+  span = spans.of_month(month)
+  var touching = List<Text>()
+  for id in 0..60 {
+    edges = [some_edge(edit rng, month), some_edge(edit rng, month)].sorted()
+    (start, end) = (edges[0], edges[1])
+    is_open = rng.below(8) == 0
+    report = failed(["db", "web-1", "web-2"][rng.below(3)], start, if is_open { none } else { end })
+    state.failures.put("{id}", Failure { ..report, reported_by: "report {id}" })
+    state.maintenance.put("{id}", Maintenance {
+      ..overrun("db", start, end),
+      announced_by: "job {id}",
+    })
+
+    if start < span.end and (is_open or span.start < end) { touching.push("report {id}") }
+    if start < span.end and span.start < end { touching.push("job {id}") }
+  }
+
+  books = Books.gather(state, month, accounts_in(state, month))
+  found = books.failures.map(it => it.reported_by) + books.schedule.map(it => it.announced_by)
+  expect found.sorted() == touching.sorted()
+}
+
+test "a report that lasts for years is charged in each month, until it's ended" with scenarios {
+  is_open = each(false, true)
+  with_server(() => {
+    set_clock("2027-01-06T12:00:00Z")
+    root = set_up_shop()
+    acme = add_customer(root, acme_terms, "2024-01-01")
+    end: Str? = if is_open { none } else { "2026-03-01T00:00:00Z" }
+    id = send_report(root, "db", "2024-01-31T00:00:00Z", end, percent: 1).text_at("id")
+    scenarios.start([])
+    if is_open {
+      expect charged_in(root, acme) == ["864.00", "25920.00", "24192.00", "26784.00"]
+      expect root.post("/failures/{id}/end", `{"ended_at":"2026-03-01T00:00:00Z"}`).status() == 200
+    }
+
+    expect charged_in(root, acme) == ["864.00", "25920.00", "24192.00", "0.00"]
+  })
+}
+
+fn charged_in(manager: scenarios.TestClient, customer: Str) -> List<Text> {
+  ["2024-01", "2025-06", "2026-02", "2026-03"].map(month => {
+    manager.get("/customers/{customer}/statements/{month}").json_at("charged_seconds")
+  })
 }
