@@ -4,6 +4,7 @@ import ./customer { Customer, NoticeHours, Terms }
 import ./downtime { Need, Outage }
 import ./facts { Facts, saved_jobs, saved_needs, saved_reports }
 import ./failure { Failure }
+import ./filing { Key }
 import ./maintenance { Maintenance }
 import ./plan { is_needed }
 import ./spans { end_of_time, is_in_month, Span }
@@ -150,7 +151,9 @@ pub spec fn Books.has_schedule_of(self, state: State, month: YearMonth) -> Bool 
 }
 
 spec fn may_fail_during(report: Failure, span: Span) -> Bool {
-  report.started_at < span.end and span.start < (report.ended_at else end_of_time)
+  report.retracted_by is none
+    and report.started_at < span.end
+    and span.start < (report.ended_at else end_of_time)
 }
 
 spec fn may_work_during(job: Maintenance, span: Span) -> Bool {
@@ -171,13 +174,12 @@ pub fn Books.gather(state: State, month: YearMonth, accounts: [Account]) -> Book
     result.cohorts.sum(it => it.times_listed(id)) == times_listed(accounts, id)
   }
 
-  span = spans.of_month(month)
   cohorts = cohorts_of(state, month, accounts)
   components = components_of(cohorts)
   Books {
     cohorts,
-    failures: failures_during(state, components, span),
-    schedule: maintenance_during(state, span),
+    failures: failures_in(state, components, month),
+    schedule: maintenance_in(state, month),
   }
 }
 
@@ -185,7 +187,7 @@ pub fn Books.with_schedule_of(self, state: State, month: YearMonth) -> Books {
   claim identical(result.cohorts, @cohorts) and result.failures == @failures
   claim result.has_schedule_of(state, month)
 
-  Books { ..self, schedule: maintenance_during(state, spans.of_month(month)) }
+  Books { ..self, schedule: maintenance_in(state, month) }
 }
 
 fn cohorts_of(state: State, month: YearMonth, accounts: [Account]) -> List<Cohort> {
@@ -251,53 +253,124 @@ fn components_of(cohorts: [Cohort]) -> Set<Text> {
   Set.of(cohorts.flat_map(cohort => cohort.needs.flat_map(need => need.any_of)))
 }
 
-fn failures_during(state: State, components: Set<Text>, span: Span) -> List<Failure> {
+fn failures_in(state: State, components: Set<Text>, month: YearMonth) -> List<Failure> {
   claim every report: Failure {
     result.has(report)
       == (saved_reports(state).has(report)
         and components.has(report.component)
-        and may_fail_during(report, span))
+        and may_fail_during(report, spans.of_month(month)))
   }
 
-  components.keys().flat_map(component => failures_of(state, component, span))
+  components.keys().flat_map(component => failures_of(state, component, month))
 }
 
-fn failures_of(state: State, component: Text, span: Span) -> List<Failure> {
+fn failures_of(state: State, component: Text, month: YearMonth) -> List<Failure> {
   claim every report: Failure {
     result.has(report)
       == (saved_reports(state).has(report)
         and report.component == component
-        and may_fail_during(report, span))
+        and may_fail_during(report, spans.of_month(month)))
   }
 
-  var found =
-    state.failures.all_by(it => it.end).under(component).after((component, span.start)).values()
-  prove every report in found {
-    report.component == component and span.start < (report.ended_at else end_of_time)
-  }
-
-  prove every id: Text {
-    if state.failures.row(id) is some(report) and report.component == component {
-      if span.start < (report.ended_at else end_of_time) { found.has(report) }
+  var found = List<Failure>(), from = 0
+  while next_report_key(state, component, from) is some(key) {
+    invariant every report in found {
+      saved_reports(state).has(report) and report.component == component
     }
+
+    invariant every report in saved_reports(state) {
+      if report.component == component and filing.key_of(report.span()) < from {
+        found.has(report) or not filing.touches(filing.key_of(report.span()), month)
+      }
+    }
+
+    if filing.touches(key, month) { found.append(reports_at(state, component, key)) }
+    from = filing.next_after(key, month)
   }
 
-  found.retain(report => report.started_at < span.end)
+  span = spans.of_month(month)
+  found.retain(report => {
+    report.retracted_by is none and report.started_at < span.end and span.start < report.span().end
+  })
+
   found
 }
 
-pub fn maintenance_during(state: State, span: Span) -> List<Maintenance> {
-  claim every job: Maintenance {
-    result.has(job) == (saved_jobs(state).has(job) and may_work_during(job, span))
+// The component's lowest key from `from` on.
+fn next_report_key(state: State, component: Text, from: Int) -> Key? {
+  claim every id: Text {
+    if state.failures.row(id) is some(report) and report.component == component {
+      filing.key_of(report.span()) < from
+        or (result is some(key) and key <= filing.key_of(report.span()))
+    }
   }
 
-  not_over = state.maintenance.all_by(it => it.end).after(span.start).values()
-  prove every job in not_over { job.work().end > span.start }
+  next = state.failures.all_by(it => it.months).from((component, from)).limit(1).values()
   prove every id: Text {
-    if state.maintenance.row(id) is some(job) and job.work().end > span.start { not_over.has(job) }
+    if state.failures.row(id) is some(report) and report.component == component {
+      if filing.key_of(report.span()) >= from {
+        next.size > 0
+          and next[0].component == component
+          and filing.key_of(next[0].span()) <= filing.key_of(report.span())
+      }
+    }
   }
 
-  not_over.filter(job => job.window.start < span.end)
+  first = try next.first()
+  if first.component == component { filing.key_of(first.span()) } else { none }
+}
+
+fn reports_at(state: State, component: Text, key: Key) -> List<Failure> {
+  claim every report: Failure {
+    result.has(report)
+      == (saved_reports(state).has(report)
+        and report.component == component
+        and filing.key_of(report.span()) == key)
+  }
+
+  state.failures.all_with_key(it => it.months, (component, key)).values()
+}
+
+pub fn maintenance_in(state: State, month: YearMonth) -> List<Maintenance> {
+  claim every job: Maintenance {
+    result.has(job) == (saved_jobs(state).has(job) and may_work_during(job, spans.of_month(month)))
+  }
+
+  var found = List<Maintenance>(), from = 0
+  while next_job_key(state, from) is some(key) {
+    invariant every job in found { saved_jobs(state).has(job) }
+    invariant every job in saved_jobs(state) {
+      if filing.key_of(job.work()) < from {
+        found.has(job) or not filing.touches(filing.key_of(job.work()), month)
+      }
+    }
+
+    if filing.touches(key, month) { found.append(jobs_at(state, key)) }
+    from = filing.next_after(key, month)
+  }
+
+  span = spans.of_month(month)
+  found.retain(job => job.window.start < span.end and span.start < job.work().end)
+  found
+}
+
+fn next_job_key(state: State, from: Int) -> Key? {
+  claim every id: Text {
+    if state.maintenance.row(id) is some(job) and filing.key_of(job.work()) >= from {
+      result is some(key) and key <= filing.key_of(job.work())
+    }
+  }
+
+  next = try state.maintenance.all_by(it => it.months).from(from).limit(1).values().first()
+  filing.key_of(next.work())
+}
+
+fn jobs_at(state: State, key: Key) -> List<Maintenance> {
+  claim every job: Maintenance {
+    result.has(job) == (saved_jobs(state).has(job) and filing.key_of(job.work()) == key)
+  }
+
+  state.maintenance.all_with_key(it => it.months, key).values()
 }
 
 pub proof fn Books.schedule_as_saved(self, state: State, month: YearMonth) {

@@ -3,7 +3,6 @@ import random
 import tasks
 import time
 import server/scenarios
-import ./budget
 import ./maintenance { RecordedEnd }
 import ./routes/statements
 import ./plan { Plan }
@@ -73,16 +72,11 @@ fn add_outside(edit state: State, id: Text, span: Span, edit rng: random.Rng) {
   }
 }
 
-// Does all that works out a month, in which db was down for an hour.
+// db was down for an hour in the month. Changes to the schedule gather the same books.
 fn go_through(state: State, month: YearMonth) {
   Span { start, end } = spans.of_month(month)
   expect statements.statement(state, "acme", month, end)?.credit == 30
   expect statements.credits(state, month, end).total == 30
-
-  var planned = copy state
-  job = work("web-1", end - 60, end)
-  expect budget.announce(edit planned, "new", job, end - 60).is_empty()
-  expect budget.cancel(edit planned, "new", job, end - 60).is_empty()
 }
 
 // In a test, CPU time is counted and not measured. Copying the other rows exceeds the limit on

@@ -1,7 +1,7 @@
 // Decides whether a change to the maintenance schedule would overspend anyone's allowance. A
 // month's forecast is its downtime so far and all the maintenance that's booked for the rest of it.
 import time { YearMonth }
-import ./books { Account, accounts_in, Books, Cohort, maintenance_during }
+import ./books { Account, accounts_in, Books, Cohort, maintenance_in }
 import ./downtime { Outage }
 import ./facts { saved_needs }
 import ./fit { differ_by, fits, is_exposed, is_risk, keeps_allowances, may_last, plainly_fits }
@@ -35,7 +35,8 @@ pub fn cancel(edit state: State, id: Text, job: Maintenance, now: Second) -> Lis
 
   var planned = copy state
   planned.maintenance.put(id, Maintenance { ..job, outcome: :canceled })
-  left = maintenance_during(planned, job.work())
+  left = spans.months_of(job.work())
+    .flat_map(month => maintenance_in(planned, month))
     .filter(other => not other.work().overlap(job.work()).is_empty())
   jobs = [job] + left
   found = overspends(state, planned, job, jobs, now)

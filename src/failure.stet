@@ -1,6 +1,6 @@
 // A report that a component failed, wholly or in part.
 import ./downtime { is_out, Outage }
-import ./spans { Second, Span }
+import ./spans { end_of_time, Second, Span }
 
 pub type LostPercent = Int where 1 <= it <= 100
 
@@ -19,6 +19,12 @@ pub data Failure {
 }
 
 pub fn Failure.is_open(self) -> Bool { @ended_at is none and @retracted_by is none }
+
+// When the report may count. One that's open may go on for good, and a false alarm takes no time.
+pub fn Failure.span(self) -> Span {
+  end = if @retracted_by is none { @ended_at else end_of_time } else { @started_at }
+  Span { start: @started_at, end }
+}
 
 // A report can be ended once and retracted once, and can't change in any other way.
 pub fn Failure.may_become(self, next: Failure) -> Bool {

@@ -114,7 +114,7 @@ proof fn dates_are_in_order(earlier: Int, later: Int) {
   claim date_at(earlier) <= date_at(later)
 }
 
-fn month_of(second: Second) -> YearMonth {
+pub fn month_of(second: Second) -> YearMonth {
   claim if second < end_of_time { is_in_month(second, result) }
 
   time.date(Moment.from_seconds(second)).year_month()

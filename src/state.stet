@@ -6,6 +6,7 @@ import ./access
 import ./credit_note { Balance, CreditNote }
 import ./customer { Customer }
 import ./failure { Failure, max_monitor_age_seconds }
+import ./filing
 import ./fit
 import ./maintenance { Extension, Maintenance }
 import ./payments
@@ -16,21 +17,30 @@ pub type Description = Text where it.size <= 1_000
 
 pub data Component { description: Description }
 
-// `end` is by component and then by when the failure ended, so that a statement can skip all that
-// ended before its month. `open` is by component.
-pub data FailureIndexes { end: store.Index<(Text, Int)>, open: store.Index<Text> }
+// `end` and `open` are for the lists, and `months` and `open_since` for working out a month. Each
+// key that has a text begins with the component.
+pub data FailureIndexes {
+  end: store.Index<(Text, Int)>,
+  open: store.Index<Text>,
+  months: store.Index<(Text, Int)>,
+  open_since: store.Index<Int>,
+}
 
 pub FailureIndexes is store.Indexes<Text, Failure> {
   fn add_keys(edit self, _id: Text, failure: Failure) {
     @end.add((failure.component, failure.ended_at else end_of_time))
-    if failure.is_open() { @open.add(failure.component) }
+    @months.add((failure.component, filing.key_of(failure.span())))
+    if failure.is_open() {
+      @open.add(failure.component)
+      @open_since.add(failure.started_at)
+    }
   }
 }
 
-pub data MaintenanceIndexes { end: store.Index<Int> }
+pub data MaintenanceIndexes { months: store.Index<Int> }
 
 pub MaintenanceIndexes is store.Indexes<Text, Maintenance> {
-  fn add_keys(edit self, _id: Text, job: Maintenance) { @end.add(job.work().end) }
+  fn add_keys(edit self, _id: Text, job: Maintenance) { @months.add(filing.key_of(job.work())) }
 }
 
 pub data NoteIndexes {

@@ -98,7 +98,7 @@ fn settle(by: AccountManager, request: Request, month: YearMonth, approval: Appr
       fail error.conflict("the month hasn't ended", code: "month_not_over")
     }
 
-    open = state.failures.all_by(it => it.open).values().count(report => report.started_at < end)
+    open = state.failures.all_by(it => it.open_since).before(end).count()
     if open > 0 and not approval.despite_open { return open_failures(open) }
 
     credits = statements.credits(state, month, now)
