@@ -393,6 +393,74 @@ test "after a waiver, only a further fall can be reclaimed" with scenarios {
   })
 }
 
+// Acme alone, for whom db was down for an hour in November.
+fn set_up_acme() -> Company {
+  (root, acme) = set_up_january()
+  outage = report_outage(root, "11-10", until: "11:00")
+  Company { manager: copy root, root, acme, bolt: "", outage }
+}
+
+fn Company.retract(self, failure: Str) {
+  expect @root.post("/failures/{failure}/retract", "").status() == 200
+}
+
+// Acme's credit, issued and due, which the adjustments have to agree with.
+fn Company.standing(self) -> (Money, Money, Money) {
+  reply = @manager.get("/customers/{@acme}/statements/2026-11")
+  statements.Statement { credit, issued: sum, due, .. } =
+    json.decode<statements.Statement>(reply.body)
+  expect @dues() == if due == 0 { [] } else { [(@acme, credit, sum, due)] }
+  (credit, sum, due)
+}
+
+test "a payment after a waiver doesn't put the waived money at stake again" with scenarios {
+  action = each("reclaim", "waive")
+  with_server(() => {
+    company = set_up_acme()
+    Company { root, acme, .. } = company
+    expect paid(company.settle()) == (1, 30)
+    company.retract(company.outage)
+    _ = issued(decide(root, acme, "waive"))
+    late = report_outage(root, "11-20", until: "11:01")
+    expect paid(company.settle()) == (1, 1)
+    company.retract(late)
+    expect company.standing() == (0, 31, -1)
+
+    note = issued(decide(root, acme, action))
+    expect refusal(decide(root, acme, "reclaim")) == "not_overpaid"
+    if action == "reclaim" {
+      expect note.amount == -1 and company.standing() == (0, 30, 0)
+    } else {
+      expect company.standing() == (0, 31, 0)
+      _ = report_outage(root, "11-25", until: "11:03")
+      expect company.standing() == (33, 31, 2)
+    }
+  })
+}
+
+test "a credit may fall by as much as was waived before anything is due back" with scenarios {
+  with_server(() => {
+    company = set_up_acme()
+    Company { root, acme, .. } = company
+    forty = report_outage(root, "11-11", until: "10:40")
+    expect paid(company.settle()) == (1, 70)
+    company.retract(forty)
+    expect company.standing() == (30, 70, -40)
+    _ = issued(decide(root, acme, "waive"))
+    fifty = report_outage(root, "11-12", until: "10:50")
+    expect paid(company.settle()) == (1, 10)
+
+    company.retract(fifty)
+    expect company.standing() == (30, 80, -10)
+    company.retract(company.outage)
+    expect company.standing() == (0, 80, -40)
+    _ = report_outage(root, "11-13", until: "10:45")
+    expect company.standing() == (15, 80, -25)
+    _ = report_outage(root, "11-14", until: "10:30")
+    expect company.standing() == (45, 80, 0)
+  })
+}
+
 test "of several decisions at once, one is issued" with scenarios {
   with_server(() => {
     company = set_up()
