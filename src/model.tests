@@ -200,13 +200,14 @@ pub data Standing { charged: Int, credit: Int, issued: Int, due: Int }
 pub fn World.standing(self, client: Size, month: Month, notes: [Note]) -> Standing {
   charged = total(@losses(@clients[client], month, @now, :charged))
   credit = @clients[client].deal(month).cents_owed(charged)
-  var issued = 0, fall = 0
+  var issued = 0, waived = 0
   for note in notes {
     if note.client != client or note.month != month.name { continue }
     issued += note.amount
-    fall = max(note.credit - credit, 0)
+    if note.kind == "waiver" { waived = max(waived, issued - note.credit) }
   }
 
+  fall = max(issued - waived - credit, 0)
   Standing { charged, credit, issued, due: if credit > issued { credit - issued } else { -fall } }
 }
 

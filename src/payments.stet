@@ -20,6 +20,20 @@ pub spec fn last_credit(state: State, customer: Text, month: YearMonth) -> Int {
   if own.last() is some(entry) { entry.1.credit.units } else { 0 }
 }
 
+// The most by which `issued` exceeded the customer's credit at any of the month's waivers, or 0.
+pub spec fn waived(state: State, customer: Text, month: YearMonth) -> Int {
+  own = state.notes.entries().filter(entry => entry.1.is_for(customer, month))
+  most_waived(own.map(entry => entry.1))
+}
+
+pub spec fn most_waived(notes: [CreditNote]) -> Int {
+  claim result >= 0
+
+  last = notes.last() else return 0
+  excess = notes.sum(note => note.amount.units) - last.credit.units
+  max(most_waived(notes[..notes.size - 1]), if last.kind is :waiver { excess } else { 0 })
+}
+
 pub spec fn due(state: State, customer: Text, month: YearMonth, owed: Int) -> Int {
   if owed > issued(state, customer, month) { return owed - issued(state, customer, month) }
   -max(last_credit(state, customer, month) - owed, 0)
@@ -35,8 +49,21 @@ pub spec fn are_right(before: State, after: State, now: Int) -> Bool {
         and is_for_the_due(note, before)
         and (note.kind is not :credit
           or issued(after, note.customer, note.month) == note.credit.units)
+        and (note.kind is not :reclaim or spares_waived_money(number, note, before, after))
     }
   }
+}
+
+// Whether the customer keeps their credit and all that was waived. The note has to be the change's
+// only one for their month, so that it can't come with a waiver that isn't counted here.
+spec fn spares_waived_money(number: Int, note: CreditNote, before: State, after: State) -> Bool {
+  CreditNote { customer, month, .. } = note
+  issued(after, customer, month) >= note.credit.units + waived(before, customer, month)
+    and every other: Int {
+      if before.notes.row(other) is none and after.notes.row(other) is some(new) {
+        other == number or not new.is_for(customer, month)
+      }
+    }
 }
 
 pub spec fn only_ledger_differs(before: State, after: State) -> Bool {

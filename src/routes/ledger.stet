@@ -285,6 +285,12 @@ fn overpayment_note(
       and payments.is_for_the_due(note, state)
   }
 
+  // Waived money is never asked for again.
+  claim if result is some(note) {
+    payments.issued(state, id, month) + note.amount.units
+      >= note.credit.units + payments.waived(state, id, month)
+  }
+
   // Someone who's no longer a customer in that month has no statement.
   statement = statements.statement(state, id, month, now)
   credit = statement?.credit else 0

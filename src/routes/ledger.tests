@@ -1,7 +1,10 @@
 import random
 import tasks
 import server/scenarios { power_loss, Reply, start, TestClient }
-import ../customer { Terms }
+import ../customer { Customer, Terms }
+import ../failure { Failure }
+import ../plan { Plan }
+import ../spans { Span }
 import ../model
 import ../scenes {
   acme_terms, add_customer, hire, send_report, set_clock, set_up_january, with_server,
@@ -641,4 +644,34 @@ fn Twins.expect_same_dues(self) {
   expect adjustments(@state, search, @world.now).items == expected
   expect adjustments(@state, Search { ..search, customer: "0" }, @world.now).items
     == expected.filter(item => item.customer == "0")
+}
+
+// The model's worlds seldom pay after a waiver, so here one month's credit jumps about at random.
+test "a reclaim takes all of an overpayment but what was waived, whatever came before" (seed: u64) {
+  var rng = random.new(seed), state = State {}
+  month = YearMonth { year: 2026, month: 11 }
+  Span { start, end: now } = spans.of_month(month)
+  state.plans.put("shop", Plan([["db"]]))
+  first_day = month.first_day()
+  state.customers.put("acme", Customer { name: "Acme", first_day, first_terms: acme_terms })
+
+  var held = 0, gift = 0  // What Acme has been paid, and has been told that it may keep.
+  for _ in 0..30 {
+    credit = rng.below(60)
+    ended_at = Second(start + 60 * (30 + credit))
+    outage = Failure { component: "db", percent: 100, started_at: start, ended_at, reported_by: "" }
+    state.failures.put("outage", outage)
+    _ = pay(edit state, month, statements.credits(state, month, now).items, "meg", now)
+    held = max(held, credit)
+
+    decision = Decision { action: Action.all[rng.below(2)], reason: "False alarm" }
+    found = overpayment_note(state, "acme", month, decision, "root", now)
+    expect (found is not none) == (held > credit + gift)
+    if found is some(note) {
+      _ = state.issue(note)
+      if decision.action is :waive { gift = held - credit } else { held = credit + gift }
+    }
+
+    expect state.notes.all().values().sum(note => note.amount.units) == held * 100
+  }
 }
