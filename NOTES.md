@@ -22,6 +22,8 @@
 13. Issuing a note never changes anyone's downtime or credit, or which maintenance is accepted.
 14. Extending never adds a job to the schedule, moves a job's start or shortens its window.
 15. A refused extension changes nothing.
+16. Every report and job counts in each month that it touches, however long it lasts.
+17. Waived money is never asked for again: no reclaim leaves `issued` below the credit plus the waived amount.
 
 ## Other rules
 
@@ -31,6 +33,7 @@
 - A credit is the customer's rate for each minute over the allowance, or part of one, up to their monthly fee.
 - A month is never closed, even once it's settled. A failure that's reported or retracted late changes that month's statement and what's due, and never a note. A note records a payment, and moving the money is someone else's job.
 - A month that was paid by hand, before there were notes, can't be marked as paid. It has no adjustments until it's settled, and settling it issues notes for its whole credit as it is then. Managers have to match those against what they had already paid.
+- Waived money that an earlier version reclaimed isn't paid back. That note stands, and the waiver still counts, so nothing more is due back until `issued` again exceeds the credit by more than was waived.
 - An open failure holds up the settling of the month that it started in and of every later one, even if no plan needs its component. With `despite_open`, it's paid for up to the month's end.
 - An `expected_total` of null counts as not sent. It's compared with `payable` alone, so changes that cancel out between customers aren't noticed.
 - A reason's length is counted in Unicode code points, and it's kept as it was sent.

@@ -55,7 +55,7 @@ api GET "/credit-notes?customer=$ACME&month=2025-06"
 api GET /adjustments
 ```
 
-For a customer and month, `issued` is the sum of their notes. If their credit exceeds that, `due` is the difference. If it has fallen below the `credit` on their last note, `due` is minus that fall, and otherwise it's 0. So money that's waived isn't asked for again, and counts toward a credit that rises later. Someone who's no longer a customer in that month has no credit.
+For a customer and month, `issued` is the sum of their notes. If their credit exceeds that, `due` is the difference. Their waived amount is the most by which `issued` exceeded their credit at any of that month's waivers. If their credit is below `issued` less that amount, `due` is minus the difference, and otherwise it's 0. So money that's waived isn't asked for again, and counts toward a credit that rises later. Someone who's no longer a customer in that month has no credit.
 
 ## Routes
 

@@ -2,6 +2,7 @@
 import json { Json }
 import time { YearMonth }
 import ./customer { Money }
+import ./payments
 import ./spans { Second }
 
 pub type Kind = credit | reclaim | waiver
@@ -27,23 +28,36 @@ pub spec fn CreditNote.is_for(self, customer: Text, month: YearMonth) -> Bool {
 }
 
 // What one customer's notes for one month come to. With no notes, both are 0.
-pub data Balance { issued: Money, last_credit: Money }
+pub data Balance { issued: Money, waived: Money }
 
 // The notes are in the order that they were issued.
 pub fn Balance.of(notes: [CreditNote]) -> Balance {
-  Balance { issued: notes.sum(note => note.amount), last_credit: notes.last()?.credit else 0 }
+  claim result.issued.units == notes.sum(note => note.amount.units)
+  claim result.waived.units == payments.most_waived(notes)
+
+  var issued = Money.units(0), waived = Money.units(0)
+  for done, note in notes {
+    invariant issued.units == notes[..done].sum(earlier => earlier.amount.units)
+    invariant waived.units == payments.most_waived(notes[..done])
+
+    issued += note.amount
+    if note.kind is :waiver { waived = max(waived, issued - note.credit) }
+  }
+
+  Balance { issued, waived }
 }
 
-// A fall is measured from the last note and not from `issued`, so that what has been waived isn't
-// asked for again.
+// Waived money isn't asked for again, but it counts toward a credit that rises.
 pub fn Balance.due(self, credit: Money) -> Money {
   claim (result > 0) == (credit > @issued)
   claim if result > 0 { @issued + result == credit }
-  claim if result <= 0 { result.units == min(credit.units - @last_credit.units, 0) }
+  claim if result <= 0 {
+    result.units == min(credit.units + @waived.units - @issued.units, 0)
+  }
 
-  // Taking money back never leaves a customer short, if their last note didn't.
-  claim if @issued >= @last_credit { @issued + result >= credit }
+  // Taking money back never leaves a customer short.
+  claim if @waived >= 0 { @issued + result >= credit }
 
   if credit > @issued { return credit - @issued }
-  if credit < @last_credit { credit - @last_credit } else { 0 }
+  min(credit + @waived - @issued, 0)
 }

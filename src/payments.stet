@@ -14,12 +14,6 @@ pub spec fn issued(state: State, customer: Text, month: YearMonth) -> Int {
   })
 }
 
-// The credit on the last of those notes, or 0 if there are none.
-pub spec fn last_credit(state: State, customer: Text, month: YearMonth) -> Int {
-  own = state.notes.entries().filter(entry => entry.1.is_for(customer, month))
-  if own.last() is some(entry) { entry.1.credit.units } else { 0 }
-}
-
 // The most by which `issued` exceeded the customer's credit at any of the month's waivers, or 0.
 pub spec fn waived(state: State, customer: Text, month: YearMonth) -> Int {
   own = state.notes.entries().filter(entry => entry.1.is_for(customer, month))
@@ -36,7 +30,7 @@ pub spec fn most_waived(notes: [CreditNote]) -> Int {
 
 pub spec fn due(state: State, customer: Text, month: YearMonth, owed: Int) -> Int {
   if owed > issued(state, customer, month) { return owed - issued(state, customer, month) }
-  -max(last_credit(state, customer, month) - owed, 0)
+  -max(issued(state, customer, month) - waived(state, customer, month) - owed, 0)
 }
 
 // Whether each note that a change issues is right, and nobody is paid twice. That's judged after

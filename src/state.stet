@@ -84,7 +84,7 @@ pub fn State.plan(self, name: Str) -> Plan {
 
 pub fn State.balance(self, customer: Text, month: YearMonth) -> Balance {
   claim result.issued.units == payments.issued(self, customer, month)
-  claim result.last_credit.units == payments.last_credit(self, customer, month)
+  claim result.waived.units == payments.waived(self, customer, month)
 
   rows = @notes.all_with_key(it => it.account, (customer, month)).to_list()
   spec own = @notes.entries().filter(entry => entry.1.is_for(customer, month))
