@@ -1,3 +1,5 @@
+import random
+import tasks
 import server/scenarios { anonymous, start, TestClient }
 import ../scenes { hire, logged_in, send_report, set_up_january, with_server }
 
@@ -68,5 +70,58 @@ test "the admin in the settings can remove an earlier one, for good" with scenar
     restart_with_admin("root")
     expect root.get("/staff").status() == 401 and login_status("root") == 401
     expect staff_ids(logged_in("second")).keys() == ["second"]
+  })
+}
+
+// eve is an engineer, so naming her in the settings makes nobody an admin. "" leaves them unset.
+test "just the admin in the settings removes admins, and nobody comes back" (seed: u64)
+    with scenarios {
+  with_server(() => {
+    var rng = random.new(seed), named: Text = "root", removed = Set<Text>()
+    var admins = Map<Text, TestClient>()
+    admins["root"] = logged_in("root")
+    _ = hire(logged_in("root"), "eve", :engineer)
+    for _ in 0..6 {
+      named = ["root", "al", "bo", "eve", ""][rng.below(5)]
+      restart_with_admin(named)
+      if named != "eve" and named != "" and not admins.has(named) {
+        admins[named] = logged_in(named)
+      }
+
+      present = admins.keys().filter(name => not removed.has(name))
+      ids = staff_ids(admins.get(present[0]) else panic("they logged in"))
+      expect ids.keys().filter(name => name != "eve").sorted() == present.sorted()
+      for remover in present {
+        target = present[rng.below(present.size)]
+        if removed.has(remover) or removed.has(target) { continue }
+        is_allowed = remover == named and target != remover
+        reply = (admins.get(remover) else panic("they logged in")).delete(path_of(target, ids))
+        expect reply.status() == if is_allowed { 204 } else { 403 }
+        if is_allowed { removed.add(target) }
+      }
+
+      for name, admin in admins {
+        status = if removed.has(name) { 401 } else { 200 }
+        expect admin.get("/credit-notes").status() == status and login_status(name) == status
+      }
+    }
+  })
+}
+
+test "of two admins who remove each other at once, the one in the settings stays" with scenarios {
+  with_server(() => {
+    root = logged_in("root")
+    restart_with_admin("second")
+    second = logged_in("second")
+    ids = staff_ids(second)
+    statuses = simulate(
+      only: [],
+      () => tasks.all(
+        () => root.delete(path_of("second", ids)).status(),
+        () => second.delete(path_of("root", ids)).status(),
+      ),
+    )
+
+    expect statuses is (401 | 403, 204) and staff_ids(second).keys() == ["second"]
   })
 }
