@@ -24,6 +24,7 @@
 15. A refused extension changes nothing.
 16. Every report and job counts in each month that it touches, however long it lasts.
 17. Waived money is never asked for again: no reclaim leaves `issued` below the credit plus the waived amount.
+18. Only the admin whom `ADMIN_NAME` names at the latest start can remove an admin, and never themselves. A removed admin's sessions and password never work again.
 
 ## Other rules
 
@@ -62,7 +63,7 @@
 - A plan's past isn't mended if an earlier version changed it while the clock was behind. Groups that were dropped then still count for that stretch. Sending the plan again clears any of it that's still to come.
 - New terms begin with a future month, and a last day can't be set in the past or moved once it has passed. An admin may do these anyway, to correct a mistake, and earlier terms stay on record. A first day can't be changed.
 - A customer who's served for part of a month has that month's whole allowance, and their credit is capped by the whole fee. All money is in one currency, with two decimal places.
-- Components, plans and customers are never removed. Admins are added by the server's settings, and can't be removed.
+- Components, plans and customers are never removed. Admins are added only by the server's settings. If `ADMIN_NAME` isn't set, or names a removed admin or someone who isn't an admin, no admin can be removed until the next start.
 - Names are 1 to 64 of a-z, 0-9, `-`, `_` and `.`, and don't begin with a dot. A request may have 64 KiB, a plan 200 groups, a group or an announcement 200 components, and a window 31 days.
 - A change to the schedule may be refused though it would have fitted, if one plan has over 256 combinations of failing partners. That's more than 8 of them, or fewer if they have open reports at several percentages. Only partners in groups that could go down altogether count, which are those where each member is in the job, is a failing partner or has maintenance that month. A job whose own groups would stay up or be excused is accepted however many there are.
 - The company's size is limited by the check on a change to the schedule. Other writes wait for it, and after 10 s of CPU it's refused with a 422. With 10,000 plans that share a component that failed 2,000 times that month, it takes 2 s. The limit was reached with 300 combinations of plan and notice, that same component, and a partner with open reports at 100 percentages. Memory runs out if a month has 300 jobs of 200 components, at about 50 different notices for a booking and by 170 for the credits, which settling and the adjustments work out too.

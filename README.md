@@ -29,6 +29,14 @@ api GET /credits/2025-06
 api POST /maintenance '{"components":["db"],"ends_at":"'$(date -u -d '+3 hours' +%FT%TZ)'"}'
 ```
 
+## Replacing an admin
+
+1. Restart the server with the new admin's `ADMIN_NAME` and `ADMIN_PASSWORD`. Choose a name that nobody has, and that no removed admin had. This adds them, and removes nobody.
+2. Log in as the new admin, find the old one's id in `GET /staff`, and send `DELETE /staff/:id`. That ends their sessions and their password for good, even if their name is put back in the settings. Their notes stand.
+3. Look through `GET /staff` and `GET /monitors`, and remove any account or key whose secret they may know. Those outlast the admin who added them.
+
+Only the admin whom `ADMIN_NAME` names at the latest start can remove another, and nobody can remove themselves. Any other attempt gets a 403. To hand that right to someone who's already an admin, restart with their name.
+
 ## A month's end
 
 This goes on from the example above.

@@ -2,7 +2,9 @@
 // handler's first parameter says which jobs may call it.
 import error
 import json { Json }
-import server/http { SignedIn }
+import settings
+import server/http { SignedIn, Staff }
+import server/members
 import server/verbs { NoDatabase }
 
 // `number` is what server/members saves as the role, so it must never change.
@@ -25,6 +27,16 @@ fn permit(caller: SignedIn<Text>, role: Role) {
   if not may_act_as(role, caller.role) {
     fail error.forbidden("this needs the role {role}", code: "not_allowed")
   }
+}
+
+// The member whom ADMIN_NAME named when the server started, if there was one.
+pub data NamedAdmin { id: Text? }
+
+// Any admin may remove someone of a lower role. The one in the settings may remove other admins
+// too, but never themselves, so there's always one left.
+pub fn permission_to_remove(admin: Staff<Text>, id: Str) -> members.Permission {
+  is_named = settings.Given<NamedAdmin>.get().id == admin.id
+  if is_named and id != admin.id { members.allowed_by_app() } else { members.as_staff(admin) }
 }
 
 pub check Engineer { pub caller: SignedIn<Text> }

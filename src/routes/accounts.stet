@@ -60,7 +60,7 @@ fn list(_: Staff<Text>, query: PageQuery) -> Page<PersonView> {
 data NewPerson is Json { name: Text, password: Text, role: Role }
 
 fn add(admin: Staff<Text>, request: Request, new: NewPerson) -> Response {
-  // Admins can't remove each other, so a stolen session mustn't be able to add one.
+  // Few admins can remove another, so a stolen session mustn't be able to add one.
   error.check(new.role is not :admin, "an admin is added by the server's settings")
   hash = members.hash_password(new.password, database)
   database.write(request, admin, (_, tx) => {
@@ -72,7 +72,7 @@ fn add(admin: Staff<Text>, request: Request, new: NewPerson) -> Response {
 
 fn remove(admin: Staff<Text>, request: Request, id: Str) -> Response {
   database.write(request, admin, (_, tx) => {
-    members.remove_account(edit tx, id, members.as_staff(admin), database)
+    members.remove_account(edit tx, id, access.permission_to_remove(admin, id), database)
     http.empty(204)
   })
 }

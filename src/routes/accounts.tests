@@ -3,7 +3,7 @@ import tasks
 import server/scenarios { anonymous, start, TestClient }
 import ../scenes { hire, logged_in, send_report, set_up_january, with_server }
 
-test "an admin adds and removes staff, but not another admin" with scenarios {
+test "an admin adds and removes staff, but can't add an admin or remove themselves" with scenarios {
   with_server(() => {
     root = logged_in("root")
     eve = hire(root, "eve", :engineer)
