@@ -106,3 +106,7 @@ pub fn book(engineer: TestClient, components: List<Text>, from: Str, to: Str) ->
     .put("ends_at", "2027-{to}:00Z")
   engineer.post("/maintenance", body.finish())
 }
+
+pub fn cancel_with(engineer: TestClient, id: Str, others: [Text]) -> Reply {
+  engineer.post("/maintenance/{id}/cancel", json.object().put("with", copy others).finish())
+}

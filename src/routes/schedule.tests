@@ -1,9 +1,9 @@
 import tasks
-import server/scenarios { TestClient, power_loss, start, wait }
+import server/scenarios { Reply, TestClient, power_loss, start, wait }
 import ../customer { Terms }
 import ../scenes {
-  add_customer, add_monitor, book, extend_to, hire, logged_in, report_failure, set_clock,
-  set_up_january, set_up_shop, usual_terms, with_server,
+  add_customer, add_monitor, book, cancel_with, extend_to, hire, logged_in, report_failure,
+  send_report, set_clock, set_up_january, set_up_shop, usual_terms, with_server,
 }
 
 // The customer's excused and charged seconds in March.
@@ -308,5 +308,63 @@ test "extensions that are sent at once never shorten the window" with scenarios 
     expect statuses is [200 | 400, 200 | 400, 200]
     expect root.get("/maintenance").text_at("items.0.ends_at") == "2027-01-10T15:00:00Z"
     expect root.get("/maintenance").text_at("items.0.original_ends_at") == "2027-01-10T12:00:00Z"
+  })
+}
+
+// Books A and B on db, each of which excuses a part of the other. Returns an engineer and both ids.
+fn book_tangle(root: TestClient) -> (TestClient, Text, Text) {
+  a = book(root, ["db"], "01-10T10:00", "01-10T12:00").text_at("id")
+  set_clock("2027-01-08T12:00:00Z")
+  b = book(logged_in("root"), ["db"], "01-10T11:00", "01-10T14:00").text_at("id")
+  set_clock("2027-01-09T12:00:00Z")
+  engineer = hire(logged_in("root"), "eve", :engineer)
+  expect extend_to(engineer, a, "01-10T14:00:00").status() == 200
+  (engineer, a, b)
+}
+
+// Whether each job is canceled, oldest first.
+fn canceled(staff: TestClient) -> List<Bool> {
+  page = json.decode<Page<MaintenanceView>>(staff.get("/maintenance").body)
+  page.items.map(job => job.canceled).reversed()
+}
+
+fn forecast_in(refused: Reply) -> Text {
+  expect refused.status() == 409 and refused.text_at("error") == "over_allowance"
+  refused.json_at("overspent.0.forecast_seconds")
+}
+
+test "two jobs that cover each other can be canceled together" with scenarios {
+  with_server(() => {
+    (root, acme) = set_up_january()
+    (engineer, a, b) = book_tangle(root)
+    expect forecast_in(engineer.post("/maintenance/{a}/cancel", "")) == "3600.00"
+    expect forecast_in(engineer.post("/maintenance/{b}/cancel", "")) == "7200.00"
+
+    reply = cancel_with(engineer, a, [b])
+    expect reply.status() == 200 and reply.text_at("id") == a
+    expect reply.json_at("canceled") == "true"
+    power_loss()
+    start([])
+    expect canceled(engineer) == [true, true]
+    set_clock("2027-01-11T00:00:00Z")
+    expect seconds_in("2027-01", acme) == ["0.00", "0.00", "0.00"]
+  })
+}
+
+test "jobs on two failing partners can be canceled together" with scenarios {
+  with_server(() => {
+    (root, _) = set_up_january()
+    servers: List<Text> = ["web-1", "web-2"]
+    ids = servers.map(name => book(root, [name], "01-20T10:00", "01-20T13:00").text_at("id"))
+    for name in servers {
+      _ = send_report(root, name, "2027-01-06T12:00:00Z", percent: 20)
+    }
+
+    for id in ids {
+      expect root.post("/maintenance/{id}/cancel", "").text_at("error") == "over_allowance"
+    }
+
+    expect cancel_with(root, ids[0], ids[1..]).status() == 200
+    expect canceled(root) == [true, true]
   })
 }
