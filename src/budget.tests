@@ -8,8 +8,8 @@ import ./plan { Plan }
 import ./spans { Span }
 import ./model
 import ./scenes {
-  add_customer, book, extend_to, logged_in, report_failure, set_clock, set_up_january, set_up_shop,
-  usual_terms, with_server,
+  add_customer, book, cancel_with, extend_to, logged_in, report_failure, set_clock, set_up_january,
+  set_up_shop, usual_terms, with_server,
 }
 
 test "late maintenance may use up the allowance, but no more" with scenarios {
@@ -307,6 +307,34 @@ test "a window with no other work in it can be canceled while its component is d
     fail_now(root, ["db"])
     id = book(root, ["db"], "01-09T12:00", "01-09T15:00").text_at("id")
     expect root.post("/maintenance/{id}/cancel", "").status() == 200
+  })
+}
+
+// The jobs are booked and extended with less and less notice, so they come to cover each other.
+test "all the work that's booked can be called off, whatever is failing" (seed: u64)
+    with scenarios {
+  with_server(() => {
+    var rng = random.new(seed), ids = List<Text>()
+    (root, _) = set_up_january()
+    crews: List<List<Text>> = [["db"], ["web-1"], ["web-2"], ["web-1", "web-2"], ["db", "web-1"]]
+    for hour in ["08T09", "08T12", "08T15"] {
+      set_clock("2027-01-{hour}:00:00Z")
+      for _ in 0..3 {
+        (day, from) = (["01-10", "01-10", "02-10"][rng.below(3)], 10 + rng.below(5))
+        reply = book(root, crews[rng.below(5)], "{day}T{from}:00", "{day}T{from + 3}:00")
+        if reply.status() == 201 { ids.push(reply.text_at("id")) }
+      }
+
+      _ = extend_to(root, ids[rng.below(ids.size)], "01-10T{15 + rng.below(5)}:00:00")
+    }
+
+    for name in ["db", "web-1", "web-2"] {
+      if rng.below(2) == 0 { fail_now(root, [name], 1 + rng.below(100)) }
+    }
+
+    rng.shuffle(edit ids)
+    expect cancel_with(root, ids[0], ids[1..]).status() == 200
+    expect not root.get("/maintenance").contains(`"canceled":false`)
   })
 }
 
