@@ -3,14 +3,15 @@
 import time { YearMonth }
 import ./books { Account, accounts_in, Books, Cohort, maintenance_in }
 import ./downtime { Outage }
-import ./facts { saved_needs }
+import ./facts { saved_jobs, saved_needs }
 import ./fit { differ_by, fits, is_exposed, is_risk, keeps_allowances, may_last, plainly_fits }
 import ./forecast { account_fits, Overspend }
 import ./maintenance { Maintenance }
 import ./partners
 import ./plan { is_needed }
-import ./spans { end_of_time, Second, Span }
+import ./spans { cover, end_of_time, Second, Span }
 import ./state { State }
+import ./work { Work }
 
 // Saves the new job, unless it returns some overspends.
 pub fn announce(edit state: State, id: Text, job: Maintenance, now: Second) -> List<Overspend> {
@@ -21,7 +22,8 @@ pub fn announce(edit state: State, id: Text, job: Maintenance, now: Second) -> L
 
   var planned = copy state
   planned.maintenance.insert(id, job)
-  found = overspends(state, planned, job, [job], now)
+  work = Work { components: job.components, windows: [job.work()] }
+  found = overspends(state, planned, work, [job.components], now)
   if found.is_empty() { state = planned }
   found
 }
@@ -35,15 +37,28 @@ pub fn cancel(edit state: State, id: Text, job: Maintenance, now: Second) -> Lis
 
   var planned = copy state
   planned.maintenance.put(id, Maintenance { ..job, outcome: :canceled })
-  left = spans.months_of(job.work())
-    .flat_map(month => maintenance_in(planned, month))
-    .filter(other => not other.work().overlap(job.work()).is_empty())
-  jobs = [job] + left
-  found = overspends(state, planned, job, jobs, now)
-  spec required = [job] + fit.jobs_during(planned, job.work())
-  proof fit.fewer_jobs_fit(state, planned, required, jobs, job.work(), now)
+  work = Work { components: job.components, windows: [job.work()] }
+  jobs = [work.components] + jobs_left(planned, work)
+  found = overspends(state, planned, work, jobs, now)
+  spec required = [work.components] + fit.jobs_during(planned, work.windows)
+  proof fit.fewer_jobs_fit(state, planned, required, jobs, work.windows, now)
   if found.is_empty() { state = planned }
   found
+}
+
+// The components of each job that shares a second with the work's windows.
+fn jobs_left(state: State, work: Work) -> List<List<Text>> {
+  claim every job in saved_jobs(state) {
+    every second: Int {
+      if job.is_under_way(second) and cover(work.windows, second) { result.has(job.components) }
+    }
+  }
+
+  work.months().flat_map(month => {
+    maintenance_in(state, month)
+      .filter(job => job.work().meets(work.windows))
+      .map(job => job.components)
+  })
 }
 
 // Extends the job that's saved as `id`, unless it returns some overspends. The added time is
@@ -66,45 +81,48 @@ pub fn extend(
 
   var planned = copy state
   planned.maintenance.put(id, job.extended(end, now))
-  added = Maintenance { ..job, window: Span { start: job.window.end, end } }
-  found = overspends(state, planned, added, [added], now)
+  added = Work { components: job.components, windows: [Span { start: job.window.end, end }] }
+  found = overspends(state, planned, added, [job.components], now)
   if found.is_empty() { state = planned }
   found
 }
 
-// The states differ only in that one of them has the job's work. `jobs` are those whose failing
-// partners have to be allowed for.
+// The states differ only in that one of them has the work. `jobs` are the components of those
+// whose failing partners have to be allowed for.
 fn overspends(
   before: State,
   after: State,
-  job: Maintenance,
-  jobs: [Maintenance],
+  work: Work,
+  jobs: [List<Text>],
   now: Second,
 ) -> List<Overspend> {
-  proved require differ_by(job, before, after) and jobs.has(job) and now <= job.window.start
-  claim if result.is_empty() { keeps_allowances(before, after, jobs, job.work(), now) }
-  claim if plainly_fits(before, after, jobs, job.work(), now) { result.is_empty() }
+  proved require differ_by(work, before, after) and jobs.has(work.components)
+  proved require every window in work.windows { now <= window.start }
+  claim if result.is_empty() { keeps_allowances(before, after, jobs, work.windows, now) }
+  claim if plainly_fits(before, after, jobs, work.windows, now) { result.is_empty() }
 
   prove every account: Account, lasting: List<Outage> {
     if account.is_in(before) {
-      is_exposed(account, before, jobs, job.work()) or fits(account, before, after, now, lasting)
+      is_exposed(account, before, jobs, work.windows) or fits(account, before, after, now, lasting)
     }
   } by {
-    fit.others_fit(account, before, after, job, jobs, now, lasting)
+    fit.others_fit(account, before, after, work, jobs, now, lasting)
   }
 
-  months = spans.months_of(job.work())
+  months = work.months()
   prove every account: Account {
-    if is_exposed(account, before, jobs, job.work()) { months.has(account.month) }
+    if is_exposed(account, before, jobs, work.windows) { months.has(account.month) }
   }
 
   var found = List<Overspend>()
   for done, month in months {
     invariant if found.is_empty() {
-      every i in 0..done { exposed_fit(months[i], before, after, jobs, job.work(), now) }
+      every i in 0..done {
+        exposed_fit(months[i], before, after, jobs, work.windows, now)
+      }
     }
 
-    found.append(overspends_in(month, before, after, job, jobs, now))
+    found.append(overspends_in(month, before, after, work, jobs, now))
   }
 
   found
@@ -114,15 +132,15 @@ spec fn exposed_fit(
   month: YearMonth,
   before: State,
   after: State,
-  jobs: [Maintenance],
-  window: Span,
+  jobs: [List<Text>],
+  windows: [Span],
   now: Int,
 ) -> Bool {
   every account: Account, lasting: List<Outage> {
     if account.month == month
         and account.is_in(before)
-        and is_exposed(account, before, jobs, window)
-        and may_last(lasting, before, month, jobs, window, now) {
+        and is_exposed(account, before, jobs, windows)
+        and may_last(lasting, before, month, jobs, windows, now) {
       fits(account, before, after, now, lasting)
     }
   }
@@ -132,22 +150,23 @@ fn overspends_in(
   month: YearMonth,
   before: State,
   after: State,
-  job: Maintenance,
-  jobs: [Maintenance],
+  work: Work,
+  jobs: [List<Text>],
   now: Second,
 ) -> List<Overspend> {
-  proved require differ_by(job, before, after) and jobs.has(job) and now <= job.window.start
-  claim if result.is_empty() { exposed_fit(month, before, after, jobs, job.work(), now) }
-  claim if plainly_fits(before, after, jobs, job.work(), now) { result.is_empty() }
+  proved require differ_by(work, before, after) and jobs.has(work.components)
+  proved require every window in work.windows { now <= window.start }
+  claim if result.is_empty() { exposed_fit(month, before, after, jobs, work.windows, now) }
+  claim if plainly_fits(before, after, jobs, work.windows, now) { result.is_empty() }
 
-  books = Books.gather(before, month, accounts_exposed(before, month, jobs, job.work()))
+  books = Books.gather(before, month, accounts_exposed(before, month, jobs, work.windows))
   changed = books.with_schedule_of(after, month)
-  risks = partners.risks(books, jobs, job.work(), now)
+  risks = partners.risks(books, jobs, work.windows, now)
   prove changed.are_from(after, month)
   prove every outage: Outage {
-    if is_risk(outage, before, month, jobs, job.work(), now) { risks.has(outage) }
+    if is_risk(outage, before, month, jobs, work.windows, now) { risks.has(outage) }
   } by {
-    partners.risk_is_in_books(outage, books, before, month, jobs, job.work(), now)
+    partners.risk_is_in_books(outage, books, before, month, jobs, work.windows, now)
   }
 
   prove every cohort in books.cohorts {
@@ -162,23 +181,23 @@ fn overspends_in(
     changed.charge_as_saved(after, cohort, account, now, lasting, end_of_time)
   }
 
-  prove if not risks.is_empty() { fit.has_failing_partner(before, month, jobs, job.work()) } by {
-    partners.partner_is_saved(risks[0].component, books, before, month, jobs, job.work())
+  prove if not risks.is_empty() { fit.has_failing_partner(before, month, jobs, work.windows) } by {
+    partners.partner_is_saved(risks[0].component, books, before, month, jobs, work.windows)
   }
 
   prove every cohort in books.cohorts {
-    books.facts(now, []).differ_by(job, changed.facts(now, []), cohort.needs)
+    books.facts(now, []).differ_by(work, changed.facts(now, []), cohort.needs)
   } by {
-    books_differ_by(job, books, changed, before, after, month, cohort, now)
+    books_differ_by(work, books, changed, before, after, month, cohort, now)
   }
 
-  forecast.compare(books, changed, risks, job, now)
+  forecast.compare(books, changed, risks, work, now)
 }
 
 // An extension can bring a job into the month's books along with its earlier work. That's outside
 // the month, where the cohort needs nothing.
 proof fn books_differ_by(
-  job: Maintenance,
+  work: Work,
   books: Books,
   changed: Books,
   before: State,
@@ -187,10 +206,10 @@ proof fn books_differ_by(
   cohort: Cohort,
   now: Int,
 ) {
-  require differ_by(job, before, after) and changed.failures == books.failures
+  require differ_by(work, before, after) and changed.failures == books.failures
   require books.has_schedule_of(before, month) and changed.has_schedule_of(after, month)
   require cohort.is_right(before, month) and any account: Account { cohort.has(account) }
-  claim books.facts(now, []).differ_by(job, changed.facts(now, []), cohort.needs)
+  claim books.facts(now, []).differ_by(work, changed.facts(now, []), cohort.needs)
 
   span = spans.of_month(month)
   prove every need in cohort.needs {
@@ -209,30 +228,30 @@ proof fn books_differ_by(
 fn accounts_exposed(
   state: State,
   month: YearMonth,
-  jobs: [Maintenance],
-  window: Span,
+  jobs: [List<Text>],
+  windows: [Span],
 ) -> List<Account> {
   claim every account in result { account.month == month and account.is_in(state) }
   claim every account: Account {
     if account.month == month
         and account.is_in(state)
-        and is_exposed(account, state, jobs, window) {
+        and is_exposed(account, state, jobs, windows) {
       result.has(account)
     }
   }
 
-  worked_on = Set.of(jobs.flat_map(job => job.components))
+  worked_on = Set.of(jobs.flat_map(job => job))
   prove every job in jobs {
-    every member in job.components { worked_on.has(member) }
+    every member in job { worked_on.has(member) }
   }
 
-  plans = plans_using(state, worked_on, window)
+  plans = plans_using(state, worked_on, windows)
   accounts_in(state, month).filter(account => plans.has(account.terms.plan))
 }
 
-fn plans_using(state: State, components: Set<Text>, window: Span) -> Set<Text> {
+fn plans_using(state: State, components: Set<Text>, windows: [Span]) -> Set<Text> {
   claim every plan: Text, group: List<Text>, second: Int {
-    if window.covers(second)
+    if cover(windows, second)
         and is_needed(saved_needs(state, plan), group, second)
         and any member in group { components.has(member) } {
       result.has(plan)
@@ -240,6 +259,10 @@ fn plans_using(state: State, components: Set<Text>, window: Span) -> Set<Text> {
   }
 
   Set.of(state.plans.all().to_list().filter_map(((name, plan)) => {
-    if plan.needs_during(window).any(need => need.has_any(components)) { name } else { none }
+    if plan.needs.any(need => need.during.meets(windows) and need.has_any(components)) {
+      name
+    } else {
+      none
+    }
   }))
 }

@@ -5,6 +5,7 @@ import ./failure { Failure }
 import ./maintenance { Maintenance }
 import ./state { State }
 import ./timeline { Timeline }
+import ./work { Work }
 
 // An open failure counts up to `now`. `lasting` is what a forecast supposes will be down after
 // that.
@@ -191,23 +192,23 @@ pub spec fn agree_on(
     }
 }
 
-// Whether the job's work is all that they differ in, while any of `needs` holds.
-pub spec fn Facts.differ_by(self, job: Maintenance, other: Facts, needs: [Need]) -> Bool {
+// Whether the work is all that they differ in, while any of `needs` holds.
+pub spec fn Facts.differ_by(self, work: Work, other: Facts, needs: [Need]) -> Bool {
   other.failures == @failures
     and other.now == @now
     and other.lasting == @lasting
     and every component: Text, second: Int {
       if needs.any(need => need.during.covers(second)) {
-        (job.components.has(component) and job.is_under_way(second))
+        work.takes(component, second)
           or agree_on(@schedule, other.schedule, component, second)
       }
     }
 }
 
-// A job can only add downtime through the groups that it has `touched`, and while it's under way.
+// Work can only add downtime through the groups that it has `touched`, and while it's under way.
 pub proof fn Facts.free_work_adds_nothing(
   self,
-  job: Maintenance,
+  work: Work,
   after: Facts,
   needs: [Need],
   touched: [Need],
@@ -215,21 +216,30 @@ pub proof fn Facts.free_work_adds_nothing(
   start: Int,
   end: Int,
 ) {
-  require @differ_by(job, after, needs)
+  require @differ_by(work, after, needs)
   require every need in needs {
-    touched.has(need) or every member in need.any_of { not job.components.has(member) }
+    touched.has(need) or every member in need.any_of { not work.components.has(member) }
   }
 
-  require after.downtime(touched, notice_hours, job.work().start, job.work().end) == 0
+  require every window in work.windows {
+    after.downtime(touched, notice_hours, window.start, window.end) == 0
+  }
+
   claim after.downtime(needs, notice_hours, start, end)
     <= @downtime(needs, notice_hours, start, end)
 
-  after.nothing_is_charged(touched, notice_hours, job.work().start, job.work().end)
+  prove every window in work.windows {
+    every second in window.start..window.end {
+      every percent in 1..=100 { not after.is_charged(touched, notice_hours, second, percent) }
+    }
+  } by {
+    after.nothing_is_charged(touched, notice_hours, window.start, window.end)
+  }
 
   // Everywhere else, the two agree on what's down and what's excused.
   prove every component: Text, second: Int, percent: Int {
     if needs.any(need => need.during.covers(second))
-        and not (job.components.has(component) and job.is_under_way(second)) {
+        and not work.takes(component, second) {
       after.is_down(component, second, percent) == @is_down(component, second, percent)
         and after.is_excused(notice_hours, component, second)
           == @is_excused(notice_hours, component, second)

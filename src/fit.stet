@@ -4,10 +4,10 @@ import time { YearMonth }
 import ./books { Account }
 import ./downtime { Outage }
 import ./facts { saved_jobs, saved_needs, saved_reports }
-import ./maintenance { Maintenance }
 import ./plan { is_needed }
-import ./spans { end_of_time, Span }
+import ./spans { cover, end_of_time, Span }
 import ./state { State }
+import ./work { Work }
 
 // Whether each job that a change announces, extends or cancels keeps the allowances. A booking has
 // to allow for its own partners, an extension for those that it has in the added time, and a
@@ -16,33 +16,36 @@ import ./state { State }
 pub spec fn is_checked(before: State, after: State, now: Int) -> Bool {
   every id: Text {
     match (before.maintenance.row(id), after.maintenance.row(id)) {
-      (none, some(job)) => keeps_allowances(before, after, [job], job.work(), now)
+      (none, some(job)) => keeps_allowances(before, after, [job.components], [job.work()], now)
       (some(job), some(later)) if later.window != job.window => {
         added = Span { start: job.window.end, end: later.window.end }
-        keeps_allowances(before, after, [Maintenance { ..job, window: added }], added, now)
+        keeps_allowances(before, after, [job.components], [added], now)
       }
       (some(job), some(later)) if later != job and later.outcome is not :ended(_, _) =>
-        keeps_allowances(before, after, [job] + jobs_during(after, job.work()), job.work(), now)
+        keeps_allowances(before, after, [job.components] + jobs_during(after, [job.work()]), [job.work()], now)
       else => true
     }
   }
 }
 
-pub spec fn jobs_during(state: State, window: Span) -> [Maintenance] {
+// The components of each job that shares a second with the windows.
+pub spec fn jobs_during(state: State, windows: [Span]) -> [List<Text>] {
   saved_jobs(state)
-    .filter(job => max(job.window.start, window.start) < min(job.work().end, window.end))
+    .filter(job => any second: Int { job.is_under_way(second) and cover(windows, second) })
+    .map(job => job.components)
 }
 
-// No customer is overspent in any month, whichever open failures of the jobs' partners go on.
+// No customer is overspent in any month, whichever open failures of the jobs' partners go on. From
+// here on, a job is just its components.
 pub spec fn keeps_allowances(
   before: State,
   after: State,
-  jobs: [Maintenance],
-  window: Span,
+  jobs: [List<Text>],
+  windows: [Span],
   now: Int,
 ) -> Bool {
   every account: Account, lasting: List<Outage> {
-    if account.is_in(before) and may_last(lasting, before, account.month, jobs, window, now) {
+    if account.is_in(before) and may_last(lasting, before, account.month, jobs, windows, now) {
       fits(account, before, after, now, lasting)
     }
   }
@@ -52,25 +55,25 @@ pub spec fn keeps_allowances(
 pub spec fn plainly_fits(
   before: State,
   after: State,
-  jobs: [Maintenance],
-  window: Span,
+  jobs: [List<Text>],
+  windows: [Span],
   now: Int,
 ) -> Bool {
   (every account: Account {
     if account.is_in(before) { fits(account, before, after, now, []) }
-  }) and every month: YearMonth { not has_failing_partner(before, month, jobs, window) }
+  }) and every month: YearMonth { not has_failing_partner(before, month, jobs, windows) }
 }
 
 pub spec fn has_failing_partner(
   state: State,
   month: YearMonth,
-  jobs: [Maintenance],
-  window: Span,
+  jobs: [List<Text>],
+  windows: [Span],
 ) -> Bool {
   any report in saved_reports(state) {
     report.ended_at is none
       and report.retracted_by is none
-      and is_partner(report.component, state, month, jobs, window)
+      and is_partner(report.component, state, month, jobs, windows)
   }
 }
 
@@ -92,11 +95,11 @@ pub spec fn may_last(
   lasting: [Outage],
   state: State,
   month: YearMonth,
-  jobs: [Maintenance],
-  window: Span,
+  jobs: [List<Text>],
+  windows: [Span],
   now: Int,
 ) -> Bool {
-  every outage in lasting { is_risk(outage, state, month, jobs, window, now) }
+  every outage in lasting { is_risk(outage, state, month, jobs, windows, now) }
 }
 
 // Whether this is an open failure of one of the jobs' partners, going on for good.
@@ -104,13 +107,13 @@ pub spec fn is_risk(
   outage: Outage,
   state: State,
   month: YearMonth,
-  jobs: [Maintenance],
-  window: Span,
+  jobs: [List<Text>],
+  windows: [Span],
   now: Int,
 ) -> Bool {
   outage.span.start == now
     and outage.span.end == end_of_time
-    and is_partner(outage.component, state, month, jobs, window)
+    and is_partner(outage.component, state, month, jobs, windows)
     and any report in saved_reports(state) {
       report.component == outage.component
         and report.percent == outage.percent
@@ -124,59 +127,59 @@ pub spec fn is_partner(
   component: Text,
   state: State,
   month: YearMonth,
-  jobs: [Maintenance],
-  window: Span,
+  jobs: [List<Text>],
+  windows: [Span],
 ) -> Bool {
   any account: Account, group: List<Text>, second: Int {
     account.month == month
       and account.is_in(state)
       and spans.is_in_month(second, month)
-      and window.covers(second)
+      and cover(windows, second)
       and is_needed(saved_needs(state, account.terms.plan), group, second)
       and stands_in(component, group, jobs)
   }
 }
 
 // Whether it's in the group, and one of the jobs has another member but not this one.
-pub spec fn stands_in(component: Text, group: List<Text>, jobs: [Maintenance]) -> Bool {
+pub spec fn stands_in(component: Text, group: List<Text>, jobs: [List<Text>]) -> Bool {
   group.has(component)
-    and any job in jobs { works_on(job, group) and not job.components.has(component) }
+    and any job in jobs { works_on(job, group) and not job.has(component) }
 }
 
-pub spec fn works_on(job: Maintenance, group: List<Text>) -> Bool {
-  any member in group { job.components.has(member) }
+pub spec fn works_on(job: List<Text>, group: List<Text>) -> Bool {
+  any member in group { job.has(member) }
 }
 
-// Whether the plan needs the group at this second of the window, and one of the jobs works on it.
+// Whether the plan needs the group at this second of the windows, and one of the jobs works on it.
 pub spec fn touch(
-  jobs: [Maintenance],
-  window: Span,
+  jobs: [List<Text>],
+  windows: [Span],
   state: State,
   plan: Text,
   group: List<Text>,
   second: Int,
 ) -> Bool {
-  window.covers(second)
+  cover(windows, second)
     and is_needed(saved_needs(state, plan), group, second)
     and any job in jobs { works_on(job, group) }
 }
 
-// Whether the job's work is all that the states differ in.
-pub spec fn differ_by(job: Maintenance, before: State, after: State) -> Bool {
+// Whether the work is all that the states differ in.
+pub spec fn differ_by(work: Work, before: State, after: State) -> Bool {
   identical(after.customers, before.customers)
     and identical(after.plans, before.plans)
     and identical(after.failures, before.failures)
     and every component: Text, second: Int {
-      (job.components.has(component) and job.is_under_way(second))
+      work.takes(component, second)
         or facts.agree_on(saved_jobs(before), saved_jobs(after), component, second)
     }
 }
 
 // Whether the jobs touch the account's plan in the account's month.
-pub spec fn is_exposed(account: Account, state: State, jobs: [Maintenance], window: Span) -> Bool {
+pub spec fn is_exposed(account: Account, state: State, jobs: [List<Text>], windows: [Span]) -> Bool {
   any group: List<Text>, second: Int {
     spans.is_in_month(second, account.month)
-      and touch(jobs, window, state, account.terms.plan, group, second)
+      and touch(jobs, windows, state, account.terms.plan, group, second)
   }
 }
 
@@ -185,19 +188,19 @@ pub proof fn others_fit(
   account: Account,
   before: State,
   after: State,
-  job: Maintenance,
-  jobs: [Maintenance],
+  work: Work,
+  jobs: [List<Text>],
   now: Int,
   lasting: [Outage],
 ) {
-  require differ_by(job, before, after) and jobs.has(job) and account.is_in(before)
-  claim is_exposed(account, before, jobs, job.work()) or fits(account, before, after, now, lasting)
+  require differ_by(work, before, after) and jobs.has(work.components) and account.is_in(before)
+  claim is_exposed(account, before, jobs, work.windows) or fits(account, before, after, now, lasting)
 
-  if not is_exposed(account, before, jobs, job.work()) {
+  if not is_exposed(account, before, jobs, work.windows) {
     (was, planned) = (facts.saved(before, now, lasting), facts.saved(after, now, lasting))
     (needs, notice) = (saved_needs(before, account.terms.plan), account.terms.notice_hours)
     prove every component: Text, second: Int, percent: Int {
-      if not (job.components.has(component) and job.is_under_way(second)) {
+      if not work.takes(component, second) {
         planned.is_down(component, second, percent) == was.is_down(component, second, percent)
           and planned.is_excused(notice, component, second)
             == was.is_excused(notice, component, second)
@@ -211,19 +214,19 @@ pub proof fn others_fit(
 pub proof fn fewer_jobs_fit(
   before: State,
   after: State,
-  fewer: [Maintenance],
-  more: [Maintenance],
-  window: Span,
+  fewer: [List<Text>],
+  more: [List<Text>],
+  windows: [Span],
   now: Int,
 ) {
   require every job in fewer { more.has(job) }
-  claim if keeps_allowances(before, after, more, window, now) {
-    keeps_allowances(before, after, fewer, window, now)
+  claim if keeps_allowances(before, after, more, windows, now) {
+    keeps_allowances(before, after, fewer, windows, now)
   }
 
   prove every component: Text, month: YearMonth {
-    if is_partner(component, before, month, fewer, window) {
-      is_partner(component, before, month, more, window)
+    if is_partner(component, before, month, fewer, windows) {
+      is_partner(component, before, month, more, windows)
     }
   }
 }

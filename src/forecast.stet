@@ -3,10 +3,10 @@ import ./books { Account, Books, Cohort }
 import ./credit
 import ./downtime { Need, Outage }
 import ./facts { adds_nothing, are_among, Facts }
-import ./maintenance { Maintenance }
 import ./reckoning { Reckoning }
 import ./spans { Second }
 import ./timeline { Timeline }
+import ./work { Work }
 
 pub data Overspend { account: Account, forecast: Int }
 
@@ -29,11 +29,11 @@ pub fn compare(
   books: Books,
   changed: Books,
   risks: [Outage],
-  job: Maintenance,
+  work: Work,
   now: Second,
 ) -> List<Overspend> {
   proved require every cohort in books.cohorts {
-    books.facts(now, []).differ_by(job, changed.facts(now, []), cohort.needs)
+    books.facts(now, []).differ_by(work, changed.facts(now, []), cohort.needs)
   }
 
   claim if result.is_empty() {
@@ -57,8 +57,8 @@ pub fn compare(
   if not found.is_empty() { return found }
 
   // Nobody knows when an open failure will end, so the change also has to fit if any of them leave
-  // the job's components without their partners.
-  doubtful = Set.of(risks.map(risk => risk.component) + job.components)
+  // the work's components without their partners.
+  doubtful = Set.of(risks.map(risk => risk.component) + work.components)
     .union(Set.of(books.schedule.flat_map(other => other.components)))
   by_component = risks.group_by(risk => risk.component)
   prove every risk in risks { is_filed(risk, by_component) }
@@ -78,7 +78,7 @@ pub fn compare(
 
     var splits: Size = max_splits
     at_risk.append(
-      overspent_if_lasting(before, after, cohort, job, by_component, doubtful, edit splits)
+      overspent_if_lasting(before, after, cohort, work, by_component, doubtful, edit splits)
     )
 
     // The change is refused, and a longer list isn't worth more searches as slow as that one.
@@ -117,12 +117,12 @@ fn overspent_if_lasting(
   before: Reckoning,
   after: Reckoning,
   cohort: Cohort,
-  job: Maintenance,
+  work: Work,
   risks: Risks,
   doubtful: Set<Text>,
   edit splits: Size,
 ) -> List<Overspend> {
-  proved require before.facts([]).differ_by(job, after.facts([]), cohort.needs)
+  proved require before.facts([]).differ_by(work, after.facts([]), cohort.needs)
   proved require cohort_fits(cohort, before.facts([]), after.facts([]))
   claim if result.is_empty() {
     every chosen: List<Outage> {
@@ -136,7 +136,7 @@ fn overspent_if_lasting(
 
   own = risks_to(cohort, risks, doubtful)
   if not own.is_empty() {
-    if is_free(before, after, cohort, job, own) { return [] }
+    if is_free(before, after, cohort, work, own) { return [] }
     return search(before, after, cohort, [], own, edit splits)
   }
 
@@ -151,16 +151,16 @@ fn overspent_if_lasting(
   []
 }
 
-// Whether the job's groups cost nothing during its window, even if all of the risks happen. Then it
+// Whether the work's groups cost nothing during its windows, even if all of the risks happen. Then it
 // doesn't matter what they do to the rest of the plan, so there's nothing to search for.
 fn is_free(
   before: Reckoning,
   after: Reckoning,
   cohort: Cohort,
-  job: Maintenance,
+  work: Work,
   risks: [Outage],
 ) -> Bool {
-  proved require before.facts([]).differ_by(job, after.facts([]), cohort.needs)
+  proved require before.facts([]).differ_by(work, after.facts([]), cohort.needs)
   claim if result {
     every chosen: List<Outage> {
       if are_among(chosen, risks, cohort.needs) {
@@ -169,16 +169,17 @@ fn is_free(
     }
   }
 
-  worked_on = Set.of(job.components)
+  worked_on = Set.of(work.components)
   touched = Cohort { ..cohort, needs: cohort.needs.filter(need => need.has_any(worked_on)) }
-  window = job.work()
-  if after.charged(touched, risks).total(window) > 0 { return false }
+  at_worst = after.charged(touched, risks)
+  if work.windows.any(window => at_worst.total(window) > 0) { return false }
 
   spec notice = cohort.notice_hours
-  prove every chosen: List<Outage>, start: Int, end: Int {
-    if are_among(chosen, risks, cohort.needs) {
-      after.facts(chosen).downtime(cohort.needs, notice, start, end)
-        <= before.facts(chosen).downtime(cohort.needs, notice, start, end)
+  prove every chosen: List<Outage> {
+    every window in work.windows {
+      if are_among(chosen, risks, cohort.needs) {
+        after.facts(chosen).downtime(touched.needs, notice, window.start, window.end) == 0
+      }
     }
   } by {
     after.facts(chosen).more_outages_cost_no_less(
@@ -188,8 +189,16 @@ fn is_free(
       window.start,
       window.end,
     )
+  }
+
+  prove every chosen: List<Outage>, start: Int, end: Int {
+    if are_among(chosen, risks, cohort.needs) {
+      after.facts(chosen).downtime(cohort.needs, notice, start, end)
+        <= before.facts(chosen).downtime(cohort.needs, notice, start, end)
+    }
+  } by {
     before.facts(chosen).free_work_adds_nothing(
-      job,
+      work,
       after.facts(chosen),
       cohort.needs,
       touched.needs,

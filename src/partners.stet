@@ -3,19 +3,18 @@ import time { YearMonth }
 import ./books { Account, Books }
 import ./downtime { Need, Outage }
 import ./fit { is_exposed, is_risk, stands_in, touch, works_on }
-import ./maintenance { Maintenance }
 import ./plan { is_needed }
-import ./spans { end_of_time, Second, Span }
+import ./spans { cover, end_of_time, Second, Span }
 import ./state { State }
 import ./facts
 
 // The outages that would follow if the open failures of the jobs' redundant partners never ended.
-pub fn risks(books: Books, jobs: [Maintenance], window: Span, now: Second) -> List<Outage> {
+pub fn risks(books: Books, jobs: [List<Text>], windows: [Span], now: Second) -> List<Outage> {
   claim every outage: Outage {
-    result.has(outage) == is_risk_in(books, jobs, window, now, outage)
+    result.has(outage) == is_risk_in(books, jobs, windows, now, outage)
   }
 
-  partners = partners_of(books, jobs, window)
+  partners = partners_of(books, jobs, windows)
   for_good = Span { start: now, end: end_of_time }
   outages = books.failures
     .filter(report => report.is_open() and partners.has(report.component))
@@ -23,9 +22,9 @@ pub fn risks(books: Books, jobs: [Maintenance], window: Span, now: Second) -> Li
   Set.of(outages).keys()
 }
 
-fn partners_of(books: Books, jobs: [Maintenance], window: Span) -> Set<Text> {
+fn partners_of(books: Books, jobs: [List<Text>], windows: [Span]) -> Set<Text> {
   claim every component: Text {
-    result.has(component) == is_partner_in(books, jobs, window, component)
+    result.has(component) == is_partner_in(books, jobs, windows, component)
   }
 
   needs = books.cohorts.flat_map(cohort => cohort.needs)
@@ -33,9 +32,9 @@ fn partners_of(books: Books, jobs: [Maintenance], window: Span) -> Set<Text> {
     needs.has(need) == any cohort in books.cohorts { cohort.needs.has(need) }
   }
 
-  groups = needs.filter(need => not need.during.overlap(window).is_empty())
+  groups = needs.filter(need => need.during.meets(windows))
   prove every need: Need {
-    groups.has(need) == (needs.has(need) and is_during(need, window))
+    groups.has(need) == (needs.has(need) and is_during(need, windows))
   }
 
   index = index_of(jobs)
@@ -55,26 +54,26 @@ fn lists(index: JobIndex, component: Text, at: Int) -> Bool {
   index.get(component) is some(positions) and positions.has(at)
 }
 
-spec fn is_index_of(index: JobIndex, jobs: [Maintenance]) -> Bool {
+spec fn is_index_of(index: JobIndex, jobs: [List<Text>]) -> Bool {
   every component: Text, at: Int {
-    lists(index, component, at) == (0 <= at < jobs.size and jobs[at].components.has(component))
+    lists(index, component, at) == (0 <= at < jobs.size and jobs[at].has(component))
   }
 }
 
-fn index_of(jobs: [Maintenance]) -> JobIndex {
+fn index_of(jobs: [List<Text>]) -> JobIndex {
   claim is_index_of(result, jobs)
 
   var index = JobIndex()
   for at, job in jobs {
     invariant is_index_of(index, jobs[..at])  // It lists just the jobs so far.
 
-    for done, component in job.components {
+    for done, component in job {
       invariant every name: Text, other: Int {
         lists(index, name, other)
           == if other == at {
-            job.components[..done].has(name)
+            job[..done].has(name)
           } else {
-            0 <= other < at and jobs[other].components.has(name)
+            0 <= other < at and jobs[other].has(name)
           }
       }
 
@@ -85,7 +84,7 @@ fn index_of(jobs: [Maintenance]) -> JobIndex {
   index
 }
 
-fn stand_ins(group: List<Text>, jobs: [Maintenance], index: JobIndex) -> List<Text> {
+fn stand_ins(group: List<Text>, jobs: [List<Text>], index: JobIndex) -> List<Text> {
   proved require is_index_of(index, jobs)
   claim every component: Text { result.has(component) == stands_in(component, group, jobs) }
 
@@ -97,33 +96,33 @@ fn stand_ins(group: List<Text>, jobs: [Maintenance], index: JobIndex) -> List<Te
   group.filter(member => at_work.any(at => not lists(index, member, at)))
 }
 
-pub spec fn is_during(need: Need, window: Span) -> Bool {
-  max(need.during.start, window.start) < min(need.during.end, window.end)
+pub spec fn is_during(need: Need, windows: [Span]) -> Bool {
+  any second: Int { need.during.covers(second) and cover(windows, second) }
 }
 
 pub spec fn is_partner_in(
   books: Books,
-  jobs: [Maintenance],
-  window: Span,
+  jobs: [List<Text>],
+  windows: [Span],
   component: Text,
 ) -> Bool {
   any cohort in books.cohorts {
     any need in cohort.needs {
-      is_during(need, window) and stands_in(component, need.any_of, jobs)
+      is_during(need, windows) and stands_in(component, need.any_of, jobs)
     }
   }
 }
 
 pub spec fn is_risk_in(
   books: Books,
-  jobs: [Maintenance],
-  window: Span,
+  jobs: [List<Text>],
+  windows: [Span],
   now: Int,
   outage: Outage,
 ) -> Bool {
   outage.span.start == now
     and outage.span.end == end_of_time
-    and is_partner_in(books, jobs, window, outage.component)
+    and is_partner_in(books, jobs, windows, outage.component)
     and any report in books.failures {
       report.is_open() and report.component == outage.component and report.percent == outage.percent
     }
@@ -136,37 +135,37 @@ pub proof fn risk_is_in_books(
   books: Books,
   state: State,
   month: YearMonth,
-  jobs: [Maintenance],
-  window: Span,
+  jobs: [List<Text>],
+  windows: [Span],
   now: Int,
 ) {
-  require books.are_from(state, month) and now <= window.start
+  require books.are_from(state, month) and every window in windows { now <= window.start }
   require every account: Account {
     if account.month == month
         and account.is_in(state)
-        and is_exposed(account, state, jobs, window) {
+        and is_exposed(account, state, jobs, windows) {
       any cohort in books.cohorts { cohort.has(account) }
     }
   }
 
-  require is_risk(outage, state, month, jobs, window, now)
-  claim is_risk_in(books, jobs, window, now, outage)
+  require is_risk(outage, state, month, jobs, windows, now)
+  claim is_risk_in(books, jobs, windows, now, outage)
 
   // The partner's group is among the needs of that account's cohort.
   prove every account: Account, group: List<Text>, second: Int {
     if account.month == month
         and account.is_in(state)
         and spans.is_in_month(second, month)
-        and touch(jobs, window, state, account.terms.plan, group, second) {
+        and touch(jobs, windows, state, account.terms.plan, group, second) {
       any cohort in books.cohorts {
-        any need in cohort.needs { need.any_of == group and is_during(need, window) }
+        any need in cohort.needs { need.any_of == group and is_during(need, windows) }
       }
     }
   } by {
     prove any cohort in books.cohorts { is_needed(cohort.needs, group, second) }
   }
 
-  prove is_partner_in(books, jobs, window, outage.component)
+  prove is_partner_in(books, jobs, windows, outage.component)
   prove now < spans.of_month(month).end
 }
 
@@ -175,23 +174,22 @@ pub proof fn partner_is_saved(
   books: Books,
   state: State,
   month: YearMonth,
-  jobs: [Maintenance],
-  window: Span,
+  jobs: [List<Text>],
+  windows: [Span],
 ) {
-  require books.are_from(state, month) and is_partner_in(books, jobs, window, component)
+  require books.are_from(state, month) and is_partner_in(books, jobs, windows, component)
   require every cohort in books.cohorts {
     any account: Account {
       cohort.has(account) and account.month == month and account.is_in(state)
     }
   }
 
-  claim fit.is_partner(component, state, month, jobs, window)
+  claim fit.is_partner(component, state, month, jobs, windows)
 
   prove every cohort in books.cohorts {
     every need in cohort.needs {
-      every account: Account {
-        if cohort.has(account) and is_during(need, window) {
-          second = max(need.during.start, window.start)
+      every account: Account, second: Int {
+        if cohort.has(account) and need.during.covers(second) {
           is_needed(cohort.needs, need.any_of, second)
             and spans.is_in_month(second, month)
             and is_needed(facts.saved_needs(state, account.terms.plan), need.any_of, second)

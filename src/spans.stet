@@ -23,6 +23,22 @@ pub fn Span.overlap(self, other: Span) -> Span {
   Span { start: max(@start, other.start), end: min(@end, other.end) }
 }
 
+pub spec fn cover(spans: [Span], second: Int) -> Bool {
+  any span in spans { span.covers(second) }
+}
+
+// Whether it shares a second with any of the others.
+pub fn Span.meets(self, others: [Span]) -> Bool {
+  claim result == any second: Int { @covers(second) and cover(others, second) }
+
+  prove every other in others {
+    first = max(@start, other.start)
+    @overlap(other).is_empty() or (@covers(first) and cover(others, first))
+  }
+
+  others.any(other => not @overlap(other).is_empty())
+}
+
 pub fn Span.before(self, end: Second) -> Span {
   claim every second: Int { result.covers(second) == (@covers(second) and second < end) }
 
