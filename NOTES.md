@@ -15,7 +15,7 @@
 6. A customer is owed a credit only if their allowance is overspent, and never more than their fee.
 7. The past isn't quietly rewritten: no announcement is backdated, no report is erased, and a new plan or new terms don't reach back.
 8. An amendment never changes a month that an amendment with a later `from` covers.
-9. Canceling never adds downtime that leaves a customer over their allowance, whichever failing partners of the work left in that window stay down.
+9. Canceling one job, or several together, never adds downtime that leaves a customer over their allowance, whichever failing partners of the work left in their windows stay down.
 10. No recorded end is ever lost or altered, and each new one says who sent it.
 11. Nobody is paid twice. Each `credit` note brings the customer's `issued` for its month to exactly their credit at that moment, however requests repeat or overlap.
 12. No note is ever changed or removed, and their numbers have no gaps or repeats.
@@ -55,8 +55,10 @@
 - A change to the schedule is judged by each month's downtime so far plus all the maintenance that's booked. One that adds nothing to a customer's downtime is accepted even if they're already over.
 - While a redundant partner has an open failure, a change to the schedule has to fit both if that failure ends now and if it never does. With several, it has to fit whichever of them go on. A partner is a component outside the job that shares a group with one inside it, during the window, in a plan that any customer has that month.
 - A refusal lists, for each month, everyone who would be overspent if the open failures all ended now. If that's nobody, it lists those who would be in the first bad case that it finds for their plan. If a plan has too many combinations to try, it lists that plan's customers who might be, and looks at no more plans that month.
-- Canceling is refused if it would overspend an allowance, which happens when other work was booked inside an excused window. Cancel that work first.
+- Canceling is refused if it would overspend an allowance, which happens when other work was booked inside an excused window. Cancel that work first, or name it in `with`.
 - A cancellation allows for the job's own failing partners, and for those of every other job that shares a second with its window, even if they're the canceled job's own components. All of them go by the groups that plans have during the canceled window, and count for the whole of it. A window with no other work in it can be canceled while its component is down.
+- Jobs that are canceled together are judged as one job that has all of their components and windows. So a component of one isn't a partner of another, but a failing partner of the work left in any of the windows counts in all of them. If no other work is left, it's accepted, unless the clock has been set back and a saved failure lies in a window.
+- A job in `with` that's already canceled adds nothing to the check, but still gets `begun` once its window has begun, as it does alone. Repeated ids count toward the limit of 200. A cancellation ignores other fields, and a `with` of null, but gets a 400 for a body that isn't a JSON object.
 - A change to a plan or a customer isn't refused because of maintenance that's already booked.
 - Booked work isn't rechecked, and nobody is told if it no longer fits. A later failure, an early end to a window that covered it, or a change to a plan or to terms can make it overspend. So can a booking or a cancellation that an earlier version accepted while partners were failing.
 - A plan's first description holds for all of the past, and each later one holds from when it's sent. If the clock has been set back, it replaces whatever is dated later.

@@ -84,7 +84,7 @@ Bodies are JSON, and `?` marks an optional field. Send `{}` if you leave them al
 | `POST /failures/:id/retract` | engineer | Marks a false alarm |
 | `POST /maintenance` | engineer | `components`, `starts_at?` (now), `ends_at`, `description?` |
 | `POST /maintenance/:id/extend` | engineer | `ends_at`, later than the present end and at most 31 days after the start. Returns the job. Gets a 409 `finished` if it's canceled, has a recorded end or has reached the end of its window, and `over_allowance` if the added time wouldn't fit |
-| `POST /maintenance/:id/cancel` | engineer | Only before its window. Gets `over_allowance` if the work that's left in it wouldn't fit |
+| `POST /maintenance/:id/cancel` | engineer | `with?`, up to 200 more job ids, or no body. Cancels all of the jobs or none, and returns the one in the path. Gets a 404 if any is unknown, or else a 409 `begun` if any window has begun, and `over_allowance` if the work that's left in their windows wouldn't fit |
 | `POST /maintenance/:id/end` | engineer | `ended_at?` (now), for work that ended early or late |
 | `POST /customers`, `GET /customers`, `/customers/:id` | account manager | `name`, `first_day?` (today), `terms` as above |
 | `POST /customers/:id/amendments` | account manager | `from`, a month such as `2027-04`, and `terms`. A month has the terms with the latest `from` that isn't after it, and of those, the ones sent last. All stay listed in the order sent |

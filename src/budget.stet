@@ -28,22 +28,65 @@ pub fn announce(edit state: State, id: Text, job: Maintenance, now: Second) -> L
   found
 }
 
-// Cancels the job that's saved as `id`, unless it returns some overspends. There can be some if
-// other work was let in under cover of this window.
-pub fn cancel(edit state: State, id: Text, job: Maintenance, now: Second) -> List<Overspend> {
-  proved require state.maintenance.row(id) == job and now <= job.window.start
+// Cancels all of the jobs, or else none and returns some overspends. There can be some if other
+// work was let in under cover of their windows.
+pub fn cancel(edit state: State, ids: [Text], now: Second) -> List<Overspend> {
+  proved require every id in ids {
+    state.maintenance.row(id) is some(job) and now <= job.window.start
+  }
+
   claim fit.is_checked(old state, state, now)
   claim if not result.is_empty() { identical(state, old state) }
+  claim if result.is_empty() { differs_by_canceling(old state, state, ids) }
 
   var planned = copy state
-  planned.maintenance.put(id, Maintenance { ..job, outcome: :canceled })
-  work = Work { components: job.components, windows: [job.work()] }
+  dropped = mark_canceled(edit planned, ids)
+  work = Work.of(dropped)
+  prove fit.is_all_that_is_canceled(work, state, planned)
+  prove differ_by(work, state, planned)
   jobs = [work.components] + jobs_left(planned, work)
   found = overspends(state, planned, work, jobs, now)
   spec required = [work.components] + fit.jobs_during(planned, work.windows)
   proof fit.fewer_jobs_fit(state, planned, required, jobs, work.windows, now)
+  prove if found.is_empty() { fit.cancellation_fits(state, planned, now) }
   if found.is_empty() { state = planned }
   found
+}
+
+// Whether these jobs are canceled, and nothing else has changed.
+spec fn differs_by_canceling(before: State, after: State, ids: [Text]) -> Bool {
+  identical(after, State { ..before, maintenance: after.maintenance }) and every id: Text {
+    after.maintenance.row(id)
+      == if before.maintenance.row(id) is some(job) and ids.has(id) {
+        Maintenance { ..job, outcome: :canceled }
+      } else {
+        before.maintenance.row(id)
+      }
+  }
+}
+
+// Returns the jobs that weren't canceled already, as they were.
+fn mark_canceled(edit state: State, ids: [Text]) -> List<Maintenance> {
+  claim differs_by_canceling(old state, state, ids)
+  claim every job: Maintenance {
+    result.has(job) == any id: Text { fit.canceled(old state, state, id) == job }
+  }
+
+  spec before = state
+  var dropped = List<Maintenance>()
+  for done, id in ids {
+    invariant differs_by_canceling(before, state, ids[..done])
+    invariant every job: Maintenance {
+      dropped.has(job) == any other: Text { fit.canceled(before, state, other) == job }
+    }
+
+    job = state.maintenance.get(id) else panic("the caller has found each job")
+    if job.outcome is :canceled { continue }
+    state.maintenance.put(id, Maintenance { ..job, outcome: :canceled })
+    dropped.push(job)
+  }
+
+  dropped
 }
 
 // The components of each job that shares a second with the work's windows.

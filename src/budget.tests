@@ -160,7 +160,7 @@ test "work whose groups stay up or are excused is never refused, whatever is fai
   var state = shop_failing(groups, failures)
   state.maintenance.put("earlier", work(["a", "c", "ok"], 0, start))
   expect announce(edit state, "new", job, 0).is_empty()
-  expect cancel(edit state, "new", job, 0).is_empty()
+  expect cancel(edit state, ["new"], 0).is_empty()
 }
 
 // Only a partner's worst lasting report makes a difference. So each pair can be tried by itself,
@@ -355,6 +355,27 @@ test "a window can't be canceled just as work is booked under its cover" with sc
   })
 }
 
+test "jobs are canceled together before work is booked under their cover, or not at all"
+    with scenarios {
+  with_server(() => {
+    (root, _) = set_up_january()
+    first = book(root, ["db"], "01-09T12:00", "01-09T15:00").text_at("id")
+    second = book(root, ["db"], "01-09T15:00", "01-09T18:00").text_at("id")
+    set_clock("2027-01-09T00:00:00Z")
+    statuses = simulate(
+      only: [],
+      () => tasks.all(
+        () => cancel_with(root, first, [second]).status(),
+        () => book(root, ["db"], "01-09T16:00", "01-09T17:00").status(),
+      ),
+    )
+
+    expect statuses is (200, 409) | (409, 201)
+    expect root.get("/maintenance").body.count(`"canceled":true`)
+      == if statuses.0 == 200 { 2 } else { 0 }
+  })
+}
+
 test "what's booked or canceled survives a power loss, and what's refused doesn't" with scenarios {
   with_server(() => {
     root = set_up_shop()
@@ -458,6 +479,39 @@ test "refusals agree with the model when other work is in the window" (seed: u64
   }
 }
 
+// Some of the jobs are already canceled, and some are named twice.
+test "refusals of several cancellations at once agree with the model" (seed: u64) {
+  var rng = random.new(seed)
+  for _ in 0..4 {
+    (world, cover) = model.some_covered_world(edit rng)
+    more = List.filled_by(rng.below(4), _ => {
+      model.Job { ..world.some_new_job(edit rng), announced: cover.announced }
+    })
+
+    from = model.World { ..world, jobs: world.jobs + [cover] + more }
+    var to = copy from, ids = List<Text>(), dropped = List<model.Job>()
+    for _ in 0..2 + rng.below(4) {
+      at = rng.below(to.jobs.size)
+      job = to.jobs[at]
+      if job.start < world.now { continue }
+      ids.push("{at}")
+      if job.really_ends > job.start { dropped.push(job) }
+      to.jobs[at].really_ends = job.start
+    }
+
+    var state = from.stored()
+    refusal = cancel(edit state, ids, world.now)
+    expected = if refusal.is_empty() { to } else { from }
+    expect state.maintenance.all().to_list() == expected.stored().maintenance.all().to_list()
+
+    // A component of one isn't a partner of another.
+    as_one = model.Job { ..cover, components: dropped.flat_map(job => job.components) }
+    left = dropped.flat_map(job => to.jobs_during(job))
+    expect not left.is_empty() or refusal.is_empty()
+    expect_refusal_as_modeled(refusal, from, to, [as_one] + left, world.now)
+  }
+}
+
 // The job is under way or still to come, and may have been extended before.
 test "refusals of an extension agree with the model" (seed: u64) {
   var rng = random.new(seed)
@@ -501,7 +555,7 @@ fn expect_as_modeled(world: model.World, job: model.Job) {
     refusal = if is_new {
       announce(edit state, id, job.stored(), world.now)
     } else {
-      cancel(edit state, id, job.stored(), world.now)
+      cancel(edit state, [id], world.now)
     }
 
     is_booked = state.maintenance.get(id) == job.stored()
@@ -629,7 +683,7 @@ test "a cancellation's work is in proportion to the plans, even if each has a jo
   state.maintenance.put("dropped", job)
   expect tasks.isolated(limits: tasks.Limits { cpu: :total(400ms) }, () => {
     var own = copy state
-    cancel(edit own, "dropped", job, 0).is_empty()
+    cancel(edit own, ["dropped"], 0).is_empty()
   })
 }
 

@@ -199,8 +199,7 @@ pub spec fn Facts.differ_by(self, work: Work, other: Facts, needs: [Need]) -> Bo
     and other.lasting == @lasting
     and every component: Text, second: Int {
       if needs.any(need => need.during.covers(second)) {
-        work.takes(component, second)
-          or agree_on(@schedule, other.schedule, component, second)
+        work.takes(component, second) or agree_on(@schedule, other.schedule, component, second)
       }
     }
 }
@@ -238,8 +237,7 @@ pub proof fn Facts.free_work_adds_nothing(
 
   // Everywhere else, the two agree on what's down and what's excused.
   prove every component: Text, second: Int, percent: Int {
-    if needs.any(need => need.during.covers(second))
-        and not work.takes(component, second) {
+    if needs.any(need => need.during.covers(second)) and not work.takes(component, second) {
       after.is_down(component, second, percent) == @is_down(component, second, percent)
         and after.is_excused(notice_hours, component, second)
           == @is_excused(notice_hours, component, second)

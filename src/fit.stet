@@ -4,6 +4,7 @@ import time { YearMonth }
 import ./books { Account }
 import ./downtime { Outage }
 import ./facts { saved_jobs, saved_needs, saved_reports }
+import ./maintenance { Maintenance }
 import ./plan { is_needed }
 import ./spans { cover, end_of_time, Span }
 import ./state { State }
@@ -11,7 +12,7 @@ import ./work { Work }
 
 // Whether each job that a change announces, extends or cancels keeps the allowances. A booking has
 // to allow for its own partners, an extension for those that it has in the added time, and a
-// cancellation also for those of the work that's left in its window. Recording a job's real end is
+// cancellation also for those of the work that's left in its windows. Recording a job's real end is
 // let through, whatever it costs.
 pub spec fn is_checked(before: State, after: State, now: Int) -> Bool {
   every id: Text {
@@ -21,11 +22,46 @@ pub spec fn is_checked(before: State, after: State, now: Int) -> Bool {
         added = Span { start: job.window.end, end: later.window.end }
         keeps_allowances(before, after, [job.components], [added], now)
       }
-      (some(job), some(later)) if later != job and later.outcome is not :ended(_, _) =>
-        keeps_allowances(before, after, [job.components] + jobs_during(after, [job.work()]), [job.work()], now)
-      else => true
+      else => canceled(before, after, id) is none or cancellation_fits(before, after, now)
     }
   }
+}
+
+// The job as it was, if the change does anything to it but extend it or record its end.
+pub spec fn canceled(before: State, after: State, id: Text) -> Maintenance? {
+  (job, later) = (try before.maintenance.row(id), try after.maintenance.row(id))
+  if later != job and later.window == job.window and later.outcome is not :ended(_, _) {
+    job
+  } else {
+    none
+  }
+}
+
+// All that a change cancels is judged as one job, which has all of their components and windows.
+pub spec fn cancellation_fits(before: State, after: State, now: Int) -> Bool {
+  any work: Work {
+    is_all_that_is_canceled(work, before, after)
+      and keeps_allowances(
+        before,
+        after,
+        [work.components] + jobs_during(after, work.windows),
+        work.windows,
+        now,
+      )
+  }
+}
+
+pub spec fn is_all_that_is_canceled(work: Work, before: State, after: State) -> Bool {
+  (every component: Text {
+    work.components.has(component) == any id: Text {
+      canceled(before, after, id) is some(job) and job.components.has(component)
+    }
+  })
+    and every window: Span {
+      work.windows.has(window) == any id: Text {
+        canceled(before, after, id) is some(job) and job.work() == window
+      }
+    }
 }
 
 // The components of each job that shares a second with the windows.
@@ -142,8 +178,7 @@ pub spec fn is_partner(
 
 // Whether it's in the group, and one of the jobs has another member but not this one.
 pub spec fn stands_in(component: Text, group: List<Text>, jobs: [List<Text>]) -> Bool {
-  group.has(component)
-    and any job in jobs { works_on(job, group) and not job.has(component) }
+  group.has(component) and any job in jobs { works_on(job, group) and not job.has(component) }
 }
 
 pub spec fn works_on(job: List<Text>, group: List<Text>) -> Bool {
@@ -176,7 +211,12 @@ pub spec fn differ_by(work: Work, before: State, after: State) -> Bool {
 }
 
 // Whether the jobs touch the account's plan in the account's month.
-pub spec fn is_exposed(account: Account, state: State, jobs: [List<Text>], windows: [Span]) -> Bool {
+pub spec fn is_exposed(
+  account: Account,
+  state: State,
+  jobs: [List<Text>],
+  windows: [Span],
+) -> Bool {
   any group: List<Text>, second: Int {
     spans.is_in_month(second, account.month)
       and touch(jobs, windows, state, account.terms.plan, group, second)
@@ -194,7 +234,8 @@ pub proof fn others_fit(
   lasting: [Outage],
 ) {
   require differ_by(work, before, after) and jobs.has(work.components) and account.is_in(before)
-  claim is_exposed(account, before, jobs, work.windows) or fits(account, before, after, now, lasting)
+  claim is_exposed(account, before, jobs, work.windows)
+    or fits(account, before, after, now, lasting)
 
   if not is_exposed(account, before, jobs, work.windows) {
     (was, planned) = (facts.saved(before, now, lasting), facts.saved(after, now, lasting))

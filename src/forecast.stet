@@ -151,8 +151,8 @@ fn overspent_if_lasting(
   []
 }
 
-// Whether the work's groups cost nothing during its windows, even if all of the risks happen. Then it
-// doesn't matter what they do to the rest of the plan, so there's nothing to search for.
+// Whether the work's groups cost nothing during its windows, even if all of the risks happen. Then
+// it doesn't matter what they do to the rest of the plan, so there's nothing to search for.
 fn is_free(
   before: Reckoning,
   after: Reckoning,

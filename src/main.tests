@@ -4,8 +4,8 @@ import server/access_test { Customer }
 import server/request_search
 import server/scenarios
 import ./scenes {
-  add_customer, add_monitor, amendment_json, book, extend_to, hire, logged_in, send_report,
-  set_up_shop, usual_terms, with_server,
+  add_customer, add_monitor, amendment_json, book, cancel_with, extend_to, hire, logged_in,
+  send_report, set_up_shop, usual_terms, with_server,
 }
 
 fn set_up(name: Str) -> Customer {
@@ -31,6 +31,10 @@ fn set_up(name: Str) -> Customer {
   _ = manager.put("/customers/{customer}/last-day", `{"last_day":"2027-12-31"}`)
   planned = book(engineer, ["db"], "03-05T10:00", "03-05T11:00")
   _ = extend_to(engineer, planned.text_at("id"), "03-05T11:30:00")
+  called_off = ["06", "07"].map(
+    day => book(engineer, ["db"], "03-{day}T10:00", "03-{day}T11:00").text_at("id")
+  )
+  _ = cancel_with(engineer, called_off[0], called_off[1..])
 
   // No plan needs this component, so the work fits whatever customers the test has made up.
   urgent = engineer.post(

@@ -27,7 +27,11 @@ pub fn add_routes(edit router: http.Router<Text>) {
   router.with(http.Options { cpu: 10s }, group => {
     group.write("POST /maintenance", announce)
     group.write("POST /maintenance/:id/extend", extend)
-    group.write("POST /maintenance/:id/cancel", cancel)
+
+    // This once took no body, and a client that sends one without `with` still has to work.
+    group.with(http.Options { ignores_unknown_names: true }, lenient => {
+      lenient.write("POST /maintenance/:id/cancel", cancel)
+    })
   })
 }
 
@@ -135,17 +139,30 @@ fn extend(by: Engineer, request: Request, id: Str, new: NewEnd) -> Response {
   })
 }
 
-fn cancel(by: Engineer, request: Request, id: Str) -> Response {
+type JobIds = List<Text> where it.size <= 200, "can have at most 200 ids"
+
+data Cancellation { others: JobIds? }
+Cancellation is Json { others as "with" }
+
+fn cancel(
+  by: Engineer,
+  request: Request,
+  id: Str,
+  body: http.Body,
+  form: http.Later<Cancellation>,
+) -> Response {
+  var ids: List<Text> = [id]
+  if not body.bytes.trim().is_empty() { ids.append(form.read().others else []) }
   database.write(request, by.caller, (state, tx) => {
     now = spans.second_of(tx.now)
-    booked = error.found(state.maintenance.get(id))
-    if not booked.may_become(:canceled, now) {
+    booked = ids.map(each => error.found(state.maintenance.get(each)))
+    if not booked.all(job => job.may_become(:canceled, now)) {
       fail error.conflict("its window has begun, so end it instead", code: "begun")
     }
 
-    overspends = budget.cancel(edit state, id, booked, now)
+    overspends = budget.cancel(edit state, ids, now)
     if not overspends.is_empty() { return refusal(overspends) }
-    http.json_of(200, view(id, Maintenance { ..booked, outcome: :canceled }))
+    http.json_of(200, view(id, Maintenance { ..booked[0], outcome: :canceled }))
   })
 }
 

@@ -368,3 +368,54 @@ test "jobs on two failing partners can be canceled together" with scenarios {
     expect canceled(root) == [true, true]
   })
 }
+
+test "no job is canceled if any of them is unknown or has begun" with scenarios {
+  with_server(() => {
+    (root, _) = set_up_january()
+    (engineer, a, b) = book_tangle(root)
+    expect cancel_with(engineer, a, [b, "unknown"]).status() == 404
+    expect cancel_with(engineer, "unknown", [a, b]).status() == 404
+
+    set_clock("2027-01-10T10:00:00Z")
+    expect cancel_with(engineer, b, [a]).text_at("error") == "begun"
+    expect cancel_with(engineer, a, [b]).text_at("error") == "begun"
+    expect cancel_with(engineer, a, [b, "unknown"]).status() == 404
+    expect canceled(engineer) == [false, false]
+  })
+}
+
+test "jobs can't be canceled together from under a third, unless it goes too" with scenarios {
+  with_server(() => {
+    (root, _) = set_up_january()
+    (engineer, a, b) = book_tangle(root)
+    c = book(engineer, ["db"], "01-10T12:00", "01-10T13:00").text_at("id")
+    expect forecast_in(cancel_with(engineer, a, [b])) == "3600.00"
+    expect canceled(engineer) == [false, false, false]
+    expect cancel_with(engineer, a, [b, c, b]).status() == 200
+    expect canceled(engineer) == [true, true, true]
+    expect cancel_with(engineer, c, [a, c]).status() == 200
+  })
+}
+
+test "a cancellation may list 200 more jobs, or none" with scenarios {
+  with_server(() => {
+    (root, _) = set_up_january()
+    ids = List.filled_by(2, _ => book(root, ["db"], "01-10T10:00", "01-10T12:00").text_at("id"))
+    path = "/maintenance/{ids[0]}/cancel"
+    expect cancel_with(root, ids[0], List.filled(201, ids[1])).status() == 400
+    for body in [`{"with":"all"}`, `{"with":[1]}`, `{"with":["`] {
+      expect root.post(path, body).status() == 400
+    }
+
+    expect root.post(path, `{"with":["unknown"]}`, :form).status() == 404
+    expect canceled(root) == [false, false]
+    for body in ["", `{}`, `{"with":[]}`, `{"with":null}`, `{"reason":"Called off"}`] {
+      expect root.post(path, body).status() == 200
+    }
+
+    expect root.post(path, `{}`, :form).status() == 200
+    expect canceled(root) == [true, false]
+    expect cancel_with(root, ids[0], List.filled(200, ids[1])).status() == 200
+    expect canceled(root) == [true, true]
+  })
+}
