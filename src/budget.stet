@@ -43,7 +43,7 @@ pub fn cancel(edit state: State, ids: [Text], now: Second) -> List<Overspend> {
   dropped = mark_canceled(edit planned, ids)
   work = Work.of(dropped)
   prove fit.is_all_that_is_canceled(work, state, planned)
-  prove differ_by(work, state, planned)
+  proof canceling_changes_only(work, state, planned, ids)
   jobs = [work.components] + jobs_left(planned, work)
   found = overspends(state, planned, work, jobs, now)
   spec required = [work.components] + fit.jobs_during(planned, work.windows)
@@ -62,6 +62,28 @@ spec fn differs_by_canceling(before: State, after: State, ids: [Text]) -> Bool {
       } else {
         before.maintenance.row(id)
       }
+  }
+}
+
+proof fn canceling_changes_only(work: Work, before: State, after: State, ids: [Text]) {
+  require differs_by_canceling(before, after, ids)
+  require fit.is_all_that_is_canceled(work, before, after)
+  claim differ_by(work, before, after)
+
+  prove every id: Text, component: Text, second: Int {
+    if fit.canceled(before, after, id) is some(job)
+        and job.components.has(component)
+        and job.is_under_way(second) {
+      work.windows.has(job.work()) and job.work().covers(second) and work.takes(component, second)
+    }
+  }
+
+  prove every job: Maintenance, component: Text, second: Int {
+    if job.components.has(component)
+        and job.is_under_way(second)
+        and not work.takes(component, second) {
+      saved_jobs(before).has(job) == saved_jobs(after).has(job)
+    }
   }
 }
 
@@ -97,11 +119,34 @@ fn jobs_left(state: State, work: Work) -> List<List<Text>> {
     }
   }
 
-  work.months().flat_map(month => {
-    maintenance_in(state, month)
-      .filter(job => job.work().meets(work.windows))
-      .map(job => job.components)
-  })
+  months = work.months()
+  prove every second in spans.start_of_time..end_of_time {
+    not cover(work.windows, second)
+      or (months.has(spans.month_of(second)) and spans.is_in_month(second, spans.month_of(second)))
+  }
+
+  months.flat_map(month => jobs_left_in(month, state, work.windows))
+}
+
+fn jobs_left_in(month: YearMonth, state: State, windows: [Span]) -> List<List<Text>> {
+  claim every job in saved_jobs(state) {
+    every second: Int {
+      if job.is_under_way(second) and cover(windows, second) and spans.is_in_month(second, month) {
+        result.has(job.components)
+      }
+    }
+  }
+
+  left = maintenance_in(state, month).filter(job => job.work().meets(windows))
+  prove every job in saved_jobs(state) {
+    every second: Int {
+      if job.is_under_way(second) and cover(windows, second) and spans.is_in_month(second, month) {
+        job.work().covers(second) and spans.of_month(month).covers(second) and left.has(job)
+      }
+    }
+  }
+
+  left.map(job => job.components)
 }
 
 // Extends the job that's saved as `id`, unless it returns some overspends. The added time is
