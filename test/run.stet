@@ -1,57 +1,19 @@
 // Runs the built server, for what a simulation can't show: real sockets, files and speed. It
 // loads a large company, in which every plan needs a network that keeps flapping.
-import error
 import exec
 import json { Json }
-import settings
-import tasks
 import time
 import web
+import ./harness {
+  add_customer, Credits, expect_page, log_in, promptly, report, send, send_many, Settlement, start,
+  Statement, stop, timed,
+}
 
-data Login is Json { name: Text, password: Text }
 data Job is Json { id: Text }
-data Session is Json { token: Text }
-
-const password = "a long test password"
-
-// Starts the server, and waits until it says that it's ready.
-fn start() -> exec.Child {
-  program = settings.program("PROGRAM") else panic("PROGRAM isn't set")
-  options = exec.Start {
-    output: :pipe,
-    error: :inherit,
-    overrides: exec.any_environment(),
-    settings: [
-      exec.EnvVar { name: "ADMIN_NAME", value: "root" },
-      exec.EnvVar { name: "ADMIN_PASSWORD", value: password },
-    ],
-  }
-
-  :started(server) = exec.start(program, options) else panic("the server didn't start")
-  if Exec.stream(server, :output)?.next() is none { panic("the server didn't start") }
-  server
-}
-
-fn log_in() -> web.Client {
-  url = settings.url("URL") else panic("URL isn't set")
-  var api = web.Client { site: web.site(url) }
-  token = api.post_json<Session>("/login", json.encode(Login { name: "root", password })).token
-  api.auth = web.bearer_from_secret(copy token, url)
-  api
-}
-
 const component_count = 1_000
 const plan_count = 100
 const customer_count = 10_000
 const failures_per_month = 20_000
-
-fn send(api: web.Client, method: Str, path: Url, body: Text) -> web.Response {
-  api.request(path, web.Request { method, body: :bytes("application/json", body.bytes) })
-}
-
-fn send_many(count: Int, send_one: concurrent fn(Int) -> web.Response fails error.Error) {
-  tasks.each_index(count, max_tasks: 64, number => { _ = send_one(number) })
-}
 
 fn component(number: Int) -> Text { "c{number % component_count}" }
 
@@ -79,23 +41,8 @@ fn add_company(api: web.Client) {
     ),
   )
   send_many(customer_count, number => {
-    terms = json.object()
-      .put("plan", "p{number % plan_count}")
-      .put("allowance_minutes", 30)
-      .put("notice_hours", 24 * (1 + number % 3))
-      .put("monthly_fee", 100)
-      .put("credit_per_minute", 1)
-    customer = json.object().put("name", "Customer {number}").put("first_day", "2020-01-01")
-    send(api, "POST", "/customers", customer.object("terms", terms).finish())
+    add_customer(api, number, "p{number % plan_count}", notice_hours: 24 * (1 + number % 3))
   })
-}
-
-fn report(api: web.Client, failed: Str, started_at: Moment, length: Duration) -> web.Response {
-  body = json.object()
-    .put("component", failed)
-    .put("started_at", started_at)
-    .put("ended_at", started_at + length)
-  send(api, "POST", "/failures", body.finish())
 }
 
 // Each failure lasts a second, and none overlap, so only the network's tenth of them are charged.
@@ -152,21 +99,6 @@ fn extend_largest(api: web.Client, starts_at: Moment) {
   promptly("extending", () => { _ = send(api, "POST", path, new_end(starts_at + 24h * 31)) })
 }
 
-fn timed<T: Owned, E>(label: Str, work: fn() -> T fails E) -> T fails E {
-  began = Clock.monotonic()
-  answer = work()
-  Console.print("{label}: {(Clock.monotonic() - began).ms()} ms")
-  answer
-}
-
-type Hundredths = Decimal(2)
-data Owed { customer: Text }
-data Credits is Json { total: Hundredths, items: List<Owed> }
-data Statement is Json { charged_seconds: Hundredths }
-
-data Settlement is Json { count: Int, total: Hundredths }
-data Page is Json { items: List<Owed> }
-
 const paid_month_count = 24
 
 // The network is down for 2,000 seconds, one at a time.
@@ -174,21 +106,11 @@ fn add_flapping(api: web.Client, first: Moment) {
   send_many(2_000, number => report(api, "network", first + 2s * number, 1s))
 }
 
-fn promptly(label: Str, work: fn() fails error.Error) {
-  began = Clock.monotonic()
-  timed(label, work)
-  if Clock.monotonic() - began > 10s { panic("that took over 10 seconds") }
-}
-
 fn expect_everyone_paid(api: web.Client, month: time.YearMonth, cents: Int) {
   paid = api.post_json<Settlement>("/credits/{month}/settle", `{}`)
   if paid.count != customer_count or paid.total.units != cents * customer_count {
     panic("the settlement is wrong")
   }
-}
-
-fn expect_page(api: web.Client, path: Url, size: Int) {
-  if api.get_json<Page>(path).items.size != size { panic("a page has the wrong size") }
 }
 
 // Pays everyone for each of two years' months, and then for `last`, which changes afterward.
@@ -242,5 +164,5 @@ fn main() {
   statement = timed("statement", () => api.get_json<Statement>(path))
   if statement.charged_seconds != 2_000 { panic("the statement is wrong") }
 
-  if exec.stop(server, :term, 10s) is not :exited(0) { panic("the server didn't stop cleanly") }
+  stop(server)
 }
