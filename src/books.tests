@@ -3,6 +3,7 @@ import random
 import tasks
 import time
 import server/scenarios
+import ./budget
 import ./maintenance { RecordedEnd }
 import ./routes/statements
 import ./plan { Plan }
@@ -145,5 +146,43 @@ test "a report that lasts for years is charged in each month, until it's ended" 
 fn charged_in(manager: scenarios.TestClient, customer: Str) -> List<Text> {
   ["2024-01", "2025-06", "2026-02", "2026-03"].map(month => {
     manager.get("/customers/{customer}/statements/{month}").json_at("charged_seconds")
+  })
+}
+
+// Plans of any shape. Every component has failed, so no group can be left out. Copying the names in
+// the groups, even once, exceeds the limit.
+test "a month's memory goes by the number of groups, and not by what's in them" (seed: u64) {
+  var rng = random.new(seed), state = State {}
+  month = month_named("2024-01")
+  now = at("2024-01-20T00:00:00")
+  names = List.filled_by(40, number => "{number}.".pad_end(64, 'a'))
+  for number, name in names {
+    state.failures.put(name, failed(name, now - 100 + number, now))
+  }
+
+  state.failures.put("open", failed(names[0], now, none))
+
+  (plan_count, group_count) = (40, 1 + rng.below(200))
+  for plan in 0..plan_count {
+    groups = List.filled_by(group_count, _ => {
+      List.filled_by(2 + rng.below(20), _ => names[rng.below(names.size)])
+    })
+
+    state.plans.put("p{plan}", Plan(groups))
+    first_terms = Terms { ..acme_terms, plan: "p{plan}" }
+    state.customers.put("{plan}", Customer {
+      name: "Acme",
+      first_day: month.first_day(),
+      first_terms,
+    })
+  }
+
+  memory = (200 << 10) + 160 * plan_count * group_count
+  tasks.isolated(limits: tasks.Limits { memory }, () => {
+    expect statements.credits(state, month, now).total == 0
+    var planned = copy state
+    job = work(names[1], now, now + 60)
+    expect budget.announce(edit planned, "new", job, now).is_empty()
+    expect budget.cancel(edit planned, ["new"], now).is_empty()
   })
 }
