@@ -241,7 +241,8 @@ fn Cohort.of(
   }
 
   Cohort {
-    needs: state.plan(plan).needs_during(spans.of_month(month)),
+    needs: state.plans.read(plan, saved => saved.needs_during(spans.of_month(month)))
+      else panic("a plan is never removed"),
     notice_hours,
     accounts: accounts.group_by(account => account.served),
   }
@@ -250,7 +251,24 @@ fn Cohort.of(
 fn components_of(cohorts: [Cohort]) -> Set<Text> {
   claim every component: Text { result.has(component) == uses_component(cohorts, component) }
 
-  Set.of(cohorts.flat_map(cohort => cohort.needs.flat_map(need => need.any_of)))
+  var used = Set<Text>()
+  for done, cohort in cohorts {
+    invariant every component: Text {
+      used.has(component) == uses_component(cohorts[..done], component)
+    }
+
+    for at, need in cohort.needs {
+      invariant every component: Text {
+        used.has(component)
+          == (uses_component(cohorts[..done], component)
+            or cohort.needs[..at].any(earlier => earlier.any_of.has(component)))
+      }
+
+      used.extend(need.any_of)
+    }
+  }
+
+  used
 }
 
 fn failures_in(state: State, components: Set<Text>, month: YearMonth) -> List<Failure> {

@@ -346,11 +346,10 @@ fn plans_using(state: State, components: Set<Text>, windows: [Span]) -> Set<Text
     }
   }
 
-  Set.of(state.plans.all().to_list().filter_map(((name, plan)) => {
-    if plan.needs.any(need => need.during.meets(windows) and need.has_any(components)) {
-      name
-    } else {
-      none
-    }
+  Set.of(state.plans.all().keys().filter(name => {
+    state.plans.read(
+      name,
+      plan => plan.needs.any(need => need.during.meets(windows) and need.has_any(components)),
+    ) == true
   }))
 }

@@ -10,8 +10,9 @@ pub fn Outage.includes(self, other: Outage) -> Bool {
   @component == other.component and @span == other.span and @percent >= other.percent
 }
 
-// Something that a plan needs for a time. Any one working member is enough.
-pub data Need { any_of: List<Text>, during: Span }
+// Something that a plan needs for a time. Any one working member is enough. A month's books hold
+// every plan's needs at once, so they share the members with the store and don't copy them.
+pub data Need { any_of: Frozen<List<Text>>, during: Span }
 
 pub fn Need.has_any(self, components: Set<Text>) -> Bool {
   @any_of.any(member => components.has(member))

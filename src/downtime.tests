@@ -6,14 +6,16 @@ fn out(component: Str, start: Second, end: Second, percent: Percent = 100) -> Ou
   Outage { component, span: Span { start, end }, percent }
 }
 
-const shop: List<Need> = [
-  Need { any_of: ["web-1", "web-2"], during: day },
-  Need { any_of: ["db"], during: day },
-]
+fn shop() -> List<Need> {
+  [
+    Need { any_of: Frozen.of(["web-1", "web-2"]), during: day },
+    Need { any_of: Frozen.of(["db"]), during: day },
+  ]
+}
 
 // In hundredths of a second.
 fn charge(outages: [Outage], excuses: [Outage] = []) -> Int {
-  charged(shop, Losses.of(outages), Losses.of(excuses)).total(day)
+  charged(shop(), Losses.of(outages), Losses.of(excuses)).total(day)
 }
 
 test "overlapping failures are charged once" {
@@ -34,7 +36,7 @@ test "a partial failure costs its share" {
 
 test "an excuse covers only its own group, and only if it covers all of it" {
   expect charge([out("db", 0, 30)], [out("db", 0, 20)]) == 10_00
-  expect affected(shop, Losses.of([out("db", 0, 30)])).total(day) == 30_00
+  expect affected(shop(), Losses.of([out("db", 0, 30)])).total(day) == 30_00
 
   both_down = [out("web-1", 0, 10), out("web-2", 0, 10)]
   expect charge(both_down, both_down) == 0

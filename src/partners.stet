@@ -27,9 +27,25 @@ fn partners_of(books: Books, jobs: [List<Text>], windows: [Span]) -> Set<Text> {
     result.has(component) == is_partner_in(books, jobs, windows, component)
   }
 
-  needs = books.cohorts.flat_map(cohort => cohort.needs)
-  prove every need: Need {
-    needs.has(need) == any cohort in books.cohorts { cohort.needs.has(need) }
+  index = index_of(jobs)
+  var found = Set<Text>()
+  for done, cohort in books.cohorts {
+    invariant every component: Text {
+      found.has(component) == any earlier in books.cohorts[..done] {
+        has_partner(earlier.needs, jobs, windows, component)
+      }
+    }
+
+    found.extend(partners_in(cohort.needs, jobs, windows, index))
+  }
+
+  found
+}
+
+fn partners_in(needs: [Need], jobs: [List<Text>], windows: [Span], index: JobIndex) -> List<Text> {
+  proved require is_index_of(index, jobs)
+  claim every component: Text {
+    result.has(component) == has_partner(needs, jobs, windows, component)
   }
 
   groups = needs.filter(need => need.during.meets(windows))
@@ -37,13 +53,12 @@ fn partners_of(books: Books, jobs: [List<Text>], windows: [Span]) -> Set<Text> {
     groups.has(need) == (needs.has(need) and is_during(need, windows))
   }
 
-  index = index_of(jobs)
   members = groups.flat_map(need => stand_ins(need.any_of, jobs, index))
   prove every component: Text {
     members.has(component) == any need in groups { stands_in(component, need.any_of, jobs) }
   }
 
-  Set.of(members)
+  members
 }
 
 // For each component, the positions of the jobs that have it. A window may hold thousands of jobs,
@@ -106,10 +121,12 @@ pub spec fn is_partner_in(
   windows: [Span],
   component: Text,
 ) -> Bool {
-  any cohort in books.cohorts {
-    any need in cohort.needs {
-      is_during(need, windows) and stands_in(component, need.any_of, jobs)
-    }
+  any cohort in books.cohorts { has_partner(cohort.needs, jobs, windows, component) }
+}
+
+spec fn has_partner(needs: [Need], jobs: [List<Text>], windows: [Span], component: Text) -> Bool {
+  any need in needs {
+    is_during(need, windows) and stands_in(component, need.any_of, jobs)
   }
 }
 

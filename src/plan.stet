@@ -64,7 +64,7 @@ pub fn Plan.redefine(edit self, groups: [List<Text>], now: Second) {
     }
 
     if current.add(any_of) {
-      @needs.push(Need { any_of, during: Span { start: now, end: end_of_time } })
+      @needs.push(Need { any_of: Frozen.of(any_of), during: Span { start: now, end: end_of_time } })
     }
   }
 }
@@ -74,7 +74,7 @@ pub fn Plan.needs_during(self, span: Span) -> List<Need> {
     is_needed(result, group, second) == (span.covers(second) and is_needed(@needs, group, second))
   }
 
-  @needs
-    .map(need => Need { any_of: need.any_of, during: need.during.overlap(span) })
-    .filter(need => not need.during.is_empty())
+  var needs = @needs.map(need => Need { any_of: need.any_of, during: need.during.overlap(span) })
+  needs.retain(need => not need.during.is_empty())
+  needs
 }

@@ -5,9 +5,9 @@ test "a new description applies from now on" {
   plan.redefine([["db-1", "db-2"], ["web"], ["web"]], 50)
   expect plan.groups() == [["web"], ["db-1", "db-2"]]
   expect plan.needs_during(Span { start: 0, end: 80 }) == [
-    Need { any_of: ["web"], during: Span { start: 0, end: 80 } },
-    Need { any_of: ["db-1"], during: Span { start: 0, end: 50 } },
-    Need { any_of: ["db-1", "db-2"], during: Span { start: 50, end: 80 } },
+    Need { any_of: Frozen.of(["web"]), during: Span { start: 0, end: 80 } },
+    Need { any_of: Frozen.of(["db-1"]), during: Span { start: 0, end: 50 } },
+    Need { any_of: Frozen.of(["db-1", "db-2"]), during: Span { start: 50, end: 80 } },
   ]
 }
 
@@ -17,7 +17,7 @@ test "a group that comes back wasn't needed in between" {
   plan.redefine([["a"]], 20)
   expect plan.groups() == [["a"]]
   between = Span { start: 10, end: 20 }
-  expect plan.needs_during(between) == [Need { any_of: ["b"], during: between }]
+  expect plan.needs_during(between) == [Need { any_of: Frozen.of(["b"]), during: between }]
 }
 
 fn needed_at(plan: Plan, second: Second) -> Set<List<Text>> {

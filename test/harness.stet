@@ -46,7 +46,12 @@ pub fn send_many(count: Int, send_one: concurrent fn(Int) -> web.Response fails 
 }
 
 // They have 30 minutes a month, a fee of 100 and 1.00 a minute.
-pub fn add_customer(api: web.Client, number: Int, plan: Str, notice_hours: Int = 48) -> web.Response {
+pub fn add_customer(
+  api: web.Client,
+  number: Int,
+  plan: Str,
+  notice_hours: Int = 48,
+) -> web.Response {
   terms = json.object()
     .put("plan", plan)
     .put("allowance_minutes", 30)
