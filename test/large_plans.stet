@@ -50,5 +50,13 @@ fn main() {
   })
 
   promptly("no adjustments", () => expect_page(api, "/adjustments", 0))
+
+  starts_at = Clock.now() + 100h
+  job = json.object()
+    .put("components", List.filled_by(200, number => component(5 * number)))
+    .put("starts_at", starts_at)
+    .put("ends_at", starts_at + 1h)
+    .finish()
+  promptly("booking", () => { _ = send(api, "POST", "/maintenance", job) })
   stop(server)
 }
