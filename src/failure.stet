@@ -57,9 +57,9 @@ pub fn outages(failures: [Failure], open_until: Second) -> List<Outage> {
       == any failure in failures { failure.takes(component, second, percent, open_until) }
   }
 
-  failures.filter(failure => failure.retracted_by is none).map(failure => Outage {
-    component: failure.component,
-    span: Span { start: failure.started_at, end: failure.ended_at else open_until },
-    percent: failure.percent,
+  failures.filter_map(failure => {
+    if failure.retracted_by is not none { return none }
+    span = Span { start: failure.started_at, end: failure.ended_at else open_until }
+    Outage { component: failure.component, span, percent: failure.percent }
   })
 }

@@ -38,7 +38,8 @@ pub fn Reckoning.new(books: Books, now: Second) -> Reckoning {
     excused[hours] = Losses.of(maintenance.excuses(books.schedule, hours))
   }
 
-  outages = failure.outages(books.failures, now) + maintenance.outages(books.schedule)
+  var outages = failure.outages(books.failures, now)
+  outages.append(maintenance.outages(books.schedule))
   Reckoning { books, now, lost: Losses.of(outages), excused }
 }
 
