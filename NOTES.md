@@ -2,8 +2,7 @@
 
 ## Open questions for the owner
 
-- **Should the time that an extension adds need its own notice, and have to fit the allowances?** It does both. The ticket names neither, and says that the job keeps its `announced_at`. But if that date excused the added time, a minute booked early could become 31 days of free downtime at the last moment, against rules 4, 5 and 7. So the added time is treated as a second job booked behind the first would be, and an extension can get a 409 `over_allowance`.
-- **Should a job show when it was extended?** That's saved, but only `original_ends_at` is shown. So a manager can see a charge inside a window whose `announced_at` was early enough, and can't see just where the notice fell short.
+- **Should a canceled job whose window has since begun stop a cancellation that names it in `with`?** It does, with a 409 `begun`, which is what canceling it alone gets. The ticket says both that any job that has begun gets that, and that a canceled job is left so. Leaving its id out gets past it.
 
 ## Rules that must always hold
 
@@ -39,34 +38,41 @@
 - An `expected_total` of null counts as not sent. It's compared with `payable` alone, so changes that cancel out between customers aren't noticed.
 - A reason's length is counted in Unicode code points, and it's kept as it was sent.
 - A due goes by the credit as a statement has it. If the clock is set back into or before a settled month, the rest of that month isn't counted until it has passed again, so its customers may show as overpaid.
-- Filtering the notes or the adjustments by an unknown customer gives an empty list.
+- Filtering the notes or the adjustments by an unknown customer gives an empty list. A misspelled filter is ignored.
 - Months and days are in UTC. Time is counted in whole seconds, and a fraction in a timestamp is dropped. Downtime isn't rounded until the credit is worked out.
 - A client's clock may be a minute off. A report up to a minute ahead, or a window that starts up to a minute ago, is taken as now. So is an end that's sent later, if it's up to a minute ago and before the start. Further than that is refused.
 - A monitor's report can't start more than 604,800 seconds ago, and gets no extra minute for its clock. Reports that are already saved still count, however old, until they're retracted.
-- An account manager may add a customer with any past first day, and they're owed credits for those months.
+- An account manager may add a customer with any past first day, and they're owed credits for those months. A customer who's entered twice is paid twice. An admin can move one's last day back to their first, and nothing shows who did that.
+- Any monitor may end any open report, even an engineer's.
 - A failure that's still open is charged up to now. A statement counts only the time that has passed, and its remaining seconds go below zero when the allowance is overspent.
 - Maintenance is announced when the service accepts it. Telling the customers is someone else's job.
 - Maintenance takes its components wholly out of service for its window, whether or not a monitor notices. An overrun counts once a monitor reports it or an engineer records the real end. After an early end, the rest of the window excuses nothing.
-- The real end of maintenance is accepted whatever it costs, and can be corrected at any later date. A job or a failure may be ended at its start, which clears its charge.
+- The real end of maintenance is accepted whatever it costs, and can be corrected at any later date. So a correction can excuse a failure that had been charged, and an end that's sent with no time after the window charges all the time since. A job or a failure may be ended at its start, which clears its charge.
 - A job that has a recorded end can't be canceled, even if the clock is set back to before its window.
 - An extension leaves the time that was already booked as excused as it was. If the clock has been set back, the notice of the added time runs from the latest of the booking, this extension and those before it.
+- A job doesn't show when it was extended, though that's saved. So a manager can see a charge inside a window whose `announced_at` was early enough.
 - An extension is checked as a booking of just the added time, with the partners that the job has then. If it's refused, the work can still overrun, and that's charged.
 - An extension whose `ends_at` is missing or malformed gets its 400 even if the job is unknown or finished.
 - A change to the schedule is judged by each month's downtime so far plus all the maintenance that's booked. One that adds nothing to a customer's downtime is accepted even if they're already over.
 - While a redundant partner has an open failure, a change to the schedule has to fit both if that failure ends now and if it never does. With several, it has to fit whichever of them go on. A partner is a component outside the job that shares a group with one inside it, during the window, in a plan that any customer has that month.
+- A booking allows only for its own failing partners, and not for those of the month's other work. So two jobs may both be accepted in one order and not in the other.
 - A refusal lists, for each month, everyone who would be overspent if the open failures all ended now. If that's nobody, it lists those who would be in the first bad case that it finds for their plan. If a plan has too many combinations to try, it lists that plan's customers who might be, and looks at no more plans that month.
 - Canceling is refused if it would overspend an allowance, which happens when other work was booked inside an excused window. Cancel that work first, or name it in `with`.
 - A cancellation allows for the job's own failing partners, and for those of every other job that shares a second with its window, even if they're the canceled job's own components. All of them go by the groups that plans have during the canceled window, and count for the whole of it. A window with no other work in it can be canceled while its component is down.
 - Jobs that are canceled together are judged as one job that has all of their components and windows. So a component of one isn't a partner of another, but a failing partner of the work left in any of the windows counts in all of them. If no other work is left, it's accepted, unless the clock has been set back and a saved failure lies in a window.
-- A job in `with` that's already canceled adds nothing to the check, but still gets `begun` once its window has begun, as it does alone. Repeated ids count toward the limit of 200. A cancellation ignores other fields, and a `with` of null, but gets a 400 for a body that isn't a JSON object.
+- A job in `with` that's already canceled adds nothing to the check. Repeated ids count toward the limit of 200. A cancellation ignores other fields, and a `with` of null, but gets a 400 for a body that isn't a JSON object.
 - A change to a plan or a customer isn't refused because of maintenance that's already booked.
 - Booked work isn't rechecked, and nobody is told if it no longer fits. A later failure, an early end to a window that covered it, or a change to a plan or to terms can make it overspend. So can a booking or a cancellation that an earlier version accepted while partners were failing.
-- A plan's first description holds for all of the past, and each later one holds from when it's sent. If the clock has been set back, it replaces whatever is dated later.
+- A plan's first description holds for all of the past, even one that's put right a second later and no longer shown. Each later one holds from when it's sent. If the clock has been set back, it replaces whatever is dated later.
 - A plan's past isn't mended if an earlier version changed it while the clock was behind. Groups that were dropped then still count for that stretch. Sending the plan again clears any of it that's still to come.
 - New terms begin with a future month, and a last day can't be set in the past or moved once it has passed. An admin may do these anyway, to correct a mistake, and earlier terms stay on record. A first day can't be changed.
 - A customer who's served for part of a month has that month's whole allowance, and their credit is capped by the whole fee. All money is in one currency, with two decimal places.
 - Components, plans and customers are never removed. Admins are added only by the server's settings. If `ADMIN_NAME` isn't set, or names a removed admin or someone who isn't an admin, no admin can be removed until the next start.
+- Once a member of staff or a monitor is removed, its notes, reports and ends show an id that no list explains. The accounts and keys that a removed admin added go on working.
 - Names are 1 to 64 of a-z, 0-9, `-`, `_` and `.`, and don't begin with a dot. A request may have 64 KiB, a plan 200 groups, a group or an announcement 200 components, and a window 31 days.
-- A change to the schedule may be refused though it would have fitted, if one plan has over 256 combinations of failing partners. That's more than 8 of them, or fewer if they have open reports at several percentages. Only partners in groups that could go down altogether count, which are those where each member is in the job, is a failing partner or has maintenance that month. A job whose own groups would stay up or be excused is accepted however many there are.
-- The company's size is limited by the check on a change to the schedule. Other writes wait for it, and after 10 s of CPU it's refused with a 422. With 10,000 plans that share a component that failed 2,000 times that month, it takes 2 s. The limit was reached with 300 combinations of plan and notice, that same component, and a partner with open reports at 100 percentages. Memory runs out if a month has 300 jobs of 200 components, at about 50 different notices for a booking and by 170 for the credits, which settling and the adjustments work out too.
-- The adjustments are worked out when they're read, so a page can take as long as the credits of every settled month together. For 10,000 customers and 25 months of 2,000 failures, that's 2 s on one plan, and 9 to 11 s if nearly every customer has a plan or a notice of their own. After 30 s it's a 504, and either filter makes it short. Other writes wait for a settlement, which is refused with a 422 after 10 s of CPU.
+- A change to the schedule may be refused though it would have fitted, if one plan has over 256 combinations of failing partners. That's more than 8 of them, or fewer if they have open reports at several percentages. Only partners in groups that could go down altogether count, which are those where each member is in the job, is a failing partner or has maintenance that month. Canceled jobs count for that, and so do groups that the plan dropped earlier in the month. A job whose own groups would stay up or be excused is accepted however many there are.
+- A plan keeps every group that it has had, and each change saves them all again. So one that's changed often enough can't be changed any more. The largest plan still could be after 400 changes of all its groups.
+- Other writes wait for the check on a change to the schedule, and after 10 s of CPU it's refused with a 422. With 10,000 plans that share a component that failed 2,000 times that month, it takes 2 s. The limit was reached with 300 combinations of plan and notice, that same component, and a partner with open reports at 100 percentages. Memory runs out if a month has 300 jobs of 200 components, at about 50 different notices for a booking and by 170 for the credits, which settling and the adjustments work out too.
+- Canceling several jobs takes about as long as a booking for each month that their windows touch. For 10,000 customers on 100 plans, 201 jobs a week apart take 2 s. With 10,000 plans of 100 groups, jobs in seven months reached the limit on CPU, and have to be canceled a few months at a time.
+- A month takes about the same time and memory whatever lies wholly in other months. README.md gives the size of company that can be paid.
+- The adjustments are worked out when they're read, so a page can take as long as the credits of every settled month together. For 10,000 customers and 25 months of 2,000 failures, that's 2 s on one plan, and 9 to 11 s if nearly every customer has a plan or a notice of their own. For 60 months of 20,000 failures on 100 plans, it's 4 to 7 s. After 30 s it's a 504, and either filter makes it short. Other writes wait for a settlement, which is refused with a 422 after 10 s of CPU.

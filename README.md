@@ -65,6 +65,21 @@ api GET /adjustments
 
 For a customer and month, `issued` is the sum of their notes. If their credit exceeds that, `due` is the difference. Their waived amount is the most by which `issued` exceeded their credit at any of that month's waivers. If their credit is below `issued` less that amount, `due` is minus the difference, and otherwise it's 0. So money that's waived isn't asked for again, and counts toward a credit that rises later. Someone who's no longer a customer in that month has no credit.
 
+## How large a company can be paid
+
+A month's credits and its settlement have to fit in one request's 256 MiB, and a settlement in 10 s of CPU. That depends on the month's own customers, plans, reports and jobs, and not on other months'. These were measured on the built server, each by itself:
+
+| In one month | Can be paid | Settling takes | Past that |
+|-|-|-|-|
+| Customers on plans of their own, with 100 groups of 2, and 20,000 failures | 40,000 | 9 s, or 2 s for 10,000 | It's at the limit on CPU, where it gets a 422 |
+| The same, with 200 groups of 2, or 50 groups of 20 | 10,000 | 4 s | Not measured |
+| Customers who are due, on one plan | 200,000 | 3 s | 300,000 get a 413 |
+| Reports on components that plans need | 500,000 | 1 s | 530,000 get a 413 |
+
+A plan counts once for each different notice that its customers have, and with every group that it had during the month. Hundreds of large jobs in a month can use up the memory too, as NOTES.md says.
+
+`GET /adjustments` works out every settled month, and gets a 504 after 30 s. For 10,000 plans of 100 groups, a month takes 0.5 s with few failures and 2 s with 20,000. So such a company should ask with `?month=` once it has a year or so of settled months.
+
 ## Routes
 
 Bodies are JSON, and `?` marks an optional field. Send `{}` if you leave them all out. Times are RFC 3339. An admin may use every route.
@@ -112,14 +127,14 @@ Data from before there were credit notes opens with no month settled, so the fir
 
 ## What's proved, and what's only tested
 
-src/facts.stet states the charging rules, src/fit.stet what it is to fit an allowance, and src/payments.stet what's due. The code is proved to follow them, for any saved data. The proofs trust the store, the calendar and the server's clock. They don't promise an answer: with enough data, a request is refused for lack of time or memory. NOTES.md and REVIEWS.md give the known cases.
+src/facts.stet states the charging rules, src/fit.stet what it is to fit an allowance, and src/payments.stet what's due. The code is proved to follow them, for any saved data. The proofs trust the store, the calendar and the server's clock. They don't promise an answer: with enough data, a request is refused for lack of time or memory. NOTES.md and the sizes above give the known cases.
 
 Proved of the charge:
 
 - Each second is charged by the plan's worst group that isn't excused. So overlapping failures never add up, a working partner makes a failure free, and no unexcused outage is missed (src/reckoning.stet).
 - Maintenance is excused just while it's under way, inside its window, and once the customer has had their notice (src/maintenance.stet).
 - Time that an extension adds needs notice of that extension too, and of any before it. The time that was already booked stays as excused as it was, and the original end is kept (src/maintenance.stet).
-- A customer is charged only from their first day to their last. No report, maintenance or group that bears on their month is left out (src/books.stet).
+- A customer is charged only from their first day to their last. No report, maintenance or group that bears on their month is left out, however long it lasts (src/books.stet).
 - A month has the terms of the amendment that began last, or the one sent last if several began together. So an amendment never changes a month that one with a later `from` covers (src/customer.stet).
 - A plan's new description leaves its past alone, and holds from then on, even if the clock has been set back (src/plan.stet).
 - A credit is the rate for each minute begun past the allowance, and is never negative or more than the fee (src/credit.stet).
@@ -128,13 +143,14 @@ Proved of statements and the credits list (src/routes/statements.stet):
 
 - A statement's charged seconds, remaining seconds and credit follow those rules, for the time that has passed.
 - The list has just the customers who are owed a credit, once each, with the same credit as their statement. Its `total` is the sum of those, and `payable` is the sum of their positive dues.
-- In both, `issued` and `due` take in all of the customer's notes for the month.
+- In both, `issued` and `due` take in all of the customer's notes for the month, including every waiver.
 
 Proved of every route, including any that's added later (src/state.stet):
 
-- Maintenance is never booked, extended or canceled if that adds to a customer's downtime in a month and leaves them over their allowance. That holds whether each open failure of the job's redundant partners ends now or never does. A cancellation also allows for the partners of the work that's left in its window.
+- Maintenance is never booked, extended or canceled if that adds to a customer's downtime in a month and leaves them over their allowance. That holds whether each open failure of the job's redundant partners ends now or never does. Jobs that are canceled together count as one, so a component of one isn't a partner of another. A cancellation also allows for the partners of the work that's left in its windows.
 - Nobody is paid twice by notes. Each `credit` note is for a positive due, and brings the customer's `issued` for the month to exactly their credit at that moment.
-- A `reclaim` or a `waiver` needs a negative due. A `reclaim` is for exactly that amount, and a `waiver` for 0.00. That one request doesn't reclaim the same due twice is only tested.
+- A `reclaim` or a `waiver` needs a negative due. A `reclaim` is for exactly that amount, and a `waiver` for 0.00.
+- Waived money is never asked for again. A `reclaim` leaves `issued` at no less than the customer's credit plus their waived amount, and no request reclaims the same due twice.
 - Every note shows the customer's true credit and charged seconds at that moment. Issuing it changes nobody's downtime, credit or forecast.
 
 The first of those judges each change to the schedule as it's made, and takes every other open failure to end now. So booked work can still overspend: if one of those failures goes on, a new one begins, or a plan or terms change. A job's real end is recorded whatever it costs, and work that an earlier version booked may never have fitted.
@@ -152,6 +168,7 @@ Those keep the record. A past month's credit can still change, by a late report,
 Proved of the check on the schedule (src/budget.stet):
 
 - It finds no overspend if the change fits everyone and none of the work's partners is failing.
+- Saving a cancellation cancels every job that it names, and changes nothing else. If it would overspend, nothing changes.
 - Saving an extension adds no job and changes no other. If it would overspend, nothing changes.
 
 Checked on every write, but not proved: only an admin changes an existing customer's past terms or dates.
@@ -159,7 +176,8 @@ Checked on every write, but not proved: only an admin changes an existing custom
 Only tested:
 
 - A statement's affected and excused seconds and its lists of periods, and the order of the credits.
-- That a route accepts work which fits. While many partners are failing it may not, as NOTES.md and REVIEWS.md say.
+- That a route accepts work which fits. While many partners are failing it may not, as NOTES.md says.
+- That jobs can be canceled together if no other work is left in their windows, and which error a cancellation gets.
 - Which customers and forecasts a refusal lists.
 - The limit of 31 days on a window, which error an extension gets, and that a 400, 404 or `finished` saves nothing.
 - When a settlement or a decision on an overpayment is refused, that a settlement pays everyone who's due, and the order of its notes.
@@ -167,7 +185,13 @@ Only tested:
 - Which adjustments are listed, with what amounts, and the order, filters and pages of those and of the notes.
 - That the same maintenance is accepted after a note as before it.
 - That a route reads its request and the clock rightly, passes them to the proved code, and sends what that returns.
+- Who may remove an admin, and that their sessions and password stay ended.
 - Who may use each route, simultaneous bookings, surviving crashes, and reading an earlier version's data.
+- That a month's time and memory don't depend on other months' reports and jobs, nor its memory on the members of the plans' groups.
 - That the work of a booking or a cancellation grows only in proportion to the number of plans.
 
 Statements, credits, refusals, notes and adjustments are compared with a plain model in src/model.tests. It works in seconds, around the turn of a month, with amendments, last days, extensions, shared components and several open failures. test/run.stet runs the built server with 10,000 customers, 20,000 failures a month and 500 that are still open. It also pays them all in each of 25 months of 2,000 failures, and gives the last settlement and each list 10 seconds.
+
+test/large_plans.stet pays 10,000 customers who each have a plan of 100 groups. The two scripts in slow/ load years of reports, and take over two minutes each, so the gate leaves them out. Run one after `stet build`, with an empty folder for its data:
+
+    PROGRAM=$PWD/tmp/main DATA=$(mktemp -d) PORT=8090 URL=http://127.0.0.1:8090 stet run slow/old_month.stet

@@ -1,4 +1,4 @@
-// How reports and jobs are indexed, so that a month finds those that touch it and reads no others.
+// How reports and jobs are indexed, so that a month can go straight to those that touch it.
 //
 // A span is on a shelf with all that run on for the same number of months, in order of the month
 // that they begin in. So on each shelf, those that touch any one month are next to each other. Few
@@ -23,6 +23,7 @@ fn number_at(second: Second) -> Int {
   number_of(month_of(min(second, end_of_time - 1)))
 }
 
+// An empty span is filed under the month that it's in.
 pub fn key_of(span: Span) -> Key {
   claim every month: YearMonth {
     if span.start < spans.of_month(month).end and spans.of_month(month).start < span.end {
@@ -35,6 +36,7 @@ pub fn key_of(span: Span) -> Key {
   more * shelf_size + first
 }
 
+// Whether the month is one of those from the span's first to its last.
 pub fn touches(key: Key, month: YearMonth) -> Bool {
   key % shelf_size <= number_of(month) <= key % shelf_size + key / shelf_size
 }

@@ -1,5 +1,4 @@
-// Staff accounts. Nobody signs up: the first admin comes from the server's settings, and adds the
-// others.
+// Staff accounts. Nobody signs up: admins come from the server's settings, and add the others.
 import error
 import json { Json }
 import server/account { Password }

@@ -28,7 +28,7 @@ pub fn add_routes(edit router: http.Router<Text>) {
     group.write("POST /maintenance", announce)
     group.write("POST /maintenance/:id/extend", extend)
 
-    // This once took no body, and a client that sends one without `with` still has to work.
+    // A body that has no `with` cancels the one job, whatever else is in it.
     group.with(http.Options { ignores_unknown_names: true }, lenient => {
       lenient.write("POST /maintenance/:id/cancel", cancel)
     })
