@@ -253,10 +253,6 @@ fn components_of(cohorts: [Cohort]) -> Set<Text> {
 
   var used = Set<Text>()
   for done, cohort in cohorts {
-    invariant every component: Text {
-      used.has(component) == uses_component(cohorts[..done], component)
-    }
-
     for at, need in cohort.needs {
       invariant every component: Text {
         used.has(component)

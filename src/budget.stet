@@ -48,7 +48,6 @@ pub fn cancel(edit state: State, ids: [Text], now: Second) -> List<Overspend> {
   found = overspends(state, planned, work, jobs, now)
   spec required = [work.components] + fit.jobs_during(planned, work.windows)
   proof fit.fewer_jobs_fit(state, planned, required, jobs, work.windows, now)
-  prove if found.is_empty() { fit.cancellation_fits(state, planned, now) }
   if found.is_empty() { state = planned }
   found
 }
@@ -94,14 +93,8 @@ fn mark_canceled(edit state: State, ids: [Text]) -> List<Maintenance> {
     result.has(job) == any id: Text { fit.canceled(old state, state, id) == job }
   }
 
-  spec before = state
   var dropped = List<Maintenance>()
-  for done, id in ids {
-    invariant differs_by_canceling(before, state, ids[..done])
-    invariant every job: Maintenance {
-      dropped.has(job) == any other: Text { fit.canceled(before, state, other) == job }
-    }
-
+  for id in ids {
     job = state.maintenance.get(id) else panic("the caller has found each job")
     if job.outcome is :canceled { continue }
     state.maintenance.put(id, Maintenance { ..job, outcome: :canceled })

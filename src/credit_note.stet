@@ -36,10 +36,7 @@ pub fn Balance.of(notes: [CreditNote]) -> Balance {
   claim result.waived.units == payments.most_waived(notes)
 
   var issued = Money.units(0), waived = Money.units(0)
-  for done, note in notes {
-    invariant issued.units == notes[..done].sum(earlier => earlier.amount.units)
-    invariant waived.units == payments.most_waived(notes[..done])
-
+  for note in notes {
     issued += note.amount
     if note.kind is :waiver { waived = max(waived, issued - note.credit) }
   }

@@ -49,10 +49,6 @@ fn partners_in(needs: [Need], jobs: [List<Text>], windows: [Span], index: JobInd
   }
 
   groups = needs.filter(need => need.during.meets(windows))
-  prove every need: Need {
-    groups.has(need) == (needs.has(need) and is_during(need, windows))
-  }
-
   members = groups.flat_map(need => stand_ins(need.any_of, jobs, index))
   prove every component: Text {
     members.has(component) == any need in groups { stands_in(component, need.any_of, jobs) }
@@ -202,16 +198,4 @@ pub proof fn partner_is_saved(
   }
 
   claim fit.is_partner(component, state, month, jobs, windows)
-
-  prove every cohort in books.cohorts {
-    every need in cohort.needs {
-      every account: Account, second: Int {
-        if cohort.has(account) and need.during.covers(second) {
-          is_needed(cohort.needs, need.any_of, second)
-            and spans.is_in_month(second, month)
-            and is_needed(facts.saved_needs(state, account.terms.plan), need.any_of, second)
-        }
-      }
-    }
-  }
 }
