@@ -6,7 +6,6 @@ import ./fit { is_exposed, is_risk, stands_in, touch, works_on }
 import ./plan { is_needed }
 import ./spans { cover, end_of_time, Second, Span }
 import ./state { State }
-import ./facts
 
 // The outages that would follow if the open failures of the jobs' redundant partners never ended.
 pub fn risks(books: Books, jobs: [List<Text>], windows: [Span], now: Second) -> List<Outage> {
