@@ -76,9 +76,15 @@ A month's credits and its settlement have to fit in one request's 256 MiB, and a
 | Customers who are due, on one plan | 200,000 | 3 s | 300,000 get a 413 |
 | Reports on components that plans need | 500,000 | 1 s | 530,000 get a 413 |
 
-A plan counts once for each different notice that its customers have, and with every group that it had during the month. Hundreds of large jobs in a month can use up the memory too, as NOTES.md says.
+A plan counts once for each different notice that its customers have, and with every group that it had during the month.
 
-`GET /adjustments` works out every settled month, and gets a 504 after 30 s. For 10,000 plans of 100 groups, a month takes 0.5 s with few failures and 2 s with 20,000. So such a company should ask with `?month=` once it has a year or so of settled months.
+These limits can be reached too:
+
+- **Adjustments.** `GET /adjustments` works out every settled month, and gets a 504 after 30 s. Either filter makes it short. For 10,000 customers and 25 months of 2,000 failures, it takes 2 s on one plan, and 9 to 11 s if nearly everyone has a plan or a notice of their own. For 60 months of 20,000 failures on 100 plans, it takes 4 to 7 s. For 10,000 plans of 100 groups, each month takes 0.5 to 2 s, so such a company needs `?month=` after a year or so.
+- **Changes to the schedule.** Other writes wait for one, as they do for a settlement, and after 10 s of CPU it gets a 422. A booking takes 2 s with 10,000 plans that share a component that failed 2,000 times that month. It reached the limit with 300 combinations of plan and notice, that same component, and a partner with open reports at 100 percentages.
+- **Canceling together.** This takes about as long as a booking for each month that the windows touch. For 10,000 customers on 100 plans, 201 jobs a week apart take 2 s. With 10,000 plans of 100 groups, jobs in seven months reached the limit, and have to be canceled a few months at a time.
+- **Many large jobs.** If a month has 300 jobs of 200 components, memory runs out at about 50 different notices for a booking, and by 170 for the credits, settling and the adjustments.
+- **Plans that change often.** A plan keeps every group that it has had, so one that's changed often enough can't be changed any more. The largest plan still could be after 400 changes of all its groups.
 
 ## Routes
 
@@ -123,11 +129,11 @@ A failure shows `ended_by`, in the form of `reported_by`, or null until it's end
 
 A job's `ends_at` includes its extensions, and `original_ends_at` is the end that was first booked. It keeps its `announced_at`, but a customer's notice of added time runs from when that extension was sent. So with 48 hours promised, ten minutes that are added during the work count as downtime if they take the service down.
 
-Data from before there were credit notes opens with no month settled, so the first settlement of a month pays its whole credit, even if that was already paid by hand. Back up before you upgrade, since an earlier version can't open the data afterward. Jobs from before there were extensions open as never extended.
+Data from before there were credit notes opens with no month settled, so the first settlement of a month pays its whole credit, even if that was already paid by hand. Such a month can't be marked as paid, and has no adjustments until it's settled, so managers have to match its notes against what they had already paid. Back up before you upgrade, since an earlier version can't open the data afterward.
 
 ## What's proved, and what's only tested
 
-src/facts.stet states the charging rules, src/fit.stet what it is to fit an allowance, and src/payments.stet what's due. The code is proved to follow them, for any saved data. The proofs trust the store, the calendar and the server's clock. They don't promise an answer: with enough data, a request is refused for lack of time or memory. NOTES.md and the sizes above give the known cases.
+src/facts.stet states the charging rules, src/fit.stet what it is to fit an allowance, and src/payments.stet what's due. The code is proved to follow them, for any saved data. The proofs trust the store, the calendar and the server's clock. They don't promise an answer: with enough data, a request is refused for lack of time or memory. The sizes above give the known cases.
 
 Proved of the charge:
 
