@@ -7,7 +7,7 @@ import ./budget
 import ./maintenance { RecordedEnd }
 import ./routes/statements
 import ./plan { Plan }
-import ./scenes { acme_terms, add_customer, send_report, set_clock, set_up_shop, with_server }
+import ./scenes { acme_terms, add_customer, report_failure, set_clock, set_up_shop, with_server }
 import ./spans { Second }
 
 fn at(timestamp: Str) -> Second { time.Timestamp.parse("{timestamp}Z").moment().seconds() }
@@ -128,11 +128,11 @@ test "a month has just the reports and jobs that touch it, however long they las
 test "a report that lasts for years is charged in each month, until it's ended" with scenarios {
   is_open = each(false, true)
   with_server(() => {
-    set_clock("2027-01-06T12:00:00Z")
+    set_clock("2027-01-06T12:00")
     root = set_up_shop()
     acme = add_customer(root, acme_terms, "2024-01-01")
-    end: Str? = if is_open { none } else { "2026-03-01T00:00:00Z" }
-    id = send_report(root, "db", "2024-01-31T00:00:00Z", end, percent: 1).text_at("id")
+    end: Str? = if is_open { none } else { "2026-03-01T00:00" }
+    id = report_failure(root, "db", "2024-01-31T00:00", end, percent: 1).text_at("id")
     scenarios.start([])
     if is_open {
       expect charged_in(root, acme) == ["864.00", "25920.00", "24192.00", "26784.00"]

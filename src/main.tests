@@ -5,7 +5,7 @@ import server/request_search
 import server/scenarios
 import ./scenes {
   add_customer, add_monitor, amendment_json, book, cancel_with, extend_to, hire, logged_in,
-  send_report, set_up_shop, usual_terms, with_server,
+  report_failure, set_up_shop, usual_terms, with_server,
 }
 
 fn set_up(name: Str) -> Customer {
@@ -29,10 +29,10 @@ fn set_up(name: Str) -> Customer {
   customer = add_customer(manager)
   _ = manager.post("/customers/{customer}/amendments", amendment_json("2027-04", usual_terms))
   _ = manager.put("/customers/{customer}/last-day", `{"last_day":"2027-12-31"}`)
-  planned = book(engineer, ["db"], "03-05T10:00", "03-05T11:00")
-  _ = extend_to(engineer, planned.text_at("id"), "03-05T11:30:00")
+  planned = book(engineer, ["db"], "2027-03-05T10:00", "2027-03-05T11:00")
+  _ = extend_to(engineer, planned.text_at("id"), "2027-03-05T11:30")
   called_off = ["06", "07"].map(
-    day => book(engineer, ["db"], "03-{day}T10:00", "03-{day}T11:00").text_at("id")
+    day => book(engineer, ["db"], "2027-03-{day}T10:00", "2027-03-{day}T11:00").text_at("id")
   )
   _ = cancel_with(engineer, called_off[0], called_off[1..])
 
@@ -46,9 +46,9 @@ fn set_up(name: Str) -> Customer {
     `{"ended_at":"2027-03-01T09:01:00Z"}`,
   )
 
-  _ = send_report(engineer, "db", "2027-02-10T10:00:00Z", "2027-02-10T11:00:00Z")
+  _ = report_failure(engineer, "db", "2027-02-10T10:00", "2027-02-10T11:00")
   false_alarms = ["20", "21"].map(day => {
-    send_report(engineer, "db", "2027-02-{day}T10:00:00Z", "2027-02-{day}T10:05:00Z").text_at("id")
+    report_failure(engineer, "db", "2027-02-{day}T10:00", "2027-02-{day}T10:05").text_at("id")
   })
 
   // The first overpayment is decided, and the second is left for the tests to find.

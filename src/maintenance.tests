@@ -161,13 +161,13 @@ fn save_before_extensions() -> u8 {
 
 test "a job that was saved before there were extensions can be extended" with scenarios {
   scenarios.run(main.main, autostart: false, other_programs: _ => save_before_extensions(), () => {
-    set_clock("2027-01-06T12:00:00Z")
+    set_clock("2027-01-06T12:00")
     expect run_command("", program: "earlier-version").exit_code == 0
     start(["ADMIN_NAME=root", "ADMIN_PASSWORD=root's own secret"])
     (root, _) = scenes.set_up_january()
     expect root.get("/maintenance").text_at("items.0.original_ends_at") == "2027-01-10T12:00:00Z"
 
-    extended = extend_to(root, "booked", "01-10T13:00:00")
+    extended = extend_to(root, "booked", "2027-01-10T13:00")
     expect extended.text_at("ends_at") == "2027-01-10T13:00:00Z"
     expect extended.text_at("original_ends_at") == "2027-01-10T12:00:00Z"
   })

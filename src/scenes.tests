@@ -54,8 +54,14 @@ pub fn add_customer(
   manager.post("/customers", body.finish()).text_at("id")
 }
 
+// Every helper takes a time in UTC as "2027-03-01T08:00", with seconds only where they matter. This
+// makes it a timestamp.
+pub fn utc(at: Str) -> Text {
+  if at.count(":") == 1 { "{at}:00Z" } else { "{at}Z" }
+}
+
 pub fn set_clock(to: Str) {
-  moment = time.Timestamp.parse(to).moment()
+  moment = time.Timestamp.parse(utc(to)).moment()
   scenarios.move_clock(moment - Moment.from_ms(scenarios.checkpoint().at))
 }
 
@@ -64,7 +70,7 @@ pub const acme_terms = Terms { ..usual_terms, credit_per_minute: 1 }
 // Goes back to noon on 2027-01-06, when Acme has had the plan "shop" for a year. Returns the admin
 // and Acme's id.
 pub fn set_up_january() -> (TestClient, Text) {
-  set_clock("2027-01-06T12:00:00Z")
+  set_clock("2027-01-06T12:00")
   root = set_up_shop()
   (root, add_customer(root, acme_terms, "2026-01-01"))
 }
@@ -73,38 +79,34 @@ pub fn amendment_json(from: Str, terms: Terms) -> Text {
   json.object().put("from", from).put("terms", terms).finish()
 }
 
-pub fn send_report(
+// Reports a failure, and expects that to get `status`. It starts now unless there's a `from`, and
+// stays open unless there's a `to`.
+pub fn report_failure(
   client: TestClient,
   component: Str,
-  started_at: Str,
-  ended_at: Str? = none,
+  from: Str? = none,
+  to: Str? = none,
   percent: Int = 100,
+  status: Int = 201,
 ) -> Reply {
   body = json.object()
     .put("component", component)
     .put("percent", percent)
-    .put("started_at", started_at)
-    .put("ended_at", ended_at)
-  client.post("/failures", body.finish())
+    .put("started_at", from.map(at => utc(at)))
+    .put("ended_at", to.map(at => utc(at)))
+  reply = client.post("/failures", body.finish())
+  expect reply.status() == status
+  reply
 }
 
-// Times are in 2027, as in "03-01T08:00".
-pub fn report_failure(client: TestClient, component: Str, from: Str, to: Str, percent: Int = 100) {
-  expect send_report(client, component, "2027-{from}:00Z", "2027-{to}:00Z", percent).status() == 201
-}
-
-// `to` is in 2027, as in "01-10T13:00:00".
-pub fn extend_to(engineer: TestClient, id: Str, to: Str) -> Reply {
-  engineer.post("/maintenance/{id}/extend", json.object().put("ends_at", "2027-{to}Z").finish())
-}
-
-// Announces maintenance, with times as in `report_failure`.
 pub fn book(engineer: TestClient, components: List<Text>, from: Str, to: Str) -> Reply {
-  body = json.object()
-    .put("components", components)
-    .put("starts_at", "2027-{from}:00Z")
-    .put("ends_at", "2027-{to}:00Z")
+  body =
+    json.object().put("components", components).put("starts_at", utc(from)).put("ends_at", utc(to))
   engineer.post("/maintenance", body.finish())
+}
+
+pub fn extend_to(engineer: TestClient, id: Str, to: Str) -> Reply {
+  engineer.post("/maintenance/{id}/extend", json.object().put("ends_at", utc(to)).finish())
 }
 
 pub fn cancel_with(engineer: TestClient, id: Str, others: [Text]) -> Reply {

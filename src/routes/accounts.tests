@@ -1,7 +1,7 @@
 import random
 import tasks
 import server/scenarios { anonymous, start, TestClient }
-import ../scenes { hire, logged_in, send_report, set_up_january, with_server }
+import ../scenes { hire, logged_in, report_failure, set_up_january, with_server }
 
 test "an admin adds and removes staff, but can't add an admin or remove themselves" with scenarios {
   with_server(() => {
@@ -53,7 +53,7 @@ fn path_of(name: Str, ids: Map<Text, Text>) -> Text {
 test "the admin in the settings can remove an earlier one, for good" with scenarios {
   with_server(() => {
     (root, _) = set_up_january()
-    _ = send_report(root, "db", "2026-11-10T10:00:00Z", "2026-11-10T11:00:00Z")
+    _ = report_failure(root, "db", "2026-11-10T10:00", "2026-11-10T11:00")
     expect root.post("/credits/2026-11/settle", `{}`).int_at("count") == 1
     notes = root.get("/credit-notes").body
 

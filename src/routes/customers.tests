@@ -1,6 +1,6 @@
 import server/scenarios { TestClient, day, wait }
 import ../scenes {
-  acme_terms, add_customer, amendment_json, hire, send_report, set_up_january, set_up_shop,
+  acme_terms, add_customer, amendment_json, hire, report_failure, set_up_january, set_up_shop,
   usual_terms, with_server,
 }
 
@@ -43,7 +43,7 @@ test "a correction to past terms leaves later amendments in force" with scenario
     (root, acme) = set_up_january()
     months = ["2026-05", "2026-06", "2026-08", "2026-09", "2026-10"]
     for month in months {
-      expect send_report(root, "db", "{month}-10T10:00:00Z", "{month}-10T11:00:00Z").status() == 201
+      _ = report_failure(root, "db", "{month}-10T10:00", "{month}-10T11:00")
     }
 
     amend_allowance(root, acme, "2026-09", 10)

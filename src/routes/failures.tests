@@ -1,6 +1,6 @@
 import tasks
 import server/scenarios { Reply, TestClient, power_loss, start, wait }
-import ../scenes { add_monitor, hire, send_report, set_up_january, set_up_shop, with_server }
+import ../scenes { add_monitor, hire, report_failure, set_up_january, set_up_shop, with_server }
 
 test "a failure is open until it ends, which it does once" with scenarios {
   with_server(() => {
@@ -68,11 +68,11 @@ test "a failure says who ended it" with scenarios {
   with_server(() => {
     (root, acme) = set_up_january()
     (monitor, engineer) = (add_monitor(root, "pinger"), hire(root, "eve", :engineer))
-    whole = send_report(monitor, "web-1", "2027-01-06T10:00:00Z", "2027-01-06T10:10:00Z")
+    whole = report_failure(monitor, "web-1", "2027-01-06T10:00", "2027-01-06T10:10")
     pinger = whole.text_at("reported_by")
     expect whole.text_at("ended_by") == pinger
 
-    open = send_report(engineer, "db", "2027-01-06T11:00:00Z")
+    open = report_failure(engineer, "db", "2027-01-06T11:00")
     expect open.json_at("ended_by") == "null" and open.text_at("reported_by") != pinger
     path = "/failures/{open.text_at("id")}"
     ended = monitor.post("{path}/end", `{"ended_at":"2027-01-06T11:00:00Z"}`)

@@ -7,7 +7,7 @@ import ../plan { Plan }
 import ../spans { Span }
 import ../model
 import ../scenes {
-  acme_terms, add_customer, hire, send_report, set_clock, set_up_january, with_server,
+  acme_terms, add_customer, hire, report_failure, set_clock, set_up_january, with_server,
 }
 
 const bolt_terms = Terms {
@@ -24,13 +24,8 @@ type Company { root: TestClient, manager: TestClient, acme: Text, bolt: Text, ou
 fn set_up() -> Company {
   (root, acme) = set_up_january()
   bolt = add_customer(root, bolt_terms, "2026-01-01")
-  outage = report_outage(root, "11-10", until: "11:00")
+  outage = report_failure(root, "db", "2026-11-10T10:00", "2026-11-10T11:00").text_at("id")
   Company { manager: hire(root, "meg", :account_manager), root, acme, bolt, outage }
-}
-
-// Reports that db was down from 10:00 on a day in 2026, and returns the failure's id.
-fn report_outage(engineer: TestClient, day: Str, until: Str) -> Text {
-  send_report(engineer, "db", "2026-{day}T10:00:00Z", "2026-{day}T{until}:00Z").text_at("id")
 }
 
 fn Company.settle(self, body: Str = `{}`, month: Str = "2026-11") -> Reply {
@@ -82,7 +77,7 @@ test "settling pays each credit once, largest first, and survives a power loss" 
     company = set_up()
     expect company.credits() is statements.Credits { total: 130, payable: 130, settled: false, .. }
     expect company.adjustments().is_empty()
-    set_clock("2027-01-06T12:30:00Z")
+    set_clock("2027-01-06T12:30")
     expect company.settle().body == `{"month":"2026-11","count":2,"total":130.00}`
     expect paid(company.settle()) == (0, 0)
     power_loss()
@@ -115,7 +110,7 @@ test "settling again pays the difference, by the size of the due and then by cus
     twin = add_customer(company.manager, acme_terms, "2026-11-02")
     expect paid(company.settle()) == (3, 160)
     first_notes = company.notes()
-    _ = report_outage(company.root, "11-20", until: "10:25")
+    _ = report_failure(company.root, "db", "2026-11-20T10:00", "2026-11-20T10:25")
     statement = company.manager.get("/customers/{company.acme}/statements/2026-11")
     expect ["credit", "issued", "due"].map(name => statement.json_at(name))
       == ["55.00", "30.00", "25.00"]
@@ -151,10 +146,10 @@ test "a settlement is saved whole or not at all, whatever fails" with scenarios 
 test "notes are numbered across months, and filtered by customer and month" with scenarios {
   with_server(() => {
     company = set_up()
-    _ = report_outage(company.root, "10-10", until: "10:40")
+    _ = report_failure(company.root, "db", "2026-10-10T10:00", "2026-10-10T10:40")
     _ = company.settle()
     _ = company.settle(month: "2026-10")
-    _ = report_outage(company.root, "11-20", until: "10:25")
+    _ = report_failure(company.root, "db", "2026-11-20T10:00", "2026-11-20T10:25")
     _ = company.settle()
     cases: List<(Text, List<Int>)> = [
       ("", [1, 2, 3, 4, 5, 6]),
@@ -195,15 +190,15 @@ test "a month is settled only for the total that was expected" with scenarios {
 test "a month can't be settled until it has ended" with scenarios {
   with_server(() => {
     var company = set_up()
-    _ = company.root.post("/failures", `{"component":"web-1"}`)
-    set_clock("2027-01-31T23:59:59Z")
+    _ = report_failure(company.root, "web-1")
+    set_clock("2027-01-31T23:59:59")
     company.manager = scenes.logged_in("meg")
     for body in [`{}`, `{"expected_total":1}`, `{"despite_open":true}`] {
       expect refusal(company.settle(body, "2027-01")) == "month_not_over"
     }
 
     expect company.manager.get("/credits/2027-01").json_at("settled") == "false"
-    set_clock("2027-02-01T00:00:00Z")
+    set_clock("2027-02-01T00:00")
     expect paid(company.settle(`{"despite_open":true}`, "2027-01")) == (0, 0)
     expect company.manager.get("/credits/2027-01").json_at("settled") == "true"
     expect paid(company.settle(month: "0000-01")) == (0, 0)
@@ -214,11 +209,11 @@ test "a month can't be settled until it has ended" with scenarios {
 test "an open failure holds up a settlement until it's ended, retracted or overridden"
     with scenarios {
   way = each("end", "retract", "override")
-  started_at = each("2026-11-30T23:59:59Z", "2026-03-01T00:00:00Z")
+  started_at = each("2026-11-30T23:59:59", "2026-03-01T00:00")
   with_server(() => {
     company = set_up()
-    path = "/failures/{send_report(company.root, "web-1", started_at).text_at("id")}"
-    expect send_report(company.root, "web-1", "2026-12-01T00:00:00Z").status() == 201
+    path = "/failures/{report_failure(company.root, "web-1", started_at).text_at("id")}"
+    _ = report_failure(company.root, "web-1", "2026-12-01T00:00")
     for body in [`{}`, `{"expected_total":1}`, `{"despite_open":false}`] {
       reply = company.settle(body)
       expect refusal(reply) == "open_failures" and reply.int_at("count") == 1
@@ -240,7 +235,8 @@ test "a late report is an adjustment until the month is settled again" with scen
     company = set_up()
     _ = company.settle()
     expect company.adjustments().is_empty()
-    _ = report_outage(hire(company.root, "eve", :engineer), "11-20", until: "10:25")
+    engineer = hire(company.root, "eve", :engineer)
+    _ = report_failure(engineer, "db", "2026-11-20T10:00", "2026-11-20T10:25")
     expect company.dues() == [(company.acme, 55, 30, 25), (company.bolt, 120, 100, 20)]
     expect company.manager.get("/adjustments").json_at("items.0").replace(company.acme, "ACME")
       == `{"customer":"ACME","name":"Acme","month":"2026-11","credit":55.00,"issued":30.00,"due":25.00}`
@@ -278,11 +274,14 @@ test "only settled months have adjustments, which go by month and then by custom
     company = set_up()
     _ = company.settle()
     expect paid(company.settle(month: "2026-10")) == (0, 0)
-    for day in ["09-10", "10-10"] { _ = report_outage(company.root, day, until: "10:40") }
+    for day in ["09-10", "10-10"] {
+      _ = report_failure(company.root, "db", "2026-{day}T10:00", "2026-{day}T10:40")
+    }
+
     expect company.dues() == [(company.acme, 10, 0, 10), (company.bolt, 60, 0, 60)]
     expect company.adjustments().all(item => "{item.month}" == "2026-10")
 
-    _ = report_outage(company.root, "11-20", until: "10:25")
+    _ = report_failure(company.root, "db", "2026-11-20T10:00", "2026-11-20T10:25")
     _ = add_customer(company.manager, Terms { ..acme_terms, monthly_fee: 7 }, "2026-01-01")
     cases: List<(Text, List<Money>)> = [
       ("", [10, 60, 7, 25, 20, 7]),
@@ -308,7 +307,7 @@ test "no adjustment is skipped if those on an earlier page have been paid" with 
     company = set_up()
     for month in ["10", "11"] {
       _ = company.settle(month: "2026-{month}")
-      _ = report_outage(company.root, "{month}-20", until: "10:40")
+      _ = report_failure(company.root, "db", "2026-{month}-20T10:00", "2026-{month}-20T10:40")
     }
 
     next = company.manager.get("/adjustments?limit=1").text_at("next")
@@ -332,7 +331,7 @@ fn issued(reply: Reply) -> NoteView {
 // failure that's left.
 fn Company.overpay(self) -> Text {
   _ = @settle()
-  late = report_outage(@root, "11-20", until: "10:25")
+  late = report_failure(@root, "db", "2026-11-20T10:00", "2026-11-20T10:25").text_at("id")
   _ = @settle()
   expect @root.post("/failures/{@outage}/retract", "").status() == 200
   late
@@ -373,7 +372,7 @@ test "money that was waived counts toward a credit that rises again" with scenar
     _ = company.overpay()
     _ = decide(root, acme, "reclaim")
     _ = decide(root, bolt, "waive")
-    _ = report_outage(root, "11-25", until: "10:15")
+    _ = report_failure(root, "db", "2026-11-25T10:00", "2026-11-25T10:15")
     expect company.credits().items.map(item => (item.credit, item.due)) == [(60, 0), (10, 10)]
     expect refusal(decide(root, acme, "reclaim")) == "not_overpaid"
     expect paid(company.settle()) == (1, 10)
@@ -399,7 +398,7 @@ test "after a waiver, only a further fall can be reclaimed" with scenarios {
 // Acme alone, for whom db was down for an hour in November.
 fn set_up_acme() -> Company {
   (root, acme) = set_up_january()
-  outage = report_outage(root, "11-10", until: "11:00")
+  outage = report_failure(root, "db", "2026-11-10T10:00", "2026-11-10T11:00").text_at("id")
   Company { manager: copy root, root, acme, bolt: "", outage }
 }
 
@@ -424,7 +423,7 @@ test "a payment after a waiver doesn't put the waived money at stake again" with
     expect paid(company.settle()) == (1, 30)
     company.retract(company.outage)
     _ = issued(decide(root, acme, "waive"))
-    late = report_outage(root, "11-20", until: "11:01")
+    late = report_failure(root, "db", "2026-11-20T10:00", "2026-11-20T11:01").text_at("id")
     expect paid(company.settle()) == (1, 1)
     company.retract(late)
     expect company.standing() == (0, 31, -1)
@@ -435,7 +434,7 @@ test "a payment after a waiver doesn't put the waived money at stake again" with
       expect note.amount == -1 and company.standing() == (0, 30, 0)
     } else {
       expect company.standing() == (0, 31, 0)
-      _ = report_outage(root, "11-25", until: "11:03")
+      _ = report_failure(root, "db", "2026-11-25T10:00", "2026-11-25T11:03")
       expect company.standing() == (33, 31, 2)
     }
   })
@@ -445,21 +444,21 @@ test "a credit may fall by as much as was waived before anything is due back" wi
   with_server(() => {
     company = set_up_acme()
     Company { root, acme, .. } = company
-    forty = report_outage(root, "11-11", until: "10:40")
+    forty = report_failure(root, "db", "2026-11-11T10:00", "2026-11-11T10:40").text_at("id")
     expect paid(company.settle()) == (1, 70)
     company.retract(forty)
     expect company.standing() == (30, 70, -40)
     _ = issued(decide(root, acme, "waive"))
-    fifty = report_outage(root, "11-12", until: "10:50")
+    fifty = report_failure(root, "db", "2026-11-12T10:00", "2026-11-12T10:50").text_at("id")
     expect paid(company.settle()) == (1, 10)
 
     company.retract(fifty)
     expect company.standing() == (30, 80, -10)
     company.retract(company.outage)
     expect company.standing() == (0, 80, -40)
-    _ = report_outage(root, "11-13", until: "10:45")
+    _ = report_failure(root, "db", "2026-11-13T10:00", "2026-11-13T10:45")
     expect company.standing() == (15, 80, -25)
-    _ = report_outage(root, "11-14", until: "10:30")
+    _ = report_failure(root, "db", "2026-11-14T10:00", "2026-11-14T10:30")
     expect company.standing() == (45, 80, 0)
   })
 }
@@ -484,7 +483,7 @@ test "a settlement that meets a late report pays the expected total or nothing" 
       only: [],
       () => tasks.all(
         () => company.settle(`{"expected_total":130}`),
-        () => report_outage(company.root, "11-20", until: "10:25"),
+        () => report_failure(company.root, "db", "2026-11-20T10:00", "2026-11-20T10:25"),
       ),
     )
 
@@ -533,13 +532,13 @@ test "notes change no downtime, credit or refusal of maintenance" with scenarios
     _ = issued(decide(company.root, company.acme, "reclaim"))
     _ = issued(decide(company.root, company.bolt, "waive"))
     expect company.charges() == corrected
-    expect scenes.book(company.root, ["db"], "01-06T13:00", "01-06T13:10").status() == 201
+    expect scenes.book(company.root, ["db"], "2027-01-06T13:00", "2027-01-06T13:10").status() == 201
   })
 }
 
 // November's charges and credits, and the refusal of a minute more work than Bolt allows.
 fn Company.charges(self) -> List<Text> {
-  too_long = scenes.book(@root, ["db"], "01-06T13:00", "01-06T13:11")
+  too_long = scenes.book(@root, ["db"], "2027-01-06T13:00", "2027-01-06T13:11")
   expect refusal(too_long) == "over_allowance"
   var found: List<Text> = [too_long.json_at("overspent")]
   for id in [@acme, @bolt] {

@@ -22,16 +22,16 @@ test "a plan is made of groups of known components" with scenarios {
 test "a description replaces one that's dated later, if the clock was set back" with scenarios {
   with_server(() => {
     (root, acme) = set_up_january()
-    set_clock("2027-01-06T13:00:00Z")
+    set_clock("2027-01-06T13:00")
     expect root.put("/plans/shop", `{"needs":[["web-1"]]}`).status() == 200
-    set_clock("2027-01-06T12:00:00Z")
+    set_clock("2027-01-06T12:00")
     expect root.put("/plans/shop", `{"needs":[["web-2"]]}`).json_at("needs") == `[["web-2"]]`
 
-    set_clock("2027-01-06T14:00:00Z")
-    report_failure(root, "db", "01-06T11:00", "01-06T11:01")
-    report_failure(root, "db", "01-06T12:10", "01-06T12:50")
-    report_failure(root, "web-1", "01-06T13:10", "01-06T13:20")
-    report_failure(root, "web-2", "01-06T13:30", "01-06T13:35")
+    set_clock("2027-01-06T14:00")
+    _ = report_failure(root, "db", "2027-01-06T11:00", "2027-01-06T11:01")
+    _ = report_failure(root, "db", "2027-01-06T12:10", "2027-01-06T12:50")
+    _ = report_failure(root, "web-1", "2027-01-06T13:10", "2027-01-06T13:20")
+    _ = report_failure(root, "web-2", "2027-01-06T13:30", "2027-01-06T13:35")
     expect root.get("/customers/{acme}/statements/2027-01").json_at("charged_seconds") == "360.00"
   })
 }

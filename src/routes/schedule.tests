@@ -3,7 +3,7 @@ import server/scenarios { Reply, TestClient, power_loss, start, wait }
 import ../customer { Terms }
 import ../scenes {
   add_customer, add_monitor, book, cancel_with, extend_to, hire, logged_in, report_failure,
-  send_report, set_clock, set_up_january, set_up_shop, usual_terms, with_server,
+  set_clock, set_up_january, set_up_shop, usual_terms, with_server,
 }
 
 // The customer's excused and charged seconds in March.
@@ -18,7 +18,7 @@ test "each customer is excused what they had their notice of" with scenarios {
     two_days = add_customer(root)
     one_day = add_customer(root, Terms { ..usual_terms, notice_hours: 24 })
     one_week = add_customer(root, Terms { ..usual_terms, notice_hours: 168 })
-    expect book(root, ["db"], "03-03T08:50", "03-03T09:20").status() == 201
+    expect book(root, ["db"], "2027-03-03T08:50", "2027-03-03T09:20").status() == 201
     expect march(root, one_week) == ("0.00", "0.00")
 
     wait(50h)
@@ -32,9 +32,10 @@ test "an overrun is charged once, whether a monitor or an engineer reports it" w
   with_server(() => {
     root = set_up_shop()
     acme = add_customer(root)
-    path = "/maintenance/{book(root, ["db"], "03-03T10:00", "03-03T11:00").text_at("id")}/end"
+    path =
+      "/maintenance/{book(root, ["db"], "2027-03-03T10:00", "2027-03-03T11:00").text_at("id")}/end"
     wait(51h)
-    report_failure(root, "db", "03-03T10:00", "03-03T11:10")
+    _ = report_failure(root, "db", "2027-03-03T10:00", "2027-03-03T11:10")
     expect march(root, acme) == ("3600.00", "600.00")
     expect root.post(path, `{"ended_at":"2027-03-03T11:40:00Z"}`).status() == 200
     expect march(root, acme) == ("3600.00", "2400.00")
@@ -59,19 +60,19 @@ test "a job keeps every end, with who recorded it and when" with scenarios {
   with_server(() => {
     (root, acme) = set_up_january()
     engineer = hire(root, "eve", :engineer)
-    booked = book(engineer, ["db"], "01-06T12:00", "01-06T12:20")
+    booked = book(engineer, ["db"], "2027-01-06T12:00", "2027-01-06T12:20")
     expect booked.json_at("recorded_ends") == "[]"
     path = "/maintenance/{booked.text_at("id")}/end"
     january = "/customers/{acme}/statements/2027-01"
 
-    set_clock("2027-01-06T12:50:00Z")
+    set_clock("2027-01-06T12:50")
     first = end_json("12:50", booked.text_at("announced_by"), "12:50")
     expect engineer.post(path, `{}`).json_at("recorded_ends") == "[{first}]"
     expect root.get(january).json_at("charged_seconds") == "3000.00"
     expect root.get(january).json_at("credit") == "20.00"
 
-    set_clock("2027-01-06T13:00:00Z")
-    admin = root.post("/failures", `{"component":"web-1"}`).text_at("reported_by")
+    set_clock("2027-01-06T13:00")
+    admin = report_failure(root, "web-1").text_at("reported_by")
     second = end_json("12:00", admin, "13:00")
     corrected = root.post(path, `{"ended_at":"2027-01-06T12:00:00Z"}`)
     expect corrected.text_at("ended_at") == "2027-01-06T12:00:00Z"
@@ -90,8 +91,9 @@ test "a job keeps every end, with who recorded it and when" with scenarios {
 test "ends that are sent at once are all kept, and the last one holds" with scenarios {
   with_server(() => {
     (root, _) = set_up_january()
-    path = "/maintenance/{book(root, ["db"], "01-06T12:00", "01-06T12:20").text_at("id")}/end"
-    set_clock("2027-01-06T13:00:00Z")
+    path =
+      "/maintenance/{book(root, ["db"], "2027-01-06T12:00", "2027-01-06T12:20").text_at("id")}/end"
+    set_clock("2027-01-06T13:00")
     replies = simulate(only: [], () => tasks.map_index(3, i => {
       root.post(path, json.object().put("ended_at", "2027-01-06T12:1{i}:00Z").finish())
     }))
@@ -106,10 +108,10 @@ test "ends that are sent at once are all kept, and the last one holds" with scen
 test "a job that has ended can't be canceled, even if the clock is set back" with scenarios {
   with_server(() => {
     (root, _) = set_up_january()
-    path = "/maintenance/{book(root, ["db"], "01-06T12:10", "01-06T12:20").text_at("id")}"
-    set_clock("2027-01-06T12:50:00Z")
+    path = "/maintenance/{book(root, ["db"], "2027-01-06T12:10", "2027-01-06T12:20").text_at("id")}"
+    set_clock("2027-01-06T12:50")
     expect root.post("{path}/end", `{}`).status() == 200
-    set_clock("2027-01-06T12:05:00Z")
+    set_clock("2027-01-06T12:05")
     expect root.post("{path}/cancel", "").status() == 409
     expect root.get("/maintenance").text_at("items.0.ended_at") == "2027-01-06T12:50:00Z"
   })
@@ -119,13 +121,13 @@ test "canceled maintenance costs nothing and excuses nothing" with scenarios {
   with_server(() => {
     root = set_up_shop()
     acme = add_customer(root)
-    path = "/maintenance/{book(root, ["db"], "03-03T10:00", "03-03T11:00").text_at("id")}"
-    begun = book(root, ["web-1"], "03-03T10:00", "03-03T13:00").text_at("id")
+    path = "/maintenance/{book(root, ["db"], "2027-03-03T10:00", "2027-03-03T11:00").text_at("id")}"
+    begun = book(root, ["web-1"], "2027-03-03T10:00", "2027-03-03T13:00").text_at("id")
     expect root.post("{path}/end", `{}`).status() == 409
     expect root.post("{path}/cancel", "").status() == 200
 
     wait(51h)
-    report_failure(root, "db", "03-03T10:00", "03-03T10:01")
+    _ = report_failure(root, "db", "2027-03-03T10:00", "2027-03-03T10:01")
     expect march(root, acme) == ("0.00", "60.00")
     expect root.post("{path}/end", `{}`).status() == 409
     expect root.post("/maintenance/{begun}/cancel", "").status() == 409
@@ -135,11 +137,11 @@ test "canceled maintenance costs nothing and excuses nothing" with scenarios {
 test "a window can't be in the past, empty or too long" with scenarios {
   with_server(() => {
     root = set_up_shop()
-    expect book(root, ["db"], "03-01T08:58", "03-01T10:00").status() == 400
-    expect book(root, ["db"], "03-02T10:00", "03-02T10:00").status() == 400
-    expect book(root, ["db"], "03-02T10:00", "04-02T10:01").status() == 400
-    expect book(root, ["mail"], "03-02T10:00", "03-02T11:00").status() == 400
-    expect book(root, ["db"], "03-02T10:00", "04-02T10:00").status() == 201
+    expect book(root, ["db"], "2027-03-01T08:58", "2027-03-01T10:00").status() == 400
+    expect book(root, ["db"], "2027-03-02T10:00", "2027-03-02T10:00").status() == 400
+    expect book(root, ["db"], "2027-03-02T10:00", "2027-04-02T10:01").status() == 400
+    expect book(root, ["mail"], "2027-03-02T10:00", "2027-03-02T11:00").status() == 400
+    expect book(root, ["db"], "2027-03-02T10:00", "2027-04-02T10:00").status() == 201
     expect root.get("/maintenance").int_at("items.size") == 1
   })
 }
@@ -153,17 +155,17 @@ fn seconds_in(month: Str, customer: Str) -> List<Text> {
 // One engineer books db for January 10 from 10:00 to 12:00, and another extends that twice, to
 // 14:00. Returns the job's id.
 fn book_and_extend(root: TestClient) -> Text {
-  booked = book(hire(root, "eve", :engineer), ["db"], "01-10T10:00", "01-10T12:00")
+  booked = book(hire(root, "eve", :engineer), ["db"], "2027-01-10T10:00", "2027-01-10T12:00")
   expect booked.text_at("ends_at") == "2027-01-10T12:00:00Z"
   expect booked.text_at("original_ends_at") == "2027-01-10T12:00:00Z"
 
   wait(1m)
   (other, id) = (hire(root, "al", :engineer), booked.text_at("id"))
-  for end in ["01-10T13:00:00", "01-10T14:00:00"] {
+  for end in ["2027-01-10T13:00", "2027-01-10T14:00"] {
     extended = extend_to(other, id, end)
     expect extended.status() == 200
     expect extended.body
-      == booked.body.replace(`"ends_at":"2027-01-10T12:00:00Z"`, "\"ends_at\":\"2027-{end}Z\"")
+      == booked.body.replace(`"ends_at":"2027-01-10T12:00:00Z"`, "\"ends_at\":\"{end}:00Z\"")
     expect root.get("/maintenance").json_at("items") == "[{extended.body}]"
   }
 
@@ -179,7 +181,7 @@ test "an extended job is still one job, and is out of service until its new end"
     start([])
     expect root.get("/maintenance").body == jobs
 
-    set_clock("2027-01-11T00:00:00Z")
+    set_clock("2027-01-11T00:00")
     expect seconds_in("2027-01", acme) == ["14400.00", "14400.00", "0.00"]
   })
 }
@@ -188,7 +190,7 @@ test "a real end applies to all of an extended job" with scenarios {
   with_server(() => {
     (root, acme) = set_up_january()
     path = "/maintenance/{book_and_extend(root)}/end"
-    set_clock("2027-01-11T00:00:00Z")
+    set_clock("2027-01-11T00:00")
     engineer = logged_in("eve")
     expect engineer.post(path, `{"ended_at":"2027-01-10T13:30:00Z"}`).status() == 200
     expect seconds_in("2027-01", acme) == ["12600.00", "12600.00", "0.00"]
@@ -201,11 +203,11 @@ test "canceling applies to all of an extended job" with scenarios {
   with_server(() => {
     (root, acme) = set_up_january()
     id = book_and_extend(root)
-    set_clock("2027-01-07T12:00:00Z")
+    set_clock("2027-01-07T12:00")
     engineer = logged_in("eve")
     expect engineer.post("/maintenance/{id}/cancel", "").status() == 200
-    expect extend_to(engineer, id, "01-10T15:00:00").text_at("error") == "finished"
-    set_clock("2027-01-11T00:00:00Z")
+    expect extend_to(engineer, id, "2027-01-10T15:00").text_at("error") == "finished"
+    set_clock("2027-01-11T00:00")
     expect seconds_in("2027-01", acme) == ["0.00", "0.00", "0.00"]
   })
 }
@@ -214,34 +216,37 @@ test "a job can be extended until it's finished" with scenarios {
   with_server(() => {
     (root, _) = set_up_january()
     [running, over, ended] = List.filled_by(3, _ => {
-      book(root, ["web-1"], "01-10T10:00", "01-10T12:00").text_at("id")
+      book(root, ["web-1"], "2027-01-10T10:00", "2027-01-10T12:00").text_at("id")
     }) else panic("three were booked")
 
-    set_clock("2027-01-10T11:00:00Z")
+    set_clock("2027-01-10T11:00")
     admin = logged_in("root")
     expect admin.post("/maintenance/{ended}/end", `{}`).status() == 200
-    set_clock("2027-01-10T11:30:00Z")
-    expect extend_to(admin, ended, "01-10T13:00:00").text_at("error") == "finished"
+    set_clock("2027-01-10T11:30")
+    expect extend_to(admin, ended, "2027-01-10T13:00").text_at("error") == "finished"
 
-    set_clock("2027-01-10T11:59:59Z")
-    expect extend_to(admin, running, "01-10T13:00:00").status() == 200
-    set_clock("2027-01-10T12:00:00Z")
-    for end in ["01-10T13:00:00", "01-10T11:00:00", "03-10T11:00:00"] {
+    set_clock("2027-01-10T11:59:59")
+    expect extend_to(admin, running, "2027-01-10T13:00").status() == 200
+    set_clock("2027-01-10T12:00")
+    for end in ["2027-01-10T13:00", "2027-01-10T11:00", "2027-03-10T11:00"] {
       refusal = extend_to(admin, over, end)
       expect refusal.status() == 409 and refusal.text_at("error") == "finished"
     }
 
-    set_clock("2027-01-10T12:30:00Z")
-    expect extend_to(admin, running, "01-10T14:00:00").status() == 200
+    set_clock("2027-01-10T12:30")
+    expect extend_to(admin, running, "2027-01-10T14:00").status() == 200
   })
 }
 
 test "a new end has to be later, and within 31 days of the start" with scenarios {
   with_server(() => {
     (root, _) = set_up_january()
-    booked = book(root, ["web-1"], "01-10T10:00", "01-10T12:00")
+    booked = book(root, ["web-1"], "2027-01-10T10:00", "2027-01-10T12:00")
     id = booked.text_at("id")
-    for end in ["01-10T12:00:00", "01-10T12:00:00.9", "01-10T11:00:00", "02-10T10:00:01", "soon"] {
+    for end in [
+      "2027-01-10T12:00", "2027-01-10T12:00:00.9", "2027-01-10T11:00", "2027-02-10T10:00:01",
+      "soon",
+    ] {
       expect extend_to(root, id, end).status() == 400
     }
 
@@ -250,17 +255,17 @@ test "a new end has to be later, and within 31 days of the start" with scenarios
     }
 
     expect root.get("/maintenance").json_at("items") == "[{booked.body}]"
-    expect extend_to(root, id, "02-10T10:00:00").status() == 200
-    expect extend_to(root, id, "02-10T10:00:01").status() == 400
+    expect extend_to(root, id, "2027-02-10T10:00").status() == 200
+    expect extend_to(root, id, "2027-02-10T10:00:01").status() == 400
   })
 }
 
 test "a job can be extended into the next month" with scenarios {
   with_server(() => {
     (root, acme) = set_up_january()
-    id = book(root, ["db"], "01-31T23:00", "01-31T23:30").text_at("id")
-    expect extend_to(root, id, "02-01T01:00:00").status() == 200
-    set_clock("2027-02-02T00:00:00Z")
+    id = book(root, ["db"], "2027-01-31T23:00", "2027-01-31T23:30").text_at("id")
+    expect extend_to(root, id, "2027-02-01T01:00").status() == 200
+    set_clock("2027-02-02T00:00")
     for month in ["2027-01", "2027-02"] {
       expect seconds_in(month, acme) == ["3600.00", "3600.00", "0.00"]
     }
@@ -270,10 +275,10 @@ test "a job can be extended into the next month" with scenarios {
 test "only an engineer or an admin can extend a job, and only a known one" with scenarios {
   with_server(() => {
     (root, _) = set_up_january()
-    id = book(root, ["web-1"], "01-10T10:00", "01-10T12:00").text_at("id")
-    expect extend_to(hire(root, "max", :account_manager), id, "01-10T13:00:00").status() == 403
-    expect extend_to(add_monitor(root, "ping"), id, "01-10T13:00:00").status() == 401
-    expect extend_to(root, "unknown", "01-10T13:00:00").status() == 404
+    id = book(root, ["web-1"], "2027-01-10T10:00", "2027-01-10T12:00").text_at("id")
+    expect extend_to(hire(root, "max", :account_manager), id, "2027-01-10T13:00").status() == 403
+    expect extend_to(add_monitor(root, "ping"), id, "2027-01-10T13:00").status() == 401
+    expect extend_to(root, "unknown", "2027-01-10T13:00").status() == 404
   })
 }
 
@@ -281,17 +286,17 @@ test "time that's added late is charged to those who had too little notice of it
   with_server(() => {
     (root, acme) = set_up_january()
     no_notice = add_customer(root, Terms { ..usual_terms, notice_hours: 0 })
-    id = book(root, ["db"], "01-10T10:00", "01-10T12:00").text_at("id")
+    id = book(root, ["db"], "2027-01-10T10:00", "2027-01-10T12:00").text_at("id")
 
     // Acme has 48 hours' notice of all but the first ten minutes of this.
-    set_clock("2027-01-08T12:10:00Z")
-    expect extend_to(logged_in("root"), id, "01-10T13:00:00").status() == 200
-    set_clock("2027-01-10T12:59:00Z")
-    expect extend_to(logged_in("root"), id, "01-10T13:05:00").status() == 200
+    set_clock("2027-01-08T12:10")
+    expect extend_to(logged_in("root"), id, "2027-01-10T13:00").status() == 200
+    set_clock("2027-01-10T12:59")
+    expect extend_to(logged_in("root"), id, "2027-01-10T13:05").status() == 200
     power_loss()
     start([])
 
-    set_clock("2027-01-11T00:00:00Z")
+    set_clock("2027-01-11T00:00")
     expect seconds_in("2027-01", acme) == ["11100.00", "10200.00", "900.00"]
     expect seconds_in("2027-01", no_notice) == ["11100.00", "11100.00", "0.00"]
   })
@@ -300,9 +305,9 @@ test "time that's added late is charged to those who had too little notice of it
 test "extensions that are sent at once never shorten the window" with scenarios {
   with_server(() => {
     (root, _) = set_up_january()
-    id = book(root, ["db"], "01-10T10:00", "01-10T12:00").text_at("id")
+    id = book(root, ["db"], "2027-01-10T10:00", "2027-01-10T12:00").text_at("id")
     statuses = simulate(only: [], () => {
-      tasks.map_index(3, i => extend_to(root, id, "01-10T1{3 + i}:00:00").status())
+      tasks.map_index(3, i => extend_to(root, id, "2027-01-10T1{3 + i}:00").status())
     })
 
     expect statuses is [200 | 400, 200 | 400, 200]
@@ -313,12 +318,12 @@ test "extensions that are sent at once never shorten the window" with scenarios 
 
 // Books A and B on db, each of which excuses a part of the other. Returns an engineer and both ids.
 fn book_tangle(root: TestClient) -> (TestClient, Text, Text) {
-  a = book(root, ["db"], "01-10T10:00", "01-10T12:00").text_at("id")
-  set_clock("2027-01-08T12:00:00Z")
-  b = book(logged_in("root"), ["db"], "01-10T11:00", "01-10T14:00").text_at("id")
-  set_clock("2027-01-09T12:00:00Z")
+  a = book(root, ["db"], "2027-01-10T10:00", "2027-01-10T12:00").text_at("id")
+  set_clock("2027-01-08T12:00")
+  b = book(logged_in("root"), ["db"], "2027-01-10T11:00", "2027-01-10T14:00").text_at("id")
+  set_clock("2027-01-09T12:00")
   engineer = hire(logged_in("root"), "eve", :engineer)
-  expect extend_to(engineer, a, "01-10T14:00:00").status() == 200
+  expect extend_to(engineer, a, "2027-01-10T14:00").status() == 200
   (engineer, a, b)
 }
 
@@ -346,7 +351,7 @@ test "two jobs that cover each other can be canceled together" with scenarios {
     power_loss()
     start([])
     expect canceled(engineer) == [true, true]
-    set_clock("2027-01-11T00:00:00Z")
+    set_clock("2027-01-11T00:00")
     expect seconds_in("2027-01", acme) == ["0.00", "0.00", "0.00"]
   })
 }
@@ -355,9 +360,11 @@ test "jobs on two failing partners can be canceled together" with scenarios {
   with_server(() => {
     (root, _) = set_up_january()
     servers: List<Text> = ["web-1", "web-2"]
-    ids = servers.map(name => book(root, [name], "01-20T10:00", "01-20T13:00").text_at("id"))
+    ids = servers.map(
+      name => book(root, [name], "2027-01-20T10:00", "2027-01-20T13:00").text_at("id")
+    )
     for name in servers {
-      _ = send_report(root, name, "2027-01-06T12:00:00Z", percent: 20)
+      _ = report_failure(root, name, "2027-01-06T12:00", percent: 20)
     }
 
     for id in ids {
@@ -376,7 +383,7 @@ test "no job is canceled if any of them is unknown or has begun" with scenarios 
     expect cancel_with(engineer, a, [b, "unknown"]).status() == 404
     expect cancel_with(engineer, "unknown", [a, b]).status() == 404
 
-    set_clock("2027-01-10T10:00:00Z")
+    set_clock("2027-01-10T10:00")
     expect cancel_with(engineer, b, [a]).text_at("error") == "begun"
     expect cancel_with(engineer, a, [b]).text_at("error") == "begun"
     expect cancel_with(engineer, a, [b, "unknown"]).status() == 404
@@ -388,7 +395,7 @@ test "jobs can't be canceled together from under a third, unless it goes too" wi
   with_server(() => {
     (root, _) = set_up_january()
     (engineer, a, b) = book_tangle(root)
-    c = book(engineer, ["db"], "01-10T12:00", "01-10T13:00").text_at("id")
+    c = book(engineer, ["db"], "2027-01-10T12:00", "2027-01-10T13:00").text_at("id")
     expect forecast_in(cancel_with(engineer, a, [b])) == "3600.00"
     expect canceled(engineer) == [false, false, false]
     expect cancel_with(engineer, a, [b, c, b]).status() == 200
@@ -400,7 +407,10 @@ test "jobs can't be canceled together from under a third, unless it goes too" wi
 test "a cancellation may list 200 more jobs, or none" with scenarios {
   with_server(() => {
     (root, _) = set_up_january()
-    ids = List.filled_by(2, _ => book(root, ["db"], "01-10T10:00", "01-10T12:00").text_at("id"))
+    ids = List.filled_by(
+      2,
+      _ => book(root, ["db"], "2027-01-10T10:00", "2027-01-10T12:00").text_at("id"),
+    )
     path = "/maintenance/{ids[0]}/cancel"
     expect cancel_with(root, ids[0], List.filled(201, ids[1])).status() == 400
     for body in [`{"with":"all"}`, `{"with":[1]}`, `{"with":["`] {

@@ -10,9 +10,9 @@ test "a statement shows when the customer was affected, and survives a power los
     root = set_up_shop()
     acme = add_customer(root)
     _ = add_customer(root, Terms { ..usual_terms, allowance_minutes: 35 })
-    report_failure(root, "web-1", "02-10T09:00", "02-10T12:00")
-    report_failure(root, "db", "02-10T10:00", "02-10T10:30")
-    report_failure(root, "web-2", "02-10T10:20", "02-10T10:40", percent: 50)
+    _ = report_failure(root, "web-1", "2027-02-10T09:00", "2027-02-10T12:00")
+    _ = report_failure(root, "db", "2027-02-10T10:00", "2027-02-10T10:30")
+    _ = report_failure(root, "web-2", "2027-02-10T10:20", "2027-02-10T10:40", percent: 50)
     power_loss()
     start([])
 
@@ -35,7 +35,7 @@ test "a failure is split between months, each under its own terms" with scenario
     (acme, newcomer) = (add_customer(root), add_customer(root, first_day: "2027-03-01"))
     dearer = Terms { ..usual_terms, credit_per_minute: 2 }
     _ = root.post("/customers/{acme}/amendments", amendment_json("2027-03", dearer))
-    report_failure(root, "db", "02-28T23:20", "03-01T00:50")
+    _ = report_failure(root, "db", "2027-02-28T23:20", "2027-03-01T00:50")
     expect root.get("/credits/2027-02").json_at("total") == "15.00"
     expect root.get("/credits/2027-03").json_at("total") == "70.00"
     expect root.get("/customers/{newcomer}/statements/2027-02").status() == 404
@@ -49,7 +49,7 @@ test "an open failure is charged up to now, unless it's retracted" with scenario
   with_server(() => {
     root = set_up_shop()
     _ = add_customer(root)
-    id = root.post("/failures", `{"component":"db"}`).text_at("id")
+    id = report_failure(root, "db").text_at("id")
     wait(39m + 30s)
     expect root.get("/credits/2027-03").json_at("total") == "15.00"
     _ = root.post("/failures/{id}/retract", "")
@@ -61,7 +61,7 @@ test "adding a partner doesn't undo an earlier charge" with scenarios {
   with_server(() => {
     root = set_up_shop()
     _ = add_customer(root)
-    report_failure(root, "db", "03-01T08:00", "03-01T08:40")
+    _ = report_failure(root, "db", "2027-03-01T08:00", "2027-03-01T08:40")
     expect root.put("/plans/shop", `{"needs":[["db","web-1"]]}`).status() == 200
     expect root.get("/credits/2027-03").json_at("total") == "15.00"
   })
@@ -72,10 +72,7 @@ test "a second over the allowance, at the very end of a month, is a minute's cre
   with_server(() => {
     root = set_up_shop()
     acme = add_customer(root, Terms { ..usual_terms, allowance_minutes: 0 })
-    _ = root.post(
-      "/failures",
-      `{"component":"db","started_at":"2027-02-28T23:59:59.9Z","ended_at":"2027-03-01T00:01:00.9Z"}`,
-    )
+    _ = report_failure(root, "db", "2027-02-28T23:59:59.9", "2027-03-01T00:01:00.9")
     for (month, seconds) in [("2027-02", "1.00"), ("2027-03", "60.00")] {
       expect root.get("/customers/{acme}/statements/{month}").json_at("charged_seconds") == seconds
       expect root.get("/credits/{month}").json_at("total") == "1.50"
