@@ -7,7 +7,9 @@ import ./budget
 import ./maintenance { RecordedEnd }
 import ./routes/statements
 import ./plan { Plan }
-import ./scenes { acme_terms, add_customer, report_failure, set_clock, set_up_shop, with_server }
+import ./scenes {
+  acme_terms, add_customer, figures, report_failure, set_clock, set_up_shop, with_server,
+}
 import ./spans { Second }
 
 fn at(timestamp: Str) -> Second { time.Timestamp.parse("{timestamp}Z").moment().seconds() }
@@ -134,18 +136,15 @@ test "a report that lasts for years is charged in each month, until it's ended" 
     end: Str? = if is_open { none } else { "2026-03-01T00:00" }
     id = report_failure(root, "db", "2024-01-31T00:00", end, percent: 1).text_at("id")
     scenarios.start([])
+    months = ["2024-01", "2025-06", "2026-02", "2026-03"]
     if is_open {
-      expect charged_in(root, acme) == ["864.00", "25920.00", "24192.00", "26784.00"]
+      expect months.map(month => figures(root, acme, month).charged)
+        == ["864.00", "25920.00", "24192.00", "26784.00"]
       expect root.post("/failures/{id}/end", `{"ended_at":"2026-03-01T00:00:00Z"}`).status() == 200
     }
 
-    expect charged_in(root, acme) == ["864.00", "25920.00", "24192.00", "0.00"]
-  })
-}
-
-fn charged_in(manager: scenarios.TestClient, customer: Str) -> List<Text> {
-  ["2024-01", "2025-06", "2026-02", "2026-03"].map(month => {
-    manager.get("/customers/{customer}/statements/{month}").json_at("charged_seconds")
+    expect months.map(month => figures(root, acme, month).charged)
+      == ["864.00", "25920.00", "24192.00", "0.00"]
   })
 }
 

@@ -112,3 +112,27 @@ pub fn extend_to(engineer: TestClient, id: Str, to: Str) -> Reply {
 pub fn cancel_with(engineer: TestClient, id: Str, others: [Text]) -> Reply {
   engineer.post("/maintenance/{id}/cancel", json.object().put("with", copy others).finish())
 }
+
+// A statement's figures, exactly as they were sent. The first four are in seconds.
+pub data Figures {
+  affected: Text,
+  excused: Text,
+  charged: Text,
+  remaining: Text,
+  credit: Text,
+  issued: Text,
+  due: Text,
+}
+
+pub fn figures(manager: TestClient, customer: Str, month: Str) -> Figures {
+  statement = manager.get("/customers/{customer}/statements/{month}")
+  Figures {
+    affected: statement.json_at("affected_seconds"),
+    excused: statement.json_at("excused_seconds"),
+    charged: statement.json_at("charged_seconds"),
+    remaining: statement.json_at("remaining_seconds"),
+    credit: statement.json_at("credit"),
+    issued: statement.json_at("issued"),
+    due: statement.json_at("due"),
+  }
+}

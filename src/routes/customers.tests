@@ -1,7 +1,7 @@
 import server/scenarios { TestClient, day, wait }
 import ../scenes {
-  acme_terms, add_customer, amendment_json, hire, report_failure, set_up_january, set_up_shop,
-  usual_terms, with_server,
+  acme_terms, add_customer, amendment_json, figures, hire, report_failure, set_up_january,
+  set_up_shop, usual_terms, with_server,
 }
 
 test "terms have to name a plan, and can't be negative" with scenarios {
@@ -33,11 +33,6 @@ fn amend_allowance(client: TestClient, id: Str, from: Str, allowance_minutes: In
   expect client.post("/customers/{id}/amendments", body).status() == 200
 }
 
-// One field of each month's statement.
-fn stated(client: TestClient, id: Str, months: [Str], field: Str) -> List<Text> {
-  months.map(month => client.get("/customers/{id}/statements/{month}").json_at(field))
-}
-
 test "a correction to past terms leaves later amendments in force" with scenarios {
   with_server(() => {
     (root, acme) = set_up_january()
@@ -48,10 +43,12 @@ test "a correction to past terms leaves later amendments in force" with scenario
 
     amend_allowance(root, acme, "2026-09", 10)
     amend_allowance(root, acme, "2026-06", 45)
-    expect stated(root, acme, months, "credit") == ["30.00", "15.00", "15.00", "50.00", "50.00"]
+    expect months.map(month => figures(root, acme, month).credit)
+      == ["30.00", "15.00", "15.00", "50.00", "50.00"]
 
     amend_allowance(root, acme, "2026-09", 20)
-    expect stated(root, acme, months, "credit") == ["30.00", "15.00", "15.00", "40.00", "40.00"]
+    expect months.map(month => figures(root, acme, month).credit)
+      == ["30.00", "15.00", "15.00", "40.00", "40.00"]
     listed = json.decode<CustomerView>(root.get("/customers/{acme}").body).amendments
     expect listed.map(it => it.terms.allowance_minutes) == [10, 45, 20]
   })
@@ -63,7 +60,8 @@ test "future amendments may be sent in any order" with scenarios {
     manager = hire(root, "mia", :account_manager)
     amend_allowance(manager, acme, "2027-06", 10)
     amend_allowance(manager, acme, "2027-04", 45)
-    expect stated(manager, acme, ["2027-03", "2027-04", "2027-05", "2027-06"], "remaining_seconds")
+    months = ["2027-03", "2027-04", "2027-05", "2027-06"]
+    expect months.map(month => figures(manager, acme, month).remaining)
       == ["1800.00", "2700.00", "2700.00", "600.00"]
   })
 }

@@ -1,6 +1,8 @@
 import tasks
 import server/scenarios { Reply, TestClient, power_loss, start, wait }
-import ../scenes { add_monitor, hire, report_failure, set_up_january, set_up_shop, with_server }
+import ../scenes {
+  add_monitor, figures, hire, report_failure, set_up_january, set_up_shop, with_server,
+}
 
 test "a failure is open until it ends, which it does once" with scenarios {
   with_server(() => {
@@ -77,7 +79,7 @@ test "a failure says who ended it" with scenarios {
     path = "/failures/{open.text_at("id")}"
     ended = monitor.post("{path}/end", `{"ended_at":"2027-01-06T11:00:00Z"}`)
     expect ended.text_at("ended_by") == pinger
-    expect root.get("/customers/{acme}/statements/2027-01").json_at("charged_seconds") == "0.00"
+    expect figures(root, acme, "2027-01").charged == "0.00"
 
     expect engineer.post("{path}/retract", "").text_at("ended_by") == pinger
     power_loss()

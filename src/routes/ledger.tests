@@ -7,7 +7,8 @@ import ../plan { Plan }
 import ../spans { Span }
 import ../model
 import ../scenes {
-  acme_terms, add_customer, hire, report_failure, set_clock, set_up_january, with_server,
+  acme_terms, add_customer, Figures, figures, hire, report_failure, set_clock, set_up_january,
+  with_server,
 }
 
 const bolt_terms = Terms {
@@ -111,9 +112,8 @@ test "settling again pays the difference, by the size of the due and then by cus
     expect paid(company.settle()) == (3, 160)
     first_notes = company.notes()
     _ = report_failure(company.root, "db", "2026-11-20T10:00", "2026-11-20T10:25")
-    statement = company.manager.get("/customers/{company.acme}/statements/2026-11")
-    expect ["credit", "issued", "due"].map(name => statement.json_at(name))
-      == ["55.00", "30.00", "25.00"]
+    expect figures(company.manager, company.acme, "2026-11")
+      is Figures { credit: "55.00", issued: "30.00", due: "25.00", .. }
 
     expect paid(company.settle()) == (3, 70)
     expect company.notes()[..3] == first_notes
@@ -353,8 +353,8 @@ test "an overpayment stays until an admin reclaims it or waives it" with scenari
     expect reclaim.charged_seconds == 1500 and waiver.reason == "Goodwill"
     expect waiver.issued_by == root.get("/failures").text_at("items.0.reported_by")
     expect company.notes()[4..] == [reclaim, waiver]
-    expect root.get("/customers/{acme}/statements/2026-11").json_at("issued") == "0.00"
-    expect root.get("/customers/{bolt}/statements/2026-11").json_at("issued") == "120.00"
+    expect figures(root, acme, "2026-11").issued == "0.00"
+    expect figures(root, bolt, "2026-11").issued == "120.00"
 
     expect company.adjustments().is_empty()
     for customer in [acme, bolt] {
@@ -390,8 +390,7 @@ test "after a waiver, only a further fall can be reclaimed" with scenarios {
     _ = root.post("/failures/{late}/retract", "")
     expect company.dues() == [(bolt, 0, 120, -30)]
     expect issued(decide(root, bolt, "reclaim")).amount == -30
-    statement = root.get("/customers/{bolt}/statements/2026-11")
-    expect statement.json_at("issued") == "90.00" and statement.json_at("due") == "0.00"
+    expect figures(root, bolt, "2026-11") is Figures { issued: "90.00", due: "0.00", .. }
   })
 }
 

@@ -1,5 +1,5 @@
 import server/scenarios
-import ../scenes { logged_in, report_failure, set_clock, set_up_january, with_server }
+import ../scenes { figures, logged_in, report_failure, set_clock, set_up_january, with_server }
 
 test "a plan is made of groups of known components" with scenarios {
   with_server(() => {
@@ -32,6 +32,6 @@ test "a description replaces one that's dated later, if the clock was set back" 
     _ = report_failure(root, "db", "2027-01-06T12:10", "2027-01-06T12:50")
     _ = report_failure(root, "web-1", "2027-01-06T13:10", "2027-01-06T13:20")
     _ = report_failure(root, "web-2", "2027-01-06T13:30", "2027-01-06T13:35")
-    expect root.get("/customers/{acme}/statements/2027-01").json_at("charged_seconds") == "360.00"
+    expect figures(root, acme, "2027-01").charged == "360.00"
   })
 }

@@ -2,14 +2,8 @@ import tasks
 import server/scenarios { Reply, TestClient, power_loss, start, wait }
 import ../customer { Terms }
 import ../scenes {
-  add_customer, add_monitor, book, cancel_with, extend_to, hire, logged_in, report_failure,
-  set_clock, set_up_january, set_up_shop, usual_terms, with_server,
-}
-
-// The customer's excused and charged seconds in March.
-fn march(manager: TestClient, customer: Str) -> (Text, Text) {
-  statement = manager.get("/customers/{customer}/statements/2027-03")
-  (statement.json_at("excused_seconds"), statement.json_at("charged_seconds"))
+  add_customer, add_monitor, book, cancel_with, extend_to, Figures, figures, hire, logged_in,
+  report_failure, set_clock, set_up_january, set_up_shop, usual_terms, with_server,
 }
 
 test "each customer is excused what they had their notice of" with scenarios {
@@ -19,12 +13,13 @@ test "each customer is excused what they had their notice of" with scenarios {
     one_day = add_customer(root, Terms { ..usual_terms, notice_hours: 24 })
     one_week = add_customer(root, Terms { ..usual_terms, notice_hours: 168 })
     expect book(root, ["db"], "2027-03-03T08:50", "2027-03-03T09:20").status() == 201
-    expect march(root, one_week) == ("0.00", "0.00")
+    expect figures(root, one_week, "2027-03") is Figures { excused: "0.00", charged: "0.00", .. }
 
     wait(50h)
-    expect march(root, one_day) == ("1800.00", "0.00")
-    expect march(root, two_days) == ("1200.00", "600.00")
-    expect march(root, one_week) == ("0.00", "1800.00")
+    expect figures(root, one_day, "2027-03") is Figures { excused: "1800.00", charged: "0.00", .. }
+    expect figures(root, two_days, "2027-03")
+      is Figures { excused: "1200.00", charged: "600.00", .. }
+    expect figures(root, one_week, "2027-03") is Figures { excused: "0.00", charged: "1800.00", .. }
   })
 }
 
@@ -36,14 +31,14 @@ test "an overrun is charged once, whether a monitor or an engineer reports it" w
       "/maintenance/{book(root, ["db"], "2027-03-03T10:00", "2027-03-03T11:00").text_at("id")}/end"
     wait(51h)
     _ = report_failure(root, "db", "2027-03-03T10:00", "2027-03-03T11:10")
-    expect march(root, acme) == ("3600.00", "600.00")
+    expect figures(root, acme, "2027-03") is Figures { excused: "3600.00", charged: "600.00", .. }
     expect root.post(path, `{"ended_at":"2027-03-03T11:40:00Z"}`).status() == 200
-    expect march(root, acme) == ("3600.00", "2400.00")
+    expect figures(root, acme, "2027-03") is Figures { excused: "3600.00", charged: "2400.00", .. }
     expect root.post(path, `{}`).text_at("error") == "ended"
 
     // Once the work is over, the rest of its window excuses nothing.
     expect root.post(path, `{"ended_at":"2027-03-03T10:10:00Z"}`).status() == 200
-    expect march(root, acme) == ("600.00", "3600.00")
+    expect figures(root, acme, "2027-03") is Figures { excused: "600.00", charged: "3600.00", .. }
   })
 }
 
@@ -63,13 +58,11 @@ test "a job keeps every end, with who recorded it and when" with scenarios {
     booked = book(engineer, ["db"], "2027-01-06T12:00", "2027-01-06T12:20")
     expect booked.json_at("recorded_ends") == "[]"
     path = "/maintenance/{booked.text_at("id")}/end"
-    january = "/customers/{acme}/statements/2027-01"
 
     set_clock("2027-01-06T12:50")
     first = end_json("12:50", booked.text_at("announced_by"), "12:50")
     expect engineer.post(path, `{}`).json_at("recorded_ends") == "[{first}]"
-    expect root.get(january).json_at("charged_seconds") == "3000.00"
-    expect root.get(january).json_at("credit") == "20.00"
+    expect figures(root, acme, "2027-01") is Figures { charged: "3000.00", credit: "20.00", .. }
 
     set_clock("2027-01-06T13:00")
     admin = report_failure(root, "web-1").text_at("reported_by")
@@ -77,7 +70,7 @@ test "a job keeps every end, with who recorded it and when" with scenarios {
     corrected = root.post(path, `{"ended_at":"2027-01-06T12:00:00Z"}`)
     expect corrected.text_at("ended_at") == "2027-01-06T12:00:00Z"
     expect corrected.json_at("recorded_ends") == "[{first},{second}]"
-    expect root.get(january).json_at("charged_seconds") == "0.00"
+    expect figures(root, acme, "2027-01").charged == "0.00"
 
     expect root.post(path, `{}`).status() == 409
     expect root.post(path, `{"ended_at":"2027-01-06T11:00:00Z"}`).status() == 409
@@ -128,7 +121,7 @@ test "canceled maintenance costs nothing and excuses nothing" with scenarios {
 
     wait(51h)
     _ = report_failure(root, "db", "2027-03-03T10:00", "2027-03-03T10:01")
-    expect march(root, acme) == ("0.00", "60.00")
+    expect figures(root, acme, "2027-03") is Figures { excused: "0.00", charged: "60.00", .. }
     expect root.post("{path}/end", `{}`).status() == 409
     expect root.post("/maintenance/{begun}/cancel", "").status() == 409
   })
@@ -144,12 +137,6 @@ test "a window can't be in the past, empty or too long" with scenarios {
     expect book(root, ["db"], "2027-03-02T10:00", "2027-04-02T10:00").status() == 201
     expect root.get("/maintenance").int_at("items.size") == 1
   })
-}
-
-// The customer's affected, excused and charged seconds.
-fn seconds_in(month: Str, customer: Str) -> List<Text> {
-  statement = logged_in("root").get("/customers/{customer}/statements/{month}")
-  ["affected", "excused", "charged"].map(kind => statement.json_at("{kind}_seconds"))
 }
 
 // One engineer books db for January 10 from 10:00 to 12:00, and another extends that twice, to
@@ -182,7 +169,8 @@ test "an extended job is still one job, and is out of service until its new end"
     expect root.get("/maintenance").body == jobs
 
     set_clock("2027-01-11T00:00")
-    expect seconds_in("2027-01", acme) == ["14400.00", "14400.00", "0.00"]
+    expect figures(logged_in("root"), acme, "2027-01")
+      is Figures { affected: "14400.00", excused: "14400.00", charged: "0.00", .. }
   })
 }
 
@@ -193,9 +181,11 @@ test "a real end applies to all of an extended job" with scenarios {
     set_clock("2027-01-11T00:00")
     engineer = logged_in("eve")
     expect engineer.post(path, `{"ended_at":"2027-01-10T13:30:00Z"}`).status() == 200
-    expect seconds_in("2027-01", acme) == ["12600.00", "12600.00", "0.00"]
+    expect figures(logged_in("root"), acme, "2027-01")
+      is Figures { affected: "12600.00", excused: "12600.00", charged: "0.00", .. }
     expect engineer.post(path, `{"ended_at":"2027-01-10T14:10:00Z"}`).status() == 200
-    expect seconds_in("2027-01", acme) == ["15000.00", "14400.00", "600.00"]
+    expect figures(logged_in("root"), acme, "2027-01")
+      is Figures { affected: "15000.00", excused: "14400.00", charged: "600.00", .. }
   })
 }
 
@@ -208,7 +198,8 @@ test "canceling applies to all of an extended job" with scenarios {
     expect engineer.post("/maintenance/{id}/cancel", "").status() == 200
     expect extend_to(engineer, id, "2027-01-10T15:00").text_at("error") == "finished"
     set_clock("2027-01-11T00:00")
-    expect seconds_in("2027-01", acme) == ["0.00", "0.00", "0.00"]
+    expect figures(logged_in("root"), acme, "2027-01")
+      is Figures { affected: "0.00", excused: "0.00", charged: "0.00", .. }
   })
 }
 
@@ -267,7 +258,8 @@ test "a job can be extended into the next month" with scenarios {
     expect extend_to(root, id, "2027-02-01T01:00").status() == 200
     set_clock("2027-02-02T00:00")
     for month in ["2027-01", "2027-02"] {
-      expect seconds_in(month, acme) == ["3600.00", "3600.00", "0.00"]
+      expect figures(logged_in("root"), acme, month)
+        is Figures { affected: "3600.00", excused: "3600.00", charged: "0.00", .. }
     }
   })
 }
@@ -297,8 +289,10 @@ test "time that's added late is charged to those who had too little notice of it
     start([])
 
     set_clock("2027-01-11T00:00")
-    expect seconds_in("2027-01", acme) == ["11100.00", "10200.00", "900.00"]
-    expect seconds_in("2027-01", no_notice) == ["11100.00", "11100.00", "0.00"]
+    expect figures(logged_in("root"), acme, "2027-01")
+      is Figures { affected: "11100.00", excused: "10200.00", charged: "900.00", .. }
+    expect figures(logged_in("root"), no_notice, "2027-01")
+      is Figures { affected: "11100.00", excused: "11100.00", charged: "0.00", .. }
   })
 }
 
@@ -352,7 +346,8 @@ test "two jobs that cover each other can be canceled together" with scenarios {
     start([])
     expect canceled(engineer) == [true, true]
     set_clock("2027-01-11T00:00")
-    expect seconds_in("2027-01", acme) == ["0.00", "0.00", "0.00"]
+    expect figures(logged_in("root"), acme, "2027-01")
+      is Figures { affected: "0.00", excused: "0.00", charged: "0.00", .. }
   })
 }
 

@@ -2,7 +2,7 @@ import random
 import server/scenarios { power_loss, start, wait }
 import ../model { Stretch }
 import ../scenes {
-  add_customer, amendment_json, report_failure, set_up_shop, usual_terms, with_server,
+  add_customer, amendment_json, figures, report_failure, set_up_shop, usual_terms, with_server,
 }
 
 test "a statement shows when the customer was affected, and survives a power loss" with scenarios {
@@ -74,7 +74,7 @@ test "a second over the allowance, at the very end of a month, is a minute's cre
     acme = add_customer(root, Terms { ..usual_terms, allowance_minutes: 0 })
     _ = report_failure(root, "db", "2027-02-28T23:59:59.9", "2027-03-01T00:01:00.9")
     for (month, seconds) in [("2027-02", "1.00"), ("2027-03", "60.00")] {
-      expect root.get("/customers/{acme}/statements/{month}").json_at("charged_seconds") == seconds
+      expect figures(root, acme, month).charged == seconds
       expect root.get("/credits/{month}").json_at("total") == "1.50"
     }
   })
