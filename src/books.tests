@@ -8,49 +8,33 @@ import ./maintenance { RecordedEnd }
 import ./routes/statements
 import ./plan { Plan }
 import ./scenes {
-  acme_terms, add_customer, figures, report_failure, set_clock, set_up_shop, with_server,
+  acme_terms, add_customer, figures, report_failure, set_clock, set_up_shop, utc, with_server,
 }
 import ./spans { Second }
+import ./samples { customer_on, failed, job_on, shop }
 
-fn at(timestamp: Str) -> Second { time.Timestamp.parse("{timestamp}Z").moment().seconds() }
+fn at(when: Str) -> Second { time.Timestamp.parse(utc(when)).moment().seconds() }
 
 fn month_named(name: Str) -> YearMonth { YearMonth.parse(name) else panic("that isn't a month") }
 
-// Acme has had the plan "shop" since 1970.
-fn shop() -> State {
-  var state = State {}
-  state.plans.put("shop", Plan([["web-1", "web-2"], ["db"]]))
-  first_day = time.date(Moment.epoch())
-  state.customers.put("acme", Customer { name: "Acme", first_day, first_terms: acme_terms })
-  state
-}
-
-fn failed(component: Text, started_at: Second, ended_at: Second?) -> Failure {
-  Failure { component, percent: 100, started_at, ended_at, reported_by: "eve" }
-}
-
 test "later reports don't put an old month's statement out of reach" {
   var state = shop()
-  state.failures.put("outage", failed("db", at("2024-01-10T10:00:00"), at("2024-01-10T11:00:00")))
-  february = at("2024-02-01T00:00:00")
+  state.failures.put("outage", failed("db", at("2024-01-10T10:00"), at("2024-01-10T11:00")))
+  february = at("2024-02-01T00:00")
   for minute in 0..20_000 {
     start = february + 60 * minute
     state.failures.put("{minute}", failed("web-1", start, start + 10))
   }
 
   expect tasks.isolated(limits: tasks.Limits { memory: 1 << 20 }, () => {
-    statements.statement(state, "acme", month_named("2024-01"), at("2027-01-06T12:00:00"))?.credit
+    statements.statement(state, "acme", month_named("2024-01"), at("2027-01-06T12:00"))?.credit
   }) == 30
-}
-
-fn work(component: Text, start: Second, end: Second) -> Maintenance {
-  Maintenance { components: [component], window: Span { start, end }, announced_at: start }
 }
 
 // Work that was booked for a second, and really ended at `end`.
 fn overrun(component: Text, start: Second, end: Second) -> Maintenance {
   last = RecordedEnd { ended_at: end, ended_by: "eve", recorded_at: end }
-  Maintenance { ..work(component, start, start + 1), outcome: :ended(last, []) }
+  Maintenance { ..job_on([component], start, start + 1), outcome: :ended(last, []) }
 }
 
 // Anything from no time at all to several years.
@@ -69,9 +53,10 @@ fn add_outside(edit state: State, id: Text, span: Span, edit rng: random.Rng) {
       id,
       if is_later { open } else { Failure { ..open, retracted_by: "eve" } },
     )
-    2 => state.maintenance.put(id, work("db", start, end))
+    2 => state.maintenance.put(id, job_on(["db"], start, end))
     3 => state.maintenance.put(id, overrun("db", start, end))
-    else => state.maintenance.put(id, Maintenance { ..work("db", start, end), outcome: :canceled })
+    else =>
+      state.maintenance.put(id, Maintenance { ..job_on(["db"], start, end), outcome: :canceled })
   }
 }
 
@@ -153,7 +138,7 @@ test "a report that lasts for years is charged in each month, until it's ended" 
 test "a month's memory goes by the number of groups, and not by what's in them" (seed: u64) {
   var rng = random.new(seed), state = State {}
   month = month_named("2024-01")
-  now = at("2024-01-20T00:00:00")
+  now = at("2024-01-20T00:00")
   names = List.filled_by(40, number => "{number}.".pad_end(64, 'a'))
   for number, name in names {
     state.failures.put(name, failed(name, now - 100 + number, now))
@@ -168,19 +153,14 @@ test "a month's memory goes by the number of groups, and not by what's in them" 
     })
 
     state.plans.put("p{plan}", Plan(groups))
-    first_terms = Terms { ..acme_terms, plan: "p{plan}" }
-    state.customers.put("{plan}", Customer {
-      name: "Acme",
-      first_day: month.first_day(),
-      first_terms,
-    })
+    state.customers.put("{plan}", customer_on(Terms { ..acme_terms, plan: "p{plan}" }))
   }
 
   memory = (200 << 10) + 160 * plan_count * group_count
   tasks.isolated(limits: tasks.Limits { memory }, () => {
     expect statements.credits(state, month, now).total == 0
     var planned = copy state
-    job = work(names[1], now, now + 60)
+    job = job_on([names[1]], now, now + 60, announced_at: now)
     expect budget.announce(edit planned, "new", job, now).is_empty()
     expect budget.cancel(edit planned, ["new"], now).is_empty()
   })

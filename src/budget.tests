@@ -2,15 +2,15 @@ import json
 import random
 import tasks
 import server/scenarios { TestClient }
-import ./customer { Customer, NoticeHours, Terms }
-import ./failure { Failure, LostPercent }
+import ./customer { NoticeHours, Terms }
+import ./failure { LostPercent }
 import ./plan { Plan }
-import ./spans { Span }
 import ./model
 import ./scenes {
   add_customer, book, cancel_with, extend_to, logged_in, report_failure, set_clock, set_up_january,
   set_up_shop, usual_terms, with_server,
 }
+import ./samples { customer_on, failed, job_on, shop }
 
 test "late maintenance may use up the allowance, but no more" with scenarios {
   with_server(() => {
@@ -109,28 +109,6 @@ test "a single failing partner with many reports doesn't get work refused" with 
   })
 }
 
-fn customer_on(terms: Terms) -> Customer {
-  Customer { name: "Acme", first_day: time.date(Moment.epoch()), first_terms: terms }
-}
-
-// One customer, whose plan needs these groups. Each failure has been open since the second 0.
-fn shop_failing(groups: [List<Text>], failures: [(Text, LostPercent)]) -> State {
-  var state = State {}
-  state.plans.put("shop", Plan(groups))
-  state.customers.put("acme", customer_on(usual_terms))
-
-  for at, (component, percent) in failures {
-    report = Failure { component, percent, started_at: 0, ended_at: none, reported_by: "eve" }
-    state.failures.put("{at}", report)
-  }
-
-  state
-}
-
-fn work(components: List<Text>, start: Second, end: Second) -> Maintenance {
-  Maintenance { components, window: Span { start, end }, announced_at: 0 }
-}
-
 test "work whose groups stay up or are excused is never refused, whatever is failing" (seed: u64) {
   var rng = random.new(seed)
   partners = List.filled_by(1 + rng.below(40), at => "b{at}")
@@ -144,14 +122,14 @@ test "work whose groups stay up or are excused is never refused, whatever is fai
   groups.push(["a", "c", "ok"] + partners)
   if has_notice { groups.push(["c"]) }
   start = if has_notice { 48 * 3_600 } else { 60 }
-  job = work(["a", "c"], start, start + 7_200)
+  job = job_on(["a", "c"], start, start + 7_200)
 
   failures = List.filled_by(rng.below(60), _ => {
     (partners[rng.below(partners.size)], LostPercent(1 + rng.below(100)))
   })
 
-  var state = shop_failing(groups, failures)
-  state.maintenance.put("earlier", work(["a", "c", "ok"], 0, start))
+  var state = shop(groups, failures)
+  state.maintenance.put("earlier", job_on(["a", "c", "ok"], 0, start))
   expect announce(edit state, "new", job, 0).is_empty()
   expect cancel(edit state, ["new"], 0).is_empty()
 }
@@ -164,7 +142,7 @@ test "work is accepted just if it fits with each of its partners' reports" (seed
   groups = shapes.filter(_ => rng.below(3) == 0) + [["a", "b", "c"]]
   jobs = ["a", "a", "d"].map(component => {
     start = 1_200 * rng.below(3)
-    work([component], Second(start), Second(start + 1_200 * (1 + rng.below(4))))
+    job_on([component], Second(start), Second(start + 1_200 * (1 + rng.below(4))))
   })
 
   (b_count, c_count) = [(100, 1), (15, 15), (4, 50)][rng.below(3)]
@@ -179,7 +157,7 @@ fn some_reports(edit rng: random.Rng, component: Text, count: Size) -> List<(Tex
 
 // Whether the first job is accepted, if the others are booked.
 fn is_accepted(groups: [List<Text>], failures: [(Text, LostPercent)], jobs: [Maintenance]) -> Bool {
-  var state = shop_failing(groups, failures)
+  var state = shop(groups, failures)
   for at, job in jobs[1..] { state.maintenance.put("{at}", job) }
   announce(edit state, "new", jobs[0], 0).is_empty()
 }
@@ -196,7 +174,7 @@ fn masked_by(vital_count: Size, vital_size: Size) -> (List<List<Text>>, List<(Te
 
 fn is_free_work_accepted(vital_count: Size, vital_size: Size) -> Bool {
   (groups, failures) = masked_by(vital_count, vital_size)
-  is_accepted(groups, failures, [work(["a"], 0, 60)])
+  is_accepted(groups, failures, [job_on(["a"], 0, 60)])
 }
 
 test "only the failures that could take a plan down count toward the search's limit" {
@@ -618,17 +596,13 @@ fn expect_reported(
 // Each customer has a plan and a server of their own. They share two switches, one of which is
 // failing, and a spare that stands in for any server.
 fn dedicated_hosting(servers: [Text]) -> State {
-  var state = shop_failing([["switch-1"]], [("switch-2", 100)])
+  var state = shop([["switch-1"]], [("switch-2", 100)])
   for server in servers {
     state.plans.put(server, Plan([["switch-1", "switch-2"], [server, "spare"]]))
     state.customers.put(server, customer_on(Terms { ..usual_terms, plan: server }))
   }
 
   state
-}
-
-fn failed(component: Text, ended_at: Second?) -> Failure {
-  Failure { component, percent: 100, started_at: 0, ended_at, reported_by: "eve" }
 }
 
 // In a test, CPU time is counted and not measured, so this doesn't depend on the machine.
@@ -642,8 +616,8 @@ fn is_accepted_within(cpu: Duration, state: State, job: Maintenance) -> Bool {
 test "a booking for thousands of plans is quick while a partner is failing" {
   servers = List.filled_by(4_000, at => "server-{at}")
   var state = dedicated_hosting(servers)
-  for server in servers { state.failures.put(server, failed(server, ended_at: 5)) }
-  expect is_accepted_within(200ms, state, work(["switch-1"], 60, 120))
+  for server in servers { state.failures.put(server, failed(server, 0, 5)) }
+  expect is_accepted_within(200ms, state, job_on(["switch-1"], 60, 120))
 }
 
 type Trouble = has_failed | is_failing | has_maintenance
@@ -655,20 +629,20 @@ test "a booking's work is in proportion to the plans, whatever their servers hav
   var state = dedicated_hosting(servers)
   for server in servers {
     match trouble {
-      :has_failed => state.failures.put(server, failed(server, ended_at: 5))
-      :is_failing => state.failures.put(server, failed(server, ended_at: none))
-      :has_maintenance => state.maintenance.put(server, work([server], 600, 660))
+      :has_failed => state.failures.put(server, failed(server, 0, 5))
+      :is_failing => state.failures.put(server, failed(server, 0, none))
+      :has_maintenance => state.maintenance.put(server, job_on([server], 600, 660))
     }
   }
 
-  expect is_accepted_within(400ms, state, work(["switch-1", "spare"], 60, 120))
+  expect is_accepted_within(400ms, state, job_on(["switch-1", "spare"], 60, 120))
 }
 
 test "a cancellation's work is in proportion to the plans, even if each has a job in the window" {
   servers = List.filled_by(10_000, at => "server-{at}")
   var state = dedicated_hosting(servers)
-  for server in servers { state.maintenance.put(server, work([server], 60, 120)) }
-  job = work(["switch-1"], 60, 120)
+  for server in servers { state.maintenance.put(server, job_on([server], 60, 120)) }
+  job = job_on(["switch-1"], 60, 120)
   state.maintenance.put("dropped", job)
   expect tasks.isolated(limits: tasks.Limits { cpu: :total(400ms) }, () => {
     var own = copy state
@@ -678,7 +652,7 @@ test "a cancellation's work is in proportion to the plans, even if each has a jo
 
 test "a search that has given up isn't made again for every other plan" {
   (groups, failures) = masked_by(vital_count: 8, vital_size: 2)
-  var state = shop_failing(groups, failures)
+  var state = shop(groups, failures)
   for at in 0..200 {
     state.customers.put("{at}", customer_on(Terms {
       ..usual_terms,
@@ -686,5 +660,5 @@ test "a search that has given up isn't made again for every other plan" {
     }))
   }
 
-  expect not is_accepted_within(2s, state, work(["a"], 60, 120))
+  expect not is_accepted_within(2s, state, job_on(["a"], 60, 120))
 }

@@ -2,28 +2,13 @@
 // would notice if a rule were weakened.
 import ./maintenance { Outcome, RecordedEnd }
 import ./scenes { usual_terms }
+import ./samples { customer_on, failed, job_on }
 
 const now = 1_000
 
-const outage = Failure {
-  component: "db",
-  percent: 100,
-  started_at: 10,
-  ended_at: 20,
-  reported_by: "monitor",
-}
-
-const acme = Customer {
-  name: "Acme",
-  first_day: time.date(Moment.epoch()),
-  first_terms: usual_terms,
-}
-
-const upgrade = Maintenance {
-  components: ["db"],
-  window: Span { start: 900, end: 950 },
-  announced_at: 0,
-}
+const outage = failed("db", 10, 20)
+const acme = customer_on(usual_terms)
+const upgrade = job_on(["db"], 900, 950)
 
 // It's under way, and has been extended once.
 const running = Maintenance {

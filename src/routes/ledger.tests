@@ -1,15 +1,14 @@
 import random
 import tasks
 import server/scenarios { power_loss, Reply, start, TestClient }
-import ../customer { Customer, Terms }
-import ../failure { Failure }
-import ../plan { Plan }
+import ../customer { Terms }
 import ../spans { Span }
 import ../model
 import ../scenes {
   acme_terms, add_customer, Figures, figures, hire, report_failure, set_clock, set_up_january,
   with_server,
 }
+import ../samples { failed, shop }
 
 const bolt_terms = Terms {
   ..acme_terms,
@@ -646,19 +645,14 @@ fn Twins.expect_same_dues(self) {
 
 // The model's worlds seldom pay after a waiver, so here one month's credit jumps about at random.
 test "a reclaim takes all of an overpayment but what was waived, whatever came before" (seed: u64) {
-  var rng = random.new(seed), state = State {}
+  var rng = random.new(seed), state = shop([["db"]])
   month = YearMonth { year: 2026, month: 11 }
   Span { start, end: now } = spans.of_month(month)
-  state.plans.put("shop", Plan([["db"]]))
-  first_day = month.first_day()
-  state.customers.put("acme", Customer { name: "Acme", first_day, first_terms: acme_terms })
 
   var held = 0, gift = 0  // What Acme has been paid, and has been told that it may keep.
   for _ in 0..30 {
     credit = rng.below(60)
-    ended_at = Second(start + 60 * (30 + credit))
-    outage = Failure { component: "db", percent: 100, started_at: start, ended_at, reported_by: "" }
-    state.failures.put("outage", outage)
+    state.failures.put("outage", failed("db", start, Second(start + 60 * (30 + credit))))
     _ = pay(edit state, month, statements.credits(state, month, now).items, "meg", now)
     held = max(held, credit)
 
