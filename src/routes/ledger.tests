@@ -17,15 +17,25 @@ const bolt_terms = Terms {
   credit_per_minute: 2,
 }
 
-// `acme` and `bolt` are customers' ids, and `outage` is a failure's.
-type Company { root: TestClient, manager: TestClient, acme: Text, bolt: Text, outage: Text }
+// `acme` is a customer's id, and `outage` is a failure's.
+type Company { root: TestClient, manager: TestClient, acme: Text, outage: Text }
 
-// db was down for an hour in November, for which Acme is owed 30.00 and Bolt 100.00.
-fn set_up() -> Company {
+// db was down for an hour in November, for which Acme is owed 30.00.
+fn set_up_acme() -> Company {
   (root, acme) = set_up_january()
-  bolt = add_customer(root, bolt_terms, "2026-01-01")
   outage = report_failure(root, "db", "2026-11-10T10:00", "2026-11-10T11:00").text_at("id")
-  Company { manager: hire(root, "meg", :account_manager), root, acme, bolt, outage }
+  Company { manager: hire(root, "meg", :account_manager), root, acme, outage }
+}
+
+// Bolt is owed 100.00 for the same hour. Returns its id too.
+fn set_up_acme_and_bolt() -> (Company, Text) {
+  company = set_up_acme()
+  bolt = add_customer(company.root, bolt_terms, "2026-01-01")
+  (company, bolt)
+}
+
+fn Company.retract(self, failure: Str) {
+  expect @root.post("/failures/{failure}/retract", "").status() == 200
 }
 
 fn Company.settle(self, body: Str = `{}`, month: Str = "2026-11") -> Reply {
@@ -74,7 +84,7 @@ fn Company.dues(self, filter: Str = "") -> List<(Text, Money, Money, Money)> {
 
 test "settling pays each credit once, largest first, and survives a power loss" with scenarios {
   with_server(() => {
-    company = set_up()
+    (company, bolt) = set_up_acme_and_bolt()
     expect company.credits() is statements.Credits { total: 130, payable: 130, settled: false, .. }
     expect company.adjustments().is_empty()
     set_clock("2027-01-06T12:30")
@@ -86,7 +96,7 @@ test "settling pays each credit once, largest first, and survives a power loss" 
     expect company.credits() is statements.Credits { total: 130, payable: 0, settled: true, .. }
     expect company.credits().items.map(item => (item.issued, item.due)) == [(100, 0), (30, 0)]
     expect paid(company.settle()) == (0, 0)
-    expect company.payments() == [(1, company.bolt, 100), (2, company.acme, 30)]
+    expect company.payments() == [(1, bolt, 100), (2, company.acme, 30)]
 
     staff = company.root.get("/staff")
     meg = staff.text_at(
@@ -106,7 +116,7 @@ test "settling pays each credit once, largest first, and survives a power loss" 
 test "settling again pays the difference, by the size of the due and then by customer"
     with scenarios {
   with_server(() => {
-    company = set_up()
+    (company, bolt) = set_up_acme_and_bolt()
     twin = add_customer(company.manager, acme_terms, "2026-11-02")
     expect paid(company.settle()) == (3, 160)
     first_notes = company.notes()
@@ -116,35 +126,35 @@ test "settling again pays the difference, by the size of the due and then by cus
 
     expect paid(company.settle()) == (3, 70)
     expect company.notes()[..3] == first_notes
-    expect company.payments()[3..] == [(4, company.acme, 25), (5, twin, 25), (6, company.bolt, 20)]
+    expect company.payments()[3..] == [(4, company.acme, 25), (5, twin, 25), (6, bolt, 20)]
   })
 }
 
 test "twenty settlements at once pay as one does" with scenarios {
   with_server(() => {
-    company = set_up()
+    (company, bolt) = set_up_acme_and_bolt()
     replies = simulate(only: [], () => tasks.map_index(20, _ => company.settle()))
     expect replies.map(reply => paid(reply).0).filter(count => count != 0) == [2]
-    expect company.payments() == [(1, company.bolt, 100), (2, company.acme, 30)]
+    expect company.payments() == [(1, bolt, 100), (2, company.acme, 30)]
   })
 }
 
 test "a settlement is saved whole or not at all, whatever fails" with scenarios {
   with_server(() => {
-    company = set_up()
+    (company, bolt) = set_up_acme_and_bolt()
     reply = simulate(() => company.settle())
     power_loss()
     start([])
     saved = (company.notes().size, company.credits().settled)
     expect saved == (2, true) or (saved == (0, false) and reply.end is not :status(200))
     expect company.settle().status() == 200
-    expect company.payments() == [(1, company.bolt, 100), (2, company.acme, 30)]
+    expect company.payments() == [(1, bolt, 100), (2, company.acme, 30)]
   })
 }
 
 test "notes are numbered across months, and filtered by customer and month" with scenarios {
   with_server(() => {
-    company = set_up()
+    (company, bolt) = set_up_acme_and_bolt()
     _ = report_failure(company.root, "db", "2026-10-10T10:00", "2026-10-10T10:40")
     _ = company.settle()
     _ = company.settle(month: "2026-10")
@@ -154,7 +164,7 @@ test "notes are numbered across months, and filtered by customer and month" with
       ("", [1, 2, 3, 4, 5, 6]),
       ("customer={company.acme}", [2, 4, 5]),
       ("month=2026-11", [1, 2, 5, 6]),
-      ("customer={company.bolt}&month=2026-11", [1, 6]),
+      ("customer={bolt}&month=2026-11", [1, 6]),
       ("customer=nobody", []),
       ("month=2026-09", []),
     ]
@@ -174,7 +184,7 @@ fn refusal(reply: Reply) -> Text {
 
 test "a month is settled only for the total that was expected" with scenarios {
   with_server(() => {
-    company = set_up()
+    (company, _) = set_up_acme_and_bolt()
     for wrong in ["129.99", "130.01", "0", "-130"] {
       reply = company.settle(`{"expected_total":TOTAL}`.replace("TOTAL", wrong))
       expect refusal(reply) == "total_changed" and reply.json_at("payable") == "130.00"
@@ -188,7 +198,7 @@ test "a month is settled only for the total that was expected" with scenarios {
 
 test "a month can't be settled until it has ended" with scenarios {
   with_server(() => {
-    var company = set_up()
+    var company = set_up_acme_and_bolt().0
     _ = report_failure(company.root, "web-1")
     set_clock("2027-01-31T23:59:59")
     company.manager = scenes.logged_in("meg")
@@ -210,7 +220,7 @@ test "an open failure holds up a settlement until it's ended, retracted or overr
   way = each("end", "retract", "override")
   started_at = each("2026-11-30T23:59:59", "2026-03-01T00:00")
   with_server(() => {
-    company = set_up()
+    (company, _) = set_up_acme_and_bolt()
     path = "/failures/{report_failure(company.root, "web-1", started_at).text_at("id")}"
     _ = report_failure(company.root, "web-1", "2026-12-01T00:00")
     for body in [`{}`, `{"expected_total":1}`, `{"despite_open":false}`] {
@@ -231,25 +241,25 @@ test "an open failure holds up a settlement until it's ended, retracted or overr
 
 test "a late report is an adjustment until the month is settled again" with scenarios {
   with_server(() => {
-    company = set_up()
+    (company, bolt) = set_up_acme_and_bolt()
     _ = company.settle()
     expect company.adjustments().is_empty()
     engineer = hire(company.root, "eve", :engineer)
     _ = report_failure(engineer, "db", "2026-11-20T10:00", "2026-11-20T10:25")
-    expect company.dues() == [(company.acme, 55, 30, 25), (company.bolt, 120, 100, 20)]
+    expect company.dues() == [(company.acme, 55, 30, 25), (bolt, 120, 100, 20)]
     expect company.manager.get("/adjustments").json_at("items.0").replace(company.acme, "ACME")
       == `{"customer":"ACME","name":"Acme","month":"2026-11","credit":55.00,"issued":30.00,"due":25.00}`
 
     _ = company.settle()
-    expect company.payments()[2..] == [(3, company.acme, 25), (4, company.bolt, 20)]
+    expect company.payments()[2..] == [(3, company.acme, 25), (4, bolt, 20)]
     expect company.adjustments().is_empty()
   })
 }
 
 test "corrected dates and terms, and a new customer, are adjustments" with scenarios {
   with_server(() => {
-    company = set_up()
-    Company { root, acme, bolt, .. } = company
+    (company, bolt) = set_up_acme_and_bolt()
+    Company { root, acme, .. } = company
     _ = company.settle()
     _ = root.put("/customers/{acme}/last-day", `{"last_day":"2026-10-31"}`)
     cheaper = scenes.amendment_json("2026-11", Terms { ..bolt_terms, monthly_fee: 80 })
@@ -270,21 +280,21 @@ test "corrected dates and terms, and a new customer, are adjustments" with scena
 
 test "only settled months have adjustments, which go by month and then by customer" with scenarios {
   with_server(() => {
-    company = set_up()
+    (company, bolt) = set_up_acme_and_bolt()
     _ = company.settle()
     expect paid(company.settle(month: "2026-10")) == (0, 0)
     for day in ["09-10", "10-10"] {
       _ = report_failure(company.root, "db", "2026-{day}T10:00", "2026-{day}T10:40")
     }
 
-    expect company.dues() == [(company.acme, 10, 0, 10), (company.bolt, 60, 0, 60)]
+    expect company.dues() == [(company.acme, 10, 0, 10), (bolt, 60, 0, 60)]
     expect company.adjustments().all(item => "{item.month}" == "2026-10")
 
     _ = report_failure(company.root, "db", "2026-11-20T10:00", "2026-11-20T10:25")
     _ = add_customer(company.manager, Terms { ..acme_terms, monthly_fee: 7 }, "2026-01-01")
     cases: List<(Text, List<Money>)> = [
       ("", [10, 60, 7, 25, 20, 7]),
-      ("customer={company.bolt}", [60, 20]),
+      ("customer={bolt}", [60, 20]),
       ("month=2026-11", [25, 20, 7]),
       ("customer={company.acme}&month=2026-10", [10]),
       ("customer=nobody", []),
@@ -303,7 +313,7 @@ test "only settled months have adjustments, which go by month and then by custom
 
 test "no adjustment is skipped if those on an earlier page have been paid" with scenarios {
   with_server(() => {
-    company = set_up()
+    (company, _) = set_up_acme_and_bolt()
     for month in ["10", "11"] {
       _ = company.settle(month: "2026-{month}")
       _ = report_failure(company.root, "db", "2026-{month}-20T10:00", "2026-{month}-20T10:40")
@@ -332,14 +342,14 @@ fn Company.overpay(self) -> Text {
   _ = @settle()
   late = report_failure(@root, "db", "2026-11-20T10:00", "2026-11-20T10:25").text_at("id")
   _ = @settle()
-  expect @root.post("/failures/{@outage}/retract", "").status() == 200
+  @retract(@outage)
   late
 }
 
 test "an overpayment stays until an admin reclaims it or waives it" with scenarios {
   with_server(() => {
-    company = set_up()
-    Company { root, acme, bolt, .. } = company
+    (company, bolt) = set_up_acme_and_bolt()
+    Company { root, acme, .. } = company
     _ = company.overpay()
     expect paid(company.settle()) == (0, 0)
     expect company.dues() == [(acme, 0, 55, -55), (bolt, 30, 120, -90)]
@@ -366,8 +376,8 @@ test "an overpayment stays until an admin reclaims it or waives it" with scenari
 
 test "money that was waived counts toward a credit that rises again" with scenarios {
   with_server(() => {
-    company = set_up()
-    Company { root, acme, bolt, .. } = company
+    (company, bolt) = set_up_acme_and_bolt()
+    Company { root, acme, .. } = company
     _ = company.overpay()
     _ = decide(root, acme, "reclaim")
     _ = decide(root, bolt, "waive")
@@ -381,8 +391,8 @@ test "money that was waived counts toward a credit that rises again" with scenar
 
 test "after a waiver, only a further fall can be reclaimed" with scenarios {
   with_server(() => {
-    company = set_up()
-    Company { root, acme, bolt, .. } = company
+    (company, bolt) = set_up_acme_and_bolt()
+    Company { root, acme, .. } = company
     late = company.overpay()
     _ = decide(root, acme, "reclaim")
     _ = decide(root, bolt, "waive")
@@ -391,17 +401,6 @@ test "after a waiver, only a further fall can be reclaimed" with scenarios {
     expect issued(decide(root, bolt, "reclaim")).amount == -30
     expect figures(root, bolt, "2026-11") is Figures { issued: "90.00", due: "0.00", .. }
   })
-}
-
-// Acme alone, for whom db was down for an hour in November.
-fn set_up_acme() -> Company {
-  (root, acme) = set_up_january()
-  outage = report_failure(root, "db", "2026-11-10T10:00", "2026-11-10T11:00").text_at("id")
-  Company { manager: copy root, root, acme, bolt: "", outage }
-}
-
-fn Company.retract(self, failure: Str) {
-  expect @root.post("/failures/{failure}/retract", "").status() == 200
 }
 
 // Acme's credit, issued and due, which the adjustments have to agree with.
@@ -463,7 +462,7 @@ test "a credit may fall by as much as was waived before anything is due back" wi
 
 test "of several decisions at once, one is issued" with scenarios {
   with_server(() => {
-    company = set_up()
+    (company, _) = set_up_acme_and_bolt()
     _ = company.overpay()
     actions: List<Text> = ["reclaim", "waive", "reclaim"]
     statuses = simulate(only: [], () => {
@@ -476,7 +475,7 @@ test "of several decisions at once, one is issued" with scenarios {
 
 test "a settlement that meets a late report pays the expected total or nothing" with scenarios {
   with_server(() => {
-    company = set_up()
+    (company, _) = set_up_acme_and_bolt()
     (reply, _) = simulate(
       only: [],
       () => tasks.all(
@@ -492,7 +491,7 @@ test "a settlement that meets a late report pays the expected total or nothing" 
 test "a decision needs a known customer and action, and a reason of 1 to 1,000 characters"
     with scenarios {
   with_server(() => {
-    company = set_up()
+    (company, _) = set_up_acme_and_bolt()
     Company { root, acme, .. } = company
     _ = company.overpay()
     expect decide(root, "nobody", "waive").status() == 404
@@ -505,7 +504,7 @@ test "a decision needs a known customer and action, and a reason of 1 to 1,000 c
 
 test "the ledger is for account managers, and overpayments are for admins" with scenarios {
   with_server(() => {
-    company = set_up()
+    (company, _) = set_up_acme_and_bolt()
     _ = company.overpay()
     expect decide(company.manager, company.acme, "waive").status() == 403
     engineer = hire(company.root, "eve", :engineer)
@@ -520,26 +519,26 @@ test "the ledger is for account managers, and overpayments are for admins" with 
 
 test "notes change no downtime, credit or refusal of maintenance" with scenarios {
   with_server(() => {
-    company = set_up()
-    before = company.charges()
+    (company, bolt) = set_up_acme_and_bolt()
+    before = company.charges(bolt)
     _ = company.settle()
-    expect company.charges() == before
+    expect company.charges(bolt) == before
 
     _ = company.overpay()
-    corrected = company.charges()
+    corrected = company.charges(bolt)
     _ = issued(decide(company.root, company.acme, "reclaim"))
-    _ = issued(decide(company.root, company.bolt, "waive"))
-    expect company.charges() == corrected
+    _ = issued(decide(company.root, bolt, "waive"))
+    expect company.charges(bolt) == corrected
     expect scenes.book(company.root, ["db"], "2027-01-06T13:00", "2027-01-06T13:10").status() == 201
   })
 }
 
 // November's charges and credits, and the refusal of a minute more work than Bolt allows.
-fn Company.charges(self) -> List<Text> {
+fn Company.charges(self, bolt: Text) -> List<Text> {
   too_long = scenes.book(@root, ["db"], "2027-01-06T13:00", "2027-01-06T13:11")
   expect refusal(too_long) == "over_allowance"
   var found: List<Text> = [too_long.json_at("overspent")]
-  for id in [@acme, @bolt] {
+  for id in [@acme, bolt] {
     statement = @manager.get("/customers/{id}/statements/2026-11")
     for name in ["charged", "charged_seconds", "credit"] { found.push(statement.json_at(name)) }
   }
