@@ -40,3 +40,16 @@ pub fn shop(groups: [List<Text>] = usual_groups, failing: [(Text, LostPercent)] 
 
   state
 }
+
+// The groups and failures for a `shop` in which work on `a` adds nothing, whichever of its 100
+// partners go on failing, but it takes a search to tell. It can only take the plan down if one of
+// the `vital` groups stays down, which does that anyway. Those are made of the last partners.
+pub fn masked_by(
+  vital_count: Size,
+  vital_size: Size,
+) -> (List<List<Text>>, List<(Text, LostPercent)>) {
+  partners = List.filled_by(100, at => "b{at}")
+  vital = partners.last_items(vital_count * vital_size).chunks(vital_size).map(group => copy group)
+  groups = vital + vital.map(group => group + ["a"]) + [partners + ["a", "ok"]]
+  (groups, partners.map(name => (name, LostPercent(100))))
+}
