@@ -8,7 +8,8 @@ import ./maintenance { RecordedEnd }
 import ./routes/statements
 import ./plan { Plan }
 import ./scenes {
-  acme_terms, add_customer, figures, report_failure, set_clock, set_up_shop, utc, with_server,
+  acme_terms, add_customer, figures, report_failure, set_clock, set_up_january, set_up_shop, utc,
+  with_server,
 }
 import ./spans { Second }
 import ./samples { customer_on, failed, job_on, shop }
@@ -130,6 +131,16 @@ test "a report that lasts for years is charged in each month, until it's ended" 
 
     expect months.map(month => figures(root, acme, month).charged)
       == ["864.00", "25920.00", "24192.00", "0.00"]
+  })
+}
+
+test "a report from the year 0 is charged up to its last second" with scenarios {
+  with_server(() => {
+    (root, acme) = set_up_january()
+    _ = report_failure(root, "db", "0000-01-01T00:00", "2026-03-01T00:00:01", percent: 1)
+    months = ["2026-01", "2026-02", "2026-03", "2026-04"]
+    expect months.map(month => figures(root, acme, month).charged)
+      == ["26784.00", "24192.00", "0.01", "0.00"]
   })
 }
 

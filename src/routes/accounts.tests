@@ -1,7 +1,7 @@
 import random
 import tasks
 import server/scenarios { anonymous, start, TestClient }
-import ../scenes { hire, logged_in, report_failure, set_up_january, with_server }
+import ../scenes { add_monitor, hire, logged_in, report_failure, set_up_january, with_server }
 
 test "an admin adds and removes staff, but can't add an admin or remove themselves" with scenarios {
   with_server(() => {
@@ -70,6 +70,19 @@ test "the admin in the settings can remove an earlier one, for good" with scenar
     restart_with_admin("root")
     expect root.get("/staff").status() == 401 and login_status("root") == 401
     expect staff_ids(logged_in("second")).keys() == ["second"]
+  })
+}
+
+test "the staff and monitors that a removed admin added go on working" with scenarios {
+  with_server(() => {
+    (root, _) = set_up_january()
+    _ = hire(root, "eve", :engineer)
+    monitor = add_monitor(root, "pinger")
+
+    restart_with_admin("second")
+    second = logged_in("second")
+    expect second.delete(path_of("root", staff_ids(second))).status() == 204
+    for reporter in [logged_in("eve"), monitor] { _ = report_failure(reporter, "db") }
   })
 }
 

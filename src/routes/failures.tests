@@ -66,6 +66,23 @@ test "a retracted report stays on record" with scenarios {
   })
 }
 
+test "a retraction stands if the report is retracted again, or ended" with scenarios {
+  with_server(() => {
+    (root, acme) = set_up_january()
+    path = "/failures/{report_failure(root, "db", "2026-11-10T10:00").text_at("id")}"
+    first = hire(root, "eve", :engineer).post("{path}/retract", "")
+    eve = first.text_at("retracted_by")
+    expect eve != first.text_at("reported_by")
+
+    again = root.post("{path}/retract", "")
+    expect again.status() == 200 and again.text_at("retracted_by") == eve
+    ended = root.post("{path}/end", `{"ended_at":"2026-11-10T11:00:00Z"}`)
+    expect ended.status() == 200 and ended.text_at("ended_at") == "2026-11-10T11:00:00Z"
+    expect ended.text_at("retracted_by") == eve
+    expect figures(root, acme, "2026-11").affected == "0.00"
+  })
+}
+
 test "a failure says who ended it" with scenarios {
   with_server(() => {
     (root, acme) = set_up_january()

@@ -177,6 +177,19 @@ test "notes are numbered across months, and filtered by customer and month" with
   })
 }
 
+test "a cursor that makes no sense, or an empty or misspelled filter, is ignored" with scenarios {
+  with_server(() => {
+    (root, _) = set_up_january()
+    _ = add_customer(root, acme_terms, "2026-01-01")
+    _ = report_failure(root, "db", "2026-11-10T10:00", "2026-11-10T11:00")
+    expect paid(root.post("/credits/2026-11/settle", `{}`)) == (2, 60)
+    for query in ["from=x", "customer=", "costumer=nobody"] {
+      page = json.decode<Page<NoteView>>(root.get("/credit-notes?{query}").body)
+      expect page.items.map(note => note.number) == [1, 2]
+    }
+  })
+}
+
 fn refusal(reply: Reply) -> Text {
   expect reply.status() == 409
   reply.text_at("error")
@@ -236,6 +249,22 @@ test "an open failure holds up a settlement until it's ended, retracted or overr
       expect company.root.post("{path}/{way}", `{}`).status() == 200
       expect paid(company.settle()) == (2, 130)
     }
+  })
+}
+
+test "an open failure that was paid for is an overpayment if it ended sooner" with scenarios {
+  with_server(() => {
+    (root, acme) = set_up_january()
+    id = report_failure(root, "db", "2026-11-30T23:00").text_at("id")
+    expect paid(root.post("/credits/2026-11/settle", `{"despite_open":true}`)) == (1, 30)
+    expect figures(root, acme, "2026-12").credit == "100.00"
+
+    expect root.post("/failures/{id}/end", `{"ended_at":"2026-11-30T23:40:00Z"}`).status() == 200
+    expect figures(root, acme, "2026-11")
+      is Figures { credit: "10.00", issued: "30.00", due: "-20.00", .. }
+    listed = root.get("/adjustments")
+    expect listed.int_at("items.size") == 1 and listed.json_at("items.0.due") == "-20.00"
+    expect figures(root, acme, "2026-12").charged == "0.00"
   })
 }
 

@@ -2,8 +2,8 @@ import tasks
 import server/scenarios { Reply, TestClient, power_loss, start, wait }
 import ../customer { Terms }
 import ../scenes {
-  add_customer, add_monitor, book, cancel_with, extend_to, Figures, figures, hire, logged_in,
-  report_failure, set_clock, set_up_january, set_up_shop, usual_terms, with_server,
+  acme_terms, add_customer, add_monitor, book, cancel_with, extend_to, Figures, figures, hire,
+  logged_in, report_failure, set_clock, set_up_january, set_up_shop, usual_terms, with_server,
 }
 
 test "each customer is excused what they had their notice of" with scenarios {
@@ -422,5 +422,38 @@ test "a cancellation may list 200 more jobs, or none" with scenarios {
     expect canceled(root) == [true, false]
     expect cancel_with(root, ids[0], List.filled(200, ids[1])).status() == 200
     expect canceled(root) == [true, true]
+  })
+}
+
+test "a canceled job whose window has begun gets `begun`, alone or named with another"
+    with scenarios {
+  with_server(() => {
+    (root, _) = set_up_january()
+    a = book(root, ["web-1"], "2027-01-10T10:00", "2027-01-10T11:00").text_at("id")
+    b = book(root, ["web-1"], "2027-01-11T10:00", "2027-01-11T11:00").text_at("id")
+    expect root.post("/maintenance/{a}/cancel", "").status() == 200
+
+    set_clock("2027-01-10T10:30")
+    admin = logged_in("root")
+    expect admin.post("/maintenance/{a}/cancel", "").text_at("error") == "begun"
+    expect cancel_with(admin, b, [a]).text_at("error") == "begun"
+    expect canceled(admin) == [true, false]
+    expect admin.post("/maintenance/{b}/cancel", "").status() == 200
+  })
+}
+
+test "a refusal counts every overspent allowance, and lists the worst 100" with scenarios {
+  with_server(() => {
+    (root, _) = set_up_january()
+    for allowance_minutes in reverse 0..100 {
+      _ = add_customer(root, Terms { ..acme_terms, allowance_minutes }, "2026-01-01")
+    }
+
+    reply = book(root, ["db"], "2027-01-06T13:00", "2027-01-06T15:00")
+    Refusal { error: code, count, overspent, .. } = json.decode<Refusal>(reply.body)
+    expect code == "over_allowance" and count == 101
+    expect overspent.all(over => over.forecast_seconds == 7_200)
+    expect overspent.map(over => over.allowance_minutes)
+      == (List.filled_by(99, minutes => Int(minutes)) + [30]).sorted()
   })
 }
