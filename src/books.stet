@@ -1,133 +1,19 @@
 // Gathers from the store all that bears on some customers' downtime in one month.
 import time { YearMonth }
-import ./customer { Customer, NoticeHours, Terms }
-import ./downtime { Need, Outage }
+import ./account { Account, times_listed }
+import ./cohort { are_needs_during, Cohort, cohorts_of, components_of, uses_component }
+import ./downtime { Outage }
 import ./facts { Facts, saved_jobs, saved_needs, saved_reports }
 import ./failure { Failure }
 import ./filing { Key }
 import ./maintenance { Maintenance }
-import ./plan { is_needed }
-import ./spans { end_of_time, is_in_month, Span }
+import ./spans { end_of_time, Span }
 import ./state { State }
-import ./timeline { Timeline }
-
-// One customer in one month. `served` is the part of the month that they were a customer for.
-pub data Account { id: Text, name: Text, month: YearMonth, terms: Terms, served: Span }
-
-pub spec fn Account.is_of(self, customer: Customer) -> Bool {
-  @name == customer.name
-    and @terms == customer.terms_in(@month)
-    and @served == customer.served().overlap(spans.of_month(@month))
-    and @served.start < @served.end
-}
-
-// Whether this is a saved customer's account for its month.
-pub spec fn Account.is_in(self, state: State) -> Bool {
-  state.customers.row(@id) is some(customer) and @is_of(customer)
-}
-
-// What the rules charge the account before `until`, given all that's saved.
-pub spec fn Account.downtime(self, state: State, now: Int, lasting: [Outage], until: Int) -> Int {
-  needs = saved_needs(state, @terms.plan)
-  end = min(@served.end, until)
-  facts.saved(state, now, lasting).downtime(needs, @terms.notice_hours, @served.start, end)
-}
-
-// The part of the timeline that falls in the account's service, before `until`.
-pub spec fn Account.sum(self, line: Timeline, until: Int) -> Int {
-  line.sum(@served.start, min(@served.end, until))
-}
-
-// Returns none if they weren't a customer in that month.
-pub fn account_in(month: YearMonth, id: Str, customer: Customer) -> Account? {
-  claim every account: Account {
-    (result == account) == (account.id == id and account.month == month and account.is_of(customer))
-  }
-
-  claim every second: Int {
-    (result is some(account) and account.served.covers(second))
-      == (is_in_month(second, month) and customer.is_served_at(second))
-  }
-
-  served = customer.served().overlap(spans.of_month(month))
-  if served.is_empty() { return none }
-  Account { id, name: customer.name, month, terms: customer.terms_in(month), served }
-}
-
-pub spec fn times_listed(accounts: [Account], id: Text) -> Int {
-  accounts.sum(account => if account.id == id { 1 } else { 0 })
-}
-
-pub fn accounts_in(state: State, month: YearMonth) -> List<Account> {
-  claim every account: Account {
-    result.has(account) == (account.month == month and account.is_in(state))
-  }
-
-  claim every id: Text { times_listed(result, id) <= 1 }
-
-  rows = state.customers.all().to_list()
-  var accounts = List<Account>()
-  for done, (id, customer) in rows {
-    invariant every account: Account {
-      accounts.has(account)
-        == (account.month == month
-          and any row in rows[..done] { row.0 == account.id and account.is_of(row.1) })
-    }
-
-    invariant every other: Text {
-      times_listed(accounts, other) <= if rows[..done].any(row => row.0 == other) { 1 } else { 0 }
-    }
-
-    if account_in(month, id, customer) is some(account) { accounts.push(account) }
-  }
-
-  accounts
-}
-
-// Accounts that have the same plan and notice, and so share one timeline of downtime. Those that
-// were served for the same span share its total too.
-pub data Cohort { needs: List<Need>, notice_hours: NoticeHours, accounts: Map<Span, List<Account>> }
-
-pub spec fn Cohort.has(self, account: Account) -> Bool {
-  @accounts.get(account.served) is some(alike) and alike.has(account)
-}
-
-pub spec fn Cohort.times_listed(self, id: Text) -> Int {
-  @accounts.entry_list().sum(entry => times_listed(entry.value, id))
-}
-
-pub spec fn Cohort.is_filed_by_span(self) -> Bool {
-  every served, alike in @accounts {
-    every account in alike { account.served == served }
-  }
-}
-
-// Whether it has the notice and the needs of each of its accounts.
-pub spec fn Cohort.is_right(self, state: State, month: YearMonth) -> Bool {
-  @is_filed_by_span() and every account: Account {
-    if @has(account) {
-      account.terms.notice_hours == @notice_hours
-        and are_needs_during(@needs, saved_needs(state, account.terms.plan), spans.of_month(month))
-    }
-  }
-}
-
-spec fn are_needs_during(needs: [Need], all: [Need], span: Span) -> Bool {
-  every group: List<Text>, second: Int {
-    is_needed(needs, group, second) == (span.covers(second) and is_needed(all, group, second))
-  }
-}
 
 pub data Books { cohorts: List<Cohort>, failures: List<Failure>, schedule: List<Maintenance> }
 
 pub spec fn Books.facts(self, now: Int, lasting: [Outage]) -> Facts {
   Facts { failures: @failures, schedule: @schedule, now, lasting }
-}
-
-pub spec fn uses_component(cohorts: [Cohort], component: Text) -> Bool {
-  any cohort in cohorts {
-    any need in cohort.needs { need.any_of.has(component) }
-  }
 }
 
 // Whether they have only saved rows, and all of those that could matter in the month.
@@ -188,83 +74,6 @@ pub fn Books.with_schedule_of(self, state: State, month: YearMonth) -> Books {
   claim result.has_schedule_of(state, month)
 
   Books { ..self, schedule: maintenance_in(state, month) }
-}
-
-fn cohorts_of(state: State, month: YearMonth, accounts: [Account]) -> List<Cohort> {
-  claim every cohort in result { cohort.is_right(state, month) }
-  claim every cohort in result {
-    any account in accounts { cohort.has(account) }
-  }
-
-  claim every account: Account {
-    accounts.has(account) == any cohort in result { cohort.has(account) }
-  }
-
-  claim every id: Text {
-    result.sum(it => it.times_listed(id)) == times_listed(accounts, id)
-  }
-
-  groups = accounts.group_by(account => (account.terms.plan, account.terms.notice_hours))
-  prove every id: Text {
-    groups.entry_list().sum(entry => times_listed(entry.value, id)) == times_listed(accounts, id)
-  } by {
-    sum_by_groups(
-      accounts,
-      account => (account.terms.plan, account.terms.notice_hours),
-      groups,
-      account => if account.id == id { 1 } else { 0 },
-    )
-  }
-
-  groups.map((key, alike) => Cohort.of(state, month, key.0, key.1, alike))
-}
-
-fn Cohort.of(
-  state: State,
-  month: YearMonth,
-  plan: Text,
-  notice_hours: NoticeHours,
-  accounts: [Account],
-) -> Cohort {
-  claim every account: Account { result.has(account) == accounts.has(account) }
-  claim if accounts.all(it => it.terms.plan == plan and it.terms.notice_hours == notice_hours) {
-    result.is_right(state, month)
-  }
-
-  claim every id: Text { result.times_listed(id) == times_listed(accounts, id) } by {
-    sum_by_groups(
-      accounts,
-      account => account.served,
-      result.accounts,
-      account => if account.id == id { 1 } else { 0 },
-    )
-  }
-
-  Cohort {
-    needs: state.plans.read(plan, saved => saved.needs_during(spans.of_month(month)))
-      else panic("a plan is never removed"),
-    notice_hours,
-    accounts: accounts.group_by(account => account.served),
-  }
-}
-
-fn components_of(cohorts: [Cohort]) -> Set<Text> {
-  claim every component: Text { result.has(component) == uses_component(cohorts, component) }
-
-  var used = Set<Text>()
-  for done, cohort in cohorts {
-    for at, need in cohort.needs {
-      invariant every component: Text {
-        used.has(component)
-          == (uses_component(cohorts[..done], component)
-            or cohort.needs[..at].any(earlier => earlier.any_of.has(component)))
-      }
-
-      used.extend(need.any_of)
-    }
-  }
-
-  used
 }
 
 fn failures_in(state: State, components: Set<Text>, month: YearMonth) -> List<Failure> {

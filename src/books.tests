@@ -13,6 +13,8 @@ import ./scenes {
 }
 import ./spans { Second }
 import ./samples { customer_on, failed, job_on, shop }
+import ./account { accounts_in }
+import ./customer { Terms }
 
 fn at(when: Str) -> Second { time.Timestamp.parse(utc(when)).moment().seconds() }
 

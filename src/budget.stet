@@ -1,7 +1,9 @@
 // Decides whether a change to the maintenance schedule would overspend anyone's allowance. A
 // month's forecast is its downtime so far and all the maintenance that's booked for the rest of it.
 import time { YearMonth }
-import ./books { Account, accounts_in, Books, Cohort, maintenance_in }
+import ./account { Account, accounts_in }
+import ./books { Books, maintenance_in }
+import ./cohort { Cohort }
 import ./downtime { Outage }
 import ./facts { saved_jobs, saved_needs }
 import ./fit { differ_by, fits, is_exposed, is_risk, keeps_allowances, may_last, plainly_fits }

@@ -1,7 +1,7 @@
 // What it means for a change to the schedule to fit everyone's allowance, in terms of the saved
 // data before and after it. budget.stet is proved against this, and none of it is built.
 import time { YearMonth }
-import ./books { Account }
+import ./account { Account }
 import ./downtime { Outage }
 import ./facts { saved_jobs, saved_needs, saved_reports }
 import ./maintenance { Maintenance }

@@ -1,5 +1,7 @@
 // Compares one month's forecasts from before and after a change to the schedule.
-import ./books { Account, Books, Cohort }
+import ./account { Account }
+import ./books { Books }
+import ./cohort { Cohort }
 import ./credit
 import ./downtime { Need, Outage }
 import ./facts { adds_nothing, are_among, Facts }

@@ -1,6 +1,7 @@
 // Finds the open failures that could leave a job's components without their redundant partners.
 import time { YearMonth }
-import ./books { Account, Books }
+import ./account { Account }
+import ./books { Books }
 import ./downtime { Need, Outage }
 import ./fit { is_exposed, is_risk, stands_in, touch, works_on }
 import ./plan { is_needed }

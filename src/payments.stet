@@ -1,7 +1,7 @@
 // The rules for credit notes, stated over all the saved rows for claims to use. None of this is
 // built, and its amounts are in cents.
 import time { YearMonth }
-import ./books { Account }
+import ./account { Account }
 import ./credit
 import ./credit_note { CreditNote }
 import ./downtime { Outage }

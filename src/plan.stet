@@ -74,6 +74,7 @@ pub fn Plan.needs_during(self, span: Span) -> List<Need> {
     is_needed(result, group, second) == (span.covers(second) and is_needed(@needs, group, second))
   }
 
+  // A month does this for every plan, and `filter` would make a second copy of the list.
   var needs = @needs.map(need => Need { any_of: need.any_of, during: need.during.overlap(span) })
   needs.retain(need => not need.during.is_empty())
   needs

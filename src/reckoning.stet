@@ -1,5 +1,6 @@
 // Turns a month's failures and maintenance into each cohort's timelines.
-import ./books { Books, Cohort }
+import ./books { Books }
+import ./cohort { Cohort }
 import ./downtime { Losses, Need, Outage }
 import ./facts { Facts }
 import ./failure { LostPercent }

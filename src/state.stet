@@ -77,9 +77,10 @@ pub State is store.Tables
 
 pub const database = saved_state.Database<State>.new()
 
-// For a name that's known to have been saved.
-pub fn State.plan(self, name: Str) -> Plan {
-  @plans.get(name) else panic("a plan is never removed")
+// Reads a plan that's known to have been saved. This lends it where `get` would copy it, since a
+// plan has every group that it has ever had, and a month may read thousands of plans.
+pub inline fn State.read_plan<T: Owned>(self, name: Text, reader: fn(Plan) -> T) -> T {
+  @plans.read(name, reader) else panic("a plan is never removed")
 }
 
 pub fn State.balance(self, customer: Text, month: YearMonth) -> Balance {

@@ -5,7 +5,7 @@ import time { Timestamp, YearMonth }
 import server/http { Request, Response, Staff }
 import server/verbs { Verbs }
 import ../access { AccountManager }
-import ../books { Account }
+import ../account { Account }
 import ../credit_note { CreditNote, Kind, Reason }
 import ../customer { Money }
 import ../payments

@@ -41,6 +41,6 @@ fn describe(by: Engineer, request: Request, name: Name, form: PlanForm) -> Respo
       state.plans.insert(name, Plan(groups))
     }
 
-    http.json_of(200, view(name, state.plan(name)))
+    http.json_of(200, state.read_plan(name, plan => view(name, plan)))
   })
 }

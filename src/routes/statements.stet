@@ -6,7 +6,9 @@ import time { Timestamp, YearMonth }
 import server/http { Request }
 import server/verbs { Verbs }
 import ../access { AccountManager }
-import ../books { Account, account_in, accounts_in, Books, Cohort, times_listed }
+import ../account { Account, account_in, accounts_in, times_listed }
+import ../books { Books }
+import ../cohort { Cohort }
 import ../credit
 import ../customer { Money, Terms }
 import ../payments
