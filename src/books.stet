@@ -5,9 +5,9 @@ import ./cohort { are_needs_during, Cohort, cohorts_of, components_of, uses_comp
 import ./downtime { Outage }
 import ./facts { Facts, saved_jobs, saved_needs, saved_reports }
 import ./failure { Failure }
-import ./filing { Key }
+import ./filing { may_fail_during, may_work_during }
 import ./maintenance { Maintenance }
-import ./spans { end_of_time, Span }
+import ./spans
 import ./state { State }
 
 pub data Books { cohorts: List<Cohort>, failures: List<Failure>, schedule: List<Maintenance> }
@@ -36,16 +36,6 @@ pub spec fn Books.has_schedule_of(self, state: State, month: YearMonth) -> Bool 
   }
 }
 
-spec fn may_fail_during(report: Failure, span: Span) -> Bool {
-  report.retracted_by is none
-    and report.started_at < span.end
-    and span.start < (report.ended_at else end_of_time)
-}
-
-spec fn may_work_during(job: Maintenance, span: Span) -> Bool {
-  job.window.start < span.end and span.start < job.work().end
-}
-
 pub fn Books.gather(state: State, month: YearMonth, accounts: [Account]) -> Books {
   claim result.are_from(state, month)
   claim every cohort in result.cohorts {
@@ -64,8 +54,8 @@ pub fn Books.gather(state: State, month: YearMonth, accounts: [Account]) -> Book
   components = components_of(cohorts)
   Books {
     cohorts,
-    failures: failures_in(state, components, month),
-    schedule: maintenance_in(state, month),
+    failures: filing.reports_in(state, components, month),
+    schedule: filing.jobs_in(state, month),
   }
 }
 
@@ -73,127 +63,7 @@ pub fn Books.with_schedule_of(self, state: State, month: YearMonth) -> Books {
   claim identical(result.cohorts, @cohorts) and result.failures == @failures
   claim result.has_schedule_of(state, month)
 
-  Books { ..self, schedule: maintenance_in(state, month) }
-}
-
-fn failures_in(state: State, components: Set<Text>, month: YearMonth) -> List<Failure> {
-  claim every report: Failure {
-    result.has(report)
-      == (saved_reports(state).has(report)
-        and components.has(report.component)
-        and may_fail_during(report, spans.of_month(month)))
-  }
-
-  components.keys().flat_map(component => failures_of(state, component, month))
-}
-
-fn failures_of(state: State, component: Text, month: YearMonth) -> List<Failure> {
-  claim every report: Failure {
-    result.has(report)
-      == (saved_reports(state).has(report)
-        and report.component == component
-        and may_fail_during(report, spans.of_month(month)))
-  }
-
-  var found = List<Failure>(), from = 0
-  while next_report_key(state, component, from) is some(key) {
-    invariant every report in found {
-      saved_reports(state).has(report) and report.component == component
-    }
-
-    invariant every report in saved_reports(state) {
-      if report.component == component and filing.key_of(report.span()) < from {
-        found.has(report) or not filing.touches(filing.key_of(report.span()), month)
-      }
-    }
-
-    if filing.touches(key, month) { found.append(reports_at(state, component, key)) }
-    from = filing.next_after(key, month)
-  }
-
-  span = spans.of_month(month)
-  found.retain(report => {
-    report.retracted_by is none and report.started_at < span.end and span.start < report.span().end
-  })
-
-  found
-}
-
-// The component's lowest key from `from` on.
-fn next_report_key(state: State, component: Text, from: Int) -> Key? {
-  claim every id: Text {
-    if state.failures.row(id) is some(report) and report.component == component {
-      filing.key_of(report.span()) < from
-        or (result is some(key) and key <= filing.key_of(report.span()))
-    }
-  }
-
-  next = state.failures.all_by(it => it.months).from((component, from)).limit(1).values()
-  prove every id: Text {
-    if state.failures.row(id) is some(report) and report.component == component {
-      if filing.key_of(report.span()) >= from {
-        next.size > 0
-          and next[0].component == component
-          and filing.key_of(next[0].span()) <= filing.key_of(report.span())
-      }
-    }
-  }
-
-  first = try next.first()
-  if first.component == component { filing.key_of(first.span()) } else { none }
-}
-
-fn reports_at(state: State, component: Text, key: Key) -> List<Failure> {
-  claim every report: Failure {
-    result.has(report)
-      == (saved_reports(state).has(report)
-        and report.component == component
-        and filing.key_of(report.span()) == key)
-  }
-
-  state.failures.all_with_key(it => it.months, (component, key)).values()
-}
-
-pub fn maintenance_in(state: State, month: YearMonth) -> List<Maintenance> {
-  claim every job: Maintenance {
-    result.has(job) == (saved_jobs(state).has(job) and may_work_during(job, spans.of_month(month)))
-  }
-
-  var found = List<Maintenance>(), from = 0
-  while next_job_key(state, from) is some(key) {
-    invariant every job in found { saved_jobs(state).has(job) }
-    invariant every job in saved_jobs(state) {
-      if filing.key_of(job.work()) < from {
-        found.has(job) or not filing.touches(filing.key_of(job.work()), month)
-      }
-    }
-
-    if filing.touches(key, month) { found.append(jobs_at(state, key)) }
-    from = filing.next_after(key, month)
-  }
-
-  span = spans.of_month(month)
-  found.retain(job => job.window.start < span.end and span.start < job.work().end)
-  found
-}
-
-fn next_job_key(state: State, from: Int) -> Key? {
-  claim every id: Text {
-    if state.maintenance.row(id) is some(job) and filing.key_of(job.work()) >= from {
-      result is some(key) and key <= filing.key_of(job.work())
-    }
-  }
-
-  next = try state.maintenance.all_by(it => it.months).from(from).limit(1).values().first()
-  filing.key_of(next.work())
-}
-
-fn jobs_at(state: State, key: Key) -> List<Maintenance> {
-  claim every job: Maintenance {
-    result.has(job) == (saved_jobs(state).has(job) and filing.key_of(job.work()) == key)
-  }
-
-  state.maintenance.all_with_key(it => it.months, key).values()
+  Books { ..self, schedule: filing.jobs_in(state, month) }
 }
 
 pub proof fn Books.schedule_as_saved(self, state: State, month: YearMonth) {

@@ -11,7 +11,7 @@ import ./scenes {
   acme_terms, add_customer, figures, report_failure, set_clock, set_up_january, set_up_shop, utc,
   with_server,
 }
-import ./spans { Second }
+import ./spans { Second, Span }
 import ./samples { customer_on, failed, job_on, shop }
 import ./account { accounts_in }
 import ./customer { Terms }

@@ -2,10 +2,11 @@
 // month's forecast is its downtime so far and all the maintenance that's booked for the rest of it.
 import time { YearMonth }
 import ./account { Account, accounts_in }
-import ./books { Books, maintenance_in }
+import ./books { Books }
 import ./cohort { Cohort }
 import ./downtime { Outage }
 import ./facts { saved_jobs, saved_needs }
+import ./filing
 import ./fit { differ_by, fits, is_exposed, is_risk, keeps_allowances, may_last, plainly_fits }
 import ./forecast { account_fits, Overspend }
 import ./maintenance { Maintenance }
@@ -132,7 +133,7 @@ fn jobs_left_in(month: YearMonth, state: State, windows: [Span]) -> List<List<Te
     }
   }
 
-  left = maintenance_in(state, month).filter(job => job.work().meets(windows))
+  left = filing.jobs_in(state, month).filter(job => job.work().meets(windows))
   prove every job in saved_jobs(state) {
     every second: Int {
       if job.is_under_way(second) and cover(windows, second) and spans.is_in_month(second, month) {
