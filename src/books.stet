@@ -10,34 +10,39 @@ import ./maintenance { Maintenance }
 import ./spans
 import ./state { State }
 
-pub data Books { cohorts: List<Cohort>, failures: List<Failure>, schedule: List<Maintenance> }
+pub data Books {
+  month: YearMonth,
+  cohorts: List<Cohort>,
+  failures: List<Failure>,
+  schedule: List<Maintenance>,
+}
 
 pub spec fn Books.facts(self, now: Int, lasting: [Outage]) -> Facts {
   Facts { failures: @failures, schedule: @schedule, now, lasting }
 }
 
 // Whether they have only saved rows, and all of those that could matter in the month.
-pub spec fn Books.are_from(self, state: State, month: YearMonth) -> Bool {
-  span = spans.of_month(month)
-  (every cohort in @cohorts { cohort.is_right(state, month) })
+pub spec fn Books.are_from(self, state: State) -> Bool {
+  span = spans.of_month(@month)
+  (every cohort in @cohorts { cohort.is_right(state, @month) })
     and (every report: Failure {
       @failures.has(report)
         == (saved_reports(state).has(report)
           and uses_component(@cohorts, report.component)
           and may_fail_during(report, span))
     })
-    and @has_schedule_of(state, month)
+    and @has_schedule_of(state)
 }
 
-pub spec fn Books.has_schedule_of(self, state: State, month: YearMonth) -> Bool {
+pub spec fn Books.has_schedule_of(self, state: State) -> Bool {
   every job: Maintenance {
     @schedule.has(job)
-      == (saved_jobs(state).has(job) and may_work_during(job, spans.of_month(month)))
+      == (saved_jobs(state).has(job) and may_work_during(job, spans.of_month(@month)))
   }
 }
 
 pub fn Books.gather(state: State, month: YearMonth, accounts: [Account]) -> Books {
-  claim result.are_from(state, month)
+  claim result.month == month and result.are_from(state)
   claim every cohort in result.cohorts {
     any account in accounts { cohort.has(account) }
   }
@@ -53,29 +58,30 @@ pub fn Books.gather(state: State, month: YearMonth, accounts: [Account]) -> Book
   cohorts = cohorts_of(state, month, accounts)
   components = components_of(cohorts)
   Books {
+    month,
     cohorts,
     failures: filing.reports_in(state, components, month),
     schedule: filing.jobs_in(state, month),
   }
 }
 
-pub fn Books.with_schedule_of(self, state: State, month: YearMonth) -> Books {
+pub fn Books.with_schedule_of(self, state: State) -> Books {
   claim identical(result.cohorts, @cohorts) and result.failures == @failures
-  claim result.has_schedule_of(state, month)
+  claim result.month == @month and result.has_schedule_of(state)
 
-  Books { ..self, schedule: filing.jobs_in(state, month) }
+  Books { ..self, schedule: filing.jobs_in(state, @month) }
 }
 
-pub proof fn Books.schedule_as_saved(self, state: State, month: YearMonth) {
-  require @has_schedule_of(state, month)
+pub proof fn Books.schedule_as_saved(self, state: State) {
+  require @has_schedule_of(state)
   claim every component: Text, second: Int {
-    if spans.of_month(month).covers(second) {
+    if spans.of_month(@month).covers(second) {
       facts.agree_on(@schedule, saved_jobs(state), component, second)
     }
   }
 
   prove every job: Maintenance, second: Int {
-    if spans.of_month(month).covers(second) and job.is_under_way(second) {
+    if spans.of_month(@month).covers(second) and job.is_under_way(second) {
       @schedule.has(job) == saved_jobs(state).has(job)
     }
   }
@@ -91,7 +97,7 @@ pub proof fn Books.charge_as_saved(
   lasting: [Outage],
   until: Int,
 ) {
-  require @are_from(state, account.month) and @cohorts.has(cohort)
+  require @are_from(state) and account.month == @month and @cohorts.has(cohort)
   require cohort.has(account) and account.is_in(state)
   claim account.downtime(state, now, lasting, until) == @facts(now, lasting).downtime(
     cohort.needs,
@@ -103,8 +109,8 @@ pub proof fn Books.charge_as_saved(
   (own, all) = (@facts(now, lasting), facts.saved(state, now, lasting))
   (needs, notice) = (saved_needs(state, account.terms.plan), cohort.notice_hours)
   (start, end) = (account.served.start, min(account.served.end, until))
-  month = spans.of_month(account.month)
-  @schedule_as_saved(state, account.month)
+  month = spans.of_month(@month)
+  @schedule_as_saved(state)
   prove are_needs_during(cohort.needs, needs, month)
   prove every component: Text, second: Int, percent: Int {
     if month.covers(second) and uses_component(@cohorts, component) {

@@ -244,13 +244,13 @@ fn overspends_in(
   claim if plainly_fits(before, after, jobs, work.windows, now) { result.is_empty() }
 
   books = Books.gather(before, month, accounts_exposed(before, month, jobs, work.windows))
-  changed = books.with_schedule_of(after, month)
+  changed = books.with_schedule_of(after)
   risks = partners.risks(books, jobs, work.windows, now)
-  prove changed.are_from(after, month)
+  prove changed.are_from(after)
   prove every outage: Outage {
     if is_risk(outage, before, month, jobs, work.windows, now) { risks.has(outage) }
   } by {
-    partners.risk_is_in_books(outage, books, before, month, jobs, work.windows, now)
+    partners.risk_is_in_books(outage, books, before, jobs, work.windows, now)
   }
 
   prove every cohort in books.cohorts {
@@ -266,13 +266,13 @@ fn overspends_in(
   }
 
   prove if not risks.is_empty() { fit.has_failing_partner(before, month, jobs, work.windows) } by {
-    partners.partner_is_saved(risks[0].component, books, before, month, jobs, work.windows)
+    partners.partner_is_saved(risks[0].component, books, before, jobs, work.windows)
   }
 
   prove every cohort in books.cohorts {
     books.facts(now, []).differ_by(work, changed.facts(now, []), cohort.needs)
   } by {
-    books_differ_by(work, books, changed, before, after, month, cohort, now)
+    books_differ_by(work, books, changed, before, after, cohort, now)
   }
 
   forecast.compare(books, changed, risks, work, now)
@@ -286,16 +286,16 @@ proof fn books_differ_by(
   changed: Books,
   before: State,
   after: State,
-  month: YearMonth,
   cohort: Cohort,
   now: Int,
 ) {
-  require differ_by(work, before, after) and changed.failures == books.failures
-  require books.has_schedule_of(before, month) and changed.has_schedule_of(after, month)
-  require cohort.is_right(before, month) and any account: Account { cohort.has(account) }
+  require differ_by(work, before, after)
+  require changed.month == books.month and changed.failures == books.failures
+  require books.has_schedule_of(before) and changed.has_schedule_of(after)
+  require cohort.is_right(before, books.month) and any account: Account { cohort.has(account) }
   claim books.facts(now, []).differ_by(work, changed.facts(now, []), cohort.needs)
 
-  span = spans.of_month(month)
+  span = spans.of_month(books.month)
   prove every need in cohort.needs {
     every second: Int {
       if need.during.covers(second) {
@@ -304,8 +304,8 @@ proof fn books_differ_by(
     }
   }
 
-  books.schedule_as_saved(before, month)
-  changed.schedule_as_saved(after, month)
+  books.schedule_as_saved(before)
+  changed.schedule_as_saved(after)
 }
 
 // The accounts whose plan uses one of the jobs' components.

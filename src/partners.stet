@@ -1,5 +1,4 @@
 // Finds the open failures that could leave a job's components without their redundant partners.
-import time { YearMonth }
 import ./account { Account }
 import ./books { Books }
 import ./downtime { Need, Outage }
@@ -147,28 +146,27 @@ pub proof fn risk_is_in_books(
   outage: Outage,
   books: Books,
   state: State,
-  month: YearMonth,
   jobs: [List<Text>],
   windows: [Span],
   now: Int,
 ) {
-  require books.are_from(state, month) and every window in windows { now <= window.start }
+  require books.are_from(state) and every window in windows { now <= window.start }
   require every account: Account {
-    if account.month == month
+    if account.month == books.month
         and account.is_in(state)
         and is_exposed(account, state, jobs, windows) {
       any cohort in books.cohorts { cohort.has(account) }
     }
   }
 
-  require is_risk(outage, state, month, jobs, windows, now)
+  require is_risk(outage, state, books.month, jobs, windows, now)
   claim is_risk_in(books, jobs, windows, now, outage)
 
   // The partner's group is among the needs of that account's cohort.
   prove every account: Account, group: List<Text>, second: Int {
-    if account.month == month
+    if account.month == books.month
         and account.is_in(state)
-        and spans.is_in_month(second, month)
+        and spans.is_in_month(second, books.month)
         and touch(jobs, windows, state, account.terms.plan, group, second) {
       any cohort in books.cohorts {
         any need in cohort.needs { need.any_of == group and is_during(need, windows) }
@@ -179,23 +177,22 @@ pub proof fn risk_is_in_books(
   }
 
   prove is_partner_in(books, jobs, windows, outage.component)
-  prove now < spans.of_month(month).end
+  prove now < spans.of_month(books.month).end
 }
 
 pub proof fn partner_is_saved(
   component: Text,
   books: Books,
   state: State,
-  month: YearMonth,
   jobs: [List<Text>],
   windows: [Span],
 ) {
-  require books.are_from(state, month) and is_partner_in(books, jobs, windows, component)
+  require books.are_from(state) and is_partner_in(books, jobs, windows, component)
   require every cohort in books.cohorts {
     any account: Account {
-      cohort.has(account) and account.month == month and account.is_in(state)
+      cohort.has(account) and account.month == books.month and account.is_in(state)
     }
   }
 
-  claim fit.is_partner(component, state, month, jobs, windows)
+  claim fit.is_partner(component, state, books.month, jobs, windows)
 }
