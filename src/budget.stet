@@ -3,18 +3,17 @@
 import time { YearMonth }
 import ./account { Account, accounts_in }
 import ./books { Books }
-import ./cohort { Cohort }
+import ./change { Change, Scope }
 import ./downtime { Outage }
 import ./facts { saved_jobs, saved_needs }
 import ./filing
 import ./fit { differ_by, fits, is_exposed, is_risk, keeps_allowances, may_last, plainly_fits }
-import ./forecast { account_fits, Overspend }
+import ./forecast { account_fits, cohort_fits, Overspend }
 import ./maintenance { Maintenance }
 import ./partners
 import ./plan { is_needed }
 import ./spans { cover, end_of_time, Second, Span }
 import ./state { State }
-import ./work { Work }
 
 // Saves the new job, unless it returns some overspends.
 pub fn announce(edit state: State, id: Text, job: Maintenance, now: Second) -> List<Overspend> {
@@ -25,8 +24,7 @@ pub fn announce(edit state: State, id: Text, job: Maintenance, now: Second) -> L
 
   var planned = copy state
   planned.maintenance.insert(id, job)
-  work = Work { components: job.components, windows: [job.work()] }
-  found = overspends(state, planned, work, [job.components], now)
+  found = overspends(state, planned, Change.adding(job, job.work()), now)
   if found.is_empty() { state = planned }
   found
 }
@@ -43,14 +41,11 @@ pub fn cancel(edit state: State, ids: [Text], now: Second) -> List<Overspend> {
   claim if result.is_empty() { differs_by_canceling(old state, state, ids) }
 
   var planned = copy state
-  dropped = mark_canceled(edit planned, ids)
-  work = Work.of(dropped)
-  prove fit.is_all_that_is_canceled(work, state, planned)
-  proof canceling_changes_only(work, state, planned, ids)
-  jobs = [work.components] + jobs_left(planned, work)
-  found = overspends(state, planned, work, jobs, now)
-  spec required = [work.components] + fit.jobs_during(planned, work.windows)
-  proof fit.fewer_jobs_fit(state, planned, required, jobs, work.windows, now)
+  alone = Change.canceling(mark_canceled(edit planned, ids))
+  change = Change { ..alone, counts_partners_of: [alone.components] + scopes_left(planned, alone) }
+  prove fit.is_all_that_is_canceled(change, state, planned)
+  proof canceling_changes_only(change, state, planned, ids)
+  found = overspends(state, planned, change, now)
   if found.is_empty() { state = planned }
   found
 }
@@ -67,23 +62,25 @@ spec fn differs_by_canceling(before: State, after: State, ids: [Text]) -> Bool {
   }
 }
 
-proof fn canceling_changes_only(work: Work, before: State, after: State, ids: [Text]) {
+proof fn canceling_changes_only(change: Change, before: State, after: State, ids: [Text]) {
   require differs_by_canceling(before, after, ids)
-  require fit.is_all_that_is_canceled(work, before, after)
-  claim differ_by(work, before, after)
+  require fit.is_all_that_is_canceled(change, before, after)
+  claim differ_by(change, before, after)
 
   prove every id: Text, component: Text, second: Int {
     if fit.canceled(before, after, id) is some(job)
         and job.components.has(component)
         and job.is_under_way(second) {
-      work.windows.has(job.work()) and job.work().covers(second) and work.takes(component, second)
+      change.windows.has(job.work())
+        and job.work().covers(second)
+        and change.takes(component, second)
     }
   }
 
   prove every job: Maintenance, component: Text, second: Int {
     if job.components.has(component)
         and job.is_under_way(second)
-        and not work.takes(component, second) {
+        and not change.takes(component, second) {
       saved_jobs(before).has(job) == saved_jobs(after).has(job)
     }
   }
@@ -107,24 +104,20 @@ fn mark_canceled(edit state: State, ids: [Text]) -> List<Maintenance> {
   dropped
 }
 
-// The components of each job that shares a second with the work's windows.
-fn jobs_left(state: State, work: Work) -> List<List<Text>> {
-  claim every job in saved_jobs(state) {
-    every second: Int {
-      if job.is_under_way(second) and cover(work.windows, second) { result.has(job.components) }
-    }
-  }
+// The scope of each job that shares a second with the change's windows.
+fn scopes_left(state: State, change: Change) -> List<Scope> {
+  claim fit.has_jobs_left(result, state, change.windows)
 
-  months = work.months()
+  months = change.months()
   prove every second in spans.start_of_time..end_of_time {
-    not cover(work.windows, second)
+    not cover(change.windows, second)
       or (months.has(spans.month_of(second)) and spans.is_in_month(second, spans.month_of(second)))
   }
 
-  months.flat_map(month => jobs_left_in(month, state, work.windows))
+  months.flat_map(month => scopes_left_in(month, state, change.windows))
 }
 
-fn jobs_left_in(month: YearMonth, state: State, windows: [Span]) -> List<List<Text>> {
+fn scopes_left_in(month: YearMonth, state: State, windows: [Span]) -> List<Scope> {
   claim every job in saved_jobs(state) {
     every second: Int {
       if job.is_under_way(second) and cover(windows, second) and spans.is_in_month(second, month) {
@@ -165,48 +158,37 @@ pub fn extend(
 
   var planned = copy state
   planned.maintenance.put(id, job.extended(end, now))
-  added = Work { components: job.components, windows: [Span { start: job.window.end, end }] }
-  found = overspends(state, planned, added, [job.components], now)
+  found = overspends(state, planned, Change.adding(job, Span { start: job.window.end, end }), now)
   if found.is_empty() { state = planned }
   found
 }
 
-// The states differ only in that one of them has the work. `jobs` are the components of those
-// whose failing partners have to be allowed for.
-fn overspends(
-  before: State,
-  after: State,
-  work: Work,
-  jobs: [List<Text>],
-  now: Second,
-) -> List<Overspend> {
-  proved require differ_by(work, before, after) and jobs.has(work.components)
-  proved require every window in work.windows { now <= window.start }
-  claim if result.is_empty() { keeps_allowances(before, after, jobs, work.windows, now) }
-  claim if plainly_fits(before, after, jobs, work.windows, now) { result.is_empty() }
+// The states differ only by the change.
+fn overspends(before: State, after: State, change: Change, now: Second) -> List<Overspend> {
+  proved require differ_by(change, before, after) and change.is_ahead_of(now)
+  claim if result.is_empty() { keeps_allowances(before, after, change, now) }
+  claim if plainly_fits(before, after, change, now) { result.is_empty() }
 
   prove every account: Account, lasting: List<Outage> {
     if account.is_in(before) {
-      is_exposed(account, before, jobs, work.windows) or fits(account, before, after, now, lasting)
+      is_exposed(account, before, change) or fits(account, before, after, now, lasting)
     }
   } by {
-    fit.others_fit(account, before, after, work, jobs, now, lasting)
+    fit.others_fit(account, before, after, change, now, lasting)
   }
 
-  months = work.months()
+  months = change.months()
   prove every account: Account {
-    if is_exposed(account, before, jobs, work.windows) { months.has(account.month) }
+    if is_exposed(account, before, change) { months.has(account.month) }
   }
 
   var found = List<Overspend>()
   for done, month in months {
     invariant if found.is_empty() {
-      every i in 0..done {
-        exposed_fit(months[i], before, after, jobs, work.windows, now)
-      }
+      every i in 0..done { exposed_fit(months[i], before, after, change, now) }
     }
 
-    found.append(overspends_in(month, before, after, work, jobs, now))
+    found.append(overspends_in(month, before, after, change, now))
   }
 
   found
@@ -216,15 +198,14 @@ spec fn exposed_fit(
   month: YearMonth,
   before: State,
   after: State,
-  jobs: [List<Text>],
-  windows: [Span],
+  change: Change,
   now: Int,
 ) -> Bool {
   every account: Account, lasting: List<Outage> {
     if account.month == month
         and account.is_in(before)
-        and is_exposed(account, before, jobs, windows)
-        and may_last(lasting, before, month, jobs, windows, now) {
+        and is_exposed(account, before, change)
+        and may_last(lasting, before, month, change, now) {
       fits(account, before, after, now, lasting)
     }
   }
@@ -234,23 +215,21 @@ fn overspends_in(
   month: YearMonth,
   before: State,
   after: State,
-  work: Work,
-  jobs: [List<Text>],
+  change: Change,
   now: Second,
 ) -> List<Overspend> {
-  proved require differ_by(work, before, after) and jobs.has(work.components)
-  proved require every window in work.windows { now <= window.start }
-  claim if result.is_empty() { exposed_fit(month, before, after, jobs, work.windows, now) }
-  claim if plainly_fits(before, after, jobs, work.windows, now) { result.is_empty() }
+  proved require differ_by(change, before, after) and change.is_ahead_of(now)
+  claim if result.is_empty() { exposed_fit(month, before, after, change, now) }
+  claim if plainly_fits(before, after, change, now) { result.is_empty() }
 
-  books = Books.gather(before, month, accounts_exposed(before, month, jobs, work.windows))
+  books = Books.gather(before, month, accounts_exposed(before, month, change))
   changed = books.with_schedule_of(after)
-  risks = partners.risks(books, jobs, work.windows, now)
+  risks = partners.risks(books, change, now)
   prove changed.are_from(after)
   prove every outage: Outage {
-    if is_risk(outage, before, month, jobs, work.windows, now) { risks.has(outage) }
+    if is_risk(outage, before, month, change, now) { risks.has(outage) }
   } by {
-    partners.risk_is_in_books(outage, books, before, jobs, work.windows, now)
+    partners.risk_is_in_books(outage, books, before, change, now)
   }
 
   prove every cohort in books.cohorts {
@@ -265,41 +244,49 @@ fn overspends_in(
     changed.charge_as_saved(after, cohort, account, now, lasting, end_of_time)
   }
 
-  prove if not risks.is_empty() { fit.has_failing_partner(before, month, jobs, work.windows) } by {
-    partners.partner_is_saved(risks[0].component, books, before, jobs, work.windows)
-  }
-
   prove every cohort in books.cohorts {
-    books.facts(now, []).differ_by(work, changed.facts(now, []), cohort.needs)
-  } by {
-    books_differ_by(work, books, changed, before, after, cohort, now)
+    if plainly_fits(before, after, change, now) {
+      cohort_fits(cohort, books.facts(now, []), changed.facts(now, []))
+    }
   }
 
-  forecast.compare(books, changed, risks, work, now)
+  prove if not risks.is_empty() { fit.has_failing_partner(before, month, change) } by {
+    partners.partner_is_saved(risks[0].component, books, before, change)
+  }
+
+  proof books_differ_by(change, books, changed, before, after)
+  forecast.compare(books, changed, risks, change, now)
 }
 
 // An extension can bring a job into the month's books along with its earlier work. That's outside
 // the month, where the cohort needs nothing.
 proof fn books_differ_by(
-  work: Work,
+  change: Change,
   books: Books,
   changed: Books,
   before: State,
   after: State,
-  cohort: Cohort,
-  now: Int,
 ) {
-  require differ_by(work, before, after)
+  require differ_by(change, before, after)
   require changed.month == books.month and changed.failures == books.failures
-  require books.has_schedule_of(before) and changed.has_schedule_of(after)
-  require cohort.is_right(before, books.month) and any account: Account { cohort.has(account) }
-  claim books.facts(now, []).differ_by(work, changed.facts(now, []), cohort.needs)
+  require books.are_from(before) and changed.has_schedule_of(after)
+  require every cohort in books.cohorts {
+    any account: Account { cohort.has(account) }
+  }
+
+  claim every cohort in books.cohorts {
+    every now: Int {
+      books.facts(now, []).differ_by(change, changed.facts(now, []), cohort.needs)
+    }
+  }
 
   span = spans.of_month(books.month)
-  prove every need in cohort.needs {
-    every second: Int {
-      if need.during.covers(second) {
-        is_needed(cohort.needs, need.any_of, second) and span.covers(second)
+  prove every cohort in books.cohorts {
+    every need in cohort.needs {
+      every second: Int {
+        if need.during.covers(second) {
+          is_needed(cohort.needs, need.any_of, second) and span.covers(second)
+        }
       }
     }
   }
@@ -308,28 +295,21 @@ proof fn books_differ_by(
   changed.schedule_as_saved(after)
 }
 
-// The accounts whose plan uses one of the jobs' components.
-fn accounts_exposed(
-  state: State,
-  month: YearMonth,
-  jobs: [List<Text>],
-  windows: [Span],
-) -> List<Account> {
+// The accounts whose plan uses a component of any job whose partners count.
+fn accounts_exposed(state: State, month: YearMonth, change: Change) -> List<Account> {
   claim every account in result { account.month == month and account.is_in(state) }
   claim every account: Account {
-    if account.month == month
-        and account.is_in(state)
-        and is_exposed(account, state, jobs, windows) {
+    if account.month == month and account.is_in(state) and is_exposed(account, state, change) {
       result.has(account)
     }
   }
 
-  worked_on = Set.of(jobs.flat_map(job => job))
-  prove every job in jobs {
-    every member in job { worked_on.has(member) }
+  worked_on = Set.of(change.counts_partners_of.flat_map(scope => scope))
+  prove every scope in change.counts_partners_of {
+    every member in scope { worked_on.has(member) }
   }
 
-  plans = plans_using(state, worked_on, windows)
+  plans = plans_using(state, worked_on, change.windows)
   accounts_in(state, month).filter(account => plans.has(account.terms.plan))
 }
 

@@ -1,11 +1,11 @@
 // The charging rules, stated plainly for claims to use. None of this is built, so it can go through
 // every report for every second.
+import ./change { Change }
 import ./downtime { is_out, Need, Outage }
 import ./failure { Failure }
 import ./maintenance { Maintenance }
 import ./state { State }
 import ./timeline { Timeline }
-import ./work { Work }
 
 // An open failure counts up to `now`. `lasting` is what a forecast supposes will be down after
 // that.
@@ -192,22 +192,22 @@ pub spec fn agree_on(
     }
 }
 
-// Whether the work is all that they differ in, while any of `needs` holds.
-pub spec fn Facts.differ_by(self, work: Work, other: Facts, needs: [Need]) -> Bool {
+// Whether the change is all that they differ in, while any of `needs` holds.
+pub spec fn Facts.differ_by(self, change: Change, other: Facts, needs: [Need]) -> Bool {
   other.failures == @failures
     and other.now == @now
     and other.lasting == @lasting
     and every component: Text, second: Int {
       if needs.any(need => need.during.covers(second)) {
-        work.takes(component, second) or agree_on(@schedule, other.schedule, component, second)
+        change.takes(component, second) or agree_on(@schedule, other.schedule, component, second)
       }
     }
 }
 
-// Work can only add downtime through the groups that it has `touched`, and while it's under way.
+// A change can only add downtime through the groups that it has `touched`, and in its windows.
 pub proof fn Facts.free_work_adds_nothing(
   self,
-  work: Work,
+  change: Change,
   after: Facts,
   needs: [Need],
   touched: [Need],
@@ -215,19 +215,19 @@ pub proof fn Facts.free_work_adds_nothing(
   start: Int,
   end: Int,
 ) {
-  require @differ_by(work, after, needs)
+  require @differ_by(change, after, needs)
   require every need in needs {
-    touched.has(need) or every member in need.any_of { not work.components.has(member) }
+    touched.has(need) or every member in need.any_of { not change.components.has(member) }
   }
 
-  require every window in work.windows {
+  require every window in change.windows {
     after.downtime(touched, notice_hours, window.start, window.end) == 0
   }
 
   claim after.downtime(needs, notice_hours, start, end)
     <= @downtime(needs, notice_hours, start, end)
 
-  prove every window in work.windows {
+  prove every window in change.windows {
     every second in window.start..window.end {
       every percent in 1..=100 { not after.is_charged(touched, notice_hours, second, percent) }
     }
@@ -237,7 +237,7 @@ pub proof fn Facts.free_work_adds_nothing(
 
   // Everywhere else, the two agree on what's down and what's excused.
   prove every component: Text, second: Int, percent: Int {
-    if needs.any(need => need.during.covers(second)) and not work.takes(component, second) {
+    if needs.any(need => need.during.covers(second)) and not change.takes(component, second) {
       after.is_down(component, second, percent) == @is_down(component, second, percent)
         and after.is_excused(notice_hours, component, second)
           == @is_excused(notice_hours, component, second)

@@ -1,6 +1,7 @@
 // Compares one month's forecasts from before and after a change to the schedule.
 import ./account { Account }
 import ./books { Books }
+import ./change { Change }
 import ./cohort { Cohort }
 import ./credit
 import ./downtime { Need, Outage }
@@ -8,7 +9,6 @@ import ./facts { adds_nothing, are_among, Facts }
 import ./reckoning { Reckoning }
 import ./spans { Second }
 import ./timeline { Timeline }
-import ./work { Work }
 
 pub data Overspend { account: Account, forecast: Int }
 
@@ -31,11 +31,11 @@ pub fn compare(
   books: Books,
   changed: Books,
   risks: [Outage],
-  work: Work,
+  change: Change,
   now: Second,
 ) -> List<Overspend> {
   proved require every cohort in books.cohorts {
-    books.facts(now, []).differ_by(work, changed.facts(now, []), cohort.needs)
+    books.facts(now, []).differ_by(change, changed.facts(now, []), cohort.needs)
   }
 
   claim if result.is_empty() {
@@ -59,8 +59,8 @@ pub fn compare(
   if not found.is_empty() { return found }
 
   // Nobody knows when an open failure will end, so the change also has to fit if any of them leave
-  // the work's components without their partners.
-  doubtful = Set.of(risks.map(risk => risk.component) + work.components)
+  // the change's components without their partners.
+  doubtful = Set.of(risks.map(risk => risk.component) + change.components)
     .union(Set.of(books.schedule.flat_map(other => other.components)))
   by_component = risks.group_by(risk => risk.component)
   prove every risk in risks { is_filed(risk, by_component) }
@@ -80,7 +80,7 @@ pub fn compare(
 
     var splits: Size = max_splits
     at_risk.append(
-      overspent_if_lasting(before, after, cohort, work, by_component, doubtful, edit splits)
+      overspent_if_lasting(before, after, cohort, change, by_component, doubtful, edit splits)
     )
 
     // The change is refused, and a longer list isn't worth more searches as slow as that one.
@@ -119,12 +119,12 @@ fn overspent_if_lasting(
   before: Reckoning,
   after: Reckoning,
   cohort: Cohort,
-  work: Work,
+  change: Change,
   risks: Risks,
   doubtful: Set<Text>,
   edit splits: Size,
 ) -> List<Overspend> {
-  proved require before.facts([]).differ_by(work, after.facts([]), cohort.needs)
+  proved require before.facts([]).differ_by(change, after.facts([]), cohort.needs)
   proved require cohort_fits(cohort, before.facts([]), after.facts([]))
   claim if result.is_empty() {
     every chosen: List<Outage> {
@@ -138,7 +138,7 @@ fn overspent_if_lasting(
 
   own = risks_to(cohort, risks, doubtful)
   if not own.is_empty() {
-    if is_free(before, after, cohort, work, own) { return [] }
+    if is_free(before, after, cohort, change, own) { return [] }
     return search(before, after, cohort, [], own, edit splits)
   }
 
@@ -153,16 +153,16 @@ fn overspent_if_lasting(
   []
 }
 
-// Whether the work's groups cost nothing during its windows, even if all of the risks happen. Then
-// it doesn't matter what they do to the rest of the plan, so there's nothing to search for.
+// Whether the change's groups cost nothing during its windows, even if all of the risks happen.
+// Then it doesn't matter what they do to the rest of the plan, so there's nothing to search for.
 fn is_free(
   before: Reckoning,
   after: Reckoning,
   cohort: Cohort,
-  work: Work,
+  change: Change,
   risks: [Outage],
 ) -> Bool {
-  proved require before.facts([]).differ_by(work, after.facts([]), cohort.needs)
+  proved require before.facts([]).differ_by(change, after.facts([]), cohort.needs)
   claim if result {
     every chosen: List<Outage> {
       if are_among(chosen, risks, cohort.needs) {
@@ -171,14 +171,14 @@ fn is_free(
     }
   }
 
-  worked_on = Set.of(work.components)
+  worked_on = Set.of(change.components)
   touched = Cohort { ..cohort, needs: cohort.needs.filter(need => need.has_any(worked_on)) }
   at_worst = after.charged(touched, risks)
-  if work.windows.any(window => at_worst.total(window) > 0) { return false }
+  if change.windows.any(window => at_worst.total(window) > 0) { return false }
 
   spec notice = cohort.notice_hours
   prove every chosen: List<Outage> {
-    every window in work.windows {
+    every window in change.windows {
       if are_among(chosen, risks, cohort.needs) {
         after.facts(chosen).downtime(touched.needs, notice, window.start, window.end) == 0
       }
@@ -200,7 +200,7 @@ fn is_free(
     }
   } by {
     before.facts(chosen).free_work_adds_nothing(
-      work,
+      change,
       after.facts(chosen),
       cohort.needs,
       touched.needs,
