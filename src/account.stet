@@ -35,7 +35,7 @@ pub spec fn Account.sum(self, line: Timeline, until: Int) -> Int {
 }
 
 // Returns none if they weren't a customer in that month.
-pub fn account_in(month: YearMonth, id: Str, customer: Customer) -> Account? {
+fn account_in(month: YearMonth, id: Str, customer: Customer) -> Account? {
   claim every account: Account {
     (result == account) == (account.id == id and account.month == month and account.is_of(customer))
   }
@@ -48,6 +48,15 @@ pub fn account_in(month: YearMonth, id: Str, customer: Customer) -> Account? {
   served = customer.served().overlap(spans.of_month(month))
   if served.is_empty() { return none }
   Account { id, name: customer.name, month, terms: customer.terms_in(month), served }
+}
+
+// Returns none if there's no such customer, or they weren't one in that month.
+pub fn saved_account(state: State, id: Str, month: YearMonth) -> Account? {
+  claim every account: Account {
+    (result == account) == (account.id == id and account.month == month and account.is_in(state))
+  }
+
+  account_in(month, id, try state.customers.get(id))
 }
 
 pub spec fn times_listed(accounts: [Account], id: Text) -> Int {

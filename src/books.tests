@@ -15,6 +15,7 @@ import ./spans { Second, Span }
 import ./samples { customer_on, failed, job_on, shop }
 import ./account { accounts_in }
 import ./customer { Terms }
+import ./statement { Statement }
 
 fn at(when: Str) -> Second { time.Timestamp.parse(utc(when)).moment().seconds() }
 
@@ -30,7 +31,7 @@ test "later reports don't put an old month's statement out of reach" {
   }
 
   expect tasks.isolated(limits: tasks.Limits { memory: 1 << 20 }, () => {
-    statements.statement(state, "acme", month_named("2024-01"), at("2027-01-06T12:00"))?.credit
+    Statement.at(state, "acme", month_named("2024-01"), at("2027-01-06T12:00"))?.standing.credit
   }) == 30
 }
 
@@ -66,7 +67,7 @@ fn add_outside(edit state: State, id: Text, span: Span, edit rng: random.Rng) {
 // db was down for an hour in the month. Changes to the schedule gather the same books.
 fn go_through(state: State, month: YearMonth) {
   Span { start, end } = spans.of_month(month)
-  expect statements.statement(state, "acme", month, end)?.credit == 30
+  expect Statement.at(state, "acme", month, end)?.standing.credit == 30
   expect statements.credits(state, month, end).total == 30
 }
 

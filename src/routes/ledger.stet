@@ -10,6 +10,7 @@ import ../credit_note { CreditNote, Kind, Reason }
 import ../customer { Money }
 import ../payments
 import ../spans { Second }
+import ../standing { Standing }
 import ../state { database, Settled, State }
 import ./paging { Page, PageSize }
 import ./statements { Owed, times_owed }
@@ -235,7 +236,7 @@ fn read_cursor(from: Str) -> (YearMonth, Text)? {
 // more.
 fn adjustments_in(state: State, month: YearMonth, only: Text?, now: Second) -> List<Adjustment> {
   if only is some(id) {
-    credit = statements.statement(state, id, month, now)?.credit else 0
+    credit = Standing.at(state, id, month, now).credit
     return if adjustment(state, id, month, credit) is some(item) { [item] } else { [] }
   }
 
@@ -291,10 +292,7 @@ fn overpayment_note(
       >= note.credit.units + payments.waived(state, id, month)
   }
 
-  // Someone who's no longer a customer in that month has no statement.
-  statement = statements.statement(state, id, month, now)
-  credit = statement?.credit else 0
-  due = state.balance(id, month).due(credit)
+  Standing { charged, credit, due, .. } = Standing.at(state, id, month, now)
   if due >= 0 { return none }
   (kind, amount) = match decision.action {
     :reclaim => (Kind.reclaim, due)
@@ -310,6 +308,6 @@ fn overpayment_note(
     issued_by,
     issued_at: now,
     credit,
-    charged: statement?.charged_seconds.units else 0,
+    charged,
   }
 }

@@ -9,6 +9,7 @@ import ../scenes {
   with_server,
 }
 import ../samples { failed, shop }
+import ../statement { Statement }
 
 const bolt_terms = Terms {
   ..acme_terms,
@@ -434,12 +435,13 @@ test "after a waiver, only a further fall can be reclaimed" with scenarios {
 
 // Acme's credit, issued and due, which the adjustments have to agree with.
 fn Company.standing(self) -> (Money, Money, Money) {
-  reply = @manager.get("/customers/{@acme}/statements/2026-11")
-  statements.Statement { credit, issued: sum, due, .. } =
-    json.decode<statements.Statement>(reply.body)
+  own = figures(@manager, @acme, "2026-11")
+  (credit, sum, due) = (money(own.credit), money(own.issued), money(own.due))
   expect @dues() == if due == 0 { [] } else { [(@acme, credit, sum, due)] }
   (credit, sum, due)
 }
+
+fn money(figure: Str) -> Money { json.decode<Money>(figure) }
 
 test "a payment after a waiver doesn't put the waived money at stake again" with scenarios {
   action = each("reclaim", "waive")
@@ -656,8 +658,8 @@ fn Twins.expect_same_dues(self) {
 
       // Acting on a due never leaves a customer with less than their credit.
       expect item.issued + item.due >= item.credit
-      if statements.statement(@state, item.customer, month.name, @world.now) is some(own) {
-        expect own.issued == item.issued and own.due == item.due
+      if Statement.at(@state, item.customer, month.name, @world.now) is some(own) {
+        expect own.standing.issued == item.issued and own.standing.due == item.due
       }
 
       if item.due != 0 { expected.push(item) }

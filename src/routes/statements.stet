@@ -6,7 +6,7 @@ import time { Timestamp, YearMonth }
 import server/http { Request }
 import server/verbs { Verbs }
 import ../access { AccountManager }
-import ../account { Account, account_in, accounts_in, times_listed }
+import ../account { Account, accounts_in, times_listed }
 import ../books { Books }
 import ../cohort { Cohort }
 import ../credit
@@ -15,6 +15,7 @@ import ../payments
 import ../reckoning { Reckoning }
 import ../spans { Second, Span }
 import ../state { database, State }
+import ../statement { Statement }
 import ../timeline { Timeline }
 import ./times { Seconds }
 
@@ -23,9 +24,9 @@ pub fn add_routes(edit router: http.Router<Text>) {
   router.read("GET /credits/:month", list_credits)
 }
 
-pub data Period { start: Timestamp, end: Timestamp, percent: Int }
+data Period { start: Timestamp, end: Timestamp, percent: Int }
 
-pub data Statement {
+data StatementView {
   customer: Text,
   name: Text,
   month: YearMonth,
@@ -41,56 +42,35 @@ pub data Statement {
   charged: List<Period>,
 }
 
-pub Statement is Json
+StatementView is Json
 
-fn show_statement(_: AccountManager, request: Request, id: Str, month: YearMonth) -> Statement {
+fn show_statement(_: AccountManager, request: Request, id: Str, month: YearMonth) -> StatementView {
   now = spans.second_of(Clock.now())
-  database.read(request, state => error.found(statement(state, id, month, now)))
+  database.read(request, state => statement_view(error.found(Statement.at(state, id, month, now))))
 }
 
-// Returns none unless they were a customer in that month.
-pub fn statement(state: State, id: Str, month: YearMonth, now: Second) -> Statement? {
-  claim if result is not none {
-    any account: Account {
-      account.id == id and account.month == month and account.is_in(state)
-    }
-  }
+fn statement_view(statement: Statement) -> StatementView {
+  claim result.terms == statement.account.terms
+  claim result.charged_seconds.units == statement.standing.charged
+  claim result.remaining_seconds.units
+    == statement.account.terms.allowance_minutes * 60_00 - statement.standing.charged
+  claim result.credit == statement.standing.credit
+  claim result.issued == statement.standing.issued and result.due == statement.standing.due
 
-  claim every account: Account {
-    if account.id == id and account.month == month and account.is_in(state) {
-      result is some(found)
-        and found.terms == account.terms
-        and found.charged_seconds.units == account.downtime(state, now, [], now)
-        and found.remaining_seconds.units
-          == account.terms.allowance_minutes * 60_00 - found.charged_seconds.units
-        and found.credit == credit.owed(account.terms, found.charged_seconds.units)
-        and found.issued.units == payments.issued(state, account.id, month)
-        and found.due.units == payments.due(state, account.id, month, found.credit.units)
-    }
-  }
-
-  account = try account_in(month, id, try state.customers.get(id))
-  books = Books.gather(state, month, [account])
-  cohort = books.cohorts[0]
-  proof books.charge_as_saved(state, cohort, account, now, [], now)
-  reckoning = Reckoning(books, now)
-  (affected, charged) = (reckoning.affected(cohort), reckoning.charged(cohort))
-  elapsed = account.served.before(now)
-  (affected_total, charged_total) = (affected.total(elapsed), charged.total(elapsed))
-  amount = credit.owed(account.terms, charged_total)
-  balance = state.balance(account.id, month)
-  Statement {
-    customer: id,
+  Statement { account, standing, elapsed, affected, charged } = statement
+  affected_total = affected.total(elapsed)
+  StatementView {
+    customer: account.id,
     name: account.name,
-    month,
+    month: account.month,
     terms: account.terms,
     affected_seconds: Seconds.units(affected_total),
-    excused_seconds: Seconds.units(affected_total - charged_total),
-    charged_seconds: Seconds.units(charged_total),
-    remaining_seconds: Seconds.units(credit.allowance(account.terms) - charged_total),
-    credit: amount,
-    issued: balance.issued,
-    due: balance.due(amount),
+    excused_seconds: Seconds.units(affected_total - standing.charged),
+    charged_seconds: Seconds.units(standing.charged),
+    remaining_seconds: Seconds.units(credit.allowance(account.terms) - standing.charged),
+    credit: standing.credit,
+    issued: standing.issued,
+    due: standing.due,
     affected: periods(affected, elapsed),
     charged: periods(charged, elapsed),
   }
@@ -291,12 +271,13 @@ fn owed_to(state: State, account: Account, charged: Int) -> Owed? {
 
 // A customer is in the list just when their statement has a credit, and for the same amount.
 pub proof fn statement_and_credits_agree(state: State, id: Str, month: YearMonth, now: Second) {
-  claim if statement(state, id, month, now) returns some(own)
+  claim if Statement.at(state, id, month, now) returns some(own)
       and credits(state, month, now) returns all {
-    (own.credit > 0) == all.items.any(item => item.customer == id) and every item in all.items {
-      if item.customer == id {
-        item.credit == own.credit and item.charged_seconds == own.charged_seconds
+    (own.standing.credit > 0) == all.items.any(item => item.customer == id)
+      and every item in all.items {
+        if item.customer == id {
+          item.credit == own.standing.credit and item.charged_seconds.units == own.standing.charged
+        }
       }
-    }
   }
 }

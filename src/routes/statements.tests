@@ -21,8 +21,8 @@ test "a statement shows when the customer was affected, and survives a power los
       == `{"start":"2027-02-10T10:00:00Z","end":"2027-02-10T10:30:00Z","percent":100}`
     expect reply.json_at("charged.1")
       == `{"start":"2027-02-10T10:30:00Z","end":"2027-02-10T10:40:00Z","percent":50}`
-    expect json.decode<Statement>(reply.body)
-      is Statement { charged_seconds: 2100, remaining_seconds: -300, .. }
+    expect json.decode<StatementView>(reply.body)
+      is StatementView { charged_seconds: 2100, remaining_seconds: -300, .. }
 
     owed = json.decode<Credits>(root.get("/credits/2027-02").body)
     expect owed.total == 7.50 and owed.items.map(item => item.customer) == [acme]
@@ -92,9 +92,9 @@ fn expect_as_modeled(world: model.World, month: model.Month) {
   state = world.stored()
   var owed = List<Owed>()
   for at, client in world.clients {
-    found = statement(state, "{at}", month.name, world.now)
+    found = Statement.at(state, "{at}", month.name, world.now)
     expect (found is not none) == client.is_served_in(month)
-    actual = found else continue
+    actual = statement_view(found else continue)
 
     deal = client.deal(month)
     affected = world.losses(client, month, world.now, :affected)
