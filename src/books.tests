@@ -5,7 +5,6 @@ import time
 import server/scenarios
 import ./budget
 import ./maintenance { RecordedEnd }
-import ./routes/statements
 import ./plan { Plan }
 import ./scenes {
   acme_terms, add_customer, figures, report_failure, set_clock, set_up_january, set_up_shop, utc,
@@ -16,6 +15,7 @@ import ./samples { customer_on, failed, job_on, shop }
 import ./account { accounts_in }
 import ./customer { Terms }
 import ./statement { Statement }
+import ./creditors { Credits }
 
 fn at(when: Str) -> Second { time.Timestamp.parse(utc(when)).moment().seconds() }
 
@@ -68,7 +68,7 @@ fn add_outside(edit state: State, id: Text, span: Span, edit rng: random.Rng) {
 fn go_through(state: State, month: YearMonth) {
   Span { start, end } = spans.of_month(month)
   expect Statement.at(state, "acme", month, end)?.standing.credit == 30
-  expect statements.credits(state, month, end).total == 30
+  expect Credits.at(state, month, end).total == 30
 }
 
 // In a test, CPU time is counted and not measured. Copying the other rows exceeds the limit on
@@ -172,7 +172,7 @@ test "a month's memory goes by the number of groups, and not by what's in them" 
 
   memory = (200 << 10) + 160 * plan_count * group_count
   tasks.isolated(limits: tasks.Limits { memory }, () => {
-    expect statements.credits(state, month, now).total == 0
+    expect Credits.at(state, month, now).total == 0
     var planned = copy state
     job = job_on([names[1]], now, now + 60, announced_at: now)
     expect budget.announce(edit planned, "new", job, now).is_empty()

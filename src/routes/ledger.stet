@@ -5,15 +5,14 @@ import time { Timestamp, YearMonth }
 import server/http { Request, Response, Staff }
 import server/verbs { Verbs }
 import ../access { AccountManager }
-import ../account { Account }
 import ../credit_note { CreditNote, Kind, Reason }
+import ../creditors { Creditor, Credits, times_credited }
 import ../customer { Money }
 import ../payments
 import ../spans { Second }
 import ../standing { Standing }
 import ../state { database, Settled, State }
 import ./paging { Page, PageSize }
-import ./statements { Owed, times_owed }
 import ./times { Seconds }
 
 pub fn add_routes(edit router: http.Router<Text>) {
@@ -102,12 +101,12 @@ fn settle(by: AccountManager, request: Request, month: YearMonth, approval: Appr
     open = state.failures.all_by(it => it.open_since).before(end).count()
     if open > 0 and not approval.despite_open { return open_failures(open) }
 
-    credits = statements.credits(state, month, now)
+    credits = Credits.at(state, month, now)
     if approval.expected_total is some(expected) and expected != credits.payable {
       return total_changed(credits.payable)
     }
 
-    count = pay(edit state, month, credits.items, tx.user_id, now)
+    count = pay(edit state, month, credits.creditors, tx.user_id, now)
     http.json_of(200, Settlement { month, count, total: credits.payable })
   })
 }
@@ -126,42 +125,42 @@ fn total_changed(payable: Money) -> Response {
   http.json(409, json.encode(TotalChanged { error: "total_changed", message, payable }))
 }
 
-// Whether the item is what the saved data gives one of the month's customers.
-spec fn is_current(item: Owed, state: State, month: YearMonth, now: Int) -> Bool {
-  any account: Account {
-    account.month == month
-      and account.is_in(state)
-      and item.is_for(state, account, account.downtime(state, now, [], now))
-  }
-}
-
 // Returns how many notes it issued.
-fn pay(edit state: State, month: YearMonth, items: [Owed], issued_by: Text, now: Second) -> Int {
-  proved require every id: Text { times_owed(items, id) <= 1 }
-  proved require every item in items { is_current(item, state, month, now) }
+fn pay(
+  edit state: State,
+  month: YearMonth,
+  creditors: [Creditor],
+  issued_by: Text,
+  now: Second,
+) -> Int {
+  proved require every id: Text { times_credited(creditors, id) <= 1 }
+  proved require every creditor in creditors { creditor.is_current(state, month, now) }
   claim payments.are_right(old state, state, now)
 
   // Nobody who's owed something is left out.
-  claim every item in items {
-    payments.issued(state, item.customer, month) >= item.credit.units
+  claim every creditor in creditors {
+    payments.issued(state, creditor.customer, month) >= creditor.standing.credit.units
   }
 
   spec before = state
-  var unpaid = items.filter(item => item.due > 0)
-  unpaid.sort_by(item => (-item.due.units, item.customer[..]))
-  prove every id: Text { times_owed(unpaid, id) <= 1 }
-  prove every item in unpaid { item.due > 0 and is_current(item, before, month, now) }
-  for done, item in unpaid {
+  var unpaid = creditors.filter(creditor => creditor.standing.due > 0)
+  unpaid.sort_by(creditor => (-creditor.standing.due.units, creditor.customer[..]))
+  prove every id: Text { times_credited(unpaid, id) <= 1 }
+  prove every creditor in unpaid {
+    creditor.standing.due > 0 and creditor.is_current(before, month, now)
+  }
+
+  for done, creditor in unpaid {
     invariant state.notes.size() >= before.notes.size()
     invariant payments.only_ledger_differs(before, state) and payments.are_right(before, state, now)
     invariant every number: Int {
       if before.notes.row(number) is none and state.notes.row(number) is some(note) {
-        times_owed(unpaid[..done], note.customer) > 0
+        times_credited(unpaid[..done], note.customer) > 0
       }
     }
 
     invariant every id: Text {
-      times_owed(unpaid[..done], id) > 0
+      times_credited(unpaid[..done], id) > 0
         or payments.issued(state, id, month) == payments.issued(before, id, month)
     }
 
@@ -170,20 +169,20 @@ fn pay(edit state: State, month: YearMonth, items: [Owed], issued_by: Text, now:
     }
 
     invariant every paid in unpaid[..done] {
-      payments.issued(state, paid.customer, month) >= paid.credit.units
+      payments.issued(state, paid.customer, month) >= paid.standing.credit.units
     }
 
-    prove times_owed(unpaid[..done], item.customer) == 0
+    prove times_credited(unpaid[..done], creditor.customer) == 0
     _ = state.issue(CreditNote {
       kind: :credit,
-      customer: item.customer,
+      customer: creditor.customer,
       month,
-      amount: item.due,
+      amount: creditor.standing.due,
       reason: none,
       issued_by,
       issued_at: now,
-      credit: item.credit,
-      charged: item.charged_seconds.units,
+      credit: creditor.standing.credit,
+      charged: creditor.standing.charged,
     })
   }
 
@@ -240,7 +239,7 @@ fn adjustments_in(state: State, month: YearMonth, only: Text?, now: Second) -> L
     return if adjustment(state, id, month, credit) is some(item) { [item] } else { [] }
   }
 
-  owed = Map.of(statements.credits(state, month, now).items, item => (item.customer, item.credit))
+  owed = Map.of(Credits.at(state, month, now).creditors, it => (it.customer, it.standing.credit))
   state.customers.all().keys().filter_map(id => adjustment(state, id, month, owed.get(id) else 0))
 }
 

@@ -4,6 +4,7 @@ import server/scenarios { power_loss, Reply, start, TestClient }
 import ../customer { Terms }
 import ../spans { Span }
 import ../model
+import ./statements { CreditsView }
 import ../scenes {
   acme_terms, add_customer, Figures, figures, hire, report_failure, set_clock, set_up_january,
   with_server,
@@ -49,8 +50,8 @@ fn paid(reply: Reply) -> (Int, Money) {
   (settlement.count, settlement.total)
 }
 
-fn Company.credits(self) -> statements.Credits {
-  json.decode<statements.Credits>(@manager.get("/credits/2026-11").body)
+fn Company.credits(self) -> CreditsView {
+  json.decode<CreditsView>(@manager.get("/credits/2026-11").body)
 }
 
 // Reads a whole list, in pages so small that most lists have several.
@@ -86,7 +87,7 @@ fn Company.dues(self, filter: Str = "") -> List<(Text, Money, Money, Money)> {
 test "settling pays each credit once, largest first, and survives a power loss" with scenarios {
   with_server(() => {
     (company, bolt) = set_up_acme_and_bolt()
-    expect company.credits() is statements.Credits { total: 130, payable: 130, settled: false, .. }
+    expect company.credits() is CreditsView { total: 130, payable: 130, settled: false, .. }
     expect company.adjustments().is_empty()
     set_clock("2027-01-06T12:30")
     expect company.settle().body == `{"month":"2026-11","count":2,"total":130.00}`
@@ -94,7 +95,7 @@ test "settling pays each credit once, largest first, and survives a power loss" 
     power_loss()
     start([])
 
-    expect company.credits() is statements.Credits { total: 130, payable: 0, settled: true, .. }
+    expect company.credits() is CreditsView { total: 130, payable: 0, settled: true, .. }
     expect company.credits().items.map(item => (item.issued, item.due)) == [(100, 0), (30, 0)]
     expect paid(company.settle()) == (0, 0)
     expect company.payments() == [(1, bolt, 100), (2, company.acme, 30)]
@@ -297,7 +298,7 @@ test "corrected dates and terms, and a new customer, are adjustments" with scena
     cove = add_customer(company.manager, acme_terms, "2026-11-01")
     expect company.dues() == [(acme, 0, 30, -30), (bolt, 80, 100, -20), (cove, 30, 0, 30)]
     expect company.dues("customer={acme}") == [(acme, 0, 30, -30)]
-    expect company.credits() is statements.Credits { total: 110, payable: 30, .. }
+    expect company.credits() is CreditsView { total: 110, payable: 30, .. }
 
     expect paid(company.settle()) == (1, 30)
     expect company.payments()[2..] == [(3, cove, 30)]
@@ -612,9 +613,9 @@ fn Twins.settle(edit self, month: model.Month) {
     if due > 0 { new.push(note) }
   }
 
-  credits = statements.credits(@state, month.name, @world.now)
+  credits = Credits.at(@state, month.name, @world.now)
   expect credits.payable.units == new.sum(note => note.amount)
-  expect pay(edit @state, month.name, credits.items, "meg", @world.now) == new.size
+  expect pay(edit @state, month.name, credits.creditors, "meg", @world.now) == new.size
   @notes.append(new.sorted_by(note => (-note.amount, "{note.client}")))
 }
 
@@ -683,7 +684,7 @@ test "a reclaim takes all of an overpayment but what was waived, whatever came b
   for _ in 0..30 {
     credit = rng.below(60)
     state.failures.put("outage", failed("db", start, Second(start + 60 * (30 + credit))))
-    _ = pay(edit state, month, statements.credits(state, month, now).items, "meg", now)
+    _ = pay(edit state, month, Credits.at(state, month, now).creditors, "meg", now)
     held = max(held, credit)
 
     decision = Decision { action: Action.all[rng.below(2)], reason: "False alarm" }

@@ -6,14 +6,10 @@ import time { Timestamp, YearMonth }
 import server/http { Request }
 import server/verbs { Verbs }
 import ../access { AccountManager }
-import ../account { Account, accounts_in, times_listed }
-import ../books { Books }
-import ../cohort { Cohort }
 import ../credit
+import ../creditors { Creditor, Credits }
 import ../customer { Money, Terms }
-import ../payments
-import ../reckoning { Reckoning }
-import ../spans { Second, Span }
+import ../spans { Span }
 import ../state { database, State }
 import ../statement { Statement }
 import ../timeline { Timeline }
@@ -82,7 +78,7 @@ fn periods(line: Timeline, within: Span) -> List<Period> {
   })
 }
 
-pub data Owed {
+pub data CreditorView {
   customer: Text,
   name: Text,
   allowance_minutes: Int,
@@ -92,192 +88,51 @@ pub data Owed {
   due: Money,
 }
 
-pub data Credits {
+// This isn't sent in pages, so that the items always add up to the total.
+pub data CreditsView {
   month: YearMonth,
   total: Money,
   payable: Money,
   settled: Bool,
-  items: List<Owed>,
+  items: List<CreditorView>,
 }
 
-pub Credits is Json
+pub CreditsView is Json
 
-fn list_credits(_: AccountManager, request: Request, month: YearMonth) -> Credits {
+fn list_credits(_: AccountManager, request: Request, month: YearMonth) -> CreditsView {
   now = spans.second_of(Clock.now())
-  database.read(request, state => credits(state, month, now))
+  database.read(request, state => credits_view(state, month, Credits.at(state, month, now)))
 }
 
-// Whether this is the entry for an account that's owed something for this much downtime.
-pub spec fn Owed.is_for(self, state: State, account: Account, charged: Int) -> Bool {
-  @customer == account.id
-    and @charged_seconds.units == charged
-    and @credit == credit.owed(account.terms, @charged_seconds.units)
-    and @credit > 0
-    and @issued.units == payments.issued(state, account.id, account.month)
-    and @due.units == payments.due(state, account.id, account.month, @credit.units)
+spec fn CreditorView.shows(self, creditor: Creditor) -> Bool {
+  @customer == creditor.customer
+    and @charged_seconds.units == creditor.standing.charged
+    and @credit == creditor.standing.credit
+    and @issued == creditor.standing.issued
+    and @due == creditor.standing.due
 }
 
-spec fn is_owed(account: Account, charged: Int) -> Bool {
-  charged > account.terms.allowance_minutes * 60_00
-    and account.terms.credit_per_minute > 0
-    and account.terms.monthly_fee > 0
-}
+// This takes the list apart, so that a large company's names aren't copied.
+fn credits_view(state: State, month: YearMonth, take credits: Credits) -> CreditsView {
+  claim result.total == (old credits).total and result.payable == (old credits).payable
+  claim result.items.size == (old credits).creditors.size
+  claim every at, item in result.items { item.shows((old credits).creditors[at]) }
 
-pub spec fn times_owed(items: [Owed], id: Text) -> Int { items.count(item => item.customer == id) }
-
-// This isn't sent in pages, so that the items always add up to the total.
-pub fn credits(state: State, month: YearMonth, now: Second) -> Credits {
-  claim every item in result.items {
-    any account: Account {
-      account.month == month
-        and account.is_in(state)
-        and item.is_for(state, account, account.downtime(state, now, [], now))
-    }
+  Credits { total, payable, creditors } = take credits
+  var items = List<CreditorView>()
+  items.reserve(creditors.size)
+  for creditor in take creditors {
+    Creditor { customer, name, allowance_minutes, standing } = take creditor
+    items.push(CreditorView {
+      customer,
+      name,
+      allowance_minutes,
+      charged_seconds: Seconds.units(standing.charged),
+      credit: standing.credit,
+      issued: standing.issued,
+      due: standing.due,
+    })
   }
 
-  claim every account: Account {
-    if account.month == month
-        and account.is_in(state)
-        and is_owed(account, account.downtime(state, now, [], now)) {
-      any item in result.items {
-        item.is_for(state, account, account.downtime(state, now, [], now))
-      }
-    }
-  }
-
-  claim every id: Text { times_owed(result.items, id) <= 1 }
-  claim result.total.units == result.items.sum(item => item.credit.units)
-  claim result.payable.units == result.items.sum(item => max(item.due.units, 0))
-
-  books = Books.gather(state, month, accounts_in(state, month))
-  reckoning = Reckoning(books, now)
-  var items = List<Owed>()
-  for done, cohort in books.cohorts {
-    invariant every item in items {
-      any account: Account {
-        account.month == month
-          and account.is_in(state)
-          and item.is_for(state, account, account.downtime(state, now, [], now))
-      }
-    }
-
-    invariant every earlier in books.cohorts[..done] {
-      every account: Account {
-        if earlier.has(account) and is_owed(account, account.downtime(state, now, [], now)) {
-          any item in items {
-            item.is_for(state, account, account.downtime(state, now, [], now))
-          }
-        }
-      }
-    }
-
-    invariant every id: Text {
-      times_owed(items, id) <= books.cohorts[..done].sum(it => it.times_listed(id))
-    }
-
-    line = reckoning.charged(cohort)
-    prove every account: Account {
-      if cohort.has(account) { account.month == month and account.is_in(state) }
-    }
-
-    prove every account: Account {
-      if cohort.has(account) {
-        account.downtime(state, now, [], now) == account.sum(line, now)
-      }
-    } by {
-      books.charge_as_saved(state, cohort, account, now, [], now)
-    }
-
-    items.append(owed_in(state, cohort, line, now))
-  }
-
-  items.sort_by(item => (-item.credit.units, item.customer[..]))
-  Credits {
-    month,
-    total: items.sum(item => item.credit),
-    payable: items.sum(item => max(item.due, 0)),
-    settled: state.settled.has(month),
-    items,
-  }
-}
-
-fn owed_in(state: State, cohort: Cohort, charged: Timeline, now: Second) -> List<Owed> {
-  proved require cohort.is_filed_by_span()
-  claim every id: Text { times_owed(result, id) <= cohort.times_listed(id) }
-  claim every item in result {
-    any account: Account {
-      cohort.has(account) and item.is_for(state, account, account.sum(charged, now))
-    }
-  }
-
-  claim every account: Account {
-    if cohort.has(account) and is_owed(account, account.sum(charged, now)) {
-      any item in result { item.is_for(state, account, account.sum(charged, now)) }
-    }
-  }
-
-  var items = List<Owed>()
-  for served, accounts in cohort.accounts {
-    invariant every account: Account {
-      if cohort.has(account)
-          and not _rest.has(account.served)
-          and is_owed(account, account.sum(charged, now)) {
-        any item in items { item.is_for(state, account, account.sum(charged, now)) }
-      }
-    }
-
-    total = charged.total(served.before(now))
-    items.append(owed_to_each(state, accounts, total))
-  }
-
-  items
-}
-
-fn owed_to_each(state: State, accounts: [Account], charged: Int) -> List<Owed> {
-  claim every id: Text { times_owed(result, id) <= times_listed(accounts, id) }
-  claim every item in result {
-    any account in accounts { item.is_for(state, account, charged) }
-  }
-
-  claim every account in accounts {
-    if is_owed(account, charged) {
-      any item in result { item.is_for(state, account, charged) }
-    }
-  }
-
-  accounts.filter_map(account => owed_to(state, account, charged))
-}
-
-fn owed_to(state: State, account: Account, charged: Int) -> Owed? {
-  claim if result is some(item) {
-    item.is_for(state, account, charged)
-  } else {
-    not is_owed(account, charged)
-  }
-
-  amount = credit.owed(account.terms, charged)
-  if amount == 0 { return none }
-  balance = state.balance(account.id, account.month)
-  Owed {
-    customer: account.id,
-    name: account.name,
-    allowance_minutes: account.terms.allowance_minutes,
-    charged_seconds: Seconds.units(charged),
-    credit: amount,
-    issued: balance.issued,
-    due: balance.due(amount),
-  }
-}
-
-// A customer is in the list just when their statement has a credit, and for the same amount.
-pub proof fn statement_and_credits_agree(state: State, id: Str, month: YearMonth, now: Second) {
-  claim if Statement.at(state, id, month, now) returns some(own)
-      and credits(state, month, now) returns all {
-    (own.standing.credit > 0) == all.items.any(item => item.customer == id)
-      and every item in all.items {
-        if item.customer == id {
-          item.credit == own.standing.credit and item.charged_seconds.units == own.standing.charged
-        }
-      }
-  }
+  CreditsView { month, total, payable, settled: state.settled.has(month), items }
 }

@@ -24,7 +24,7 @@ test "a statement shows when the customer was affected, and survives a power los
     expect json.decode<StatementView>(reply.body)
       is StatementView { charged_seconds: 2100, remaining_seconds: -300, .. }
 
-    owed = json.decode<Credits>(root.get("/credits/2027-02").body)
+    owed = json.decode<CreditsView>(root.get("/credits/2027-02").body)
     expect owed.total == 7.50 and owed.items.map(item => item.customer) == [acme]
   })
 }
@@ -90,7 +90,7 @@ test "statements and credits agree with the model" (seed: u64) {
 
 fn expect_as_modeled(world: model.World, month: model.Month) {
   state = world.stored()
-  var owed = List<Owed>()
+  var owed = List<CreditorView>()
   for at, client in world.clients {
     found = Statement.at(state, "{at}", month.name, world.now)
     expect (found is not none) == client.is_served_in(month)
@@ -109,7 +109,7 @@ fn expect_as_modeled(world: model.World, month: model.Month) {
     expect actual.credit.units == deal.cents_owed(total)
     expect actual.issued == 0 and actual.due == actual.credit
     if actual.credit > 0 {
-      owed.push(Owed {
+      owed.push(CreditorView {
         customer: "{at}",
         name: "Acme",
         allowance_minutes: deal.allowance,
@@ -121,7 +121,7 @@ fn expect_as_modeled(world: model.World, month: model.Month) {
     }
   }
 
-  listed = credits(state, month.name, world.now)
+  listed = credits_view(state, month.name, Credits.at(state, month.name, world.now))
   expect listed.items == owed.sorted_by(item => -item.credit.units)
   expect listed.total == owed.sum(item => item.credit)
   expect listed.payable == listed.total and not listed.settled
