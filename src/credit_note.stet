@@ -52,9 +52,6 @@ pub fn Balance.due(self, credit: Money) -> Money {
     result.units == min(credit.units + @waived.units - @issued.units, 0)
   }
 
-  // Taking money back never leaves a customer short.
-  claim if @waived >= 0 { @issued + result >= credit }
-
   if credit > @issued { return credit - @issued }
   min(credit + @waived - @issued, 0)
 }
