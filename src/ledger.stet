@@ -56,7 +56,7 @@ pub fn pay(
       payments.issued(state, paid.customer, month) >= paid.standing.credit.units
     }
 
-    prove times_credited(unpaid[..done], creditor.customer) == 0
+    proof not_listed_earlier(unpaid, done)
     _ = state.issue(CreditNote {
       kind: :credit,
       customer: creditor.customer,
@@ -72,6 +72,11 @@ pub fn pay(
 
   state.settled.put(month, Settled {})
   unpaid.size
+}
+
+proof fn not_listed_earlier(creditors: [Creditor], at: Int) {
+  require 0 <= at < creditors.size and times_credited(creditors, creditors[at].customer) <= 1
+  claim times_credited(creditors[..at], creditors[at].customer) == 0
 }
 
 // A due that isn't 0, in a settled month.
