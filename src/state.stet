@@ -1,17 +1,17 @@
-// The stored data, and the rules that every change to it has to pass.
+// The stored data, and the rules that every write to it has to pass.
 import time { YearMonth }
 import server/saved_state { Tx }
 import server/store
-import ./access
 import ./credit_note { Balance, CreditNote }
 import ./customer { Customer }
-import ./failure { Failure, max_monitor_age_seconds }
+import ./failure { Failure }
 import ./filing
 import ./fit
-import ./maintenance { Extension, Maintenance }
+import ./maintenance { Maintenance }
 import ./payments
 import ./plan { Plan }
-import ./spans { end_of_time, Second, Span, start_of_time }
+import ./rules { Write }
+import ./spans { end_of_time }
 
 pub type Description = Text where it.size <= 1_000
 
@@ -108,141 +108,72 @@ pub fn State.issue(edit self, note: CreditNote) -> Int {
   number
 }
 
-// Whether work that isn't over has only been given a later end, which is on record as announced
-// now.
-fn is_extension(earlier: Maintenance, later: Maintenance, now: Second) -> Bool {
-  extension = Extension { previous_end: earlier.window.end, announced_at: now }
-  earlier.outcome is :as_announced
-    and now < earlier.window.end < later.window.end
-    and later.window.start == earlier.window.start
-    and later == Maintenance {
-      ..earlier,
-      window: later.window,
-      extensions: earlier.extensions + [extension],
-    }
-}
-
 pub State is saved_state.Stored {
   keeps_members = true
 
+  // To add a rule, `enforce` it under its table, write its condition in rules.stet, and break it in
+  // rules.tests. The two that are only proved would work out each forecast or credit a second time
+  // if they were guarded.
   fn rules(before: State, after: State, edit tx: Tx) {
-    // A new table won't compile until it's listed here.
-    State { components, plans, failures, customers, maintenance, notes, settled } = after
+    // A new table won't compile until it's listed here, as a reminder to give it rules.
+    State {
+      components: _,
+      plans: _,
+      failures: _,
+      customers: _,
+      maintenance: _,
+      notes: _,
+      settled: _,
+    } = after
+
     now = spans.second_of(tx.now)
+    write = Write { before, after, user_id: tx.user_id, role: tx.role, now }
 
-    components_stay = components.all_changes(before.components, (_, _, row) => row is not none)
-    kept_components_stay = tx.keeps_rule("a component is never removed", components_stay)
-    proved require kept_components_stay
+    // Components
+    enforce(edit tx, "a component is never removed", write.keeps_components())
 
-    past = Span { start: start_of_time, end: now }
-    plans_keep_past = plans.all_changes(before.plans, (_, was, row) => {
-      was is none or was?.needs_during(past) == row?.needs_during(past)
-    })
+    // Plans
+    enforce(edit tx, "a plan keeps what it needed in the past", write.keeps_past_needs())
 
-    kept_plans_keep_past = tx.keeps_rule("a plan keeps what it needed in the past", plans_keep_past)
-    proved require kept_plans_keep_past
+    // Failures
+    enforce(edit tx, "a report is never erased or rewritten", write.keeps_reports())
+    enforce(edit tx, "a monitor's report goes back at most 7 days", write.has_recent_reports())
+    enforce(edit tx, "a failure's end says who sent it", write.signs_failure_ends())
 
-    reports_stay = failures.all_changes(before.failures, (_, was, row) => {
-      earlier = was else return true
-      row is some(later) and earlier.may_become(later)
-    })
-
-    kept_reports_stay = tx.keeps_rule("a report is never erased or rewritten", reports_stay)
-    proved require kept_reports_stay
-
-    reports_are_recent = failures.all_changes(before.failures, (_, was, row) => {
-      report = row else return true
-      was is not none
-        or not access.is_monitor(tx.role)
-        or now - report.started_at <= max_monitor_age_seconds
-    })
-
-    kept_reports_are_recent =
-      tx.keeps_rule("a monitor's report goes back at most 7 days", reports_are_recent)
-    proved require kept_reports_are_recent
-
-    announcements_stand = maintenance.all_changes(before.maintenance, (_, was, row) => {
-      later = row else return false
-      earlier = was
-        else return later.announced_at == now
-          and later.window.start >= now
-          and later.extensions.is_empty()
-
-      if later.window != earlier.window { return is_extension(earlier, later, now) }
-      later == Maintenance { ..earlier, outcome: later.outcome }
-        and (later == earlier or earlier.may_become(later.outcome, now))
-    })
-
-    kept_announcements_stand =
-      tx.keeps_rule("an announcement is never backdated, moved or erased", announcements_stand)
-    proved require kept_announcements_stand
-
-    ends_are_signed = failures.all_changes(before.failures, (_, was, row) => {
-      later = row else return false
-      if was is some(earlier) and earlier.ended_at is not none { return true }
-      if later.ended_at is none {
-        later.ended_by == was?.ended_by
-      } else {
-        later.ended_by == tx.user_id
-      }
-    })
-
-    kept_ends_are_signed = tx.keeps_rule("a failure's end says who sent it", ends_are_signed)
-    proved require kept_ends_are_signed
-
-    ends_stay = maintenance.all_changes(before.maintenance, (_, was, row) => {
-      later = row else return false
-      ends = was?.recorded_ends() else []
-      :ended(last, corrected) = later.outcome else return ends.is_empty()
-      later.outcome == was?.outcome
-        or (corrected == ends and last.ended_by == tx.user_id and last.recorded_at == now)
-    })
-
-    kept_ends_stay = tx.keeps_rule("a job keeps every end, with who sent it and when", ends_stay)
-    proved require kept_ends_stay
-
-    notes_stay = notes.all_old_rows(before.notes, _ => false)
-    kept_notes_stay = tx.keeps_rule("a note is never changed or removed", notes_stay)
-    proved require kept_notes_stay
-
-    // Keys can't repeat, so the new notes have all the numbers in this range.
-    numbers_run_on = notes.all_changes(before.notes, (number, was, _) => {
-      was is not none or before.notes.size() < number <= notes.size()
-    })
-
-    kept_numbers_run_on = tx.keeps_rule("notes are numbered without gaps", numbers_run_on)
-    proved require kept_numbers_run_on
-
-    notes_are_signed = notes.all_changes(before.notes, (_, _, row) => {
-      note = row else return true
-      note.issued_by == tx.user_id and note.issued_at == now
-    })
-
-    kept_notes_are_signed = tx.keeps_rule("a note says who issued it and when", notes_are_signed)
-    proved require kept_notes_are_signed
-
-    months_stay = settled.all_changes(before.settled, (_, _, row) => row is not none)
-    kept_months_stay = tx.keeps_rule("a settled month stays settled", months_stay)
-    proved require kept_months_stay
-
-    // These are only proved, since a guard would work out each forecast or credit a second time.
+    // Maintenance
+    enforce(edit tx, "a job is never removed", write.keeps_jobs())
+    enforce(edit tx, "an announcement is never backdated", write.announces_now())
+    enforce(edit tx, "a job changes only by an outcome or extension", write.keeps_announcements())
+    enforce(edit tx, "a job's outcome comes at the right time", write.has_timely_outcomes())
+    enforce(edit tx, "a job keeps every end, with who sent it and when", write.keeps_job_ends())
     if not tx.skips_proof {
       proved require fit.is_checked(before, after, now)
+    }
+
+    // Notes
+    enforce(edit tx, "a note is never changed or removed", write.keeps_notes())
+    enforce(edit tx, "notes are numbered without gaps", write.numbers_notes_in_turn())
+    enforce(edit tx, "a note says who issued it and when", write.signs_notes())
+    if not tx.skips_proof {
       proved require payments.are_right(before, after, now)
     }
 
-    // An admin is let off, so that a mistake in a customer's terms can be put right. The routes
-    // leave this refusal to the rule.
-    promises_stand = customers.all_changes(before.customers, (_, was, row) => {
-      earlier = was else return true
-      later = row else return false
-      earlier.keeps_past(later, time.date(tx.now)) or access.may_act_as(:admin, tx.role)
-    })
+    // Settled months
+    enforce(edit tx, "a settled month stays settled", write.keeps_settled_months())
 
+    // Customers. The routes leave this refusal to the rule, so it's guarded but can't be proved.
     tx.guard_rule(
       "a customer keeps what they were promised",
-      promises_stand,
+      write.keeps_promises(),
       message: "only an admin can change the terms of a month that has begun, or a day that has passed",
     )
   }
+}
+
+// The first line refuses a write that breaks the rule. The second never runs, and has the prover
+// show that no route could make such a write. Call this straight from `State.rules`: the proof is
+// passed on to the routes only through functions that have a `proved require` of their own.
+fn enforce(edit tx: Tx, name: Literal, holds: Bool) {
+  kept = tx.keeps_rule(name, holds)
+  proved require kept
 }

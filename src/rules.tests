@@ -1,8 +1,14 @@
-// These tests break each rule in `State.rules` on purpose. The routes never do, so nothing else
+// These tests break each rule on purpose. The routes never do, so nothing else
 // would notice if a rule were weakened.
+import time { YearMonth }
+import server/saved_state
+import ./credit_note { CreditNote }
+import ./failure { Failure }
 import ./maintenance { Outcome, RecordedEnd }
+import ./plan { Plan }
 import ./scenes { usual_terms }
 import ./samples { customer_on, failed, job_on }
+import ./state { Component, Settled }
 
 const now = 1_000
 
@@ -90,12 +96,16 @@ test "a monitor's report goes back at most 7 days" {
   expect is_allowed(state => state.failures.put("new", report))
 }
 
-test "a customer keeps what they were promised" {
-  var looser = acme, later = acme
-  looser.first_terms.allowance_minutes += 1
-  later.first_day = time.date(Moment.epoch() + 24h)
-  expect not is_allowed(state => state.customers.put("c", each(looser, later)))
-  expect not is_allowed(state => state.customers.remove("c"))
+test "a failure's end says who sent it" {
+  id = each("new", "open")
+  ended_by: Text? = each(none, "al", "eve")
+  ended = Failure { ..outage, ended_by }
+  expect is_allowed(state => state.failures.put(id, ended)) == (ended_by == "eve")
+  expect is_allowed(state => state.failures.put(id, Failure { ..ended, ended_at: none }))
+    == (ended_by is none)
+
+  // An end that's already saved can't be signed afterward.
+  expect is_allowed(state => state.failures.put("f", ended)) == (ended_by is none)
 }
 
 test "an announcement is never backdated" {
@@ -105,17 +115,25 @@ test "an announcement is never backdated" {
     == (announced_at == now and start == now)
 }
 
-test "an announcement is never moved or erased" {
+test "a job is never removed" {
+  expect not is_allowed(state => state.maintenance.remove("m"))
+}
+
+test "a job's outcome comes at the right time" {
   expect is_allowed(state => state.maintenance.put("m", Maintenance {
     ..upgrade,
     outcome: :ended(signed(now), []),
   }))
 
-  expect not is_allowed(state => state.maintenance.remove("m"))
+  outcome = each(Outcome.ended(signed(now + 1), []), Outcome.canceled)
+  expect not is_allowed(state => state.maintenance.put("m", Maintenance { ..upgrade, outcome }))
+}
+
+test "a job changes only by an outcome or extension" {
   changed = each(
     Maintenance { ..upgrade, window: Span { start: 900, end: 999 } },
-    Maintenance { ..upgrade, outcome: :ended(signed(now + 1), []) },
-    Maintenance { ..upgrade, outcome: :canceled },
+    Maintenance { ..upgrade, components: ["web"] },
+    Maintenance { ..upgrade, announced_at: 1, outcome: :ended(signed(now), []) },
   )
 
   expect not is_allowed(state => state.maintenance.put("m", changed))
@@ -153,18 +171,6 @@ test "an extension is never backdated or erased" {
   expect not is_allowed(state => state.maintenance.put("new", new))
 }
 
-test "a failure's end says who sent it" {
-  id = each("new", "open")
-  ended_by: Text? = each(none, "al", "eve")
-  ended = Failure { ..outage, ended_by }
-  expect is_allowed(state => state.failures.put(id, ended)) == (ended_by == "eve")
-  expect is_allowed(state => state.failures.put(id, Failure { ..ended, ended_at: none }))
-    == (ended_by is none)
-
-  // An end that's already saved can't be signed afterward.
-  expect is_allowed(state => state.failures.put("f", ended)) == (ended_by is none)
-}
-
 fn may_correct_to(outcome: Outcome) -> Bool {
   is_allowed(state => state.maintenance.put("ended", Maintenance { ..upgrade, outcome }))
 }
@@ -197,4 +203,12 @@ test "a note says who issued it and when" {
 
 test "a settled month stays settled" {
   expect not is_allowed(state => state.settled.remove(payment.month))
+}
+
+test "a customer keeps what they were promised" {
+  var looser = acme, later = acme
+  looser.first_terms.allowance_minutes += 1
+  later.first_day = time.date(Moment.epoch() + 24h)
+  expect not is_allowed(state => state.customers.put("c", each(looser, later)))
+  expect not is_allowed(state => state.customers.remove("c"))
 }
