@@ -1,13 +1,15 @@
 # Downtime Budget Keeper
 
-An HTTP service that charges outages against each customer's promised availability. Engineers say which components each plan needs, monitors report failures, and account managers get the credits owed and pay them in credit notes. Maintenance that would overspend an allowance is refused. NOTES.md has the rules, and the choices that were made where SPEC.md is silent.
+This is an HTTP service for a hosting company that promises its customers no more than so many minutes of downtime a month. Engineers say which components each plan needs, and monitors report failures. The service works out what each customer lost, refuses maintenance that would overspend an allowance, and pays the credits that are owed in credit notes. NOTES.md has its rules, and AGENTS.md says where things are in the code.
 
 ## Running it
+
+Build the server, and start it with its first admin:
 
     stet build
     ADMIN_NAME=root ADMIN_PASSWORD='choose a long password' tmp/main
 
-It listens on `HOST` and `PORT` (127.0.0.1:8080), and saves its data in the folder `DATA` (data/). In another shell:
+It listens on `HOST` and `PORT` (127.0.0.1:8080), and saves its data in the folder `DATA` (data/). In another shell, describe a plan and a customer, report two failures, and ask what's owed:
 
 ```sh
 api() { curl -s -X "$1" "127.0.0.1:8080$2" -H "Authorization: Bearer $TOKEN" ${3:+--json "$3"}; echo; }
@@ -29,17 +31,7 @@ api GET /credits/2025-06
 api POST /maintenance '{"components":["db"],"ends_at":"'$(date -u -d '+3 hours' +%FT%TZ)'"}'
 ```
 
-## Replacing an admin
-
-1. Restart the server with the new admin's `ADMIN_NAME` and `ADMIN_PASSWORD`. Choose a name that nobody has, and that no removed admin had. This adds them, and removes nobody.
-2. Log in as the new admin, find the old one's id in `GET /staff`, and send `DELETE /staff/:id`. That ends their sessions and their password for good, even if their name is put back in the settings. Their notes stand.
-3. Look through `GET /staff` and `GET /monitors`, and remove any account or key whose secret they may know. Those outlast the admin who added them.
-
-Only the admin whom `ADMIN_NAME` names at the latest start can remove another, and nobody can remove themselves. Any other attempt gets a 403. To hand that right to someone who's already an admin, restart with their name.
-
-## A month's end
-
-This goes on from the example above.
+Then pay the month in the same shell, and follow up what changes afterward:
 
 ```sh
 # Review June, and settle for just that total. Note 1 pays Acme 15.00.
@@ -64,27 +56,6 @@ api GET /adjustments
 ```
 
 For a customer and month, `issued` is the sum of their notes. If their credit exceeds that, `due` is the difference. Their waived amount is the most by which `issued` exceeded their credit at any of that month's waivers. If their credit is below `issued` less that amount, `due` is minus the difference, and otherwise it's 0. So money that's waived isn't asked for again, and counts toward a credit that rises later. Someone who's no longer a customer in that month has no credit.
-
-## How large a company can be paid
-
-A month's credits and its settlement have to fit in one request's 256 MiB, and a settlement in 10 s of CPU. That depends on the month's own customers, plans, reports and jobs, and not on other months'. These were measured on the built server, each by itself:
-
-| In one month | Can be paid | Settling takes | Past that |
-|-|-|-|-|
-| Customers on plans of their own, with 100 groups of 2, and 20,000 failures | 40,000 | 9 s, or 2 s for 10,000 | It's at the limit on CPU, where it gets a 422 |
-| The same, with 200 groups of 2, or 50 groups of 20 | 10,000 | 4 s | Not measured |
-| Customers who are due, on one plan | 200,000 | 3 s | 300,000 get a 413 |
-| Reports on components that plans need | 500,000 | 1 s | 530,000 get a 413 |
-
-A plan counts once for each different notice that its customers have, and with every group that it had during the month.
-
-These limits can be reached too:
-
-- **Adjustments.** `GET /adjustments` works out every settled month, and gets a 504 after 30 s. Either filter makes it short. For 10,000 customers and 25 months of 2,000 failures, it takes 2 s on one plan, and 9 to 11 s if nearly everyone has a plan or a notice of their own. For 60 months of 20,000 failures on 100 plans, it takes 4 to 7 s. For 10,000 plans of 100 groups, each month takes 0.5 to 2 s, so such a company needs `?month=` after a year or so.
-- **Changes to the schedule.** Other writes wait for one, as they do for a settlement, and after 10 s of CPU it gets a 422. A booking takes 2 s with 10,000 plans that share a component that failed 2,000 times that month. It reached the limit with 300 combinations of plan and notice, that same component, and a partner with open reports at 100 percentages.
-- **Canceling together.** This takes about as long as a booking for each month that the windows touch. For 10,000 customers on 100 plans, 201 jobs a week apart take 2 s. With 10,000 plans of 100 groups, jobs in seven months reached the limit, and have to be canceled a few months at a time.
-- **Many large jobs.** If a month has 300 jobs of 200 components, memory runs out at about 50 different notices for a booking, and by 170 for the credits, settling and the adjustments.
-- **Plans that change often.** A plan keeps every group that it has had, so one that's changed often enough can't be changed any more. The largest plan still could be after 400 changes of all its groups.
 
 ## Routes
 
@@ -129,75 +100,60 @@ A failure shows `ended_by`, in the form of `reported_by`, or null until it's end
 
 A job's `ends_at` includes its extensions, and `original_ends_at` is the end that was first booked. It keeps its `announced_at`, but a customer's notice of added time runs from when that extension was sent. So with 48 hours promised, ten minutes that are added during the work count as downtime if they take the service down.
 
-Data from before there were credit notes opens with no month settled, so the first settlement of a month pays its whole credit, even if that was already paid by hand. Such a month can't be marked as paid, and has no adjustments until it's settled, so managers have to match its notes against what they had already paid. Back up before you upgrade, since an earlier version can't open the data afterward.
+## How large a company can be paid
+
+A month's credits and its settlement have to fit in one request's 256 MiB, and a settlement in 10 s of CPU. That depends on the month's own customers, plans, reports and jobs, and not on other months'. These were measured on the built server, each by itself:
+
+| In one month | Can be paid | Settling takes | Past that |
+|-|-|-|-|
+| Customers on plans of their own, with 100 groups of 2, and 20,000 failures | 40,000 | 9 s, or 2 s for 10,000 | It's at the limit on CPU, where it gets a 422 |
+| The same, with 200 groups of 2, or 50 groups of 20 | 10,000 | 4 s | Not measured |
+| Customers who are due, on one plan | 200,000 | 3 s | 300,000 get a 413 |
+| Reports on components that plans need | 500,000 | 1 s | 530,000 get a 413 |
+
+A plan counts once for each different notice that its customers have, and with every group that it had during the month.
+
+These limits can be reached too:
+
+- **Adjustments.** `GET /adjustments` works out every settled month, and gets a 504 after 30 s. Either filter makes it short. For 10,000 customers and 25 months of 2,000 failures, it takes 2 s on one plan, and 9 to 11 s if nearly everyone has a plan or a notice of their own. For 60 months of 20,000 failures on 100 plans, it takes 4 to 7 s. For 10,000 plans of 100 groups, each month takes 0.5 to 2 s, so such a company needs `?month=` after a year or so.
+- **Changes to the schedule.** Other writes wait for one, as they do for a settlement, and after 10 s of CPU it gets a 422. A booking takes 2 s with 10,000 plans that share a component that failed 2,000 times that month. It reached the limit with 300 combinations of plan and notice, that same component, and a partner with open reports at 100 percentages.
+- **Canceling together.** This takes about as long as a booking for each month that the windows touch. For 10,000 customers on 100 plans, 201 jobs a week apart take 2 s. With 10,000 plans of 100 groups, jobs in seven months reached the limit, and have to be canceled a few months at a time.
+- **Many large jobs.** If a month has 300 jobs of 200 components, memory runs out at about 50 different notices for a booking, and by 170 for the credits, settling and the adjustments.
+- **Plans that change often.** A plan keeps every group that it has had, so one that's changed often enough can't be changed any more. The largest plan still could be after 400 changes of all its groups.
+
+## Replacing an admin
+
+1. Restart the server with the new admin's `ADMIN_NAME` and `ADMIN_PASSWORD`. Choose a name that nobody has, and that no removed admin had. This adds them, and removes nobody.
+2. Log in as the new admin, find the old one's id in `GET /staff`, and send `DELETE /staff/:id`. That ends their sessions and their password for good, even if their name is put back in the settings. Their notes stand.
+3. Look through `GET /staff` and `GET /monitors`, and remove any account or key whose secret they may know. Those outlast the admin who added them.
+
+Only the admin whom `ADMIN_NAME` names at the latest start can remove another, and nobody can remove themselves. Any other attempt gets a 403. To hand that right to someone who's already an admin, restart with their name.
+
+## Upgrading
+
+Back up the data first, since an earlier version may not be able to open it afterward.
+
+Data from before there were credit notes opens with no month settled. A month that was paid by hand can't be marked as paid, and has no adjustments until it's settled. Settling it issues notes for its whole credit, so managers have to match those against what they had already paid.
 
 ## What's proved, and what's only tested
 
-src/facts.stet states the charging rules, src/fit.stet what it is to fit an allowance, and src/payments.stet what's due. The code is proved to follow them, for any saved data. The proofs trust the store, the calendar and the server's clock. They don't promise an answer: with enough data, a request is refused for lack of time or memory. The sizes above give the known cases.
+The proofs hold for any saved data, and they trust the store, the calendar and the server's clock. They don't promise an answer, since a request can run out of time or memory, as the sizes above show. These things are proved:
 
-Proved of the charge:
+- **Charges.** Each second is charged by the plan's worst group that isn't excused. So overlapping failures never add up, a working partner makes a failure free, and no unexcused outage is missed. Maintenance is excused just while it's under way, inside its window, and once the customer has had notice of the booking and of any extension that added that time. A customer is charged from their first day to their last, under that month's terms and the plan as it was at that second.
+- **Credits.** A credit is the rate for each minute begun past the allowance, up to the fee. A statement's charged and remaining seconds, credit, `issued` and `due` follow the rules. The month's list has just those who are owed a credit, once each, and agrees with their statements and its own totals.
+- **The schedule.** No route books, extends or cancels maintenance if that adds to a customer's downtime in a month and leaves them over their allowance, whichever of the failing partners that it has to allow for stay down. The check finds no overspend if everyone fits and no such partner is failing, and when it does find one, nothing is changed. Each change is judged only as it's made, so booked work can still come to overspend, as NOTES.md says.
+- **Payments.** No route pays anyone twice: each `credit` note brings `issued` to exactly the customer's credit. A reclaim or a waiver needs a negative due, and a reclaim takes just that amount and never waived money. Every note shows the true credit and charge at that moment, and changes nobody's downtime.
+- **The record.** No route erases or rewrites a note, a report, a recorded end or a plan's past, removes a component or a job, or unsettles a month. No announcement is backdated, and a window changes only by getting a later end. Notes are numbered without gaps, and each note and new end says who sent it. These rules are also checked on every write.
 
-- Each second is charged by the plan's worst group that isn't excused. So overlapping failures never add up, a working partner makes a failure free, and no unexcused outage is missed (src/reckoning.stet).
-- Maintenance is excused just while it's under way, inside its window, and once the customer has had their notice (src/maintenance.stet).
-- Time that an extension adds needs notice of that extension too, and of any before it. The time that was already booked stays as excused as it was, and the original end is kept (src/maintenance.stet).
-- A customer is charged only from their first day to their last. No report, maintenance or group that bears on their month is left out, however long it lasts (src/books.stet).
-- A month has the terms of the amendment that began last, or the one sent last if several began together. So an amendment never changes a month that one with a later `from` covers (src/customer.stet).
-- A plan's new description leaves its past alone, and holds from then on, even if the clock has been set back (src/plan.stet).
-- A credit is the rate for each minute begun past the allowance, and is never negative or more than the fee (src/credit.stet).
+That only an admin can change a customer's past terms or dates is checked on every write, but isn't proved. Everything else is only tested, including these:
 
-Proved of statements and the credits list (src/routes/statements.stet):
+- Each route reads its request and the clock rightly, sends the right reply or error, and lets in only the right roles. That takes in removing admins, and the limits of 7 days on a monitor's report and 31 days on a window.
+- A statement's affected and excused seconds and its periods are right, and so are the adjustments, the customers that a refusal lists, and the order, filters and pages of every list.
+- A route accepts work that fits, and jobs can be canceled together. A settlement pays everyone who's due, and an overpayment is reclaimed or waived as the admin chose.
+- The rules hold through simultaneous requests, crashes and upgrades. A month's time and memory don't depend on other months, and a booking's work grows only in proportion to the number of plans.
 
-- A statement's charged seconds, remaining seconds and credit follow those rules, for the time that has passed.
-- The list has just the customers who are owed a credit, once each, with the same credit as their statement. Its `total` is the sum of those, and `payable` is the sum of their positive dues.
-- In both, `issued` and `due` take in all of the customer's notes for the month, including every waiver.
+Statements, credits, refusals, notes and adjustments are also compared with a plain model, and the scripts in test/ run the built server with 10,000 customers. To check everything, run `stet prove --thorough` and then `stet test --thorough --scripts`.
 
-Proved of every route, including any that's added later (src/state.stet):
-
-- Maintenance is never booked, extended or canceled if that adds to a customer's downtime in a month and leaves them over their allowance. That holds whether each open failure of the job's redundant partners ends now or never does. Jobs that are canceled together count as one, so a component of one isn't a partner of another. A cancellation also allows for the partners of the work that's left in its windows.
-- Nobody is paid twice by notes. Each `credit` note is for a positive due, and brings the customer's `issued` for the month to exactly their credit at that moment.
-- A `reclaim` or a `waiver` needs a negative due. A `reclaim` is for exactly that amount, and a `waiver` for 0.00.
-- Waived money is never asked for again. A `reclaim` leaves `issued` at no less than the customer's credit plus their waived amount, and no request reclaims the same due twice.
-- Every note shows the customer's true credit and charged seconds at that moment. Issuing it changes nobody's downtime, credit or forecast.
-
-The first of those judges each change to the schedule as it's made, and takes every other open failure to end now. So booked work can still overspend: if one of those failures goes on, a new one begins, or a plan or terms change. A job's real end is recorded whatever it costs, and work that an earlier version booked may never have fitted.
-
-Proved of every route, and also checked on every write (src/state.stet):
-
-- No note is changed or removed, and their numbers have no gaps or repeats. Each says who issued it and when. A settled month stays settled.
-- No recorded end is lost or altered, and each new one says who sent it. A job's also says when, and is kept if it's corrected.
-- No monitor saves a report that started more than 7 days ago. The proof takes that figure, and who is a monitor, from the code, so those two are only tested.
-- A job's window changes only by getting a later end, before the job is finished. That alters nothing else in the job, and its time is saved.
-- No announcement or extension is backdated or erased, no report is erased or rewritten, no component is removed, and a plan keeps its past.
-
-Those keep the record. A past month's credit can still change, by a late report, a retraction, an end that's recorded or corrected afterward, or an admin's change to the customer.
-
-Proved of the check on the schedule (src/budget.stet):
-
-- It finds no overspend if the change fits everyone and none of the work's partners is failing.
-- Saving a cancellation cancels every job that it names, and changes nothing else. If it would overspend, nothing changes.
-- Saving an extension adds no job and changes no other. If it would overspend, nothing changes.
-
-Checked on every write, but not proved: only an admin changes an existing customer's past terms or dates.
-
-Only tested:
-
-- A statement's affected and excused seconds and its lists of periods, and the order of the credits.
-- That a route accepts work which fits. While many partners are failing it may not, as NOTES.md says.
-- That jobs can be canceled together if no other work is left in their windows, and which error a cancellation gets.
-- Which customers and forecasts a refusal lists.
-- The limit of 31 days on a window, which error an extension gets, and that a 400, 404 or `finished` saves nothing.
-- When a settlement or a decision on an overpayment is refused, that a settlement pays everyone who's due, and the order of its notes.
-- That an overpayment is reclaimed or waived as the admin chose.
-- Which adjustments are listed, with what amounts, and the order, filters and pages of those and of the notes.
-- That the same maintenance is accepted after a note as before it.
-- That a route reads its request and the clock rightly, passes them to the proved code, and sends what that returns.
-- Who may remove an admin, and that their sessions and password stay ended.
-- Who may use each route, simultaneous bookings, surviving crashes, and reading an earlier version's data.
-- That a month's time and memory don't depend on other months' reports and jobs, nor its memory on the members of the plans' groups.
-- That the work of a booking or a cancellation grows only in proportion to the number of plans.
-
-Statements, credits, refusals, notes and adjustments are compared with a plain model in src/model.tests. It works in seconds, around the turn of a month, with amendments, last days, extensions, shared components and several open failures. test/run.stet runs the built server with 10,000 customers, 20,000 failures a month and 500 that are still open. It also pays them all in each of 25 months of 2,000 failures, and gives the last settlement and each list 10 seconds.
-
-test/large_plans.stet pays 10,000 customers who each have a plan of 100 groups. The two scripts in slow/ load years of reports, and take over two minutes each, so the gate leaves them out. Run one after `stet build`, with an empty folder for its data:
+That leaves out the two scripts in slow/, which load years of reports and take minutes each. Run one after `stet build`, with an empty folder for its data:
 
     PROGRAM=$PWD/tmp/main DATA=$(mktemp -d) PORT=8090 URL=http://127.0.0.1:8090 stet run slow/old_month.stet
