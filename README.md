@@ -147,7 +147,7 @@ The proofs hold for any saved data, and they trust the store, the calendar and t
 
 That only an admin can change a customer's past terms or dates is checked on every write, but isn't proved. Everything else is only tested, including these:
 
-- Each route reads its request and the clock rightly, sends the right reply or error, and lets in only the right roles. That takes in removing admins, and the limits of 7 days on a monitor's report and 31 days on a window.
+- Each route reads its request and the clock rightly, sends the right reply or error, and lets in only the right roles. This includes removing admins, and the limits of 7 days on a monitor's report and 31 days on a window.
 - A statement's affected and excused seconds and its periods are right, and so are the adjustments, the customers that a refusal lists, and the order, filters and pages of every list.
 - A route accepts work that fits, and jobs can be canceled together. A settlement pays everyone who's due, and an overpayment is reclaimed or waived as the admin chose.
 - The rules hold through simultaneous requests, crashes and upgrades. A month's time and memory don't depend on other months, and a booking's work grows only in proportion to the number of plans.
