@@ -10,6 +10,8 @@ import ./maintenance { Maintenance }
 import ./spans
 import ./state { State }
 
+// `failures` are the month's reports on the components that the cohorts need, and `schedule` has
+// all of the month's jobs.
 pub data Books {
   month: YearMonth,
   cohorts: List<Cohort>,

@@ -1,4 +1,4 @@
-// These tests break each rule on purpose. The routes never do, so nothing else
+// These tests break each rule in `State.rules` on purpose. The routes never do, so nothing else
 // would notice if a rule were weakened.
 import time { YearMonth }
 import server/saved_state
@@ -6,8 +6,8 @@ import ./credit_note { CreditNote }
 import ./failure { Failure }
 import ./maintenance { Outcome, RecordedEnd }
 import ./plan { Plan }
-import ./scenes { usual_terms }
 import ./samples { customer_on, failed, job_on }
+import ./scenes { usual_terms }
 import ./state { Component, Settled }
 
 const now = 1_000

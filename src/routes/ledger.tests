@@ -1,11 +1,11 @@
 import tasks
 import server/scenarios { power_loss, Reply, start, TestClient }
 import ../customer { Terms }
-import ./statements { CreditsView }
 import ../scenes {
   acme_terms, add_customer, Figures, figures, hire, report_failure, set_clock, set_up_january,
   with_server,
 }
+import ./statements { CreditsView }
 
 const bolt_terms = Terms {
   ..acme_terms,
